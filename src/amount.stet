@@ -1,0 +1,181 @@
+// Reads amounts as cooks write them: 2, 1.5, 1 1/2, 1½, "one and a half", 2-3 or "2 to 3".
+//
+// Each reader looks at the start of a text, and returns what it found and the text that's left.
+import unicode
+import ./fraction { Fraction }
+
+// `high` is the upper end of a range.
+pub data Amount { written: Text, low: Fraction, high: Fraction? = none }
+
+pub Amount is Shown {
+  fn text(self) -> Text {
+    if @high is some(high) { "{@low} to {high}" } else { "{@low}" }
+  }
+}
+
+const whole_words: List<Text> = [
+  "one", "two", "three", "four", "five", "six", "seven", "eight", "nine", "ten", "eleven", "twelve",
+]
+
+const fraction_words: List<(Text, u8, u8)> = [
+  ("half", 1, 2),
+  ("a half", 1, 2),
+  ("one half", 1, 2),
+  ("a third", 1, 3),
+  ("one third", 1, 3),
+  ("two thirds", 2, 3),
+  ("quarter", 1, 4),
+  ("a quarter", 1, 4),
+  ("one quarter", 1, 4),
+  ("one fourth", 1, 4),
+  ("three quarters", 3, 4),
+  ("three fourths", 3, 4),
+  ("an eighth", 1, 8),
+  ("one eighth", 1, 8),
+]
+
+const mixed_number_joints: List<Text> = ["", "-", "–", "and", "&", "+"]
+const range_joints: List<Text> = ["-", "–", "—", "−", "~", "to", "or", "- to", "-to-"]
+
+pub fn read(text: Str) -> (Amount, Str)? {
+  (low, rest) = try read_number(text)
+  for joint in range_joints {
+    (high, after) = read_number(skip_joint(rest, joint) else continue) else continue
+    if low.is_below(high) {
+      return (Amount { written: before(text, after), low, high }, after)
+    }
+  }
+
+  (Amount { written: before(text, rest), low }, rest)
+}
+
+fn before(text: Str, rest: Str) -> Text { text.first_bytes(text.size - rest.size) }
+
+fn skip_joint(text: Str, joint: Str) -> Str? {
+  from text
+
+  rest = text.trim_start()
+  if not rest.first_bytes(joint.size).equals_no_case_ascii(joint) { return none }
+  rest[joint.size..].trim_start()
+}
+
+fn read_number(text: Str) -> (Fraction, Str)? {
+  (number, rest) = try (read_fraction(text) else read_decimal(text) else read_mixed(text))
+
+  // Part of a number is worse than none. This is a date, say, or has too many digits to hold.
+  if rest.bytes is ['/' | '.' | ',', '0'..='9', ..] { return none }
+  (number, rest)
+}
+
+// Reads a whole number, and any fraction that belongs to it.
+fn read_mixed(text: Str) -> (Fraction, Str)? {
+  (whole, rest) = try (read_thousands(text) else read_whole_word(text))
+  for joint in mixed_number_joints {
+    next = skip_joint(rest, joint) else continue
+
+    // "2 half chickens" are two, and not two and a half.
+    if joint != "and" and read_fraction_word(next) is not none { continue }
+    (share, after) = read_fraction(next) else continue
+    if share.is_proper() {
+      return (try Fraction.mixed(whole, share.numerator, share.denominator), after)
+    }
+  }
+
+  (Fraction.whole(whole), rest)
+}
+
+fn read_fraction(text: Str) -> (Fraction, Str)? {
+  read_slashed(text) else read_typeset(text) else read_fraction_word(text)
+}
+
+fn is_slash(character: Char) -> Bool { character is '/' | '\u{2044}' | '\u{2215}' }
+
+fn read_slashed(text: Str) -> (Fraction, Str)? {
+  (above, after_above) = split_digits(text)
+  var next = after_above.trim_start()
+  if not is_slash(try next.next_char()) { return none }
+  (below, rest) = split_digits(next.trim_start())
+  (try Fraction.mixed(0, try above.parse_digits(10), try below.parse_digits(10)), rest)
+}
+
+// Unicode decomposes ½, and raised and lowered digits, into plain digits around a slash.
+fn read_typeset(text: Str) -> (Fraction, Str)? {
+  (typeset, rest) = unicode.split_prefix_where(text, character => {
+    is_slash(character) or unicode.category(character) is :other_number
+  })
+
+  plain = unicode.nfkd(typeset)
+  (number, "") = try read_slashed(plain) else return none
+  (number, rest)
+}
+
+fn read_decimal(text: Str) -> (Fraction, Str)? {
+  (digits, next) = split_digits(text)
+  has_decimal_comma =
+    next.starts_with(",") and digits != "" and (digits == "0" or read_thousands_group(next) is none)
+  if not next.starts_with(".") and not has_decimal_comma { return none }
+
+  (places, rest) = split_digits(next[1..])
+  whole = if digits == "" { 0 } else { try digits.parse_digits(10) }
+  scale = try Int(10).checked_pow(places.size)
+  (try Fraction.mixed(whole, try places.parse_digits(10), scale), rest)
+}
+
+fn read_thousands(text: Str) -> (Int, Str)? {
+  (digits, next) = split_digits(text)
+  if digits.size > 1 and digits.starts_with("0") { return none }  // 00 is a kind of flour.
+  var number = try digits.parse_digits(10), rest = next
+  while read_thousands_group(rest) is some((group, after)) {
+    number = try (try number.checked_mul(1000)).checked_add(group)
+    rest = after
+  }
+
+  (number, rest)
+}
+
+fn read_thousands_group(text: Str) -> (Int, Str)? {
+  (digits, rest) = split_digits(try text.strip_prefix(","))
+  if digits.size == 3 { (try digits.parse_digits(10), rest) } else { none }
+}
+
+fn split_digits(text: Str) -> (Str, Str) {
+  unicode.split_prefix_where(text, character => character is '0'..='9')
+}
+
+fn read_whole_word(text: Str) -> (Int, Str)? {
+  for index, word in whole_words {
+    if skip_phrase(text, word) is some(rest) { return (index + 1, rest) }
+  }
+
+  none
+}
+
+fn read_fraction_word(text: Str) -> (Fraction, Str)? {
+  if ["half and half", "half & half", "half n half"].any(
+    cream => skip_phrase(text, cream) is not none
+  ) {
+    return none
+  }
+
+  for (phrase, above, below) in fraction_words {
+    if skip_phrase(text, phrase) is some(rest) {
+      return (try Fraction.mixed(0, above, below), rest)
+    }
+  }
+
+  none
+}
+
+// Returns what follows the whole words of `phrase`, which may have capitals or hyphens in `text`.
+pub fn skip_phrase(text: Str, phrase: Str) -> Str? {
+  from text
+
+  for at, wanted in phrase.bytes {
+    found = (try text.get(at)).lower_ascii()
+    if found != wanted and (found, wanted) is not ('-', ' ') { return none }
+  }
+
+  rest = text[phrase.size..]
+  var ahead = rest
+  if ahead.next_char() is some(next) and unicode.is_letter(next) { none } else { rest }
+}
