@@ -1,0 +1,129 @@
+// Cuts the start of an ingredient line into numbers and units, without deciding what they mean.
+import ./amount { Amount, skip_phrase }
+import ./units { Unit }
+
+pub data Measure { amount: Amount, unit: Unit }
+
+pub Measure is Shown {
+  fn text(self) -> Text { "{@amount} {@unit.name}" }
+}
+
+// A `size` is a measure whose wording shows that it describes one item, as "3-pound" does.
+pub type Value = number(Amount) | measure(Measure) | size(Measure) | unit(Unit)
+
+// How a term is tied to the one before it.
+pub type Link = adjacent | plus | minus | up_to | same_as | in_total
+
+// `end` is the offset just after the term.
+pub data Term { value: Value, link: Link, end: Size }
+
+const hedges: List<Text> = """
+  a an of x about approx approximately around roughly scant generous good heaping heaped level
+  rounded packed firmly lightly loosely large big medium small tiny thick thin whole full few couple
+  several us
+  """.words()
+  .map(word => Text(word))
+
+const link_words: List<(Text, Link)> = [
+  ("plus", :plus),
+  ("and", :plus),
+  ("minus", :minus),
+  ("less", :minus),
+  ("to", :up_to),
+  ("or", :same_as),
+]
+
+// Returns the terms before the first ordinary word.
+pub fn read(text: Str) -> List<Term> {
+  var terms = List<Term>(), rest = skip_phrase(text, "up to") else text
+  loop {
+    (link, next) = read_gap(rest, is_first: terms.is_empty())
+    (value, after) = read_value(next) else return terms
+    is_total = ["total", "in total", "in all"].any(words => is_next(after, words))
+    terms.push(Term {
+      value,
+      link: if is_total { :in_total } else { link },
+      end: text.size - after.size,
+    })
+
+    rest = after
+  }
+}
+
+pub fn is_next(text: Str, phrase: Str) -> Bool {
+  skip_phrase(text.trim_start(), phrase) is not none
+}
+
+// Skips the punctuation and small words before a term.
+fn read_gap(text: Str, is_first: Bool) -> (Link, Str) {
+  var link = Link.adjacent, rest = text
+  while amount.read(rest) is none {
+    if skip_hedge(rest) is some(after) {
+      rest = after
+    } else if not is_first and read_link_word(rest) is some((named, after)) {
+      link = named
+      rest = after
+    } else {
+      var after = rest
+      match after.next_char() else break {
+        '+' | '&' => link = :plus
+        '-' | '–' | '—' => link = :up_to
+        '(' | '[' | '/' | '|' | ',' | '=' => link = :same_as
+        ' ' | ')' | ']' | '×' | '*' | '~' | '.' => {}
+        else => break
+      }
+
+      rest = after
+    }
+  }
+
+  (link, rest)
+}
+
+fn skip_hedge(text: Str) -> Str? {
+  for hedge in hedges {
+    if skip_phrase(text, hedge) is some(rest) { return rest }
+  }
+
+  none
+}
+
+fn read_link_word(text: Str) -> (Link, Str)? {
+  for (word, link) in link_words {
+    if skip_phrase(text, word) is some(rest) { return (link, rest) }
+  }
+
+  none
+}
+
+fn read_value(text: Str) -> (Value, Str)? {
+  (number, rest) = amount.read(text) else {
+    (unit, after) = try units.read(text)
+    return if unit.kind is :gauge or has_food(after) { (:unit(unit), after) } else { none }
+  }
+
+  is_hyphenated = rest.bytes is ['-', 'a'..='z' | 'A'..='Z', ..]
+  var next = rest.trim_start_chars(ascii_set(" -)"))
+  if skip_phrase(next, "pack") is some(after) and number.low.numerator > number.low.denominator {
+    return (:size(Measure { amount: number, unit: :count }), after)
+  }
+
+  while skip_hedge(next) is some(after) { next = after.trim_start() }
+
+  if units.read(next) is some((unit, after)) and (unit.kind is :gauge or has_food(after)) {
+    measure = Measure { amount: number, unit }
+    if skip_phrase(after.trim_start(), "each") is some(end) { return (:size(measure), end) }
+
+    // "1/2-cup sugar" is just a stray hyphen.
+    is_size = is_hyphenated and unit is not :cup | :teaspoon | :tablespoon
+    return (if is_size { :size(measure) } else { :measure(measure) }, after)
+  }
+
+  // These numbers are parts of names: 2% milk, 5-spice powder, 7up.
+  is_in_word = rest.bytes is ['a'..='z' | 'A'..='Z', ..] and not is_next(rest, "x")
+  if is_hyphenated or is_in_word or next.starts_with("%") or next.starts_with("°") { return none }
+  (:number(number), rest)
+}
+
+// Cloves are the unit in "4 cloves garlic", but the food in "4 cloves, crushed".
+fn has_food(after_unit: Str) -> Bool { after_unit.trim_start().bytes is not [] | [',', ..] }
