@@ -99,7 +99,7 @@ fn read_link_word(text: Str) -> (Link, Str)? {
 fn read_value(text: Str) -> (Value, Str)? {
   (number, rest) = amount.read(text) else {
     (unit, after) = try units.read(text)
-    return if unit.kind is :gauge or has_food(after) { (:unit(unit), after) } else { none }
+    return (:unit(unit), after)
   }
 
   is_hyphenated = rest.bytes is ['-', 'a'..='z' | 'A'..='Z', ..]
@@ -110,7 +110,7 @@ fn read_value(text: Str) -> (Value, Str)? {
 
   while skip_hedge(next) is some(after) { next = after.trim_start() }
 
-  if units.read(next) is some((unit, after)) and (unit.kind is :gauge or has_food(after)) {
+  if units.read(next) is some((unit, after)) {
     measure = Measure { amount: number, unit }
     if skip_phrase(after.trim_start(), "each") is some(end) { return (:size(measure), end) }
 
@@ -124,6 +124,3 @@ fn read_value(text: Str) -> (Value, Str)? {
   if is_hyphenated or is_in_word or next.starts_with("%") or next.starts_with("°") { return none }
   (:number(number), rest)
 }
-
-// Cloves are the unit in "4 cloves garlic", but the food in "4 cloves, crushed".
-fn has_food(after_unit: Str) -> Bool { after_unit.trim_start().bytes is not [] | [',', ..] }

@@ -1,0 +1,174 @@
+// Decides which number in an ingredient line says how much to use, and which is a package's size.
+import ./amount { Amount }
+import ./fraction { Fraction }
+import ./terms { Link, Measure, Term, is_next }
+import ./units { Unit }
+
+// `package` is the size of one can, or of one item such as a chicken.
+pub data Quantity { amount: Amount? = none, unit: Unit? = none, package: Measure? = none }
+
+// A further measure, as in "1 cup plus 2 tbsp" or "1 cup (120 g)".
+pub data Extra { link: Link, measure: Measure }
+
+// `end` is the offset just after the last number or unit that was used.
+pub data Reading { quantity: Quantity, extras: List<Extra>, end: Size, is_ambiguous: Bool }
+
+// Reads the quantity that `text` starts with.
+pub fn read(text: Str) -> Reading? {
+  var found = terms.read(text)
+  if found.is_empty() { return none }
+  is_ambiguous = separate_count_from_size(edit found, text)
+  count_article(edit found, text)
+
+  // "Can you believe it?" and "Slice the pears" don't start with units.
+  if found[0].value is :unit(unit)
+      and unit.kind is not :dab
+      and not is_next(text[found[0].end..], "of") {
+    return none
+  }
+
+  (quantity, used) = interpret(found)
+  var extras = List<Extra>(), end = found[used - 1].end
+  for term in found[used..] {
+    :measure(measure) | :size(measure) = term.value else break
+    extras.push(Extra { link: link_of_extra(term.link, quantity.unit, measure.unit), measure })
+    end = term.end
+  }
+
+  Reading { quantity, extras, end, is_ambiguous }
+}
+
+// Returns the quantity, and how many of the terms it took.
+fn interpret(found: [Term]) -> (Quantity, Size) {
+  require found.size > 0
+
+  // Only the first number can be the amount. It isn't changed, and it keeps the unit that it was
+  // written with, so the 14 of "14 oz" never counts cans or anything else.
+  claim if result.0.amount is some(taken) {
+    match found[0].value {
+      :number(number) => taken == number
+      :measure(measure) => taken == measure.amount and result.0.unit == measure.unit
+      :size(_) | :unit(_) => false
+    }
+  }
+
+  // In "14 oz can" and "2 14 oz cans", the weight is the package's size.
+  claim every at in 0..2 {
+    if at + 1 < found.size
+        and (at == 0 or found[0].value is :number(_))
+        and found[at].value is :measure(size) | :size(size)
+        and size.unit.kind is :gauge
+        and found[at + 1].value is :unit(unit)
+        and unit.kind is :container {
+      result.0.package == size and result.0.unit == unit and (result.0.amount is none) == (at == 0)
+    }
+  }
+
+  // So it is in "2 cans (14 oz)".
+  claim if found.size > 1
+      and found[0].value is :measure(cans)
+      and cans.unit.kind is :container
+      and found[1].value is :measure(size)
+      and size.unit.kind is :gauge
+      and found[1].link is :same_as {
+    result.0.package == size and result.0.amount == cans.amount
+  }
+
+  match found[0].value {
+    :number(count) => {
+      package = size_at(found, 1) else return (Quantity { amount: count }, 1)
+      unit = counted_unit_at(found, 2)
+      (Quantity { amount: count, unit, package }, if unit is none { 2 } else { 3 })
+    }
+    :size(package) => {
+      unit = counted_unit_at(found, 1)
+      (Quantity { unit, package }, if unit is none { 1 } else { 2 })
+    }
+    :measure(measure) => {
+      if measure.unit.kind is :gauge
+          and counted_unit_at(found, 1) is some(unit)
+          and unit.kind is not :portion {
+        return (Quantity { unit, package: measure }, 2)
+      }
+
+      with_later_size(measure.amount, measure.unit, found)
+    }
+    :unit(unit) => with_later_size(none, unit, found)
+  }
+}
+
+// "2 cans (14 oz)" gives the size of one can, but "2 sticks (1 cup)" gives the same amount twice.
+fn with_later_size(count: Amount?, unit: Unit, found: [Term]) -> (Quantity, Size) {
+  if size_at(found, 1) is some(package)
+      and unit.kind is not :gauge
+      and (unit.kind is :container or found[1].value is :size(_))
+      and found[1].link is not :plus | :minus | :in_total {
+    return (Quantity { amount: count, unit, package }, 2)
+  }
+
+  (Quantity { amount: count, unit }, 1)
+}
+
+fn size_at(found: [Term], at: Size) -> Measure? {
+  :measure(measure) | :size(measure) = (try found.get(at)).value else return none
+  if measure.unit.kind is :gauge { measure } else { none }
+}
+
+fn counted_unit_at(found: [Term], at: Size) -> Unit? {
+  :unit(unit) = (try found.get(at)).value else return none
+  if unit.kind is :gauge { none } else { unit }
+}
+
+// With nothing between them, "1 lb 2 oz" adds up and "1 cup 120 g" doesn't.
+table link_of_extra(link: Link, first: Unit?, second: Unit) -> Link {
+  :adjacent | some(:pound)    | :ounce      => :plus
+  :adjacent | some(:kilogram) | :gram       => :plus
+  :adjacent | some(:cup)      | :tablespoon => :plus
+  :adjacent | _               | _           => :same_as
+  _         | _               | _           => link
+}
+
+// "2-14 oz cans" looks like a range, and "2 1/2 lb bags" like a mixed number, but each is more
+// likely a count and a size. Returns true if the line has such a pair, whether or not it was split.
+fn separate_count_from_size(edit found: List<Term>, text: Str) -> Bool {
+  size = size_at(found, 0) else return false
+  if counted_unit_at(found, 1) is none { return false }
+  (first, some(second)) =
+    size.amount.written.replace("–", "-").cut_in(ascii_set(" -")) else return false
+  (count, _) = amount.read(first) else return false
+  (each_size, _) = amount.read(second.trim_start_chars(ascii_set(" -"))) else return false
+
+  is_count = if size.amount.high is some(high) {
+    is_over_double(high, size.amount.low)
+  } else {
+    text[..found[1].end].trim_suffix(".").ends_with("s") and count.low.numerator > 1
+  }
+
+  if is_count {
+    found[0].value = :size(Measure { amount: each_size, unit: size.unit })
+    found.insert(0, Term { value: :number(count), link: :adjacent, end: found[0].end })
+  }
+
+  true
+}
+
+// Nobody asks for a can of 2 to 14 ounces.
+pub fn is_over_double(high: Fraction, low: Fraction) -> Bool {
+  i128(high.numerator) * i128(low.denominator) > 2 * i128(low.numerator) * i128(high.denominator)
+}
+
+// "A cup" and "a 14 oz can" are one each, but "a 1/2 cup" and "a few sprigs" aren't.
+fn count_article(edit found: List<Term>, text: Str) {
+  (article, some(rest)) = text.cut(' ') else return
+  if article.lower_ascii() is not "a" | "an" or is_next(rest, "few") or is_next(rest, "couple") {
+    return
+  }
+
+  one = Amount { written: article, low: Fraction.whole(1) }
+  is_package = size_at(found, 0) is not none and counted_unit_at(found, 1) is not none
+  if found[0].value is :unit(unit) {
+    found[0].value = :measure(Measure { amount: one, unit })
+  } else if is_package or found[0].value is :size(_) {
+    found.insert(0, Term { value: :number(one), link: :adjacent, end: article.size })
+  }
+}
