@@ -31,6 +31,9 @@ pub fn read(text: Str) -> Reading? {
   var extras = List<Extra>(), end = found[used - 1].end
   for term in found[used..] {
     :measure(measure) | :size(measure) = term.value else break
+
+    // In "2 (14.5) cans", the ounces were left out. It doesn't mean 14.5 cans.
+    if quantity.unit is none and measure.unit.kind is not :gauge { break }
     extras.push(Extra { link: link_of_extra(term.link, quantity.unit, measure.unit), measure })
     end = term.end
   }

@@ -1,0 +1,66 @@
+// Shows the amount, unit, package size, food and preparation.
+fn parts(line: Str) -> Text {
+  found = split(line)
+  count = found.quantity.amount.map(value => "{value}") else ""
+  package = found.quantity.package.map(size => "{size}") else ""
+  "{count}|{found.quantity.unit?.name else ""}|{package}|{found.food}|{found.preparation}"
+}
+
+test parts {
+  "2½ cups all-purpose flour, sifted"        => "5/2|cup||all-purpose flour|sifted"
+  "2-3 large eggs at room temperature"       => "2 to 3|||large eggs|at room temperature"
+  "1 cup finely chopped walnuts (optional)"  => "1|cup||walnuts|finely chopped, optional"
+  "1 onion finely chopped"                   => "1|||onion|finely chopped"
+  "2 tbsp fresh chopped basil"               => "2|tablespoon||fresh chopped basil|"
+  "1 cup (packed) brown sugar"               => "1|cup||brown sugar|packed"
+  "1 cup (120 g) of flour"                   => "1|cup||flour|"
+  "1 lb boneless, skinless thighs, cubed"    => "1|pound||boneless, skinless thighs|cubed"
+  "1 lb ground beef"                         => "1|pound||ground beef|"
+  "Freshly ground pepper, to taste"          => "|||pepper|Freshly ground, to taste"
+  "2 (14.5 oz) cans diced tomatoes, drained" => "2|can|29/2 ounce|diced tomatoes|drained"
+  "2 cans beans (15 oz)"                     => "2|can|15 ounce|beans|15 oz"
+  "4 salmon fillets, 6 oz each"              => "4||6 ounce|salmon fillets|6 oz each"
+  "2 potatoes, 1-inch dice"                  => "2|||potatoes|1-inch dice"
+  "4 cloves garlic, minced"                  => "4|clove||garlic|minced"
+  "4 whole cloves, crushed"                  => "4|||whole cloves|crushed"
+  "Butter: 100g, melted"                     => "100|gram||Butter|melted"
+  "Beans (14 oz can), rinsed"                => "|can|14 ounce|Beans|rinsed"
+  "Rye flour 1.5 kg"                         => "3/2|kilogram||Rye flour|"
+  "Juice of 1 lemon"                         => "1|||lemon|Juice"
+  "1 #10 can peaches"                        => "1|||#10 can peaches|"
+  ""                                         => "||||"
+}
+
+fn puzzle_of(line: Str) -> Puzzle? { split(line).puzzle }
+
+test puzzle_of {
+  "1 1/2 cups 2% milk"  => none
+  "2-14 oz cans beans"  => :count_or_size
+  "14 oz can beans"     => :no_count
+  "11/2 cups milk"      => :improper_fraction
+  "2-8 oz cream cheese" => :wide_range
+  "1/0 cup milk"        => :stray_number
+  "2 (14.5) cans beans" => :stray_number
+}
+
+table Start | text: Str {
+  bare      | ""
+  count     | "3 "
+  range     | "1/2 to 3/4 cup "
+  twice     | "1 cup (120 g) "
+  cans      | "2 (14-oz.) cans of "
+}
+
+test "a line splits into the parts that it was made from" {
+  start = each(Start.all).text
+  food = each("pears", "extra-virgin olive oil", "crème fraîche", "cream of tartar")
+  preparation = each("drained", "peeled and cut into 1-inch cubes", "for serving")
+  found = split("{start}{food}{each(", ", " ", " – ")}{preparation}")
+  expect (found.food, found.preparation) == (food, preparation)
+}
+
+test "any line can be put back together" (start: Start, text: Text) {
+  line = "{start.text}{text}"
+  found = split(line)
+  expect found.lead + found.rest == line
+}
