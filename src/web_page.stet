@@ -1,0 +1,172 @@
+// Reads HTML into blocks. Old posts are badly nested, so it builds no tree.
+import html { Tag }
+import unicode
+import html/appearance
+import ./block { Block, Shape }
+import ./words { Vocabulary }
+
+const block_tags = Vocabulary("""
+  address article aside blockquote body caption center dd details div dl dt fieldset figcaption
+  figure footer form h1 h2 h3 h4 h5 h6 header hr html li main nav ol p pre section summary table
+  thead title tr ul
+  """)
+
+// Text that's struck out is left out too, since it's usually an amount that was corrected.
+const unread_tags =
+  Vocabulary("button del iframe noscript s script select strike style svg template textarea")
+
+const furniture_names = Vocabulary("""
+  comment comments comment-list commentlist comments-area respond sidebar related-posts sharedaddy
+  """)
+
+// What the enclosing elements say about a piece of text.
+data Context {
+  shape: Shape = :paragraph,
+  item_shape: Shape = :bullet,
+  is_bold: Bool = false,
+  is_italic: Bool = false,
+  is_unread: Bool = false,
+  keeps_lines: Bool = false,
+}
+
+fn Context.inside(self, tag: Tag) -> Context {
+  style = appearance.read_style(tag.get("style") else "", tag.get("hidden"))
+  Context {
+    shape: if @shape is :furniture { :furniture } else { @shape_of(tag) },
+    item_shape: match tag.name {
+      "ol" => :numbered
+      "ul" => :bullet
+      else => @item_shape
+    },
+    is_bold: style.is_bold else (@is_bold or tag.name is "b" | "strong" | "u" | "dt"),
+    is_italic: style.is_italic else (@is_italic or tag.name is "i" | "em"),
+    is_unread: @is_unread
+      or unread_tags.has(tag.name)
+      or style.is_struck
+      or style.is_displayed == false,
+    keeps_lines: @keeps_lines or tag.name == "pre",
+  }
+}
+
+fn Context.shape_of(self, tag: Tag) -> Shape {
+  names = "{tag.get("class") else ""} {tag.get("id") else ""}".lower_ascii()
+  if tag.name is not "html" | "body" and names.words().any(name => furniture_names.has(name)) {
+    return :furniture
+  }
+
+  if names.words().any(name => name.ends_with("caption") or name.ends_with("caption-text")) {
+    return :caption
+  }
+
+  if tag.name.bytes is ['h', level] and level is '1'..='6' { return :heading(level - '0') }
+
+  match tag.name {
+    "nav" | "footer" => :furniture
+    "figcaption" | "caption" | "thead" => :caption
+    "title" => :page_title
+    "li" => @item_shape
+    else => @shape
+  }
+}
+
+type Reader {
+  blocks: List<Block> = [],
+  current: Block? = none,
+  open: List<(Text, Context)> = [],
+  open_counts: Map<Text, Int> = Map(),  // With these, a stray end tag needs no search.
+  follows_photo: Bool = false,
+  is_raised: Bool = false,
+}
+
+pub fn blocks(source: Str) -> List<Block> {
+  var reader = Reader {}, page = html.tokenizer(source), line = 1
+  loop {
+    start = page.position
+    token = page.next() else break
+    last_line = line + source.bytes[start..page.position].count(byte => byte == '\n')
+    match token {
+      :start(tag) => reader.start(tag)
+      :end(name) => reader.end(name)
+      :text(text) => for index, piece in text.split('\n').list() {
+        if index > 0 { reader.break_line(is_hard: reader.context().keeps_lines) }
+
+        // A line break that's written as &#10; doesn't start a line of the file.
+        reader.add(piece, min(line + index, last_line))
+      }
+      :comment(_) => {}
+    }
+
+    line = last_line
+  }
+
+  reader.finish_block()
+  reader.blocks
+}
+
+fn Reader.context(self) -> Context {
+  if @open.last() is some((_, context)) { context } else { Context {} }
+}
+
+fn Reader.start(edit self, tag: Tag) {
+  if block_tags.has(tag.name) { @end("p") }
+  match tag.name {
+    "br" => @break_line(is_hard: @context().shape is not :heading(_) | :numbered)
+    "td" | "th" => @break_line(is_hard: false)
+    "img" => @follows_photo = true
+    "sup" | "sub" | "small" => @is_raised = true
+    else => {}
+  }
+
+  if html.is_void(tag.name) or tag.is_self_closing { return }
+  @open.push((tag.name, @context().inside(tag)))
+  @open_counts.increment(tag.name)
+}
+
+fn Reader.end(edit self, name: Str) {
+  if block_tags.has(name) { @finish_block() }
+  if @open_counts.get(name) is none | some(0) { return }
+  while @open.pop() is some((closed, _)) {
+    @open_counts.get_or_insert(closed, 0) -= 1
+    if closed == name { return }
+  }
+}
+
+fn Reader.break_line(edit self, is_hard: Bool) {
+  if is_hard { @finish_block() } else if edit @current is some(current) { current.text.push(' ') }
+}
+
+fn Reader.add(edit self, text: Str, line: Size) {
+  context = @context()
+  if context.is_unread or text == "" { return }
+  if unicode.trim(text) == "" { return @break_line(is_hard: false) }
+
+  shape: Shape = match context.shape {
+    :paragraph if context.is_bold => :bold
+    :paragraph if context.is_italic => :italic
+    else => context.shape
+  }
+
+  is_raised = replace(edit @is_raised, false)
+  follows_photo = replace(edit @follows_photo, false)
+  edit current = @current else {
+    @current = Block { text, first_line: line, last_line: line, shape, follows_photo }
+    return
+  }
+
+  // Without a space, 1<sup>1</sup>/<sub>2</sub> would be eleven halves.
+  starts_fraction = text.bytes is ['1'..='9', '/', ..] or (is_raised and text.bytes[0].is_digit())
+  if starts_fraction and current.text.bytes is [.., '0'..='9'] { current.text.push(' ') }
+
+  if current.shape is :bold | :italic and shape != current.shape and text.trim() != ":" {
+    current.shape = :paragraph
+  }
+
+  current.text.add(text)
+  current.last_line = line
+}
+
+fn Reader.finish_block(edit self) {
+  var finished = @current.take() else return
+  finished.tidy()
+  if finished.text != "" { @blocks.push(finished) }
+}

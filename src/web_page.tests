@@ -1,0 +1,37 @@
+fn outline(source: Str) -> Text {
+  blocks(source).map(found => "{found.first_line} {found.shape} {found.text}").join(" | ")
+}
+
+test "blocks keep their shapes and their lines" {
+  expect outline("<h2>Pie</h2>\n<p>So\n good.<p>Yes")
+    == "1 heading(2) Pie | 2 paragraph So good. | 3 paragraph Yes"
+  expect outline("<b>Dough</b>:<br>\n1&frac12;&nbsp;cups") == "1 bold Dough: | 2 paragraph 1½ cups"
+  expect outline("<p><b>2</b> eggs</p>") == "1 paragraph 2 eggs"
+  expect outline("<span style='font-weight:700'>Method</span>") == "1 bold Method"
+  expect outline("<ol><li><p>Mix<ul><li>well</ul><li>Bake</ol>")
+    == "1 numbered Mix | 1 bullet well | 1 numbered Bake"
+  expect outline("<tr><td>2 cups<td>rice<tr><td>1<td>egg")
+    == "1 paragraph 2 cups rice | 1 paragraph 1 egg"
+  expect outline("<pre>1 egg\n2 figs</pre>") == "1 paragraph 1 egg | 2 paragraph 2 figs"
+  expect outline("<p class='wp-caption-text'>2 eggs<p>Hi") == "1 caption 2 eggs | 1 paragraph Hi"
+  expect outline("<div id=comments><ol><li>Add salt</div>Hi")
+    == "1 furniture Add salt | 1 paragraph Hi"
+  expect outline("<script>\nx\n</script><!--\n--></b>Hi") == "4 paragraph Hi"
+  expect outline("a\u{1b}b") == "1 paragraph a b"
+}
+
+test "markup doesn't change an amount" {
+  expect outline("1<sup>1</sup>/<sub>2</sub> cups") == "1 paragraph 1 1/2 cups"
+  expect outline("1<span class=fraction>1/2</span> cups") == "1 paragraph 1 1/2 cups"
+  expect outline("<span>1</span><span>2</span> eggs") == "1 paragraph 12 eggs"
+  expect outline("<del>2</del>3 eggs") == "1 paragraph 3 eggs"
+}
+
+test "a typed marker is removed, and an amount isn't" {
+  expect outline("• 2 eggs") == "1 bullet 2 eggs"
+  expect outline("1. 5 eggs") == "1 numbered 5 eggs"
+  expect outline("2) .5 oz yeast") == "1 numbered .5 oz yeast"
+  expect outline("Step 2: Bake") == "1 numbered Bake"
+  expect outline("1.5 cups") == "1 paragraph 1.5 cups"
+  expect outline("*Or use lard") == "1 paragraph *Or use lard"
+}
