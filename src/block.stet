@@ -50,6 +50,8 @@ pub fn Block.tidy(edit self) {
   }
 }
 
+pub fn has_marker(text: Str) -> Bool { (after_bullet(text) else after_number(text)) is not none }
+
 fn after_bullet(text: Str) -> Str? {
   var rest = text
   match try rest.next_char() {

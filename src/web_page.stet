@@ -19,6 +19,15 @@ const furniture_names = Vocabulary("""
   comment comments comment-list commentlist comments-area respond sidebar related-posts sharedaddy
   """)
 
+const other_tags = Vocabulary("""
+  a abbr b big br cite code em font head i img input ins label link mark meta picture small source
+  span strong sub sup tbody td th time u video
+  """)
+
+pub fn is_tag(name: Str) -> Bool {
+  block_tags.has(name) or unread_tags.has(name) or other_tags.has(name)
+}
+
 // What the enclosing elements say about a piece of text.
 data Context {
   shape: Shape = :paragraph,
