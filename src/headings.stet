@@ -1,0 +1,78 @@
+// Recognizes the lines that organize a recipe, whether or not they're marked up as headings.
+import ./block { Block }
+import ./lexicon
+import ./quantity
+import ./words { Vocabulary }
+
+pub table Section | title: Str    | names: Str {
+  ingredients     | "Ingredients" | "ingredients,ingredient list,need,shopping list,goes in,goes in it"
+  steps           | "Steps"       | "directions,instructions,method,steps,step,preparation,procedure,do,to do,how"
+  notes           | "Notes"       | "notes,note,tips,tip,tips tricks,notes tips,tips notes,variations,storage,substitutions"
+}
+
+const padding = Vocabulary("""
+  a and baker's chef's cook's cooking few here here's is my recipe some the what will you you'll
+  """)
+
+const detail_names = Vocabulary(
+  "active bake chill cook cooking feeds makes prep preparation serves servings total yield yields"
+)
+
+const max_heading_words = 8
+
+// Returns the section that a heading such as "Here's what you'll need:" opens.
+pub fn section_named(text: Str) -> Section? {
+  found = words.of(text)
+  if found.size > max_heading_words { return none }
+  name = found.filter(word => not padding.has(word)).join(" ")
+  if name is "how to make" | "how to make it" | "how to make them" { return :steps }
+  Section.all.first_where(section => section.names.split(',').has(name))
+}
+
+// Whether this is a line such as "Serves 4" or "Prep time: 10 minutes".
+pub fn is_detail(text: Str) -> Bool {
+  found = words.of(text)
+  [name, ..] = found else return false
+  if not detail_names.has(name) or found.size > 2 * max_heading_words { return false }
+  (_, some(value)) = text.cut_in(ascii_set(": ")) else return false
+  if name is "serves" | "servings" | "makes" | "feeds" | "yield" | "yields" {
+    return quantity.read(value.trim_start()) is not none
+  }
+
+  found.get(1) == "time"
+    or (text.get(name.size) == ':' and quantity.read(value.trim_start()) is not none)
+}
+
+pub fn looks_like_heading(block: Block) -> Bool {
+  if block.shape is :heading(_) | :page_title { return true }
+  found = words.of(block.text)
+  if found.is_empty() or found.size > max_heading_words or block.text.ends_with(".") {
+    return false
+  }
+
+  if quantity.read(block.text)?.quantity.unit is not none { return false }
+
+  // "Whisk together:" is a step, even though a list follows it.
+  if block.text.ends_with(":") {
+    return found.size == 1
+      or not found.has("together") and not lexicon.cooking_verbs.has(found[found.size - 1])
+      or found[0] is "to" | "for"
+  }
+
+  is_shouted = block.text == block.text.upper_ascii()
+    and block.text[0].is_letter()
+    and not block.is_list_item()
+  block.shape is :bold
+    or is_shouted
+    or (found is ["for", "the", ..] and not block.text.has(':') and not block.text.has(','))
+}
+
+// Whether a heading names one part of a dish, as "Dough" and "For the apples" do.
+pub fn names_part(text: Str) -> Bool {
+  found = words.of(text).filter(word => word != "the")
+  match found {
+    ["for" | "to", _, ..] | ["cake"] | ["dry" | "wet", "ingredients"] => true
+    [part, "ingredients"] | [part] | [_, part] => lexicon.parts_of_dishes.has(part)
+    else => false
+  }
+}
