@@ -1,0 +1,208 @@
+// The evidence about what a block is, and how much each piece of it counts.
+import ./block { Block }
+import ./headings
+import ./ingredient
+import ./lexicon
+import ./words { Vocabulary }
+
+// A `section` is a heading such as "Ingredients", and a `detail` is a yield or a time.
+pub table Label | noun: Str {
+  story         | "story"
+  caption       | "a caption"
+  section       | "a section's heading"
+  heading       | "a heading"
+  detail        | "a yield or a time"
+  ingredient    | "an ingredient"
+  step          | "a step"
+  note          | "a note"
+}
+
+pub fn Label.is_recipe(self) -> Bool { self is :ingredient | :step | :note }
+
+// The numbers are the points that a clue gives to each label.
+pub table Clue   | story: Int | caption: Int | ingredient: Int | step: Int | note: Int {
+  measured       | 0          | 0            | 5               | 0         | 0
+  counted        | 0          | 0            | 2               | 0         | 0
+  names_food     | 0          | 0            | 4               | 0         | 0
+  fragment       | 0          | 0            | 1               | -1        | 0
+  sentence       | 0          | 0            | -6              | 0         | 0
+  heading_like   | 0          | 0            | -2              | -3        | -3
+  cooking_order  | 0          | 0            | -4              | 7         | 3
+  everyday_order | 0          | 0            | -3              | 3         | 1
+  cooking_verb   | 0          | 0            | 0               | 3         | 1
+  kitchen_talk   | 0          | 0            | 0               | 1         | 1
+  advice         | 0          | 0            | 0               | 0         | 5
+  marked_note    | 0          | 0            | 0               | -4        | 9
+  first_person   | 2          | 0            | 0               | 0         | 1
+  memory         | 4          | 2            | 0               | 0         | 0
+  travel         | 8          | 4            | 0               | 0         | -4
+  blog_talk      | 7          | 0            | 0               | 0         | 0
+  under_photo    | 0          | 2            | 0               | 0         | 0
+  caption_like   | 0          | 12           | 0               | 0         | 0
+  bulleted       | 0          | 0            | 1               | 0         | 0
+  numbered       | 0          | 0            | 0               | 2         | 0
+}
+
+pub table Clue.reason(self) -> Str {
+  :measured       => "has a quantity with a unit"
+  :counted        => "has a count"
+  :names_food     => "names a food"
+  :fragment       => "is only a few words"
+  :sentence       => "reads as a sentence"
+  :heading_like   => "looks like a heading"
+  :cooking_order  => "gives a cooking instruction"
+  :everyday_order => "gives an instruction"
+  :cooking_verb   => "has a cooking verb"
+  :kitchen_talk   => "mentions food or the kitchen"
+  :advice         => "talks of storing or substituting"
+  :marked_note    => "is marked as a note"
+  :first_person   => "is in the first person"
+  :memory         => "talks of family or the past"
+  :travel         => "talks of travel"
+  :blog_talk      => "talks to the blog's readers"
+  :under_photo    => "is just under a photo"
+  :caption_like   => "is styled or worded as a caption"
+  :bulleted       => "has a bullet"
+  :numbered       => "is numbered"
+}
+
+pub fn Clue.points(self, label: Label) -> Int {
+  match label {
+    :story => @story
+    :caption => @caption
+    :ingredient => @ingredient
+    :step => @step
+    :note => @note
+
+    // What a heading talks of doesn't make it any less of a heading.
+    :heading => if self is :heading_like { 8 } else { @story }
+    :section | :detail => 0
+  }
+}
+
+const openers = Vocabulary("""
+  and carefully do don't finally finely first gently gradually immediately just lastly lightly
+  meanwhile next not now quickly roughly simply slowly then thinly thoroughly
+  """)
+
+const after_verbs = Vocabulary("""
+  a all and at each everything for in into it off on out over the them together until up well with
+  """)
+
+const max_fragment_words = 6
+const max_caption_words = 14
+
+pub fn in_wording(block: Block) -> List<Clue> {
+  found = words.of(block.text)
+  var clues = as_ingredient(block.text)
+
+  // In "2 eggs (my aunt used 3)", the aside doesn't make the line a story.
+  is_plain_ingredient = clues.has(:names_food) and (clues.has(:measured) or clues.has(:counted))
+  if not is_plain_ingredient or gives_order(found) {
+    clues.append(as_instruction(block.text, found, may_be_food: clues.has(:names_food)))
+    clues.append(as_story(found))
+  }
+
+  if headings.looks_like_heading(block) and not is_plain_ingredient { clues.push(:heading_like) }
+  if block.shape is :bullet { clues.push(:bulleted) }
+  if block.shape is :numbered { clues.push(:numbered) }
+  if as_caption(block, found) is some(clue) { clues.push(clue) }
+  clues
+}
+
+fn as_ingredient(text: Str) -> List<Clue> {
+  parts = ingredient.split(text)
+  food = words.of(parts.food)
+  var clues = List<Clue>()
+  if parts.quantity.unit is not none or parts.quantity.package is not none {
+    clues.push(:measured)
+  } else if parts.quantity.amount is not none {
+    clues.push(:counted)
+  }
+
+  is_long = food.size > max_fragment_words or text.bytes is [.., '.' | '!' | '?']
+  if lexicon.sentence_words.occurs_in(food) or (is_long and parts.lead == "") {
+    clues.push(:sentence)
+  } else {
+    clues.push(:fragment)
+    if lexicon.foods.occurs_in(food) { clues.push(:names_food) }
+  }
+
+  clues
+}
+
+fn as_instruction(text: Str, found: [Text], may_be_food: Bool) -> List<Clue> {
+  var clues = List<Clue>()
+
+  // "Brown sugar" is a food, and "Brown the onions" is an order.
+  if not may_be_food or gives_order(found) or text.contains(" until ") {
+    said = if is_marked_note(text) { text.cut(':').1 else text } else { text }
+    verbs = said.split_in(ascii_set(".,;:!")).filter_map(clause => first_verb(clause))
+    if lexicon.cooking_verbs.occurs_in(verbs) {
+      clues.push(:cooking_order)
+    } else {
+      if lexicon.everyday_verbs.occurs_in(verbs) { clues.push(:everyday_order) }
+      if has_inner_cooking_verb(found) { clues.push(:cooking_verb) }
+    }
+
+    if lexicon.kitchen_words.occurs_in(found) or lexicon.foods.occurs_in(found) {
+      clues.push(:kitchen_talk)
+    }
+
+    if lexicon.advice_words.occurs_in(found) { clues.push(:advice) }
+  }
+
+  if is_marked_note(text) { clues.push(:marked_note) }
+  clues
+}
+
+fn first_verb(clause: Str) -> Text? {
+  found = words.of(clause)
+  found.first_where(word => not openers.has(word))
+}
+
+// These verbs begin the names of foods too.
+const food_modifiers = Vocabulary("brown cool cream freeze roast stir top warm")
+
+fn gives_order(found: [Text]) -> Bool {
+  [verb, next, ..] = found else return false
+  if not lexicon.cooking_verbs.has(verb) and not lexicon.everyday_verbs.has(verb) { return false }
+  not food_modifiers.has(verb) or after_verbs.has(next) or (verb, next) is ("cream", "butter")
+}
+
+// Finds the verb in "then I whisk" or "and bake it".
+fn has_inner_cooking_verb(found: [Text]) -> Bool {
+  for at in 1..found.size {
+    if found[at - 1] is "and" | "then" | "i" | "you" | "we" | "to" | "just"
+        and lexicon.cooking_verbs.has(found[at]) {
+      return true
+    }
+  }
+
+  false
+}
+
+fn is_marked_note(text: Str) -> Bool {
+  if text.starts_with("*") { return true }
+  (mark, some(_)) = text.cut(':') else return false
+  found = words.of(mark)
+  found.size <= 3 and found.any(word => {
+    word is "note" | "notes" | "tip" | "hint" | "variation" | "storage" | "ahead" | "nb"
+  })
+}
+
+fn as_story(found: [Text]) -> List<Clue> {
+  var clues = List<Clue>()
+  if lexicon.first_person.occurs_in(found) { clues.push(:first_person) }
+  if lexicon.memories.occurs_in(found) { clues.push(:memory) }
+  if lexicon.travel_words.occurs_in(found) { clues.push(:travel) }
+  if lexicon.blog_talk.occurs_in(found) { clues.push(:blog_talk) }
+  clues
+}
+
+fn as_caption(block: Block, found: [Text]) -> Clue? {
+  if found is ["photo" | "photos" | "pictured" | "image" | "above", ..] { return :caption_like }
+  if not block.follows_photo { return none }
+  if block.shape is :italic { return :caption_like }
+  if block.shape is :paragraph and found.size <= max_caption_words { :under_photo } else { none }
+}

@@ -1,0 +1,19 @@
+import ./markdown
+
+fn clues_in(source: Str) -> Text {
+  in_wording(markdown.blocks(source)[0]).map(clue => clue.name).join(" ")
+}
+
+test clues_in {
+  "- 2 cups flour"            => "measured fragment names_food bulleted"
+  "2 eggs (my aunt used 3)"   => "counted fragment names_food"
+  "3 pairs of socks"          => "counted fragment travel"
+  "Brown sugar"               => "fragment names_food"
+  "Brown the onions"          => "sentence cooking_order kitchen_talk"
+  "1. In a bowl, whisk well." => "sentence cooking_order kitchen_talk numbered"
+  "Then I bake it."           => "sentence cooking_verb first_person"
+  "Bring cash for the tram."  => "sentence everyday_order travel"
+  "Tip: it keeps a week."     => "sentence advice marked_note"
+  "![](a.jpg)\n\n*Ta-da*"     => "fragment caption_like"
+  "**Filling**"               => "fragment heading_like"
+}
