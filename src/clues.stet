@@ -20,50 +20,58 @@ pub table Label | noun: Str {
 pub fn Label.is_recipe(self) -> Bool { self is :ingredient | :step | :note }
 
 // The numbers are the points that a clue gives to each label.
-pub table Clue   | story: Int | caption: Int | ingredient: Int | step: Int | note: Int {
-  measured       | 0          | 0            | 5               | 0         | 0
-  counted        | 0          | 0            | 2               | 0         | 0
-  names_food     | 0          | 0            | 4               | 0         | 0
-  fragment       | 0          | 0            | 1               | -1        | 0
-  sentence       | 0          | 0            | -6              | 0         | 0
-  heading_like   | 0          | 0            | -2              | -3        | -3
-  cooking_order  | 0          | 0            | -4              | 7         | 3
-  everyday_order | 0          | 0            | -3              | 3         | 1
-  cooking_verb   | 0          | 0            | 0               | 3         | 1
-  kitchen_talk   | 0          | 0            | 0               | 1         | 1
-  advice         | 0          | 0            | 0               | 0         | 5
-  marked_note    | 0          | 0            | 0               | -4        | 9
-  first_person   | 2          | 0            | 0               | 0         | 1
-  memory         | 4          | 2            | 0               | 0         | 0
-  travel         | 8          | 4            | 0               | 0         | -4
-  blog_talk      | 7          | 0            | 0               | 0         | 0
-  under_photo    | 0          | 2            | 0               | 0         | 0
-  caption_like   | 0          | 12           | 0               | 0         | 0
-  bulleted       | 0          | 0            | 1               | 0         | 0
-  numbered       | 0          | 0            | 0               | 2         | 0
+pub table Clue      | story: Int | caption: Int | ingredient: Int | step: Int | note: Int {
+  measured          | 0          | 0            | 5               | 0         | 0
+  counted           | 0          | 0            | 2               | 0         | 0
+  names_food        | 0          | 0            | 4               | 0         | 0
+  fragment          | 0          | 0            | 1               | -1        | 0
+  sentence          | 0          | 0            | -6              | 0         | 0
+  heading_like      | 0          | 0            | -2              | -3        | -3
+  cooking_order     | 0          | 0            | -4              | 7         | 3
+  everyday_order    | 0          | 0            | -3              | 3         | 1
+  cooking_verb      | 0          | 0            | 0               | 3         | 1
+  kitchen_talk      | 0          | 0            | 0               | 1         | 1
+  advice            | 0          | 0            | 0               | 0         | 5
+  marked_note       | 0          | 0            | 0               | -4        | 9
+  first_person      | 2          | 0            | 0               | 0         | 1
+  memory            | 4          | 2            | 0               | 0         | 0
+  travel            | 8          | 4            | 0               | 0         | -4
+  blog_talk         | 7          | 0            | 0               | 0         | 0
+  under_photo       | 0          | 2            | 0               | 0         | 0
+  caption_like      | 0          | 12           | 0               | 0         | 0
+  bulleted          | 0          | 0            | 1               | 0         | 0
+  numbered          | 0          | 0            | 0               | 2         | 0
+  under_ingredients | 0          | 0            | 3               | 0         | 0
+  under_steps       | 0          | 0            | 0               | 2         | 0
+  under_notes       | 0          | 0            | 0               | -3        | 3
+  under_travel      | 4          | 0            | 0               | 0         | 0
 }
 
 pub table Clue.reason(self) -> Str {
-  :measured       => "has a quantity with a unit"
-  :counted        => "has a count"
-  :names_food     => "names a food"
-  :fragment       => "is only a few words"
-  :sentence       => "reads as a sentence"
-  :heading_like   => "looks like a heading"
-  :cooking_order  => "gives a cooking instruction"
-  :everyday_order => "gives an instruction"
-  :cooking_verb   => "has a cooking verb"
-  :kitchen_talk   => "mentions food or the kitchen"
-  :advice         => "talks of storing or substituting"
-  :marked_note    => "is marked as a note"
-  :first_person   => "is in the first person"
-  :memory         => "talks of family or the past"
-  :travel         => "talks of travel"
-  :blog_talk      => "talks to the blog's readers"
-  :under_photo    => "is just under a photo"
-  :caption_like   => "is styled or worded as a caption"
-  :bulleted       => "has a bullet"
-  :numbered       => "is numbered"
+  :measured          => "has a quantity with a unit"
+  :counted           => "has a count"
+  :names_food        => "names a food"
+  :fragment          => "is only a few words"
+  :sentence          => "reads as a sentence"
+  :heading_like      => "looks like a heading"
+  :cooking_order     => "gives a cooking instruction"
+  :everyday_order    => "gives an instruction"
+  :cooking_verb      => "has a cooking verb"
+  :kitchen_talk      => "mentions food or the kitchen"
+  :advice            => "talks of storing or substituting"
+  :marked_note       => "is marked as a note"
+  :first_person      => "is in the first person"
+  :memory            => "talks of family or the past"
+  :travel            => "talks of travel"
+  :blog_talk         => "talks to the blog's readers"
+  :under_photo       => "is just under a photo"
+  :caption_like      => "is styled or worded as a caption"
+  :bulleted          => "has a bullet"
+  :numbered          => "is numbered"
+  :under_ingredients => "is under a heading for ingredients"
+  :under_steps       => "is under a heading for steps"
+  :under_notes       => "is under a heading for notes"
+  :under_travel      => "is under a heading about travel"
 }
 
 pub fn Clue.points(self, label: Label) -> Int {

@@ -1,0 +1,72 @@
+import ./markdown
+
+// Each line of `script` is a label, a bar, and a block that should get that label.
+fn check_labels(script: Str) {
+  lines = script.lines()
+  source = lines.map(line => line.cut_text("| ").1 else panic("a line has no bar")).join("\n\n")
+  labeled = label_all(markdown.blocks(source))
+  expect labeled.size == lines.size
+  for at, line in lines {
+    expect (labeled[at].block.text, labeled[at].label.name)
+      == (labeled[at].block.text, line.cut(' ').0)
+  }
+}
+
+test "a recipe is found without any headings" {
+  check_labels("""
+    story      | My grandmother made this every Sunday, and I ate 3 bowls.
+    ingredient | 2 cups rice
+    ingredient | Asafoetida
+    ingredient | 1 onion, sliced
+    step       | Fry the onion in a pan.
+    step       | Give it ten minutes.
+    step       | Stir in the rice.
+    note       | Leftovers can be stored in the fridge.
+    story      | Thanks for reading!
+    """)
+}
+
+test "the same words take their label from their neighbors" {
+  check_labels("""
+    heading    | **What to bring to the beach**
+    story      | - Sunscreen
+    story      | - 2 lemons
+    story      | - 3 towels
+    heading    | **Lemonade**
+    ingredient | - 1 cup sugar
+    ingredient | - 2 lemons
+    ingredient | - Ice
+    step       | Stir everything together.
+    """)
+}
+
+test "captions and asides don't end a recipe" {
+  check_labels("""
+    detail     | Serves 2
+    section    | You'll need:
+    heading    | For the batter
+    ingredient | - 2 eggs
+    caption    | ![](eggs.jpg) *2 eggs from our hens*
+    ingredient | - Brown sugar
+    section    | METHOD
+    step       | 1. Beat the eggs.
+    story      | This was when my son dropped the camera.
+    note       | Tip: a fork is fine.
+    step       | 2. Wait.
+    step       | 3. Bake for 20 minutes, as my mother did.
+    section    | ## Notes
+    note       | - Serve it cold in summer.
+    """)
+}
+
+test "travel tips after a recipe are neither steps nor notes" {
+  check_labels("""
+    ingredient | - 2 eggs
+    ingredient | - 1 cup milk
+    step       | 1. Whisk the eggs and milk.
+    section    | **Tips**
+    story      | 1. Take the tram early.
+    story      | 2. Leave time for lunch.
+    story      | 3. Cover your shoulders in the cathedral.
+    """)
+}
