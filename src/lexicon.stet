@@ -42,14 +42,14 @@ pub const cooking_verbs = Vocabulary("""
   flip fold frost fry garnish grate grease grill grind heat knead ladle marinate mash melt microwave
   mince mix muddle peel poach pour preheat pulse puree purée refrigerate rinse roast saute sauté
   scatter scoop scrape sear season serve shred sift simmer slice soak soften spoon sprinkle squeeze
-  steam steep stir strain toast toss whip whisk
+  shake spread steam steep stir strain toast toss whip whisk
   """)
 
 // These start steps, but they start other advice too.
 pub const everyday_verbs = Vocabulary("""
   add allow arrange assemble break bring chuck continue cover cut dip discard divide drop dump fill
   finish flatten form freeze halve lay layer leave let line lower pat place prepare press prick
-  process put reduce remove repeat rest return roll rub set shake shape spread stuff taste throw tip
+  process put reduce remove repeat rest return roll rub set shape stuff taste throw tip
   top transfer trim turn warm wash wrap
   """)
 

@@ -1,0 +1,52 @@
+// Judges whether some labeled blocks are really a recipe.
+import ./ingredient
+import ./labeling { Labeled }
+import ./words { Vocabulary }
+
+pub table Refusal  | explanation: Str {
+  few_ingredients  | "it doesn't list two convincing ingredients"
+  no_measured_food | "none of its ingredients is a known food with an amount"
+  no_cooking       | "none of its steps says how to cook anything"
+  unrelated_steps  | "its steps don't use its ingredients"
+}
+
+pub fn refusal(blocks: [Labeled]) -> Refusal? {
+  if blocks.count(is_believable_ingredient) < 2 { return :few_ingredients }
+  if not blocks.any(is_measured_food) { return :no_measured_food }
+  if not blocks.any(is_cooking_step) { return :no_cooking }
+  if not steps_use_ingredients(blocks) { return :unrelated_steps }
+  none
+}
+
+fn is_believable_ingredient(found: Labeled) -> Bool {
+  found.label is :ingredient and (found.clues.has(:names_food) or found.clues.has(:measured))
+}
+
+fn is_measured_food(found: Labeled) -> Bool {
+  found.label is :ingredient
+    and found.clues.has(:names_food)
+    and (found.clues.has(:measured) or found.clues.has(:counted))
+}
+
+fn is_cooking_step(found: Labeled) -> Bool {
+  found.label is :step and (found.clues.has(:cooking_order) or found.clues.has(:cooking_verb))
+}
+
+const all_ingredients = Vocabulary("all dry everything ingredients together")
+const connectives = Vocabulary("a an and in of or the with your")
+
+fn steps_use_ingredients(blocks: [Labeled]) -> Bool {
+  var listed = Set<Text>()
+  for found in blocks {
+    if found.label is not :ingredient { continue }
+    for word in words.of(ingredient.split(found.block.text).food) {
+      if not connectives.has(word) { listed.extend(words.plurals(word) + [word]) }
+    }
+  }
+
+  blocks.any(found => {
+    found.label is :step and words.of(found.block.text).any(word => {
+      all_ingredients.has(word) or listed.has(word) or listed.has("{word}s")
+    })
+  })
+}

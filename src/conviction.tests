@@ -1,0 +1,19 @@
+import ./labeling
+import ./markdown
+
+fn verdict(source: Str) -> Refusal? { refusal(labeling.label_all(markdown.blocks(source))) }
+
+test "a short recipe is enough" {
+  expect verdict("3 avocados\nSalt\n\nMash the avocado.") is none
+  expect verdict("2 oz gin\n1 oz Campari\n\nStir together.") is none
+}
+
+test "a post that only resembles a recipe is refused" {
+  expect verdict("") == :few_ingredients
+  expect verdict("1. Preheat the oven.\n2. Bake the pie.") == :few_ingredients
+  expect verdict("You'll need:\n- 2 towels\n- 1 hat\n\nSteps:\n1. Chill.") == :few_ingredients
+  expect verdict("2 cups love\n1 cup patience\n\nMix together.") == :no_measured_food
+  expect verdict("- 2 lb apples\n- 6 eggs\n- 1 cup rice") == :no_cooking
+  expect verdict("- 2 apples\n- 2 l water\n\n1. Put the apples in a bag.") == :no_cooking
+  expect verdict("- 2 lb apples\n- 6 eggs\n\n1. Beat the crowds.") == :unrelated_steps
+}
