@@ -11,6 +11,9 @@ pub table Refusal  | explanation: Str {
 }
 
 pub fn refusal(blocks: [Labeled]) -> Refusal? {
+  claim if result is none { blocks.count(found => found.label is :ingredient) >= 2 }
+  claim if result is none { blocks.count(found => found.label is :step) >= 1 }
+
   if blocks.count(is_believable_ingredient) < 2 { return :few_ingredients }
   if not blocks.any(is_measured_food) { return :no_measured_food }
   if not blocks.any(is_cooking_step) { return :no_cooking }

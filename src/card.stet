@@ -1,0 +1,94 @@
+// A recipe card. Only `make` can build one, so its claims hold for every card.
+import ./block { Block }
+import ./clues { Label }
+import ./conviction
+import ./labeling { Labeled }
+import ./outline
+
+// An ingredient, a step or a note. The first one of a group has the group's heading.
+pub data Entry { label: Label, block: Block, heading: Block? }
+
+pub type Card {
+  pub readonly title: Block?,
+  pub readonly details: List<Block>,
+  pub readonly entries: List<Entry>,
+}
+
+spec fn is_from(line: Block, blocks: [Labeled]) -> Bool {
+  any found in blocks { found.block == line }
+}
+
+pub fn make(blocks: [Labeled]) -> Card {
+  claim succeeds == (conviction.refusal(blocks) is none)
+
+  // Whatever counts as convincing, no card is without ingredients or without steps.
+  claim if succeeds {
+    result.entries.count(entry => entry.label is :ingredient) >= 2
+      and result.entries.count(entry => entry.label is :step) >= 1
+  }
+
+  // Each line is a block of the post, with its own words and line numbers.
+  claim if succeeds and result.title is some(title) { is_from(title, blocks) }
+  claim if succeeds {
+    every detail in result.details { is_from(detail, blocks) }
+  }
+
+  claim if succeeds {
+    every entry in result.entries {
+      is_from(entry.block, blocks)
+        and if entry.heading is some(heading) { is_from(heading, blocks) }
+    }
+  }
+
+  // No ingredient, step or note is lost, repeated or moved, and nothing else is passed off as one.
+  claim if succeeds {
+    result.entries.map(entry => (entry.label, entry.block))
+      == blocks
+        .filter(found => found.label is :ingredient | :step | :note)
+        .map(found => (found.label, found.block))
+  }
+
+  if conviction.refusal(blocks) is some(refusal) { fail refusal }
+
+  plan = outline.of(blocks)
+  Card {
+    title: plan.title.map(position => blocks[position].block),
+    details: plan.details.map(position => blocks[position].block),
+    entries: entries_of(blocks, plan.group_headings),
+  }
+}
+
+fn entries_of(blocks: [Labeled], group_headings: Map<Size, Size>) -> List<Entry> {
+  claim result.count(entry => entry.label is :ingredient)
+    == blocks.count(found => found.label is :ingredient)
+  claim result.count(entry => entry.label is :step) == blocks.count(found => found.label is :step)
+  claim result.map(entry => (entry.label, entry.block))
+    == blocks
+      .filter(found => found.label is :ingredient | :step | :note)
+      .map(found => (found.label, found.block))
+
+  var entries = List<Entry>()
+  for at, found in blocks {
+    if not found.label.is_recipe() { continue }
+    heading = group_headings.get(at).map(position => blocks[position].block)
+    entries.push(Entry { label: found.label, block: found.block, heading })
+  }
+
+  entries
+}
+
+pub data Group { heading: Block?, lines: List<Block> }
+
+pub fn Card.groups(self, label: Label) -> List<Group> {
+  var groups = List<Group>()
+  for entry in @entries {
+    if entry.label != label { continue }
+    if entry.heading is not none or groups.is_empty() {
+      groups.push(Group { heading: entry.heading, lines: [] })
+    }
+
+    groups[groups.size - 1].lines.push(entry.block)
+  }
+
+  groups
+}

@@ -1,0 +1,54 @@
+import ./labeling
+import ./markdown
+
+fn card_of(source: Str) -> Card { make(labeling.label_all(markdown.blocks(source))) }
+
+fn title_of(source: Str) -> Text { card_of(source).title?.text else "none" }
+
+// Shows each group's heading and how many lines it has.
+fn sizes(source: Str, label: Label) -> Text {
+  card_of(source)
+    .groups(label)
+    .map(group => "{group.heading?.text else "-"} {group.lines.size}")
+    .join(", ")
+}
+
+const dough = "2 cups flour\n1 stick butter\n"
+const filling = "6 apples\n1 cup sugar\n1 lemon\n"
+const knead = "Knead the flour and butter.\n"
+const toss = "Toss the apples in sugar.\n"
+
+test "the title is the recipe's own, or else the post's" {
+  expect title_of("# Our week\n**Pastéis**\n{dough}{knead}") == "Pastéis"
+  expect title_of("# Our week\n## Apple Pie\nI love it.\nIngredients\n{dough}{knead}")
+    == "Apple Pie"
+  expect title_of("# Our week\n## Why I love pie\nI just do.\n{dough}{knead}") == "Our week"
+  expect title_of("**Pizza Dough**\n{dough}{knead}") == "Pizza Dough"
+  expect title_of("{dough}{knead}") == "none"
+}
+
+test "ingredients are grouped under their headings" {
+  source = "# Pie\n**Dough**\n{dough}**Filling**\n{filling}{knead}{toss}"
+  expect title_of(source) == "Pie"
+  expect sizes(source, :ingredient) == "Dough 2, Filling 3"
+  expect sizes(source, :step) == "- 2"
+}
+
+test "a heading covers the steps too when each part has its own" {
+  source = "**Dough**\nIngredients\n{dough}{knead}For the filling:\n{filling}Method\n{toss}"
+  expect sizes(source, :ingredient) == "Dough 2, For the filling: 3"
+  expect sizes(source, :step) == "Dough 1, For the filling: 1"
+}
+
+test "the last group of ingredients doesn't claim all the steps" {
+  source = "{dough}Filling:\n{filling}{knead}{toss}"
+  expect sizes(source, :ingredient) == "- 2, Filling: 3"
+  expect sizes(source, :step) == "- 2"
+}
+
+test "only the yields and times near the recipe are kept" {
+  source = "Total time: 6 hours\n{"We walked on.\n".repeat(9)}Serves 4\n{dough}{knead}"
+  expect card_of(source).details.map(detail => detail.text) == ["Serves 4"]
+}
+
+test "there's no card without steps" { expect card_of(dough) fails :no_cooking }

@@ -1,0 +1,105 @@
+// Works out which headings name the recipe and which name its groups. It deals only in positions,
+// so that nothing here can put words on a card.
+import ./headings
+import ./labeling { Labeled }
+import ./lexicon
+import ./words
+
+// `group_headings` goes from the first line of each group to its heading.
+pub data Outline { title: Size?, details: List<Size>, group_headings: Map<Size, Size> }
+
+// A yield or a time that's more blocks than this from the recipe is about something else.
+const detail_reach = 8
+
+pub fn of(blocks: [Labeled]) -> Outline {
+  first = blocks.find_where(found => found.label.is_recipe()) else panic("a recipe has lines")
+  last = blocks.find_last_where(found => found.label.is_recipe()) else panic("a recipe has lines")
+  var group_headings = find_groups(blocks)
+  if group_headings.get(first) is some(heading) and is_title(heading, blocks, group_headings) {
+    group_headings.retain((_, other) => other != heading)
+  }
+
+  var details = List<Size>()
+  for at, found in blocks {
+    if found.label is :detail and first - detail_reach <= at <= last + detail_reach {
+      details.push(at)
+    }
+  }
+
+  title = find_title(blocks[..(group_headings.get(first) else first)])
+  Outline { title, details, group_headings }
+}
+
+fn find_groups(blocks: [Labeled]) -> Map<Size, Size> {
+  var groups = Map<Size, Size>(), waiting: Size? = none
+
+  // In a post that goes "Dough", its ingredients, its steps, "Filling", one heading covers both.
+  var since_last_step = List<Size?>()
+  for at, found in blocks {
+    match found.label {
+      :heading => waiting = if is_post_title(found) or found.clues.has(:travel) { none } else { at }
+      :section | :story => if not names_part(waiting, blocks) { waiting = none }
+      :caption | :detail => {}
+      :ingredient => {
+        if waiting is not none or since_last_step.is_empty() { since_last_step.push(waiting) }
+        if waiting.take() is some(heading) { groups[at] = heading }
+      }
+      :step => {
+        shared_heading = if since_last_step is [only] { only } else { none }
+        if (waiting.take() else shared_heading) is some(heading) { groups[at] = heading }
+        since_last_step.clear()
+      }
+      :note => if not names_part(waiting, blocks) and waiting.take() is some(heading) {
+        groups[at] = heading
+      }
+    }
+  }
+
+  groups
+}
+
+fn names_part(heading: Size?, blocks: [Labeled]) -> Bool {
+  heading is some(at) and headings.names_part(blocks[at].block.text)
+}
+
+fn is_post_title(found: Labeled) -> Bool { found.block.shape is :heading(1) | :page_title }
+
+// Whether the heading just above the recipe's first line names all of it, and not just a group.
+fn is_title(heading: Size, blocks: [Labeled], groups: Map<Size, Size>) -> Bool {
+  if words.of(blocks[heading].block.text) is ["for", ..] { return false }
+  if heading > 0 and blocks[heading - 1].label is :section { return false }
+  has_siblings = groups.any((line, other) => other != heading and blocks[line].label is :ingredient)
+  not has_siblings or (not names_part(heading, blocks) and find_title(blocks[..heading]) is none)
+}
+
+// `intro` is all that comes before the recipe.
+fn find_title(intro: [Labeled]) -> Size? {
+  nearest = intro.find_last_where(found => found.label is :heading | :story)
+  if nearest is some(at) and is_name(intro[at]) and not intro[at].block.text.ends_with(":") {
+    return at
+  }
+
+  intro.find_last_where(names_dish)
+    else intro.find_last_where(is_post_title)
+    else intro.find_where(found => found.label is :heading and is_name(found))
+    else if intro is [first, ..] and first.clues.has(:fragment) and first.label is :story {
+      0
+    } else {
+      none
+    }
+}
+
+fn is_name(found: Labeled) -> Bool {
+  said = words.of(found.block.text)
+  found.label is :heading
+    and not found.clues.has(:travel)
+    and not lexicon.sentence_words.occurs_in(said.filter(word => word is not "the" | "my"))
+    and said is not ["how" | "why" | "what" | "tips" | "more" | "about" | "equipment", ..]
+      | ["the", "recipe"]
+      | ["recipe"]
+}
+
+pub fn names_dish(found: Labeled) -> Bool {
+  said = words.of(found.block.text)
+  is_name(found) and (lexicon.dishes.occurs_in(said) or lexicon.foods.occurs_in(said))
+}
