@@ -26,8 +26,8 @@ pub data Block {
 
 pub fn Block.is_list_item(self) -> Bool { @shape is :bullet | :numbered }
 
-pub fn Block.place(self) -> Text {
-  if @first_line == @last_line { "line {@first_line}" } else { "lines {@first_line}-{@last_line}" }
+pub fn Block.line_numbers(self) -> Text {
+  if @first_line == @last_line { "{@first_line}" } else { "{@first_line}-{@last_line}" }
 }
 
 // Evens out the spaces, and turns a bullet or a step's number that was typed by hand into a shape.

@@ -2,6 +2,7 @@
 import ./block { Block }
 import ./clues { Label }
 import ./conviction
+import ./headings { Section }
 import ./labeling { Labeled }
 import ./outline
 
@@ -79,10 +80,16 @@ fn entries_of(blocks: [Labeled], group_headings: Map<Size, Size>) -> List<Entry>
 
 pub data Group { heading: Block?, lines: List<Block> }
 
-pub fn Card.groups(self, label: Label) -> List<Group> {
+table label_in(section: Section) -> Label {
+  :ingredients => :ingredient
+  :steps       => :step
+  :notes       => :note
+}
+
+pub fn Card.groups(self, section: Section) -> List<Group> {
   var groups = List<Group>()
   for entry in @entries {
-    if entry.label != label { continue }
+    if entry.label != label_in(section) { continue }
     if entry.heading is not none or groups.is_empty() {
       groups.push(Group { heading: entry.heading, lines: [] })
     }

@@ -6,9 +6,9 @@ fn card_of(source: Str) -> Card { make(labeling.label_all(markdown.blocks(source
 fn title_of(source: Str) -> Text { card_of(source).title?.text else "none" }
 
 // Shows each group's heading and how many lines it has.
-fn sizes(source: Str, label: Label) -> Text {
+fn sizes(source: Str, section: Section) -> Text {
   card_of(source)
-    .groups(label)
+    .groups(section)
     .map(group => "{group.heading?.text else "-"} {group.lines.size}")
     .join(", ")
 }
@@ -30,20 +30,20 @@ test "the title is the recipe's own, or else the post's" {
 test "ingredients are grouped under their headings" {
   source = "# Pie\n**Dough**\n{dough}**Filling**\n{filling}{knead}{toss}"
   expect title_of(source) == "Pie"
-  expect sizes(source, :ingredient) == "Dough 2, Filling 3"
-  expect sizes(source, :step) == "- 2"
+  expect sizes(source, :ingredients) == "Dough 2, Filling 3"
+  expect sizes(source, :steps) == "- 2"
 }
 
 test "a heading covers the steps too when each part has its own" {
   source = "**Dough**\nIngredients\n{dough}{knead}For the filling:\n{filling}Method\n{toss}"
-  expect sizes(source, :ingredient) == "Dough 2, For the filling: 3"
-  expect sizes(source, :step) == "Dough 1, For the filling: 1"
+  expect sizes(source, :ingredients) == "Dough 2, For the filling: 3"
+  expect sizes(source, :steps) == "Dough 1, For the filling: 1"
 }
 
 test "the last group of ingredients doesn't claim all the steps" {
   source = "{dough}Filling:\n{filling}{knead}{toss}"
-  expect sizes(source, :ingredient) == "- 2, Filling: 3"
-  expect sizes(source, :step) == "- 2"
+  expect sizes(source, :ingredients) == "- 2, Filling: 3"
+  expect sizes(source, :steps) == "- 2"
 }
 
 test "only the yields and times near the recipe are kept" {

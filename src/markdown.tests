@@ -22,7 +22,7 @@ test "inline marks go, and what only looks like them stays" {
 
 test "wrapped lines are joined, and ingredients aren't" {
   wrapped = "Pour the batter into the pan, and bake it in the middle\nof the oven for\n25 minutes."
-  expect blocks(wrapped).map(found => found.place()) == ["lines 1-3"]
+  expect blocks(wrapped).map(found => found.line_numbers()) == ["1-3"]
   expect outline("- 2 pears, peeled\n  and cored") == "1 bullet 2 pears, peeled and cored"
 
   long = "Kosher salt and freshly ground black pepper, to taste"

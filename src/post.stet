@@ -1,0 +1,38 @@
+// Decides how to read a post's file.
+import extra/mime
+import ./block { Block }
+import ./markdown
+import ./web_page
+
+pub type Syntax = html | text
+
+pub fn syntax_by_name(name: Str) -> Syntax? {
+  match (try name.cut_last('.').1).lower_ascii() {
+    "html" | "htm" => :html
+    "md" | "markdown" | "txt" => :text
+    else => none
+  }
+}
+
+pub data Undecodable {}
+
+// A guess at the encoding could turn ½ into another character, so none is made.
+pub fn decode(bytes: [u8]) -> Text {
+  // An export often keeps the old page's charset label after converting it to UTF-8.
+  if bytes.utf8() is some(text) { return text.trim_prefix("\u{feff}") }
+  mime.decode_web_page_strict(bytes, "") catch _ { fail Undecodable {} }
+}
+
+pub fn blocks(name: Str, source: Str) -> List<Block> {
+  text = source.replace("\r\n", "\n").replace("\r", "\n")
+  if is_web_page(name, text) { web_page.blocks(text) } else { markdown.blocks(text) }
+}
+
+// WordPress stores a post with tags for lists and bold text but none for paragraphs, so it's read
+// as text, where a line break counts.
+fn is_web_page(name: Str, source: Str) -> Bool {
+  syntax: Syntax = syntax_by_name(name)
+    else if source.trim_start().starts_with("<") { :html } else { :text }
+  lower = source.lower_ascii()
+  syntax is :html and ["<p>", "</p>", "<br", "<body"].any(tag => lower.contains(tag))
+}

@@ -1,0 +1,85 @@
+// Lays out a card as plain text, with the post's line numbers in the margin.
+import unicode
+import unicode/wrapping
+import ./block { Block }
+import ./card { Card }
+import ./headings { Section }
+import ./ingredient
+
+const page_width = 80
+const margin_width = 7
+
+// A longer quantity runs into its food, so that it doesn't push all the others across the page.
+const max_quantity_width = 24
+
+pub fn render(recipe: Card) -> Text {
+  var page = if recipe.title is some(title) {
+    row(title, "", title.text)
+  } else {
+    own_row("Recipe")
+  }
+
+  for detail in recipe.details { page.add(row(detail, "", detail.text)) }
+  for section in Section.all { page.add(render_section(recipe, section)) }
+  page
+}
+
+fn render_section(recipe: Card, section: Section) -> Text {
+  groups = recipe.groups(section)
+  if groups.is_empty() { return "" }
+
+  var page = own_row("") + own_row(section.title.upper_ascii()), step = 0
+  for group in groups {
+    if group.heading is some(heading) { page.add(row(heading, "", heading.text.trim_suffix(":"))) }
+    match section {
+      :ingredients => page.add(render_ingredients(group.lines))
+      :steps => for line in group.lines {
+        step += 1
+        page.add(row(line, "  {step}. ", line.text))
+      }
+      :notes => for line in group.lines { page.add(row(line, "  - ", line.text)) }
+    }
+  }
+
+  page
+}
+
+// The words stay in the author's order, since a cup of sifted flour isn't a cup of flour, sifted.
+fn render_ingredients(lines: [Block]) -> Text {
+  parts = lines.map(line => ingredient.split(line.text))
+  var width = 0, page = ""
+  for part in parts {
+    needed = unicode.display_width(part.lead)
+    if needed <= max_quantity_width { width = max(width, needed) }
+  }
+
+  for at, part in parts {
+    page.add(row(lines[at], "  {unicode.pad_end(part.lead, width)}  ", part.rest))
+  }
+
+  page
+}
+
+fn row(source: Block, prefix: Str, text: Str) -> Text {
+  indent = min(unicode.display_width(prefix), page_width / 2)
+  room = page_width - margin_width - " | ".size - indent
+  var page = ""
+  for at, line in wrapping.at_spaces(text, F64(room), word => F64(unicode.display_width(word))) {
+    page.add(
+      if at == 0 {
+        with_margin(source.line_numbers(), prefix + line)
+      } else {
+        own_row(" ".repeat(indent) + line)
+      }
+    )
+  }
+
+  page
+}
+
+// A row with no line number.
+fn own_row(text: Str) -> Text { with_margin("", text) }
+
+fn with_margin(margin: Str, text: Str) -> Text {
+  "{"{margin.pad_start(margin_width)} | {text}".trim_end()}\n"
+}
