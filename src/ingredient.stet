@@ -17,6 +17,22 @@ pub data Ingredient {
   puzzle: Puzzle? = none,
 }
 
+pub Ingredient is Shown {
+  fn text(self) -> Text {
+    var parts = List<Text>()
+    if @quantity.amount is some(count) { parts.push("amount {count}") }
+    if @quantity.unit is some(unit) { parts.push("unit {unit.name}") }
+    if @quantity.package is some(size) { parts.push("size {size}") }
+    for extra in @extras {
+      parts.push("{extra.link.name.replace("_", " ")} {extra.measure}")
+    }
+
+    parts.push("food {@food}")
+    if @preparation != "" { parts.push("preparation {@preparation}") }
+    parts.join("; ")
+  }
+}
+
 pub table Puzzle    | explanation: Str {
   count_or_size     | "its first number could be a count, or part of the package's size"
   no_count          | "it gives a size but doesn't say how many, so it has no amount"

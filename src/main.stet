@@ -2,13 +2,15 @@
 import cli
 import io
 import system
-import ./card
-import ./labeling
 import ./post
+import ./report
 import ./text_card
 
 // Finds the recipe in a blog post, and prints it as a card.
-data Options { post: cli.FileOrDash }
+data Options {
+  post: cli.FileOrDash,
+  explain: Bool,  // print each block's label, clues and parts in place of the card
+}
 
 Options is cli.Cli { post as "POST" }
 
@@ -34,12 +36,11 @@ fn run(options: Options) -> Outcome {
     return complain(:unreadable, "{name}: isn't UTF-8, or in a charset that it names")
   }
 
-  recipe = card.make(labeling.label_all(post.blocks(name, source))) catch refusal {
-    return complain(:no_card, "{name}: no card, because {refusal.explanation}")
-  }
-
-  io.write_stdout(text_card.render(recipe)) catch e { return complain(:unwritten, e.unquoted()) }
-  :done
+  found = report.of(name, source)
+  page = if options.explain { text_card.explain(found) } else { text_card.render([found]) }
+  io.write_stdout(page) catch e { return complain(:unwritten, e.unquoted()) }
+  refusal = found.refusal else return :done
+  complain(:no_card, "{name}: no card, because {refusal.explanation}")
 }
 
 fn main() -> u8 {

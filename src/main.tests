@@ -27,8 +27,9 @@ fn with_posts(scene: fn()) {
 
 test "a post becomes a card" with scenarios {
   with_posts(() => {
-    expect run_command("posts/toast.md") == CommandResult { stdout: toast_card }
-    expect run_command("-", input: toast) == CommandResult { stdout: toast_card }
+    expect run_command("posts/toast.md")
+      == CommandResult { stdout: "From posts/toast.md\n{toast_card}" }
+    expect run_command("-", input: toast) == CommandResult { stdout: "From -\n{toast_card}" }
   })
 }
 
@@ -44,5 +45,14 @@ test "a post that can't be read is reported" with scenarios {
   with_posts(() => {
     expect run_command("x")
       == CommandResult { exit_code: 2, stderr: "recipe-card: x: no such file or folder\n" }
+  })
+}
+
+test "--explain shows each block's label, and each ingredient's parts" with scenarios {
+  with_posts(() => {
+    shown = run_command("--explain posts/toast.md").stdout
+    expect shown.contains("3 | story: We were hungry.")
+    expect shown.contains("parts: amount 1/2; unit tablespoon; food butter")
+    expect run_command("--explain posts/lisbon.txt").stdout.contains("talks of travel")
   })
 }

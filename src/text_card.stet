@@ -1,10 +1,12 @@
 // Lays out a card as plain text, with the post's line numbers in the margin.
+import printf
 import unicode
 import unicode/wrapping
 import ./block { Block }
 import ./card { Card }
 import ./headings { Section }
 import ./ingredient
+import ./report { Report }
 
 const page_width = 80
 const margin_width = 7
@@ -12,7 +14,44 @@ const margin_width = 7
 // A longer quantity runs into its food, so that it doesn't push all the others across the page.
 const max_quantity_width = 24
 
-pub fn render(recipe: Card) -> Text {
+const max_quote_width = 66
+
+pub fn render(reports: [Report]) -> Text { reports.filter_map(render_post).join("\n") }
+
+fn render_post(post: Report) -> Text? {
+  if post.cards.is_empty() { return none }
+
+  var page = source_row(post) + post.cards.map(render_card).join("\n")
+  if not post.doubts.is_empty() { page.add("\nDoubtful choices\n") }
+  for doubt in post.doubts {
+    page.add(row(doubt.block, "", quote(doubt.block)) + wrapped("", "  ", doubt.explanation))
+  }
+
+  page
+}
+
+// Shows every block with its label and its clues.
+pub fn explain(post: Report) -> Text {
+  var page = source_row(post)
+  for found in post.blocks {
+    page.add(row(found.block, "{found.label.name}: ", found.block.text))
+    if found.label is :ingredient {
+      page.add(wrapped("", "  parts: ", "{ingredient.split(found.block.text)}"))
+    }
+
+    if not found.clues.is_empty() {
+      page.add(wrapped("", "  clues: ", found.clues.map(clue => clue.reason()).join("; ")))
+    }
+  }
+
+  page
+}
+
+fn source_row(post: Report) -> Text { "From {printf.replace_control_chars(post.name)}\n" }
+
+fn quote(source: Block) -> Text { "\"{unicode.truncate(source.text, max_quote_width)}\"" }
+
+fn render_card(recipe: Card) -> Text {
   var page = if recipe.title is some(title) {
     row(title, "", title.text)
   } else {
@@ -61,16 +100,16 @@ fn render_ingredients(lines: [Block]) -> Text {
 }
 
 fn row(source: Block, prefix: Str, text: Str) -> Text {
+  wrapped(source.line_numbers(), prefix, text)
+}
+
+fn wrapped(margin: Str, prefix: Str, text: Str) -> Text {
   indent = min(unicode.display_width(prefix), page_width / 2)
   room = page_width - margin_width - " | ".size - indent
   var page = ""
   for at, line in wrapping.at_spaces(text, F64(room), word => F64(unicode.display_width(word))) {
     page.add(
-      if at == 0 {
-        with_margin(source.line_numbers(), prefix + line)
-      } else {
-        own_row(" ".repeat(indent) + line)
-      }
+      if at == 0 { with_margin(margin, prefix + line) } else { own_row(" ".repeat(indent) + line) }
     )
   }
 

@@ -1,0 +1,75 @@
+// Explains the choices that could have gone the other way.
+import ./block { Block }
+import ./clues { Label }
+import ./ingredient
+import ./labeling { Labeled }
+
+pub data Doubt { block: Block, explanation: Text }
+
+// One weak clue is worth this many points.
+const close_margin = 2
+
+pub fn find(blocks: [Labeled]) -> List<Doubt> {
+  var doubts = List<Doubt>()
+  for found in blocks {
+    if doubtful_rival(found) is some(rival) {
+      doubts.push(Doubt { block: found.block, explanation: explain_label(found, rival) })
+    }
+
+    if found.label is not :ingredient { continue }
+    parts = ingredient.split(found.block.text)
+    if parts.puzzle is some(puzzle) {
+      doubts.push(Doubt {
+        block: found.block,
+        explanation: "Read as {parts}. But {puzzle.explanation}.",
+      })
+    }
+  }
+
+  doubts
+}
+
+// Returns another label that was plausible, if it would have changed the card's recipe.
+fn doubtful_rival(found: Labeled) -> Label? {
+  // Nothing that reads like part of a recipe is left out in silence.
+  claim if found.by_wording.is_recipe() and not found.label.is_recipe() { result is not none }
+
+  if matters(found.label, found.by_wording) { return found.by_wording }
+  if found.margin <= close_margin and matters(found.label, found.rival) { return found.rival }
+
+  has_amount = found.clues.has(:measured) or found.clues.has(:counted)
+  if found.label is :story and found.block.is_list_item() and has_amount {
+    :ingredient
+  } else {
+    none
+  }
+}
+
+fn matters(label: Label, rival: Label) -> Bool {
+  label != rival and (label.is_recipe() or rival.is_recipe())
+}
+
+fn explain_label(found: Labeled, rival: Label) -> Text {
+  var in_favor = reasons(found, found.label, rival)
+  if found.by_wording != found.label or in_favor.is_empty() {
+    in_favor.push("fits its neighbors better that way")
+  }
+
+  verb = if found.label is :story | :caption { "Left out" } else { "Taken" }
+  choice = "{verb} as {found.label.noun}, because it {in_prose(in_favor)}."
+  against = reasons(found, rival, found.label)
+  if against.is_empty() { return "{choice} It could be {rival.noun}." }
+  "{choice} It could be {rival.noun}, since it {in_prose(against)}."
+}
+
+// Returns the clues that favor `winner` over `loser`.
+fn reasons(found: Labeled, winner: Label, loser: Label) -> List<Text> {
+  found.clues
+    .filter(clue => clue.points(winner) > clue.points(loser))
+    .map(clue => Text(clue.reason()))
+}
+
+fn in_prose(phrases: [Text]) -> Text {
+  if phrases.size < 2 { return phrases.join("") }
+  "{phrases[..phrases.size - 1].join(", ")} and {phrases[phrases.size - 1]}"
+}

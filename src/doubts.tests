@@ -1,0 +1,33 @@
+import ./labeling
+import ./markdown
+
+fn doubts_in(source: Str) -> List<Text> {
+  find(labeling.label_all(markdown.blocks(source)))
+    .map(doubt => "{doubt.block.text}: {doubt.explanation}")
+}
+
+const recipe = "- 2 cups rice\n- 1 onion\n\n1. Fry the onion.\n2. Stir in the rice."
+
+test "a clear recipe raises no doubts" { expect doubts_in("We were hungry.\n\n{recipe}") == [] }
+
+test "a line that only its neighbors put on the card is explained" {
+  expect doubts_in("- Hing\n{recipe}") == [
+    "Hing: Taken as an ingredient, because it is only a few words, has a bullet and fits its "
+      + "neighbors better that way. It could be story.",
+  ]
+}
+
+test "a line that looks like an ingredient but is left out is explained" {
+  expect doubts_in("Beach bag:\n- Sunscreen\n- 2 lemons\n\n**Rice**\n{recipe}") == [
+    "2 lemons: Left out as story, because it is under a heading about travel and fits its "
+      + "neighbors better that way. It could be an ingredient, since it has a count, is only a "
+      + "few words, names a food and has a bullet.",
+  ]
+}
+
+test "an ambiguous package is explained" {
+  expect doubts_in("- 2-14 oz cans beans\n{recipe}") == [
+    "2-14 oz cans beans: Read as amount 2; unit can; size 14 ounce; food beans. But its first "
+      + "number could be a count, or part of the package's size.",
+  ]
+}
