@@ -2,17 +2,31 @@
 import cli
 import io
 import system
+import ./html_card
+import ./json_card
 import ./post
-import ./report
+import ./report { Report }
 import ./text_card
 
 // Finds the recipe in a blog post, and prints it as a card.
 data Options {
   post: cli.FileOrDash,
-  explain: Bool,  // print each block's label, clues and parts in place of the card
-}
+  format: Format = :text,  // html is for printing, and json has each ingredient's parts
+  explain: Bool,           // print each block's label, clues and parts in place of the card
+} where not explain or format is :text, "--explain only prints text"
 
-Options is cli.Cli { post as "POST" }
+Options is cli.Cli { post as "POST", format as "-f --format" }
+
+type Format = text | html | json
+
+fn render(reports: [Report], options: Options) -> Text {
+  match options.format {
+    :text if options.explain => reports.map(text_card.explain).join("\n")
+    :text => text_card.render(reports)
+    :html => html_card.render(reports)
+    :json => json_card.render(reports)
+  }
+}
 
 table Outcome | exit_code: u8 {
   done        | 0
@@ -37,7 +51,7 @@ fn run(options: Options) -> Outcome {
   }
 
   found = report.of(name, source)
-  page = if options.explain { text_card.explain(found) } else { text_card.render([found]) }
+  page = render([found], options)
   io.write_stdout(page) catch e { return complain(:unwritten, e.unquoted()) }
   refusal = found.refusal else return :done
   complain(:no_card, "{name}: no card, because {refusal.explanation}")

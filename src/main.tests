@@ -1,4 +1,5 @@
 // These tests run the real main on a simulated machine.
+import json
 import server/scenarios { CommandResult, run_command }
 
 const toast = "# Toast\n\nWe were hungry.\n\n2 slices bread\n½ tbsp butter\n\nToast the bread.\n"
@@ -54,5 +55,30 @@ test "--explain shows each block's label, and each ingredient's parts" with scen
     expect shown.contains("3 | story: We were hungry.")
     expect shown.contains("parts: amount 1/2; unit tablespoon; food butter")
     expect run_command("--explain posts/lisbon.txt").stdout.contains("talks of travel")
+  })
+}
+
+test "an HTML card shows a post's words, and never runs them" with scenarios {
+  with_posts(() => {
+    page = run_command("-f html -", input: toast.replace("butter", "butter &lt;script&gt;")).stdout
+    expect page.contains("<li><small>[6] </small><b>½ tbsp</b> butter &lt;script&gt;</li>")
+    expect run_command("-f html posts/lisbon.txt").stdout == ""
+  })
+}
+
+test "JSON has each ingredient's exact parts" with scenarios {
+  with_posts(() => {
+    input = toast.replace("½ tbsp butter", "⅓-½ (14.5 oz) can beans, drained")
+    printed = run_command("-f json -", input: input).stdout
+    posts = json.parse(printed)
+    line = posts.root().item(0).at("cards").item(0).at("ingredients").item(0).at("lines").item(1)
+    parts = line.at("parts")
+    expect line.at("first_line").int() == 6
+    expect parts.at("amount").at("value").text() == "1/3"
+    expect parts.at("amount").at("up_to").text() == "1/2"
+    expect parts.at("unit").text() == "can"
+    expect parts.at("package_size").at("amount").at("value").text() == "29/2"
+    expect parts.at("food").text() == "beans"
+    expect parts.at("preparation").text() == "drained"
   })
 }
