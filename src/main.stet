@@ -1,23 +1,108 @@
-// The command: reads a post and prints its card.
+// The command: finds the posts, and prints or saves their cards. Only this module uses files.
 import cli
 import io
+import printf
 import system
+import ./card_files
 import ./html_card
 import ./json_card
 import ./post
 import ./report { Report }
 import ./text_card
 
-// Finds the recipe in a blog post, and prints it as a card.
+// Finds the recipe in each blog post, and writes it as a card. A POST is a file of HTML, Markdown
+// or text, a folder of those, or - for standard input.
 data Options {
-  post: cli.FileOrDash,
+  posts: Posts,
   format: Format = :text,  // html is for printing, and json has each ingredient's parts
+  out: cli.File?,          // save a file for each post in this folder, in place of printing
   explain: Bool,           // print each block's label, clues and parts in place of the card
-} where not explain or format is :text, "--explain only prints text"
+} where not explain or (format is :text and out is none), "--explain only prints text"
 
-Options is cli.Cli { post as "POST", format as "-f --format" }
+Options is cli.Cli {
+  posts as "POST", format as "-f --format", out as "-o --out FOLDER"
+}
 
-type Format = text | html | json
+type Posts = List<cli.FileOrDash> where it.size > 0
+
+table Format | extension: Str {
+  text       | "txt"
+  html       | "html"
+  json       | "json"
+}
+
+table Problem | exit_code: u8 {
+  no_card     | 1
+  unreadable  | 2
+  unwritten   | 3
+}
+
+// A problem with one post doesn't stop the others. The worst one decides the exit code.
+type Status { exit_code: u8 = 0 }
+
+fn Status.complain(edit self, problem: Problem, message: Str) {
+  code = io.report(problem.exit_code, "recipe-card: {system.unquoted_line(message)}")
+  @exit_code = max(@exit_code, code)
+}
+
+// Standard input has no path. `short_name` leaves out the folder that was named.
+data Source { path: Path?, name: Text, short_name: Text }
+
+fn find_sources(argument: cli.FileOrDash, edit status: Status) -> List<Source> {
+  path = argument.path()
+    else return [Source { path: none, name: "standard input", short_name: "recipe" }]
+  name = argument.text()
+  if io.stat(path)?.kind != :folder {
+    if not card_files.is_card(name) {
+      return [Source { path, name, short_name: card_files.file_name(name) }]
+    }
+
+    status.complain(:unreadable, "{name}: is named as a card, and not as a post")
+    return []
+  }
+
+  entries = io.walk(
+    path,
+    enter: below => not card_files.file_name(below).starts_with("."),
+    on_failure: (_, failure) => status.complain(:unreadable, failure.unquoted()),
+  )
+  sources = entries.filter(is_post).map(entry => {
+    Source {
+      path: entry.path,
+      name: "{name.trim_suffix("/")}/{entry.name}",
+      short_name: entry.name,
+    }
+  })
+
+  if sources.is_empty() { status.complain(:no_card, "{name}: has no posts") }
+  sources
+}
+
+fn is_post(entry: io.WalkEntry) -> Bool {
+  entry.stat.kind is not :folder
+    and post.syntax_by_name(entry.name) is not none
+    and not card_files.is_card(entry.name)
+    and not card_files.file_name(entry.name).starts_with(".")
+}
+
+fn examine(source: Source, edit status: Status) -> Report? {
+  bytes = (io.reader_or_stdin(source.path).read_all()) catch e {
+    status.complain(:unreadable, e.unquoted())
+    return none
+  }
+
+  text = post.decode(bytes) catch _ {
+    status.complain(:unreadable, "{source.name}: isn't in UTF-8, or in a charset that it names")
+    return none
+  }
+
+  found = report.of(source.name, text)
+  if found.refusal is some(refusal) {
+    status.complain(:no_card, "{source.name}: no card, because {refusal.explanation}")
+  }
+
+  found
+}
 
 fn render(reports: [Report], options: Options) -> Text {
   match options.format {
@@ -28,36 +113,40 @@ fn render(reports: [Report], options: Options) -> Text {
   }
 }
 
-table Outcome | exit_code: u8 {
-  done        | 0
-  no_card     | 1
-  unreadable  | 2
-  unwritten   | 3
-}
-
-fn complain(outcome: Outcome, message: Str) -> Outcome {
-  _ = io.report(outcome.exit_code, "recipe-card: {system.unquoted_line(message)}")
-  outcome
-}
-
-fn run(options: Options) -> Outcome {
-  name = options.post.text()
-  bytes = (io.reader_or_stdin(options.post.path()).read_all()) catch e {
-    return complain(:unreadable, e.unquoted())
-  }
-
-  source = post.decode(bytes) catch _ {
-    return complain(:unreadable, "{name}: isn't UTF-8, or in a charset that it names")
-  }
-
-  found = report.of(name, source)
-  page = render([found], options)
-  io.write_stdout(page) catch e { return complain(:unwritten, e.unquoted()) }
-  refusal = found.refusal else return :done
-  complain(:no_card, "{name}: no card, because {refusal.explanation}")
+fn save(found: Report, folder: Path, name: Str, options: Options) {
+  io.make_folders(folder)
+  path: Path = "{folder}/{name}"
+  io.save(path, render([found], options))
+  summary = "{found.cards.size.with_noun("card", "cards")}, {found.doubts.size.with_noun("doubt", "doubts")}"
+  io.write_stdout("{printf.replace_control_chars(path.display())}: {summary}\n")
 }
 
 fn main() -> u8 {
   options = cli.read<Options>("recipe-card") catch e { return cli.report(e) }
-  run(options).exit_code
+  var status = Status {}, sources = List<Source>()
+  for argument in options.posts {
+    sources.append(find_sources(argument, edit status)) catch e {
+      status.complain(:unreadable, e.unquoted())
+    }
+  }
+
+  var names = card_files.Names(), to_print = List<Report>()
+  for source in sources {
+    name = names.assign(source.short_name, options.format.extension)
+    found = examine(source, edit status) else continue
+    match options.out {
+      none => to_print.push(found)
+      some(folder) => if not found.cards.is_empty() {
+        save(found, folder.path(), name, options) catch e {
+          status.complain(:unwritten, e.unquoted())
+        }
+      }
+    }
+  }
+
+  if options.out is none {
+    io.write_stdout(render(to_print, options)) catch e { status.complain(:unwritten, e.unquoted()) }
+  }
+
+  status.exit_code
 }

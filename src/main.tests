@@ -1,6 +1,6 @@
 // These tests run the real main on a simulated machine.
 import json
-import server/scenarios { CommandResult, run_command }
+import server/scenarios { CommandResult, check_all_or_nothing, read_file, run_command, write_file }
 
 const toast = "# Toast\n\nWe were hungry.\n\n2 slices bread\n½ tbsp butter\n\nToast the bread.\n"
 const lisbon: [u8] = embed "../examples/lisbon.txt"
@@ -30,7 +30,8 @@ test "a post becomes a card" with scenarios {
   with_posts(() => {
     expect run_command("posts/toast.md")
       == CommandResult { stdout: "From posts/toast.md\n{toast_card}" }
-    expect run_command("-", input: toast) == CommandResult { stdout: "From -\n{toast_card}" }
+    expect run_command("-", input: toast)
+      == CommandResult { stdout: "From standard input\n{toast_card}" }
   })
 }
 
@@ -81,4 +82,38 @@ test "JSON has each ingredient's exact parts" with scenarios {
     expect parts.at("food").text() == "beans"
     expect parts.at("preparation").text() == "drained"
   })
+}
+
+test "a folder gets a card for each recipe, whatever else is in it" with scenarios {
+  with_posts(() => {
+    write_file("posts/broken.txt", [0xff])
+    write_file("posts/photo.jpg", [0xff])
+    write_file("posts/toast.txt", toast.replace("butter", "jam"))
+    ran = run_command("posts --out cards")
+    expect ran.stdout
+      == "cards/toast.card.txt: 1 card, 0 doubts\ncards/toast-2.card.txt: 1 card, 0 doubts\n"
+    expect ran.exit_code == 2 and ran.stderr.lines().size == 2
+    expect read_file("cards/toast.card.txt") == "From posts/toast.md\n{toast_card}"
+    expect read_file("cards/lisbon.card.txt") is none
+  })
+}
+
+test "cards can sit beside their posts, and are never read as posts" with scenarios {
+  with_posts(() => {
+    write_file("posts/toast.txt", toast)
+    first = run_command("posts -o posts")
+    expect run_command("posts -o posts") == first
+    expect read_file("posts/toast.txt") == toast
+    expect run_command("posts/toast.card.txt").exit_code == 2
+  })
+}
+
+test "a card that can't be saved is reported" with scenarios {
+  with_posts(() => {
+    expect run_command("posts/toast.md -o posts/lisbon.txt").exit_code == 3
+  })
+}
+
+test "whatever fails, a card is whole or absent" with scenarios {
+  with_posts(() => check_all_or_nothing("posts/toast.md -o posts"))
 }
