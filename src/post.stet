@@ -2,6 +2,7 @@
 import extra/mime
 import ./block { Block }
 import ./markdown
+import ./run_ins
 import ./web_page
 
 pub type Syntax = html | text
@@ -25,7 +26,8 @@ pub fn decode(bytes: [u8]) -> Text {
 
 pub fn blocks(name: Str, source: Str) -> List<Block> {
   text = source.replace("\r\n", "\n").replace("\r", "\n")
-  if is_web_page(name, text) { web_page.blocks(text) } else { markdown.blocks(text) }
+  found = if is_web_page(name, text) { web_page.blocks(text) } else { markdown.blocks(text) }
+  found.flat_map(run_ins.separate)
 }
 
 // WordPress stores a post with tags for lists and bold text but none for paragraphs, so it's read
