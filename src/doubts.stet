@@ -1,6 +1,7 @@
 // Explains the choices that could have gone the other way.
 import ./block { Block }
 import ./clues { Label }
+import ./conviction { Refusal }
 import ./ingredient
 import ./labeling { Labeled }
 
@@ -27,6 +28,17 @@ pub fn find(blocks: [Labeled]) -> List<Doubt> {
   }
 
   doubts
+}
+
+// Says why a stretch of a post got no card, if any of it looked like a recipe.
+pub fn about_refusal(blocks: [Labeled], refusal: Refusal) -> Doubt? {
+  first = try blocks.first_where(found => found.label.is_recipe())
+  last = try blocks.last_where(found => found.label.is_recipe())
+  stretch = "From here to line {last.block.last_line}"
+  Doubt {
+    block: first.block,
+    explanation: "{stretch} looks like a recipe, but {refusal.explanation}.",
+  }
 }
 
 // Returns another label that was plausible, if it would have changed the card's recipe.

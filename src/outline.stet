@@ -99,7 +99,7 @@ fn is_name(found: Labeled) -> Bool {
       | ["recipe"]
 }
 
-pub fn names_dish(found: Labeled) -> Bool {
+fn names_dish(found: Labeled) -> Bool {
   said = words.of(found.block.text)
   is_name(found) and (lexicon.dishes.occurs_in(said) or lexicon.foods.occurs_in(said))
 }

@@ -2,8 +2,11 @@
 import ./card { Card }
 import ./conviction { Refusal }
 import ./doubts { Doubt }
+import ./headings
 import ./labeling { Labeled }
+import ./lexicon
 import ./post
+import ./words
 
 // `refusal` says why there are no cards.
 pub data Report {
@@ -16,10 +19,63 @@ pub data Report {
 
 pub fn of(name: Str, source: Str) -> Report {
   blocks = labeling.label_all(post.blocks(name, source))
-  found = doubts.find(blocks)
-  recipe = card.make(blocks) catch refusal {
-    return Report { name, blocks, cards: [], refusal, doubts: found }
+  var cards = List<Card>(), found = List<Doubt>(), last_refusal: Refusal? = none, start = 0
+  for end in recipe_ends(blocks) {
+    stretch = blocks[start..end]
+    start = end
+    recipe = card.make(stretch) catch refusal {
+      last_refusal = refusal
+      if doubts.about_refusal(stretch, refusal) is some(doubt) { found.push(doubt) }
+      continue
+    }
+
+    cards.push(recipe)
+    found.append(doubts.find(stretch))
   }
 
-  Report { name, blocks, cards: [recipe], refusal: none, doubts: found }
+  Report {
+    name,
+    blocks,
+    refusal: if cards.is_empty() { last_refusal } else { none },
+    cards,
+    doubts: found,
+  }
+}
+
+// Cuts a post into a stretch for each recipe, and returns where each one ends.
+fn recipe_ends(blocks: [Labeled]) -> List<Size> {
+  var ends = List<Size>(), gap_start = 0, follows_steps = false, has_ingredients = false
+  for at, found in blocks {
+    if not found.label.is_recipe() { continue }
+    if found.label is :ingredient
+        and follows_steps
+        and next_recipe_in(blocks[gap_start..at]) is some(offset) {
+      ends.push(gap_start + offset)
+    }
+
+    // A step that comes before any ingredients, such as "Preheat the oven", ends nothing.
+    if found.label is :ingredient { has_ingredients = true }
+    if found.label is not :note { follows_steps = has_ingredients and found.label is :step }
+    gap_start = at + 1
+  }
+
+  ends + [blocks.size]
+}
+
+// `gap` lies between a step and more ingredients. Those are for another recipe if they have a title
+// or their own "Ingredients" heading, unless they're for a part of this one, such as its frosting.
+fn next_recipe_in(gap: [Labeled]) -> Size? {
+  var is_titled = false, is_part = false
+  for found in gap {
+    if found.label is not :heading { continue }
+    if headings.names_part(found.block.text) {
+      is_part = true
+    } else if lexicon.dishes.occurs_in(words.of(found.block.text)) {
+      is_titled = true
+    }
+  }
+
+  is_announced = gap.any(found => headings.section_named(found.block.text) == :ingredients)
+  if not is_titled and (is_part or not is_announced) { return none }
+  gap.find_where(found => found.label is :heading | :section)
 }
