@@ -1,7 +1,7 @@
 // The evidence about what a block is, and how much each piece of it counts.
 import ./block { Block }
 import ./headings
-import ./ingredient
+import ./ingredient { Ingredient }
 import ./lexicon
 import ./words { Vocabulary }
 
@@ -31,10 +31,12 @@ pub table Clue      | story: Int | caption: Int | ingredient: Int | step: Int | 
   everyday_order    | 0          | 0            | -3              | 3         | 1
   cooking_verb      | 0          | 0            | 0               | 3         | 1
   kitchen_talk      | 0          | 0            | 0               | 1         | 1
-  advice            | 0          | 0            | 0               | 0         | 5
+  timing            | 0          | 0            | 0               | 2         | 0
+  advice            | 0          | 0            | 0               | 0         | 6
   marked_note       | 0          | 0            | 0               | -4        | 9
   first_person      | 2          | 0            | 0               | 0         | 1
   memory            | 4          | 2            | 0               | 0         | 0
+  hearsay           | 3          | 0            | 0               | 0         | 0
   travel            | 8          | 4            | 0               | 0         | -4
   blog_talk         | 7          | 0            | 0               | 0         | 0
   under_photo       | 0          | 2            | 0               | 0         | 0
@@ -58,10 +60,12 @@ pub table Clue.reason(self) -> Str {
   :everyday_order    => "gives an instruction"
   :cooking_verb      => "has a cooking verb"
   :kitchen_talk      => "mentions food or the kitchen"
+  :timing            => "gives a time or a temperature"
   :advice            => "talks of storing or substituting"
   :marked_note       => "is marked as a note"
   :first_person      => "is in the first person"
   :memory            => "talks of family or the past"
+  :hearsay           => "says what others do, or what might be done"
   :travel            => "talks of travel"
   :blog_talk         => "talks to the blog's readers"
   :under_photo       => "is just under a photo"
@@ -128,8 +132,7 @@ fn as_ingredient(text: Str) -> List<Clue> {
     clues.push(:counted)
   }
 
-  is_long = food.size > max_fragment_words or text.bytes is [.., '.' | '!' | '?']
-  if lexicon.sentence_words.occurs_in(food) or (is_long and parts.lead == "") {
+  if is_sentence(text, parts, food) {
     clues.push(:sentence)
   } else {
     clues.push(:fragment)
@@ -137,6 +140,20 @@ fn as_ingredient(text: Str) -> List<Clue> {
   }
 
   clues
+}
+
+fn is_sentence(text: Str, parts: Ingredient, food: [Text]) -> Bool {
+  has_stop = text.bytes is [.., '.' | '!' | '?']
+  if parts.lead != "" {
+    return lexicon.sentence_words.occurs_in(food) and (has_stop or parts.quantity.unit is none)
+  }
+
+  if lexicon.sentence_words.occurs_in(food) or food.size > max_fragment_words { return true }
+
+  // "Salt, to taste." is an ingredient despite its period.
+  has_stop
+    and not (lexicon.foods.occurs_in(food)
+      and words.of(parts.preparation) is [_] | ["to" | "for", _])
 }
 
 fn as_instruction(text: Str, found: [Text], may_be_food: Bool) -> List<Clue> {
@@ -157,6 +174,7 @@ fn as_instruction(text: Str, found: [Text], may_be_food: Bool) -> List<Clue> {
       clues.push(:kitchen_talk)
     }
 
+    if lexicon.timing_words.occurs_in(found) or text.contains("°") { clues.push(:timing) }
     if lexicon.advice_words.occurs_in(found) { clues.push(:advice) }
   }
 
@@ -165,8 +183,10 @@ fn as_instruction(text: Str, found: [Text], may_be_food: Bool) -> List<Clue> {
 }
 
 fn first_verb(clause: Str) -> Text? {
-  found = words.of(clause)
-  found.first_where(word => not openers.has(word))
+  found = words.of(clause).filter(word => not openers.has(word))
+  is_food =
+    found is ["brown", "sugar" | "rice", ..] | ["cream"] | ["cream", "cheese" | "and" | "or", ..]
+  if is_food { none } else { found.first() }
 }
 
 // These verbs begin the names of foods too.
@@ -203,6 +223,7 @@ fn as_story(found: [Text]) -> List<Clue> {
   var clues = List<Clue>()
   if lexicon.first_person.occurs_in(found) { clues.push(:first_person) }
   if lexicon.memories.occurs_in(found) { clues.push(:memory) }
+  if found is ["they" | "he" | "she", ..] or lexicon.plans.occurs_in(found) { clues.push(:hearsay) }
   if lexicon.travel_words.occurs_in(found) { clues.push(:travel) }
   if lexicon.blog_talk.occurs_in(found) { clues.push(:blog_talk) }
   clues

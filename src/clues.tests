@@ -9,6 +9,9 @@ test clues_in {
   "2 eggs (my aunt used 3)"   => "counted fragment names_food"
   "3 pairs of socks"          => "counted fragment travel"
   "Brown sugar"               => "fragment names_food"
+  "Salt to taste."            => "fragment names_food"
+  "Brown sugar is best."      => "sentence kitchen_talk"
+  "Into a tin, 50 mins."      => "sentence kitchen_talk timing"
   "Brown the onions"          => "sentence cooking_order kitchen_talk"
   "1. In a bowl, whisk well." => "sentence cooking_order kitchen_talk numbered"
   "Then I bake it."           => "sentence cooking_verb first_person"

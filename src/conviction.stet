@@ -32,7 +32,9 @@ fn is_measured_food(found: Labeled) -> Bool {
 }
 
 fn is_cooking_step(found: Labeled) -> Bool {
-  found.label is :step and (found.clues.has(:cooking_order) or found.clues.has(:cooking_verb))
+  found.label is :step
+    and not found.clues.has(:hearsay)
+    and (found.clues.has(:cooking_order) or found.clues.has(:cooking_verb))
 }
 
 const all_ingredients = Vocabulary("all dry everything ingredients together")

@@ -17,3 +17,8 @@ test "a post that only resembles a recipe is refused" {
   expect verdict("- 2 apples\n- 2 l water\n\n1. Put the apples in a bag.") == :no_cooking
   expect verdict("- 2 lb apples\n- 6 eggs\n\n1. Beat the crowds.") == :unrelated_steps
 }
+
+test "cooking that's only watched or planned isn't a recipe" {
+  expect verdict("- 2 lb kale\n- 6 eggs\n\nThey chop the kale, and fry it.") == :no_cooking
+  expect verdict("- 2 lb kale\n- 6 eggs\n\nI'll try to bake the kale.") == :no_cooking
+}

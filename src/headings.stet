@@ -22,7 +22,7 @@ const max_heading_words = 8
 
 // Returns the section that a heading such as "Here's what you'll need:" opens.
 pub fn section_named(text: Str) -> Section? {
-  found = words.of(text)
+  found = words.of(if text.trim_suffix(":").ends_with(")") { text.cut('(').0 } else { text })
   if found.size > max_heading_words { return none }
   name = found.filter(word => not padding.has(word)).join(" ")
   if name is "how to make" | "how to make it" | "how to make them" { return :steps }
@@ -69,10 +69,10 @@ pub fn looks_like_heading(block: Block) -> Bool {
 
 // Whether a heading names one part of a dish, as "Dough" and "For the apples" do.
 pub fn names_part(text: Str) -> Bool {
-  found = words.of(text).filter(word => word != "the")
+  found = words.of(text).filter(word => word is not "the" | "optional" | "ingredients")
   match found {
-    ["for" | "to", _, ..] | ["cake"] | ["dry" | "wet", "ingredients"] => true
-    [part, "ingredients"] | [part] | [_, part] => lexicon.parts_of_dishes.has(part)
+    ["for" | "to", _, ..] | ["cake" | "dry" | "wet"] => true
+    [part] | [_, part] => lexicon.parts_of_dishes.has(part)
     else => false
   }
 }

@@ -3,6 +3,7 @@ import ./markdown
 test section_named {
   "INGREDIENTS"                 => :ingredients
   "Here’s what you’ll need:"    => :ingredients
+  "ingredients (for one loaf)"  => :ingredients
   "What you do"                 => :steps
   "How to make it"              => :steps
   "A few tips"                  => :notes

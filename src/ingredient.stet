@@ -46,14 +46,14 @@ const preparations = Vocabulary("""
   deveined diced divided drained grated halved hulled juiced julienned mashed melted minced packed
   peeled pitted quartered rinsed seeded shredded sifted sliced smashed snipped soaked softened
   squeezed thawed toasted torn trimmed warmed whisked zested
-  coarsely finely firmly freshly lightly loosely roughly thickly thinly very well
+  coarsely finely firmly freshly lightly loosely roughly thickly thinly
   """)
 
 // A comma after one of these doesn't end the food's name.
 const descriptions =
   Vocabulary("boneless skinless bone-in skin-on large small medium ripe firm cold fresh raw")
 
-const remark_openers = Vocabulary("for to at as plus optional such preferably - – — --")
+const remark_openers = Vocabulary("for to at as if plus optional such preferably - – — --")
 
 pub fn split(line: Str) -> Ingredient {
   var ingredient = split_amount_first(line) else split_amount_later(line) else {
@@ -104,6 +104,11 @@ fn split_amount_later(line: Str) -> Ingredient? {
 
   name = before.trim_end()
   reading = try quantity.read(from_number)
+  after = from_number[reading.end..]
+
+  // In "Rice, 20 minutes", the number doesn't count the food.
+  if reading.quantity.unit is none and after.trim_start().bytes is ['a'..='z', ..] { return none }
+
   is_set_off = [":", ",", "(", " -", "–", "—"].any(mark => name.ends_with(mark))
   ends_line = before.ends_with(" ") and reading.end == from_number.size
 
@@ -115,7 +120,6 @@ fn split_amount_later(line: Str) -> Ingredient? {
   }
 
   (food, preparation) = split_food(tidy(name.trim_suffix("(")), is_packaged: false)
-  after = line[before.size + reading.end..]
   remark = if name.ends_with("(") { after.replace_first(")", "") } else { Text(after) }
   measured(reading, line, food, joined(preparation, remark))
 }
@@ -187,6 +191,7 @@ fn split_food(text: Str, is_packaged: Bool) -> (Text, Text) {
 
 fn leads_food(keys: [Text], at: Size, is_packaged: Bool) -> Bool {
   if keys[at].starts_with("(") { return true }
+  if keys[at] is "very" | "well" { return not is_packaged and preparations.has(keys[at + 1]) }
   not is_packaged
     and (preparations.has(keys[at])
       or (at > 0 and keys[at] is "and" | "or")

@@ -15,6 +15,7 @@ test parts {
   "1 cup (packed) brown sugar"               => "1|cup||brown sugar|packed"
   "1 cup (120 g) of flour"                   => "1|cup||flour|"
   "1 lb boneless, skinless thighs, cubed"    => "1|pound||boneless, skinless thighs|cubed"
+  "3 very ripe figs if you have them"        => "3|||very ripe figs|if you have them"
   "1 lb ground beef"                         => "1|pound||ground beef|"
   "Freshly ground pepper, to taste"          => "|||pepper|Freshly ground, to taste"
   "2 (14.5 oz) cans diced tomatoes, drained" => "2|can|29/2 ounce|diced tomatoes|drained"

@@ -54,10 +54,13 @@ pub const everyday_verbs = Vocabulary("""
   """)
 
 pub const kitchen_words = Vocabulary.with_plurals("""
-  batter blender boil bowl bubbling degree dough foil fridge golden griddle heat lid minute mixer
+  batter blender boil bowl bubbling dough foil fridge golden griddle heat lid mixer
   mixture oven pan parchment pot processor rack refrigerator saucepan skillet smooth spatula tender
-  thickened tray wok
+  thickened tin tray wok
   """)
+
+pub const timing_words =
+  Vocabulary("degrees hour hours hr hrs min mins minute minutes oven seconds")
 
 pub const advice_words = Vocabulary("""
   ahead airtight alternatively doubles freezer freezes instead keeps leftover leftovers omit reheat
@@ -71,6 +74,8 @@ pub const memories = Vocabulary("""
   husband kids loved mom mother neighbor remember said she sister son story told took was weekend
   went were wife year years yesterday
   """)
+
+pub const plans = Vocabulary("i'll planning someday tomorrow we'll")
 
 pub const travel_words = Vocabulary.with_plurals("""
   adapter airport backpack beach bus camera cash castle cathedral charger euro ferry flight hike
