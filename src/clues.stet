@@ -47,6 +47,11 @@ pub table Clue      | story: Int | caption: Int | ingredient: Int | step: Int | 
   under_steps       | 0          | 0            | 0               | 2         | 0
   under_notes       | 0          | 0            | 0               | -3        | 3
   under_travel      | 4          | 0            | 0               | 0         | 0
+  under_other_list  | 0          | 0            | -20             | -2        | -4
+  among_travel      | 2          | 0            | 0               | 0         | -2
+  among_unmeasured  | 0          | 0            | -6              | 0         | 0
+  uses_ingredient   | 0          | 0            | 0               | 2         | 1
+  introduces_list   | 0          | 0            | 0               | 6         | 0
 }
 
 pub table Clue.reason(self) -> Str {
@@ -76,6 +81,11 @@ pub table Clue.reason(self) -> Str {
   :under_steps       => "is under a heading for steps"
   :under_notes       => "is under a heading for notes"
   :under_travel      => "is under a heading about travel"
+  :under_other_list  => "is under a heading for equipment, nutrition or links"
+  :among_travel      => "is in a list about travel"
+  :among_unmeasured  => "is in a list with no amounts"
+  :uses_ingredient   => "mentions a food that was listed"
+  :introduces_list   => "leads into a list of ingredients"
 }
 
 pub fn Clue.points(self, label: Label) -> Int {

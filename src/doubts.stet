@@ -12,8 +12,8 @@ const close_margin = 2
 
 pub fn find(blocks: [Labeled]) -> List<Doubt> {
   var doubts = List<Doubt>()
-  for found in blocks {
-    if doubtful_rival(found) is some(rival) {
+  for at, found in blocks {
+    if (doubtful_rival(found) else interrupted_label(at, blocks)) is some(rival) {
       doubts.push(Doubt { block: found.block, explanation: explain_label(found, rival) })
     }
 
@@ -52,6 +52,17 @@ fn doubtful_rival(found: Labeled) -> Label? {
   has_amount = found.clues.has(:measured) or found.clues.has(:counted)
   if found.label is :story and found.block.is_list_item() and has_amount {
     :ingredient
+  } else {
+    none
+  }
+}
+
+// If this block is an aside in the middle of the ingredients or the steps, returns their label.
+fn interrupted_label(at: Size, blocks: [Labeled]) -> Label? {
+  before = (try blocks.get(at - 1)).label
+  after = (try blocks.get(at + 1)).label
+  if blocks[at].label is :story and before.is_recipe() and after is :ingredient | :step {
+    after
   } else {
     none
   }

@@ -19,9 +19,9 @@ test "a line that only its neighbors put on the card is explained" {
 
 test "a line that looks like an ingredient but is left out is explained" {
   expect doubts_in("Beach bag:\n- Sunscreen\n- 2 lemons\n\n**Rice**\n{recipe}") == [
-    "2 lemons: Left out as story, because it is under a heading about travel and fits its "
-      + "neighbors better that way. It could be an ingredient, since it has a count, is only a "
-      + "few words, names a food and has a bullet.",
+    "2 lemons: Left out as story, because it is under a heading about travel, is in a list "
+      + "about travel and fits its neighbors better that way. It could be an ingredient, since it "
+      + "has a count, is only a few words, names a food and has a bullet.",
   ]
 }
 
@@ -30,4 +30,10 @@ test "an ambiguous package is explained" {
     "2-14 oz cans beans: Read as amount 2; unit can; size 14 ounce; food beans. But its first "
       + "number could be a count, or part of the package's size.",
   ]
+}
+
+test "an aside that's cut from the steps is mentioned" {
+  [doubt] = doubts_in(recipe.replace("2. ", "\nMy mother was here.\n\n2. "))
+    else panic("expected one doubt")
+  expect doubt.starts_with("My mother was here.: Left out as story")
 }

@@ -15,7 +15,7 @@ const padding = Vocabulary("""
   """)
 
 const detail_names = Vocabulary(
-  "active bake chill cook cooking feeds makes prep preparation serves servings total yield yields"
+  "active bake calories chill cook cooking feeds makes prep preparation serves servings total yield yields"
 )
 
 const max_heading_words = 8
@@ -75,4 +75,17 @@ pub fn names_part(text: Str) -> Bool {
     [part] | [_, part] => lexicon.parts_of_dishes.has(part)
     else => false
   }
+}
+
+const other_lists = Vocabulary("""
+  also archive archives categories equipment labels nutrition nutritional ordered popular posts
+  recipes related tags tools
+  """)
+
+// Whether a heading is for a list that could be mistaken for ingredients.
+pub fn names_other_list(text: Str) -> Bool { other_lists.occurs_in(words.of(text)) }
+
+pub fn opens_comments(text: Str) -> Bool {
+  words.of(text) is ["comment" | "comments" | "responses" | "replies", ..]
+    | ["leave", "a", "reply" | "comment"]
 }

@@ -5,7 +5,8 @@
 import ./best_path { Offer, Zone, zone_count }
 import ./block { Block }
 import ./clues { Clue, Label }
-import ./headings { Section }
+import ./evidence { Evidence, ruled_out }
+import ./neighbors
 
 // `rival` is the next best label, and `margin` is how many points it lost by. `by_wording` is the
 // label that the block would get if it had no neighbors.
@@ -18,63 +19,31 @@ pub data Labeled {
   by_wording: Label,
 }
 
-// No clues add up to this many points.
-const ruled_out = -1000
-
 table points_in_zone(label: Label, zone: Zone) -> Int {
-  :story                                      | :intro or :interlude   => 2
-  :story                                      | :ingredients           => -3
-  :story                                      | :steps or :notes       => -2
-  :ingredient                                 | :ingredients           => 0
-  :ingredient                                 | _                      => ruled_out
-  :step                                       | :steps                 => 0
-  :step                                       | :ingredients           => -5
-  :step                                       | _                      => ruled_out
-  :note                                       | :notes                 => 0
-  :note                                       | :ingredients or :steps => -3
-  :note                                       | _                      => ruled_out
-  :caption or :section or :heading or :detail | _                      => 0
+  :story                                      | :intro or :interlude                 => 2
+  :story                                      | :ingredients                         => -3
+  :story                                      | :steps or :notes                     => -2
+  :ingredient                                 | :ingredients                         => 0
+  :ingredient                                 | _                                    => ruled_out
+  :step                                       | :steps                               => 0
+  :step                                       | :ingredients                         => -5
+  :step                                       | _                                    => ruled_out
+  :note                                       | :notes                               => 0
+  :note                                       | :ingredients or :steps or :interlude => -3
+  :note                                       | _                                    => ruled_out
+  :caption or :section or :heading or :detail | _                                    => 0
 }
 
-// What's known about a block before the zones are chosen. `certain` is a label that's beyond doubt.
-data Evidence { clues: List<Clue>, section: Section?, certain: Label? }
+const cost_of_listed_aside = 4
 
-fn Evidence.new(block: Block) -> Evidence {
-  if block.shape is :caption | :furniture | :page_title {
-    certain: Label = match block.shape {
-      :caption => :caption
-      :page_title => :heading
-      else => :story
-    }
-
-    return Evidence { clues: [], section: none, certain }
-  }
-
-  section = headings.section_named(block.text)
-  if section is not none { return Evidence { clues: [], section, certain: :section } }
-  if headings.is_detail(block.text) { return Evidence { clues: [], section, certain: :detail } }
-  Evidence { clues: clues.in_wording(block), section, certain: none }
-}
-
-fn Evidence.is_heading(self) -> Bool { @section is not none or @clues.has(:heading_like) }
-
-fn Evidence.points(self, label: Label) -> Int {
-  if @certain is some(certain) {
-    return if label == certain { 0 } else { ruled_out }
-  }
-
-  is_possible = match label {
-    :section | :detail => false
-    :heading => @clues.has(:heading_like)
-    :caption => @clues.has(:under_photo) or @clues.has(:caption_like)
-    :story | :ingredient | :step | :note => true
-  }
-
-  if is_possible { @clues.sum(clue => clue.points(label)) } else { ruled_out }
-}
-
-fn Evidence.points_in(self, label: Label, zone: Zone) -> Int {
-  @points(label) + points_in_zone(label, zone)
+fn points_in(known: Evidence, label: Label, zone: Zone) -> Int {
+  // An aside may come between two steps, but it's seldom an item of their list.
+  is_listed_aside = label is :story
+    and zone is :ingredients | :steps
+    and (known.clues.has(:bulleted) or known.clues.has(:numbered))
+  known.points(label)
+    + points_in_zone(label, zone)
+    - if is_listed_aside { cost_of_listed_aside } else { 0 }
 }
 
 fn best_label(points: fn(Label) -> Int) -> Label {
@@ -82,24 +51,24 @@ fn best_label(points: fn(Label) -> Int) -> Label {
 }
 
 pub fn label_all(blocks: [Block]) -> List<Labeled> {
-  var evidence = blocks.map(block => Evidence(block))
-  by_wording = evidence.map(known => {
+  var facts = blocks.map(block => Evidence(block))
+  by_wording = facts.map(known => {
     best_label(label => if label is :story {
-      known.points_in(label, :intro)
+      points_in(known, label, :intro)
     } else {
       known.points(label)
     })
   })
 
-  add_heading_clues(edit evidence, blocks)
-  choices = best_path.choose(List.filled_by(blocks.size, at => offer_at(at, blocks, evidence)))
+  neighbors.add_clues(edit facts, blocks)
+  choices = best_path.choose(List.filled_by(blocks.size, at => offer_at(at, blocks, facts)))
 
   List.filled_by(blocks.size, at => {
-    (label, rival, margin) = decide(evidence[at], choices[at])
+    (label, rival, margin) = decide(facts[at], choices[at])
     Labeled {
       block: blocks[at],
       label,
-      clues: evidence[at].clues,
+      clues: facts[at].clues,
       rival,
       margin,
       by_wording: by_wording[at],
@@ -109,12 +78,12 @@ pub fn label_all(blocks: [Block]) -> List<Labeled> {
 
 // Returns the label, its rival and the margin between them.
 fn decide(known: Evidence, choice: best_path.Choice) -> (Label, Label, Int) {
-  label = best_label(other => known.points_in(other, choice.zone))
+  label = best_label(other => points_in(known, other, choice.zone))
   var rival = label, margin = Int.max_value()
   for zone in Zone.all {
-    best = known.points_in(best_label(other => known.points_in(other, zone)), zone)
+    best = points_in(known, best_label(other => points_in(known, other, zone)), zone)
     for other in Label.all {
-      loss = choice.loss[Int(zone)] + best - known.points_in(other, zone)
+      loss = choice.loss[Int(zone)] + best - points_in(known, other, zone)
       if other != label and loss < margin {
         rival = other
         margin = loss
@@ -123,28 +92,6 @@ fn decide(known: Evidence, choice: best_path.Choice) -> (Label, Label, Int) {
   }
 
   (label, rival, margin)
-}
-
-// A heading speaks for the blocks under it. If they're a list, that's only until the list ends.
-fn add_heading_clues(edit evidence: [Evidence], blocks: [Block]) {
-  var current: Clue? = none, has_list = false
-  for at, block in blocks {
-    edit known = evidence[at]
-    if known.is_heading() {
-      has_list = false
-      current = match known.section {
-        some(:ingredients) => :under_ingredients
-        some(:steps) => :under_steps
-        some(:notes) => :under_notes
-        none if known.clues.has(:travel) => :under_travel
-        none if current != :under_travel and headings.names_part(block.text) => current
-        none => none
-      }
-    } else if known.certain is none {
-      if current is some(clue) and (block.is_list_item() or not has_list) { known.clues.push(clue) }
-      if block.is_list_item() { has_list = true }
-    }
-  }
 }
 
 table cost_of_change(from: Zone, to: Zone) -> Int {
@@ -161,15 +108,14 @@ table cost_of_change(from: Zone, to: Zone) -> Int {
 // This keeps the items of a list together, and a heading with what's under it.
 const cost_of_parting = 8
 
-fn offer_at(at: Size, blocks: [Block], evidence: [Evidence]) -> Offer {
-  known = evidence[at]
+fn offer_at(at: Size, blocks: [Block], facts: [Evidence]) -> Offer {
+  known = facts[at]
   continues_list = at > 0 and blocks[at].is_list_item() and blocks[at].shape == blocks[at - 1].shape
-  is_tied =
-    not known.is_heading() and (continues_list or (at > 0 and evidence[at - 1].is_heading()))
+  is_tied = not known.is_heading() and (continues_list or (at > 0 and facts[at - 1].is_heading()))
 
   var offer = Offer { stay: [0; zone_count], enter: [[0; zone_count]; zone_count] }
   for to in Zone.all {
-    offer.stay[Int(to)] = known.points_in(best_label(label => known.points_in(label, to)), to)
+    offer.stay[Int(to)] = points_in(known, best_label(label => points_in(known, label, to)), to)
     is_announced = (known.section, to) is (some(:ingredients), :ingredients)
       | (some(:steps), :steps)
       | (some(:notes), :notes)

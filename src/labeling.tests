@@ -70,3 +70,24 @@ test "travel tips after a recipe are neither steps nor notes" {
     story      | 3. Cover your shoulders in the cathedral.
     """)
 }
+
+test "lists of other things aren't ingredients, and readers' ideas aren't steps" {
+  check_labels("""
+    story      | - Chicken
+    story      | - Beef
+    story      | - Chocolate
+    story      | It was a cold day.
+    heading    | Banana Bread
+    ingredient | 3 bananas
+    step       | Stir in:
+    ingredient | 2 cups flour
+    heading    | Topping
+    ingredient | 1 tbsp sugar
+    step       | Into a tin, 50 mins.
+    heading    | ## Nutrition
+    story      | - Sugar: 14 g
+    story      | - Salt: 1 g
+    story      | ## 3 comments
+    story      | Stir in some rum, and bake it longer.
+    """)
+}

@@ -48,6 +48,9 @@ fn find_groups(blocks: [Labeled]) -> Map<Size, Size> {
         shared_heading = if since_last_step is [only] { only } else { none }
         if (waiting.take() else shared_heading) is some(heading) { groups[at] = heading }
         since_last_step.clear()
+
+        // "Whisk together:" makes sense only if the card shows which ingredients it means.
+        if found.clues.has(:introduces_list) { groups[at + 1] = at }
       }
       :note => if not names_part(waiting, blocks) and waiting.take() is some(heading) {
         groups[at] = heading
@@ -66,7 +69,10 @@ fn is_post_title(found: Labeled) -> Bool { found.block.shape is :heading(1) | :p
 
 // Whether the heading just above the recipe's first line names all of it, and not just a group.
 fn is_title(heading: Size, blocks: [Labeled], groups: Map<Size, Size>) -> Bool {
-  if words.of(blocks[heading].block.text) is ["for", ..] { return false }
+  if blocks[heading].label is :step or words.of(blocks[heading].block.text) is ["for", ..] {
+    return false
+  }
+
   if heading > 0 and blocks[heading - 1].label is :section { return false }
   has_siblings = groups.any((line, other) => other != heading and blocks[line].label is :ingredient)
   not has_siblings or (not names_part(heading, blocks) and find_title(blocks[..heading]) is none)

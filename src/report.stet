@@ -49,13 +49,12 @@ fn recipe_ends(blocks: [Labeled]) -> List<Size> {
     if not found.label.is_recipe() { continue }
     if found.label is :ingredient
         and follows_steps
-        and next_recipe_in(blocks[gap_start..at]) is some(offset) {
+        and next_recipe_in(blocks[gap_start..at], has_ingredients) is some(offset) {
       ends.push(gap_start + offset)
     }
 
-    // A step that comes before any ingredients, such as "Preheat the oven", ends nothing.
     if found.label is :ingredient { has_ingredients = true }
-    if found.label is not :note { follows_steps = has_ingredients and found.label is :step }
+    if found.label is not :note { follows_steps = found.label is :step }
     gap_start = at + 1
   }
 
@@ -64,7 +63,8 @@ fn recipe_ends(blocks: [Labeled]) -> List<Size> {
 
 // `gap` lies between a step and more ingredients. Those are for another recipe if they have a title
 // or their own "Ingredients" heading, unless they're for a part of this one, such as its frosting.
-fn next_recipe_in(gap: [Labeled]) -> Size? {
+// If the step came before any ingredients, as "Preheat the oven" may, only a title will do.
+fn next_recipe_in(gap: [Labeled], has_ingredients: Bool) -> Size? {
   var is_titled = false, is_part = false
   for found in gap {
     if found.label is not :heading { continue }
@@ -75,7 +75,8 @@ fn next_recipe_in(gap: [Labeled]) -> Size? {
     }
   }
 
-  is_announced = gap.any(found => headings.section_named(found.block.text) == :ingredients)
+  is_announced =
+    has_ingredients and gap.any(found => headings.section_named(found.block.text) == :ingredients)
   if not is_titled and (is_part or not is_announced) { return none }
   gap.find_where(found => found.label is :heading | :section)
 }

@@ -1,0 +1,48 @@
+// Adds up what's known about one block.
+import ./block { Block }
+import ./clues { Clue, Label }
+import ./headings { Section }
+
+// No clues add up to this many points.
+pub const ruled_out = -1000
+
+// What's known about a block before the zones are chosen. `certain` is a label that's beyond doubt.
+pub data Evidence { clues: List<Clue>, section: Section?, certain: Label? }
+
+pub fn Evidence.new(block: Block) -> Evidence {
+  if block.shape is :caption | :furniture | :page_title {
+    certain: Label = match block.shape {
+      :caption => :caption
+      :page_title => :heading
+      else => :story
+    }
+
+    return Evidence { clues: [], section: none, certain }
+  }
+
+  section = headings.section_named(block.text)
+  if section is not none { return Evidence { clues: [], section, certain: :section } }
+  if headings.is_detail(block.text) { return Evidence { clues: [], section, certain: :detail } }
+  Evidence { clues: clues.in_wording(block), section, certain: none }
+}
+
+pub fn Evidence.is_heading(self) -> Bool { @section is not none or @clues.has(:heading_like) }
+
+pub fn Evidence.points(self, label: Label) -> Int {
+  if @certain is some(certain) {
+    return if label == certain { 0 } else { ruled_out }
+  }
+
+  is_possible = match label {
+    :section | :detail => false
+    :heading => @clues.has(:heading_like)
+    :caption => @clues.has(:under_photo) or @clues.has(:caption_like)
+    :story | :ingredient | :step | :note => true
+  }
+
+  if is_possible { @clues.sum(clue => clue.points(label)) } else { ruled_out }
+}
+
+pub fn Evidence.has_amount(self) -> Bool { @clues.has(:measured) or @clues.has(:counted) }
+
+pub fn Evidence.is_measured_food(self) -> Bool { @has_amount() and @clues.has(:names_food) }

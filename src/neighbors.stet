@@ -1,0 +1,154 @@
+// Adds the clues that come from the blocks around each one. `facts` has an item for each block.
+import ./block { Block }
+import ./clues { Clue }
+import ./evidence { Evidence }
+import ./headings
+import ./lexicon
+import ./words
+
+pub fn add_clues(edit facts: [Evidence], blocks: [Block]) {
+  for at in 0..blocks.size {
+    if introduces_list(at, facts, blocks) {
+      facts[at].clues.retain(clue => clue is not :heading_like)
+      facts[at].clues.push(:introduces_list)
+    } else if is_plain_heading(at, facts, blocks) {
+      facts[at].clues.push_unique(:heading_like)
+    }
+  }
+
+  mark_comments(edit facts, blocks)
+  add_heading_clues(edit facts, blocks)
+  add_list_clues(edit facts, blocks)
+  add_mentions(edit facts, blocks)
+}
+
+fn starts_with_verb(text: Str) -> Bool {
+  words.of(text) is [first, ..]
+    and (lexicon.cooking_verbs.has(first) or lexicon.everyday_verbs.has(first))
+}
+
+// "Stir in:" looks like a heading, but it's a step when ingredients follow it.
+fn introduces_list(at: Size, facts: [Evidence], blocks: [Block]) -> Bool {
+  gives_order = facts[at].clues.has(:cooking_order) or facts[at].clues.has(:everyday_order)
+  gives_order
+    and blocks[at].text.ends_with(":")
+    and not headings.names_part(blocks[at].text)
+    and facts.get(at + 1) is some(next)
+    and next.is_measured_food()
+}
+
+// In plain text, nothing but its place shows that "Banana Bread" or "Filling" is a heading.
+fn is_plain_heading(at: Size, facts: [Evidence], blocks: [Block]) -> Bool {
+  text = blocks[at].text
+  known = facts[at]
+  if blocks[at].is_list_item() or not known.clues.has(:fragment) or known.has_amount() {
+    return false
+  }
+
+  said = words.of(text)
+  is_title_case =
+    text.words().all(word => word.size <= 4 or word[0] is not 'a'..='z') and text[0] is 'A'..='Z'
+  is_title = is_title_case
+    and said.size > 1
+    and (lexicon.dishes.occurs_in(said) or known.clues.has(:names_food))
+  follows_fragment = at > 0 and (facts[at - 1].clues.has(:fragment) or facts[at - 1].is_heading())
+  leads_list = facts.get(at + 1) is some(next) and next.has_amount()
+  (is_title and not follows_fragment and not text.has(','))
+    or (leads_list and headings.names_part(text) and said.size == 1)
+}
+
+// Once the recipe has gone by, all that follows "3 comments" was written by someone else.
+fn mark_comments(edit facts: [Evidence], blocks: [Block]) {
+  var has_recipe = false, is_comment = false
+  for at, block in blocks {
+    if facts[at].is_measured_food() { has_recipe = true }
+    if has_recipe and facts[at].is_heading() and headings.opens_comments(block.text) {
+      is_comment = true
+    }
+
+    if is_comment {
+      facts[at] = Evidence { clues: [], section: none, certain: :story }
+    }
+  }
+}
+
+// A heading speaks for the blocks under it. If they're a list, that's only until the list ends.
+fn add_heading_clues(edit facts: [Evidence], blocks: [Block]) {
+  var current: Clue? = none, has_list = false
+  for at, block in blocks {
+    edit known = facts[at]
+    if known.is_heading() {
+      has_list = false
+      current = clue_under(known, block, current)
+    } else if known.certain is none {
+      is_after_list = has_list and not block.is_list_item()
+      if is_after_list and current is some(:under_travel | :under_other_list) { current = none }
+      if current is some(clue) and not is_after_list { known.clues.push(clue) }
+      if block.is_list_item() { has_list = true }
+    }
+  }
+}
+
+// `current` is the clue from the heading before, which a subheading passes on.
+fn clue_under(known: Evidence, heading: Block, current: Clue?) -> Clue? {
+  is_subheading = headings.names_part(heading.text)
+    or starts_with_verb(heading.text)
+    or words.of(heading.text) is ["make", ..]
+  match known.section {
+    some(:ingredients) => :under_ingredients
+    some(:steps) => :under_steps
+    some(:notes) => :under_notes
+    none if heading.shape is :heading(1) => none  // A post's title is over the recipe too.
+    none if known.clues.has(:travel) => :under_travel
+    none if headings.names_other_list(heading.text) => :under_other_list
+    none if is_subheading and current is some(:under_ingredients | :under_steps) => current
+    none => none
+  }
+}
+
+// A list is a run of bullets, of numbered items or of short lines.
+fn add_list_clues(edit facts: [Evidence], blocks: [Block]) {
+  var start = 0
+  for end in 1..=blocks.size {
+    is_same_list = end < blocks.size
+      and blocks[end].shape == blocks[start].shape
+      and is_item(facts[start], blocks[start])
+      and is_item(facts[end], blocks[end])
+    if is_same_list { continue }
+
+    if is_item(facts[start], blocks[start]) {
+      is_for_part = start > 0 and headings.names_part(blocks[start - 1].text)
+      judge_list(edit facts[start..end], is_for_part)
+    }
+
+    start = end
+  }
+}
+
+fn is_item(known: Evidence, block: Block) -> Bool {
+  not known.is_heading()
+    and (block.is_list_item() or known.clues.has(:fragment) or known.has_amount())
+}
+
+fn judge_list(edit items: [Evidence], is_for_part: Bool) {
+  is_about_travel =
+    items.size > 1 and 3 * items.count(item => item.clues.has(:travel)) >= items.size
+  is_unmeasured = not is_for_part
+    and not items.any(item => item.has_amount() or item.clues.has(:under_ingredients))
+  for edit item in items {
+    if is_about_travel { item.clues.push(:among_travel) }
+    if is_unmeasured and item.clues.has(:fragment) { item.clues.push(:among_unmeasured) }
+  }
+}
+
+fn add_mentions(edit facts: [Evidence], blocks: [Block]) {
+  var listed = Set<Text>()
+  for at, block in blocks {
+    foods = words.of(block.text).filter(word => lexicon.foods.has(word))
+    if facts[at].is_measured_food() {
+      listed.extend(foods)
+    } else if facts[at].clues.has(:sentence) and foods.any(food => listed.has(food)) {
+      facts[at].clues.push(:uses_ingredient)
+    }
+  }
+}
