@@ -13,9 +13,14 @@ pub Amount is Shown {
   }
 }
 
-const whole_words: List<Text> = [
-  "one", "two", "three", "four", "five", "six", "seven", "eight", "nine", "ten", "eleven", "twelve",
-]
+const small_words = """
+  one two three four five six seven eight nine ten eleven twelve thirteen fourteen fifteen sixteen
+  seventeen eighteen nineteen
+  """.words()
+  .map(word => Text(word))
+
+const tens_words =
+  "twenty thirty forty fifty sixty seventy eighty ninety".words().map(word => Text(word))
 
 const fraction_words: List<(Text, u8, u8)> = [
   ("half", 1, 2),
@@ -94,7 +99,8 @@ fn read_slashed(text: Str) -> (Fraction, Str)? {
   (above, after_above) = split_digits(text)
   var next = after_above.trim_start()
   if not is_slash(try next.next_char()) { return none }
-  (below, rest) = split_digits(next.trim_start())
+  (below, ending) = split_digits(next.trim_start())
+  rest = skip_phrase(ending, "rd") else skip_phrase(ending, "th") else ending
   (try Fraction.mixed(0, try above.parse_digits(10), try below.parse_digits(10)), rest)
 }
 
@@ -143,7 +149,21 @@ fn split_digits(text: Str) -> (Str, Str) {
 }
 
 fn read_whole_word(text: Str) -> (Int, Str)? {
-  for index, word in whole_words {
+  (position, rest) = find_word(text, tens_words) else return find_word(text, small_words)
+  tens = 10 * (position + 1)
+  if rest.strip_prefix("-") is some(next)
+      and find_word(next, small_words[..9]) is some((ones, after)) {
+    return (tens + ones, after)
+  }
+
+  (tens, rest)
+}
+
+// Returns which of `choices` starts `text`, counting from 1.
+fn find_word(text: Str, choices: [Text]) -> (Int, Str)? {
+  from text
+
+  for index, word in choices {
     if skip_phrase(text, word) is some(rest) { return (index + 1, rest) }
   }
 

@@ -18,6 +18,8 @@ test reading {
   "1⅔ cups"                    => "5/3| cups"
   "1 ¹\u{2044}₁₆ oz"           => "17/16| oz"
   "One and a half cups"        => "3/2| cups"
+  "twenty-four figs"           => "24| figs"
+  "1/3rd cup"                  => "1/3| cup"
   "two-thirds cup"             => "2/3| cup"
   "2 half chickens"            => "2| half chickens"
   "2-3 pears"                  => "2 to 3| pears"

@@ -76,5 +76,5 @@ fn after_number(text: Str) -> Str? {
     character is ')' | ':' | ' ' | '-' | '–' | '—'
   })
 
-  rest
+  if rest == "" and after_step is not none { none } else { rest }  // "Step 2" alone is a heading.
 }

@@ -48,6 +48,8 @@ pub table Clue      | story: Int | caption: Int | ingredient: Int | step: Int | 
   under_notes       | 0          | 0            | 0               | -3        | 3
   under_travel      | 4          | 0            | 0               | 0         | 0
   under_other_list  | 0          | 0            | -20             | -2        | -4
+  under_unrelated   | 0          | 0            | 0               | 0         | -2
+  starts_section    | -3         | 0            | 0               | 0         | 0
   among_travel      | 2          | 0            | 0               | 0         | -2
   among_unmeasured  | 0          | 0            | -6              | 0         | 0
   uses_ingredient   | 0          | 0            | 0               | 2         | 1
@@ -82,6 +84,8 @@ pub table Clue.reason(self) -> Str {
   :under_notes       => "is under a heading for notes"
   :under_travel      => "is under a heading about travel"
   :under_other_list  => "is under a heading for equipment, nutrition or links"
+  :under_unrelated   => "is under a heading that says nothing of cooking"
+  :starts_section    => "comes straight after a section's heading"
   :among_travel      => "is in a list about travel"
   :among_unmeasured  => "is in a list with no amounts"
   :uses_ingredient   => "mentions a food that was listed"
@@ -158,7 +162,9 @@ fn is_sentence(text: Str, parts: Ingredient, food: [Text]) -> Bool {
     return lexicon.sentence_words.occurs_in(food) and (has_stop or parts.quantity.unit is none)
   }
 
-  if lexicon.sentence_words.occurs_in(food) or food.size > max_fragment_words { return true }
+  if lexicon.sentence_words.occurs_in(food) or gives_order(food) or food.size > max_fragment_words {
+    return true
+  }
 
   // "Salt, to taste." is an ingredient despite its period.
   has_stop
@@ -176,7 +182,10 @@ fn as_instruction(text: Str, found: [Text], may_be_food: Bool) -> List<Clue> {
     if lexicon.cooking_verbs.occurs_in(verbs) {
       clues.push(:cooking_order)
     } else {
-      if lexicon.everyday_verbs.occurs_in(verbs) { clues.push(:everyday_order) }
+      if lexicon.everyday_verbs.occurs_in(verbs) or tells_habit(found) {
+        clues.push(:everyday_order)
+      }
+
       if has_inner_cooking_verb(found) { clues.push(:cooking_verb) }
     }
 
@@ -204,8 +213,16 @@ const food_modifiers = Vocabulary("brown cool cream freeze roast stir top warm")
 
 fn gives_order(found: [Text]) -> Bool {
   [verb, next, ..] = found else return false
+  if next == "of" { return false }  // "Squeeze of lime"
   if not lexicon.cooking_verbs.has(verb) and not lexicon.everyday_verbs.has(verb) { return false }
   not food_modifiers.has(verb) or after_verbs.has(next) or (verb, next) is ("cream", "butter")
+}
+
+// "I usually let it rest" is a polite order.
+fn tells_habit(found: [Text]) -> Bool {
+  found is ["i" | "you", "usually" | "just" | "then" | "always", verb, ..]
+      | ["then" | "next", "i" | "you", verb, ..]
+    and (lexicon.everyday_verbs.has(verb) or lexicon.cooking_verbs.has(verb))
 }
 
 // Finds the verb in "then I whisk" or "and bake it".
@@ -235,7 +252,10 @@ fn as_story(found: [Text]) -> List<Clue> {
   if lexicon.memories.occurs_in(found) { clues.push(:memory) }
   if found is ["they" | "he" | "she", ..] or lexicon.plans.occurs_in(found) { clues.push(:hearsay) }
   if lexicon.travel_words.occurs_in(found) { clues.push(:travel) }
-  if lexicon.blog_talk.occurs_in(found) { clues.push(:blog_talk) }
+  if lexicon.blog_talk.occurs_in(found) or found is ["do" | "have", "you", ..] | ["let", "me", ..] {
+    clues.push(:blog_talk)
+  }
+
   clues
 }
 

@@ -14,7 +14,7 @@ test clues_in {
   "Into a tin, 50 mins."      => "sentence kitchen_talk timing"
   "Brown the onions"          => "sentence cooking_order kitchen_talk"
   "1. In a bowl, whisk well." => "sentence cooking_order kitchen_talk numbered"
-  "Then I bake it."           => "sentence cooking_verb first_person"
+  "Then I bake it."           => "sentence everyday_order cooking_verb first_person"
   "Bring cash for the tram."  => "sentence everyday_order travel"
   "Tip: it keeps a week."     => "sentence advice marked_note"
   "![](a.jpg)\n\n*Ta-da*"     => "fragment caption_like"

@@ -33,7 +33,7 @@ fn is_measured_food(found: Labeled) -> Bool {
 
 fn is_cooking_step(found: Labeled) -> Bool {
   found.label is :step
-    and not found.clues.has(:hearsay)
+    and not found.clues.any(clue => clue is :hearsay | :among_travel)
     and (found.clues.has(:cooking_order) or found.clues.has(:cooking_verb))
 }
 
@@ -43,7 +43,7 @@ const connectives = Vocabulary("a an and in of or the with your")
 fn steps_use_ingredients(blocks: [Labeled]) -> Bool {
   var listed = Set<Text>()
   for found in blocks {
-    if found.label is not :ingredient { continue }
+    if not is_believable_ingredient(found) { continue }
     for word in words.of(ingredient.split(found.block.text).food) {
       if not connectives.has(word) { listed.extend(words.plurals(word) + [word]) }
     }

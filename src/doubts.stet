@@ -11,10 +11,18 @@ pub data Doubt { block: Block, explanation: Text }
 const close_margin = 2
 
 pub fn find(blocks: [Labeled]) -> List<Doubt> {
-  var doubts = List<Doubt>()
+  var doubts = List<Doubt>(), explained_until = 0
   for at, found in blocks {
+    if at < explained_until { continue }
     if (doubtful_rival(found) else interrupted_label(at, blocks)) is some(rival) {
-      doubts.push(Doubt { block: found.block, explanation: explain_label(found, rival) })
+      var explanation = explain_label(found, rival)
+      alike = count_alike(found, blocks[at + 1..], rival)
+      if alike > 0 {
+        explanation.add(" The same goes for {alike} more in its list.")
+      }
+
+      doubts.push(Doubt { block: found.block, explanation })
+      explained_until = at + 1 + alike
     }
 
     if found.label is not :ingredient { continue }
@@ -28,6 +36,16 @@ pub fn find(blocks: [Labeled]) -> List<Doubt> {
   }
 
   doubts
+}
+
+// A list that's left out gets one doubt. Returns how many more of its items that covers.
+fn count_alike(first: Labeled, following: [Labeled], rival: Label) -> Size {
+  if first.label is not :story or not first.block.is_list_item() { return 0 }
+  following.find_where(next => {
+    next.label is not :story
+      or next.block.shape != first.block.shape
+      or doubtful_rival(next) != rival
+  }) else following.size
 }
 
 // Says why a stretch of a post got no card, if any of it looked like a recipe.
@@ -47,7 +65,13 @@ fn doubtful_rival(found: Labeled) -> Label? {
   claim if found.by_wording.is_recipe() and not found.label.is_recipe() { result is not none }
 
   if matters(found.label, found.by_wording) { return found.by_wording }
-  if found.margin <= close_margin and matters(found.label, found.rival) { return found.rival }
+
+  // Any farewell is nearly a note, just for coming last.
+  is_farewell =
+    (found.label, found.rival) == (:story, :note) and reasons(found, :note, :story).is_empty()
+  if found.margin <= close_margin and matters(found.label, found.rival) and not is_farewell {
+    return found.rival
+  }
 
   has_amount = found.clues.has(:measured) or found.clues.has(:counted)
   if found.label is :story and found.block.is_list_item() and has_amount {

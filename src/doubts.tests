@@ -37,3 +37,9 @@ test "an aside that's cut from the steps is mentioned" {
     else panic("expected one doubt")
   expect doubt.starts_with("My mother was here.: Left out as story")
 }
+
+test "a list that's left out gets one doubt" {
+  [doubt] =
+    doubts_in("{recipe}\n## Nutrition\n- Sugar: 9 g\n- Salt: 1 g") else panic("expected one doubt")
+  expect doubt.ends_with("The same goes for 1 more in its list.")
+}

@@ -89,3 +89,8 @@ pub fn opens_comments(text: Str) -> Bool {
   words.of(text) is ["comment" | "comments" | "responses" | "replies", ..]
     | ["leave", "a", "reply" | "comment"]
 }
+
+pub fn names_food(text: Str) -> Bool {
+  found = words.of(text)
+  lexicon.dishes.occurs_in(found) or lexicon.foods.occurs_in(found)
+}

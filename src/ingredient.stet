@@ -35,7 +35,7 @@ pub Ingredient is Shown {
 
 pub table Puzzle    | explanation: Str {
   count_or_size     | "its first number could be a count, or part of the package's size"
-  no_count          | "it gives a size but doesn't say how many, so it has no amount"
+  no_count          | "it gives only a size, and doesn't say how many"
   improper_fraction | "its fraction is above one, so a space may be missing"
   wide_range        | "its range is so wide that it may be a count and a size"
   stray_number      | "it has a number that wasn't understood, and was left as written"
@@ -78,7 +78,7 @@ fn split_amount_first(line: Str) -> Ingredient? {
     reading.quantity.package = size_after_food(rest, is_packaged)
   }
 
-  var (food, preparation) = split_food(without_of(rest), is_packaged)
+  var (food, preparation) = split_food(without_joint(rest, is_packaged), is_packaged)
   if food == "" and reading.quantity.unit == :clove {  // These are the spice, and not garlic.
     food = line[..end].trim_prefix(reading.quantity.amount?.written else "").trim()
     reading.quantity.unit = none
@@ -170,7 +170,12 @@ fn end_of_brackets(line: Str, end: Size) -> Size {
   end + (line[end..].find(')') else return end) + 1
 }
 
-fn without_of(text: Str) -> Str { skip_phrase(text.trim_start(), "of") else text }
+// Skips what leads from a quantity to its food, as in "1 cup of rice" or "1 can, 15 oz, beans".
+fn without_joint(text: Str, is_packaged: Bool) -> Str {
+  trimmed =
+    (if is_packaged { text.trim_prefix(",") } else { text }).trim_start_chars(ascii_set(" :-"))
+  skip_phrase(trimmed, "of") else trimmed
+}
 
 // Returns the food, and whatever is said before or after it about preparing it. A can of diced
 // tomatoes is sold that way, so in a package that's the food's name.

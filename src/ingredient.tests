@@ -19,6 +19,7 @@ test parts {
   "1 lb ground beef"                         => "1|pound||ground beef|"
   "Freshly ground pepper, to taste"          => "|||pepper|Freshly ground, to taste"
   "2 (14.5 oz) cans diced tomatoes, drained" => "2|can|29/2 ounce|diced tomatoes|drained"
+  "1 can, 15 oz, beans"                      => "1|can|15 ounce|beans|"
   "2 cans beans (15 oz)"                     => "2|can|15 ounce|beans|15 oz"
   "4 salmon fillets, 6 oz each"              => "4||6 ounce|salmon fillets|6 oz each"
   "2 potatoes, 1-inch dice"                  => "2|||potatoes|1-inch dice"
@@ -40,6 +41,7 @@ test puzzle_of {
   "14 oz can beans"     => :no_count
   "11/2 cups milk"      => :improper_fraction
   "2-8 oz cream cheese" => :wide_range
+  "14.5 can beans"      => :stray_number
   "1/0 cup milk"        => :stray_number
   "2 (14.5) cans beans" => :stray_number
 }

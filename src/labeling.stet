@@ -38,8 +38,9 @@ const cost_of_listed_aside = 4
 
 fn points_in(known: Evidence, label: Label, zone: Zone) -> Int {
   // An aside may come between two steps, but it's seldom an item of their list.
-  is_listed_aside = label is :story
-    and zone is :ingredients | :steps
+  is_aside = (zone, label) is (:ingredients, :story | :step | :note) | (:steps, :story | :note)
+  is_listed_aside = is_aside
+    and not known.clues.has(:marked_note)
     and (known.clues.has(:bulleted) or known.clues.has(:numbered))
   known.points(label)
     + points_in_zone(label, zone)
@@ -71,7 +72,7 @@ pub fn label_all(blocks: [Block]) -> List<Labeled> {
       clues: facts[at].clues,
       rival,
       margin,
-      by_wording: by_wording[at],
+      by_wording: facts[at].certain else by_wording[at],
     }
   })
 }
@@ -95,14 +96,14 @@ fn decide(known: Evidence, choice: best_path.Choice) -> (Label, Label, Int) {
 }
 
 table cost_of_change(from: Zone, to: Zone) -> Int {
-  _                    | :intro                 => -ruled_out
-  :intro               | :notes or :interlude   => -ruled_out
-  :intro or :interlude | :steps                 => 6
-  :intro or :interlude | :ingredients or :notes => 4
-  :ingredients         | :steps                 => 1
-  :steps or :notes     | :interlude             => 1
-  :steps               | :notes                 => 2
-  _                    | _                      => 3
+  _                              | :intro                 => -ruled_out
+  :intro                         | :notes or :interlude   => -ruled_out
+  :intro or :interlude or :notes | :steps                 => 6
+  :intro or :interlude           | :ingredients or :notes => 4
+  :ingredients                   | :steps                 => 1
+  :steps or :notes               | :interlude             => 1
+  :steps                         | :notes                 => 2
+  _                              | _                      => 3
 }
 
 // This keeps the items of a list together, and a heading with what's under it.

@@ -92,7 +92,9 @@ fn end_of_block(lines: [Str], start: Size) -> Size {
 }
 
 fn is_wrapped(previous: Str, line: Str, is_indented: Bool) -> Bool {
-  if dangles(previous) { return true }
+  if dangles(previous) or (line.starts_with("until ") and not ends_sentence(previous)) {
+    return true
+  }
 
   is_prose = ends_sentence(line) or line.contains(". ") and line.size >= min_wrapped_bytes
   if amount.read(line) is not none and not is_prose { return false }

@@ -79,7 +79,7 @@ fn Converter.close_link(edit self, text: Str) -> Size? {
     else => return none
   }
 
-  size = 2 + try text.bytes[2..].find_where(byte => byte == closer or byte == '[')
+  size = 2 + try text.bytes[2..].find_where(byte => byte == closer or byte is '[' | ']')
   if text[size] != closer { return none }
 
   // A photo inside a link has used up the opening bracket.

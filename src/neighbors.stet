@@ -48,13 +48,11 @@ fn is_plain_heading(at: Size, facts: [Evidence], blocks: [Block]) -> Bool {
   said = words.of(text)
   is_title_case =
     text.words().all(word => word.size <= 4 or word[0] is not 'a'..='z') and text[0] is 'A'..='Z'
-  is_title = is_title_case
-    and said.size > 1
-    and (lexicon.dishes.occurs_in(said) or known.clues.has(:names_food))
+  is_title = is_title_case and said.size > 1 and headings.names_food(text)
   follows_fragment = at > 0 and (facts[at - 1].clues.has(:fragment) or facts[at - 1].is_heading())
+  is_group_name = blocks[at].shape is :italic or (headings.names_part(text) and said.size == 1)
   leads_list = facts.get(at + 1) is some(next) and next.has_amount()
-  (is_title and not follows_fragment and not text.has(','))
-    or (leads_list and headings.names_part(text) and said.size == 1)
+  (is_title and not follows_fragment and not text.has(',')) or (leads_list and is_group_name)
 }
 
 // Once the recipe has gone by, all that follows "3 comments" was written by someone else.
@@ -74,17 +72,22 @@ fn mark_comments(edit facts: [Evidence], blocks: [Block]) {
 
 // A heading speaks for the blocks under it. If they're a list, that's only until the list ends.
 fn add_heading_clues(edit facts: [Evidence], blocks: [Block]) {
-  var current: Clue? = none, has_list = false
+  var current: Clue? = none, has_list = false, is_first = false
   for at, block in blocks {
     edit known = facts[at]
     if known.is_heading() {
       has_list = false
+      is_first = known.section is not none
       current = clue_under(known, block, current)
     } else if known.certain is none {
       is_after_list = has_list and not block.is_list_item()
-      if is_after_list and current is some(:under_travel | :under_other_list) { current = none }
+      if is_after_list and current is some(:under_travel | :under_other_list | :under_unrelated) {
+        current = none
+      }
+
       if current is some(clue) and not is_after_list { known.clues.push(clue) }
-      if block.is_list_item() { has_list = true }
+      if is_first and not is_after_list { known.clues.push(:starts_section) }
+      if block.is_list_item() { has_list = true } else { is_first = false }
     }
   }
 }
@@ -99,10 +102,11 @@ fn clue_under(known: Evidence, heading: Block, current: Clue?) -> Clue? {
     some(:steps) => :under_steps
     some(:notes) => :under_notes
     none if heading.shape is :heading(1) => none  // A post's title is over the recipe too.
-    none if known.clues.has(:travel) => :under_travel
+    none if known.clues.has(:travel) and not headings.names_food(heading.text) => :under_travel
     none if headings.names_other_list(heading.text) => :under_other_list
     none if is_subheading and current is some(:under_ingredients | :under_steps) => current
-    none => none
+    none if is_subheading or headings.names_food(heading.text) or known.clues.has(:advice) => none
+    none => :under_unrelated
   }
 }
 

@@ -37,7 +37,7 @@ fn find_groups(blocks: [Labeled]) -> Map<Size, Size> {
   var since_last_step = List<Size?>()
   for at, found in blocks {
     match found.label {
-      :heading => waiting = if is_post_title(found) or found.clues.has(:travel) { none } else { at }
+      :heading => waiting = if is_post_title(found) or is_about_travel(found) { none } else { at }
       :section | :story => if not names_part(waiting, blocks) { waiting = none }
       :caption | :detail => {}
       :ingredient => {
@@ -98,14 +98,15 @@ fn find_title(intro: [Labeled]) -> Size? {
 fn is_name(found: Labeled) -> Bool {
   said = words.of(found.block.text)
   found.label is :heading
-    and not found.clues.has(:travel)
+    and not is_about_travel(found)
     and not lexicon.sentence_words.occurs_in(said.filter(word => word is not "the" | "my"))
     and said is not ["how" | "why" | "what" | "tips" | "more" | "about" | "equipment", ..]
       | ["the", "recipe"]
       | ["recipe"]
 }
 
-fn names_dish(found: Labeled) -> Bool {
-  said = words.of(found.block.text)
-  is_name(found) and (lexicon.dishes.occurs_in(said) or lexicon.foods.occurs_in(said))
+fn names_dish(found: Labeled) -> Bool { is_name(found) and headings.names_food(found.block.text) }
+
+fn is_about_travel(found: Labeled) -> Bool {
+  found.clues.has(:travel) and not headings.names_food(found.block.text)
 }

@@ -17,6 +17,7 @@ pub data Reading { quantity: Quantity, extras: List<Extra>, end: Size, is_ambigu
 pub fn read(text: Str) -> Reading? {
   var found = terms.read(text)
   if found.is_empty() { return none }
+  bring_container_forward(edit found)
   is_ambiguous = separate_count_from_size(edit found, text)
   count_article(edit found, text)
 
@@ -34,8 +35,12 @@ pub fn read(text: Str) -> Reading? {
 
     // In "2 (14.5) cans", the ounces were left out. It doesn't mean 14.5 cans.
     if quantity.unit is none and measure.unit.kind is not :gauge { break }
-    extras.push(Extra { link: link_of_extra(term.link, quantity.unit, measure.unit), measure })
-    end = term.end
+    extras.push(Extra {
+      link: link_of_extra(term.link, quantity.package?.unit else quantity.unit, measure.unit),
+      measure,
+    })
+
+    end = max(end, term.end)
   }
 
   Reading { quantity, extras, end, is_ambiguous }
@@ -129,6 +134,15 @@ table link_of_extra(link: Link, first: Unit?, second: Unit) -> Link {
   :adjacent | some(:cup)      | :tablespoon => :plus
   :adjacent | _               | _           => :same_as
   _         | _               | _           => link
+}
+
+// Reorders "400 g (14 oz) can" as "400 g can (14 oz)", so that the can is next to its size.
+fn bring_container_forward(edit found: List<Term>) {
+  at = if found[0].value is :number(_) { 1 } else { 0 }
+  is_size_twice = size_at(found, at) is not none and size_at(found, at + 1) is not none
+  if is_size_twice and counted_unit_at(found, at + 2)?.kind == :container {
+    found.swap(at + 1, at + 2)
+  }
 }
 
 // "2-14 oz cans" looks like a range, and "2 1/2 lb bags" like a mixed number, but each is more

@@ -28,6 +28,13 @@ test summary {
   "2 1/2 lb bags spinach"              => "2 bag of 1/2 pound ?"
   "10 3/4 oz can soup"                 => "- can of 43/4 ounce ?"
   "1 (3- to 4-pound) chicken"          => "1 - of 3 to 4 pound"
+  "400 g (14 oz) can beans"            => "- can of 400 gram same_as 14 ounce"
+  "1 (1 lb 4 oz) can beans"            => "1 can of 1 pound plus 4 ounce"
+  "1 lg. can (28 oz) beans"            => "1 can of 28 ounce"
+  "one fourteen-ounce can beans"       => "1 can of 14 ounce"
+  "14-oz-can beans"                    => "- can of 14 ounce"
+  "14.5 can beans"                     => "none"
+  "1 tsp each salt and pepper"         => "1 teaspoon"
   "3-pound chicken"                    => "- - of 3 pound"
   "2\" piece ginger"                   => "- piece of 2 inch"
   "12 pack tortillas"                  => "- - of 12 count"

@@ -20,17 +20,25 @@ pub data Report {
 pub fn of(name: Str, source: Str) -> Report {
   blocks = labeling.label_all(post.blocks(name, source))
   var cards = List<Card>(), found = List<Doubt>(), last_refusal: Refusal? = none, start = 0
+
+  // A stretch that gets no card may still hold the title of the next.
+  var since_last_card = List<Labeled>()
   for end in recipe_ends(blocks) {
     stretch = blocks[start..end]
     start = end
-    recipe = card.make(stretch) catch refusal {
+    if conviction.refusal(stretch) is some(refusal) {
       last_refusal = refusal
+      since_last_card.append(as_intro(stretch))
       if doubts.about_refusal(stretch, refusal) is some(doubt) { found.push(doubt) }
-      continue
-    }
+    } else {
+      since_last_card.extend(stretch)
+      cards.push(card.make(since_last_card) catch _ {
+        panic("an intro can't make a recipe less convincing")
+      })
 
-    cards.push(recipe)
-    found.append(doubts.find(stretch))
+      since_last_card.clear()
+      found.append(doubts.find(stretch))
+    }
   }
 
   Report {
@@ -40,6 +48,13 @@ pub fn of(name: Str, source: Str) -> Report {
     cards,
     doubts: found,
   }
+}
+
+fn as_intro(stretch: [Labeled]) -> List<Labeled> {
+  stretch.map(found => Labeled {
+    ..found,
+    label: if found.label.is_recipe() { :story } else { found.label },
+  })
 }
 
 // Cuts a post into a stretch for each recipe, and returns where each one ends.

@@ -1,5 +1,6 @@
 // Cuts the start of an ingredient line into numbers and units, without deciding what they mean.
 import ./amount { Amount, skip_phrase }
+import ./fraction { Fraction }
 import ./units { Unit }
 
 pub data Measure { amount: Amount, unit: Unit }
@@ -20,7 +21,7 @@ pub data Term { value: Value, link: Link, end: Size }
 const hedges: List<Text> = """
   a an of x about approx approximately around roughly scant generous good heaping heaped level
   rounded packed firmly lightly loosely large big medium small tiny thick thin whole full few couple
-  several us
+  several us lg med sm
   """.words()
   .map(word => Text(word))
 
@@ -96,6 +97,12 @@ fn read_link_word(text: Str) -> (Link, Str)? {
   none
 }
 
+// From here up, the C of "180C" is a temperature and not cups.
+const min_celsius = 30
+
+// People write "2 pkg. yeast", but a larger number before one package is its size.
+const max_singular_count = 4
+
 fn read_value(text: Str) -> (Value, Str)? {
   (number, rest) = amount.read(text) else {
     (unit, after) = try units.read(text)
@@ -108,11 +115,26 @@ fn read_value(text: Str) -> (Value, Str)? {
     return (:size(Measure { amount: number, unit: :count }), after)
   }
 
-  while skip_hedge(next) is some(after) { next = after.trim_start() }
+  while skip_hedge(next) is some(after) { next = after.trim_prefix(".").trim_start() }
 
   if units.read(next) is some((unit, after)) {
+    is_celsius = is_next(next, "c") and not number.low.is_below(Fraction.whole(min_celsius))
+    if is_celsius { return none }
+
+    // "14.5 can tomatoes" has lost its ounces, and is better left unread than counted.
+    is_singular = not next[..next.size - after.size].trim_suffix(".").lower_ascii().ends_with("s")
+    if unit.kind is :container
+        and is_singular
+        and Fraction.whole(max_singular_count).is_below(number.low) {
+      return none
+    }
+
     measure = Measure { amount: number, unit }
-    if skip_phrase(after.trim_start(), "each") is some(end) { return (:size(measure), end) }
+
+    // "6 oz each" is a size, and "1 tsp each salt and pepper" isn't.
+    if skip_phrase(after.trim_start(), "each") is some(end) and end.bytes is [] | [')' | ',', ..] {
+      return (:size(measure), end)
+    }
 
     // "1/2-cup sugar" is just a stray hyphen.
     is_size = is_hyphenated and unit is not :cup | :teaspoon | :tablespoon

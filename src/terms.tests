@@ -28,6 +28,7 @@ test outline {
   "2 cans (28 oz total) beans"  => "2 can; in_total 28 ounce"
   "4 cloves garlic"             => "4 clove"
   "4 whole cloves"              => "4 clove"
+  "180C"                        => ""
   "2% milk"                     => ""
   "5-spice powder"              => ""
   "1 cup 2% milk"               => "1 cup"

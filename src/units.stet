@@ -63,7 +63,12 @@ pub table Unit | kind: Kind | spellings: Str {
 // Returns the unit that `text` starts with, and the text that's left.
 pub fn read(text: Str) -> (Unit, Str)? {
   (unit, rest) = try read_spelling(text)
-  if rest.bytes is ['-', 'a'..='z' | 'A'..='Z', ..] { return none }  // A T-bone isn't a spoon.
+
+  // A T-bone isn't a spoon, though a 14-oz-can is in ounces.
+  if rest.bytes is ['-', 'a'..='z' | 'A'..='Z', ..] and read_spelling(rest[1..]) is none {
+    return none
+  }
+
   (unit, rest.trim_prefix("."))
 }
 
