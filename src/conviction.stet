@@ -16,8 +16,11 @@ pub fn refusal(blocks: [Labeled]) -> Refusal? {
 
   if blocks.count(is_believable_ingredient) < 2 { return :few_ingredients }
   if not blocks.any(is_measured_food) { return :no_measured_food }
-  if not blocks.any(is_cooking_step) { return :no_cooking }
-  if not steps_use_ingredients(blocks) { return :unrelated_steps }
+  cooking_steps = blocks.count(is_cooking_step)
+  if cooking_steps == 0 and blocks.count(is_assembly_step) < 2 { return :no_cooking }
+
+  // One cooking verb may be a figure of speech, as in "beat the crowds".
+  if cooking_steps < 2 and not steps_use_ingredients(blocks) { return :unrelated_steps }
   none
 }
 
@@ -31,10 +34,20 @@ fn is_measured_food(found: Labeled) -> Bool {
     and (found.clues.has(:measured) or found.clues.has(:counted))
 }
 
+fn is_trusted_step(found: Labeled) -> Bool {
+  found.label is :step and not found.clues.any(clue => clue is :hearsay | :among_travel)
+}
+
 fn is_cooking_step(found: Labeled) -> Bool {
-  found.label is :step
-    and not found.clues.any(clue => clue is :hearsay | :among_travel)
-    and (found.clues.has(:cooking_order) or found.clues.has(:cooking_verb))
+  is_trusted_step(found) and (found.clues.has(:cooking_order) or found.clues.has(:cooking_verb))
+}
+
+// A salad may need nothing more than "cut" and "arrange".
+fn is_assembly_step(found: Labeled) -> Bool {
+  is_trusted_step(found)
+    and found.clues.has(:everyday_order)
+    and found.clues.has(:kitchen_talk)
+    and found.clues.has(:under_steps)
 }
 
 const all_ingredients = Vocabulary("all dry everything ingredients together")

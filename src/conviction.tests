@@ -6,6 +6,8 @@ fn verdict(source: Str) -> Refusal? { refusal(labeling.label_all(markdown.blocks
 test "a short recipe is enough" {
   expect verdict("3 avocados\nSalt\n\nMash the avocado.") is none
   expect verdict("2 oz gin\n1 oz Campari\n\nStir together.") is none
+  expect verdict("1 cup flour\n1 egg\nMix well.\nCook on a griddle.") is none
+  expect verdict("2 figs\n1 pear\nSteps:\n1. Cut the figs.\n2. Arrange on the pear.") is none
 }
 
 test "a post that only resembles a recipe is refused" {
