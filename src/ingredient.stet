@@ -56,6 +56,9 @@ const descriptions =
 const remark_openers = Vocabulary("for to at as if plus optional such preferably - – — --")
 
 pub fn split(line: Str) -> Ingredient {
+  // A card prints these two, so even a line that's misread keeps its amount and all its words.
+  claim result.lead.bytes + result.rest.bytes == line.bytes
+
   var ingredient = split_amount_first(line) else split_amount_later(line) else {
     (food, preparation) = split_food(line, is_packaged: false)
     Ingredient { rest: line, food, preparation }
@@ -70,6 +73,8 @@ pub fn split(line: Str) -> Ingredient {
 }
 
 fn split_amount_first(line: Str) -> Ingredient? {
+  claim if result is some(parts) { parts.lead.bytes + parts.rest.bytes == line.bytes }
+
   var reading = try quantity.read(line)
   end = end_of_brackets(line, reading.end)
   rest = line[end..]
@@ -89,6 +94,8 @@ fn split_amount_first(line: Str) -> Ingredient? {
 
 // Splits a line such as "Flour: 2 cups", "Beans (14 oz can)" or "Juice of 1 lemon".
 fn split_amount_later(line: Str) -> Ingredient? {
+  claim if result is some(parts) { parts.lead == "" and parts.rest == line }
+
   (before, from_number) = unicode.split_prefix_where(line, character => not is_numeral(character))
   if line.cut_text(" of ") is (part, some(source))
       and part.size < before.size
