@@ -11,3 +11,18 @@
 4. A post without convincing ingredients and steps gets no card.
 5. My whole recipe is on the card and my vacation isn't. Where that was a close call, I'm told why.
 6. My posts are never changed.
+
+## Other rules
+- Convincing ingredients are at least two lines that have a unit or name a known food, with one that's a known food with an amount.
+- Convincing steps have a cooking verb twice, or once if they also mention an ingredient or "everything". Two plain instructions about the ingredients will do under a heading for steps. Cooking that's only watched or planned doesn't count.
+- A card keeps each line's own words and order, less markup, bullets and step numbers. Its own words are the section titles, new step numbers, the post's file name, and "Recipe" if there's no title.
+- Struck-out and hidden text isn't read. Captions, menus, readers' comments, equipment and nutrition lists stay off the card, and so do tips that come before the recipe.
+- Ingredients after steps start another card if they have a dish's title or their own "Ingredients" heading, unless they're for a part such as the frosting.
+- "14 oz can" has a size and no amount, and "a 14 oz can" has an amount of 1.
+- "2-14 oz cans" and "2 1/2 lb bags" are read as two packages, and "14-16 oz can" and "10 3/4 oz can" as sizes. Each gets a doubt.
+- "1-1/2" is one and a half, "1,5" is a decimal, and "1,500" is fifteen hundred. "T" is a tablespoon and "t" a teaspoon.
+- A number that can't be read exactly, as in "1/0 cup" or "14.5 can", stays as written, with no amount and a doubt.
+- A post has to be in UTF-8, or name its charset in a byte order mark or a meta tag.
+- A folder is searched at every depth for .html, .htm, .md, .markdown and .txt files, apart from hidden ones.
+- With `--out`, 2011/pie.md becomes 2011-pie.card.txt, .html or .json, and a name that two posts share gets a number. An earlier card of that name is replaced, and none is ever removed. A file with ".card." in its name is never read as a post.
+- Printed JSON lists a post that got no card too, with the reason.
