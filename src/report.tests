@@ -1,3 +1,5 @@
+import ./headings
+
 fn titles(source: Str) -> List<Text> {
   of("a.md", source).cards.map(recipe => recipe.title?.text else "none")
 }
