@@ -117,3 +117,98 @@ test "a card that can't be saved is reported" with scenarios {
 test "whatever fails, a card is whole or absent" with scenarios {
   with_posts(() => check_all_or_nothing("posts/toast.md -o posts"))
 }
+
+fn check_card(name: Str, source: Str, printed: Str) {
+  with_posts(() => {
+    write_file(name, source)
+    expect run_command(name) == CommandResult { stdout: printed }
+  })
+}
+
+test "two dishes get a card each" with scenarios {
+  check_card(
+    "dinner.md",
+    """
+      # Sunday dinner
+
+      ## Roast Chicken
+
+      - 1 chicken
+      - 2 tbsp butter
+
+      Rub the chicken with butter and roast for 1 hour.
+
+      ## Mashed Potatoes
+
+      - 2 lb potatoes
+      - 1/2 cup milk
+
+      Boil the potatoes and mash with the milk.
+
+      """,
+    """
+      From dinner.md
+            3 | Roast Chicken
+              |
+              | INGREDIENTS
+            5 |   1       chicken
+            6 |   2 tbsp  butter
+              |
+              | STEPS
+            8 |   1. Rub the chicken with butter and roast for 1 hour.
+
+           10 | Mashed Potatoes
+              |
+              | INGREDIENTS
+           12 |   2 lb     potatoes
+           13 |   1/2 cup  milk
+              |
+              | STEPS
+           15 |   1. Boil the potatoes and mash with the milk.
+
+      """,
+  )
+}
+
+test "a dish and its gravy share a card" with scenarios {
+  check_card(
+    "gravy.md",
+    """
+      # Sunday Chicken
+
+      ## Roast Chicken
+
+      - 1 chicken
+      - 2 tbsp butter
+
+      Rub the chicken with butter and roast for 1 hour.
+
+      ## Gravy
+
+      - 2 tbsp flour
+      - 1 cup stock
+
+      Whisk the flour into the stock and simmer.
+
+      """,
+    """
+      From gravy.md
+            1 | Sunday Chicken
+              |
+              | INGREDIENTS
+            3 | Roast Chicken
+            5 |   1       chicken
+            6 |   2 tbsp  butter
+           10 | Gravy
+           12 |   2 tbsp  flour
+           13 |   1 cup   stock
+              |
+              | STEPS
+            3 | Roast Chicken
+            8 |   1. Rub the chicken with butter and roast for 1 hour.
+           10 | Gravy
+           15 |   2. Whisk the flour into the stock and simmer.
+
+      """,
+  )
+}
