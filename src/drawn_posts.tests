@@ -1,0 +1,46 @@
+// Builds posts whose right cards are known, from dishes that a test draws.
+import ./report { Report }
+
+// Only "Fudge" is in the list of dishes, and only "Avocado Salsa" has no units.
+pub table Dish | title: Str        | ingredients: Str                | steps: Str {
+  chicken      | "Roast Chicken"   | "1 chicken;2 tbsp butter"       | "Brush the chicken with butter.;Roast for 1 hour."
+  potatoes     | "Mashed Potatoes" | "2 lb potatoes;1/2 cup milk"    | "Boil the potatoes.;Mash with the milk."
+  colcannon    | "Colcannon"       | "1 cabbage;1 cup cream;2 leeks" | "Simmer the cabbage and leeks in the cream."
+  fudge        | "Fudge"           | "2 cups sugar;4 oz chocolate"   | "Melt the sugar and chocolate.;Chill for 2 hours."
+  salsa        | "Avocado Salsa"   | "3 avocados;1 lime"             | "Mash the avocados with the lime."
+}
+
+pub table Style | pattern: Str {
+  heading       | "## @"
+  bold          | "**@**"
+}
+
+pub data Recipe { dish: Dish, has_sections: Bool, has_story: Bool }
+
+// `preamble` goes between the title and the ingredients.
+pub fn Recipe.source(self, style: Style, preamble: Str = "") -> Text {
+  paragraphs([
+    style.pattern.replace("@", @dish.title),
+    if @has_story { "My aunt was 3 hours late." } else { "" },
+    preamble,
+    if @has_sections { "Ingredients:" } else { "" },
+    bullets(@dish.ingredients),
+    if @has_sections { "Directions:" } else { "" },
+    @dish.steps.replace(";", "\n\n"),
+  ])
+}
+
+// What `cards` should show for this recipe. `first_steps` come before its ingredients.
+pub fn Recipe.card(self, first_steps: Str = "") -> Text {
+  "{@dish.title}: {first_steps}{@dish.ingredients};{@dish.steps}"
+}
+
+pub fn paragraphs(texts: [Text]) -> Text { texts.filter(text => text != "").join("\n\n") }
+
+pub fn bullets(items: Str) -> Text { items.split(';').map(item => "- {item}").join("\n") }
+
+pub fn cards(found: Report) -> List<Text> {
+  found.cards.map(card => {
+    "{card.title?.text else "none"}: {card.entries.map(entry => entry.block.text).join(";")}"
+  })
+}
