@@ -1,44 +1,171 @@
 // Finds where one recipe in a post ends and the next begins.
+import ./conviction
 import ./headings
 import ./labeling { Labeled }
-import ./lexicon
-import ./words
+import ./outline
+import ./words { Vocabulary }
+
+// A place where ingredients come after steps. All of these are positions in the post.
+data Turn {
+  first_step: Size,  // since the ingredients before
+  gap_start: Size,   // just after the last step or note
+  ingredient: Size,
+  has_ingredients: Bool,  // whether there were any before
+  heading_before: Size?,  // of the ingredients before
+}
 
 // Cuts a post into a stretch for each recipe, and returns where each one ends.
 pub fn recipe_ends(blocks: [Labeled]) -> List<Size> {
-  var ends = List<Size>(), gap_start = 0, follows_steps = false, has_ingredients = false
-  for at, found in blocks {
-    if not found.label.is_recipe() { continue }
-    if found.label is :ingredient
-        and follows_steps
-        and next_recipe_in(blocks[gap_start..at], has_ingredients) is some(offset) {
-      ends.push(gap_start + offset)
+  turns = find_turns(blocks)
+  var ends = List<Size>()
+  for index, turn in turns {
+    announced = announced_start(turn, blocks)
+    dish = find_dish(turns[index..], blocks)
+    if announced is some(start) {
+      ends.push(min(start, dish?.title else start))
+    } else if dish is some(next)
+        and not outline.names_part(turn.heading_before, blocks)
+        and not is_finished_by(blocks[(ends.last() else 0)..next.title], next.lines) {
+      ends.push(next.title)
     }
-
-    if found.label is :ingredient { has_ingredients = true }
-    if found.label is not :note { follows_steps = found.label is :step }
-    gap_start = at + 1
   }
 
   ends + [blocks.size]
 }
 
-// `gap` lies between a step and more ingredients. Those are for another recipe if they have a title
-// or their own "Ingredients" heading, unless they're for a part of this one, such as its frosting.
-// If the step came before any ingredients, as "Preheat the oven" may, only a title will do.
-fn next_recipe_in(gap: [Labeled], has_ingredients: Bool) -> Size? {
+fn find_turns(blocks: [Labeled]) -> List<Turn> {
+  var turns = List<Turn>(), gap_start = 0, has_ingredients = false
+  var first_step: Size? = none, heading: Size? = none, heading_before: Size? = none
+  for at, found in blocks {
+    if found.label is :heading { heading = at }
+    if found.label is :step and first_step is none { first_step = at }
+    if found.label is :ingredient {
+      if first_step.take() is some(step) {
+        turns.push(Turn {
+          first_step: step,
+          gap_start,
+          ingredient: at,
+          has_ingredients,
+          heading_before,
+        })
+      }
+
+      has_ingredients = true
+      heading_before = heading
+    }
+
+    if found.label.is_recipe() { gap_start = at + 1 }
+  }
+
+  turns
+}
+
+// Ingredients are surely for another recipe if they have a known dish's title or their own
+// "Ingredients" heading, unless they're for a part of this one, such as its frosting. If the step
+// came before any ingredients, as "Preheat the oven" may, only a title will do.
+fn announced_start(turn: Turn, blocks: [Labeled]) -> Size? {
+  gap = blocks[turn.gap_start..turn.ingredient]
   var is_titled = false, is_part = false
   for found in gap {
     if found.label is not :heading { continue }
     if headings.names_part(found.block.text) {
       is_part = true
-    } else if lexicon.dishes.occurs_in(words.of(found.block.text)) {
+    } else if headings.names_known_dish(found.block.text) {
       is_titled = true
     }
   }
 
-  is_announced =
-    has_ingredients and gap.any(found => headings.section_named(found.block.text) == :ingredients)
+  is_announced = turn.has_ingredients
+    and gap.any(found => headings.section_named(found.block.text) == :ingredients)
   if not is_titled and (is_part or not is_announced) { return none }
-  gap.find_where(found => found.label is :heading | :section)
+  turn.gap_start + try gap.find_where(found => found.label is :heading | :section)
+}
+
+// A heading with convincing ingredients and steps of its own, which are among `lines`.
+data Dish { title: Size, lines: [Labeled] }
+
+// Returns the dish that begins at the first of `turns`.
+fn find_dish(turns: [Turn], blocks: [Labeled]) -> Dish? {
+  from blocks
+
+  turn = turns[0]
+  if not turn.has_ingredients { return none }
+  title = try find_title(turn, blocks)
+
+  next = turns[1..].first_where(later => {
+    blocks[later.first_step..later.ingredient].any(found => found.label is :heading)
+      or announced_start(later, blocks) is not none
+  })
+
+  has_lead_in = blocks[turn.ingredient - 1].clues.has(:introduces_list)
+  start = if has_lead_in { turn.ingredient - 1 } else { turn.ingredient }
+  lines = blocks[start..(next?.gap_start else blocks.size)]
+  if conviction.refusal(lines) is none { Dish { title, lines } } else { none }
+}
+
+const recipe_words = Vocabulary("full printable recipe the")
+
+fn find_title(turn: Turn, blocks: [Labeled]) -> Size? {
+  // A remark under a title is easily taken for one more step, just for its place.
+  last_clear_line = blocks[turn.first_step..turn.gap_start].find_last_where(found => {
+    found.label.is_recipe() and found.by_wording.is_recipe()
+  })
+
+  steps_end = turn.first_step + (last_clear_line else 0)
+  earlier = title_above_steps(turn, steps_end, blocks)
+  nearest = heading_below_steps(turn, steps_end, blocks) else return earlier
+  if headings.names_stage(blocks[nearest].block.text) { return none }
+
+  // After a walk-through, a post may give the title again, or just say "The recipe".
+  repeats_title = earlier is some(at) and words.of(blocks[nearest].block.text).all(word => {
+    recipe_words.has(word) or words.of(blocks[at].block.text).has(word)
+  })
+
+  if repeats_title { earlier } else { nearest }
+}
+
+// Returns "Mashed Potatoes" even if "For the mash" comes between it and the ingredients.
+fn heading_below_steps(turn: Turn, steps_end: Size, blocks: [Labeled]) -> Size? {
+  var heading: Size? = none
+  for at in reverse steps_end..turn.ingredient {
+    found = blocks[at]
+    if found.label is not :heading { continue }
+    is_over = heading is some(below)
+      and outline.is_name(found)
+      and (headings.outranks(found.block, blocks[below].block)
+        or (below == at + 1 and headings.names_food(found.block.text)))
+    if heading is none or is_over { heading = at }
+  }
+
+  heading
+}
+
+// A step or a note may come between a title and its ingredients. But a heading above steps may
+// just divide the method, so it has to name a food, or be styled as the last dish's was.
+fn title_above_steps(turn: Turn, steps_end: Size, blocks: [Labeled]) -> Size? {
+  var part: Size? = none
+  for at in reverse turn.first_step..steps_end {
+    found = blocks[at]
+    if found.label is not :heading { continue }
+    if headings.names_stage(found.block.text) {
+      if headings.names_part(found.block.text) { part = at }
+      continue
+    }
+
+    if part is some(below) and not headings.outranks(found.block, blocks[below].block) { break }
+    is_peer =
+      turn.heading_before is some(before) and blocks[before].block.shape == found.block.shape
+    if outline.is_name(found) and (is_peer or headings.names_food(found.block.text)) { return at }
+  }
+
+  none
+}
+
+// "Preheat the oven" may come between two groups of ingredients that share the later steps.
+fn is_finished_by(earlier: [Labeled], later: [Labeled]) -> Bool {
+  conviction.refusal(earlier) is not none
+    and conviction.steps_use_ingredients(
+      earlier.filter(found => found.label is :ingredient)
+        + later.filter(found => found.label is :step)
+    )
 }

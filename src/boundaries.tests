@@ -10,3 +10,35 @@ test "each dish is on a card of its own, whole" (recipes: List<(Recipe, Bool)>, 
 
   expect cards(report.of("a.md", paragraphs(sources))) == expected
 }
+
+const chicken = "## Roast Chicken\n- 1 chicken\n- 2 tbsp butter\n\nRoast the chicken.\n\n"
+const mash = "- 2 lb potatoes\n- 1 cup milk\n\nBoil the potatoes.\n\n"
+
+fn titles(source: Str) -> Text {
+  report.of("a.md", source).cards.map(card => card.title?.text else "none").join("|")
+}
+
+test "a title is found above its groups" {
+  expect titles("{chicken}## Champ\nSo good.\n\n**For the mash**\n{mash}") == "Roast Chicken|Champ"
+  expect titles("{chicken}**Potatoes**\n**For the mash**\n{mash}") == "Roast Chicken|Potatoes"
+}
+
+test "a part, or what follows one, stays on the card" {
+  heading = each("## Stuffing", "## Make the mash", "## Why I love it\nI do.\n\n**Stuffing**")
+  expect report.of("a.md", "{chicken}{heading}\n{mash}").cards.size == 1
+  expect report.of(
+    "a.md",
+    "{chicken.replace("Roast Chicken", "Filling")}## Champ\n{mash}",
+  ).cards.size == 1
+}
+
+test "a heading without a convincing recipe of its own stays on the card" {
+  expect titles("# Dinner\n{chicken}## Champ\n- 2 lb potatoes\n- 1 cup milk") == "Dinner"
+  expect titles("# Dinner\n{chicken}## Peas\n- 1 lb peas\n\nBoil the peas.\n\n## Stuffing\n{mash}")
+    == "Dinner"
+}
+
+test "an early step doesn't part ingredients from their method" {
+  source = "# Pie\n- 1 chicken\n- 2 leeks\n\nPreheat the oven.\n\n## Champ\n{mash}Pile on the chicken and bake."
+  expect report.of("a.md", source).cards.map(card => card.entries.size) == [7]
+}

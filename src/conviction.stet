@@ -53,7 +53,7 @@ fn is_assembly_step(found: Labeled) -> Bool {
 const all_ingredients = Vocabulary("all dry everything ingredients together")
 const connectives = Vocabulary("a an and in of or the with your")
 
-fn steps_use_ingredients(blocks: [Labeled]) -> Bool {
+pub fn steps_use_ingredients(blocks: [Labeled]) -> Bool {
   var listed = Set<Text>()
   for found in blocks {
     if not is_believable_ingredient(found) { continue }

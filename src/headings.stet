@@ -77,6 +77,26 @@ pub fn names_part(text: Str) -> Bool {
   }
 }
 
+// Whether a line such as "Make the syrup" or "Stir in" is an order. "Roast Chicken" isn't.
+pub fn is_order(text: Str) -> Bool {
+  words.of(text) is [verb, "the" | "it" | "them" | "in" | "together" | "well" | "everything", ..]
+    and (verb == "make" or lexicon.cooking_verbs.has(verb) or lexicon.everyday_verbs.has(verb))
+}
+
+// Whether a heading is for one stage of a recipe, and so can't be a dish's title.
+pub fn names_stage(text: Str) -> Bool { names_part(text) or is_order(text) }
+
+// Whether `lower` is styled as a subheading of `upper`.
+pub fn outranks(upper: Block, lower: Block) -> Bool { depth(upper) < depth(lower) }
+
+fn depth(heading: Block) -> Int {
+  match heading.shape {
+    :heading(level) => level
+    :bold => 7
+    else => 8
+  }
+}
+
 const other_lists = Vocabulary("""
   also archive archives categories equipment labels nutrition nutritional ordered popular posts
   recipes related tags tools
@@ -89,6 +109,8 @@ pub fn opens_comments(text: Str) -> Bool {
   words.of(text) is ["comment" | "comments" | "responses" | "replies", ..]
     | ["leave", "a", "reply" | "comment"]
 }
+
+pub fn names_known_dish(text: Str) -> Bool { lexicon.dishes.occurs_in(words.of(text)) }
 
 pub fn names_food(text: Str) -> Bool {
   found = words.of(text)

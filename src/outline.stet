@@ -61,7 +61,7 @@ fn find_groups(blocks: [Labeled]) -> Map<Size, Size> {
   groups
 }
 
-fn names_part(heading: Size?, blocks: [Labeled]) -> Bool {
+pub fn names_part(heading: Size?, blocks: [Labeled]) -> Bool {
   heading is some(at) and headings.names_part(blocks[at].block.text)
 }
 
@@ -95,7 +95,7 @@ fn find_title(intro: [Labeled]) -> Size? {
     }
 }
 
-fn is_name(found: Labeled) -> Bool {
+pub fn is_name(found: Labeled) -> Bool {
   said = words.of(found.block.text)
   found.label is :heading
     and not is_about_travel(found)

@@ -10,11 +10,12 @@ const butter = "1 cup butter\n2 cups sugar\n\nBeat the butter and sugar.\n"
 test "each recipe in a post gets a card" {
   expect titles("{soup}## Fudge\n{butter}") == ["Leek Soup", "Fudge"]
   expect titles("{soup}## Tablet\nIngredients\n{butter}") == ["Leek Soup", "Tablet"]
+  expect titles("{soup}## Sweet butter\n{butter}") == ["Leek Soup", "Sweet butter"]
 }
 
 test "a part of a recipe stays on its card" {
   expect titles("{soup}## Topping\nIngredients\n{butter}") == ["Leek Soup"]
-  expect titles("{soup}## Sweet butter\n{butter}") == ["Leek Soup"]
+  expect titles("{soup}## Butter sauce\n{butter}") == ["Leek Soup"]
 }
 
 test "a second recipe that isn't convincing is mentioned" {
