@@ -17,8 +17,9 @@
 - Convincing steps have a cooking verb twice, or once if they also mention an ingredient or "everything". Two plain instructions about the ingredients will do under a heading for steps. Cooking that's only watched or planned doesn't count.
 - A card keeps each line's own words and order, less markup, bullets and step numbers. Its own words are the section titles, new step numbers, the post's file name, and "Recipe" if there's no title.
 - Struck-out and hidden text isn't read. Captions, menus, readers' comments, equipment and nutrition lists stay off the card, and so do tips that come before the recipe.
+- Tips and subheadings between a walk-through's first and last steps are left off with it. A walk-through stays on the card if the steps below aren't convincing.
 - Ingredients after steps always start another card if they have a known dish's title, or their own "Ingredients" heading and no part's name. README.md has the rule for other headings.
-- A step or a note between a second dish's title and its ingredients goes on that dish's card, if the title names a food or is styled like the heading of the ingredients before.
+- A step or a note between a second dish's title and its ingredients goes on that dish's card, if the title names a food, is styled like the heading of the ingredients before, or has an "Ingredients" heading below it.
 - Ingredients with no convincing steps yet stay on the card of the later steps that use them, even across a heading.
 - "14 oz can" has a size and no amount, and "a 14 oz can" has an amount of 1.
 - "2-14 oz cans" and "2 1/2 lb bags" are read as two packages, and "14-16 oz can" and "10 3/4 oz can" as sizes. Each gets a doubt.

@@ -141,8 +141,10 @@ fn heading_below_steps(turn: Turn, steps_end: Size, blocks: [Labeled]) -> Size? 
 }
 
 // A step or a note may come between a title and its ingredients. But a heading above steps may
-// just divide the method, so it has to name a food, or be styled as the last dish's was.
+// just divide the method. So unless another recipe surely follows, it has to name a food, or be
+// styled as the last dish's was.
 fn title_above_steps(turn: Turn, steps_end: Size, blocks: [Labeled]) -> Size? {
+  is_announced = announced_start(turn, blocks) is not none
   var part: Size? = none
   for at in reverse turn.first_step..steps_end {
     found = blocks[at]
@@ -155,7 +157,8 @@ fn title_above_steps(turn: Turn, steps_end: Size, blocks: [Labeled]) -> Size? {
     if part is some(below) and not headings.outranks(found.block, blocks[below].block) { break }
     is_peer =
       turn.heading_before is some(before) and blocks[before].block.shape == found.block.shape
-    if outline.is_name(found) and (is_peer or headings.names_food(found.block.text)) { return at }
+    is_likely = is_announced or is_peer or headings.names_food(found.block.text)
+    if is_likely and outline.is_name(found) { return at }
   }
 
   none

@@ -54,6 +54,7 @@ pub table Clue      | story: Int | caption: Int | ingredient: Int | step: Int | 
   among_unmeasured  | 0          | 0            | -6              | 0         | 0
   uses_ingredient   | 0          | 0            | 0               | 2         | 1
   introduces_list   | 0          | 0            | 0               | 6         | 0
+  in_walk_through   | 0          | 0            | 0               | 0         | 0
 }
 
 pub table Clue.reason(self) -> Str {
@@ -90,6 +91,7 @@ pub table Clue.reason(self) -> Str {
   :among_unmeasured  => "is in a list with no amounts"
   :uses_ingredient   => "mentions a food that was listed"
   :introduces_list   => "leads into a list of ingredients"
+  :in_walk_through   => "is in a walk-through above the recipe"
 }
 
 pub fn Clue.points(self, label: Label) -> Int {

@@ -10,10 +10,11 @@ pub data Doubt { block: Block, explanation: Text }
 // One weak clue is worth this many points.
 const close_margin = 2
 
+// A block that was omitted has its doubt already.
 pub fn find(blocks: [Labeled]) -> List<Doubt> {
   var doubts = List<Doubt>(), explained_until = 0
   for at, found in blocks {
-    if at < explained_until { continue }
+    if at < explained_until or found.is_omitted() { continue }
     if (doubtful_rival(found) else interrupted_label(at, blocks)) is some(rival) {
       var explanation = explain_label(found, rival)
       alike = count_alike(found, blocks[at + 1..], rival)
@@ -43,6 +44,7 @@ fn count_alike(first: Labeled, following: [Labeled], rival: Label) -> Size {
   if first.label is not :story or not first.block.is_list_item() { return 0 }
   following.find_where(next => {
     next.label is not :story
+      or next.is_omitted()
       or next.block.shape != first.block.shape
       or doubtful_rival(next) != rival
   }) else following.size

@@ -15,13 +15,15 @@ pub table Style | pattern: Str {
   bold          | "**@**"
 }
 
+pub const anecdote = "My aunt was 3 hours late."
+
 pub data Recipe { dish: Dish, has_sections: Bool, has_story: Bool }
 
 // `preamble` goes between the title and the ingredients.
 pub fn Recipe.source(self, style: Style, preamble: Str = "") -> Text {
   paragraphs([
     style.pattern.replace("@", @dish.title),
-    if @has_story { "My aunt was 3 hours late." } else { "" },
+    if @has_story { anecdote } else { "" },
     preamble,
     if @has_sections { "Ingredients:" } else { "" },
     bullets(@dish.ingredients),

@@ -19,6 +19,9 @@ pub data Labeled {
   by_wording: Label,
 }
 
+// Whether this was left out for its place in the post, after it was labeled.
+pub fn Labeled.is_omitted(self) -> Bool { @clues.has(:in_walk_through) }
+
 table points_in_zone(label: Label, zone: Zone) -> Int {
   :story                                      | :intro or :interlude                 => 2
   :story                                      | :ingredients                         => -3

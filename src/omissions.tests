@@ -1,4 +1,4 @@
-import ./drawn_posts { Recipe, Style, cards, paragraphs }
+import ./drawn_posts { Recipe, Style, anecdote, cards, paragraphs }
 import ./report
 
 // What a post may show and say as it cooks, before it gives the recipe.
@@ -32,5 +32,60 @@ test "a card has its recipe's own steps, however the post walks through them" (
 
   found = report.of("a.md", source)
   expect cards(found) == expected
-  expect found.doubts.map(doubt => (doubt.block.first_line, doubt.explanation)) == told
+  expect recipe_doubts(found) == told
+}
+
+// Between two steps, the anecdote is a close call of its own.
+fn recipe_doubts(found: report.Report) -> List<(Size, Text)> {
+  found.doubts
+    .filter(doubt => doubt.block.text != anecdote)
+    .map(doubt => (doubt.block.first_line, doubt.explanation))
+}
+
+const two_steps = "Heat the pot.\n\nBrown the carrots.\n\n"
+const list = "- 6 carrots\n- 4 lb beef\n\n"
+const method = "Roast the beef and carrots.\n\n"
+const roast = "## Ingredients\n{list}## Directions\n{method}"
+
+// Shows each card's title and how many steps it has, and then the line of each doubt.
+fn summary(source: Str) -> Text {
+  found = report.of("a.md", source)
+  shown = found.cards.map(card => {
+    "{card.title?.text else "none"} {card.entries.count(entry => entry.label is :step)}"
+  })
+
+  (shown + found.doubts.map(doubt => "?{doubt.block.first_line}")).join(", ")
+}
+
+test "a walk-through is left out wherever the title is" {
+  expect summary("# Sunday\n{two_steps}## Beef Stew\n{roast}") == "Beef Stew 1, ?2"
+  expect summary("# Sunday\n### Brown the carrots\n{two_steps}{roast}") == "Sunday 1, ?3"
+  expect summary("# Sunday\n{roast}## Beef\n{two_steps}## The recipe\n{roast}")
+    == "Sunday 1, Beef 1, ?10"
+}
+
+test "a later recipe's title needn't look like the heading before" {
+  source = "**Beef**\n### Brown the carrots\n{roast}**Champ**\n\n{two_steps}{roast}"
+  expect cards(report.of("a.md", source))[1].starts_with("Champ: 6 carrots;")
+}
+
+test "tips don't hide the end of a walk-through" {
+  tips = "Tip: a fork is fine.\n\n".repeat(3)
+  expect summary("# Sunday\nPreheat the oven.\n\n{tips}Brown the carrots.\n\n{roast}")
+    == "Sunday 1, ?2"
+}
+
+test "a yield above a long walk-through is kept" {
+  found = report.of("a.md", "Serves 4\n\n{two_steps.repeat(6)}{roast}")
+  expect found.cards[0].details.map(detail => detail.text) == ["Serves 4"]
+}
+
+test "other steps above the ingredients stay" {
+  expect summary("# Sunday\nPreheat the oven.\n{roast}") == "Sunday 2, ?2"
+  expect summary("# Sunday\n{two_steps}## Ingredients\n{list}{method}") == "Sunday 3"
+  expect summary("# Sunday\n{two_steps}{list}## Directions\n{method}") == "Sunday 3"
+  expect summary("# Sunday\n{two_steps}## Ingredients\n{list}## Directions\n") == "Sunday 2"
+  expect summary("# Sunday\n{list}{two_steps}## Filling\n{roast}") == "Sunday 3"
+  expect summary("# Sunday\n## Base\n{two_steps}## Filling\n{roast}") == "Sunday 3"
+  expect summary("# Sunday\n{list}{two_steps}## Beef Stew\n{roast}") == "Sunday 2, Beef Stew 1"
 }

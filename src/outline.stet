@@ -19,9 +19,11 @@ pub fn of(blocks: [Labeled]) -> Outline {
     group_headings.retain((_, other) => other != heading)
   }
 
+  // A yield at the top of the post is no further off for the walk-through that follows it.
+  top = blocks[..first].find_where(found => found.is_omitted()) else first
   var details = List<Size>()
   for at, found in blocks {
-    if found.label is :detail and first - detail_reach <= at <= last + detail_reach {
+    if found.label is :detail and top - detail_reach <= at <= last + detail_reach {
       details.push(at)
     }
   }

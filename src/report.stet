@@ -4,6 +4,7 @@ import ./card { Card }
 import ./conviction { Refusal }
 import ./doubts { Doubt }
 import ./labeling { Labeled }
+import ./omissions
 import ./post
 
 // `refusal` says why there are no cards.
@@ -16,12 +17,14 @@ pub data Report {
 } where cards.is_empty() == (refusal is not none)
 
 pub fn of(name: Str, source: Str) -> Report {
-  blocks = labeling.label_all(post.blocks(name, source))
-  var cards = List<Card>(), found = List<Doubt>(), last_refusal: Refusal? = none, start = 0
+  var blocks = labeling.label_all(post.blocks(name, source))
+  ends = boundaries.recipe_ends(blocks)
+  var found = omissions.leave_out_walk_throughs(edit blocks, ends)
+  var cards = List<Card>(), last_refusal: Refusal? = none, start = 0
 
   // A stretch that gets no card may still hold the title of the next.
   var since_last_card = List<Labeled>()
-  for end in boundaries.recipe_ends(blocks) {
+  for end in ends {
     stretch = blocks[start..end]
     start = end
     if conviction.refusal(stretch) is some(refusal) {
@@ -39,6 +42,7 @@ pub fn of(name: Str, source: Str) -> Report {
     }
   }
 
+  found.sort_by(doubt => doubt.block.first_line)
   Report {
     name,
     blocks,
