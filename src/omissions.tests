@@ -1,4 +1,4 @@
-import ./drawn_posts { Recipe, Style, anecdote, cards, paragraphs }
+import ./drawn_posts { Recipe, Style, anecdote, bullets, cards, paragraphs }
 import ./report
 
 // What a post may show and say as it cooks, before it gives the recipe.
@@ -88,4 +88,44 @@ test "other steps above the ingredients stay" {
   expect summary("# Sunday\n{list}{two_steps}## Filling\n{roast}") == "Sunday 3"
   expect summary("# Sunday\n## Base\n{two_steps}## Filling\n{roast}") == "Sunday 3"
   expect summary("# Sunday\n{list}{two_steps}## Beef Stew\n{roast}") == "Sunday 2, Beef Stew 1"
+}
+
+table Link  | text: Str {
+  ways      | "10 Ways With Eggs"
+  pancakes  | "2 Ingredient Banana Pancakes"
+  chili     | "Three Bean Chili"
+  uncounted | "Lemon Bars"
+}
+
+table Teaser | text: Str {
+  nothing    | ""
+  colon      | "More breakfast ideas:"
+  dish       | "## More cake ideas"
+  sentence   | "## You might enjoy"
+}
+
+test "links after a recipe change no card, and are never dropped in silence" (
+  recipes: List<(Recipe, Teaser, List<Link>)>,
+  style: Style,
+) {
+  set_time_limit(120s)
+  var source = "", expected = List<Text>(), lists = List<(Size, Size)>()
+  for (recipe, teaser, links) in recipes.first_items(3) {
+    listed = ([Link.ways] + links.first_items(3)).map(link => Text(link.text))
+    source.add("{paragraphs([recipe.source(style), teaser.text])}\n\n")
+    lists.push((source.count("\n") + 1, source.count("\n") + listed.size))
+    source.add("{bullets(listed.join(";"))}\n\n")
+    expected.push(recipe.card())
+  }
+
+  found = report.of("a.md", source)
+  expect cards(found) == expected
+  for (first, last) in lists {
+    expect recipe_doubts(found).filter(((line, _)) => first <= line <= last) == [
+      (
+        first,
+        "From here to line {last} is left out, because it follows the last step and has no units.",
+      ),
+    ]
+  }
 }

@@ -145,3 +145,20 @@ test "scraps of markup and numbers never cause a panic" (choices: List<(u8, u8)>
   found = of("a.md", "{soup}{jumble}")
   expect found.blocks.all(labeled => labeled.block.text != "")
 }
+
+test "a line about how long ago is never on a card or in a doubt" (
+  style: Markup,
+  place: u8,
+  number: u8,
+  unit: u8,
+) {
+  numbers = ["One", "two", "A", "6", "1.5", "Two and a half", "Twenty-one"]
+  spans = ["year", "Years", "months", "week", "days", "decade"]
+  link = "{numbers[Int(number) % numbers.size]} {spans[Int(unit) % spans.size]} ago: Apple Slab Pie"
+  var lines: List<Text> = ["**Soup**", "3 leeks", "1 l stock", "Chop the leeks.", "Simmer them."]
+  lines.insert(Int(place) % (lines.size + 1), style.markdown.replace("@", link))
+
+  found = of("a.md", lines.join("\n\n"))
+  expect found.cards.map(recipe => (recipe.title?.text, recipe.entries.size)) == [("Soup", 4)]
+  expect found.doubts.all(doubt => doubt.block.text != link)
+}
