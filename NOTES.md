@@ -3,6 +3,7 @@
 ## Open questions
 - SPEC.md doesn't say how posts are stored. They're taken to be in English, one to a file, as HTML, Markdown or plain text. A whole-blog export has to be split into files first.
 - SPEC.md doesn't say what "convincing" means. The bar errs toward no card, so a recipe that's told only in running prose, with no list of ingredients, gets none.
+- Is a list that the last step leads into, as "Top with:" does, "after the last step"? It's taken as part of that step, and stays on the card even with no units, since the step makes no sense without it.
 
 ## Rules that must always hold
 1. An amount is exactly what I wrote. A third never becomes 0.33, and a range keeps both ends.
@@ -18,6 +19,8 @@
 - A card keeps each line's own words and order, less markup, bullets and step numbers. Its own words are the section titles, new step numbers, the post's file name, and "Recipe" if there's no title.
 - Struck-out and hidden text isn't read. Captions, menus, readers' comments, equipment and nutrition lists stay off the card, and so do tips that come before the recipe.
 - Tips and subheadings between a walk-through's first and last steps are left off with it. A walk-through stays on the card if the steps below aren't convincing.
+- "A year ago" and "a year and a half ago" begin with a number, as "one year ago" does.
+- A heading speaks only for the first list under it, so a second list after "Topping" may be left off as links.
 - Ingredients after steps always start another card if they have a known dish's title, or their own "Ingredients" heading and no part's name. README.md has the rule for other headings.
 - A step or a note between a second dish's title and its ingredients goes on that dish's card, if the title names a food, is styled like the heading of the ingredients before, or has an "Ingredients" heading below it.
 - Ingredients with no convincing steps yet stay on the card of the later steps that use them, even across a heading.

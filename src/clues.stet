@@ -1,4 +1,5 @@
 // The evidence about what a block is, and how much each piece of it counts.
+import ./amount { skip_phrase }
 import ./block { Block }
 import ./headings
 import ./ingredient { Ingredient }
@@ -54,7 +55,9 @@ pub table Clue      | story: Int | caption: Int | ingredient: Int | step: Int | 
   among_unmeasured  | 0          | 0            | -6              | 0         | 0
   uses_ingredient   | 0          | 0            | 0               | 2         | 1
   introduces_list   | 0          | 0            | 0               | 6         | 0
+  looks_back        | 0          | 0            | 0               | 0         | 0
   in_walk_through   | 0          | 0            | 0               | 0         | 0
+  after_last_step   | 0          | 0            | 0               | 0         | 0
 }
 
 pub table Clue.reason(self) -> Str {
@@ -91,7 +94,9 @@ pub table Clue.reason(self) -> Str {
   :among_unmeasured  => "is in a list with no amounts"
   :uses_ingredient   => "mentions a food that was listed"
   :introduces_list   => "leads into a list of ingredients"
+  :looks_back        => "says how long ago something was"
   :in_walk_through   => "is in a walk-through above the recipe"
+  :after_last_step   => "is in a list with no units after the last step"
 }
 
 pub fn Clue.points(self, label: Label) -> Int {
@@ -259,6 +264,14 @@ fn as_story(found: [Text]) -> List<Clue> {
   }
 
   clues
+}
+
+// Whether a line begins as "One year ago: Apple Slab Pie" does.
+pub fn looks_back(text: Str) -> Bool {
+  rest =
+    amount.read(text)?.1 else skip_phrase(text, "a") else skip_phrase(text, "an") else return false
+  words.of(rest).filter(word => word is not "a" | "an" | "and" | "half") is [span, "ago", ..]
+    and lexicon.time_units.has(span)
 }
 
 fn as_caption(block: Block, found: [Text]) -> Clue? {

@@ -85,6 +85,7 @@ fn doubtful_rival(found: Labeled) -> Label? {
 
 // If this block is an aside in the middle of the ingredients or the steps, returns their label.
 fn interrupted_label(at: Size, blocks: [Labeled]) -> Label? {
+  if blocks[at].clues.has(:looks_back) { return none }
   before = (try blocks.get(at - 1)).label
   after = (try blocks.get(at + 1)).label
   if blocks[at].label is :story and before.is_recipe() and after is :ingredient | :step {

@@ -20,6 +20,10 @@ pub fn Evidence.new(block: Block) -> Evidence {
     return Evidence { clues: [], section: none, certain }
   }
 
+  if clues.looks_back(block.text) {
+    return Evidence { clues: [:looks_back], section: none, certain: :story }
+  }
+
   section = headings.section_named(block.text)
   if section is not none { return Evidence { clues: [], section, certain: :section } }
   if headings.is_detail(block.text) { return Evidence { clues: [], section, certain: :detail } }

@@ -20,7 +20,9 @@ pub data Labeled {
 }
 
 // Whether this was left out for its place in the post, after it was labeled.
-pub fn Labeled.is_omitted(self) -> Bool { @clues.has(:in_walk_through) }
+pub fn Labeled.is_omitted(self) -> Bool {
+  @clues.any(clue => clue is :in_walk_through | :after_last_step)
+}
 
 table points_in_zone(label: Label, zone: Zone) -> Int {
   :story                                      | :intro or :interlude                 => 2
@@ -40,6 +42,9 @@ table points_in_zone(label: Label, zone: Zone) -> Int {
 const cost_of_listed_aside = 4
 
 fn points_in(known: Evidence, label: Label, zone: Zone) -> Int {
+  // A link to an earlier year can be anywhere, and mustn't cost the lines around it their labels.
+  if known.certain is some(:story) and known.clues.has(:looks_back) { return known.points(label) }
+
   // An aside may come between two steps, but it's seldom an item of their list.
   is_aside = (zone, label) is (:ingredients, :story | :step | :note) | (:steps, :story | :note)
   is_listed_aside = is_aside

@@ -62,6 +62,10 @@ pub const kitchen_words = Vocabulary.with_plurals("""
 pub const timing_words =
   Vocabulary("degrees hour hours hr hrs min mins minute minutes oven seconds")
 
+pub const time_units = Vocabulary.with_plurals(
+  "century day decade fortnight hour hr min minute mo month second week wk year yr"
+)
+
 pub const advice_words = Vocabulary("""
   ahead airtight alternatively doubles freezer freezes instead keeps leftover leftovers omit reheat
   reheats store stored substitute substituted swap swapped vegan works

@@ -1,5 +1,6 @@
 // Leaves out what reads like part of a recipe, but is in the wrong place to be one.
 // Whatever is left out here gets a doubt.
+import ./boundaries
 import ./clues { Clue }
 import ./conviction
 import ./doubts { Doubt }
@@ -9,6 +10,7 @@ import ./outline
 
 table Reason   | clue: Clue       | explanation: Str {
   walk_through | :in_walk_through | "the recipe gives its own steps below"
+  links        | :after_last_step | "it follows the last step and has no units"
 }
 
 fn leave_out(edit blocks: [Labeled], reason: Reason) -> Doubt {
@@ -86,4 +88,108 @@ fn last_heading(blocks: [Labeled]) -> Size? {
 
 fn opens(found: Labeled, section: Section) -> Bool {
   found.label is :section and headings.section_named(found.block.text) == section
+}
+
+// A list that was taken for ingredients, but may be links to other posts.
+data Suspect { heading: Size?, start: Size, end: Size }
+
+pub fn leave_out_links(edit blocks: [Labeled]) -> List<Doubt> {
+  suspects = find_suspects(blocks)
+  if suspects.is_empty() { return [] }
+
+  // Links between two recipes hide where the first one ends, so that's looked for without them.
+  var without = copy blocks
+  for suspect in suspects {
+    for at in (suspect.heading else suspect.start)..suspect.end { without[at].label = :story }
+  }
+
+  var told = List<Doubt>(), start = 0
+  for end in boundaries.recipe_ends(without) {
+    last_step = blocks[start..end].find_last_where(found => found.label is :step)
+    tail = start + (last_step else end - start)
+    first = suspects.partition_point(suspect => suspect.start < tail)
+    for suspect in suspects[first..] {
+      if suspect.start >= end { break }
+      if blocks.get(end) is some(next)
+          and (opens_recipe(suspect, blocks, next)
+            or conviction.refusal(without[start..end]) is not none) {
+        break
+      }
+
+      if suspect.heading is some(at) { blocks[at].label = :story }
+      told.push(leave_out(edit blocks[suspect.start..suspect.end], :links))
+    }
+
+    start = end
+  }
+
+  told
+}
+
+// Finds the lists without units that come after a step, and have none of their own.
+fn find_suspects(blocks: [Labeled]) -> List<Suspect> {
+  var suspects = List<Suspect>(), follows_step = false, heading: Size? = none, end = 0
+  for at, found in blocks {
+    if found.label is :heading | :section { heading = at }
+    if found.label is :step {
+      follows_step = true
+      heading = none
+    }
+
+    if found.label is not :ingredient or not follows_step or at < end { continue }
+    start = edge_of_list(blocks, at, -1)
+    end = edge_of_list(blocks, at, 1) + 1
+    is_vouched_for = outline.names_part(heading, blocks)
+      or (heading is some(above) and opens(blocks[above], :ingredients))
+      or blocks[start - 1].clues.has(:introduces_list)
+      or starts_with_steps(blocks[end..])
+    if not is_vouched_for and not blocks[start..end].any(item => item.clues.has(:measured)) {
+      suspects.push(Suspect { heading, start, end })
+    }
+
+    heading = none
+  }
+
+  suspects
+}
+
+fn starts_with_steps(blocks: [Labeled]) -> Bool {
+  next = blocks.first_where(found => {
+    found.label is :step | :ingredient
+      or (found.label is :heading and not headings.is_order(found.block.text))
+  })
+
+  next?.label == :step
+}
+
+// Returns the first or last item of the list that has an ingredient at `at`. Its other items may
+// have been labeled otherwise.
+fn edge_of_list(blocks: [Labeled], at: Size, direction: Int) -> Size {
+  var edge = at, next = at + direction
+  while blocks.get(next) is some(found) {
+    is_item = found.label is :ingredient
+      or (found.block.is_list_item()
+        and found.block.shape == blocks[edge].block.shape
+        and (found.label is :story or (found.label is :note and found.clues.has(:fragment))))
+    if found.label is not :caption and not found.clues.has(:looks_back) {
+      if not is_item { break }
+      edge = next
+    }
+
+    next += direction
+  }
+
+  edge
+}
+
+// Whether a list is the first group of the recipe that seemed to begin at `next`, as it is if it's
+// under "Guacamole", and `next` is "Spices".
+fn opens_recipe(suspect: Suspect, blocks: [Labeled], next: Labeled) -> Bool {
+  heading = blocks[suspect.heading else return false]
+  signs = [
+    headings.names_food(heading.block.text),
+    headings.outranks(heading.block, next.block),
+    not headings.names_known_dish(next.block.text),
+  ]
+  outline.is_name(heading) and signs.count(sign => sign) >= 2
 }

@@ -129,3 +129,36 @@ test "links after a recipe change no card, and are never dropped in silence" (
     ]
   }
 }
+
+const fruit = "- 2 bananas\n- 6 strawberries\n\n"
+
+fn ingredient_counts(source: Str) -> List<Int> {
+  report.of("a.md", source).cards
+    .map(card => card.entries.count(entry => entry.label is :ingredient))
+}
+
+test "a list after the last step stays if it has a unit, or is for a part" {
+  heading = each("To serve:", "## Topping", "Ingredients for the top:", "Top with:")
+  expect ingredient_counts("{roast}{heading}\n{fruit}") == [4]
+  expect ingredient_counts("{roast}## Extras\n{fruit}- 1 (14 oz) can peaches") == [5]
+  expect ingredient_counts("{two_steps}## Ingredients\n- 6 carrots\n- 2 leeks") == [2]
+}
+
+test "a list without units stays if its recipe has steps to come" {
+  expect ingredient_counts("{roast}{fruit}Fold in the bananas.") == [4]
+  expect ingredient_counts("{roast}**Banana Mash**\n{fruit}**Extras**\n{list}{method}") == [2, 4]
+  expect ingredient_counts("Preheat the oven.\n\n{fruit}**Crumble**\n{list}{method}") == [4]
+}
+
+test "links are left out above a recipe that has no units either" {
+  source =
+    "{roast}## More cake ideas\n- 10 Ways With Eggs\n\n## Banana Mash\n{fruit}Mash the bananas."
+  expect summary(source) == "none 1, Banana Mash 1, ?9"
+}
+
+test "a list of links after a part's list is left out, under one doubt" {
+  links = "- Weekend Reading\n- 10 Ways With Eggs\n- Vegan Waffles\n- 3 Bean Chili"
+  source = "{roast}To serve:\n{fruit}More ideas:\n{links}"
+  expect ingredient_counts(source) == [4]
+  expect summary(source) == "none 1, ?13"
+}

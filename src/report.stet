@@ -18,8 +18,9 @@ pub data Report {
 
 pub fn of(name: Str, source: Str) -> Report {
   var blocks = labeling.label_all(post.blocks(name, source))
+  var found = omissions.leave_out_links(edit blocks)
   ends = boundaries.recipe_ends(blocks)
-  var found = omissions.leave_out_walk_throughs(edit blocks, ends)
+  found.append(omissions.leave_out_walk_throughs(edit blocks, ends))
   var cards = List<Card>(), last_refusal: Refusal? = none, start = 0
 
   // A stretch that gets no card may still hold the title of the next.
