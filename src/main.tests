@@ -343,3 +343,51 @@ test "links after the last step are left off, with one doubt" with scenarios {
       """,
   )
 }
+
+test "plain group names are headings" with scenarios {
+  check_card(
+    "cake.md",
+    """
+      # Lemon Cake
+
+      Cake
+      2 cups flour
+      3 eggs
+      Salt
+
+      Syrup
+      1/3 cup water
+      6 tbsp sugar
+
+      Candied Lemons
+      2 lemons
+      1 cup sugar
+
+      Beat the eggs with the flour and bake for 30 minutes.
+
+      Simmer the water and sugar, and pour over the cake.
+
+      """,
+    """
+      From cake.md
+            1 | Lemon Cake
+              |
+              | INGREDIENTS
+            3 | Cake
+            4 |   2 cups  flour
+            5 |   3       eggs
+            6 |           Salt
+            8 | Syrup
+            9 |   1/3 cup  water
+           10 |   6 tbsp   sugar
+           12 | Candied Lemons
+           13 |   2      lemons
+           14 |   1 cup  sugar
+              |
+              | STEPS
+           16 |   1. Beat the eggs with the flour and bake for 30 minutes.
+           18 |   2. Simmer the water and sugar, and pour over the cake.
+
+      """,
+  )
+}
