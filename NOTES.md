@@ -21,6 +21,7 @@
 - Tips and subheadings between a walk-through's first and last steps are left off with it. A walk-through stays on the card if the steps below aren't convincing.
 - "A year ago" and "a year and a half ago" begin with a number, as "one year ago" does.
 - A heading speaks only for the first list under it, so a second list after "Topping" may be left off as links.
+- An order or a sentence such as "Stir in:" is never a plain group name, and nor is a line that begins with "a" or "an". An HTML list or table is directly below the paragraph before it.
 - Ingredients after steps always start another card if they have a known dish's title, or their own "Ingredients" heading and no part's name. README.md has the rule for other headings.
 - A step or a note between a second dish's title and its ingredients goes on that dish's card, if the title names a food, is styled like the heading of the ingredients before, or has an "Ingredients" heading below it.
 - Ingredients with no convincing steps yet stay on the card of the later steps that use them, even across a heading.

@@ -22,6 +22,7 @@ pub data Block {
   last_line: Size,
   shape: Shape,
   follows_photo: Bool = false,
+  follows_blank: Bool = false,  // whether a reader sees a blank line above it
 }
 
 pub fn Block.is_list_item(self) -> Bool { @shape is :bullet | :numbered }

@@ -55,6 +55,7 @@ pub table Clue      | story: Int | caption: Int | ingredient: Int | step: Int | 
   among_unmeasured  | 0          | 0            | -6              | 0         | 0
   uses_ingredient   | 0          | 0            | 0               | 2         | 1
   introduces_list   | 0          | 0            | 0               | 6         | 0
+  heads_group       | 0          | 0            | 0               | 0         | 0
   looks_back        | 0          | 0            | 0               | 0         | 0
   in_walk_through   | 0          | 0            | 0               | 0         | 0
   after_last_step   | 0          | 0            | 0               | 0         | 0
@@ -94,6 +95,7 @@ pub table Clue.reason(self) -> Str {
   :among_unmeasured  => "is in a list with no amounts"
   :uses_ingredient   => "mentions a food that was listed"
   :introduces_list   => "leads into a list of ingredients"
+  :heads_group       => "has a blank line above and an amount below"
   :looks_back        => "says how long ago something was"
   :in_walk_through   => "is in a walk-through above the recipe"
   :after_last_step   => "is in a list with no units after the last step"

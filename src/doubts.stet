@@ -75,8 +75,7 @@ fn doubtful_rival(found: Labeled) -> Label? {
     return found.rival
   }
 
-  has_amount = found.clues.has(:measured) or found.clues.has(:counted)
-  if found.label is :story and found.block.is_list_item() and has_amount {
+  if found.label is :story and found.block.is_list_item() and found.has_amount() {
     :ingredient
   } else {
     none

@@ -47,3 +47,39 @@ test "a card has the groups that the post was laid out in" (
   expect groups(layout.file, source)
     == names.map(name => "{name?.text else "-"}: {items.join(", ")}")
 }
+
+fn group_count(list: Str) -> Size { groups("a.md", "# Tea\n\n{list}\n\n{method}").size }
+
+const base = "2 cups flour\n3 eggs"
+
+test "a first line is a name only if a later plain line is" {
+  expect groups("a.md", "# Tea\n\nCooking spray\n{base}\n\n{method}")
+    == ["-: Cooking spray, 2 cups flour, 3 eggs"]
+  expect groups("a.md", "# Tea\n\nOil\n{base}\n\n**Glaze**\n\nButter\n1 cup sugar\n\n{method}")
+    == ["-: Oil, 2 cups flour, 3 eggs", "Glaze: Butter, 1 cup sugar"]
+  expect groups("a.md", "# Tea\n\nSponge\n{base}\n\nGlaze\n1 cup sugar\n\n{method}")
+    == ["Sponge: 2 cups flour, 3 eggs", "Glaze: 1 cup sugar"]
+}
+
+test "any other line among the ingredients stays one" {
+  lines = each(
+    "Salt\n\n1 cup milk",
+    "Salt\nPepper",
+    "- Salt\n1 cup milk",
+    "Salt, fine\n1 cup milk",
+    "Good flaky white sea salt\n1 cup milk",
+    "Pinch of salt\n1 cup milk",
+    "An onion\n1 cup milk",
+    "1/0 cup cream\n1 cup milk",
+    "~~1 lime~~\nSalt\n1 cup milk",
+  )
+  expect group_count("{base}\n{lines}") == 1
+  if not lines.starts_with("~") { expect group_count("{base}\n\n{lines}") == 1 }
+}
+
+test "in HTML a list is directly below a paragraph, and another paragraph isn't" {
+  start = "<p>2 cups flour<br>3 eggs</p><p>Syrup</p>"
+  item = each("1 cup sugar", "<p>1 cup sugar</p>")
+  expect groups("a.html", "{start}<ul><li>{item}</li></ul><p>{method}")[1] == "Syrup: 1 cup sugar"
+  expect groups("a.html", "{start}<p>1 cup sugar</p><p>{method}").size == 1
+}

@@ -6,6 +6,7 @@ import ./best_path { Offer, Zone, zone_count }
 import ./block { Block }
 import ./clues { Clue, Label }
 import ./evidence { Evidence, ruled_out }
+import ./group_names
 import ./neighbors
 
 // `rival` is the next best label, and `margin` is how many points it lost by. `by_wording` is the
@@ -18,6 +19,8 @@ pub data Labeled {
   margin: Int,
   by_wording: Label,
 }
+
+pub fn Labeled.has_amount(self) -> Bool { @clues.has(:measured) or @clues.has(:counted) }
 
 // Whether this was left out for its place in the post, after it was labeled.
 pub fn Labeled.is_omitted(self) -> Bool {
@@ -72,7 +75,7 @@ pub fn label_all(blocks: [Block]) -> List<Labeled> {
   neighbors.add_clues(edit facts, blocks)
   choices = best_path.choose(List.filled_by(blocks.size, at => offer_at(at, blocks, facts)))
 
-  List.filled_by(blocks.size, at => {
+  var labeled = List.filled_by(blocks.size, at => {
     (label, rival, margin) = decide(facts[at], choices[at])
     Labeled {
       block: blocks[at],
@@ -83,6 +86,9 @@ pub fn label_all(blocks: [Block]) -> List<Labeled> {
       by_wording: facts[at].certain else by_wording[at],
     }
   })
+
+  group_names.mark(edit labeled)
+  labeled
 }
 
 // Returns the label, its rival and the margin between them.

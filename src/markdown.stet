@@ -69,7 +69,10 @@ fn to_html(text: Str, next: Str) -> Text {
     if next.starts_with("-") { return "<h2>{converted}</h2>" }
   }
 
-  "{converted}<br>"
+  // A second break would make a blank line.
+  has_break =
+    converted.cut_last('<').1 is some(tag) and tag.lower_ascii() is "br>" | "br/>" | "br />"
+  if has_break { converted } else { "{converted}<br>" }
 }
 
 // Cooks put each ingredient on a line of its own, so unlike in Markdown, a line break ends a block

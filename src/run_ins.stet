@@ -12,18 +12,17 @@ pub fn separate(block: Block) -> List<Block> {
   (name, some(rest)) = block.text.cut_text(": ") else return [block]
 
   heading = Block { ..block, text: name, shape: :bold }
+  inside = Block { ..block, follows_photo: false, follows_blank: false }
   section = headings.section_named(name)
   if section == :steps and not headings.is_detail(block.text) {
-    return [heading, Block { ..heading, text: rest, shape: :paragraph, follows_photo: false }]
+    return [heading, Block { ..inside, text: rest, shape: :paragraph }]
   }
 
   is_part = headings.names_part(name) and is_measured_food(rest.cut_text(", ").0)
   if section != :ingredients and not is_part { return [block] }
 
   var blocks: List<Block> = [heading]
-  for text in items(rest) {
-    blocks.push(Block { ..heading, text, shape: :bullet, follows_photo: false })
-  }
+  for text in items(rest) { blocks.push(Block { ..inside, text, shape: :bullet }) }
 
   blocks
 }

@@ -84,6 +84,8 @@ type Reader {
   open: List<(Text, Context)> = [],
   open_counts: Map<Text, Int> = Map(),  // With these, a stray end tag needs no search.
   follows_photo: Bool = false,
+  follows_blank: Bool = true,
+  is_line_empty: Bool = true,  // A photo or struck text fills a line, though it makes no block.
   is_raised: Bool = false,
 }
 
@@ -121,7 +123,12 @@ fn Reader.start(edit self, tag: Tag) {
   match tag.name {
     "br" => @break_line(is_hard: @context().shape is not :heading(_) | :numbered)
     "td" | "th" => @break_line(is_hard: false)
-    "img" => @follows_photo = true
+    "p" => @mark_paragraph()
+    "li" | "tr" => @follows_blank = false  // A list is directly below the paragraph before it.
+    "img" => {
+      @follows_photo = true
+      @is_line_empty = false
+    }
     "sup" | "sub" | "small" => @is_raised = true
     else => {}
   }
@@ -134,20 +141,28 @@ fn Reader.start(edit self, tag: Tag) {
 fn Reader.end(edit self, name: Str) {
   if block_tags.has(name) { @finish_block() }
   if @open_counts.get(name) is none | some(0) { return }
+  if name == "p" { @mark_paragraph() }
   while @open.pop() is some((closed, _)) {
     @open_counts.get_or_insert(closed, 0) -= 1
     if closed == name { return }
   }
 }
 
+fn Reader.mark_paragraph(edit self) {
+  if @context().shape is not :bullet | :numbered { @follows_blank = true }
+}
+
 fn Reader.break_line(edit self, is_hard: Bool) {
+  if is_hard and @is_line_empty { @follows_blank = true }
   if is_hard { @finish_block() } else if edit @current is some(current) { current.text.push(' ') }
 }
 
 fn Reader.add(edit self, text: Str, line: Size) {
   context = @context()
+  is_blank = unicode.trim(text) == ""
+  if not is_blank { @is_line_empty = false }
   if context.is_unread or text == "" { return }
-  if unicode.trim(text) == "" { return @break_line(is_hard: false) }
+  if is_blank { return @break_line(is_hard: false) }
 
   shape: Shape = match context.shape {
     :paragraph if context.is_bold => :bold
@@ -157,8 +172,17 @@ fn Reader.add(edit self, text: Str, line: Size) {
 
   is_raised = replace(edit @is_raised, false)
   follows_photo = replace(edit @follows_photo, false)
+  follows_blank = replace(edit @follows_blank, false)
   edit current = @current else {
-    @current = Block { text, first_line: line, last_line: line, shape, follows_photo }
+    @current = Block {
+      text,
+      first_line: line,
+      last_line: line,
+      shape,
+      follows_photo,
+      follows_blank,
+    }
+
     return
   }
 
@@ -175,6 +199,7 @@ fn Reader.add(edit self, text: Str, line: Size) {
 }
 
 fn Reader.finish_block(edit self) {
+  @is_line_empty = true
   var finished = @current.take() else return
   finished.tidy()
   if finished.text != "" { @blocks.push(finished) }
