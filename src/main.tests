@@ -391,3 +391,35 @@ test "plain group names are headings" with scenarios {
       """,
   )
 }
+
+test "amounts in words are read whole" with scenarios {
+  check_card(
+    "buns.md",
+    """
+      # Sweet Buns
+
+      - a cup and a half of flour
+      - two hundred grams sugar
+      - one 1/4 oz packet yeast
+
+      Knead the flour, sugar and yeast together.
+
+      Bake for 20 minutes.
+
+      """,
+    """
+      From buns.md
+            1 | Sweet Buns
+              |
+              | INGREDIENTS
+            3 |   a cup and a half   of flour
+            4 |   two hundred grams  sugar
+            5 |   one 1/4 oz packet  yeast
+              |
+              | STEPS
+            7 |   1. Knead the flour, sugar and yeast together.
+            9 |   2. Bake for 20 minutes.
+
+      """,
+  )
+}
