@@ -67,3 +67,52 @@ test "any line can be put back together" (start: Start, text: Text) {
   found = split(line)
   expect found.lead + found.rest == line
 }
+
+const ones = """
+  - one two three four five six seven eight nine ten eleven twelve thirteen fourteen fifteen sixteen
+  seventeen eighteen nineteen
+  """.words()
+  .map(word => Text(word))
+
+const tens =
+  "- - twenty thirty forty fifty sixty seventy eighty ninety".words().map(word => Text(word))
+
+type Spellable = Int where 1 <= it < 1_000_000
+
+// `hyphen` goes in "twenty-four", and `joint` after "hundred" and "thousand".
+fn spell(number: Int, hyphen: Str, joint: Str) -> Text {
+  if number < 20 { return ones[number] }
+  if number < 100 {
+    return tens[number / 10] + if number % 10 == 0 { "" } else { "{hyphen}{ones[number % 10]}" }
+  }
+
+  (scale, name) = if number < 1000 { (100, "hundred") } else { (1000, "thousand") }
+  start = "{spell(number / scale, hyphen, joint)} {name}"
+  rest = number % scale
+  if rest == 0 {
+    start
+  } else {
+    "{start}{if rest < 100 { joint } else { " " }}{spell(rest, hyphen, joint)}"
+  }
+}
+
+table Share     | words: Str       | digits: Str {
+  half          | "a half"         | "1/2"
+  third         | "a third"        | "1/3"
+  quarter       | "a quarter"      | "1/4"
+  most          | "three quarters" | "3/4"
+  three_eighths | "three eighths"  | "3/8"
+}
+
+test "an amount means the same in words as in digits" (number: Spellable, share: Share) {
+  said = spell(number, each("-", " "), each(" and ", " "))
+  for (in_words, in_digits) in [
+    ("{said} grams sugar", "{number} grams sugar"),
+    ("{said} eggs", "{number} eggs"),
+    ("{said} and {share.words} cups flour", "{number} {share.digits} cups flour"),
+    ("{said} cups and {share.words} of flour", "{number} {share.digits} cups flour"),
+    ("{said} {share.digits} oz packets yeast", "{number} ({share.digits} oz) packets yeast"),
+  ] {
+    expect (in_words, parts(in_words), puzzle_of(in_words)) == (in_words, parts(in_digits), none)
+  }
+}
