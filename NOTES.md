@@ -28,6 +28,8 @@
 - "14 oz can" has a size and no amount, and "a 14 oz can" has an amount of 1.
 - "2-14 oz cans" and "2 1/2 lb bags" are read as two packages, and "14-16 oz can" and "10 3/4 oz can" as sizes. Each gets a doubt.
 - "1-1/2" is one and a half, "1,5" is a decimal, and "1,500" is fifteen hundred. "T" is a tablespoon and "t" a teaspoon.
+- "One 1/2 cups" is a cup and a half. "Two 1/2 lb steaks" are two of 1/2 lb, with a doubt.
+- "Two to three hundred" is 200 to 300. "Twenty four figs" are 24, and "twenty four-ounce cans" are 20.
 - A number that can't be read exactly, as in "1/0 cup" or "14.5 can", stays as written, with no amount and a doubt.
 - A post has to be in UTF-8, or name its charset in a byte order mark or a meta tag.
 - A folder is searched at every depth for .html, .htm, .md, .markdown and .txt files, apart from hidden ones.

@@ -13,6 +13,28 @@ pub Amount is Shown {
   }
 }
 
+pub fn Amount.is_spelled(self) -> Bool { @written.bytes is ['a'..='z' | 'A'..='Z', ..] }
+
+// Puts a whole number and a fraction together, if that's what they are.
+pub fn Amount.plus(self, share: Amount, written: Str) -> Amount? {
+  claim if result is some(sum) {
+    sum.high is none
+      and sum.low.numerator * share.low.denominator * @low.denominator
+        == (@low.numerator * share.low.denominator + share.low.numerator * @low.denominator)
+          * sum.low.denominator
+  }
+
+  // No end of a range is lost.
+  claim if @high is not none or share.high is not none { result is none }
+
+  if @high is not none or share.high is not none { return none }
+  if @low.denominator != 1 or not share.low.is_proper() { return none }
+  Amount {
+    written,
+    low: try Fraction.mixed(@low.numerator, share.low.numerator, share.low.denominator),
+  }
+}
+
 const small_words = """
   one two three four five six seven eight nine ten eleven twelve thirteen fourteen fifteen sixteen
   seventeen eighteen nineteen
@@ -21,6 +43,8 @@ const small_words = """
 
 const tens_words =
   "twenty thirty forty fifty sixty seventy eighty ninety".words().map(word => Text(word))
+
+const scales: List<(Text, u16)> = [("thousand", 1000), ("hundred", 100)]
 
 const fraction_words: List<(Text, u8, u8)> = [
   ("half", 1, 2),
@@ -37,9 +61,12 @@ const fraction_words: List<(Text, u8, u8)> = [
   ("three fourths", 3, 4),
   ("an eighth", 1, 8),
   ("one eighth", 1, 8),
+  ("three eighths", 3, 8),
+  ("five eighths", 5, 8),
+  ("seven eighths", 7, 8),
 ]
 
-const mixed_number_joints: List<Text> = ["", "-", "–", "and", "&", "+"]
+const mixed_number_joints: List<Text> = ["", "-", "–", "and", "-and-", "&", "+"]
 const range_joints: List<Text> = ["-", "–", "—", "−", "~", "to", "or", "- to", "-to-"]
 
 pub fn read(text: Str) -> (Amount, Str)? {
@@ -47,11 +74,20 @@ pub fn read(text: Str) -> (Amount, Str)? {
   for joint in range_joints {
     (high, after) = read_number(skip_joint(rest, joint) else continue) else continue
     if low.is_below(high) {
-      return (Amount { written: before(text, after), low, high }, after)
+      written = before(text, after)
+      return (Amount { written, low: scaled_low(low, high, written) else low, high }, after)
     }
   }
 
   (Amount { written: before(text, rest), low }, rest)
+}
+
+// "Two to three hundred" starts at two hundred, and "fifty to a hundred" at fifty.
+fn scaled_low(low: Fraction, high: Fraction, written: Str) -> Fraction? {
+  (_, scale) =
+    try scales.first_where(((name, _)) => written.last_bytes(name.size).equals_no_case_ascii(name))
+  scaled = try Fraction.mixed(0, try low.numerator.checked_mul(scale), low.denominator)
+  if scaled.is_below(high) { scaled } else { none }
 }
 
 fn before(text: Str, rest: Str) -> Text { text.first_bytes(text.size - rest.size) }
@@ -74,12 +110,13 @@ fn read_number(text: Str) -> (Fraction, Str)? {
 
 // Reads a whole number, and any fraction that belongs to it.
 fn read_mixed(text: Str) -> (Fraction, Str)? {
-  (whole, rest) = try (read_thousands(text) else read_whole_word(text))
+  (whole, rest) = try read_whole(text, scales)
   for joint in mixed_number_joints {
     next = skip_joint(rest, joint) else continue
 
-    // "2 half chickens" are two, and not two and a half.
-    if joint != "and" and read_fraction_word(next) is not none { continue }
+    // "2 half chickens" are two, and not two and a half. So are "two 1/4 oz packets".
+    has_word = text[0].is_letter() or read_fraction_word(next) is not none
+    if has_word and joint is "" | "-" | "–" { continue }
     (share, after) = read_fraction(next) else continue
     if share.is_proper() {
       return (try Fraction.mixed(whole, share.numerator, share.denominator), after)
@@ -87,6 +124,35 @@ fn read_mixed(text: Str) -> (Fraction, Str)? {
   }
 
   (Fraction.whole(whole), rest)
+}
+
+// Reads a whole number, which may use the words in `allowed`, as "two hundred and fifty" does.
+fn read_whole(text: Str, allowed: [(Text, u16)]) -> (Int, Str)? {
+  from text
+
+  (name, scale) = allowed.first() else return read_thousands(text) else read_whole_word(text)
+  start = read_whole(text, allowed[1..])
+  (count, rest) = start else (1, try skip_phrase(text, "a"))
+  after = skip_word(rest, name) else return start
+  if skip_word(after, "island") is not none { return start }  // This is a dressing.
+  total = try count.checked_mul(scale)
+
+  after_and = skip_word(after, "and")
+  next = (after_and else after).trim_start_chars(ascii_set(" -"))
+  if (after_and is not none or next.bytes is ['a'..='z' | 'A'..='Z', ..])
+      and read_fraction(next) is none
+      and read_whole(next, allowed[1..]) is some((more, end))
+      and more < scale {
+    return (try total.checked_add(more), end)
+  }
+
+  (total, after)
+}
+
+fn skip_word(text: Str, word: Str) -> Str? {
+  from text
+
+  skip_phrase(text.trim_start_chars(ascii_set(" -")), word)
 }
 
 fn read_fraction(text: Str) -> (Fraction, Str)? {
@@ -151,12 +217,13 @@ fn split_digits(text: Str) -> (Str, Str) {
 fn read_whole_word(text: Str) -> (Int, Str)? {
   (position, rest) = find_word(text, tens_words) else return find_word(text, small_words)
   tens = 10 * (position + 1)
-  if rest.strip_prefix("-") is some(next)
-      and find_word(next, small_words[..9]) is some((ones, after)) {
-    return (tens + ones, after)
-  }
+  next = rest.strip_prefix("-") else rest.strip_prefix(" ") else return (tens, rest)
+  (ones, after) = find_word(next, small_words[..9]) else return (tens, rest)
 
-  (tens, rest)
+  // There are twenty of "twenty four-ounce cans".
+  starts_size =
+    rest.starts_with(" ") and (after.starts_with("-") or read_fraction_word(next) is not none)
+  if starts_size { (tens, rest) } else { (tens + ones, after) }
 }
 
 // Returns which of `choices` starts `text`, counting from 1.

@@ -19,6 +19,15 @@ test reading {
   "1 ¹\u{2044}₁₆ oz"           => "17/16| oz"
   "One and a half cups"        => "3/2| cups"
   "twenty-four figs"           => "24| figs"
+  "twenty four figs"           => "24| figs"
+  "twenty four-ounce cans"     => "20| four-ounce cans"
+  "a hundred grams"            => "100| grams"
+  "2 hundred grams"            => "200| grams"
+  "two to three hundred grams" => "200 to 300| grams"
+  "fifty to a hundred grams"   => "50 to 100| grams"
+  "1 Thousand Island dressing" => "1| Thousand Island dressing"
+  "one-and-a-half cups"        => "3/2| cups"
+  "one & a half cups"          => "3/2| cups"
   "1/3rd cup"                  => "1/3| cup"
   "two-thirds cup"             => "2/3| cup"
   "2 half chickens"            => "2| half chickens"

@@ -65,7 +65,8 @@ pub fn split(line: Str) -> Ingredient {
   }
 
   has_bare_size = ingredient.rest.trim_start().bytes is ['(', '0'..='9', ..]
-  if ingredient.puzzle is none and (has_bare_size or has_stray_number(ingredient.food)) {
+  if ingredient.puzzle is none
+      and (has_bare_size or has_stray_number(ingredient.food) or has_rest_of_amount(ingredient)) {
     ingredient.puzzle = :stray_number
   }
 
@@ -249,4 +250,19 @@ fn is_numeral(character: Char) -> Bool {
 fn has_stray_number(food: Str) -> Bool {
   food.words()
     .any(word => word != "00" and not word.ends_with("%") and word.char_list().any(is_numeral))
+}
+
+// Finds what was left unread in "a cup or two", "1.5 thousand" and "one onion and a half".
+fn has_rest_of_amount(parts: Ingredient) -> Bool {
+  if parts.quantity.amount is none { return false }
+  food = parts.food
+  if parts.quantity.unit is none and words.of(food) is ["hundred" | "thousand" | "million", ..] {
+    return true
+  }
+
+  after_joint = skip_phrase(food, "and") else skip_phrase(food, "or")
+  if after_joint is some(next) { return amount.read(next.trim_start()) is not none }
+  food.cut_text(" and ").1 is some(next)
+    and next.starts_with("a ")
+    and amount.read(next) is not none
 }

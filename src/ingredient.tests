@@ -36,14 +36,20 @@ test parts {
 fn puzzle_of(line: Str) -> Puzzle? { split(line).puzzle }
 
 test puzzle_of {
-  "1 1/2 cups 2% milk"  => none
-  "2-14 oz cans beans"  => :count_or_size
-  "14 oz can beans"     => :no_count
-  "11/2 cups milk"      => :improper_fraction
-  "2-8 oz cream cheese" => :wide_range
-  "14.5 can beans"      => :stray_number
-  "1/0 cup milk"        => :stray_number
-  "2 (14.5) cans beans" => :stray_number
+  "1 1/2 cups 2% milk"             => none
+  "2-14 oz cans beans"             => :count_or_size
+  "14 oz can beans"                => :no_count
+  "11/2 cups milk"                 => :improper_fraction
+  "2-8 oz cream cheese"            => :wide_range
+  "14.5 can beans"                 => :stray_number
+  "a cup or two of milk"           => :stray_number
+  "one onion and a half"           => :stray_number
+  "2-3 cups and a half of milk"    => :stray_number
+  "1.5 thousand grams rice"        => :stray_number
+  "1 cup half and half"            => none
+  "1 cup Thousand Island dressing" => none
+  "1/0 cup milk"                   => :stray_number
+  "2 (14.5) cans beans"            => :stray_number
 }
 
 table Start | text: Str {
@@ -115,4 +121,12 @@ test "an amount means the same in words as in digits" (number: Spellable, share:
   ] {
     expect (in_words, parts(in_words), puzzle_of(in_words)) == (in_words, parts(in_digits), none)
   }
+}
+
+const scraps = "a one two twenty hundred thousand and & or half 1/2 2 400 - ( ) oz g cups can of"
+
+test "in any jumble of number words, an amount is a piece of the line" (choices: List<u8>) {
+  options = scraps.words().list()
+  line = choices.map(choice => options[Int(choice) % options.size]).join(" ")
+  expect line.contains(split(line).quantity.amount?.written else "")
 }

@@ -18,8 +18,9 @@ pub fn read(text: Str) -> Reading? {
   var found = terms.read(text)
   if found.is_empty() { return none }
   bring_container_forward(edit found)
-  is_ambiguous = separate_count_from_size(edit found, text)
+  is_ambiguous = separate_count_from_size(edit found, text) or join_mixed_number(edit found, text)
   count_article(edit found, text)
+  join_trailing_fractions(edit found, text)
 
   // "Can you believe it?" and "Slice the pears" don't start with units.
   if found[0].value is :unit(unit)
@@ -167,6 +168,58 @@ fn separate_count_from_size(edit found: List<Term>, text: Str) -> Bool {
   }
 
   true
+}
+
+// "One 1/4 oz packet" is a count and a size, but "one 1/2 cups" is a mixed number. Returns true if
+// it could be either, as in "two 1/2 lb steaks", which is left as a count and a size.
+fn join_mixed_number(edit found: List<Term>, text: Str) -> Bool {
+  :number(whole) = found[0].value else return false
+  :measure(share) = found.get(1)?.value else return false
+  said = text[found[0].end..found[1].end].trim_start_chars(ascii_set(" -"))
+  if not whole.is_spelled()
+      or share.amount.is_spelled()
+      or not share.amount.low.is_proper()
+      or not said.starts_with(share.amount.written)
+      or counted_unit_at(found, 2) is not none {
+    return false
+  }
+
+  may_be_size = share.unit.kind is :gauge
+    and share.unit is not :cup | :teaspoon | :tablespoon
+    and not said.trim_suffix(".").ends_with("s")
+  if may_be_size { return true }
+
+  written = span(text[..found[1].end - said.size + share.amount.written.size], whole)
+  sum = whole.plus(share.amount, written) else return true
+  found[1].value = :measure(Measure { amount: sum, unit: share.unit })
+  _ = found.remove(0)
+  false
+}
+
+// "A cup and a half" gives the end of its amount after the unit. "And half a lemon" doesn't.
+fn join_trailing_fractions(edit found: List<Term>, text: Str) {
+  for at in reverse 1..found.size {
+    :measure(measure) = found[at - 1].value else continue
+    :number(share) = found[at].value else continue
+    end = found[at].end
+    joint = text[found[at - 1].end..end].trim_suffix(share.written).trim().lower_ascii()
+    if joint is not "and" | "&" or is_next(text[end..], "a") or is_next(text[end..], "an") {
+      continue
+    }
+
+    start = found.get(at - 2)?.end else 0
+    sum = measure.amount.plus(share, span(text[start..end], measure.amount)) else continue
+    found[at - 1].value = :measure(Measure { amount: sum, unit: measure.unit })
+    found[at - 1].end = end
+    _ = found.remove(at)
+  }
+}
+
+// Returns `text` from where `first` is written in it.
+fn span(text: Str, first: Amount) -> Str {
+  from text
+
+  text[text.find_bytes(first.written) else panic("an amount is written in its line")..]
 }
 
 // Nobody asks for a can of 2 to 14 ounces.

@@ -45,6 +45,18 @@ test summary {
   "1 cup minus 1 tbsp milk"            => "1 cup minus 1 tablespoon"
   "1 tsp to 1 tbsp chili"              => "1 teaspoon up_to 1 tablespoon"
   "a 1/2 cup sugar"                    => "1/2 cup"
+  "a cup and a half of flour"          => "3/2 cup"
+  "two pounds and a quarter"           => "9/4 pound"
+  "1 can and a half (14 oz) beans"     => "3/2 can of 14 ounce"
+  "200 g (1 cup and a half) flour"     => "200 gram same_as 3/2 cup"
+  "1 cup and a half tablespoon milk"   => "1 cup plus 1/2 tablespoon"
+  "2 cups and half a lemon"            => "2 cup"
+  "a hundred gram bar"                 => "1 bar of 100 gram"
+  "one 1/4 oz packet yeast"            => "1 packet of 1/4 ounce"
+  "one or two 1/4 oz packets yeast"    => "1 to 2 packet of 1/4 ounce"
+  "one 3/4- to 1-pound steak"          => "1 - of 3/4 to 1 pound"
+  "two 1/2 lb steaks"                  => "2 - of 1/2 pound ?"
+  "one 1/2 cups flour"                 => "3/2 cup"
   "a pinch of salt"                    => "1 pinch"
   "a few sprigs of thyme"              => "- sprig"
   "Can you believe it?"                => "none"
