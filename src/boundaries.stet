@@ -20,13 +20,16 @@ pub fn recipe_ends(blocks: [Labeled]) -> List<Size> {
   var ends = List<Size>()
   for index, turn in turns {
     announced = announced_start(turn, blocks)
-    dish = find_dish(turns[index..], blocks)
-    if announced is some(start) {
-      ends.push(min(start, dish?.title else start))
-    } else if dish is some(next)
-        and not outline.names_part(turn.heading_before, blocks)
-        and not is_finished_by(blocks[(ends.last() else 0)..next.title], next.lines) {
-      ends.push(next.title)
+    title = if turn.has_ingredients { find_title(turn, blocks) } else { none }
+    if title is some(at)
+        and at < (announced else turn.ingredient)
+        and own_recipe(turns[index..], blocks) is some(own)
+        and (announced is not none
+          or not (outline.names_part(turn.heading_before, blocks)
+            or is_finished_by(blocks[(ends.last() else 0)..at], own))) {
+      ends.push(at)
+    } else if announced is some(start) {
+      ends.push(start)
     }
   }
 
@@ -81,17 +84,12 @@ fn announced_start(turn: Turn, blocks: [Labeled]) -> Size? {
   turn.gap_start + try gap.find_where(found => found.label is :heading | :section)
 }
 
-// A heading with convincing ingredients and steps of its own, which are among `lines`.
-data Dish { title: Size, lines: [Labeled] }
-
-// Returns the dish that begins at the first of `turns`.
-fn find_dish(turns: [Turn], blocks: [Labeled]) -> Dish? {
+// Returns the blocks from the first of `turns` to the next heading's ingredients, if they're a
+// convincing recipe.
+fn own_recipe(turns: [Turn], blocks: [Labeled]) -> [Labeled]? {
   from blocks
 
   turn = turns[0]
-  if not turn.has_ingredients { return none }
-  title = try find_title(turn, blocks)
-
   next = turns[1..].first_where(later => {
     blocks[later.first_step..later.ingredient].any(found => found.label is :heading)
       or announced_start(later, blocks) is not none
@@ -100,7 +98,7 @@ fn find_dish(turns: [Turn], blocks: [Labeled]) -> Dish? {
   has_lead_in = blocks[turn.ingredient - 1].clues.has(:introduces_list)
   start = if has_lead_in { turn.ingredient - 1 } else { turn.ingredient }
   lines = blocks[start..(next?.gap_start else blocks.size)]
-  if conviction.refusal(lines) is none { Dish { title, lines } } else { none }
+  if conviction.refusal(lines) is none { lines } else { none }
 }
 
 const recipe_words = Vocabulary("full printable recipe the")

@@ -270,6 +270,7 @@ fn as_story(found: [Text]) -> List<Clue> {
 
 // Whether a line begins as "One year ago: Apple Slab Pie" does.
 pub fn looks_back(text: Str) -> Bool {
+  if not text.lower_ascii().contains("ago") { return false }
   rest =
     amount.read(text)?.1 else skip_phrase(text, "a") else skip_phrase(text, "an") else return false
   words.of(rest).filter(word => word is not "a" | "an" | "and" | "half") is [span, "ago", ..]

@@ -105,22 +105,21 @@ pub fn leave_out_links(edit blocks: [Labeled]) -> List<Doubt> {
 
   var told = List<Doubt>(), start = 0
   for end in boundaries.recipe_ends(without) {
-    last_step = blocks[start..end].find_last_where(found => found.label is :step)
-    tail = start + (last_step else end - start)
+    stretch = without[start..end]
+    tail = start + (stretch.find_last_where(found => found.label is :step) else stretch.size)
     first = suspects.partition_point(suspect => suspect.start < tail)
-    for suspect in suspects[first..] {
-      if suspect.start >= end { break }
-      if blocks.get(end) is some(next)
-          and (opens_recipe(suspect, blocks, next)
-            or conviction.refusal(without[start..end]) is not none) {
-        break
-      }
+    last = suspects.partition_point(suspect => suspect.start < end)
+    start = end
 
+    // With no recipe above it, a list belongs to the one below.
+    is_last = end == blocks.size
+    if first == last or (not is_last and conviction.refusal(stretch) is not none) { continue }
+
+    for suspect in suspects[first..last] {
+      if not is_last and opens_recipe(suspect, blocks, blocks[end]) { break }
       if suspect.heading is some(at) { blocks[at].label = :story }
       told.push(leave_out(edit blocks[suspect.start..suspect.end], :links))
     }
-
-    start = end
   }
 
   told

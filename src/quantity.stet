@@ -196,23 +196,35 @@ fn join_mixed_number(edit found: List<Term>, text: Str) -> Bool {
   false
 }
 
-// "A cup and a half" gives the end of its amount after the unit. "And half a lemon" doesn't.
+// "A cup and a half" gives the end of its amount after the unit.
 fn join_trailing_fractions(edit found: List<Term>, text: Str) {
-  for at in reverse 1..found.size {
-    :measure(measure) = found[at - 1].value else continue
-    :number(share) = found[at].value else continue
-    end = found[at].end
-    joint = text[found[at - 1].end..end].trim_suffix(share.written).trim().lower_ascii()
-    if joint is not "and" | "&" or is_next(text[end..], "a") or is_next(text[end..], "an") {
-      continue
+  var joined = List<Term>()
+  for at, term in found {
+    if with_trailing_fraction(found[..at], term, text) is some(measure) {
+      edit last = joined[joined.size - 1]
+      last.value = :measure(measure)
+      last.end = term.end
+    } else {
+      joined.push(term)
     }
-
-    start = found.get(at - 2)?.end else 0
-    sum = measure.amount.plus(share, span(text[start..end], measure.amount)) else continue
-    found[at - 1].value = :measure(Measure { amount: sum, unit: measure.unit })
-    found[at - 1].end = end
-    _ = found.remove(at)
   }
+
+  found = joined
+}
+
+fn with_trailing_fraction(before: [Term], term: Term, text: Str) -> Measure? {
+  :number(share) = term.value else return none
+  previous = try before.last()
+  :measure(measure) = previous.value else return none
+  joint = text[previous.end..term.end].trim_suffix(share.written).trim().lower_ascii()
+
+  // "And half a lemon" is another food.
+  rest = text[term.end..]
+  if joint is not "and" | "&" or is_next(rest, "a") or is_next(rest, "an") { return none }
+
+  start = before.get(before.size - 2)?.end else 0
+  written = span(text[start..term.end], measure.amount)
+  Measure { amount: try measure.amount.plus(share, written), unit: measure.unit }
 }
 
 // Returns `text` from where `first` is written in it.

@@ -21,3 +21,15 @@ done
 for _ in $(seq 20); do cat posts/*; done > huge.md
 "$PROGRAM" huge.md > printed
 [ "$(grep -c INGREDIENTS printed)" -eq 10000 ]
+
+# Long runs of links, and one endless amount, take no more than their share of time.
+{
+  echo "$recipe"
+  for _ in $(seq 20000); do printf 'More ideas:\n- 10 Ways With Eggs\n\n'; done
+  printf '## Fudge\n- 2 eggs\n- '
+  for _ in $(seq 50000); do printf '1 cup and a half '; done
+  printf 'sugar\n\nBoil the sugar.\n'
+} > links.md
+timeout 30 "$PROGRAM" links.md > printed
+[ "$(grep -c INGREDIENTS printed)" -eq 2 ]
+[ "$(grep -c 'is left out' printed)" -eq 20000 ]
