@@ -130,12 +130,14 @@ fn find_suspects(blocks: [Labeled]) -> List<Suspect> {
   var suspects = List<Suspect>(), follows_step = false, heading: Size? = none, end = 0
   for at, found in blocks {
     if found.label is :heading | :section { heading = at }
-    if found.label is :step {
+    if found.label is :step and not is_title_of_post(found) {
       follows_step = true
       heading = none
     }
 
-    if found.label is not :ingredient or not follows_step or at < end { continue }
+    reads_as_ingredient =
+      found.label is :ingredient or (found.by_wording is :ingredient and is_title_of_post(found))
+    if not reads_as_ingredient or not follows_step or at < end { continue }
     start = edge_of_list(blocks, at, -1)
     end = edge_of_list(blocks, at, 1) + 1
     is_vouched_for = outline.names_part(heading, blocks)
@@ -169,7 +171,9 @@ fn edge_of_list(blocks: [Labeled], at: Size, direction: Int) -> Size {
     is_item = found.label is :ingredient
       or (found.block.is_list_item()
         and found.block.shape == blocks[edge].block.shape
-        and (found.label is :story or (found.label is :note and found.clues.has(:fragment))))
+        and (found.label is :story
+          or (found.label is :note and found.clues.has(:fragment))
+          or is_title_of_post(found)))
     if found.label is not :caption and not found.clues.has(:looks_back) {
       if not is_item { break }
       edge = next
@@ -179,6 +183,17 @@ fn edge_of_list(blocks: [Labeled], at: Size, direction: Int) -> Size {
   }
 
   edge
+}
+
+// A link such as "Bake Sale Brownies" reads as a step, but steps aren't written in title case.
+fn is_title_of_post(found: Labeled) -> Bool {
+  text = found.block.text
+  found.block.shape is :bullet
+    and found.label is :step
+    and text.has(' ')
+    and text != text.upper_ascii()
+    and text.words().all(word => word[0] is not 'a'..='z' or word is "a" | "and" | "of" | "with")
+    and not text.ends_with(".")
 }
 
 // Whether a list is the first group of the recipe that seemed to begin at `next`, as it is if it's

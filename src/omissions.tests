@@ -1,4 +1,6 @@
 import ./drawn_posts { Recipe, Style, anecdote, bullets, cards, paragraphs }
+import ./labeling
+import ./post
 import ./report
 
 // What a post may show and say as it cooks, before it gives the recipe.
@@ -94,6 +96,7 @@ table Link  | text: Str {
   ways      | "10 Ways With Eggs"
   pancakes  | "2 Ingredient Banana Pancakes"
   chili     | "Three Bean Chili"
+  order     | "Bake Sale Brownies"
   uncounted | "Lemon Bars"
 }
 
@@ -161,4 +164,42 @@ test "a list of links after a part's list is left out, under one doubt" {
   source = "{roast}To serve:\n{fruit}More ideas:\n{links}"
   expect ingredient_counts(source) == [4]
   expect summary(source) == "none 1, ?13"
+}
+
+test "a link that reads as a step goes with its list" {
+  links = "- 10 Ways With Eggs\n- Bake Sale Brownies\n- 2 Ingredient Banana Pancakes"
+  expect summary("{roast}## You might enjoy\n{links}") == "none 1, ?9"
+}
+
+table Piece   | text: Str {
+  story       | "My aunt was late."
+  ingredients | "## Ingredients"
+  steps       | "Directions:"
+  part        | "For the filling:"
+  title       | "**Champ**"
+  teaser      | "More ideas:"
+  measured    | "- 2 cups flour"
+  counted     | "- 3 plums"
+  lead_in     | "Stir in:"
+  mix         | "Mix the flour and plums."
+  tip         | "Tip: it keeps a week."
+}
+
+test "in any jumble, a line that reads as the recipe's is on one card, or a doubt covers it" (
+  before: List<Piece>,
+  after: List<Piece>,
+) {
+  (opening, ending) = (before.map(piece => Text(piece.text)), after.map(piece => Text(piece.text)))
+  source = paragraphs(opening + [Text(roast)] + ending)
+  found = report.of("a.md", source)
+  printed = found.cards.flat_map(card => card.entries.map(entry => entry.block))
+  for line in labeling.label_all(post.blocks("a.md", source)) {
+    if not line.label.is_recipe() { continue }
+    is_told = found.doubts.any(doubt => {
+      doubt.explanation.strip_prefix("From here to line ")?.cut(' ').0.to_int() is some(last)
+        and doubt.block.first_line <= line.block.first_line <= last
+    })
+
+    expect printed.count(block => block == line.block) == if is_told { 0 } else { 1 }
+  }
 }
