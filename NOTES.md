@@ -20,7 +20,7 @@
 - Struck-out and hidden text isn't read. Captions, menus, readers' comments, equipment and nutrition lists stay off the card, and so do tips that come before the recipe.
 - Tips and subheadings between a walk-through's first and last steps are left off with it. A walk-through stays on the card if the steps below aren't convincing.
 - "A year ago" and "a year and a half ago" begin with a number, as "one year ago" does.
-- In a list of links after the last step, a bullet in title case such as "Bake Sale Brownies" is a link too, and not a step.
+- In a list of links after the last step, a bullet in title case such as "Bake Sale Brownies" is a link too, and not a step. A farewell after the list, such as "Enjoy!", is story, with a doubt.
 - A heading speaks only for the first list under it, so a second list after "Topping" may be left off as links.
 - An order or a sentence such as "Stir in:" is never a plain group name, and nor is a line that begins with "a" or "an". An HTML list or table is directly below the paragraph before it.
 - Ingredients after steps always start another card if they have a known dish's title, or their own "Ingredients" heading and no part's name. README.md has the rule for other headings.

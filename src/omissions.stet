@@ -90,8 +90,9 @@ fn opens(found: Labeled, section: Section) -> Bool {
   found.label is :section and headings.section_named(found.block.text) == section
 }
 
-// A list that was taken for ingredients, but may be links to other posts.
-data Suspect { heading: Size?, start: Size, end: Size }
+// A list that was taken for ingredients, but may be links to other posts. From its `end` to
+// `farewell_end` are lines such as "Enjoy!", which pass for steps only because they follow it.
+data Suspect { heading: Size?, start: Size, end: Size, farewell_end: Size }
 
 pub fn leave_out_links(edit blocks: [Labeled]) -> List<Doubt> {
   suspects = find_suspects(blocks)
@@ -100,7 +101,9 @@ pub fn leave_out_links(edit blocks: [Labeled]) -> List<Doubt> {
   // Links between two recipes hide where the first one ends, so that's looked for without them.
   var without = copy blocks
   for suspect in suspects {
-    for at in (suspect.heading else suspect.start)..suspect.end { without[at].label = :story }
+    for at in (suspect.heading else suspect.start)..suspect.farewell_end {
+      without[at].label = :story
+    }
   }
 
   var told = List<Doubt>(), start = 0
@@ -119,6 +122,11 @@ pub fn leave_out_links(edit blocks: [Labeled]) -> List<Doubt> {
       if not is_last and opens_recipe(suspect, blocks, blocks[end]) { break }
       if suspect.heading is some(at) { blocks[at].label = :story }
       told.push(leave_out(edit blocks[suspect.start..suspect.end], :links))
+      for edit found in blocks[suspect.end..suspect.farewell_end] {
+        if found.label is :step {
+          found = Labeled { ..found, label: :story, rival: :step, margin: 0 }
+        }
+      }
     }
   }
 
@@ -140,18 +148,26 @@ fn find_suspects(blocks: [Labeled]) -> List<Suspect> {
     if not reads_as_ingredient or not follows_step or at < end { continue }
     start = edge_of_list(blocks, at, -1)
     end = edge_of_list(blocks, at, 1) + 1
+    farewell_end =
+      end + (blocks[end..].find_where(next => not is_chatter(next)) else blocks.size - end)
     is_vouched_for = outline.names_part(heading, blocks)
       or (heading is some(above) and opens(blocks[above], :ingredients))
       or blocks[start - 1].clues.has(:introduces_list)
-      or starts_with_steps(blocks[end..])
+      or starts_with_steps(blocks[farewell_end..])
     if not is_vouched_for and not blocks[start..end].any(item => item.clues.has(:measured)) {
-      suspects.push(Suspect { heading, start, end })
+      suspects.push(Suspect { heading, start, end, farewell_end })
     }
 
     heading = none
   }
 
   suspects
+}
+
+fn is_chatter(found: Labeled) -> Bool {
+  has_sign_of_step = found.clues.any(clue => clue.points(:step) > 0 and clue is not :under_steps)
+  not found.block.is_list_item()
+    and (found.label is :story or (found.label is :step and not has_sign_of_step))
 }
 
 fn starts_with_steps(blocks: [Labeled]) -> Bool {

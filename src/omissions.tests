@@ -108,16 +108,17 @@ table Teaser | text: Str {
 }
 
 test "links after a recipe change no card, and are never dropped in silence" (
-  recipes: List<(Recipe, Teaser, List<Link>)>,
+  recipes: List<(Recipe, Teaser, List<Link>, Bool)>,
   style: Style,
 ) {
   set_time_limit(120s)
   var source = "", expected = List<Text>(), lists = List<(Size, Size)>()
-  for (recipe, teaser, links) in recipes.first_items(3) {
+  for (recipe, teaser, links, signs_off) in recipes.first_items(3) {
     listed = ([Link.ways] + links.first_items(3)).map(link => Text(link.text))
     source.add("{paragraphs([recipe.source(style), teaser.text])}\n\n")
     lists.push((source.count("\n") + 1, source.count("\n") + listed.size))
     source.add("{bullets(listed.join(";"))}\n\n")
+    if signs_off { source.add("Enjoy!\n\n") }
     expected.push(recipe.card())
   }
 
@@ -166,9 +167,15 @@ test "a list of links after a part's list is left out, under one doubt" {
   expect summary(source) == "none 1, ?13"
 }
 
+test "a farewell after links isn't a step for them" {
+  expect summary("{roast}More ideas:\n- 10 Ways With Eggs\n- 3 Bean Chili\n\nEnjoy!")
+    == "none 1, ?9, ?12"
+}
+
 test "a link that reads as a step goes with its list" {
   links = "- 10 Ways With Eggs\n- Bake Sale Brownies\n- 2 Ingredient Banana Pancakes"
   expect summary("{roast}## You might enjoy\n{links}") == "none 1, ?9"
+  expect summary("{roast}- 10 Ways With Eggs\n- Bake Sale Brownies") == "none 1, ?8"
 }
 
 table Piece   | text: Str {
