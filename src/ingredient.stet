@@ -252,11 +252,15 @@ fn has_stray_number(food: Str) -> Bool {
     .any(word => word != "00" and not word.ends_with("%") and word.char_list().any(is_numeral))
 }
 
+const number_endings = Vocabulary.with_plurals(
+  "eighth fifth fourth hundred million ninth seventh sixteenth sixth tenth third thousand"
+)
+
 // Finds what was left unread in "a cup or two", "1.5 thousand" and "one onion and a half".
 fn has_rest_of_amount(parts: Ingredient) -> Bool {
   if parts.quantity.amount is none { return false }
   food = parts.food
-  if parts.quantity.unit is none and words.of(food) is ["hundred" | "thousand" | "million", ..] {
+  if parts.quantity.unit is none and words.of(food) is [first, ..] and number_endings.has(first) {
     return true
   }
 

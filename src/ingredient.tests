@@ -46,6 +46,7 @@ test puzzle_of {
   "one onion and a half"           => :stray_number
   "2-3 cups and a half of milk"    => :stray_number
   "1.5 thousand grams rice"        => :stray_number
+  "two fifths cup milk"            => :stray_number
   "1 cup half and half"            => none
   "1 cup Thousand Island dressing" => none
   "1/0 cup milk"                   => :stray_number
