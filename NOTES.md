@@ -4,14 +4,16 @@
 - SPEC.md doesn't say how posts are stored. They're taken to be in English, one to a file, as HTML, Markdown or plain text. A whole-blog export has to be split into files first.
 - SPEC.md doesn't say what "convincing" means. The bar errs toward no card, so a recipe that's told only in running prose, with no list of ingredients, gets none.
 - Is a list that the last step leads into, as "Top with:" does, "after the last step"? It's taken as part of that step, and stays on the card even with no units, since the step makes no sense without it.
+- Should a line that begins "Two days ago" get a doubt if it goes on to give a step? Rule 6 suggests so, but such lines were asked to be story with no doubt, so it gets none.
 
 ## Rules that must always hold
 1. An amount is exactly what I wrote. A third never becomes 0.33, and a range keeps both ends.
 2. A package's size is never taken for a count. A 14-ounce can isn't 14 cans.
 3. Every line on a card comes from my post, and says where.
 4. A post without convincing ingredients and steps gets no card.
-5. My whole recipe is on the card and my vacation isn't. Where that was a close call, I'm told why.
-6. My posts are never changed.
+5. My whole recipe is on the card, once, and nothing else is. Where that was a close call, I'm told why.
+6. Whenever a step or an ingredient may have been left off, I'm told.
+7. My posts are never changed.
 
 ## Other rules
 - Convincing ingredients are at least two lines that have a unit or name a known food, with one that's a known food with an amount.
