@@ -12,13 +12,24 @@ data Turn {
   ingredient: Size,
   has_ingredients: Bool,  // whether there were any before
   heading_before: Size?,  // of the ingredients before
-}
+} where first_step < gap_start <= ingredient
 
 // Cuts a post into a stretch for each recipe, and returns where each one ends.
 pub fn recipe_ends(blocks: [Labeled]) -> List<Size> {
+  // Each stretch starts where the one before ends, so together they cover the post once, in order.
+  claim result.size > 0 and result[result.size - 1] == blocks.size
+  claim every i in 0..result.size {
+    every j in i + 1..result.size { result[i] < result[j] }
+  }
+
+  // The first isn't empty either.
+  claim result[0] > 0 or blocks.is_empty()
+
   turns = find_turns(blocks)
   var ends = List<Size>()
   for index, turn in turns {
+    invariant every end in ends { index > 0 and 0 < end < turns[index - 1].ingredient }
+
     announced = announced_start(turn, blocks)
     title = if turn.has_ingredients { find_title(turn, blocks) } else { none }
     if title is some(at)
@@ -37,9 +48,21 @@ pub fn recipe_ends(blocks: [Labeled]) -> List<Size> {
 }
 
 fn find_turns(blocks: [Labeled]) -> List<Turn> {
+  claim every turn in result {
+    turn.ingredient < blocks.size and blocks[turn.first_step].label is :step
+  }
+
+  claim every i in 1..result.size { result[i - 1].ingredient < result[i].first_step }
+
   var turns = List<Turn>(), gap_start = 0, has_ingredients = false
   var first_step: Size? = none, heading: Size? = none, heading_before: Size? = none
   for at, found in blocks {
+    invariant if first_step is some(step) {
+      step < gap_start
+        and blocks[step].label is :step
+        and every turn in turns { turn.ingredient < step }
+    }
+
     if found.label is :heading { heading = at }
     if found.label is :step and first_step is none { first_step = at }
     if found.label is :ingredient {
@@ -67,6 +90,8 @@ fn find_turns(blocks: [Labeled]) -> List<Turn> {
 // "Ingredients" heading, unless they're for a part of this one, such as its frosting. If the step
 // came before any ingredients, as "Preheat the oven" may, only a title will do.
 fn announced_start(turn: Turn, blocks: [Labeled]) -> Size? {
+  claim if result is some(at) { turn.gap_start <= at < turn.ingredient }
+
   gap = blocks[turn.gap_start..turn.ingredient]
   var is_titled = false, is_part = false
   for found in gap {
@@ -104,6 +129,10 @@ fn own_recipe(turns: [Turn], blocks: [Labeled]) -> [Labeled]? {
 const recipe_words = Vocabulary("full printable recipe the")
 
 fn find_title(turn: Turn, blocks: [Labeled]) -> Size? {
+  claim if result is some(at) {
+    turn.first_step <= at < turn.ingredient and blocks[at].label is :heading
+  }
+
   // A remark under a title is easily taken for one more step, just for its place.
   last_clear_line = blocks[turn.first_step..turn.gap_start].find_last_where(found => {
     found.label.is_recipe() and found.by_wording.is_recipe()
@@ -124,6 +153,10 @@ fn find_title(turn: Turn, blocks: [Labeled]) -> Size? {
 
 // Returns "Mashed Potatoes" even if "For the mash" comes between it and the ingredients.
 fn heading_below_steps(turn: Turn, steps_end: Size, blocks: [Labeled]) -> Size? {
+  claim if result is some(at) {
+    steps_end <= at < turn.ingredient and blocks[at].label is :heading
+  }
+
   var heading: Size? = none
   for at in reverse steps_end..turn.ingredient {
     found = blocks[at]
@@ -142,6 +175,10 @@ fn heading_below_steps(turn: Turn, steps_end: Size, blocks: [Labeled]) -> Size? 
 // just divide the method. So unless another recipe surely follows, it has to name a food, or be
 // styled as the last dish's was.
 fn title_above_steps(turn: Turn, steps_end: Size, blocks: [Labeled]) -> Size? {
+  claim if result is some(at) {
+    turn.first_step <= at < steps_end and blocks[at].label is :heading
+  }
+
   is_announced = announced_start(turn, blocks) is not none
   var part: Size? = none
   for at in reverse turn.first_step..steps_end {
