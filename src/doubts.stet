@@ -1,38 +1,61 @@
 // Explains the choices that could have gone the other way.
-import ./block { Block }
 import ./clues { Label }
 import ./conviction { Refusal }
+import ./doubt { Doubt, is_told }
 import ./ingredient
 import ./labeling { Labeled }
-
-pub data Doubt { block: Block, explanation: Text }
 
 // One weak clue is worth this many points.
 const close_margin = 2
 
+// Whether a block's wording says otherwise than its label, or another label lost by one weak clue
+// at most, where that decides what's in the recipe.
+pub spec fn is_close_call(found: Labeled) -> Bool {
+  is_taken = found.label is :ingredient | :step | :note
+  goes_against_wording = found.by_wording != found.label
+    and (is_taken or found.by_wording is :ingredient | :step | :note)
+  is_narrow = found.margin <= 2
+    and found.rival != found.label
+    and (is_taken or found.rival is :ingredient | :step)
+  goes_against_wording or is_narrow
+}
+
+pub spec fn is_puzzling(found: Labeled) -> Bool {
+  found.label is :ingredient and ingredient.split(found.block.text).puzzle is not none
+}
+
 // A block that was omitted has its doubt already.
 pub fn find(blocks: [Labeled]) -> List<Doubt> {
+  claim every found in blocks {
+    if is_close_call(found) and not found.is_omitted() { is_told(found.block, result) }
+  }
+
+  claim every found in blocks {
+    if is_puzzling(found) and not found.is_omitted() { is_told(found.block, result) }
+  }
+
   var doubts = List<Doubt>(), explained_until = 0
   for at, found in blocks {
+    invariant every i in 0..max(at, explained_until) {
+      if is_close_call(blocks[i]) and not blocks[i].is_omitted() {
+        is_told(blocks[i].block, doubts)
+      }
+    }
+
+    invariant every i in 0..max(at, explained_until) {
+      if is_puzzling(blocks[i]) and not blocks[i].is_omitted() { is_told(blocks[i].block, doubts) }
+    }
+
     if at < explained_until or found.is_omitted() { continue }
     if (doubtful_rival(found) else interrupted_label(at, blocks)) is some(rival) {
-      var explanation = explain_label(found, rival)
-      alike = count_alike(found, blocks[at + 1..], rival)
-      if alike > 0 {
-        explanation.add(" The same goes for {alike} more in its list.")
-      }
-
-      doubts.push(Doubt { block: found.block, explanation })
-      explained_until = at + 1 + alike
+      explained_until = at + 1 + count_alike(found, blocks[at + 1..], rival)
+      doubts.push(Doubt.about_list(blocks[at..explained_until], explain_label(found, rival)))
     }
 
     if found.label is not :ingredient { continue }
     parts = ingredient.split(found.block.text)
     if parts.puzzle is some(puzzle) {
-      doubts.push(Doubt {
-        block: found.block,
-        explanation: "Read as {parts}. But {puzzle.explanation}.",
-      })
+      doubts.push(Doubt.about_block(found.block, "Read as {parts}. But {puzzle.explanation}."))
     }
   }
 
@@ -52,19 +75,16 @@ fn count_alike(first: Labeled, following: [Labeled], rival: Label) -> Size {
 
 // Says why a stretch of a post got no card, if any of it looked like a recipe.
 pub fn about_refusal(blocks: [Labeled], refusal: Refusal) -> Doubt? {
-  first = try blocks.first_where(found => found.label.is_recipe())
-  last = try blocks.last_where(found => found.label.is_recipe())
-  stretch = "From here to line {last.block.last_line}"
-  Doubt {
-    block: first.block,
-    explanation: "{stretch} looks like a recipe, but {refusal.explanation}.",
-  }
+  first = try blocks.find_where(found => found.label.is_recipe())
+  last = try blocks.find_last_where(found => found.label.is_recipe())
+  Doubt.about_run(blocks[first..last + 1], "looks like a recipe, but {refusal.explanation}")
 }
 
 // Returns another label that was plausible, if it would have changed the card's recipe.
 fn doubtful_rival(found: Labeled) -> Label? {
   // Nothing that reads like part of a recipe is left out in silence.
   claim if found.by_wording.is_recipe() and not found.label.is_recipe() { result is not none }
+  claim if is_close_call(found) { result is not none }
 
   if matters(found.label, found.by_wording) { return found.by_wording }
 

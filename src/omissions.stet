@@ -3,7 +3,7 @@
 import ./boundaries
 import ./clues { Clue }
 import ./conviction
-import ./doubts { Doubt }
+import ./doubt { Doubt }
 import ./headings { Section }
 import ./labeling { Labeled }
 import ./outline
@@ -22,11 +22,7 @@ fn leave_out(edit blocks: [Labeled], reason: Reason) -> Doubt {
     found.clues.push(reason.clue)
   }
 
-  last_line = blocks[blocks.size - 1].block.last_line
-  Doubt {
-    block: blocks[0].block,
-    explanation: "From here to line {last_line} is left out, because {reason.explanation}.",
-  }
+  Doubt.about_run(blocks, "is left out, because {reason.explanation}")
 }
 
 // `ends` says where each recipe ends.

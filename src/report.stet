@@ -2,7 +2,8 @@
 import ./boundaries
 import ./card { Card }
 import ./conviction { Refusal }
-import ./doubts { Doubt }
+import ./doubt { Doubt }
+import ./doubts
 import ./labeling { Labeled }
 import ./omissions
 import ./post
