@@ -7,6 +7,10 @@ import ./words
 const max_name_words = 4
 
 pub fn mark(edit blocks: [Labeled]) {
+  claim every at, found in blocks {
+    found.block == (old blocks)[at].block and found.fate == (old blocks)[at].fate
+  }
+
   // A list's first line may be "Cooking spray", so it waits for a later name to vouch for it.
   var first_line: Size? = none, is_in_list = false
   for at in 0..blocks.size {

@@ -9,6 +9,9 @@ import ./evidence { Evidence, ruled_out }
 import ./group_names
 import ./neighbors
 
+// A block is `omitted` if it's left out for its place in the post, after it was labeled.
+pub type Fate = kept | omitted
+
 // `rival` is the next best label, and `margin` is how many points it lost by. `by_wording` is the
 // label that the block would get if it had no neighbors.
 pub data Labeled {
@@ -18,14 +21,12 @@ pub data Labeled {
   rival: Label,
   margin: Int,
   by_wording: Label,
+  fate: Fate = :kept,
 }
 
 pub fn Labeled.has_amount(self) -> Bool { @clues.has(:measured) or @clues.has(:counted) }
 
-// Whether this was left out for its place in the post, after it was labeled.
-pub fn Labeled.is_omitted(self) -> Bool {
-  @clues.any(clue => clue is :in_walk_through | :after_last_step)
-}
+pub fn Labeled.is_omitted(self) -> Bool { @fate is :omitted }
 
 table points_in_zone(label: Label, zone: Zone) -> Int {
   :story                                      | :intro or :interlude                 => 2
@@ -63,6 +64,10 @@ fn best_label(points: fn(Label) -> Int) -> Label {
 }
 
 pub fn label_all(blocks: [Block]) -> List<Labeled> {
+  // Labeling loses and changes no block.
+  claim result.size == blocks.size
+  claim every at, found in result { found.block == blocks[at] and found.fate is :kept }
+
   var facts = blocks.map(block => Evidence(block))
   by_wording = facts.map(known => {
     best_label(label => if label is :story {

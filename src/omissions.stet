@@ -3,7 +3,8 @@
 import ./boundaries
 import ./clues { Clue }
 import ./conviction
-import ./doubt { Doubt }
+import ./doubt { Doubt, is_told }
+import ./doubts { is_close_call }
 import ./headings { Section }
 import ./labeling { Labeled }
 import ./outline
@@ -13,12 +14,28 @@ table Reason   | clue: Clue       | explanation: Str {
   links        | :after_last_step | "it follows the last step and has no units"
 }
 
+pub spec fn may_be_recipe(found: Labeled) -> Bool {
+  found.label is :ingredient | :step | :note or is_close_call(found)
+}
+
+// A block can only be taken off the card, and never in silence. Either it's omitted under one of
+// the doubts in `told`, or it's left as a close call, for `doubts.find` to explain.
+pub spec fn is_fair_change(was: Labeled, now: Labeled, told: [Doubt]) -> Bool {
+  is_accounted_for = (now.fate is :omitted and is_told(now.block, told))
+    or (now.fate == was.fate and (is_close_call(now) or not may_be_recipe(was)))
+
+  now == was or (now.block == was.block and now.label is :story | :caption and is_accounted_for)
+}
+
 fn leave_out(edit blocks: [Labeled], reason: Reason) -> Doubt {
   require blocks.size > 0
+
+  claim every at, now in blocks { is_fair_change((old blocks)[at], now, [result]) }
 
   for edit found in blocks {
     if found.label is :detail { continue }
     if found.label is not :caption { found.label = :story }
+    found.fate = :omitted
     found.clues.push(reason.clue)
   }
 
@@ -27,6 +44,8 @@ fn leave_out(edit blocks: [Labeled], reason: Reason) -> Doubt {
 
 // `ends` says where each recipe ends.
 pub fn leave_out_walk_throughs(edit blocks: [Labeled], ends: [Size]) -> List<Doubt> {
+  claim every at, now in blocks { is_fair_change((old blocks)[at], now, result) }
+
   var told = List<Doubt>(), start = 0
   for end in ends {
     // A walk-through above its recipe's title is a stretch by itself.
@@ -44,6 +63,12 @@ pub fn leave_out_walk_throughs(edit blocks: [Labeled], ends: [Size]) -> List<Dou
 }
 
 fn leave_out_walk_through(edit recipe: [Labeled]) -> Doubt? {
+  claim if result is some(doubt) {
+    every at, now in recipe { is_fair_change((old recipe)[at], now, [doubt]) }
+  } else {
+    recipe == old recipe
+  }
+
   heading = try recipe.find_where(found => opens(found, :ingredients))
   first = try recipe[..heading].find_where(is_step)
   last = try recipe[..heading].find_last_where(is_step)
@@ -56,7 +81,7 @@ fn leave_out_walk_through(edit recipe: [Labeled]) -> Doubt? {
 
   // Or the walk-through's "Brown the carrots" would be taken for the title.
   if last_heading(recipe[..first]) is some(at) and headings.is_order(recipe[at].block.text) {
-    recipe[at].label = :story
+    leave_out_heading(edit recipe[at])
   }
 
   leave_out(edit recipe[first..last + 1], :walk_through)
@@ -91,6 +116,8 @@ fn opens(found: Labeled, section: Section) -> Bool {
 data Suspect { heading: Size?, start: Size, end: Size, farewell_end: Size }
 
 pub fn leave_out_links(edit blocks: [Labeled]) -> List<Doubt> {
+  claim every at, now in blocks { is_fair_change((old blocks)[at], now, result) }
+
   suspects = find_suspects(blocks)
   if suspects.is_empty() { return [] }
 
@@ -104,6 +131,8 @@ pub fn leave_out_links(edit blocks: [Labeled]) -> List<Doubt> {
 
   var told = List<Doubt>(), start = 0
   for end in boundaries.recipe_ends(without) {
+    invariant every at, now in blocks { is_fair_change((old blocks)[at], now, told) }
+
     stretch = without[start..end]
     tail = start + (stretch.find_last_where(found => found.label is :step) else stretch.size)
     first = suspects.partition_point(suspect => suspect.start < tail)
@@ -116,17 +145,28 @@ pub fn leave_out_links(edit blocks: [Labeled]) -> List<Doubt> {
 
     for suspect in suspects[first..last] {
       if not is_last and opens_recipe(suspect, blocks, blocks[end]) { break }
-      if suspect.heading is some(at) { blocks[at].label = :story }
-      told.push(leave_out(edit blocks[suspect.start..suspect.end], :links))
-      for edit found in blocks[suspect.end..suspect.farewell_end] {
-        if found.label is :step {
-          found = Labeled { ..found, label: :story, rival: :step, margin: 0 }
-        }
-      }
+      told.push(leave_out_suspect(edit blocks, suspect))
     }
   }
 
   told
+}
+
+fn leave_out_suspect(edit blocks: [Labeled], suspect: Suspect) -> Doubt {
+  claim every at, now in blocks { is_fair_change((old blocks)[at], now, [result]) }
+
+  if suspect.heading is some(at) { leave_out_heading(edit blocks[at]) }
+  for edit found in blocks[suspect.end..suspect.farewell_end] {
+    if found.label is :step {
+      found = Labeled { ..found, label: :story, rival: :step, margin: 0 }
+    }
+  }
+
+  leave_out(edit blocks[suspect.start..suspect.end], :links)
+}
+
+fn leave_out_heading(edit found: Labeled) {
+  if found.label is :heading | :section { found.label = :story }
 }
 
 // Finds the lists without units that come after a step, and have none of their own.
