@@ -73,11 +73,20 @@ fn count_alike(first: Labeled, following: [Labeled], rival: Label) -> Size {
   }) else following.size
 }
 
-// Says why a stretch of a post got no card, if any of it looked like a recipe.
-pub fn about_refusal(blocks: [Labeled], refusal: Refusal) -> Doubt? {
-  first = try blocks.find_where(found => found.label.is_recipe())
-  last = try blocks.find_last_where(found => found.label.is_recipe())
-  Doubt.about_run(blocks[first..last + 1], "looks like a recipe, but {refusal.explanation}")
+// Says why a stretch of a post got no card, if any of it looked like a recipe, and explains the
+// close calls before and after that part.
+pub fn about_refusal(blocks: [Labeled], refusal: Refusal) -> List<Doubt> {
+  claim every found in blocks {
+    if found.label is :ingredient | :step | :note
+        or (is_close_call(found) and not found.is_omitted()) {
+      is_told(found.block, result)
+    }
+  }
+
+  first = blocks.find_where(found => found.label.is_recipe()) else return find(blocks)
+  end = 1 + (blocks.find_last_where(found => found.label.is_recipe()) else first)
+  doubt = Doubt.about_run(blocks[first..end], "looks like a recipe, but {refusal.explanation}")
+  find(blocks[..first]) + [doubt] + find(blocks[end..])
 }
 
 // Returns another label that was plausible, if it would have changed the card's recipe.

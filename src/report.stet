@@ -32,7 +32,7 @@ pub fn of(name: Str, source: Str) -> Report {
     if conviction.refusal(stretch) is some(refusal) {
       last_refusal = refusal
       since_last_card.append(as_intro(stretch))
-      if doubts.about_refusal(stretch, refusal) is some(doubt) { found.push(doubt) }
+      found.append(doubts.about_refusal(stretch, refusal))
     } else {
       since_last_card.extend(stretch)
       cards.push(card.make(since_last_card) catch _ {

@@ -25,6 +25,16 @@ test "a second recipe that isn't convincing is mentioned" {
     == ["From here to line 9 looks like a recipe, but none of its steps says how to cook anything."]
 }
 
+fn doubted(source: Str) -> List<Text> { of("a.md", source).doubts.map(doubt => doubt.block.text) }
+
+test "a close call is mentioned even where its stretch gets no card" {
+  expect doubted(
+    "{soup}## Fudge\n1 cup butter\n2 cups sugar\n\nWe were late.\n\nI was tired.\n\nLet it sit."
+  ) == ["1 cup butter", "Let it sit."]
+  expect doubted("Beach bag:\n- Sunscreen\n- 2 lemons\n\nPreheat the oven.\n\nBake.\n\n{soup}")
+    == ["2 lemons", "Preheat the oven."]
+}
+
 const samples = embed "../test/posts/"
 
 // Shows each card's title, and then the line numbers of its ingredients, its steps and its notes.
