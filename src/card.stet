@@ -19,6 +19,15 @@ spec fn is_from(line: Block, blocks: [Labeled]) -> Bool {
   any found in blocks { found.block == line }
 }
 
+// Whether every line on a card is one of `post`'s blocks.
+pub spec fn is_made_of(recipe: Card, post: [Block]) -> Bool {
+  (if recipe.title is some(title) { post.has(title) })
+    and (every detail in recipe.details { post.has(detail) })
+    and every entry in recipe.entries {
+      post.has(entry.block) and if entry.heading is some(heading) { post.has(heading) }
+    }
+}
+
 pub fn make(blocks: [Labeled]) -> Card {
   claim succeeds == (conviction.refusal(blocks) is none)
 

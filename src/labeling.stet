@@ -9,8 +9,9 @@ import ./evidence { Evidence, ruled_out }
 import ./group_names
 import ./neighbors
 
-// A block is `omitted` if it's left out for its place in the post, after it was labeled.
-pub type Fate = kept | omitted
+// A block is `omitted` if it's left out for its place in the post, after it was labeled. An
+// ingredient, a step or a note is `refused` if its stretch of the post gets no card.
+pub type Fate = kept | omitted | refused
 
 // `rival` is the next best label, and `margin` is how many points it lost by. `by_wording` is the
 // label that the block would get if it had no neighbors.

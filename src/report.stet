@@ -1,56 +1,153 @@
 // All that was found in one post.
+import ./block { Block }
 import ./boundaries
 import ./card { Card }
+import ./clues { Label }
 import ./conviction { Refusal }
-import ./doubt { Doubt }
-import ./doubts
+import ./doubt { Doubt, is_told }
+import ./doubts { is_close_call, is_puzzling }
 import ./labeling { Labeled }
-import ./omissions
+import ./omissions { may_be_recipe }
 import ./post
 
 // `refusal` says why there are no cards.
-pub data Report {
-  name: Text,
-  blocks: List<Labeled>,
-  cards: List<Card>,
-  refusal: Refusal?,
-  doubts: List<Doubt>,
+pub type Report {
+  pub readonly name: Text,
+  pub readonly blocks: List<Labeled>,
+  pub readonly cards: List<Card>,
+  pub readonly refusal: Refusal?,
+  pub readonly doubts: List<Doubt>,
 } where cards.is_empty() == (refusal is not none)
+  // The cards have each ingredient, step and note that was kept, once and in order, and no others.
+  claim lines_on(@cards) == kept_lines(@blocks)
+
+  claim every recipe in @cards { card.is_made_of(recipe, @blocks.map(found => found.block)) }
+
+  claim every found in @blocks {
+    if needs_doubt(found) { is_told(found.block, @doubts) }
+  }
+
+pub spec fn lines_on(cards: [Card]) -> [(Label, Block)] {
+  cards.flat_map(recipe => recipe.entries.map(entry => (entry.label, entry.block)))
+}
+
+pub spec fn kept_lines(blocks: [Labeled]) -> [(Label, Block)] {
+  blocks
+    .filter(found => found.label is :ingredient | :step | :note and found.fate is :kept)
+    .map(found => (found.label, found.block))
+}
+
+pub spec fn needs_doubt(found: Labeled) -> Bool {
+  found.fate is not :kept or is_close_call(found) or is_puzzling(found)
+}
 
 pub fn of(name: Str, source: Str) -> Report {
-  var blocks = labeling.label_all(post.blocks(name, source))
-  var found = omissions.leave_out_links(edit blocks)
-  ends = boundaries.recipe_ends(blocks)
-  found.append(omissions.leave_out_walk_throughs(edit blocks, ends))
-  var cards = List<Card>(), last_refusal: Refusal? = none, start = 0
+  claim result.blocks.map(found => found.block) == post.blocks(name, source)
 
-  // A stretch that gets no card may still hold the title of the next.
-  var since_last_card = List<Labeled>()
-  for end in ends {
-    stretch = blocks[start..end]
-    start = end
-    if conviction.refusal(stretch) is some(refusal) {
-      last_refusal = refusal
-      since_last_card.append(as_intro(stretch))
-      found.append(doubts.about_refusal(stretch, refusal))
-    } else {
-      since_last_card.extend(stretch)
-      cards.push(card.make(since_last_card) catch _ {
-        panic("an intro can't make a recipe less convincing")
-      })
+  of_labeled(name, labeling.label_all(post.blocks(name, source)))
+}
 
-      since_last_card.clear()
-      found.append(doubts.find(stretch))
+fn of_labeled(name: Str, take labeled: List<Labeled>) -> Report {
+  proved require every found in labeled { found.fate is :kept }
+
+  // Each block is still there, and none has been made an ingredient, a step or a note.
+  claim result.blocks.size == (old labeled).size
+  claim every at, was in old labeled {
+    result.blocks[at].block == was.block
+      and (result.blocks[at].label == was.label or result.blocks[at].label is :story | :caption)
+  }
+
+  // Whatever may be part of a recipe is on a card, or else the author is told.
+  claim every was in old labeled {
+    if may_be_recipe(was) {
+      lines_on(result.cards).has((was.label, was.block)) or is_told(was.block, result.doubts)
     }
   }
 
-  found.sort_by(doubt => doubt.block.first_line)
+  var blocks = labeled
+  var told = omissions.leave_out_links(edit blocks)
+  ends = boundaries.recipe_ends(blocks)
+  told.append(omissions.leave_out_walk_throughs(edit blocks, ends))
+
+  spec sifted = blocks
+  prove every at, now in sifted { omissions.is_fair_change((old labeled)[at], now, told) }
+  spec omitted = told
+
+  var draft = Draft { doubts: told }, start = 0
+  for index, end in ends {
+    invariant start == if index == 0 { 0 } else { ends[index - 1] }
+    invariant every at in start..blocks.size { blocks[at] == sifted[at] }
+    invariant every at in 0..start { is_judged(sifted[at], blocks[at], draft.doubts) }
+    invariant omitted.is_prefix_of(draft.doubts)
+    invariant lines_on(draft.cards) == kept_lines(blocks[..start])
+    invariant draft.is_made_of(sifted.map(found => found.block))
+
+    spec done = blocks[..start]
+    draft.add(edit blocks[start..end], proof_only(sifted.map(found => found.block)))
+    prove blocks[..end] == done + blocks[start..end]
+    start = end
+  }
+
+  draft.doubts.sort_by(doubt => doubt.block.first_line)
   Report {
     name,
     blocks,
-    refusal: if cards.is_empty() { last_refusal } else { none },
-    cards,
-    doubts: found,
+    refusal: if draft.cards.is_empty() { draft.last_refusal } else { none },
+    cards: draft.cards,
+    doubts: draft.doubts,
+  }
+}
+
+// A stretch that gets no card may still hold the title of the next, so it's kept in `intro`.
+type Draft {
+  cards: List<Card> = [],
+  doubts: List<Doubt>,
+  intro: List<Labeled> = [],
+  last_refusal: Refusal? = none,
+}
+  claim every found in @intro { found.label is not :ingredient | :step | :note }
+
+spec fn Draft.is_made_of(self, whole: [Block]) -> Bool {
+  (every recipe in @cards { card.is_made_of(recipe, whole) })
+    and every found in @intro { whole.has(found.block) }
+}
+
+// Whether `now` is `was`, but for being refused, and has any doubt that it needs.
+spec fn is_judged(was: Labeled, now: Labeled, told: [Doubt]) -> Bool {
+  (now == was or now == Labeled { ..was, fate: :refused })
+    and (now.fate is :omitted or not needs_doubt(now) or is_told(now.block, told))
+}
+
+// `whole` is all of the post's blocks.
+fn Draft.add(edit self, edit stretch: [Labeled], whole: ProofOnly<List<Block>>) {
+  proved require every found in stretch {
+    found.fate is :kept or (found.fate is :omitted and found.label is :story | :caption)
+  }
+
+  // A stretch gets a card if it's convincing, and only then.
+  claim @cards.size
+    == (old @cards).size + if conviction.refusal(old stretch) is none { 1 } else { 0 }
+
+  claim lines_on(@cards) == lines_on(old @cards) + kept_lines(stretch)
+  claim (old @doubts).is_prefix_of(@doubts)
+  claim every at, now in stretch { is_judged((old stretch)[at], now, @doubts) }
+  claim if (old self).is_made_of(whole)
+      and (every found in old stretch { whole.has(found.block) }) {
+    @is_made_of(whole)
+  }
+
+  if conviction.refusal(stretch) is some(refusal) {
+    @last_refusal = refusal
+    @intro.append(as_intro(stretch))
+    @doubts.append(doubts.about_refusal(stretch, refusal))
+    for edit found in stretch {
+      if found.label.is_recipe() { found.fate = :refused }
+    }
+  } else {
+    var lines = replace(edit @intro, [])
+    lines.extend(stretch)
+    @cards.push(card.make(lines) catch _ { panic("an intro can't make a recipe less convincing") })
+    @doubts.append(doubts.find(stretch))
   }
 }
 
