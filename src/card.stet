@@ -95,9 +95,34 @@ table label_in(section: Section) -> Label {
   :notes       => :note
 }
 
+// The lines that belong in one section of a card, in order, each after any heading that it has.
+// A heading is marked true.
+pub spec fn Card.rows(self, section: Section) -> [(Bool, Block)] { rows_of(@entries, section) }
+
+spec fn rows_of(entries: [Entry], section: Section) -> [(Bool, Block)] {
+  entries.flat_map(entry => {
+    belongs =
+      (section, entry.label) is (:ingredients, :ingredient) | (:steps, :step) | (:notes, :note)
+    if belongs { heading_row(entry.heading) + [(false, entry.block)] } else { [] }
+  })
+}
+
+pub spec fn Group.rows(self) -> [(Bool, Block)] {
+  heading_row(@heading) + @lines.map(line => (false, line))
+}
+
+spec fn heading_row(heading: Block?) -> [(Bool, Block)] {
+  if heading is some(line) { [(true, line)] } else { [] }
+}
+
+// Every format prints a section from these.
 pub fn Card.groups(self, section: Section) -> List<Group> {
+  claim result.flat_map(group => group.rows()) == @rows(section)
+
   var groups = List<Group>()
-  for entry in @entries {
+  for at, entry in @entries {
+    invariant groups.flat_map(group => group.rows()) == rows_of(@entries[..at], section)
+
     if entry.label != label_in(section) { continue }
     if entry.heading is not none or groups.is_empty() {
       groups.push(Group { heading: entry.heading, lines: [] })

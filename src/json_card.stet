@@ -2,7 +2,7 @@
 import json { Json }
 import ./amount { Amount }
 import ./block { Block }
-import ./card { Card }
+import ./card { Card, Group }
 import ./headings { Section }
 import ./ingredient
 import ./report { Report }
@@ -41,7 +41,43 @@ data MeasureJson { relation: Text? = none, amount: AmountJson, unit: Text }
 
 pub fn render(reports: [Report]) -> Text { "{json.pretty(json.encode(reports.map(of_post)))}\n" }
 
+spec fn shows(shown: LineJson, line: Block) -> Bool {
+  shown.text == line.text
+    and shown.first_line == line.first_line
+    and shown.last_line == line.last_line
+}
+
+spec fn shows_any(shown: LineJson?, line: Block?) -> Bool {
+  if line is some(block) { shown is some(written) and shows(written, block) } else { shown is none }
+}
+
+spec fn shows_all(shown: [LineJson], lines: [Block]) -> Bool {
+  shown.size == lines.size and every at, line in lines { shows(shown[at], line) }
+}
+
+spec fn shows_groups(shown: [GroupJson], groups: [Group]) -> Bool {
+  shown.size == groups.size and every at, group in groups {
+    shows_any(shown[at].heading, group.heading) and shows_all(shown[at].lines, group.lines)
+  }
+}
+
+spec fn shows_card(shown: CardJson, recipe: Card) -> Bool {
+  shows_any(shown.title, recipe.title)
+    and shows_all(shown.details, recipe.details)
+    and shows_groups(shown.ingredients, recipe.groups(:ingredients))
+    and shows_groups(shown.steps, recipe.groups(:steps))
+    and shows_groups(shown.notes, recipe.groups(:notes))
+}
+
 fn of_post(post: Report) -> PostJson {
+  // Every line of every card is there, with its own words and line numbers, and so is every doubt.
+  claim result.cards.size == post.cards.size and result.doubts.size == post.doubts.size
+  claim every at, recipe in post.cards { shows_card(result.cards[at], recipe) }
+  claim every at, doubt in post.doubts {
+    shows(result.doubts[at].line, doubt.block)
+      and result.doubts[at].explanation == doubt.explanation
+  }
+
   PostJson {
     post: post.name,
     cards: post.cards.map(of_card),
@@ -54,6 +90,8 @@ fn of_post(post: Report) -> PostJson {
 }
 
 fn of_card(recipe: Card) -> CardJson {
+  claim shows_card(result, recipe)
+
   CardJson {
     title: recipe.title.map(of_line),
     details: recipe.details.map(of_line),
@@ -64,6 +102,8 @@ fn of_card(recipe: Card) -> CardJson {
 }
 
 fn of_section(recipe: Card, section: Section) -> List<GroupJson> {
+  claim shows_groups(result, recipe.groups(section))
+
   recipe.groups(section).map(group => GroupJson {
     heading: group.heading.map(of_line),
     lines: if section is :ingredients {
@@ -79,6 +119,8 @@ fn of_line(line: Block) -> LineJson {
 }
 
 fn of_ingredient(line: Block) -> LineJson {
+  claim shows(result, line)
+
   found = ingredient.split(line.text)
   parts = PartsJson {
     amount: found.quantity.amount.map(of_amount),
