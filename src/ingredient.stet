@@ -252,11 +252,13 @@ fn has_stray_number(food: Str) -> Bool {
     .any(word => word != "00" and not word.ends_with("%") and word.char_list().any(is_numeral))
 }
 
-const number_endings = Vocabulary.with_plurals(
-  "eighth fifth fourth hundred million ninth seventh sixteenth sixth tenth third thousand"
-)
+const number_endings = Vocabulary.with_plurals("""
+  eighth fifth fourth hundred million ninth seventh sixteenth sixth tenth third thousand
+  gram lb ml ounce oz
+  """)
 
-// Finds what was left unread in "a cup or two", "1.5 thousand" and "one onion and a half".
+// Finds what was left unread in "a cup or two", "1.5 thousand", "14 oz-size can" and "one onion and
+// a half".
 fn has_rest_of_amount(parts: Ingredient) -> Bool {
   if parts.quantity.amount is none { return false }
   food = parts.food

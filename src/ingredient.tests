@@ -49,6 +49,7 @@ test puzzle_of {
   "two fifths cup milk"            => :stray_number
   "1 cup half and half"            => none
   "1 cup Thousand Island dressing" => none
+  "14 oz-size can beans"           => :stray_number
   "1/0 cup milk"                   => :stray_number
   "2 (14.5) cans beans"            => :stray_number
 }

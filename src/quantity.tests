@@ -33,6 +33,12 @@ test summary {
   "1 lg. can (28 oz) beans"            => "1 can of 28 ounce"
   "one fourteen-ounce can beans"       => "1 can of 14 ounce"
   "14-oz-can beans"                    => "- can of 14 ounce"
+  "14 (ounce) can beans"               => "- can of 14 ounce"
+  "2 14, oz cans beans"                => "2 can of 14 ounce"
+  "14 floz can beans"                  => "- can of 14 fluid_ounce"
+  "14 fluid oz can beans"              => "- can of 14 fluid_ounce"
+  "3–pound chicken"                    => "- - of 3 pound"
+  "2 (c. 200 g) apples"                => "2 -"
   "14.5 can beans"                     => "none"
   "1 tsp each salt and pepper"         => "1 teaspoon"
   "3-pound chicken"                    => "- - of 3 pound"
@@ -66,7 +72,7 @@ test summary {
 test "a package size is never the count, however it's written" (cans: u8, ounces: u16) {
   count = Int(cans) + 1
   size = Int(ounces) + 1
-  weight = "{size}{each(" oz", "oz.", "-ounce", " Ounces")}"
+  weight = "{size}{each(" oz", "oz.", "-ounce", " Ounces", "–ounce", " – oz", "\u{2011}oz")}"
   for line in [
     "{count} ({weight}) cans beans",
     "{count} {weight} cans beans",

@@ -1,4 +1,5 @@
 // Cuts the start of an ingredient line into numbers and units, without deciding what they mean.
+import unicode
 import ./amount { Amount, skip_phrase }
 import ./fraction { Fraction }
 import ./units { Unit }
@@ -36,10 +37,20 @@ const link_words: List<(Text, Link)> = [
 
 // Returns the terms before the first ordinary word.
 pub fn read(text: Str) -> List<Term> {
+  // Whatever comes between them, the 14 and the ounces of "14 (ounce) can" are one term.
+  claim every at in 2..result.size {
+    not (result[at - 2].value is :number(_)
+      and result[at - 1].value is :unit(gauge)
+      and gauge.kind is :gauge
+      and result[at].value is :unit(unit)
+      and unit.kind is :container)
+  }
+
   var terms = List<Term>(), rest = skip_phrase(text, "up to") else text
   loop {
     (link, next) = read_gap(rest, is_first: terms.is_empty())
     (value, after) = read_value(next) else return terms
+    if value is :unit(unit) and unit.kind is :container { join_loose_size(edit terms) }
     is_total = ["total", "in total", "in all"].any(words => is_next(after, words))
     terms.push(Term {
       value,
@@ -49,6 +60,18 @@ pub fn read(text: Str) -> List<Term> {
 
     rest = after
   }
+}
+
+// Makes a size of the last two terms, if they're a number and a unit that punctuation has parted.
+fn join_loose_size(edit terms: List<Term>) {
+  [.., first, second] = terms else return
+  :number(number) = first.value else return
+  :unit(unit) = second.value else return
+  if unit.kind is not :gauge { return }
+
+  size = Term { value: :size(Measure { amount: number, unit }), link: first.link, end: second.end }
+  terms.truncate(terms.size - 2)
+  terms.push(size)
 }
 
 pub fn is_next(text: Str, phrase: Str) -> Bool {
@@ -109,8 +132,8 @@ fn read_value(text: Str) -> (Value, Str)? {
     return (:unit(unit), after)
   }
 
-  is_hyphenated = rest.bytes is ['-', 'a'..='z' | 'A'..='Z', ..]
-  var next = rest.trim_start_chars(ascii_set(" -)"))
+  var next =
+    unicode.split_prefix_where(rest, character => character is ' ' | ')' or is_dash(character)).1
   if skip_phrase(next, "pack") is some(after) and number.low.numerator > number.low.denominator {
     return (:size(Measure { amount: number, unit: :count }), after)
   }
@@ -137,12 +160,21 @@ fn read_value(text: Str) -> (Value, Str)? {
     }
 
     // "1/2-cup sugar" is just a stray hyphen.
-    is_size = is_hyphenated and unit is not :cup | :teaspoon | :tablespoon
+    is_size = is_attached_by_dash(rest) and unit is not :cup | :teaspoon | :tablespoon
     return (if is_size { :size(measure) } else { :measure(measure) }, after)
   }
 
   // These numbers are parts of names: 2% milk, 5-spice powder, 7up.
+  is_hyphenated = rest.bytes is ['-', 'a'..='z' | 'A'..='Z', ..]
   is_in_word = rest.bytes is ['a'..='z' | 'A'..='Z', ..] and not is_next(rest, "x")
   if is_hyphenated or is_in_word or next.starts_with("%") or next.starts_with("°") { return none }
   (:number(number), rest)
+}
+
+// Blogs turn the hyphen of "14-ounce" into all of these.
+fn is_dash(character: Char) -> Bool { character is '-' | '\u{2010}'..='\u{2014}' }
+
+fn is_attached_by_dash(text: Str) -> Bool {
+  var rest = text
+  rest.next_char() is some(first) and is_dash(first) and rest.bytes is ['a'..='z' | 'A'..='Z', ..]
 }

@@ -10,7 +10,7 @@ pub table Unit | kind: Kind | spellings: Str {
   teaspoon     | :gauge     | "tsp,teaspoonful"
   tablespoon   | :gauge     | "tbsp,tbs,tbl,tblsp,tb,tablespoonful"
   cup          | :gauge     | "c,cupful"
-  fluid_ounce  | :gauge     | "fluid ounce,fl oz,fl. oz,fl.oz"
+  fluid_ounce  | :gauge     | "fluid ounce,fluid oz,fl oz,fl. oz,fl.oz,floz"
   pint         | :gauge     | "pt"
   quart        | :gauge     | "qt"
   gallon       | :gauge     | "gal"
