@@ -66,8 +66,31 @@ const fraction_words: List<(Text, u8, u8)> = [
   ("seven eighths", 7, 8),
 ]
 
-const mixed_number_joints: List<Text> = ["", "-", "–", "and", "-and-", "&", "+"]
-const range_joints: List<Text> = ["-", "–", "—", "−", "~", "to", "or", "- to", "-to-"]
+const mixed_number_joints: List<Text> = [
+  "",
+  "-",
+  "\u{2010}",
+  "\u{2011}",
+  "–",
+  "and",
+  "-and-",
+  "&",
+  "+",
+]
+
+const range_joints: List<Text> = [
+  "-",
+  "\u{2010}",
+  "\u{2011}",
+  "–",
+  "—",
+  "−",
+  "~",
+  "to",
+  "or",
+  "- to",
+  "-to-",
+]
 
 pub fn read(text: Str) -> (Amount, Str)? {
   (low, rest) = try read_number(text)
@@ -76,6 +99,11 @@ pub fn read(text: Str) -> (Amount, Str)? {
     if low.is_below(high) {
       written = before(text, after)
       return (Amount { written, low: scaled_low(low, high, written) else low, high }, after)
+    }
+
+    // "1/2 to 1/3 cup" is a range too, but "12-8 oz" is a count and a size.
+    if high.is_below(low) and (joint == "to" or (low.is_proper() and high.is_proper())) {
+      return (Amount { written: before(text, after), low: high, high: low }, after)
     }
   }
 
@@ -116,7 +144,7 @@ fn read_mixed(text: Str) -> (Fraction, Str)? {
 
     // "2 half chickens" are two, and not two and a half. So are "two 1/4 oz packets".
     has_word = text[0].is_letter() or read_fraction_word(next) is not none
-    if has_word and joint is "" | "-" | "–" { continue }
+    if has_word and joint is "" | "-" | "\u{2010}" | "\u{2011}" | "–" { continue }
     (share, after) = read_fraction(next) else continue
     if share.is_proper() {
       return (try Fraction.mixed(whole, share.numerator, share.denominator), after)
@@ -175,6 +203,9 @@ fn read_typeset(text: Str) -> (Fraction, Str)? {
   (typeset, rest) = unicode.split_prefix_where(text, character => {
     is_slash(character) or unicode.category(character) is :other_number
   })
+
+  // Or a footnote's mark would make 1/22 of "½²".
+  if typeset.char_count() > 1 and not typeset.char_list().any(is_slash) { return none }
 
   plain = unicode.nfkd(typeset)
   (number, "") = try read_slashed(plain) else return none

@@ -38,6 +38,10 @@ test reading {
   "1-1 1/2 cups"               => "1 to 3/2| cups"
   "1-1/2 to 1-3/4 cups"        => "3/2 to 7/4| cups"
   "3- to 4-pound"              => "3 to 4|-pound"
+  "1/2 to 1/3 cup"             => "1/3 to 1/2| cup"
+  "1/4-1/8 tsp"                => "1/8 to 1/4| tsp"
+  "1\u{2011}1/2 cups"          => "3/2| cups"
+  "½² cup"                     => "no amount"
   "12-8 oz"                    => "12|-8 oz"
   "half-and-half"              => "no amount"
   "tender herbs"               => "no amount"
@@ -67,5 +71,7 @@ test "a decimal keeps every place" (whole: u16, places: u16) {
 
 test "a range keeps both ends" (low: u16, gap: u16) {
   high = Int(low) + gap + 1
-  expect reading("{low}{each("-", " – ", " to ")}{high} figs") == "{low} to {high}| figs"
+  expect reading("{low}{each("-", "\u{2011}", " – ", " to ")}{high} figs")
+    == "{low} to {high}| figs"
+  expect reading("{high} to {low} figs") == "{low} to {high}| figs"
 }

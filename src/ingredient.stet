@@ -123,6 +123,7 @@ fn split_amount_later(line: Str) -> Ingredient? {
   // The inch in "Ginger, 1-inch slices" isn't how much to use.
   if not (is_set_off or ends_line)
       or name.contains(" into")
+      or ends_inside_amount(name)
       or reading.quantity.package?.unit == :inch {
     return none
   }
@@ -130,6 +131,11 @@ fn split_amount_later(line: Str) -> Ingredient? {
   (food, preparation) = split_food(tidy(name.trim_suffix("(")), is_packaged: false)
   remark = if name.ends_with("(") { after.replace_first(")", "") } else { Text(after) }
   measured(reading, line, food, joined(preparation, remark))
+}
+
+// The digits in "Flour: one and 1/2 cups" are only the end of its amount.
+fn ends_inside_amount(name: Str) -> Bool {
+  words.of(name) is [.., number, "and" | "or" | "to"] and amount.read(number) is not none
 }
 
 fn measured(reading: Reading, rest: Str, food: Str, preparation: Str) -> Ingredient {

@@ -50,6 +50,8 @@ test puzzle_of {
   "1 cup half and half"            => none
   "1 cup Thousand Island dressing" => none
   "14 oz-size can beans"           => :stray_number
+  "Flour: one and 1/2 cups"        => :stray_number
+  "Milk: one or 2 cups"            => :stray_number
   "1/0 cup milk"                   => :stray_number
   "2 (14.5) cans beans"            => :stray_number
 }
