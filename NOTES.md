@@ -30,7 +30,7 @@
 - Ingredients with no convincing steps yet stay on the card of the later steps that use them, even across a heading.
 - "14 oz can" has a size and no amount, and "a 14 oz can" has an amount of 1.
 - The unit of a size may be set off by any dash, or by punctuation if a package follows, as in "14 (ounce) can". If it still isn't read, as in "14 oz-size can", there's a doubt.
-- "2-14 oz cans" and "2 1/2 lb bags" are read as two packages, and "14-16 oz can" and "10 3/4 oz can" as sizes. Each gets a doubt.
+- "2-14 oz cans" and "2 1/2 lb bags" are read as two packages, and "14-16 oz can" and "10 3/4 oz can" as sizes. So is "14 1/2 oz cans", since only a packet or a package holds less than an ounce. Each gets a doubt.
 - "1-1/2" is one and a half, "1,5" is a decimal, and "1,500" is fifteen hundred. "T" is a tablespoon and "t" a teaspoon.
 - "One 1/2 cups" is a cup and a half. "Two 1/2 lb steaks" are two of 1/2 lb, with a doubt.
 - A range may be written high end first, with "to" or between two fractions, so "1/2-1/3 cup" is 1/3 to 1/2. "12-8 oz" is a count and a size.

@@ -2,7 +2,7 @@
 //
 // Each reader looks at the start of a text, and returns what it found and the text that's left.
 import unicode
-import ./fraction { Fraction }
+import ./fraction { Fraction, is_sum }
 
 // `high` is the upper end of a range.
 pub data Amount { written: Text, low: Fraction, high: Fraction? = none }
@@ -17,12 +17,7 @@ pub fn Amount.is_spelled(self) -> Bool { @written.bytes is ['a'..='z' | 'A'..='Z
 
 // Puts a whole number and a fraction together, if that's what they are.
 pub fn Amount.plus(self, share: Amount, written: Str) -> Amount? {
-  claim if result is some(sum) {
-    sum.high is none
-      and sum.low.numerator * share.low.denominator * @low.denominator
-        == (@low.numerator * share.low.denominator + share.low.numerator * @low.denominator)
-          * sum.low.denominator
-  }
+  claim if result is some(sum) { sum.high is none and is_sum(sum.low, @low, share.low) }
 
   // No end of a range is lost.
   claim if @high is not none or share.high is not none { result is none }
@@ -33,6 +28,37 @@ pub fn Amount.plus(self, share: Amount, written: Str) -> Amount? {
     written,
     low: try Fraction.mixed(@low.numerator, share.low.numerator, share.low.denominator),
   }
+}
+
+// Reads "2-14" or "2 1/2" again, as two numbers.
+pub fn Amount.as_pair(self) -> (Amount, Amount)? {
+  // They're the two ends of the range, or else they add up to the amount.
+  claim if result is some((first, second)) {
+    first.high is none
+      and second.high is none
+      and if @high is some(high) {
+        first.low == @low and second.low == high
+      } else {
+        first.low.denominator == 1 and is_sum(@low, first.low, second.low)
+      }
+  }
+
+  written = @written[..]
+  (first, rest) = try if @high is none { read_plain_whole(written) } else { read_number(written) }
+  next = rest.trim_start_chars(ascii_set(" -")).trim_prefix("–").trim_start()
+  (second, "") = try read_number(next) else return none
+  pair =
+    (Amount { written: before(written, rest), low: first }, Amount { written: next, low: second })
+  if @high is some(high) {
+    if first == @low and second == high { pair } else { none }
+  } else {
+    if pair.0.plus(pair.1, written)?.low == @low { pair } else { none }
+  }
+}
+
+fn read_plain_whole(text: Str) -> (Fraction, Str)? {
+  (whole, rest) = try read_thousands(text)
+  (Fraction.whole(whole), rest)
 }
 
 const small_words = """

@@ -5,6 +5,12 @@ pub type Natural = Int where it >= 0
 pub type Fraction { pub readonly numerator: Natural, pub readonly denominator: Natural }
   where denominator > 0
 
+pub spec fn is_sum(sum: Fraction, first: Fraction, second: Fraction) -> Bool {
+  sum.numerator * second.denominator * first.denominator
+    == (first.numerator * second.denominator + second.numerator * first.denominator)
+      * sum.denominator
+}
+
 pub fn Fraction.whole(number: Natural) -> Fraction {
   claim result.numerator == number and result.denominator == 1
 

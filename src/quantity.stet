@@ -150,16 +150,17 @@ fn bring_container_forward(edit found: List<Term>) {
 // likely a count and a size. Returns true if the line has such a pair, whether or not it was split.
 fn separate_count_from_size(edit found: List<Term>, text: Str) -> Bool {
   size = size_at(found, 0) else return false
-  if counted_unit_at(found, 1) is none { return false }
-  (first, some(second)) =
-    size.amount.written.replace("–", "-").cut_in(ascii_set(" -")) else return false
-  (count, _) = amount.read(first) else return false
-  (each_size, _) = amount.read(second.trim_start_chars(ascii_set(" -"))) else return false
-
+  unit = counted_unit_at(found, 1) else return false
+  (count, each_size) = size.amount.as_pair() else return false
   is_count = if size.amount.high is some(high) {
     is_over_double(high, size.amount.low)
   } else {
-    text[..found[1].end].trim_suffix(".").ends_with("s") and count.low.numerator > 1
+    // Only a packet holds less than an ounce, so "14 1/2 oz cans" aren't 14.
+    is_too_small =
+      size.unit is :ounce and unit.kind is :container and unit is not :packet | :package
+    text[..found[1].end].trim_suffix(".").ends_with("s")
+      and count.low.numerator > 1
+      and not is_too_small
   }
 
   if is_count {

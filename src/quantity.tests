@@ -26,6 +26,13 @@ test summary {
   "1 - 14 oz can beans"                => "1 can of 14 ounce ?"
   "14-16 oz can beans"                 => "- can of 14 to 16 ounce ?"
   "2 1/2 lb bags spinach"              => "2 bag of 1/2 pound ?"
+  "1 1/2 - 14 oz cans beans"           => "3/2 can of 14 ounce ?"
+  "2-14 1/2 oz cans beans"             => "2 can of 29/2 ounce ?"
+  "2–14 oz cans beans"                 => "2 can of 14 ounce ?"
+  "2 1/4 oz packets yeast"             => "2 packet of 1/4 ounce ?"
+  "14 1/2 oz cans beans"               => "- can of 29/2 ounce ?"
+  "twenty-eight ounce cans beans"      => "- can of 28 ounce"
+  "2/ 3 lb bags spinach"               => "- bag of 2/3 pound"
   "10 3/4 oz can soup"                 => "- can of 43/4 ounce ?"
   "1 (3- to 4-pound) chicken"          => "1 - of 3 to 4 pound"
   "400 g (14 oz) can beans"            => "- can of 400 gram same_as 14 ounce"
