@@ -19,6 +19,8 @@ pub fn Amount.is_spelled(self) -> Bool { @written.bytes is ['a'..='z' | 'A'..='Z
 pub fn Amount.plus(self, share: Amount, written: Str) -> Amount? {
   claim if result is some(sum) { sum.high is none and is_sum(sum.low, @low, share.low) }
 
+  claim if result is some(sum) { @low.denominator == 1 and sum.low.denominator > 1 }
+
   // No end of a range is lost.
   claim if @high is not none or share.high is not none { result is none }
 

@@ -55,9 +55,20 @@ const descriptions =
 
 const remark_openers = Vocabulary("for to at as if plus optional such preferably - – — --")
 
+// Whether `parts` has the amount, the unit, any size and any doubt that were read. Cloves may turn
+// out to be the food.
+spec fn keeps(parts: Ingredient, reading: Reading) -> Bool {
+  parts.quantity.amount == reading.quantity.amount
+    and (parts.quantity.unit == reading.quantity.unit or reading.quantity.unit == :clove)
+    and (parts.quantity.package == reading.quantity.package or reading.quantity.package is none)
+    and (parts.puzzle is not none or not reading.is_ambiguous)
+}
+
 pub fn split(line: Str) -> Ingredient {
   // A card prints these two, so even a line that's misread keeps its amount and all its words.
   claim result.lead.bytes + result.rest.bytes == line.bytes
+
+  claim if quantity.read(line) is some(reading) { keeps(result, reading) }
 
   var ingredient = split_amount_first(line) else split_amount_later(line) else {
     (food, preparation) = split_food(line, is_packaged: false)
@@ -75,6 +86,7 @@ pub fn split(line: Str) -> Ingredient {
 
 fn split_amount_first(line: Str) -> Ingredient? {
   claim if result is some(parts) { parts.lead.bytes + parts.rest.bytes == line.bytes }
+  claim if quantity.read(line) is some(reading) { result is some(parts) and keeps(parts, reading) }
 
   var reading = try quantity.read(line)
   end = end_of_brackets(line, reading.end)

@@ -1,6 +1,8 @@
 // Decides which number in an ingredient line says how much to use, and which is a package's size.
+part quantity_specs
+
 import ./amount { Amount }
-import ./fraction { Fraction }
+import ./fraction { Fraction, is_sum }
 import ./terms { Link, Measure, Term, is_next }
 import ./units { Unit }
 
@@ -14,8 +16,59 @@ pub data Extra { link: Link, measure: Measure }
 pub data Reading { quantity: Quantity, extras: List<Extra>, end: Size, is_ambiguous: Bool }
 
 // Reads the quantity that `text` starts with.
-pub fn read(text: Str) -> Reading? {
-  var found = terms.read(text)
+pub fn read(text: Str) -> Reading? { of_terms(terms.read(text), text) }
+
+// `cut` is the terms of `text`.
+fn of_terms(take cut: List<Term>, text: Str) -> Reading? {
+  // Unless the author is told of a doubt, the 14 of "14 oz" counts nothing but ounces.
+  claim if gauged_at(old cut, 0) is some(size)
+      and result is some(reading)
+      and not reading.is_ambiguous {
+    if reading.quantity.amount is some(count) {
+      reading.quantity.unit == size.unit or (is_one(count) and has_article(text))
+    }
+  }
+
+  // "14 oz can" has that size, or else there's a doubt.
+  claim if gauged_at(old cut, 0) is some(size) and container_at(old cut, 1) is some(unit) {
+    result is some(reading)
+      and reading.quantity.unit == unit
+      and (reading.quantity.package == size or reading.is_ambiguous)
+  }
+
+  // "2 14 oz cans" keeps both its count and its size.
+  claim if (old cut).first()?.value is some(:number(count))
+      and gauged_at(old cut, 1) is some(size)
+      and container_at(old cut, 2) is some(unit) {
+    result is some(reading) and reading.quantity == Quantity { amount: count, unit, package: size }
+  }
+
+  // So does "2 cans (14 oz)", if no further number follows.
+  claim if (old cut).first()?.value is some(:measure(cans))
+      and cans.unit.kind is :container
+      and gauged_at(old cut, 1) is some(size)
+      and (old cut)[1].link is :same_as
+      and not is_number_at(old cut, 2) {
+    result is some(reading)
+      and reading.quantity == Quantity { amount: cans.amount, unit: cans.unit, package: size }
+  }
+
+  // Where a line has just one number, as "1/3 cup" and "2-3 pears" do, that's its amount.
+  claim if (old cut).size == 1 and (old cut)[0].value is :number(_) | :measure(_) {
+    result is some(reading) and reading.quantity.amount == amount_in((old cut)[0])
+  }
+
+  // In any line, the amount is the first number, or that with the fraction that follows it, or the
+  // one of "a can". Otherwise there's a doubt.
+  claim if result is some(reading)
+      and not reading.is_ambiguous
+      and reading.quantity.amount is some(count) {
+    count == amount_in((old cut)[0])
+      or is_sum_at(count, old cut, 0)
+      or (has_article(text) and (is_one(count) or is_one_and_a_bit(count, old cut)))
+  }
+
+  var found = cut
   if found.is_empty() { return none }
   bring_container_forward(edit found)
   is_ambiguous = separate_count_from_size(edit found, text) or join_mixed_number(edit found, text)
@@ -199,8 +252,25 @@ fn join_mixed_number(edit found: List<Term>, text: Str) -> Bool {
 
 // "A cup and a half" gives the end of its amount after the unit.
 fn join_trailing_fractions(edit found: List<Term>, text: Str) {
+  require found.size > 0
+
+  // A quantity is made from the first three terms at most.
+  claim keeps_first(old found, found) and keeps(old found, found, 1) and keeps(old found, found, 2)
+  claim found.size <= (old found).size
+
   var joined = List<Term>()
   for at, term in found {
+    invariant joined.size <= at and (at == 0 or joined.size > 0)
+
+    invariant if at > 1 { joined.size > 1 or (at == 2 and is_number_at(found, 1)) }
+    invariant if at > 2 and not is_number_at(found, 1) {
+      joined.size > 2 or (at == 3 and is_number_at(found, 2))
+    }
+
+    invariant if at > 3 and not is_number_at(found, 1) and not is_number_at(found, 2) {
+      joined.size > 3 or (at == 4 and is_number_at(found, 3))
+    }
+
     if with_trailing_fraction(found[..at], term, text) is some(measure) {
       edit last = joined[joined.size - 1]
       last.value = :measure(measure)
@@ -214,6 +284,17 @@ fn join_trailing_fractions(edit found: List<Term>, text: Str) {
 }
 
 fn with_trailing_fraction(before: [Term], term: Term, text: Str) -> Measure? {
+  claim if result is some(sum) {
+    term.value is :number(share)
+      and before.last()?.value is some(:measure(whole))
+      and sum.unit == whole.unit
+      and whole.amount.high is none
+      and share.high is none
+      and sum.amount.high is none
+      and is_sum(sum.amount.low, whole.amount.low, share.low)
+      and whole.amount.low.denominator == 1
+  }
+
   :number(share) = term.value else return none
   previous = try before.last()
   :measure(measure) = previous.value else return none
