@@ -1,6 +1,8 @@
 // Reads amounts as cooks write them: 2, 1.5, 1 1/2, 1½, "one and a half", 2-3 or "2 to 3".
 //
 // Each reader looks at the start of a text, and returns what it found and the text that's left.
+part amount_specs
+
 import unicode
 import ./fraction { Fraction, is_sum }
 
@@ -121,8 +123,37 @@ const range_joints: List<Text> = [
 ]
 
 pub fn read(text: Str) -> (Amount, Str)? {
+  // An amount that's not a range is exactly the number that was written.
+  claim if result is some((found, rest)) and found.high is none {
+    is_as_written(found.low, text, rest)
+  }
+
+  // One end of a range is the number that it starts with, or that many hundreds or thousands.
+  claim if result is some((found, _)) and found.high is some(high) {
+    read_number(text) is some((first, _))
+      and (found.low == first
+        or high == first
+        or scaled_low(first, high, found.written) == found.low)
+      and found.low.is_below(high)
+  }
+
+  // A rising range such as "2-3" keeps both ends.
+  claim if read_number(text) is some((low, after_low))
+      and after_low.strip_prefix("-") is some(next)
+      and starts_with_digit(next)
+      and read_number(next) is some((high, _))
+      and low.is_below(high) {
+    result is some((found, _)) and found.high == high
+  }
+
   (low, rest) = try read_number(text)
-  for joint in range_joints {
+  for index, joint in range_joints {
+    invariant index == 0
+      or not (rest.strip_prefix("-") is some(next)
+        and starts_with_digit(next)
+        and read_number(next) is some((high, _))
+        and low.is_below(high))
+
     (high, after) = read_number(skip_joint(rest, joint) else continue) else continue
     if low.is_below(high) {
       written = before(text, after)
@@ -151,13 +182,29 @@ fn before(text: Str, rest: Str) -> Text { text.first_bytes(text.size - rest.size
 fn skip_joint(text: Str, joint: Str) -> Str? {
   from text
 
+  claim if result is some(rest) { rest.size <= text.size }
+  claim if text.bytes is [' ', '0'..='9', ..] and joint == "" {
+    result is some(rest) and rest.bytes == text.bytes[1..]
+  }
+
+  claim if text.bytes is ['-', '0'..='9', ..] and joint == "-" {
+    result is some(rest) and rest.bytes == text.bytes[1..]
+  }
+
   rest = text.trim_start()
   if not rest.first_bytes(joint.size).equals_no_case_ascii(joint) { return none }
   rest[joint.size..].trim_start()
 }
 
 fn read_number(text: Str) -> (Fraction, Str)? {
-  (number, rest) = try (read_fraction(text) else read_decimal(text) else read_mixed(text))
+  claim if result is some((number, rest)) { is_as_written(number, text, rest) }
+
+  (digits, next) = split_digits(text)
+  (number, rest) = try match next.bytes {
+    ['/', '0'..='9', ..] if digits != "" => read_slashed(text)
+    ['.', '0'..='9', ..] => read_decimal(text)
+    else => read_fraction(text) else read_decimal(text) else read_mixed(text)
+  }
 
   // Part of a number is worse than none. This is a date, say, or has too many digits to hold.
   if rest.bytes is ['/' | '.' | ',', '0'..='9', ..] { return none }
@@ -166,8 +213,16 @@ fn read_number(text: Str) -> (Fraction, Str)? {
 
 // Reads a whole number, and any fraction that belongs to it.
 fn read_mixed(text: Str) -> (Fraction, Str)? {
+  claim if result is some((number, rest)) {
+    fits_whole(number.numerator, number.denominator, text, rest)
+  }
+
+  claim if result is some((number, _)) { fits_mixed(number, text) }
+
   (whole, rest) = try read_whole(text, scales)
-  for joint in mixed_number_joints {
+  for index, joint in mixed_number_joints {
+    invariant index == 0 or not is_mixed(text)
+
     next = skip_joint(rest, joint) else continue
 
     // "2 half chickens" are two, and not two and a half. So are "two 1/4 oz packets".
@@ -175,7 +230,10 @@ fn read_mixed(text: Str) -> (Fraction, Str)? {
     if has_word and joint is "" | "-" | "\u{2010}" | "\u{2011}" | "–" { continue }
     (share, after) = read_fraction(next) else continue
     if share.is_proper() {
-      return (try Fraction.mixed(whole, share.numerator, share.denominator), after)
+      sum = try Fraction.mixed(whole, share.numerator, share.denominator)
+      spec above = digits_at(next, 0)
+      proof adds_unreduced(sum, whole, share, value(above), value(digits_at(next, above.size + 1)))
+      return (sum, after)
     }
   }
 
@@ -186,7 +244,24 @@ fn read_mixed(text: Str) -> (Fraction, Str)? {
 fn read_whole(text: Str, allowed: [(Text, u16)]) -> (Int, Str)? {
   from text
 
-  (name, scale) = allowed.first() else return read_thousands(text) else read_whole_word(text)
+  proved require are_words(allowed)
+
+  claim if result is some((number, rest)) {
+    rest.size <= text.size and fits_whole(number, 1, text, rest)
+  }
+
+  // A number in digits ends where another begins.
+  claim if result is some((_, rest)) and has_second_number(text) {
+    rest.bytes == after_digits(text)
+  }
+
+  (name, scale) = allowed.first()
+    else return if text.bytes is ['0'..='9', ..] {
+      read_thousands(text)
+    } else {
+      read_whole_word(text)
+    }
+
   start = read_whole(text, allowed[1..])
   (count, rest) = start else (1, try skip_phrase(text, "a"))
   after = skip_word(rest, name) else return start
@@ -208,16 +283,30 @@ fn read_whole(text: Str, allowed: [(Text, u16)]) -> (Int, Str)? {
 fn skip_word(text: Str, word: Str) -> Str? {
   from text
 
+  claim if result is some(rest) { rest.size <= text.size - word.size }
+  claim if text.bytes is [' ', '0'..='9', ..] and word.bytes is ['a'..='z', ..] { result is none }
+
   skip_phrase(text.trim_start_chars(ascii_set(" -")), word)
 }
 
 fn read_fraction(text: Str) -> (Fraction, Str)? {
-  read_slashed(text) else read_typeset(text) else read_fraction_word(text)
+  claim if result is some((_, rest)) { rest.size < text.size }
+  claim if starts_with_digit(text) { result == read_slashed(text) }
+
+  if text.bytes is ['0'..='9', ..] { return read_slashed(text) }
+  read_typeset(text) else read_fraction_word(text)
 }
 
 fn is_slash(character: Char) -> Bool { character is '/' | '\u{2044}' | '\u{2215}' }
 
 fn read_slashed(text: Str) -> (Fraction, Str)? {
+  claim if result is some((number, _)) { fits_fraction(number, text) }
+  claim if result is some((_, rest)) {
+    rest.size < after_digits(text).size and not has_second_number(text)
+  }
+
+  claim if starts_with_share(text) { result is not none }
+
   (above, after_above) = split_digits(text)
   var next = after_above.trim_start()
   if not is_slash(try next.next_char()) { return none }
@@ -232,6 +321,8 @@ fn read_typeset(text: Str) -> (Fraction, Str)? {
     is_slash(character) or unicode.category(character) is :other_number
   })
 
+  if typeset == "" { return none }
+
   // Or a footnote's mark would make 1/22 of "½²".
   if typeset.char_count() > 1 and not typeset.char_list().any(is_slash) { return none }
 
@@ -241,6 +332,11 @@ fn read_typeset(text: Str) -> (Fraction, Str)? {
 }
 
 fn read_decimal(text: Str) -> (Fraction, Str)? {
+  claim if result is some((number, _)) { fits_decimal(number, text) }
+  claim if result is some((_, rest)) {
+    rest.size < after_digits(text).size and not has_second_number(text)
+  }
+
   (digits, next) = split_digits(text)
   has_decimal_comma =
     next.starts_with(",") and digits != "" and (digits == "0" or read_thousands_group(next) is none)
@@ -253,6 +349,11 @@ fn read_decimal(text: Str) -> (Fraction, Str)? {
 }
 
 fn read_thousands(text: Str) -> (Int, Str)? {
+  claim if result is some((number, rest)) {
+    end = digits_at(text, 0).size
+    fits_whole(number, 1, text, rest) and (text.get(end) == ',' or rest.bytes == text.bytes[end..])
+  }
+
   (digits, next) = split_digits(text)
   if digits.size > 1 and digits.starts_with("0") { return none }  // 00 is a kind of flour.
   var number = try digits.parse_digits(10), rest = next
@@ -270,7 +371,10 @@ fn read_thousands_group(text: Str) -> (Int, Str)? {
 }
 
 fn split_digits(text: Str) -> (Str, Str) {
-  unicode.split_prefix_where(text, character => character is '0'..='9')
+  claim result.0.bytes == digits_at(text, 0) and result.1.bytes == text.bytes[result.0.size..]
+
+  end = text.skip(0, ascii_set("0123456789"))
+  (text[..end], text[end..])
 }
 
 fn read_whole_word(text: Str) -> (Int, Str)? {
@@ -297,6 +401,8 @@ fn find_word(text: Str, choices: [Text]) -> (Int, Str)? {
 }
 
 fn read_fraction_word(text: Str) -> (Fraction, Str)? {
+  claim if starts_with_digit(text) { result is none }
+
   if ["half and half", "half & half", "half n half"].any(
     cream => skip_phrase(text, cream) is not none
   ) {
@@ -315,6 +421,9 @@ fn read_fraction_word(text: Str) -> (Fraction, Str)? {
 // Returns what follows the whole words of `phrase`, which may have capitals or hyphens in `text`.
 pub fn skip_phrase(text: Str, phrase: Str) -> Str? {
   from text
+
+  claim if result is some(rest) { rest.size == text.size - phrase.size }
+  claim if starts_with_digit(text) and phrase.bytes is ['a'..='z', ..] { result is none }
 
   for at, wanted in phrase.bytes {
     found = (try text.get(at)).lower_ascii()
