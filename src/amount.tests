@@ -75,3 +75,59 @@ test "a range keeps both ends" (low: u16, gap: u16) {
     == "{low} to {high}| figs"
   expect reading("{high} to {low} figs") == "{low} to {high}| figs"
 }
+
+// The ways to write a number, with a whole part of 1 to 999 and some eighths.
+type Form = fraction | mixed | hyphenated | typeset | decimal | decimal_comma | thousands
+type Whole = Int where 1 <= it <= 999
+type Eighths = Int where 1 <= it <= 7
+
+// Returns the number as it's written, and its value in eighths.
+fn write(form: Form, whole: Whole, eighths: Eighths) -> (Text, Int) {
+  total = 8 * whole + eighths
+  match form {
+    :fraction => ("{total}/8", total)
+    :mixed => ("{whole} {eighths}/8", total)
+    :hyphenated => ("{whole}-{eighths}/8", total)
+    :typeset => ("{whole}{["⅛", "¼", "⅜", "½", "⅝", "¾", "⅞"][eighths - 1]}", total)
+    :decimal => ("{whole}.{125 * eighths}", total)
+    :decimal_comma => ("{whole},{125 * eighths}0", total)
+    :thousands => ("{whole},00{eighths}", 8 * (1000 * whole + eighths))
+  }
+}
+
+fn is_eighths(number: Fraction, eighths: Int) -> Bool {
+  8 * number.numerator == eighths * number.denominator
+}
+
+test "both ends of a range are exact, however each is written" (
+  first: (Form, Whole, Eighths),
+  second: (Form, Whole, Eighths),
+) {
+  ends =
+    [write(first.0, first.1, first.2), write(second.0, second.1, second.2)].sorted_by(end => end.1)
+  (single, _) = try read(ends[0].0)
+  expect single.written == ends[0].0 and is_eighths(single.low, ends[0].1) and single.high is none
+  if ends[0].1 == ends[1].1 { return }
+
+  for joint in ["-", " - ", "–", "—", " to ", " or ", "-to-", "~"] {
+    written = "{ends[0].0}{joint}{ends[1].0}"
+    line = "{written} cups"
+    (range, _) = try read(line)
+    expect range.written == written
+    expect is_eighths(range.low, ends[0].1) and is_eighths(try range.high, ends[1].1)
+  }
+}
+
+test "every fraction that has a character of its own is exact" {
+  expect "½ ⅓ ⅔ ¼ ¾ ⅕ ⅖ ⅗ ⅘ ⅙ ⅚ ⅐ ⅛ ⅜ ⅝ ⅞ ⅑ ⅒".words().map(reading).join("")
+    == "1/2|1/3|2/3|1/4|3/4|1/5|2/5|3/5|4/5|1/6|5/6|1/7|1/8|3/8|5/8|7/8|1/9|1/10|"
+}
+
+test "every fraction in words is exact" {
+  spelled = """
+    half,a half,one half,a third,one third,two thirds,quarter,a quarter,one quarter,one fourth
+    three quarters,three fourths,an eighth,one eighth,three eighths,five eighths,seven eighths
+    """
+  expect spelled.replace("\n", ",").split(',').map(reading).join("")
+    == "1/2|1/2|1/2|1/3|1/3|2/3|1/4|1/4|1/4|1/4|3/4|3/4|1/8|1/8|3/8|5/8|7/8|"
+}

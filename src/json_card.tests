@@ -37,3 +37,21 @@ test "JSON has every line and every doubt, with its words and line numbers" (pos
       == post.doubts.map(doubt => shown(doubt.explanation, doubt.block))
   }
 }
+
+test "JSON gives both ends of an amount, and a size, as exact fractions" (
+  low: u16,
+  gap: u16,
+  size: u16,
+) {
+  // No third reduces, so these are printed as they're written.
+  (from, to, ounces) =
+    ("{3 * Int(low) + 1}/3", "{3 * (Int(low) + gap) + 2}/3", "{3 * Int(size) + 1}/3")
+  source = "Ingredients\n- {from} to {to} ({ounces} oz) cans beans\n- 1 onion\n\nFry the onion."
+  page = render([report.of("a.md", source)])
+  printed = json.parse(page)
+  group = printed.root().item(0).at("cards").item(0).at("ingredients").item(0)
+  parts = group.at("lines").item(0).at("parts")
+  expect parts.at("amount").at("value").text() == from
+  expect parts.at("amount").at("up_to").text() == to
+  expect parts.at("package_size").at("amount").at("value").text() == ounces
+}
