@@ -48,9 +48,13 @@ fn is_rule(line: Str) -> Bool {
   line.size >= 3 and line.trim_chars(ascii_set("-=*_`~|: ")) == ""
 }
 
+fn is_link_definition(text: Str) -> Bool {
+  line = text.cut('\n').0
+  line.starts_with("[") and line.contains("]: http")
+}
+
 fn to_html(text: Str, next: Str) -> Text {
-  is_link_definition = text.starts_with("[") and text.contains("]: http")
-  if is_rule(text) or is_link_definition { return "" }
+  if is_rule(text) or is_link_definition(text) { return "" }
 
   title = text.trim_start_chars("#")
   level = text.size - title.size
@@ -79,12 +83,14 @@ fn to_html(text: Str, next: Str) -> Text {
 // unless the line looks wrapped.
 fn end_of_block(lines: [Str], start: Size) -> Size {
   first = unquoted(lines[start])
-  if first.bytes is [] | ['#' | '|', ..] { return start + 1 }
+  if first.bytes is [] | ['#' | '|', ..] or is_rule(first) or is_link_definition(first) {
+    return start + 1
+  }
 
   var end = start + 1
   while end < lines.size {
     (previous, line) = (unquoted(lines[end - 1]), unquoted(lines[end]))
-    if line == "" or starts_block(line) { break }
+    if line == "" or starts_block(line) or is_link_definition(line) { break }
     is_indented = starts_block(first) and indent(lines[end]) > indent(lines[start])
     is_in_tag = previous.ends_with("\"") and line.contains("=\"")
     if not is_in_tag and not is_wrapped(previous, line, is_indented) { break }

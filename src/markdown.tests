@@ -28,3 +28,9 @@ test "wrapped lines are joined, and ingredients aren't" {
   long = "Kosher salt and freshly ground black pepper, to taste"
   expect blocks("{long}\n2 eggs\nmilk\n{long}\nbutter").size == 5
 }
+
+test "what's dropped takes no other line with it, and leaves the line numbers right" {
+  expect outline("![a mug of\ncider](a.jpg)\n\n1 egg") == "4 paragraph 1 egg"
+  expect outline("[1]: http://example.com/a/very/long/address/for/the/cider/press\nStir it.")
+    == "2 paragraph Stir it."
+}

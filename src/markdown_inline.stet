@@ -83,17 +83,27 @@ fn Converter.close_link(edit self, text: Str) -> Size? {
   if text[size] != closer { return none }
 
   // A photo inside a link has used up the opening bracket.
-  opener = @open.swap_remove("[")
-    else return if @pieces.last() == "<img>" { size + 1 } else { none }
+  opener = @open.swap_remove("[") else {
+    if @pieces.last() != "<img>" { return none }
+    @keep_lines(text[..size])
+    return size + 1
+  }
+
+  @keep_lines(text[..size])
   @pieces[opener] = ""
   if @pieces.get(opener - 1) == "!" {
     start = if @pieces.get(opener - 2) == "[" { opener - 2 } else { opener - 1 }
-    @pieces.truncate(start)
+    @keep_lines(@pieces.split_off(start).join(""))
     @pieces.push("<img>")
     @open.retain((_, at) => at < start)
   }
 
   size + 1
+}
+
+// Keeps the line breaks of text that's dropped, or every later line would get the wrong number.
+fn Converter.keep_lines(edit self, dropped: Str) {
+  if dropped.has('\n') { @pieces.push("<!--{"\n".repeat(dropped.count("\n"))}-->") }
 }
 
 fn starts_tag(text: Str) -> Bool {

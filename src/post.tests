@@ -12,3 +12,51 @@ test "another encoding is read only if the post names it" {
   expect decode([0xbd]) fails Undecodable {}
   expect decode("\u{feff}½") == "½"
 }
+
+// Pieces of a post. Each @ is a word that a reader sees, and becomes the number of its line.
+table Scrap       | markdown: Str                              | html: Str {
+  word            | "@"                                        | "@"
+  blank           | ""                                         | "<p>"
+  sentence        | "@ the onions and the @."                  | "<p>@ the\n@.</p>"
+  wrapped         | "@ the onions with the\n@ and the\n@."     | "@<br>\n@<br><br>@"
+  long_line       | "@ a line that is long enough for an editor to have wrapped" | "<pre>@\n\n@</pre>"
+  bullet          | "- @\n  @"                                 | "<ul><li>@\n<li>@</ul>"
+  heading         | "## @"                                     | "<h2\nid=a>@</h2>"
+  emphasis        | "**@ and\n@** ~~x or\nx~~ @"               | "<b>@\n@</b> <s>x\nx</s> @"
+  photo           | "![a mug of\ncider](a.jpg) @"              | "<img src=a\nalt='x\nx'>@"
+  linked_photo    | "[![x of\nx](a.jpg)](b.jpg \"x of\nx\") @" | "<a\nhref=a><img></a>@"
+  link            | "[@ of\n@](a.html \"x of\nx\") @"          | "@ &#10; @&NewLine; @"
+  link_definition | "[1]: http://example.com/an/address/that/is/as/long/as/a/wrapped/line" | "<script>\nx\n</script>"
+  rule            | "------------------------------------------------------------" | "<hr>"
+  comment         | "<!-- x of\nx --> @"                       | "<!-- x\nx -->@"
+  row             | "| @ | @ |"                                | "<table><tr><td>@\n<td>@</table>"
+  run_in          | "Method: @ the\n@."                        | "<p>Method: @\n@</p>"
+}
+
+test "every word of a post is in one block, in order, and that block says where" (
+  scraps: List<Scrap>,
+) {
+  is_html = each(false, true)
+  pattern = scraps.map(scrap => Text(if is_html { scrap.html } else { scrap.markdown })).join("\n")
+  var lines = List<Text>(), expected = List<Int>()
+  for at, line in pattern.split('\n').list() {
+    lines.push(line.replace("@", "w{at + 1}"))
+    expected.grow_by(line.count("@"), at + 1)
+  }
+
+  source = lines.join(each("\n", "\r\n", "\r"))
+  var seen = List<Int>()
+  for found in if is_html { blocks("a.html", "<body>{source}") } else { blocks("a.md", source) } {
+    marks = found.text.words().filter_map(word => word.trim_suffix(".").strip_prefix("w")?.to_int())
+    seen.extend(marks)
+    if marks.is_empty() { continue }
+    expect found.first_line <= marks[0] and marks[marks.size - 1] <= found.last_line
+
+    // Nor does it claim lines that it has no words from.
+    if found.text.starts_with("w") and found.text.trim_suffix(".").bytes is [.., '0'..='9'] {
+      expect (found.first_line, found.last_line) == (marks[0], marks[marks.size - 1])
+    }
+  }
+
+  expect seen == expected
+}

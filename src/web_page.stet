@@ -94,20 +94,20 @@ pub fn blocks(source: Str) -> List<Block> {
   loop {
     start = page.position
     token = page.next() else break
-    last_line = line + source.bytes[start..page.position].count(byte => byte == '\n')
+    written = source.bytes[start..page.position]
+    breaks = written.count(byte => byte == '\n')
     match token {
       :start(tag) => reader.start(tag)
       :end(name) => reader.end(name)
+      :text(text) if text.count("\n") > breaks => reader.add_escaped(written.utf8_lossy(), line)
       :text(text) => for index, piece in text.split('\n').list() {
-        if index > 0 { reader.break_line(is_hard: reader.context().keeps_lines) }
-
-        // A line break that's written as &#10; doesn't start a line of the file.
-        reader.add(piece, min(line + index, last_line))
+        if index > 0 { reader.pass_line_break() }
+        reader.add(piece, line + index)
       }
       :comment(_) => {}
     }
 
-    line = last_line
+    line += breaks
   }
 
   reader.finish_block()
@@ -155,6 +155,19 @@ fn Reader.mark_paragraph(edit self) {
 fn Reader.break_line(edit self, is_hard: Bool) {
   if is_hard and @is_line_empty { @follows_blank = true }
   if is_hard { @finish_block() } else if edit @current is some(current) { current.text.push(' ') }
+}
+
+fn Reader.pass_line_break(edit self) { @break_line(is_hard: @context().keeps_lines) }
+
+// A line break that's written as &#10; doesn't start a line of the file.
+fn Reader.add_escaped(edit self, written: Str, first_line: Size) {
+  for offset, line in written.split('\n').list() {
+    text = html.unescape(line)
+    for index, piece in text.split('\n').list() {
+      if offset > 0 or index > 0 { @pass_line_break() }
+      @add(piece, first_line + offset)
+    }
+  }
 }
 
 fn Reader.add(edit self, text: Str, line: Size) {

@@ -13,6 +13,8 @@ test "blocks keep their shapes and their lines" {
   expect outline("<tr><td>2 cups<td>rice<tr><td>1<td>egg")
     == "1 paragraph 2 cups rice | 1 paragraph 1 egg"
   expect outline("<pre>1 egg\n2 figs</pre>") == "1 paragraph 1 egg | 2 paragraph 2 figs"
+  expect outline("<pre>1 egg&#10;2 figs\n3 pears")
+    == "1 paragraph 1 egg | 1 paragraph 2 figs | 2 paragraph 3 pears"
   expect outline("<p class='wp-caption-text'>2 eggs<p>Hi") == "1 caption 2 eggs | 1 paragraph Hi"
   expect outline("<div id=comments><ol><li>Add salt</div>Hi")
     == "1 furniture Add salt | 1 paragraph Hi"
