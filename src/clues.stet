@@ -49,6 +49,7 @@ pub table Clue      | story: Int | caption: Int | ingredient: Int | step: Int | 
   under_notes       | 0          | 0            | 0               | -3        | 3
   under_travel      | 4          | 0            | 0               | 0         | 0
   under_other_list  | 0          | 0            | -20             | -2        | -4
+  under_comments    | 1          | 0            | 0               | 0         | 0
   under_unrelated   | 0          | 0            | 0               | 0         | -2
   starts_section    | -3         | 0            | 0               | 0         | 0
   among_travel      | 2          | 0            | 0               | 0         | -2
@@ -89,6 +90,7 @@ pub table Clue.reason(self) -> Str {
   :under_notes       => "is under a heading for notes"
   :under_travel      => "is under a heading about travel"
   :under_other_list  => "is under a heading for equipment, nutrition or links"
+  :under_comments    => "is under a heading for comments"
   :under_unrelated   => "is under a heading that says nothing of cooking"
   :starts_section    => "comes straight after a section's heading"
   :among_travel      => "is in a list about travel"

@@ -43,3 +43,14 @@ test "a list that's left out gets one doubt" {
     doubts_in("{recipe}\n## Nutrition\n- Sugar: 9 g\n- Salt: 1 g") else panic("expected one doubt")
   expect doubt.ends_with("The same goes for 1 more in its list.")
 }
+
+test "a recipe's line is mentioned under any heading for comments but a blog's own" {
+  topping = "\n\n- 1 cup cream\n\nWhip the cream."
+  expect doubts_in(
+    "{recipe}\n## {each("Comments", "3 comments on Rice", "Leave a reply")}{topping}"
+  ) == []
+  expect doubts_in("{recipe}\n## Comments from my kids{topping}") == [
+    "1 cup cream: Left out as story, because it is under a heading for comments and fits its neighbors better that way. It could be an ingredient.",
+    "Whip the cream.: Left out as story, because it is under a heading for comments and fits its neighbors better that way. It could be a step.",
+  ]
+}

@@ -110,6 +110,11 @@ pub fn opens_comments(text: Str) -> Bool {
     | ["leave", "a", "reply" | "comment"]
 }
 
+// Given a heading that opens comments, whether a blog wrote it, as it does "3 comments on Pie".
+pub fn surely_opens_comments(text: Str) -> Bool {
+  text.bytes is ['0'..='9', ..] or words.of(text) is [_] | ["leave", ..]
+}
+
 pub fn names_known_dish(text: Str) -> Bool { lexicon.dishes.occurs_in(words.of(text)) }
 
 pub fn names_food(text: Str) -> Bool {

@@ -89,7 +89,11 @@ pub fn label_all(blocks: [Block]) -> List<Labeled> {
       clues: facts[at].clues,
       rival,
       margin,
-      by_wording: facts[at].certain else by_wording[at],
+      by_wording: if facts[at].clues.has(:under_comments) {
+        by_wording[at]
+      } else {
+        facts[at].certain else by_wording[at]
+      },
     }
   })
 

@@ -63,7 +63,10 @@ fn to_html(text: Str, next: Str) -> Text {
   }
 
   converted = markdown_inline.to_html(text)
-  if is_rule(next) and next.has('|') { return "<thead>{converted}</thead>" }
+  if is_rule(next) and next.has('|') and not has_amount_cell(text) {
+    return "<thead>{converted}</thead>"
+  }
+
   if text.starts_with("|") { return "<li>{converted.replace("|", " ")}</li>" }
   if is_rule(next)
       and not starts_block(text)
@@ -77,6 +80,11 @@ fn to_html(text: Str, next: Str) -> Text {
   has_break =
     converted.cut_last('<').1 is some(tag) and tag.lower_ascii() is "br>" | "br/>" | "br />"
   if has_break { converted } else { "{converted}<br>" }
+}
+
+// A table has to have a header, so its first ingredient often stands in for one.
+fn has_amount_cell(row: Str) -> Bool {
+  row.split('|').any(cell => amount.read(cell.trim()) is not none)
 }
 
 // Cooks put each ingredient on a line of its own, so unlike in Markdown, a line break ends a block

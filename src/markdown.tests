@@ -9,6 +9,7 @@ test "blocks keep their shapes and their lines" {
   expect outline("* 1 egg\n> 2. Bake\n\n***") == "1 bullet 1 egg | 2 numbered Bake"
   expect outline("|Amount|Food|\n|-|-|\n|2 cups|rice|")
     == "1 caption |Amount|Food| | 3 bullet 2 cups rice"
+  expect outline("|1 cup|cream|\n|-|-|\n|2|eggs|") == "1 bullet 1 cup cream | 3 bullet 2 eggs"
   expect outline("<!--\n1 egg\n-->\n<b>Dough</b><br>1 fig") == "4 bold Dough | 4 paragraph 1 fig"
 }
 

@@ -55,17 +55,23 @@ fn is_plain_heading(at: Size, facts: [Evidence], blocks: [Block]) -> Bool {
   (is_title and not follows_fragment and not text.has(',')) or (leads_list and is_group_name)
 }
 
-// Once the recipe has gone by, all that follows "3 comments" was written by someone else.
+// Once the recipe has gone by, all that follows "3 comments" was written by someone else. So it
+// may be under "Comments from my kids", but then `under_comments` keeps the matter open.
 fn mark_comments(edit facts: [Evidence], blocks: [Block]) {
-  var has_recipe = false, is_comment = false
+  var has_recipe = false, is_comment = false, is_sure = false
   for at, block in blocks {
     if facts[at].is_measured_food() { has_recipe = true }
     if has_recipe and facts[at].is_heading() and headings.opens_comments(block.text) {
       is_comment = true
+      is_sure = is_sure or headings.surely_opens_comments(block.text)
     }
 
     if is_comment {
-      facts[at] = Evidence { clues: [], section: none, certain: :story }
+      facts[at] = Evidence {
+        clues: if is_sure { [] } else { [:under_comments] },
+        section: none,
+        certain: :story,
+      }
     }
   }
 }
