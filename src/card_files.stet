@@ -14,6 +14,8 @@ pub fn Names.new() -> Names { Names { taken: Set() } }
 
 // Returns a name that no earlier post was given. `post` is a path such as 2011/pie.html.
 pub fn Names.assign(edit self, post: Str, extension: Str) -> Text {
+  claim result.ends_with(".card.{extension}")
+
   stem = post.cut_last('.').0.replace("/", "-")
   var name = copy stem, number = 1
   while not @taken.add(name.lower_ascii()) {

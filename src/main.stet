@@ -10,6 +10,11 @@ import ./post
 import ./report { Report }
 import ./text_card
 
+// Posts are never changed. Apart from making a folder, `save` is all that writes, and its claims
+// say that it only writes to a card's name.
+claim never uses files except [files.read, save]
+claim before save(_, _, name, options) { name.ends_with(".card.{options.format.extension}") }
+
 // Finds the recipe in each blog post, and writes it as a card. A POST is a file of HTML, Markdown
 // or text, a folder of those, or - for standard input.
 data Options {
@@ -113,9 +118,15 @@ fn render(reports: [Report], options: Options) -> Text {
   }
 }
 
+fn card_path(folder: Path, name: Str) -> Path { "{folder}/{name}" }
+
 fn save(found: Report, folder: Path, name: Str, options: Options) {
+  claim never uses files except [io.make_folders, io.save]
+  claim io.save.calls.size <= 1
+  claim before io.save(saved, _, _) { saved == card_path(folder, name) }
+
   io.make_folders(folder)
-  path: Path = "{folder}/{name}"
+  path = card_path(folder, name)
   io.save(path, render([found], options))
   summary = "{found.cards.size.with_noun("card", "cards")}, {found.doubts.size.with_noun("doubt", "doubts")}"
   io.write_stdout("{printf.replace_control_chars(path.display())}: {summary}\n")

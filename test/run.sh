@@ -27,3 +27,11 @@ expect_text err 'no such file or folder'
 
 expect_exit 0 "$PROGRAM" --help
 expect_text out usage
+
+# A post is unchanged even if its card's name is a link to it.
+cp toast.md original
+ln -s toast.md toast.card.txt
+expect_exit 3 "$PROGRAM" toast.md --out .
+ln toast.md toast.card.html
+expect_exit 0 "$PROGRAM" toast.md --format html --out .
+cmp toast.md original
