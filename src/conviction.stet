@@ -10,9 +10,38 @@ pub table Refusal  | explanation: Str {
   unrelated_steps  | "its steps don't use its ingredients"
 }
 
+spec fn lists_food(blocks: [Labeled]) -> Bool {
+  blocks.count(
+    found => found.label is :ingredient and found.clues.any(clue => clue is :names_food | :measured)
+  ) >= 2
+    and blocks.any(found => {
+      found.label is :ingredient
+        and found.clues.has(:names_food)
+        and found.clues.any(clue => clue is :measured | :counted)
+    })
+}
+
+spec fn gives_order(found: Labeled) -> Bool {
+  found.label is :step
+    and found.clues.any(clue => clue is :cooking_order | :cooking_verb | :everyday_order)
+    and not found.clues.has(:hearsay)
+    and not found.clues.has(:among_travel)
+}
+
 pub fn refusal(blocks: [Labeled]) -> Refusal? {
   claim if result is none { blocks.count(found => found.label is :ingredient) >= 2 }
   claim if result is none { blocks.count(found => found.label is :step) >= 1 }
+
+  // A packing list, or cooking that's only watched, is never enough.
+  claim if result is none {
+    lists_food(blocks) and blocks.any(found => gives_order(found))
+  }
+
+  // A list of food with two cooking instructions always is.
+  claim if lists_food(blocks)
+      and blocks.count(found => gives_order(found) and found.clues.has(:cooking_order)) >= 2 {
+    result is none
+  }
 
   if blocks.count(is_believable_ingredient) < 2 { return :few_ingredients }
   if not blocks.any(is_measured_food) { return :no_measured_food }
