@@ -22,6 +22,7 @@
 - Struck-out and hidden text isn't read. Captions, menus, readers' comments, equipment and nutrition lists stay off the card, and so do tips that come before the recipe.
 - Everything under a heading for comments is left off. Lines there that read as a recipe's get doubts, unless the heading is plainly a blog's own, as "Comments", "3 comments on Pie" and "Leave a reply" are.
 - A Markdown table's header row is left off, unless one of its cells begins with an amount.
+- A close call gets its doubt wherever it is in the post, even in a stretch that gets no card.
 - Tips and subheadings between a walk-through's first and last steps are left off with it. A walk-through stays on the card if the steps below aren't convincing.
 - "A year ago" and "a year and a half ago" begin with a number, as "one year ago" does.
 - In a list of links after the last step, a bullet in title case such as "Bake Sale Brownies" is a link too, and not a step. A farewell after the list, such as "Enjoy!", is story, with a doubt.
