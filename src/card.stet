@@ -76,6 +76,9 @@ fn entries_of(blocks: [Labeled], group_headings: Map<Size, Size>) -> List<Entry>
     == blocks
       .filter(found => found.label is :ingredient | :step | :note)
       .map(found => (found.label, found.block))
+  claim every entry in result {
+    is_from(entry.block, blocks) and if entry.heading is some(heading) { is_from(heading, blocks) }
+  }
 
   var entries = List<Entry>()
   for at, found in blocks {
