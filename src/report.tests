@@ -172,3 +172,29 @@ test "a line about how long ago is never on a card or in a doubt" (
   expect found.cards.map(recipe => (recipe.title?.text, recipe.entries.size)) == [("Soup", 4)]
   expect found.doubts.all(doubt => doubt.block.text != link)
 }
+
+const batter = "# Pie\n## Ingredients\n- 2 cups flour\n- 2 eggs\n\n"
+const baking = "## Method\nMix the flour and eggs.\n\n"
+
+fn steps(source: Str) -> List<Text> {
+  of("a.md", source).cards.flat_map(recipe => {
+    recipe.entries.filter(entry => entry.label is :step).map(entry => entry.block.text)
+  })
+}
+
+test "a step that's styled as a heading, with nothing under it, is on the card" {
+  style = each("### 2. @", "### @", "**@**")
+  ending = ["Chill the dough", "Bake for 20 minutes"].map(step => style.replace("@", step))
+  expect steps("{batter}{baking}{ending.join("\n\n")}")
+    == ["Mix the flour and eggs.", "Chill the dough", "Bake for 20 minutes"]
+}
+
+test "a recipe's line that passes for a heading, a caption or a time is mentioned" {
+  expect doubted("{batter}**Salt**\n\n**Nutmeg**\n\n{baking}") == ["Salt", "Nutmeg"]
+  expect doubted("{batter}{baking}BAKE 20 MINUTES") == ["BAKE 20 MINUTES"]
+  expect doubted("{batter}{baking}<figcaption>Bake it.</figcaption>") == ["Bake it."]
+  expect doubted("{batter}<thead><tr><td>1 cup<td>milk</thead>\n\n{baking}") == ["1 cup milk"]
+  expect doubted("Bake time: 1 hour\n\n{"We were late.\n\n".repeat(9)}{batter}{baking}")
+    == ["Bake time: 1 hour"]
+  expect doubted("{batter}{baking}Note (it keeps for a week)") == ["Note (it keeps for a week)"]
+}
