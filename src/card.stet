@@ -28,6 +28,13 @@ pub spec fn is_made_of(recipe: Card, post: [Block]) -> Bool {
     }
 }
 
+// Whether a card prints `line`, in any of its places.
+pub spec fn shows(recipe: Card, line: Block) -> Bool {
+  recipe.title == line
+    or recipe.details.has(line)
+    or any entry in recipe.entries { entry.block == line or entry.heading == line }
+}
+
 pub fn make(blocks: [Labeled]) -> Card {
   claim succeeds == (conviction.refusal(blocks) is none)
 

@@ -9,6 +9,7 @@ import ./doubts { is_close_call, is_puzzling }
 import ./labeling { Labeled }
 import ./omissions { may_be_recipe }
 import ./post
+import ./unprinted { may_be_missed }
 
 // `refusal` says why there are no cards.
 pub type Report {
@@ -25,6 +26,13 @@ pub type Report {
 
   claim every found in @blocks {
     if needs_doubt(found) { is_told(found.block, @doubts) }
+  }
+
+  // Nor is a recipe's line lost for passing as a heading, a caption, a yield or a time.
+  claim every at, found in @blocks {
+    if may_be_missed(@blocks, at) and found.fate is :kept {
+      is_told(found.block, @doubts) or any recipe in @cards { card.shows(recipe, found.block) }
+    }
   }
 
 pub spec fn lines_on(cards: [Card]) -> [(Label, Block)] {
