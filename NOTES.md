@@ -20,6 +20,8 @@
 - Convincing steps have a cooking verb twice, or once if they also mention an ingredient or "everything". Two plain instructions about the ingredients will do under a heading for steps. Cooking that's only watched or planned doesn't count.
 - A card keeps each line's own words and order, less markup, bullets and step numbers. Its own words are the section titles, new step numbers, the post's file name, and "Recipe" if there's no title.
 - Struck-out and hidden text isn't read. Captions, menus, readers' comments, equipment and nutrition lists stay off the card, and so do tips that come before the recipe.
+- A heading or a bold line that gives an instruction, and has nothing under it, is a step.
+- A yield or a time that's too far from the recipe to go on its card gets a doubt.
 - Everything under a heading for comments is left off. Lines there that read as a recipe's get doubts, unless the heading is plainly a blog's own, as "Comments", "3 comments on Pie" and "Leave a reply" are.
 - A Markdown table's header row is left off, unless one of its cells begins with an amount.
 - A close call gets its doubt wherever it is in the post, even in a stretch that gets no card.

@@ -35,6 +35,16 @@ pub spec fn shows(recipe: Card, line: Block) -> Bool {
     or any entry in recipe.entries { entry.block == line or entry.heading == line }
 }
 
+// Returns every block that the card prints.
+pub fn Card.lines(self) -> List<Block> {
+  claim every line in result { shows(self, line) }
+
+  var lines = @details + @entries.map(entry => entry.block)
+  lines.append(@entries.filter_map(entry => entry.heading))
+  if @title is some(title) { lines.push(title) }
+  lines
+}
+
 pub fn make(blocks: [Labeled]) -> Card {
   claim succeeds == (conviction.refusal(blocks) is none)
 

@@ -83,6 +83,14 @@ pub fn is_order(text: Str) -> Bool {
     and (verb == "make" or lexicon.cooking_verbs.has(verb) or lexicon.everyday_verbs.has(verb))
 }
 
+// Whether a line is an order, or starts as "Bake for 20 minutes" and "Cool and serve" do.
+pub fn is_instruction(text: Str) -> Bool {
+  is_order(text)
+    or (words.of(text) is [verb, next, ..]
+      and lexicon.cooking_verbs.has(verb)
+      and (next is "and" | "at" | "for" | "until" | "with" or lexicon.timing_words.has(next)))
+}
+
 // Whether a heading is for one stage of a recipe, and so can't be a dish's title.
 pub fn names_stage(text: Str) -> Bool { names_part(text) or is_order(text) }
 

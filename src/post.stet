@@ -1,5 +1,6 @@
 // Decides how to read a post's file.
 import extra/mime
+import ./bare_headings
 import ./block { Block }
 import ./markdown
 import ./run_ins
@@ -27,7 +28,9 @@ pub fn decode(bytes: [u8]) -> Text {
 pub fn blocks(name: Str, source: Str) -> List<Block> {
   text = source.replace("\r\n", "\n").replace("\r", "\n")
   found = if is_web_page(name, text) { web_page.blocks(text) } else { markdown.blocks(text) }
-  found.flat_map(run_ins.separate)
+  var separated = found.flat_map(run_ins.separate)
+  bare_headings.demote(edit separated)
+  separated
 }
 
 // WordPress stores a post with tags for lists and bold text but none for paragraphs, so it's read

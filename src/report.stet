@@ -96,6 +96,7 @@ fn of_labeled(name: Str, take labeled: List<Labeled>) -> Report {
     start = end
   }
 
+  draft.doubts.append(unprinted.doubts(blocks, draft.cards, draft.doubts))
   draft.doubts.sort_by(doubt => doubt.block.first_line)
   Report {
     name,

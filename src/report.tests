@@ -198,3 +198,8 @@ test "a recipe's line that passes for a heading, a caption or a time is mentione
     == ["Bake time: 1 hour"]
   expect doubted("{batter}{baking}Note (it keeps for a week)") == ["Note (it keeps for a week)"]
 }
+
+test "a title that reads as a step stays the title" {
+  below = each("## Ingredients", "## For the dough", "**Makes 12**", "We were late.")
+  expect titles("## Slice and Bake Cookies\n{below}\n\n{butter}") == ["Slice and Bake Cookies"]
+}

@@ -1,6 +1,8 @@
 // A card needn't print a heading, a caption, a yield or a time. This tells the author when one that
 // it didn't print has something that the recipe may need.
+import ./card { Card }
 import ./clues
+import ./doubt { Doubt, is_told }
 import ./labeling { Labeled }
 
 // Whether the block at `at` is one of those, and gives something that a cook would want: a yield or
@@ -18,4 +20,48 @@ pub spec fn may_be_missed(blocks: [Labeled], at: Int) -> Bool {
     or (found.label is :heading | :caption
       and found.block.shape is not :heading(1) | :page_title
       and (said.has(:cooking_order) or gives_food))
+}
+
+// Returns the doubts that are needed besides those in `told`.
+pub fn doubts(blocks: [Labeled], cards: [Card], told: [Doubt]) -> List<Doubt> {
+  claim every at, found in blocks {
+    if may_be_missed(blocks, at) and found.fate is :kept {
+      is_told(found.block, told)
+        or is_told(found.block, result)
+        or any recipe in cards { card.shows(recipe, found.block) }
+    }
+  }
+
+  seen = Set.of(cards.flat_map(recipe => recipe.lines()) + told.map(doubt => doubt.block))
+  var more = List<Doubt>(), is_in_list = false
+  for at, found in blocks {
+    invariant if at > 0 and blocks[at - 1].label is :ingredient { is_in_list }
+
+    if found.fate is :kept
+        and worth(found, is_in_list) is some(reason)
+        and not seen.has(found.block) {
+      more.push(Doubt.about_block(found.block, "Left out as {found.label.noun}. But {reason}."))
+    }
+
+    if found.label is not :heading { is_in_list = found.label is :ingredient }
+  }
+
+  more
+}
+
+// Says why a cook may want a block. `is_in_list` is whether only headings part it from an
+// ingredient.
+fn worth(found: Labeled, is_in_list: Bool) -> Str? {
+  match found.label {
+    :detail => "the recipe may need it"
+    :section if found.block.text.has('(') => "the recipe may need what's in its brackets"
+    :heading | :caption if found.block.shape is not :heading(1) | :page_title => {
+      said = clues.in_wording(found.block)
+      if said.has(:cooking_order) { return "it could be a step" }
+      is_listed =
+        said.has(:measured) or said.has(:counted) or (found.label is :heading and is_in_list)
+      if said.has(:names_food) and is_listed { "it could be an ingredient" } else { none }
+    }
+    else => none
+  }
 }
