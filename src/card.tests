@@ -52,3 +52,30 @@ test "only the yields and times near the recipe are kept" {
 }
 
 test "there's no card without steps" { expect card_of(dough) fails :no_cooking }
+
+fn groups_of(source: Str) -> Text {
+  recipe = card_of(source)
+  shown = recipe.entries.filter_map(entry => {
+    entry.heading.map(heading => "{heading.text} > {entry.block.text}")
+  })
+
+  ([Text(recipe.title?.text else "none")] + shown).join("|")
+}
+
+const crust = "- 2 cups flour\n- 1 cup butter\n\n"
+const apples = "- 3 apples\n- 1 cup sugar\n\n"
+const bake = "## Method\nMix the flour and butter."
+
+test "ingredients aren't listed under the heading of another group" {
+  expect groups_of(
+    "# Pie\nIngredients\n### Crust\n{crust}### Apples\nI like tart ones.\n\n{apples}{bake}"
+  ) == "Pie|Crust > 2 cups flour|Apples > 3 apples"
+  expect groups_of("# Pie\n## Ingredients (crust)\n{crust}## Ingredients (filling)\n{apples}{bake}")
+    == "Pie|Ingredients (crust) > 2 cups flour|Ingredients (filling) > 3 apples"
+}
+
+test "a heading for ingredients doesn't take the title's place" {
+  heading = each("## Ingredients for the dough", "Ingredients for 12:")
+  expect groups_of("## Shortbread\n{heading}\n{crust}{bake}")
+    .starts_with("Shortbread|{heading.trim_start_chars(ascii_set("# "))} > 2 cups flour")
+}
