@@ -79,3 +79,30 @@ test "a heading for ingredients doesn't take the title's place" {
   expect groups_of("## Shortbread\n{heading}\n{crust}{bake}")
     .starts_with("Shortbread|{heading.trim_start_chars(ascii_set("# "))} > 2 cups flour")
 }
+
+table Naming | pattern: Str {
+  heading    | "### @"
+  bold       | "**@**"
+  bracketed  | "## Ingredients (@)"
+  spelled    | "## Ingredients for the @"
+}
+
+table Aside | text: Str {
+  nothing   | ""
+  story     | "My aunt was late."
+  photo     | "![](a.jpg)\n\n*Ta-da*"
+  yield     | "Makes 2 cups"
+}
+
+test "each list is under the heading that the post gave it, whatever comes between them" (
+  drawn: List<(Naming, Aside)>,
+) {
+  var source = "# Pie\n\n## Ingredients\n\n{crust}", expected = "Pie"
+  for at, (naming, aside) in drawn.first_items(3) {
+    heading = naming.pattern.replace("@", ["Apples", "Syrup", "Topping"][at])
+    source.add("{heading}\n\n{aside.text}\n\n{apples}")
+    expected.add("|{heading.trim_chars(ascii_set("#* "))} > 3 apples")
+  }
+
+  expect groups_of(source + bake) == expected
+}
