@@ -21,6 +21,7 @@
 - A card keeps each line's own words and order, less markup, bullets and step numbers. Its own words are the section titles, new step numbers, the post's file name, and "Recipe" if there's no title.
 - Struck-out and hidden text isn't read. Captions, menus, readers' comments, equipment and nutrition lists stay off the card, and so do tips that come before the recipe.
 - A heading or a bold line that gives an instruction, and has nothing under it, is a step.
+- A section's heading with a remark in brackets, as "Ingredients (filling)" has, is printed as a group's heading.
 - A yield or a time that's too far from the recipe to go on its card gets a doubt.
 - Everything under a heading for comments is left off. Lines there that read as a recipe's get doubts, unless the heading is plainly a blog's own, as "Comments", "3 comments on Pie" and "Leave a reply" are.
 - A Markdown table's header row is left off, unless one of its cells begins with an amount.

@@ -35,21 +35,45 @@ pub fn of(blocks: [Labeled]) -> Outline {
 fn find_groups(blocks: [Labeled]) -> Map<Size, Size> {
   var groups = Map<Size, Size>(), waiting: Size? = none
 
+  // Among the ingredients, a heading waits for its list even if story comes first.
+  var is_among_ingredients = false, list_heading: Size? = none
+
   // In a post that goes "Dough", its ingredients, its steps, "Filling", one heading covers both.
   var since_last_step = List<Size?>()
   for at, found in blocks {
     match found.label {
-      :heading => waiting = if is_post_title(found) or is_about_travel(found) { none } else { at }
-      :section | :story => if not names_part(waiting, blocks) { waiting = none }
+      :heading => {
+        waiting = if is_post_title(found) or is_about_travel(found) { none } else { at }
+        if is_among_ingredients and is_name(found) { list_heading = at }
+      }
+      :section => {
+        // "Ingredients (filling)" says more than the card's own heading does.
+        remark = if found.block.text.has('(') { some(at) } else { none }
+        is_among_ingredients = headings.section_named(found.block.text) == :ingredients
+        list_heading = if is_among_ingredients { remark } else { none }
+        if not names_part(waiting, blocks) {
+          waiting = if is_among_ingredients { none } else { remark }
+        }
+      }
+      :story => if not names_part(waiting, blocks) { waiting = none }
       :caption | :detail => {}
       :ingredient => {
-        if waiting is not none or since_last_step.is_empty() { since_last_step.push(waiting) }
-        if waiting.take() is some(heading) { groups[at] = heading }
+        heading = waiting.take() else list_heading
+        if heading is some(above) { groups[at] = above }
+        if heading is not none or since_last_step.is_empty() {
+          is_section = heading is some(above) and blocks[above].label is :section
+          since_last_step.push(if is_section { none } else { heading })
+        }
+
+        is_among_ingredients = true
+        list_heading = none
       }
       :step => {
         shared_heading = if since_last_step is [only] { only } else { none }
         if (waiting.take() else shared_heading) is some(heading) { groups[at] = heading }
         since_last_step.clear()
+        is_among_ingredients = false
+        list_heading = none
 
         // "Whisk together:" makes sense only if the card shows which ingredients it means.
         if found.clues.has(:introduces_list) { groups[at + 1] = at }
@@ -71,7 +95,8 @@ fn is_post_title(found: Labeled) -> Bool { found.block.shape is :heading(1) | :p
 
 // Whether the heading just above the recipe's first line names all of it, and not just a group.
 fn is_title(heading: Size, blocks: [Labeled], groups: Map<Size, Size>) -> Bool {
-  if blocks[heading].label is :step or words.of(blocks[heading].block.text) is ["for", ..] {
+  if blocks[heading].label is not :heading
+      or words.of(blocks[heading].block.text) is ["for" | "ingredients", ..] {
     return false
   }
 
