@@ -60,3 +60,22 @@ test "every word of a post is in one block, in order, and that block says where"
 
   expect seen == expected
 }
+
+test "what only looks like markup takes no words with it" {
+  expect texts("a.md", "1. Cook until <a few remain.\n2. Serve.")
+    == "Cook until <a few remain.|Serve."
+  expect texts("a.md", "1. Stir <!-- well\n2. Serve.") == "Stir <!-- well|Serve."
+  expect texts("a.html", "<p>Stir <!-- well<p>Serve.") == "Stir <!-- well|Serve."
+  expect texts("a.md", "[Optional] 1 fig, as [here]: http://a.example")
+    == "[Optional] 1 fig, as [here]: http://a.example"
+}
+
+test "a number that was wrapped onto the next line isn't a step's number or a bullet" {
+  expect texts("a.txt", "Heat the oven to\n350. Bake it.") == "Heat the oven to 350. Bake it."
+  expect texts("a.txt", "1. Cut it into\n12. Bake it.") == "Cut it into 12. Bake it."
+  simmer = "Whisk in the milk, a little at a time, and simmer it for 10"
+  expect texts("a.txt", "{simmer}\n- 15 minutes.") == "{simmer} - 15 minutes."
+
+  expect texts("a.txt", "1. Find a tin to bake it in and\n2. Grease it.").count("|") == 1
+  expect texts("a.txt", "- {simmer}\n- 15 figs").count("|") == 1
+}
