@@ -79,3 +79,29 @@ test "a number that was wrapped onto the next line isn't a step's number or a bu
   expect texts("a.txt", "1. Find a tin to bake it in and\n2. Grease it.").count("|") == 1
   expect texts("a.txt", "- {simmer}\n- 15 figs").count("|") == 1
 }
+
+const prose_words = """
+  stir the figs to about for into 2 12. 350. 400) 10 <a <b <i <time < > <!-- [ ] [a] ]: http://a.example
+  """.words()
+  .map(word => Text(word))
+
+test "a sentence keeps its words, whatever they resemble and wherever it's wrapped" (
+  choices: List<(u8, Bool)>,
+) {
+  var source = "[So] stir", previous = "stir"
+  for (choice, wraps) in choices {
+    word = prose_words[Int(choice) % prose_words.size]
+
+    // This would close a real tag.
+    if word == ">" and source.has('<') { continue }
+
+    // Only after a word that dangles can a small number be told from a step's. At the start of a
+    // line, > would be a quote, and [ could begin a link's definition.
+    may_wrap = previous is "the" | "to" | "about" | "for" | "into" or word is "350." | "400)"
+    source.add("{if wraps and may_wrap and word is not ">" | "[" { "\n" } else { " " }}{word}")
+    previous = word
+  }
+
+  expect texts("a.md", "{source}\n\nServe.").replace("|", " ")
+    == "{source.replace("\n", " ")} Serve."
+}
