@@ -19,11 +19,12 @@
 - Convincing ingredients are at least two lines that have a unit or name a known food, with one that's a known food with an amount.
 - Convincing steps have a cooking verb twice, or once if they also mention an ingredient or "everything". Two plain instructions about the ingredients will do under a heading for steps. Cooking that's only watched or planned doesn't count.
 - A card keeps each line's own words and order, less markup, bullets and step numbers. Its own words are the section titles, new step numbers, the post's file name, and "Recipe" if there's no title.
-- Struck-out and hidden text isn't read. Captions, menus, readers' comments, equipment and nutrition lists stay off the card, and so do tips that come before the recipe.
+- Struck-out and hidden text isn't read, but what follows a `<!--` that's never closed is. Captions, menus, readers' comments, equipment and nutrition lists stay off the card, and so do tips that come before the recipe.
 - A heading or a bold line that gives an instruction, and has nothing under it, is a step.
 - A section's heading with a remark in brackets, as "Ingredients (filling)" has, is printed as a group's heading.
 - A yield or a time that's too far from the recipe to go on its card gets a doubt.
 - Everything under a heading for comments is left off. Lines there that read as a recipe's get doubts, unless the heading is plainly a blog's own, as "Comments", "3 comments on Pie" and "Leave a reply" are.
+- A number at the start of a line is a step's unless it's over 99, or the line above breaks off at a word such as "to" and the number isn't the next in the list.
 - A Markdown table's header row is left off, unless one of its cells begins with an amount.
 - A close call gets its doubt wherever it is in the post, even in a stretch that gets no card.
 - Tips and subheadings between a walk-through's first and last steps are left off with it. A walk-through stays on the card if the steps below aren't convincing.

@@ -64,13 +64,16 @@ fn after_bullet(text: Str) -> Str? {
   rest.trim_start().trim_prefix("[ ] ")
 }
 
+// The 350 of "350. Bake it" is the end of the sentence before.
+const max_step_digits = 2
+
 fn after_number(text: Str) -> Str? {
   after_step = skip_phrase(text, "step")
   (digits, next) = unicode.split_prefix_where(
     (after_step else text).trim_start(),
     character => character.is_digit(),
   )
-  if digits == "" { return none }
+  if digits == "" or digits.size > max_step_digits { return none }
   if after_step is none and next.bytes is not ['.' | ')', ' ' | ')' | 'A'..='Z', ..] { return none }
 
   (_, rest) = unicode.split_prefix_where(next.trim_prefix("."), character => {

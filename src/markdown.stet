@@ -3,6 +3,7 @@
 import unicode
 import ./amount
 import ./block { Block }
+import ./lexicon
 import ./markdown_inline
 import ./web_page
 import ./words { Vocabulary }
@@ -49,8 +50,7 @@ fn is_rule(line: Str) -> Bool {
 }
 
 fn is_link_definition(text: Str) -> Bool {
-  line = text.cut('\n').0
-  line.starts_with("[") and line.contains("]: http")
+  text.starts_with("[") and text.cut('\n').0.cut(']').1 is some(rest) and rest.starts_with(": http")
 }
 
 fn to_html(text: Str, next: Str) -> Text {
@@ -98,6 +98,11 @@ fn end_of_block(lines: [Str], start: Size) -> Size {
   var end = start + 1
   while end < lines.size {
     (previous, line) = (unquoted(lines[end - 1]), unquoted(lines[end]))
+    if is_false_marker(line, previous, first) {
+      end += 1
+      continue
+    }
+
     if line == "" or starts_block(line) or is_link_definition(line) { break }
     is_indented = starts_block(first) and indent(lines[end]) > indent(lines[start])
     is_in_tag = previous.ends_with("\"") and line.contains("=\"")
@@ -107,6 +112,22 @@ fn end_of_block(lines: [Str], start: Size) -> Size {
 
   end
 }
+
+// Wrapping may put the "12." of "cut it into 12.", or the "- 15" of "10 - 15 minutes", where a
+// step's number or a bullet would be. `first` is the block's first line.
+fn is_false_marker(line: Str, previous: Str, first: Str) -> Bool {
+  if not block.has_marker(line) { return false }
+  if leading_number(line) is some(number) {
+    return dangles(previous) and number != 1 and number - 1 != leading_number(first)
+  }
+
+  previous.bytes is [.., '0'..='9']
+    and line.bytes is ['-', ' ', '0'..='9', ..]
+    and words.of(line) is [span, ..]
+    and lexicon.time_units.has(span)
+}
+
+fn leading_number(line: Str) -> Int? { line[..line.skip(0, ascii_set("0123456789"))].to_int() }
 
 fn is_wrapped(previous: Str, line: Str, is_indented: Bool) -> Bool {
   if dangles(previous) or (line.starts_with("until ") and not ends_sentence(previous)) {
@@ -129,9 +150,7 @@ fn is_wrapped(previous: Str, line: Str, is_indented: Bool) -> Bool {
     and (is_prose or dangles(line) or line.size >= min_wrapped_bytes)
 }
 
-fn dangles(line: Str) -> Bool {
-  line.cut_last(' ').1 is some(word) and dangling_words.has(word)
-}
+fn dangles(line: Str) -> Bool { dangling_words.has(line.cut_last(' ').1 else line) }
 
 fn indent(line: Str) -> Int { line.size - line.trim_start().size }
 

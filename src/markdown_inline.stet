@@ -111,5 +111,8 @@ fn starts_tag(text: Str) -> Bool {
     character is 'a'..='z' | 'A'..='Z' | '0'..='9'
   })
 
-  text.starts_with("<!") or web_page.is_tag(name.lower_ascii())
+  // A tag ends or has an attribute, as "<a few minutes" doesn't.
+  is_complete = text[1..].find_in(ascii_set("<>=")) is some(at) and text[1 + at] != '<'
+  text.starts_with("<!--")
+    or (is_complete and (text.starts_with("<!") or web_page.is_tag(name.lower_ascii())))
 }

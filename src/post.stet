@@ -26,11 +26,17 @@ pub fn decode(bytes: [u8]) -> Text {
 }
 
 pub fn blocks(name: Str, source: Str) -> List<Block> {
-  text = source.replace("\r\n", "\n").replace("\r", "\n")
+  text = without_open_comments(source.replace("\r\n", "\n").replace("\r", "\n"))
   found = if is_web_page(name, text) { web_page.blocks(text) } else { markdown.blocks(text) }
   var separated = found.flat_map(run_ins.separate)
   bare_headings.demote(edit separated)
   separated
+}
+
+// A comment that's never closed would hide the rest of the post, so it's read as text.
+fn without_open_comments(source: Str) -> Text {
+  tail = source.cut_last_text("-->").1 else source
+  "{source[..source.size - tail.size]}{tail.replace("<!--", "&lt;!--")}"
 }
 
 // WordPress stores a post with tags for lists and bold text but none for paragraphs, so it's read

@@ -73,6 +73,7 @@ test "what only looks like markup takes no words with it" {
 test "a number that was wrapped onto the next line isn't a step's number or a bullet" {
   expect texts("a.txt", "Heat the oven to\n350. Bake it.") == "Heat the oven to 350. Bake it."
   expect texts("a.txt", "1. Cut it into\n12. Bake it.") == "Cut it into 12. Bake it."
+  expect texts("a.txt", "Cut it and\ninto\n12. Bake it.") == "Cut it and into 12. Bake it."
   simmer = "Whisk in the milk, a little at a time, and simmer it for 10"
   expect texts("a.txt", "{simmer}\n- 15 minutes.") == "{simmer} - 15 minutes."
 
