@@ -106,3 +106,21 @@ test "a sentence keeps its words, whatever they resemble and wherever it's wrapp
   expect texts("a.md", "{source}\n\nServe.").replace("|", " ")
     == "{source.replace("\n", " ")} Serve."
 }
+
+// Leaves out the blocks that can't go on a card.
+fn body(name: Str, source: Str) -> Text {
+  blocks(name, source)
+    .filter(found => found.shape is not :caption | :furniture)
+    .map(found => "{if found.shape is :heading(_) { "# " } else { "" }}{found.text}")
+    .join("|")
+}
+
+test "a caption, a heading or hidden text doesn't spread to the words beside it" {
+  photo = "[caption id=\"a\"]<img src=\"a.jpg\"> The batter[/caption]"
+  expect body("a.html", "{photo} Chill it.") == "Chill it."
+  expect body("a.html", "Chill it. {photo}") == "Chill it."
+  expect body("a.html", "<body><li><span class=comment>optional:</span> 1 fig") == "optional: 1 fig"
+  expect body("a.html", "<body><table><thead><tr><th>Food<tbody><tr><td>1 fig") == "1 fig"
+  expect body("a.html", "<body><ul><li hidden>Buy now<li>1 fig</ul>") == "1 fig"
+  expect body("a.html", "<body><h2>Method</h3>Chill it.") == "# Method|Chill it."
+}
