@@ -124,3 +124,25 @@ test "a caption, a heading or hidden text doesn't spread to the words beside it"
   expect body("a.html", "<body><ul><li hidden>Buy now<li>1 fig</ul>") == "1 fig"
   expect body("a.html", "<body><h2>Method</h3>Chill it.") == "# Method|Chill it."
 }
+
+// Each @ is a word of the recipe, and each x is one that's set apart from it.
+table Apart        | html: Str {
+  shortcode_before | "<p>[caption width=\"3\"]<img src=a> x[/caption] @"
+  shortcode_after  | "<p>@ [caption width=\"3\"]<img src=a> x[/caption]"
+  shortcodes       | "<p>[caption]x[/caption]@[caption]x[/caption]@"
+  linked_shortcode | "<p>@[caption]<a href=a><img src=a></a> <b>x</b> x[/caption]@"
+  figure           | "<figure><img src=a><figcaption>x</figcaption></figure>@"
+  header           | "<table><thead><tr><th>x<th>x<tbody><tr><td>@<td>@</table>"
+  hidden_row       | "<table><tr hidden><td>x<tr><td>@<td hidden>x<td>@</table>"
+  hidden_item      | "<ul><li>@<li hidden>x<ul><li>x<li>x</ul>x<li>@</ul>"
+  comment_item     | "<ul><li class=comment>x<li>@</ul>"
+  hidden_paragraph | "<p hidden>x<p>@"
+  heading          | "<h2 hidden>x</h3>@"
+  menu             | "<nav><ul><li>x</nav>@"
+}
+
+test "what's set apart from the recipe ends where a browser ends it" (scraps: List<Apart>) {
+  source = scraps.map(scrap => "<div>{scrap.html}</div>").join("\n")
+  shown = body("a.html", "<body>{source}")
+  expect shown.count("@") == source.count("@") and not shown.has('x')
+}
