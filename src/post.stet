@@ -26,7 +26,7 @@ pub fn decode(bytes: [u8]) -> Text {
 }
 
 pub fn blocks(name: Str, source: Str) -> List<Block> {
-  text = without_open_comments(source.replace("\r\n", "\n").replace("\r", "\n"))
+  text = with_caption_tags(without_open_comments(source.replace("\r\n", "\n").replace("\r", "\n")))
   found = if is_web_page(name, text) { web_page.blocks(text) } else { markdown.blocks(text) }
   var separated = found.flat_map(run_ins.separate)
   bare_headings.demote(edit separated)
@@ -37,6 +37,23 @@ pub fn blocks(name: Str, source: Str) -> List<Block> {
 fn without_open_comments(source: Str) -> Text {
   tail = source.cut_last_text("-->").1 else source
   "{source[..source.size - tail.size]}{tail.replace("<!--", "&lt;!--")}"
+}
+
+// WordPress's [caption] often shares a line with a step. As a tag, it makes a block of its own.
+fn with_caption_tags(source: Str) -> Text {
+  var page = "", rest = source
+  while rest.cut_text("[/caption]") is (piece, some(after)) {
+    if piece.cut_last_text("[caption") is (before, some(inside))
+        and inside.cut(']') is (attributes, some(caption)) {
+      page.add("{before}<figcaption>{"\n".repeat(attributes.count("\n"))}{caption}</figcaption>")
+    } else {
+      page.add("{piece}[/caption]")
+    }
+
+    rest = after
+  }
+
+  page + rest
 }
 
 // WordPress stores a post with tags for lists and bold text but none for paragraphs, so it's read

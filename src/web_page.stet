@@ -36,6 +36,19 @@ data Context {
   is_italic: Bool = false,
   is_unread: Bool = false,
   keeps_lines: Bool = false,
+  part: Text = "",  // the nearest enclosing tag of a list or a table
+}
+
+const part_tags = Vocabulary("li ol table tbody td tfoot th thead tr ul")
+const heading_tags: List<Text> = ["h1", "h2", "h3", "h4", "h5", "h6"]
+
+// HTML lets these end tags be left out.
+table ends_part(tag: Str, part: Str) -> Bool {
+  "li"               | "li"                 => true
+  "td" or "th"       | "td" or "th"         => true
+  "tr"               | "td" or "th" or "tr" => true
+  "tbody" or "tfoot" | "td" or "th" or "tr" or "thead" or "tbody" => true
+  _                  | _                    => false
 }
 
 fn Context.inside(self, tag: Tag) -> Context {
@@ -54,6 +67,7 @@ fn Context.inside(self, tag: Tag) -> Context {
       or style.is_struck
       or style.is_displayed == false,
     keeps_lines: @keeps_lines or tag.name == "pre",
+    part: if part_tags.has(tag.name) { tag.name } else { @part },
   }
 }
 
@@ -98,6 +112,9 @@ pub fn blocks(source: Str) -> List<Block> {
     breaks = written.count(byte => byte == '\n')
     match token {
       :start(tag) => reader.start(tag)
+
+      // Any heading's end tag ends any heading.
+      :end(name) if heading_tags.has(name) => for heading in heading_tags { reader.end(heading) }
       :end(name) => reader.end(name)
       :text(text) if text.count("\n") > breaks => reader.add_escaped(written.utf8_lossy(), line)
       :text(text) => for index, piece in text.split('\n').list() {
@@ -120,6 +137,7 @@ fn Reader.context(self) -> Context {
 
 fn Reader.start(edit self, tag: Tag) {
   if block_tags.has(tag.name) { @end("p") }
+  while ends_part(tag.name, @context().part) { @end(@context().part) }
   match tag.name {
     "br" => @break_line(is_hard: @context().shape is not :heading(_) | :numbered)
     "td" | "th" => @break_line(is_hard: false)
@@ -183,6 +201,8 @@ fn Reader.add(edit self, text: Str, line: Size) {
     else => context.shape
   }
 
+  if @current?.shape == :caption and shape is not :caption { @finish_block() }
+
   is_raised = replace(edit @is_raised, false)
   follows_photo = replace(edit @follows_photo, false)
   follows_blank = replace(edit @follows_blank, false)
@@ -206,6 +226,9 @@ fn Reader.add(edit self, text: Str, line: Size) {
   if current.shape is :bold | :italic and shape != current.shape and text.trim() != ":" {
     current.shape = :paragraph
   }
+
+  // An ingredient's remark may be in a <span class="comment">.
+  if current.shape is :furniture { current.shape = shape }
 
   current.text.add(text)
   current.last_line = line
