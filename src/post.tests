@@ -146,3 +146,10 @@ test "what's set apart from the recipe ends where a browser ends it" (scraps: Li
   shown = body("a.html", "<body>{source}")
   expect shown.count("@") == source.count("@") and not shown.has('x')
 }
+
+test "a WordPress post keeps its lines even if it has a paragraph's tag or a break" {
+  post = "2 eggs\n1 fig\n\nBake it.\n\nWe were late."
+  expect texts("a.html", "<p style=\"text-align: center\">Hi</p>\n{post}")
+    == "Hi|2 eggs|1 fig|Bake it.|We were late."
+  expect texts("a.html", "{post}<br>Bye") == "2 eggs|1 fig|Bake it.|We were late.|Bye"
+}
