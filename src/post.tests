@@ -153,3 +153,23 @@ test "a WordPress post keeps its lines even if it has a paragraph's tag or a bre
     == "Hi|2 eggs|1 fig|Bake it.|We were late."
   expect texts("a.html", "{post}<br>Bye") == "2 eggs|1 fig|Bake it.|We were late.|Bye"
 }
+
+table Tagged | html: Str {
+  centered   | "<p style=\"text-align: center\"><img src=a></p>"
+  break_tag  | "<br />"
+  embedded   | "<div class=a>\n<p><iframe></iframe></p>\n\n</div>"
+  bold       | "<strong></strong>"
+  more       | "<!--more-->"
+}
+
+test "tags with no words change none of a post's blocks" (drawn: List<(Tagged, u8)>) {
+  // The first is as WordPress stores a post, and the others are as web pages have it.
+  (start, gap) = each(
+    ("<b>Dough</b>\n2 eggs\n1 fig\n\nBake it.", "\n\n"),
+    ("<p><b>Dough</b><br>2\neggs<br>1 fig</p>\n\n<p>Bake\n\nit.</p>", "\n\n"),
+    ("<b>Dough</b><br />\n\n2\neggs<br />\n1 fig<br />\n\nBake it.", "<br />\n\n"),
+  )
+  var pieces: List<Text> = [start, "Serve."]
+  for (tagged, place) in drawn { pieces.insert(Int(place) % (pieces.size + 1), tagged.html) }
+  expect texts("a.html", pieces.join(gap)) == "Dough|2 eggs|1 fig|Bake it.|Serve."
+}
