@@ -56,11 +56,13 @@ fn with_caption_tags(source: Str) -> Text {
   page + rest
 }
 
-// WordPress stores a post with tags for lists and bold text but none for paragraphs, so it's read
-// as text, where a line break counts.
+// WordPress stores a post with tags for lists and bold text but few or none for paragraphs, so it's
+// read as text, where a line break counts.
 fn is_web_page(name: Str, source: Str) -> Bool {
   syntax: Syntax = syntax_by_name(name)
     else if source.trim_start().starts_with("<") { :html } else { :text }
   lower = source.lower_ascii()
-  syntax is :html and ["<p>", "</p>", "<br", "<body"].any(tag => lower.contains(tag))
+  has_breaks = ["<p>", "</p>", "<br"].any(tag => lower.contains(tag))
+  syntax is :html
+    and (lower.contains("<body") or (has_breaks and not web_page.has_bare_paragraphs(source)))
 }

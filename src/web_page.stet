@@ -28,6 +28,32 @@ pub fn is_tag(name: Str) -> Bool {
   block_tags.has(name) or unread_tags.has(name) or other_tags.has(name)
 }
 
+// Whether nothing but a blank line parts two paragraphs, which a browser would run together.
+pub fn has_bare_paragraphs(source: Str) -> Bool {
+  var depth = 0, run = ""
+  for token in html.tokenizer(source) {
+    (name, step) = match token {
+      :start(tag) => (tag.name, if html.is_void(tag.name) or tag.is_self_closing { 0 } else { 1 })
+      :end(closed) => (closed, -1)
+      :text(text) => {
+        if depth == 0 { run.add(text) }
+        continue
+      }
+      :comment(_) => continue
+    }
+
+    if name == "br" or block_tags.has(name) or unread_tags.has(name) {
+      if has_blank_line(run) { return true }
+      run = ""
+      depth = max(depth + step, 0)
+    }
+  }
+
+  has_blank_line(run)
+}
+
+fn has_blank_line(text: Str) -> Bool { text.trim().lines().any(line => line.is_blank()) }
+
 // What the enclosing elements say about a piece of text.
 data Context {
   shape: Shape = :paragraph,
