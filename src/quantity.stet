@@ -53,6 +53,18 @@ fn of_terms(take cut: List<Term>, text: Str) -> Reading? {
       and reading.quantity == Quantity { amount: cans.amount, unit: cans.unit, package: size }
   }
 
+  // Unless a container says so, or there's a doubt, a second number is never a size when a word
+  // such as "plus" or "to" ties it to the first, or when it's in cups or spoons.
+  claim if is_number_at(old cut, 0)
+      and gauged_at(old cut, 1) is some(second)
+      and ((old cut)[1].link is not :adjacent | :same_as
+        or second.unit is :cup | :teaspoon | :tablespoon)
+      and result is some(reading)
+      and reading.quantity.unit is none
+      and reading.quantity.package is not none {
+    reading.is_ambiguous
+  }
+
   // Where a line has just one number, as "1/3 cup" and "2-3 pears" do, that's its amount.
   claim if (old cut).size == 1 and (old cut)[0].value is :number(_) | :measure(_) {
     result is some(reading) and reading.quantity.amount == amount_in((old cut)[0])
