@@ -40,7 +40,8 @@
 - "2-14 oz cans" and "2 1/2 lb bags" are read as two packages, and "14-16 oz can" and "10 3/4 oz can" as sizes. So is "14 1/2 oz cans", since only a packet or a package holds less than an ounce. Each gets a doubt.
 - "1-1/2" is one and a half, "1,5" is a decimal, and "1,500" is fifteen hundred. "T" is a tablespoon and "t" a teaspoon.
 - "One 1/2 cups" is a cup and a half. "Two 1/2 lb steaks" are two of 1/2 lb, with a doubt.
-- A range may be written high end first, with "to" or between two fractions, so "1/2-1/3 cup" is 1/3 to 1/2. "12-8 oz" is a count and a size.
+- A range may be written high end first, with "to" or "or" or between two fractions, so "1/2-1/3 cup" is 1/3 to 1/2. "12-8 oz" is a count and a size.
+- With no package named, two numbers that may be one amount, as in "1/2 + 1/4 cup" and "three quarter cup", are read as a count and a size, with a doubt. "Three-quarter cup" is 3/4.
 - "Two to three hundred" is 200 to 300. "Twenty four figs" are 24, and "twenty four-ounce cans" are 20.
 - A number that can't be read exactly, as in "1/0 cup", "14.5 can" or "Flour: one and 1/2 cups", stays as written, with no amount and a doubt.
 - HTML with no `<body>` is read as WordPress shows it, with each line break kept, if it has no `<p>` or `<br>`, or if only a blank line parts two of its paragraphs.

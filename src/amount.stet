@@ -83,12 +83,15 @@ const fraction_words: List<(Text, u8, u8)> = [
   ("a third", 1, 3),
   ("one third", 1, 3),
   ("two thirds", 2, 3),
+  ("two-third", 2, 3),
   ("quarter", 1, 4),
   ("a quarter", 1, 4),
   ("one quarter", 1, 4),
   ("one fourth", 1, 4),
   ("three quarters", 3, 4),
+  ("three-quarter", 3, 4),
   ("three fourths", 3, 4),
+  ("three-fourth", 3, 4),
   ("an eighth", 1, 8),
   ("one eighth", 1, 8),
   ("three eighths", 3, 8),
@@ -120,6 +123,10 @@ const range_joints: List<Text> = [
   "or",
   "- to",
   "-to-",
+  "--",
+  "\u{2012}",
+  "\u{2015}",
+  "up to",
 ]
 
 pub fn read(text: Str) -> (Amount, Str)? {
@@ -161,7 +168,7 @@ pub fn read(text: Str) -> (Amount, Str)? {
     }
 
     // "1/2 to 1/3 cup" is a range too, but "12-8 oz" is a count and a size.
-    if high.is_below(low) and (joint == "to" or (low.is_proper() and high.is_proper())) {
+    if high.is_below(low) and (joint is "to" | "or" or (low.is_proper() and high.is_proper())) {
       return (Amount { written: before(text, after), low: high, high: low }, after)
     }
   }

@@ -35,6 +35,7 @@ pub Ingredient is Shown {
 
 pub table Puzzle    | explanation: Str {
   count_or_size     | "its first number could be a count, or part of the package's size"
+  split_amount      | "its two numbers could be one amount, and not a count and a size"
   no_count          | "it gives only a size, and doesn't say how many"
   improper_fraction | "its fraction is above one, so a space may be missing"
   wide_range        | "its range is so wide that it may be a count and a size"
@@ -162,7 +163,10 @@ fn measured(reading: Reading, rest: Str, food: Str, preparation: Str) -> Ingredi
 }
 
 fn puzzle_in(reading: Reading) -> Puzzle? {
-  if reading.is_ambiguous { return :count_or_size }
+  if reading.is_ambiguous {
+    return if reading.quantity.unit is none { :split_amount } else { :count_or_size }
+  }
+
   count = reading.quantity.amount else {
     return if reading.quantity.package is none { none } else { :no_count }
   }
@@ -275,10 +279,11 @@ const number_endings = Vocabulary.with_plurals("""
   gram lb ml ounce oz
   """)
 
-// Finds what was left unread in "a cup or two", "1.5 thousand", "14 oz-size can" and "one onion and
-// a half".
+// Finds what was left unread in "a cup or two", "1.5 thousand", "14 oz-size can", "1, 2 or 3" and
+// "one onion and a half".
 fn has_rest_of_amount(parts: Ingredient) -> Bool {
   if parts.quantity.amount is none { return false }
+  if parts.rest.bytes is [',', ' ', '0'..='9', ..] { return true }
   food = parts.food
   if parts.quantity.unit is none and words.of(food) is [first, ..] and number_endings.has(first) {
     return true

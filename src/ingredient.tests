@@ -137,8 +137,9 @@ test "in any jumble of number words, an amount is a piece of the line" (choices:
 
 test "two numbers that are one amount aren't a count and a size" {
   expect parts("2 or 1 1/2 cups flour") == "3/2 to 2|cup||flour|"
-  expect parts(each("2--3 cups flour", "2 -- 3 cups flour", "2\u{2012}3 cups flour"))
-    == "2 to 3|cup||flour|"
+  expect parts(
+    each("2--3 cups flour", "2 -- 3 cups flour", "2 up to 3 cups flour", "2\u{2012}3 cups flour")
+  ) == "2 to 3|cup||flour|"
   expect parts("three-quarter cup sugar") == "3/4|cup||sugar|"
   expect parts("two-third cup sugar") == "2/3|cup||sugar|"
 }
@@ -151,7 +152,6 @@ test "two numbers that may be one amount get a doubt" {
     "2 to about 3 lb beef",
     "three quarter cup sugar",
     "1. 5 cups milk",
-    "2 up to 3 cups flour",
     "1, 2 or 3 eggs",
   )
   expect puzzle_of(line) is not none

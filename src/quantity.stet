@@ -82,6 +82,7 @@ fn of_terms(take cut: List<Term>, text: Str) -> Reading? {
 
   var found = cut
   if found.is_empty() { return none }
+  is_unlikely_size = has_unlikely_size(found)
   bring_container_forward(edit found)
   is_ambiguous = separate_count_from_size(edit found, text) or join_mixed_number(edit found, text)
   count_article(edit found, text)
@@ -109,7 +110,15 @@ fn of_terms(take cut: List<Term>, text: Str) -> Reading? {
     end = max(end, term.end)
   }
 
-  Reading { quantity, extras, end, is_ambiguous }
+  may_be_one_amount = is_unlikely_size and quantity.unit is none and quantity.package is not none
+  Reading { quantity, extras, end, is_ambiguous: is_ambiguous or may_be_one_amount }
+}
+
+// "4 6 oz fillets" is a count and a size, but "1 plus 1/2 lb beef" and "three quarter cup" aren't.
+fn has_unlikely_size(found: [Term]) -> Bool {
+  found[0].value is :number(_)
+    and size_at(found, 1) is some(size)
+    and (found[1].link is not :adjacent | :same_as or size.unit is :cup | :teaspoon | :tablespoon)
 }
 
 // Returns the quantity, and how many of the terms it took.
@@ -199,6 +208,7 @@ table link_of_extra(link: Link, first: Unit?, second: Unit) -> Link {
   :adjacent | some(:kilogram) | :gram       => :plus
   :adjacent | some(:cup)      | :tablespoon => :plus
   :adjacent | _               | _           => :same_as
+  :either   | _               | _           => :same_as
   _         | _               | _           => link
 }
 

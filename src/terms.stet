@@ -14,7 +14,7 @@ pub Measure is Shown {
 pub type Value = number(Amount) | measure(Measure) | size(Measure) | unit(Unit)
 
 // How a term is tied to the one before it.
-pub type Link = adjacent | plus | minus | up_to | same_as | in_total
+pub type Link = adjacent | plus | minus | up_to | same_as | either | in_total
 
 // `end` is the offset just after the term.
 pub data Term { value: Value, link: Link, end: Size }
@@ -32,7 +32,7 @@ const link_words: List<(Text, Link)> = [
   ("minus", :minus),
   ("less", :minus),
   ("to", :up_to),
-  ("or", :same_as),
+  ("or", :either),
 ]
 
 // Returns the terms before the first ordinary word.
