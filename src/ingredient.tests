@@ -156,3 +156,12 @@ test "two numbers that may be one amount get a doubt" {
   )
   expect puzzle_of(line) is not none
 }
+
+test "a size in a rare or misspelled unit isn't a count" {
+  expect parts("330 cc can beer") == "|can|330 milliliter|beer|"
+  expect parts("2 ltr bottle cola") == "|bottle|2 liter|cola|"
+  expect parts("5# bag potatoes") == "|bag|5 pound|potatoes|"
+
+  line = each("14 once can beans", "14 oz-size can beans", "15.5 net wt. oz can beans")
+  expect split(line).quantity.amount is none and puzzle_of(line) == :stray_number
+}
