@@ -165,3 +165,22 @@ test "a size in a rare or misspelled unit isn't a count" {
   line = each("14 once can beans", "14 oz-size can beans", "15.5 net wt. oz can beans")
   expect split(line).quantity.amount is none and puzzle_of(line) == :stray_number
 }
+
+type PackageSize = Int where 5 <= it <= 2000
+
+test "whatever its unit is spelled as, a package's size isn't counted in silence" (
+  size: PackageSize,
+  letters: List<u8>,
+) {
+  unit = "z" + letters.first_items(5).map(letter => "{Char('a' + letter % 26)}").join("")
+  package = each("can", "jar", "bottle", "pkg", "bag")
+  one = split("{size}{each(" ", "", "-")}{unit}{each(" ", ". ")}{package} beans")
+  expect one.quantity.amount is none and one.puzzle is not none
+  expect split("{size} {unit} {package}s beans").puzzle is not none
+}
+
+test "a count stays one, whatever describes its packages" {
+  line = each("6 chocolate bars", "6 large cans beans", "6 eggs in a box", "6 tea bags")
+  expect parts(line).starts_with("6|") and puzzle_of(line) is none
+  expect parts("1 Snickers bar") == "1|||Snickers bar|"
+}
