@@ -279,14 +279,15 @@ const number_endings = Vocabulary.with_plurals("""
   gram lb ml ounce oz
   """)
 
-// Finds what was left unread in "a cup or two", "1.5 thousand", "14 oz-size can", "1, 2 or 3" and
+// Finds what was left unread in "a cup or two", "1.5 thousand", "14 once cans", "1, 2 or 3" and
 // "one onion and a half".
 fn has_rest_of_amount(parts: Ingredient) -> Bool {
-  if parts.quantity.amount is none { return false }
+  count = parts.quantity.amount else return false
   if parts.rest.bytes is [',', ' ', '0'..='9', ..] { return true }
   food = parts.food
-  if parts.quantity.unit is none and words.of(food) is [first, ..] and number_endings.has(first) {
-    return true
+  if parts.quantity.unit is none {
+    if words.of(food) is [first, ..] and number_endings.has(first) { return true }
+    if terms.may_be_odd_size(count, food) { return true }
   }
 
   after_joint = skip_phrase(food, "and") else skip_phrase(food, "or")

@@ -2,7 +2,9 @@
 import unicode
 import ./amount { Amount, skip_phrase }
 import ./fraction { Fraction }
+import ./lexicon
 import ./units { Unit }
+import ./words
 
 pub data Measure { amount: Amount, unit: Unit }
 
@@ -51,7 +53,7 @@ pub fn read(text: Str) -> List<Term> {
     (link, next) = read_gap(rest, is_first: terms.is_empty())
     (value, after) = read_value(next) else return terms
     if value is :unit(unit) and unit.kind is :container { join_loose_size(edit terms) }
-    is_total = ["total", "in total", "in all"].any(words => is_next(after, words))
+    is_total = ["total", "in total", "in all"].any(phrase => is_next(after, phrase))
     terms.push(Term {
       value,
       link: if is_total { :in_total } else { link },
@@ -126,6 +128,8 @@ const min_celsius = 30
 // People write "2 pkg. yeast", but a larger number before one package is its size.
 const max_singular_count = 4
 
+const max_odd_unit_words = 3
+
 fn read_value(text: Str) -> (Value, Str)? {
   (number, rest) = amount.read(text) else {
     (unit, after) = try units.read(text)
@@ -145,9 +149,8 @@ fn read_value(text: Str) -> (Value, Str)? {
     if is_celsius { return none }
 
     // "14.5 can tomatoes" has lost its ounces, and is better left unread than counted.
-    is_singular = not next[..next.size - after.size].trim_suffix(".").lower_ascii().ends_with("s")
     if unit.kind is :container
-        and is_singular
+        and not is_plural(next[..next.size - after.size])
         and Fraction.whole(max_singular_count).is_below(number.low) {
       return none
     }
@@ -168,7 +171,43 @@ fn read_value(text: Str) -> (Value, Str)? {
   is_hyphenated = rest.bytes is ['-', 'a'..='z' | 'A'..='Z', ..]
   is_in_word = rest.bytes is ['a'..='z' | 'A'..='Z', ..] and not is_next(rest, "x")
   if is_hyphenated or is_in_word or next.starts_with("%") or next.starts_with("°") { return none }
+
+  // "14 once can" has a size too, though its unit is misspelled.
+  if Fraction.whole(1).is_below(number.low)
+      and package_after_odd_unit(next) is some(package)
+      and not is_plural(package) {
+    return none
+  }
+
   (:number(number), rest)
+}
+
+fn is_plural(unit: Str) -> Bool { unit.trim_suffix(".").lower_ascii().ends_with("s") }
+
+// Whether "14 once cans" may give a size. `rest` is what follows `number`.
+pub fn may_be_odd_size(number: Amount, rest: Str) -> Bool {
+  Fraction.whole(max_singular_count).is_below(number.low)
+    and package_after_odd_unit(rest.trim_start()) is not none
+}
+
+// Returns the "can" of "once can" or "net wt. oz can", where what's before it could be a unit.
+fn package_after_odd_unit(text: Str) -> Str? {
+  from text
+
+  if text.bytes is not ['a'..='z' | 'A'..='Z', ..] or amount.read(text) is not none { return none }
+  var rest = text
+  for skipped in 0..max_odd_unit_words {
+    (word, some(next)) = rest.cut(' ') else return none
+    if word.ends_with(",") or lexicon.foods.occurs_in(words.of(word)) { return none }
+    could_be_unit = skipped == 0 or units.read(word) is not none
+    if could_be_unit and units.read(next) is some((unit, after)) and unit.kind is :container {
+      return next[..next.size - after.size]
+    }
+
+    rest = next
+  }
+
+  none
 }
 
 // Blogs turn the hyphen of "14-ounce" into all of these.

@@ -14,13 +14,13 @@ pub table Unit | kind: Kind | spellings: Str {
   pint         | :gauge     | "pt"
   quart        | :gauge     | "qt"
   gallon       | :gauge     | "gal"
-  milliliter   | :gauge     | "ml,millilitre"
+  milliliter   | :gauge     | "ml,millilitre,cc"
   centiliter   | :gauge     | "cl"
   deciliter    | :gauge     | "dl"
-  liter        | :gauge     | "l,litre"
+  liter        | :gauge     | "l,litre,ltr"
   ounce        | :gauge     | "oz"
-  pound        | :gauge     | "lb"
-  gram         | :gauge     | "g,gr,gm,gramme"
+  pound        | :gauge     | "lb,#"
+  gram         | :gauge     | "g,gr,gm,grm,gramme"
   kilogram     | :gauge     | "kg,kilo"
   inch         | :gauge     | "in,\",”,\u{2033}"
   centimeter   | :gauge     | "cm,centimetre"
@@ -62,6 +62,7 @@ pub table Unit | kind: Kind | spellings: Str {
 
 // Returns the unit that `text` starts with, and the text that's left.
 pub fn read(text: Str) -> (Unit, Str)? {
+  if text.bytes is ['#', '0'..='9', ..] { return none }  // A #10 can has no pounds.
   (unit, rest) = try read_spelling(text)
 
   // A T-bone isn't a spoon, though a 14-oz-can is in ounces.
