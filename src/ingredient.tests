@@ -184,3 +184,9 @@ test "a count stays one, whatever describes its packages" {
   expect parts(line).starts_with("6|") and puzzle_of(line) is none
   expect parts("1 Snickers bar") == "1|||Snickers bar|"
 }
+
+test "a number in a food's name, a grade or a temperature isn't the amount" {
+  expect parts("five spice powder, 1 tsp") == "1|teaspoon||five spice powder|"
+  line = each("7 grain bread", "16/20 count shrimp", "80/20 ground beef", "Water, 110 F")
+  expect split(line).quantity.amount is none
+}
