@@ -190,3 +190,21 @@ test "a number in a food's name, a grade or a temperature isn't the amount" {
   line = each("7 grain bread", "16/20 count shrimp", "80/20 ground beef", "Water, 110 F")
   expect split(line).quantity.amount is none
 }
+
+table Named | food: Str {
+  spice     | "five spice powder"
+  digits    | "5 spice powder"
+  grain     | "7 grain bread"
+  shrimp    | "21/25 shrimp"
+  beef      | "90/10 ground beef"
+  milk      | "2% milk"
+  flour     | "00 flour"
+}
+
+test "a food with a number in its name has the amount that was given, or none" (cups: Spellable) {
+  food = each(Named.all).food
+  expect split(food).quantity.amount is none
+  expect parts("{cups} cups {food}") == "{cups}|cup||{food}|"
+  later = split("{food}, {cups} cups").quantity.amount
+  expect later is none or later?.written == "{cups}"
+}
