@@ -45,6 +45,7 @@
 - "Two to three hundred" is 200 to 300. "Twenty four figs" are 24, and "twenty four-ounce cans" are 20.
 - A number that can't be read exactly, as in "1/0 cup", "14.5 can" or "Flour: one and 1/2 cups", stays as written, with no amount and a doubt.
 - HTML with no `<body>` is read as WordPress shows it, with each line break kept, if it has no `<p>` or `<br>`, or if only a blank line parts two of its paragraphs.
+- The numbers in "five spice", "7 grain", "16/20 shrimp", "80/20 beef" and "110 F" aren't amounts.
 - A post has to be in UTF-8, or name its charset in a byte order mark or a meta tag.
 - A folder is searched at every depth for .html, .htm, .md, .markdown and .txt files, apart from hidden ones.
 - With `--out`, 2011/pie.md becomes 2011-pie.card.txt, .html or .json, and a name that two posts share gets a number. An earlier card of that name is replaced, and none is ever removed. A file with ".card." in its name is never read as a post.

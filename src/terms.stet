@@ -136,6 +136,8 @@ fn read_value(text: Str) -> (Value, Str)? {
     return (:unit(unit), after)
   }
 
+  if is_grade(number) { return none }
+
   var next =
     unicode.split_prefix_where(rest, character => character is ' ' | ')' or is_dash(character)).1
   if skip_phrase(next, "pack") is some(after) and number.low.numerator > number.low.denominator {
@@ -167,10 +169,13 @@ fn read_value(text: Str) -> (Value, Str)? {
     return (if is_size { :size(measure) } else { :measure(measure) }, after)
   }
 
-  // These numbers are parts of names: 2% milk, 5-spice powder, 7up.
+  // These numbers are temperatures or parts of names: 110 F, 2% milk, 5-spice powder, 7up.
   is_hyphenated = rest.bytes is ['-', 'a'..='z' | 'A'..='Z', ..]
   is_in_word = rest.bytes is ['a'..='z' | 'A'..='Z', ..] and not is_next(rest, "x")
-  if is_hyphenated or is_in_word or next.starts_with("%") or next.starts_with("°") { return none }
+  is_named = ["spice", "grain", "f"].any(word => is_next(next, word))
+  if is_hyphenated or is_in_word or is_named or next.starts_with("%") or next.starts_with("°") {
+    return none
+  }
 
   // "14 once can" has a size too, though its unit is misspelled.
   if Fraction.whole(1).is_below(number.low)
@@ -180,6 +185,16 @@ fn read_value(text: Str) -> (Value, Str)? {
   }
 
   (:number(number), rest)
+}
+
+// 16/20 shrimp and 80/20 beef are grades, though 11/16 is a fraction.
+fn is_grade(number: Amount) -> Bool {
+  number.written.cut('/') is (above, some(below))
+    and above.to_int() is some(numerator)
+    and numerator >= 10
+    and below.to_int() is some(denominator)
+    and denominator >= 10
+    and denominator != 16
 }
 
 fn is_plural(unit: Str) -> Bool { unit.trim_suffix(".").lower_ascii().ends_with("s") }
