@@ -208,3 +208,7 @@ test "a food with a number in its name has the amount that was given, or none" (
   later = split("{food}, {cups} cups").quantity.amount
   expect later is none or later?.written == "{cups}"
 }
+
+test "a missing space is suspected with a typeset slash too" {
+  expect puzzle_of("13\u{2044}4 cups oats") == :improper_fraction
+}

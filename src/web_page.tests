@@ -37,3 +37,7 @@ test "a typed marker is removed, and an amount isn't" {
   expect outline("1.5 cups") == "1 paragraph 1.5 cups"
   expect outline("*Or use lard") == "1 paragraph *Or use lard"
 }
+
+test "a whole number doesn't run into a fraction that has a typeset slash" {
+  expect outline("<span>1</span><span>1&frasl;2</span> cups") == "1 paragraph 1 1\u{2044}2 cups"
+}
