@@ -1,3 +1,5 @@
+import ./ingredient
+
 fn texts(name: Str, source: Str) -> Text { blocks(name, source).map(found => found.text).join("|") }
 
 test "a line break ends a block, except in a web page" {
@@ -172,4 +174,14 @@ test "tags with no words change none of a post's blocks" (drawn: List<(Tagged, u
   var pieces: List<Text> = [start, "Serve."]
   for (tagged, place) in drawn { pieces.insert(Int(place) % (pieces.size + 1), tagged.html) }
   expect texts("a.html", pieces.join(gap)) == "Dough|2 eggs|1 fig|Bake it.|Serve."
+}
+
+test "however a mixed number is marked up, it has its value or a doubt" (whole: u8) {
+  count = Int(whole) + 1
+  slash = each("/", "&frasl;", "&#x2215;")
+  share = each("<span>3@4</span>", "<sup>3</sup>@<sub>4</sub>", "<span>3</span>@<span>4</span>")
+  [line] = blocks("a.html", "<p><span>{count}</span>{share.replace("@", slash)} cups oats</p>")
+    else panic("expected one block")
+  found = ingredient.split(line.text)
+  expect found.puzzle is not none or "{try found.quantity.amount}" == "{4 * count + 3}/4"
 }
