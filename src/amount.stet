@@ -17,6 +17,12 @@ pub Amount is Shown {
 
 pub fn Amount.is_spelled(self) -> Bool { @written.bytes is ['a'..='z' | 'A'..='Z', ..] }
 
+// Returns the numbers above and below the slash, if a fraction in digits is all that was written.
+pub fn Amount.slashed(self) -> (Int, Int)? {
+  [above, below] = unicode.split_where(@written, is_slash) else return none
+  (try above.to_int(), try below.trim_end_chars(ascii_set("rdth")).trim().to_int())
+}
+
 // Puts a whole number and a fraction together, if that's what they are.
 pub fn Amount.plus(self, share: Amount, written: Str) -> Amount? {
   claim if result is some(sum) { sum.high is none and is_sum(sum.low, @low, share.low) }
@@ -304,7 +310,7 @@ fn read_fraction(text: Str) -> (Fraction, Str)? {
   read_typeset(text) else read_fraction_word(text)
 }
 
-fn is_slash(character: Char) -> Bool { character is '/' | '\u{2044}' | '\u{2215}' }
+pub fn is_slash(character: Char) -> Bool { character is '/' | '\u{2044}' | '\u{2215}' }
 
 fn read_slashed(text: Str) -> (Fraction, Str)? {
   claim if result is some((number, _)) { fits_fraction(number, text) }

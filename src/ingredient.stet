@@ -176,9 +176,7 @@ fn puzzle_in(reading: Reading) -> Puzzle? {
     return if is_weight and quantity.is_over_double(high, count.low) { :wide_range } else { none }
   }
 
-  (above, below) = count.written.cut('/')
-  is_improper = below is not none and above.to_int() is not none and not count.low.is_proper()
-  if is_improper { :improper_fraction } else { none }
+  if count.slashed() is not none and not count.low.is_proper() { :improper_fraction } else { none }
 }
 
 // Finds the size in "2 cans beans (15 oz)" or "4 fillets, 6 oz each".

@@ -189,12 +189,7 @@ fn read_value(text: Str) -> (Value, Str)? {
 
 // 16/20 shrimp and 80/20 beef are grades, though 11/16 is a fraction.
 fn is_grade(number: Amount) -> Bool {
-  number.written.cut('/') is (above, some(below))
-    and above.to_int() is some(numerator)
-    and numerator >= 10
-    and below.to_int() is some(denominator)
-    and denominator >= 10
-    and denominator != 16
+  number.slashed() is some((above, below)) and above >= 10 and below >= 10 and below != 16
 }
 
 fn is_plural(unit: Str) -> Bool { unit.trim_suffix(".").lower_ascii().ends_with("s") }

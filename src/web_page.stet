@@ -2,6 +2,7 @@
 import html { Tag }
 import unicode
 import html/appearance
+import ./amount
 import ./block { Block, Shape }
 import ./words { Vocabulary }
 
@@ -246,8 +247,8 @@ fn Reader.add(edit self, text: Str, line: Size) {
   }
 
   // Without a space, 1<sup>1</sup>/<sub>2</sub> would be eleven halves.
-  starts_fraction = text.bytes is ['1'..='9', '/', ..] or (is_raised and text.bytes[0].is_digit())
-  if starts_fraction and current.text.bytes is [.., '0'..='9'] { current.text.push(' ') }
+  is_share = starts_with_fraction(text) or (is_raised and text.bytes[0].is_digit())
+  if is_share and current.text.bytes is [.., '0'..='9'] { current.text.push(' ') }
 
   if current.shape is :bold | :italic and shape != current.shape and text.trim() != ":" {
     current.shape = :paragraph
@@ -258,6 +259,11 @@ fn Reader.add(edit self, text: Str, line: Size) {
 
   current.text.add(text)
   current.last_line = line
+}
+
+fn starts_with_fraction(text: Str) -> Bool {
+  var rest = text
+  rest.next_char() is some('1'..='9') and rest.next_char() is some(next) and amount.is_slash(next)
 }
 
 fn Reader.finish_block(edit self) {
