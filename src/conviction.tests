@@ -24,3 +24,8 @@ test "cooking that's only watched or planned isn't a recipe" {
   expect verdict("- 2 lb kale\n- 6 eggs\n\nThey chop the kale, and fry it.") == :no_cooking
   expect verdict("- 2 lb kale\n- 6 eggs\n\nI'll try to bake the kale.") == :no_cooking
 }
+
+test "vacation tips aren't cooking, though they start with its verbs" {
+  picnic = "Pack these:\n- 2 bottles water\n- 1 bag peanuts\n- 3 apples\n\n"
+  expect verdict("{picnic}Beat the crowds by going early.\nSoak up the sun.") == :unrelated_steps
+}
