@@ -29,3 +29,22 @@ test "vacation tips aren't cooking, though they start with its verbs" {
   picnic = "Pack these:\n- 2 bottles water\n- 1 bag peanuts\n- 3 apples\n\n"
   expect verdict("{picnic}Beat the crowds by going early.\nSoak up the sun.") == :unrelated_steps
 }
+
+table Tip | text: Str {
+  crowds  | "Beat the crowds."
+  early   | "Go early to beat the rush."
+  sun     | "Soak up the sun."
+  views   | "Soak in the views."
+  lake    | "Chill out by the lake."
+  towels  | "Spread your towels early."
+  nap     | "Squeeze in a nap."
+  swim    | "Cool off with a swim."
+  locals  | "Mix with the locals."
+}
+
+test "no number of tips makes a recipe of a list of food, or spoils a real one" (tips: List<Tip>) {
+  marker = each("", "- ", "1. ")
+  advice = tips.map(tip => "{marker}{tip.text}\n").join("")
+  expect verdict("- 1 bag peanuts\n- 3 apples\n\n{advice}") is not none
+  expect verdict("- 1 bag peanuts\n- 3 apples\n\n{marker}Beat the apples.\n{advice}") is none
+}
