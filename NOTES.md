@@ -17,7 +17,7 @@
 
 ## Other rules
 - Convincing ingredients are at least two lines that have a unit or name a known food, with one that's a known food with an amount.
-- Convincing steps have a cooking verb twice, or once if they also mention an ingredient or "everything". Two plain instructions about the ingredients will do under a heading for steps. Cooking that's only watched or planned doesn't count.
+- Convincing steps have a cooking verb twice, or once if they also mention an ingredient or "everything". Two plain instructions about the ingredients will do under a heading for steps. Cooking that's only watched or planned doesn't count, and figures of speech such as "beat the crowds" and "soak up the sun" aren't enough by themselves.
 - A card keeps each line's own words and order, less markup, bullets and step numbers. Its own words are the section titles, new step numbers, the post's file name, and "Recipe" if there's no title.
 - Struck-out and hidden text isn't read, but what follows a `<!--` that's never closed is. Captions, menus, readers' comments, equipment and nutrition lists stay off the card, and so do tips that come before the recipe.
 - A heading or a bold line that gives an instruction, and has nothing under it, is a step.

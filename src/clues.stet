@@ -56,6 +56,7 @@ pub table Clue      | story: Int | caption: Int | ingredient: Int | step: Int | 
   among_unmeasured  | 0          | 0            | -6              | 0         | 0
   uses_ingredient   | 0          | 0            | 0               | 2         | 1
   introduces_list   | 0          | 0            | 0               | 6         | 0
+  figurative        | 0          | 0            | 0               | 0         | 0
   heads_group       | 0          | 0            | 0               | 0         | 0
   looks_back        | 0          | 0            | 0               | 0         | 0
   in_walk_through   | 0          | 0            | 0               | 0         | 0
@@ -97,6 +98,7 @@ pub table Clue.reason(self) -> Str {
   :among_unmeasured  => "is in a list with no amounts"
   :uses_ingredient   => "mentions a food that was listed"
   :introduces_list   => "leads into a list of ingredients"
+  :figurative        => "may use its cooking verb as a figure of speech"
   :heads_group       => "has a blank line above and an amount below"
   :looks_back        => "says how long ago something was"
   :in_walk_through   => "is in a walk-through above the recipe"
@@ -202,6 +204,8 @@ fn as_instruction(text: Str, found: [Text], may_be_food: Bool) -> List<Clue> {
 
     if lexicon.kitchen_words.occurs_in(found) or lexicon.foods.occurs_in(found) {
       clues.push(:kitchen_talk)
+    } else if is_figurative(found) {
+      clues.push(:figurative)
     }
 
     if lexicon.timing_words.occurs_in(found) or text.contains("°") { clues.push(:timing) }
@@ -246,6 +250,17 @@ fn has_inner_cooking_verb(found: [Text]) -> Bool {
   }
 
   false
+}
+
+// Whether a block has cooking verbs, and each is used as in "beat the crowds" or "soak up the sun".
+fn is_figurative(found: [Text]) -> Bool {
+  for at, word in found {
+    is_idiom = lexicon.idiom_verbs.has(word)
+      and found[at + 1..] is ["a" | "in" | "off" | "out" | "the" | "up" | "with" | "your", ..]
+    if lexicon.cooking_verbs.has(word) and not is_idiom { return false }
+  }
+
+  lexicon.cooking_verbs.occurs_in(found)
 }
 
 fn is_marked_note(text: Str) -> Bool {

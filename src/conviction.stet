@@ -37,9 +37,12 @@ pub fn refusal(blocks: [Labeled]) -> Refusal? {
     lists_food(blocks) and blocks.any(found => gives_order(found))
   }
 
-  // A list of food with two cooking instructions always is.
+  // A list of food with two cooking instructions always is, unless all may be figures of speech.
   claim if lists_food(blocks)
-      and blocks.count(found => gives_order(found) and found.clues.has(:cooking_order)) >= 2 {
+      and blocks.count(found => gives_order(found) and found.clues.has(:cooking_order)) >= 2
+      and blocks.any(found => {
+        gives_order(found) and found.clues.has(:cooking_order) and not found.clues.has(:figurative)
+      }) {
     result is none
   }
 
@@ -48,8 +51,10 @@ pub fn refusal(blocks: [Labeled]) -> Refusal? {
   cooking_steps = blocks.count(is_cooking_step)
   if cooking_steps == 0 and blocks.count(is_assembly_step) < 2 { return :no_cooking }
 
-  // One cooking verb may be a figure of speech, as in "beat the crowds".
-  if cooking_steps < 2 and not steps_use_ingredients(blocks) { return :unrelated_steps }
+  // A lone cooking verb may be a figure of speech, and so may several such as "beat the crowds".
+  is_surely_cooking = cooking_steps >= 2
+    and blocks.any(found => is_cooking_step(found) and not found.clues.has(:figurative))
+  if not is_surely_cooking and not steps_use_ingredients(blocks) { return :unrelated_steps }
   none
 }
 

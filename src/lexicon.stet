@@ -45,6 +45,10 @@ pub const cooking_verbs = Vocabulary("""
   shake spread steam steep stir strain toast toss whip whisk
   """)
 
+// These cooking verbs are as common outside the kitchen.
+pub const idiom_verbs =
+  Vocabulary("beat blend brush chill cool crack dust mix scoop shake soak spread squeeze toss")
+
 // These start steps, but they start other advice too.
 pub const everyday_verbs = Vocabulary("""
   add allow arrange assemble break bring chuck continue cover cut dip discard divide drop dump fill
