@@ -212,3 +212,7 @@ test "a food with a number in its name has the amount that was given, or none" (
 test "a missing space is suspected with a typeset slash too" {
   expect puzzle_of("13\u{2044}4 cups oats") == :improper_fraction
 }
+
+test "a size's closing bracket isn't a preparation" {
+  expect parts("Beans, 2 cans (15 oz)") == "2|can|15 ounce|Beans|"
+}
