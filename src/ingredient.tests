@@ -216,3 +216,9 @@ test "a missing space is suspected with a typeset slash too" {
 test "a size's closing bracket isn't a preparation" {
   expect parts("Beans, 2 cans (15 oz)") == "2|can|15 ounce|Beans|"
 }
+
+test "a line has the same parts with its quantity after the food" {
+  said = each("2 cups", "1/2 to 3/4 cup", "1 cup (120 g)", "2 cans (15 oz)", "2 (14-oz.) cans")
+  ending = each("", ", rinsed")
+  expect parts("beans{each(", ", ": ", " - ")}{said}{ending}") == parts("{said} beans{ending}")
+}
