@@ -125,7 +125,7 @@ fn split_amount_later(line: Str) -> Ingredient? {
 
   name = before.trim_end()
   reading = try quantity.read(from_number)
-  after = from_number[reading.end..]
+  after = from_number[end_of_brackets(from_number, reading.end)..]
 
   // In "Rice, 20 minutes", the number doesn't count the food.
   if reading.quantity.unit is none and after.trim_start().bytes is ['a'..='z', ..] { return none }
