@@ -77,7 +77,7 @@ test "ingredients aren't listed under the heading of another group" {
 test "a heading for ingredients doesn't take the title's place" {
   heading = each("## Ingredients for the dough", "Ingredients for 12:")
   expect groups_of("## Shortbread\n{heading}\n{crust}{bake}")
-    .starts_with("Shortbread|{heading.trim_start_chars(ascii_set("# "))} > 2 cups flour")
+    == "Shortbread|{heading.trim_start_chars(ascii_set("# "))} > 2 cups flour"
 }
 
 table Naming | pattern: Str {

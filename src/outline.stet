@@ -61,8 +61,8 @@ fn find_groups(blocks: [Labeled]) -> Map<Size, Size> {
         heading = waiting.take() else list_heading
         if heading is some(above) { groups[at] = above }
         if heading is not none or since_last_step.is_empty() {
-          is_section = heading is some(above) and blocks[above].label is :section
-          since_last_step.push(if is_section { none } else { heading })
+          is_for_list = heading is some(above) and is_about_ingredients(blocks[above])
+          since_last_step.push(if is_for_list { none } else { heading })
         }
 
         is_among_ingredients = true
@@ -87,6 +87,11 @@ fn find_groups(blocks: [Labeled]) -> Map<Size, Size> {
   groups
 }
 
+// Such a heading names neither the recipe nor its steps.
+fn is_about_ingredients(found: Labeled) -> Bool {
+  found.label is :section or words.of(found.block.text) is ["ingredients", ..]
+}
+
 pub fn names_part(heading: Size?, blocks: [Labeled]) -> Bool {
   heading is some(at) and headings.names_part(blocks[at].block.text)
 }
@@ -96,7 +101,8 @@ fn is_post_title(found: Labeled) -> Bool { found.block.shape is :heading(1) | :p
 // Whether the heading just above the recipe's first line names all of it, and not just a group.
 fn is_title(heading: Size, blocks: [Labeled], groups: Map<Size, Size>) -> Bool {
   if blocks[heading].label is not :heading
-      or words.of(blocks[heading].block.text) is ["for" | "ingredients", ..] {
+      or is_about_ingredients(blocks[heading])
+      or words.of(blocks[heading].block.text) is ["for", ..] {
     return false
   }
 
