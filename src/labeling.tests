@@ -91,3 +91,9 @@ test "lists of other things aren't ingredients, and readers' ideas aren't steps"
     story      | Stir in some rum, and bake it longer.
     """)
 }
+
+test "an ingredient in capitals isn't a heading if its whole list is in capitals" {
+  labeled = label_all(markdown.blocks("2 CUPS FLOUR\nSALT\n1 CUP MILK\nNUTMEG\n\nMIX THE FLOUR."))
+  expect labeled.map(found => found.label.name).join(" ")
+    == "ingredient ingredient ingredient ingredient step"
+}
