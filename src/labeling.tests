@@ -97,3 +97,21 @@ test "an ingredient in capitals isn't a heading if its whole list is in capitals
   expect labeled.map(found => found.label.name).join(" ")
     == "ingredient ingredient ingredient ingredient step"
 }
+
+table Item | text: Str {
+  measured | "1 cup milk"
+  counted  | "2 eggs"
+  bare     | "Salt"
+  pair     | "Oil and vinegar"
+  group    | "Filling:\n1 cup sugar"
+}
+
+test "a list has the same labels when all of it is in capitals or bold" (items: List<Item>) {
+  list = "2 cups flour\n{items.map(item => "{item.text}\n").join("")}"
+  styled = each(list.upper_ascii(), list.lines().map(line => "**{line}**\n").join(""))
+  labels = [list, styled].map(source => {
+    label_all(markdown.blocks("{source}\nMix the flour.")).map(found => found.label)
+  })
+
+  expect labels[1] == labels[0]
+}
