@@ -13,6 +13,8 @@ pub fn add_clues(edit facts: [Evidence], blocks: [Block]) {
       facts[at].clues.push(:introduces_list)
     } else if is_plain_heading(at, facts, blocks) {
       facts[at].clues.push_unique(:heading_like)
+    } else if blends_into_list(at, facts, blocks) {
+      facts[at].clues.retain(clue => clue is not :heading_like)
     }
   }
 
@@ -53,6 +55,22 @@ fn is_plain_heading(at: Size, facts: [Evidence], blocks: [Block]) -> Bool {
   is_group_name = blocks[at].shape is :italic or (headings.names_part(text) and said.size == 1)
   leads_list = facts.get(at + 1) is some(next) and next.has_amount()
   (is_title and not follows_fragment and not text.has(',')) or (leads_list and is_group_name)
+}
+
+// Capitals or bold don't make a heading of "Salt" if the ingredient just above has them too.
+fn blends_into_list(at: Size, facts: [Evidence], blocks: [Block]) -> Bool {
+  above = blocks.get(at - 1) else return false
+  line = blocks[at]
+  is_alike = line.shape == above.shape
+    and (line.shape is :bold
+      or (line.shape is :paragraph and above.text == above.text.upper_ascii()))
+  is_alike
+    and not line.follows_blank
+    and facts[at].clues.has(:names_food)
+    and facts[at - 1].clues.has(:names_food)
+    and not facts[at - 1].is_heading()
+    and not line.text.ends_with(":")
+    and not headings.names_part(line.text)
 }
 
 // Once the recipe has gone by, all that follows "3 comments" was written by someone else. So it
