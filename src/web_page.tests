@@ -41,3 +41,8 @@ test "a typed marker is removed, and an amount isn't" {
 test "a whole number doesn't run into a fraction that has a typeset slash" {
   expect outline("<span>1</span><span>1&frasl;2</span> cups") == "1 paragraph 1 1\u{2044}2 cups"
 }
+
+test "an amount with a stray period isn't a step's number" {
+  expect outline("10. oz spinach") == "1 paragraph 10. oz spinach"
+  expect outline("2.Tbsp butter") == "1 paragraph 2.Tbsp butter"
+}
