@@ -46,3 +46,12 @@ test "an amount with a stray period isn't a step's number" {
   expect outline("10. oz spinach") == "1 paragraph 10. oz spinach"
   expect outline("2.Tbsp butter") == "1 paragraph 2.Tbsp butter"
 }
+
+test "a number is kept before a unit, and removed before a step that starts like one" (number: u8) {
+  start = "{Int(number) % 99 + 1}{each(". ", ") ")}"
+  unit = each("oz", "Oz.", "lbs", "tsp", "Tbsp.", "cups", "g", "ml", "ounces", "teaspoons")
+  expect blocks("{start}{unit} rice")[0].text == "{start}{unit} rice"
+
+  step = each("In a bowl, mix.", "Pound the veal.", "Cup the dough.", "Slice it.", "Count to ten.")
+  expect blocks("{start}{step}")[0].text == step
+}
