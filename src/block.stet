@@ -1,6 +1,7 @@
 // A post is a list of blocks: its paragraphs, headings, list items and captions, without markup.
 import unicode
 import ./amount { skip_phrase }
+import ./words { Vocabulary }
 
 // How a block looks. `bold` and `italic` mean that all of it is. `page_title` is a title that isn't
 // part of the text, and `furniture` is what surrounds a post, such as menus and readers' comments.
@@ -80,5 +81,15 @@ fn after_number(text: Str) -> Str? {
     character is ')' | ':' | ' ' | '-' | '–' | '—'
   })
 
+  if after_step is none and starts_with_unit(rest) { return none }
   if rest == "" and after_step is not none { none } else { rest }  // "Step 2" alone is a heading.
+}
+
+// Unlike "pound" and "cup", these make no sense without a number, so the 10 of "10. oz" is kept.
+const bare_units = Vocabulary("""
+  cups g grams kg lb lbs ml ounces oz pounds tablespoons tbsp teaspoons tsp
+  """)
+
+fn starts_with_unit(text: Str) -> Bool {
+  bare_units.has(text.cut(' ').0.trim_suffix(".").lower_ascii())
 }
