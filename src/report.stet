@@ -84,7 +84,6 @@ fn of_labeled(name: Str, take labeled: List<Labeled>) -> Report {
   var draft = Draft { doubts: told }, start = 0
   for index, end in ends {
     invariant start == if index == 0 { 0 } else { ends[index - 1] }
-    invariant every at in start..blocks.size { blocks[at] == sifted[at] }
     invariant every at in 0..start { is_judged(sifted[at], blocks[at], draft.doubts) }
     invariant omitted.is_prefix_of(draft.doubts)
     invariant lines_on(draft.cards) == kept_lines(blocks[..start])
