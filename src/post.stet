@@ -26,11 +26,14 @@ pub fn decode(bytes: [u8]) -> Text {
 }
 
 pub fn blocks(name: Str, source: Str) -> List<Block> {
+  var found = without_markup(name, source).flat_map(run_ins.separate)
+  bare_headings.demote(edit found)
+  found
+}
+
+fn without_markup(name: Str, source: Str) -> List<Block> {
   text = with_caption_tags(without_open_comments(source.replace("\r\n", "\n").replace("\r", "\n")))
-  found = if is_web_page(name, text) { web_page.blocks(text) } else { markdown.blocks(text) }
-  var separated = found.flat_map(run_ins.separate)
-  bare_headings.demote(edit separated)
-  separated
+  if is_web_page(name, text) { web_page.blocks(text) } else { markdown.blocks(text) }
 }
 
 // A comment that's never closed would hide the rest of the post, so it's read as text.

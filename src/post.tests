@@ -105,7 +105,7 @@ test "a sentence keeps its words, whatever they resemble and wherever it's wrapp
     previous = word
   }
 
-  expect texts("a.md", "{source}\n\nServe.").replace("|", " ")
+  expect without_markup("a.md", "{source}\n\nServe.").map(found => found.text).join(" ")
     == "{source.replace("\n", " ")} Serve."
 }
 
