@@ -423,3 +423,47 @@ test "amounts in words are read whole" with scenarios {
       """,
   )
 }
+
+test "an ingredient doesn't run into the next, whatever word it ends in" with scenarios {
+  check_card(
+    "soup.md",
+    """
+      # Lentil Soup
+
+      Ingredients:
+
+      1 tbsp ghee
+      1 onion, chopped as finely as you have the patience
+        for
+      250g red lentils
+      2 lb beef, trimmed and cut into
+      1-inch cubes
+      Yogurt to serve with
+      1 tsp salt
+
+      Fry the onion and the beef in the ghee, then add the salt and
+      2 cups water.
+
+      Add the lentils and simmer for 20 minutes.
+
+      """,
+    """
+      From soup.md
+            1 | Lentil Soup
+              |
+              | INGREDIENTS
+            5 |   1 tbsp  ghee
+          6-7 |   1       onion, chopped as finely as you have the patience for
+            8 |   250g    red lentils
+         9-10 |   2 lb    beef, trimmed and cut into 1-inch cubes
+           11 |           Yogurt to serve with
+           12 |   1 tsp   salt
+              |
+              | STEPS
+        14-15 |   1. Fry the onion and the beef in the ghee, then add the salt and 2
+              |      cups water.
+           17 |   2. Add the lentils and simmer for 20 minutes.
+
+      """,
+  )
+}
