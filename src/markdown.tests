@@ -35,3 +35,66 @@ test "what's dropped takes no other line with it, and leaves the line numbers ri
   expect outline("[1]: http://example.com/a/very/long/address/for/the/cider/press\nStir it.")
     == "2 paragraph Stir it."
 }
+
+// Each @ is a word that a wrapped line often ends in.
+table Entry | lines: Str {
+  plain     | "2 cups flour"
+  spelled   | "Half a lemon"
+  typeset   | "&frac12; cup milk"
+  styled    | "**250g** [red lentils](lentils.html)"
+  package   | "14 oz can tomatoes"
+  described | "1 cup crisp, tart apples"
+  dangling  | "1 tsp salt, or as much as you care @"
+  lone_word | "1 onion, chopped as finely as you have the patience\n  @"
+  cubes     | "2 lb beef, trimmed and cut into\n1-inch cubes, tossed in flour"
+  indented  | "1 cup buttermilk or\n  1 cup milk"
+  range     | "2 to\n3 cups water"
+}
+
+// These have no amount, so only the line below them can start an ingredient.
+table Unmeasured | line: Str {
+  known          | "Yogurt to serve @"
+  unknown        | "Naan to serve @"
+  wordy          | "Whatever you have to finish it @"
+  long           | "Kosher salt and freshly ground black pepper, to taste"
+}
+
+const endings = "a about an and at for into of or the to until with"
+
+fn texts(source: Str) -> List<Text> { blocks(source).map(found => found.text) }
+
+test "a list has the same ingredients together as it has apart" (
+  drawn: List<(Unmeasured?, Entry, u8)>,
+) {
+  var items = List<Text>()
+  for (above, entry, choice) in drawn.first_items(6) {
+    ending = endings.words().list()[Int(choice) % endings.words().count()]
+    if above is some(unmeasured) { items.push(unmeasured.line.replace("@", ending)) }
+    items.push(entry.lines.replace("@", ending))
+  }
+
+  opening = each("1 tbsp ghee", "## Ingredients\n")
+  margin = each("", "  ", "> ")
+  source = [opening, items.join("\n")].join("\n").lines().map(line => "{margin}{line}\n").join("")
+  expect texts(source) == texts(opening) + items.flat_map(item => texts(item.replace("\n", " ")))
+}
+
+test "a step, a note or a story stays whole when it's wrapped before an amount of food" {
+  above = each("2 cups kale\n", "## Method", "Chop the kale.")
+  (start, end) = each(
+    ("Fry the onion, then add the salt and", "2 cups water"),
+    ("1. In a bowl, whisk flour and", "2 cups water and\n1 tsp salt"),
+    ("When butter melts, stir in flour and", "2 cups milk."),
+    ("Massage kale with", "1 tbsp oil."),
+    ("Massage the kale with", "1 tbsp oil"),
+    ("Note: use oil or", "2 tbsp butter"),
+    ("Best with", "2 scoops ice cream"),
+    ("I came home with about", "2 pounds of apples and\n3 lemons."),
+  )
+  expect texts("{above}\n{start}\n{end}") == texts("{above}\n{start} {end.replace("\n", " ")}")
+}
+
+test "a list's last line starts an ingredient though it ends in a period" {
+  above = each("Yogurt to serve with", "Kosher salt and freshly ground black pepper, to taste")
+  expect texts("1 tbsp ghee\n{above}\n2 eggs.") == ["1 tbsp ghee", above, "2 eggs."]
+}
