@@ -31,6 +31,7 @@
 - A yield or a time that's too far from the recipe to go on its card gets a doubt.
 - Everything under a heading for comments is left off. Lines there that read as a recipe's get doubts, unless the heading is plainly a blog's own, as "Comments", "3 comments on Pie" and "Leave a reply" are.
 - A number at the start of a line is a step's unless it's over 99, a unit follows as in "10. oz", or the line above breaks off at a word such as "to" and the number isn't the next in the list.
+- Among ingredients, a line that begins with an amount and names a known food starts a new ingredient, whatever word ends the line above, unless it's indented further than that ingredient's first line. A wrapped step stays whole, and so do "cut into" above "1-inch cubes" and an amount that wraps, as "2 to" above "3 cups water" does.
 - A Markdown table's header row is left off, unless one of its cells begins with an amount.
 - A close call gets its doubt wherever it is in the post, even in a stretch that gets no card.
 - Tips and subheadings between a walk-through's first and last steps are left off with it. A walk-through stays on the card if the steps below aren't convincing.

@@ -5,6 +5,7 @@ import ./amount
 import ./block { Block }
 import ./lexicon
 import ./markdown_inline
+import ./run_ons
 import ./web_page
 import ./words { Vocabulary }
 
@@ -19,8 +20,7 @@ pub fn blocks(source: Str) -> List<Block> {
   var page = lines[..start].map(line => "{front_matter_title(line)}\n").join(""), at = start
   while at < lines.size {
     end = end_of_block(lines, at)
-    text = lines[at..end].map(line => unquoted(line)).join("\n")
-    page.add(to_html(text, next: lines.get(end) else ""))
+    page.add(to_html(run_ons.with_breaks(lines, at, end), next: lines.get(end) else ""))
     page.push('\n')
     at = end
   }
@@ -39,7 +39,7 @@ fn front_matter_title(line: Str) -> Text {
   "<title>{title.trim_chars(ascii_set(" \"'"))}</title>"
 }
 
-fn unquoted(line: Str) -> Str {
+pub fn unquoted(line: Str) -> Str {
   var rest = line.trim()
   while rest.bytes is ['>'] | ['>', ' ' | '>', ..] { rest = rest[1..].trim_start() }
   rest
@@ -158,7 +158,7 @@ fn starts_block(line: Str) -> Bool {
   block.has_marker(line) or is_rule(line) or line.bytes is ['#' | '|' | '<', ..] | ['!', '[', ..]
 }
 
-fn ends_sentence(line: Str) -> Bool {
+pub fn ends_sentence(line: Str) -> Bool {
   bare = unicode.trim_where(line, character => character is '*' | '_' | ')' | '"' | '”')
   bare.bytes is [.., '.' | '!' | '?' | ':']
 }

@@ -51,7 +51,7 @@ table Entry | lines: Str {
   range     | "2 to\n3 cups water"
 }
 
-// These have no amount, so only the line below them can start an ingredient.
+// These have no amount, so below a line that may go on, they're taken for the rest of it.
 table Unmeasured | line: Str {
   known          | "Yogurt to serve @"
   unknown        | "Naan to serve @"
@@ -66,10 +66,15 @@ fn texts(source: Str) -> List<Text> { blocks(source).map(found => found.text) }
 test "a list has the same ingredients together as it has apart" (
   drawn: List<(Unmeasured?, Entry, u8)>,
 ) {
-  var items = List<Text>()
+  var items = List<Text>(), may_go_on = false
   for (above, entry, choice) in drawn.first_items(6) {
     ending = endings.words().list()[Int(choice) % endings.words().count()]
-    if above is some(unmeasured) { items.push(unmeasured.line.replace("@", ending)) }
+    if above is some(unmeasured) {
+      if may_go_on { items.push(Entry.plain.lines) }
+      items.push(unmeasured.line.replace("@", ending))
+    }
+
+    may_go_on = entry.lines.ends_with("@")
     items.push(entry.lines.replace("@", ending))
   }
 
@@ -88,7 +93,6 @@ test "a step, a note or a story stays whole when it's wrapped before an amount o
     ("Massage kale with", "1 tbsp oil."),
     ("Massage the kale with", "1 tbsp oil"),
     ("Note: use oil or", "2 tbsp butter"),
-    ("Best with", "2 scoops ice cream"),
     ("I came home with about", "2 pounds of apples and\n3 lemons."),
   )
   expect texts("{above}\n{start}\n{end}") == texts("{above}\n{start} {end.replace("\n", " ")}")
@@ -97,4 +101,19 @@ test "a step, a note or a story stays whole when it's wrapped before an amount o
 test "a list's last line starts an ingredient though it ends in a period" {
   above = each("Yogurt to serve with", "Kosher salt and freshly ground black pepper, to taste")
   expect texts("1 tbsp ghee\n{above}\n2 eggs.") == ["1 tbsp ghee", above, "2 eggs."]
+}
+
+test "a few words above an amount are an ingredient after a list, and not after a step" {
+  pair = "Naan to serve with\n1 tsp salt"
+  expect texts("2 cups kale\n\n{pair}").size == 3
+  expect texts("{each("## Method", "Chop the kale.")}\n{each(pair, "Best with\n2 figs")}").size == 2
+}
+
+test "a step under a part's name stays whole" {
+  step = each("Massage kale with\n1 tbsp oil.", "Massage the kale with\n1 tbsp oil.")
+  expect texts("For the dressing:\n\n{step}").size == 2
+}
+
+test "a line with no amount goes on from one that breaks off" {
+  expect texts("2 lb beef, rubbed with\nDijon mustard") == ["2 lb beef, rubbed with Dijon mustard"]
 }

@@ -60,6 +60,8 @@ pub table Unit | kind: Kind | spellings: Str {
   handful      | :dab       | ""
 }
 
+pub fn Unit.is_length(self) -> Bool { self is :inch | :centimeter }
+
 // Returns the unit that `text` starts with, and the text that's left.
 pub fn read(text: Str) -> (Unit, Str)? {
   if text.bytes is ['#', '0'..='9', ..] { return none }  // A #10 can has no pounds.
