@@ -467,3 +467,82 @@ test "an ingredient doesn't run into the next, whatever word it ends in" with sc
       """,
   )
 }
+
+test "tenting with foil is a step" with scenarios {
+  check_card(
+    "chicken.md",
+    """
+      # Roast Chicken
+
+      - 1 chicken
+      - 2 tbsp butter
+
+      Rub the chicken with the butter.
+
+      Roast for 1 hour.
+
+      Tent with foil and rest for 10 minutes.
+
+      Thanks for reading!
+
+      """,
+    """
+      From chicken.md
+            1 | Roast Chicken
+              |
+              | INGREDIENTS
+            3 |   1       chicken
+            4 |   2 tbsp  butter
+              |
+              | STEPS
+            6 |   1. Rub the chicken with the butter.
+            8 |   2. Roast for 1 hour.
+           10 |   3. Tent with foil and rest for 10 minutes.
+
+      """,
+  )
+}
+
+test "story after the last step gets a doubt, until the author speaks" with scenarios {
+  check_card(
+    "cake.md",
+    """
+      # Cake
+
+      - 1 cup flour
+      - 2 eggs
+
+      Whisk the flour and eggs.
+
+      Bake for 30 minutes.
+
+      Pack in a tin for the trip.
+
+      A day in the dark does the rest.
+
+      My aunt is coming on Sunday.
+
+      The roads will be busy.
+
+      """,
+    """
+      From cake.md
+            1 | Cake
+              |
+              | INGREDIENTS
+            3 |   1 cup  flour
+            4 |   2      eggs
+              |
+              | STEPS
+            6 |   1. Whisk the flour and eggs.
+            8 |   2. Bake for 30 minutes.
+
+      Doubtful choices
+           10 | "Pack in a tin for the trip."
+              |   Left out as story. But it follows the last step, and could be one.
+           12 | "A day in the dark does the rest."
+              |   Left out as story. But it follows the last step, and could be one.
+
+      """,
+  )
+}
