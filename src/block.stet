@@ -24,6 +24,7 @@ pub data Block {
   shape: Shape,
   follows_photo: Bool = false,
   follows_blank: Bool = false,  // whether a reader sees a blank line above it
+  aside_depth: Size = 0,        // how many elements around it may be sidebars or footers
 }
 
 pub fn Block.is_list_item(self) -> Bool { @shape is :bullet | :numbered }

@@ -62,6 +62,7 @@ data Context {
   is_bold: Bool = false,
   is_italic: Bool = false,
   is_unread: Bool = false,
+  aside_depth: Size = 0,
   keeps_lines: Bool = false,
   part: Text = "",  // the nearest enclosing tag of a list or a table
 }
@@ -93,13 +94,25 @@ fn Context.inside(self, tag: Tag) -> Context {
       or unread_tags.has(tag.name)
       or style.is_struck
       or style.is_displayed == false,
+    aside_depth: @aside_depth + if may_be_aside(tag) { 1 } else { 0 },
     keeps_lines: @keeps_lines or tag.name == "pre",
     part: if part_tags.has(tag.name) { tag.name } else { @part },
   }
 }
 
+fn names_of(tag: Tag) -> Text {
+  "{tag.get("class") else ""} {tag.get("id") else ""}".lower_ascii()
+}
+
+// Unlike furniture, such an element is still read, since it may hold a tip or the whole recipe.
+fn may_be_aside(tag: Tag) -> Bool {
+  names = names_of(tag)
+  tag.name == "aside"
+    or (tag.name is not "html" | "body" and (names.contains("sidebar") or names.contains("footer")))
+}
+
 fn Context.shape_of(self, tag: Tag) -> Shape {
-  names = "{tag.get("class") else ""} {tag.get("id") else ""}".lower_ascii()
+  names = names_of(tag)
   if tag.name is not "html" | "body" and names.words().any(name => furniture_names.has(name)) {
     return :furniture
   }
@@ -241,6 +254,7 @@ fn Reader.add(edit self, text: Str, line: Size) {
       shape,
       follows_photo,
       follows_blank,
+      aside_depth: context.aside_depth,
     }
 
     return

@@ -55,3 +55,13 @@ test "a number is kept before a unit, and removed before a step that starts like
   step = each("In a bowl, mix.", "Pound the veal.", "Cup the dough.", "Slice it.", "Count to ten.")
   expect blocks("{start}{step}")[0].text == step
 }
+
+test "a block says whether it may be in a sidebar or a footer" {
+  (start, end) = each(
+    ("<aside>", "</aside>"),
+    ("<div class=post-footer>", "</div>"),
+    ("<p id=Sidebar1>", "</p>"),
+  )
+  expect blocks("<div class=has-sidebar>a{start}b{end}c").map(found => found.aside_depth)
+    == [1, 2, 1]
+}
