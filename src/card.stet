@@ -45,6 +45,16 @@ pub fn Card.lines(self) -> List<Block> {
   lines
 }
 
+pub fn Card.last_step(self) -> Block? {
+  claim every at, entry in @entries {
+    if entry.label is :step and (every later in @entries[at + 1..] { later.label is not :step }) {
+      result == entry.block
+    }
+  }
+
+  @entries.last_where(entry => entry.label is :step)?.block
+}
+
 pub fn make(blocks: [Labeled]) -> Card {
   claim succeeds == (conviction.refusal(blocks) is none)
 

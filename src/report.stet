@@ -1,4 +1,5 @@
 // All that was found in one post.
+import ./after_steps { ends_method }
 import ./block { Block }
 import ./boundaries
 import ./card { Card }
@@ -32,6 +33,13 @@ pub type Report {
   claim every at, found in @blocks {
     if may_be_missed(@blocks, at) and found.fate is :kept {
       is_told(found.block, @doubts) or any recipe in @cards { card.shows(recipe, found.block) }
+    }
+  }
+
+  // Nor is a last step lost for passing as story, whatever its verb.
+  claim every at, found in @blocks {
+    if ends_method(@blocks, @cards, at) and found.label is :story {
+      is_told(found.block, @doubts) or found.clues.has(:looks_back)
     }
   }
 

@@ -1,0 +1,73 @@
+import ./drawn_posts { Recipe, Style }
+import ./report
+
+const explanation = "Left out as story. But it follows the last step, and could be one."
+
+fn doubted(name: Str, source: Str) -> List<Text> {
+  report.of(name, source).doubts
+    .filter(doubt => doubt.explanation == explanation)
+    .map(doubt => doubt.block.text)
+}
+
+test "whatever its verb, a last step is on the card or has one doubt" (
+  recipes: List<(Recipe, List<u8>, u8)>,
+  style: Style,
+) {
+  endings = ["onto a plate.", "for the trip.", "as grandma did, i.e. gently.", "for us and enjoy!"]
+  var source = "", steps = List<Text>()
+  for (recipe, letters, ending) in recipes.first_items(3) {
+    verb = "Z" + letters.first_items(5).map(letter => "{Char('a' + letter % 26)}").join("")
+    step = "{verb} batch {steps.size + 1} {endings[Int(ending) % endings.size]}"
+    source.add("{recipe.source(style)}\n\n{step}\n\n")
+    steps.push(step)
+  }
+
+  found = report.of("a.md", source)
+  for step in steps {
+    is_printed = found.cards.any(card => card.entries.any(entry => entry.block.text == step))
+    told = found.doubts.count(doubt => doubt.block.text == step)
+    expect told == 1 or (is_printed and told == 0)
+  }
+}
+
+const cake = "<body><ul><li>1 cup flour<li>2 eggs</ul><p>Whisk the eggs.<p>Bake for 30 minutes."
+const tin = "Pack in a tin for the trip."
+const roads = "The roads will be busy."
+
+test "the doubts stop where the paragraphs of story do" {
+  stop = each(
+    "<p>A word on the trip:",
+    "<p>I can't wait.",
+    "<p>We’re off.",
+    "<p>MY bags are packed.",
+    "<p>So ends our week.",
+    "<p>Many thanks!",
+    "<h2>The trip</h2>",
+    "<p><b>The trip</b>",
+    "<ul><li>A map</ul>",
+    "<figcaption>The tin</figcaption>",
+    "<p>Tip: it keeps a week.",
+    "<footer><p>All rights reserved.</footer>",
+    "<div class=post-footer>All rights reserved.</div>",
+    "<aside><p>Popular this week.</aside>",
+    "<div id=sidebar><p>Popular this week.</div>",
+    "<p>Comments",
+    "<p><b>3 comments</b>",
+    "<p><b>Comments from readers</b>",
+  )
+  expect doubted("a.html", "{cake}<p>{tin}{stop}<p>{roads}") == [tin]
+}
+
+test "the doubts go on past a photo, italics and a link to an earlier year" {
+  between = each("<p><img src=a></p><p>Two days ago: Apple Pie", "<p>One year ago: Apple Pie")
+  expect doubted("a.html", "{cake}<p><i>{tin}</i>{between}<p>{roads}") == [tin, roads]
+}
+
+test "a recipe that's all in an aside gets its doubt" {
+  expect doubted("a.html", "{cake.replace("<body>", "<body><aside>")}<p>{tin}") == [tin]
+}
+
+test "story after an earlier step, or after steps with no card, isn't doubted as a last step" {
+  expect doubted("a.html", "{cake}<p>{tin}<p>{roads}<p>Slice the cake.<p>Serve with cream.") == []
+  expect doubted("a.html", "<body><p>Whisk the eggs.<p>Bake for 30 minutes.<p>{tin}") == []
+}
