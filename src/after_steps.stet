@@ -1,5 +1,6 @@
 // No list of verbs is complete, so the story directly after a card's last step may be one more.
 import ./card { Card }
+import ./doubt { Doubt, is_told }
 import ./headings
 import ./labeling { Labeled }
 import ./words
@@ -22,6 +23,48 @@ pub spec fn ends_method(blocks: [Labeled], cards: [Card], at: Int) -> Bool {
     and not is_personal(found.block.text)
     and found.block.aside_depth <= blocks[at - 1].block.aside_depth
     and not opens_comments(found)
+}
+
+// Returns the doubts that are needed besides those in `told`. A block that wasn't kept has its own.
+pub fn doubts(blocks: [Labeled], cards: [Card], told: [Doubt]) -> List<Doubt> {
+  claim every at, found in blocks {
+    if ends_method(blocks, cards, at) and found.label is :story and found.fate is :kept {
+      is_told(found.block, told) or is_told(found.block, result) or found.clues.has(:looks_back)
+    }
+  }
+
+  last_steps = Set.of(cards.filter_map(recipe => recipe.last_step()))
+  seen = Set.of(told.map(doubt => doubt.block))
+  var more = List<Doubt>(), is_at_end = false
+  for at, found in blocks {
+    invariant if ends_method(blocks, cards, at - 1) { is_at_end }
+
+    if found.label is :step {
+      is_at_end = last_steps.has(found.block)
+      continue
+    }
+
+    is_at_end = is_at_end and goes_on(blocks[at - 1], found)
+    if is_at_end
+        and found.fate is :kept
+        and not found.clues.has(:looks_back)
+        and not seen.has(found.block) {
+      more.push(Doubt.about_block(found.block, explanation))
+    }
+  }
+
+  more
+}
+
+const explanation = "Left out as story. But it follows the last step, and could be one."
+
+fn goes_on(above: Labeled, found: Labeled) -> Bool {
+  line = found.block
+  is_paragraph = line.shape is :paragraph | :bold | :italic and not found.clues.has(:heading_like)
+  is_elsewhere = line.aside_depth > above.block.aside_depth or opens_comments(found)
+  found.label is :story
+    and is_paragraph
+    and not (is_elsewhere or line.text.ends_with(":") or is_personal(line.text))
 }
 
 // Whether a text has the word I, my, we, our or thanks, as "We're off" does and "i.e." doesn't.

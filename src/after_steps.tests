@@ -1,8 +1,6 @@
 import ./drawn_posts { Recipe, Style }
 import ./report
 
-const explanation = "Left out as story. But it follows the last step, and could be one."
-
 fn doubted(name: Str, source: Str) -> List<Text> {
   report.of(name, source).doubts
     .filter(doubt => doubt.explanation == explanation)

@@ -104,6 +104,7 @@ fn of_labeled(name: Str, take labeled: List<Labeled>) -> Report {
   }
 
   draft.doubts.append(unprinted.doubts(blocks, draft.cards, draft.doubts))
+  draft.doubts.append(after_steps.doubts(blocks, draft.cards, draft.doubts))
   draft.doubts.sort_by(doubt => doubt.block.first_line)
   Report {
     name,
