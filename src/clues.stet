@@ -277,12 +277,20 @@ fn as_story(found: [Text]) -> List<Clue> {
   if lexicon.first_person.occurs_in(found) { clues.push(:first_person) }
   if lexicon.memories.occurs_in(found) { clues.push(:memory) }
   if found is ["they" | "he" | "she", ..] or lexicon.plans.occurs_in(found) { clues.push(:hearsay) }
-  if lexicon.travel_words.occurs_in(found) { clues.push(:travel) }
+  if talks_of_travel(found) { clues.push(:travel) }
   if lexicon.blog_talk.occurs_in(found) or found is ["do" | "have", "you", ..] | ["let", "me", ..] {
     clues.push(:blog_talk)
   }
 
   clues
+}
+
+// Nobody is camping in "Tent with foil" or "Tent the chicken".
+fn talks_of_travel(found: [Text]) -> Bool {
+  covers_food = found.has("foil")
+    or (found is ["tent", ..]
+      and (lexicon.foods.occurs_in(found) or lexicon.timing_words.occurs_in(found)))
+  found.any(word => lexicon.travel_words.has(word) and not (covers_food and word == "tent"))
 }
 
 // Whether a line begins as "One year ago: Apple Slab Pie" does.

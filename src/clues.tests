@@ -20,3 +20,15 @@ test clues_in {
   "![](a.jpg)\n\n*Ta-da*"     => "fragment caption_like"
   "**Filling**"               => "fragment heading_like"
 }
+
+test "a tent is for travel unless it covers food" {
+  step = each(
+    "Tent loosely with foil.",
+    "Tent the turkey.",
+    "Tent, and wait 10 minutes.",
+    "Make a foil tent, and roast.",
+  )
+  expect clues_in(step).contains("_order") and not clues_in(step).contains("travel")
+  expect clues_in(each("- Tent", "- Tent pegs", "Put up the tent in 10 minutes."))
+    .contains("travel")
+}

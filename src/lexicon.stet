@@ -53,7 +53,7 @@ pub const idiom_verbs =
 pub const everyday_verbs = Vocabulary("""
   add allow arrange assemble break bring chuck continue cover cut dip discard divide drop dump fill
   finish flatten form freeze halve lay layer leave let line lower pat place prepare press prick
-  process put reduce remove repeat rest return roll rub set shape stuff taste throw tip
+  process put reduce remove repeat rest return roll rub set shape stuff taste tent throw tip
   top transfer trim turn warm wash wrap
   """)
 
