@@ -25,6 +25,7 @@
 - Convincing steps have a cooking verb twice, or once if they also mention an ingredient or "everything". Two plain instructions about the ingredients will do under a heading for steps. Cooking that's only watched or planned doesn't count, and figures of speech such as "beat the crowds" and "soak up the sun" aren't enough by themselves.
 - A card keeps each line's own words and order, less markup, bullets and step numbers. Its own words are the section titles, new step numbers, the post's file name, and "Recipe" if there's no title.
 - Struck-out and hidden text isn't read, but what follows a `<!--` that's never closed is. Captions, menus, readers' comments, equipment and nutrition lists stay off the card, and so do tips that come before the recipe.
+- A button's words are read if they hold a length of time or an amount of food, so "Print", "Copy" and "2x" stay off. They're also read if they're the number of one, as the 20 of "20 minutes" is, or a known food or a cooking instruction that an item of a list would be without, as "Salt" is.
 - A food in capitals or bold is an ingredient, and not a heading, if the ingredient directly above is styled the same.
 - A heading or a bold line that gives an instruction, and has nothing under it, is a step.
 - A section's heading with a remark in brackets, as "Ingredients (filling)" has, is printed as a group's heading.

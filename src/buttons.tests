@@ -54,7 +54,7 @@ test "a recipe reads the same with its times and foods in buttons, and with cont
 test "a control stays off a line of the recipe" {
   button = "<button>{each(Control.all).words}</button>"
   expect texts("<ol><li>{button}Melt butter.<li>2 eggs {button}</ol>") == ["Melt butter.", "2 eggs"]
-  expect texts("<li>2 eggs <button>Buy eggs</button><p><button>Chicken</button>") == ["2 eggs"]
+  expect texts("<li>2 eggs <button>Buy eggs</button></li><p><button>Chicken</button>") == ["2 eggs"]
 }
 
 test "a button's words don't run into those beside it" {

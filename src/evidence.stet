@@ -49,4 +49,8 @@ pub fn Evidence.points(self, label: Label) -> Int {
 
 pub fn Evidence.has_amount(self) -> Bool { @clues.has(:measured) or @clues.has(:counted) }
 
+pub fn Evidence.gives_order(self) -> Bool {
+  @clues.has(:cooking_order) or @clues.has(:everyday_order)
+}
+
 pub fn Evidence.is_measured_food(self) -> Bool { @has_amount() and @clues.has(:names_food) }

@@ -263,7 +263,7 @@ fn joined(first: Str, second: Str) -> Text {
   [tidy(first), tidy(second)].filter(part => part != "").join(", ")
 }
 
-fn is_numeral(character: Char) -> Bool {
+pub fn is_numeral(character: Char) -> Bool {
   unicode.category(character) is :decimal_number | :other_number
 }
 

@@ -31,8 +31,7 @@ fn starts_with_verb(text: Str) -> Bool {
 
 // "Stir in:" looks like a heading, but it's a step when ingredients follow it.
 fn introduces_list(at: Size, facts: [Evidence], blocks: [Block]) -> Bool {
-  gives_order = facts[at].clues.has(:cooking_order) or facts[at].clues.has(:everyday_order)
-  gives_order
+  facts[at].gives_order()
     and blocks[at].text.ends_with(":")
     and not headings.names_part(blocks[at].text)
     and facts.get(at + 1) is some(next)

@@ -5,6 +5,7 @@ import ./amount { Amount }
 import ./fraction { Fraction, is_sum }
 import ./terms { Link, Measure, Term, is_next }
 import ./units { Unit }
+import ./words
 
 // `package` is the size of one can, or of one item such as a chicken.
 pub data Quantity { amount: Amount? = none, unit: Unit? = none, package: Measure? = none }
@@ -17,6 +18,11 @@ pub data Reading { quantity: Quantity, extras: List<Extra>, end: Size, is_ambigu
 
 // Reads the quantity that `text` starts with.
 pub fn read(text: Str) -> Reading? { of_terms(terms.read(text), text) }
+
+// Whether `text` says how much but not of what, as "2", "1 1/2 cups" and "3 large" do.
+pub fn is_bare(text: Str) -> Bool {
+  read(text) is some(reading) and words.of(text[reading.end..]).all(word => terms.hedges.has(word))
+}
 
 // `cut` is the terms of `text`.
 fn of_terms(take cut: List<Term>, text: Str) -> Reading? {

@@ -73,9 +73,7 @@ fn is_among_ingredients(lines: [Str], start: Size, cut: Size, end: Size) -> Bool
   opens_list(above) or (is_terse and is_listed(above))
 }
 
-fn is_instruction(known: Evidence) -> Bool {
-  known.clues.any(clue => clue is :cooking_order | :everyday_order | :marked_note)
-}
+fn is_instruction(known: Evidence) -> Bool { known.gives_order() or known.clues.has(:marked_note) }
 
 fn is_food(known: Evidence) -> Bool {
   known.clues.has(:fragment) and (known.clues.has(:names_food) or known.clues.has(:measured))

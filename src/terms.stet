@@ -21,7 +21,7 @@ pub type Link = adjacent | plus | minus | up_to | same_as | either | in_total
 // `end` is the offset just after the term.
 pub data Term { value: Value, link: Link, end: Size }
 
-const hedges: List<Text> = """
+pub const hedges: List<Text> = """
   a an of x about approx approximately around roughly scant generous good heaping heaped level
   rounded packed firmly lightly loosely large big medium small tiny thick thin whole full few couple
   several us lg med sm

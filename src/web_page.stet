@@ -4,6 +4,7 @@ import unicode
 import html/appearance
 import ./amount
 import ./block { Block, Shape }
+import ./buttons { Button, Role }
 import ./words { Vocabulary }
 
 const block_tags = Vocabulary("""
@@ -14,14 +15,14 @@ const block_tags = Vocabulary("""
 
 // Text that's struck out is left out too, since it's usually an amount that was corrected.
 const unread_tags =
-  Vocabulary("button del iframe noscript s script select strike style svg template textarea")
+  Vocabulary("del iframe noscript s script select strike style svg template textarea")
 
 const furniture_names = Vocabulary("""
   comment comments comment-list commentlist comments-area respond sidebar related-posts sharedaddy
   """)
 
 const other_tags = Vocabulary("""
-  a abbr b big br cite code em font head i img input ins label link mark meta picture small source
+  a abbr b big br button cite code em font head i img input ins label link mark meta picture small source
   span strong sub sup tbody td th time u video
   """)
 
@@ -43,7 +44,7 @@ pub fn has_bare_paragraphs(source: Str) -> Bool {
       :comment(_) => continue
     }
 
-    if name == "br" or block_tags.has(name) or unread_tags.has(name) {
+    if name is "br" | "button" or block_tags.has(name) or unread_tags.has(name) {
       if has_blank_line(run) { return true }
       run = ""
       depth = max(depth + step, 0)
@@ -64,7 +65,8 @@ data Context {
   is_unread: Bool = false,
   aside_depth: Size = 0,
   keeps_lines: Bool = false,
-  part: Text = "",  // the nearest enclosing tag of a list or a table
+  button: Size? = none,  // which of the page's buttons it's in
+  part: Text = "",       // the nearest enclosing tag of a list or a table
 }
 
 const part_tags = Vocabulary("li ol table tbody td tfoot th thead tr ul")
@@ -96,6 +98,7 @@ fn Context.inside(self, tag: Tag) -> Context {
       or style.is_displayed == false,
     aside_depth: @aside_depth + if may_be_aside(tag) { 1 } else { 0 },
     keeps_lines: @keeps_lines or tag.name == "pre",
+    button: @button,
     part: if part_tags.has(tag.name) { tag.name } else { @part },
   }
 }
@@ -141,10 +144,21 @@ type Reader {
   follows_blank: Bool = true,
   is_line_empty: Bool = true,  // A photo or struck text fills a line, though it makes no block.
   is_raised: Bool = false,
+  buttons: List<Button> = [],
+  roles: List<Role>,  // of the buttons, once they're known
+  line_has_button: Bool = false,
+  button_read: Size? = none,  // the one that the last words to be read were in
 }
 
+// A button is judged by all of its words, so a page is read again if any are needed.
 pub fn blocks(source: Str) -> List<Block> {
-  var reader = Reader {}, page = html.tokenizer(source), line = 1
+  reader = read(source, roles: [])
+  roles = reader.buttons.map(button => button.role())
+  if roles.all(role => role is :control) { reader.blocks } else { read(source, roles).blocks }
+}
+
+fn read(source: Str, roles: [Role]) -> Reader {
+  var reader = Reader { roles }, page = html.tokenizer(source), line = 1
   loop {
     start = page.position
     token = page.next() else break
@@ -168,7 +182,7 @@ pub fn blocks(source: Str) -> List<Block> {
   }
 
   reader.finish_block()
-  reader.blocks
+  reader
 }
 
 fn Reader.context(self) -> Context {
@@ -192,9 +206,44 @@ fn Reader.start(edit self, tag: Tag) {
   }
 
   if html.is_void(tag.name) or tag.is_self_closing { return }
-  @open.push((tag.name, @context().inside(tag)))
+  var context = @context().inside(tag)
+  if tag.name == "button" { context.button = @start_button(context.shape) }
+  @open.push((tag.name, context))
   @open_counts.increment(tag.name)
 }
+
+// This is enough to tell whether a line has only a quantity so far.
+const max_lead_bytes = 64
+
+fn Reader.start_button(edit self, shape: Shape) -> Size {
+  text = if @current is some(current) { current.text.first_bytes(max_lead_bytes) } else { "" }
+  @buttons.push(Button { before: Block { text, first_line: 0, last_line: 0, shape } })
+  @line_has_button = true
+  @buttons.size - 1
+}
+
+// Collects the words in and after a button, and returns whether they're to be read.
+fn Reader.note_button(edit self, button: Size?, text: Str) -> Bool {
+  at = button else {
+    if @line_has_button { @buttons[@buttons.size - 1].after.add(text) }
+    return true
+  }
+
+  @buttons[at].words.add(" {text}")
+  @roles.get(at) is some(:part_of_line | :whole_ingredient)
+}
+
+// A button is a box, so a reader sees its words apart from those beside it.
+fn Reader.pass_edge_of_button(edit self, button: Size?, text: Str) {
+  left = replace(edit @button_read, button)
+  if button == left { return }
+  if left is not none and button is some(at) and @roles[at] is :whole_ingredient { @finish_block() }
+  if @current?.text.bytes is some([.., last]) and is_in_word(last) and is_in_word(text[0]) {
+    @break_line(is_hard: false)
+  }
+}
+
+fn is_in_word(byte: u8) -> Bool { byte.is_letter() or byte.is_digit() }
 
 fn Reader.end(edit self, name: Str) {
   if block_tags.has(name) { @finish_block() }
@@ -232,8 +281,9 @@ fn Reader.add(edit self, text: Str, line: Size) {
   context = @context()
   is_blank = unicode.trim(text) == ""
   if not is_blank { @is_line_empty = false }
-  if context.is_unread or text == "" { return }
+  if context.is_unread or text == "" or not @note_button(context.button, text) { return }
   if is_blank { return @break_line(is_hard: false) }
+  @pass_edge_of_button(context.button, text)
 
   shape: Shape = match context.shape {
     :paragraph if context.is_bold => :bold
@@ -282,6 +332,7 @@ fn starts_with_fraction(text: Str) -> Bool {
 
 fn Reader.finish_block(edit self) {
   @is_line_empty = true
+  @line_has_button = false
   var finished = @current.take() else return
   finished.tidy()
   if finished.text != "" { @blocks.push(finished) }
