@@ -579,3 +579,35 @@ test "a time or an ingredient in a button is on the card" with scenarios {
       """,
   )
 }
+
+test "an amount and its food in separate divs are one ingredient" with scenarios {
+  check_card(
+    "rows.html",
+    """
+      <html><body><h1>Pancakes</h1>
+      <h2>Ingredients</h2>
+      <div><div>2 cups</div><div>flour</div></div>
+      <div><div>1 1/2</div><div>cups</div><div>milk</div></div>
+      <div><div>2</div><div>eggs</div></div>
+      <h2>Directions</h2>
+      <div><div>1</div><div>Whisk the flour, milk and eggs.</div></div>
+      <div><div>2</div><div>Fry for 3 minutes.</div></div>
+      </body></html>
+
+      """,
+    """
+      From rows.html
+            1 | Pancakes
+              |
+              | INGREDIENTS
+            3 |   2 cups      flour
+            4 |   1 1/2 cups  milk
+            5 |   2           eggs
+              |
+              | STEPS
+            7 |   1. Whisk the flour, milk and eggs.
+            8 |   2. Fry for 3 minutes.
+
+      """,
+  )
+}
