@@ -1,0 +1,1 @@
+// Puts together what a page has laid out in neighboring divs.
