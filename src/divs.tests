@@ -12,7 +12,7 @@ table Row    | cells: Str {
   spelled    | "half a|lemon"
   unknown    | "2|naan"
   described  | "3|large|eggs"
-  verb_unit  | "1|slice|bread"
+  verb_unit  | "1|Slice|bread"
   verb_food  | "1|slice bread"
   stopped    | "2|Eggs, at room temperature."
   wordy      | "1|chicken that you have roasted"
@@ -89,4 +89,9 @@ test "an ingredient has the lines of all its divs, and a step only its own" {
   source = "<body><div>2</div>\n<div>eggs</div>\n<div>1</div>\n<p>Boil the eggs."
   expect post.blocks("a.html", source).map(found => "{found.line_numbers()} {found.shape}")
     == ["1-2 paragraph", "4 numbered"]
+}
+
+test "a number out of turn doesn't make a step of story" {
+  source = ["1|Boil the eggs.", "12|So good!"].map(cells => Layout.nested.of(cells)).join("")
+  expect post.blocks("a.html", source).map(found => found.shape) == [:numbered, :paragraph]
 }

@@ -5,6 +5,7 @@ import html/appearance
 import ./amount
 import ./block { Block, Shape }
 import ./buttons { Button, Role }
+import ./divs { Cell }
 import ./words { Vocabulary }
 
 const block_tags = Vocabulary("""
@@ -65,8 +66,9 @@ data Context {
   is_unread: Bool = false,
   aside_depth: Size = 0,
   keeps_lines: Bool = false,
-  button: Size? = none,  // which of the page's buttons it's in
-  part: Text = "",       // the nearest enclosing tag of a list or a table
+  button: Size? = none,   // which of the page's buttons it's in
+  first_block: Size = 0,  // the position of the first block in the nearest element
+  part: Text = "",        // the nearest enclosing tag of a list or a table
 }
 
 const part_tags = Vocabulary("li ol table tbody td tfoot th thead tr ul")
@@ -136,7 +138,7 @@ fn Context.shape_of(self, tag: Tag) -> Shape {
 }
 
 type Reader {
-  blocks: List<Block> = [],
+  cells: List<Cell> = [],
   current: Block? = none,
   open: List<(Text, Context)> = [],
   open_counts: Map<Text, Int> = Map(),  // With these, a stray end tag needs no search.
@@ -154,7 +156,8 @@ type Reader {
 pub fn blocks(source: Str) -> List<Block> {
   reader = read(source, roles: [])
   roles = reader.buttons.map(button => button.role())
-  if roles.all(role => role is :control) { reader.blocks } else { read(source, roles).blocks }
+  if roles.all(role => role is :control) { return divs.join(reader.cells) }
+  divs.join(read(source, roles).cells)
 }
 
 fn read(source: Str, roles: [Role]) -> Reader {
@@ -206,7 +209,7 @@ fn Reader.start(edit self, tag: Tag) {
   }
 
   if html.is_void(tag.name) or tag.is_self_closing { return }
-  var context = @context().inside(tag)
+  var context = Context { ..@context().inside(tag), first_block: @cells.size }
   if tag.name == "button" { context.button = @start_button(context.shape) }
   @open.push((tag.name, context))
   @open_counts.increment(tag.name)
@@ -249,10 +252,19 @@ fn Reader.end(edit self, name: Str) {
   if block_tags.has(name) { @finish_block() }
   if @open_counts.get(name) is none | some(0) { return }
   if name == "p" { @mark_paragraph() }
-  while @open.pop() is some((closed, _)) {
+  while @open.pop() is some((closed, context)) {
     @open_counts.get_or_insert(closed, 0) -= 1
+    @mark_end(closed, context.first_block)
     if closed == name { return }
   }
+}
+
+// Notes that an element, which began at `first_block`, ends with the last block.
+fn Reader.mark_end(edit self, name: Str, first_block: Size) {
+  if @current is not none or first_block >= @cells.size { return }
+  last = @cells.size - 1
+  @cells[last].row_start = first_block
+  if name == "div" and first_block == last { @cells[last].fills_div = true }
 }
 
 fn Reader.mark_paragraph(edit self) {
@@ -335,5 +347,7 @@ fn Reader.finish_block(edit self) {
   @line_has_button = false
   var finished = @current.take() else return
   finished.tidy()
-  if finished.text != "" { @blocks.push(finished) }
+  if finished.text != "" {
+    @cells.push(Cell { block: finished, row_start: @cells.size })
+  }
 }
