@@ -611,3 +611,36 @@ test "an amount and its food in separate divs are one ingredient" with scenarios
       """,
   )
 }
+
+test "a marker for several steps isn't printed" with scenarios {
+  check_card(
+    "steps.md",
+    """
+      # Pancakes
+
+      - 2 cups flour
+      - 1 cup milk
+
+      Step 1: Whisk the flour and milk.
+
+      Step 2-3: Rest for 10 minutes, and whisk again.
+
+      Steps 4-5: Fry for 3 minutes, and flip.
+
+      """,
+    """
+      From steps.md
+            1 | Pancakes
+              |
+              | INGREDIENTS
+            3 |   2 cups  flour
+            4 |   1 cup   milk
+              |
+              | STEPS
+            6 |   1. Whisk the flour and milk.
+            8 |   2. Rest for 10 minutes, and whisk again.
+           10 |   3. Fry for 3 minutes, and flip.
+
+      """,
+  )
+}
