@@ -65,3 +65,40 @@ test "a block says whether it may be in a sidebar or a footer" {
   expect blocks("<div class=has-sidebar>a{start}b{end}c").map(found => found.aside_depth)
     == [1, 2, 1]
 }
+
+test "a step's marker goes whole, however many numbers it has" (first: u8, more: u8) {
+  low = Int(first) % 49 + 1
+  high = low + Int(more) % 49 + 1
+  joint = each("-", "–", " - ", " to ", " and ", " & ", ", ", "/", " of ", ".")
+  numbers = each("{low}{joint}{high}", "{low}, {high} and {high + 1}", "{low}b")
+  marker = "{each("Step", "Steps", "STEP")} {numbers}{each(": ", ". ", ") ", " - ")}"
+  step = ["Rest it.", "rest it.", "2 eggs go in.", "In a bowl, mix."][Int(more) % 4]
+  expect outline("{marker}{step}") == "1 numbered {step}"
+}
+
+test "a marker needs no punctuation, and by itself it's a heading" {
+  expect outline(each("Step 2-3 Rest", "Steps 2 and 3 Rest", "Step 2-3:Rest")) == "1 numbered Rest"
+  expect outline("Step 2-3 rest") == "1 numbered rest"
+  heading = each("Step 2-3", "Steps 2-3:")
+  expect outline(heading) == "1 paragraph {heading}"
+}
+
+test "a number that begins a step isn't part of its marker" {
+  step = each(
+    "3 eggs go in.",
+    "3 Large eggs go in.",
+    "2 T butter goes in.",
+    "3-4 minutes later, stir.",
+    "2 - 3 minutes later, stir.",
+    "10-inch pans are best.",
+    "2.5 cups go in.",
+    "2:1 syrup goes in.",
+    "10. oz spinach goes in.",
+    "350: the oven's heat.",
+  )
+  expect outline("Step 1{each(" - ", ": ", " — ")}{step}") == "1 numbered {step}"
+  expect outline("Step 1-2 Tbsp butter") == "1 numbered 2 Tbsp butter"
+
+  remark = each("Steps 2-3 can be done ahead.", "steps 2-3. Then bake.")
+  expect outline(remark) == "1 paragraph {remark}"
+}
