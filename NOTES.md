@@ -34,6 +34,7 @@
 - A number at the start of a line is a step's unless it's over 99, a unit follows as in "10. oz", or the line above breaks off at a word such as "to" and the number isn't the next in the list.
 - Among ingredients, a line that begins with an amount and names a known food starts a new ingredient, whatever word ends the line above, unless it's indented further than that ingredient's first line. A wrapped step stays whole, and so do "cut into" above "1-inch cubes" and an amount that wraps, as "2 to" above "3 cups water" does.
 - Neighboring `<div>`s that hold only an amount, perhaps its unit, and then a food with no amount of its own are one ingredient. A whole number alone in a `<div>` before a step is that step's number, and isn't printed. An amount at the end of a row isn't joined to the next row.
+- All of a marker such as "Step 2-3:", "Steps 4 and 5." or "Step 2 of 5:" goes. The 3 of "Step 2 - 3 eggs go in" stays.
 - A Markdown table's header row is left off, unless one of its cells begins with an amount.
 - Each paragraph of story directly after a card's last step gets a doubt, if it has none yet. That stops before the first that ends in a colon or has the word I, my, we, our or thanks, and before anything that isn't a paragraph of story. "I'm" and "we'll" have those words. A "Two days ago" line is passed over, and doesn't stop it.
 - A close call gets its doubt wherever it is in the post, even in a stretch that gets no card.

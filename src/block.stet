@@ -1,6 +1,8 @@
 // A post is a list of blocks: its paragraphs, headings, list items and captions, without markup.
 import unicode
 import ./amount { skip_phrase }
+import ./lexicon
+import ./units
 import ./words { Vocabulary }
 
 // How a block looks. `bold` and `italic` mean that all of it is. `page_title` is a title that isn't
@@ -70,20 +72,92 @@ fn after_bullet(text: Str) -> Str? {
 const max_step_digits = 2
 
 fn after_number(text: Str) -> Str? {
-  after_step = skip_phrase(text, "step")
-  (digits, next) = unicode.split_prefix_where(
-    (after_step else text).trim_start(),
-    character => character.is_digit(),
-  )
-  if digits == "" or digits.size > max_step_digits { return none }
-  if after_step is none and next.bytes is not ['.' | ')', ' ' | ')' | 'A'..='Z', ..] { return none }
+  if after_step_numbers(text) is some(next) {
+    rest = after_punctuation(next)
+    return if rest == "" { none } else { rest }  // "Step 2" alone is a heading.
+  }
 
-  (_, rest) = unicode.split_prefix_where(next.trim_prefix("."), character => {
+  next = try after_digits(text.trim_start())
+  if next.bytes is not ['.' | ')', ' ' | ')' | 'A'..='Z', ..] { return none }
+  rest = after_punctuation(next)
+  if starts_with_unit(rest) { none } else { rest }
+}
+
+fn after_digits(text: Str) -> Str? {
+  (digits, rest) = unicode.split_prefix_where(text, character => character.is_digit())
+  if digits == "" or digits.size > max_step_digits { none } else { rest }
+}
+
+fn after_punctuation(text: Str) -> Str {
+  unicode.split_prefix_where(text.trim_prefix("."), character => {
     character is ')' | ':' | ' ' | '-' | '–' | '—'
-  })
+  }).1
+}
 
-  if after_step is none and starts_with_unit(rest) { return none }
-  if rest == "" and after_step is not none { none } else { rest }  // "Step 2" alone is a heading.
+// Returns what follows "Step 2", "Step 2b", "Step 2-3" or "Steps 2, 3 and 4".
+fn after_step_numbers(text: Str) -> Str? {
+  if skip_phrase(text, "step") is some(numbers) {
+    next = try after_digits(numbers.trim_start())
+    return after_more_numbers(next) else next
+  }
+
+  // In lower case, it may be the end of "repeat steps 2-3", wrapped onto the next line.
+  if not text.starts_with("S") { return none }
+  after_more_numbers(try after_digits((try skip_phrase(text, "steps")).trim_start()))
+}
+
+const number_joints: List<Text> = [
+  "-", "–", "—", "to", "through", "and", ", and", ",", "&", "+", "/", "of",
+]
+
+// `text` follows a marker's first number. The 3 of "Step 2 - 3 eggs go in" isn't another.
+fn after_more_numbers(text: Str) -> Str? {
+  if text.bytes is ['a'..='z', ..] and ends_marker(text[1..]) { return text[1..] }
+
+  has_spaced_dash = [" -", " –", " —"].any(dash => text.starts_with(dash))
+  var rest = text, end: Str? = none
+  loop {
+    number = if rest.starts_with(".") { rest[1..] } else { after_joint(rest) else return end }
+    rest = after_digits(number) else return end
+    is_last = if has_spaced_dash {
+      ends_marker(rest) and amount.read(number)?.0.high is none
+    } else {
+      ends_marker(rest) or (rest.starts_with(" ") and starts_sentence(rest[1..]))
+    }
+
+    if is_last { end = rest }
+  }
+}
+
+fn after_joint(text: Str) -> Str? {
+  from text
+
+  for joint in number_joints {
+    rest = (text.trim_start().strip_prefix(joint) else continue).trim_start()
+    if rest.bytes is ['0'..='9', ..] { return rest }
+  }
+
+  none
+}
+
+// Whether punctuation ends a marker here, as it doesn't in "2.5", "10-inch" or "10. oz".
+fn ends_marker(text: Str) -> Bool {
+  rest = after_punctuation(text)
+  marks = text[..text.size - rest.size]
+  rest == ""
+    or (marks.trim() != ""
+      and (marks.ends_with(" ") or rest[0] is 'A'..='Z')
+      and not starts_with_unit(rest))
+}
+
+// Whether a text begins with a verb, or with a capital that isn't a unit's or a food's.
+fn starts_sentence(text: Str) -> Bool {
+  [first, ..] = words.of(text.cut(' ').0) else return false
+  lexicon.cooking_verbs.has(first)
+    or lexicon.everyday_verbs.has(first)
+    or (text[0] is 'A'..='Z'
+      and not lexicon.foods.has(first)
+      and (first == "in" or units.read(text) is none))
 }
 
 // Unlike "pound" and "cup", these make no sense without a number, so the 10 of "10. oz" is kept.
