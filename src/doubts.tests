@@ -54,3 +54,37 @@ test "a recipe's line is mentioned under any heading for comments but a blog's o
     "Whip the cream.: Left out as story, because it is under a heading for comments and fits its neighbors better that way. It could be a step.",
   ]
 }
+
+// The @ is a number and its unit.
+table Place | pattern: Str {
+  first     | "@ flour"
+  later     | "Flour: @"
+  range     | "0.5 to @ flour"
+  size      | "2 (@) bags flour"
+  only_size | "@ bag flour"
+  late_size | "1 bag flour (@)"
+  restated  | "8 cups (@) flour"
+  remark    | "8 cups flour, or @ if you weigh it"
+}
+
+type Whole = Int where 0 <= it <= 999
+
+test "a point is doubted just where it may mark thousands of grams or milliliters" (
+  whole: Whole,
+  digits: u16,
+  place: Place,
+  has_space: Bool,
+) {
+  places = each(2, 3, 4)
+  number = "{whole}.{Int(digits).zero_pad(5).last_bytes(places)}"
+  (unit, is_small) =
+    each(("g", true), ("Grams", true), ("mL", true), ("cc", true), ("kg", false), ("gal", false))
+  line = place.pattern.replace("@", "{number}{if has_space { " " } else { "" }}{unit}")
+  told = doubts_in("- {line}\n{recipe}").count(doubt => doubt.ends_with("may mark thousands."))
+  expect told == if whole > 0 and places == 3 and is_small { 1 } else { 0 }
+}
+
+test "a doubt about thousands doesn't take the place of another" {
+  expect doubts_in("- 1.000-g bag flour\n{recipe}").map(doubt => doubt.cut_text("But ").1 else "")
+    == ["it gives only a size, and doesn't say how many.", "its point may mark thousands."]
+}
