@@ -50,6 +50,7 @@
 - The unit of a size may be set off by any dash, or by punctuation if a package follows, as in "14 (ounce) can". If it still isn't read, as in "14 once can", the line has no amount, and a doubt. Before plural packages, as in "14 once cans" and "6 empty jars", a number over four is the count, with a doubt.
 - "2-14 oz cans" and "2 1/2 lb bags" are read as two packages, and "14-16 oz can" and "10 3/4 oz can" as sizes. So is "14 1/2 oz cans", since only a packet or a package holds less than an ounce. Each gets a doubt.
 - "1-1/2" is one and a half, "1,5" is a decimal, and "1,500" is fifteen hundred. "T" is a tablespoon and "t" a teaspoon.
+- Where a point and exactly three digits come before grams or milliliters, and the number doesn't begin with 0, it's read as a decimal, with a doubt. So "1.000 g" is one gram.
 - "One 1/2 cups" is a cup and a half. "Two 1/2 lb steaks" are two of 1/2 lb, with a doubt.
 - A range may be written high end first, with "to" or "or" or between two fractions, so "1/2-1/3 cup" is 1/3 to 1/2. "12-8 oz" is a count and a size.
 - With no package named, two numbers that may be one amount, as in "1/2 + 1/4 cup" and "three quarter cup", are read as a count and a size, with a doubt. "Three-quarter cup" is 3/4.

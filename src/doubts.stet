@@ -4,6 +4,7 @@ import ./conviction { Refusal }
 import ./doubt { Doubt, is_told }
 import ./ingredient
 import ./labeling { Labeled }
+import ./terms
 
 // One weak clue is worth this many points.
 const close_margin = 2
@@ -21,7 +22,9 @@ pub spec fn is_close_call(found: Labeled) -> Bool {
 }
 
 pub spec fn is_puzzling(found: Labeled) -> Bool {
-  found.label is :ingredient and ingredient.split(found.block.text).puzzle is not none
+  line = found.block.text
+  found.label is :ingredient
+    and (ingredient.split(line).puzzle is not none or terms.may_mark_thousands(line))
 }
 
 // A block that was omitted has its doubt already.
@@ -56,6 +59,12 @@ pub fn find(blocks: [Labeled]) -> List<Doubt> {
     parts = ingredient.split(found.block.text)
     if parts.puzzle is some(puzzle) {
       doubts.push(Doubt.about_block(found.block, "Read as {parts}. But {puzzle.explanation}."))
+    }
+
+    if terms.may_mark_thousands(found.block.text) {
+      doubts.push(
+        Doubt.about_block(found.block, "Read as {parts}. But its point may mark thousands.")
+      )
     }
   }
 

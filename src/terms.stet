@@ -138,8 +138,7 @@ fn read_value(text: Str) -> (Value, Str)? {
 
   if is_grade(number) { return none }
 
-  var next =
-    unicode.split_prefix_where(rest, character => character is ' ' | ')' or is_dash(character)).1
+  var next = before_unit(rest)
   if skip_phrase(next, "pack") is some(after) and number.low.numerator > number.low.denominator {
     return (:size(Measure { amount: number, unit: :count }), after)
   }
@@ -218,6 +217,35 @@ fn package_after_odd_unit(text: Str) -> Str? {
   }
 
   none
+}
+
+// Whether a line has a number such as that of "1.000 g", which is a thousand in much of the world.
+pub fn may_mark_thousands(line: Str) -> Bool {
+  var start = 0
+  while line[start..].find_in(digits) is some(offset) {
+    number = line[start + offset..]
+    point = number.skip(0, digits)
+    if number[0] != '0'
+        and number.get(point) == '.'
+        and number.skip(point + 1, digits) == point + 4
+        and amount.read(number) is some((_, rest))
+        and units.read(before_unit(rest.trim_prefix(" ("))) is some((:gram | :milliliter, _)) {
+      return true
+    }
+
+    start += offset + point
+  }
+
+  false
+}
+
+const digits = ascii_set("0123456789")
+
+// Skips what may part a number from its unit.
+fn before_unit(text: Str) -> Str {
+  from text
+
+  unicode.split_prefix_where(text, character => character is ' ' | ')' or is_dash(character)).1
 }
 
 // Blogs turn the hyphen of "14-ounce" into all of these.
