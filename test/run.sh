@@ -35,3 +35,12 @@ expect_exit 3 "$PROGRAM" toast.md --out .
 ln toast.md toast.card.html
 expect_exit 0 "$PROGRAM" toast.md --format html --out .
 cmp toast.md original
+
+# A linked subfolder isn't followed, but it's named.
+mkdir posts elsewhere
+cp toast.md posts
+cp toast.md elsewhere/other.md
+ln -s ../elsewhere posts/older
+expect_exit 0 "$PROGRAM" posts
+expect_text err posts/older
+[ "$(grep -c '^From' out)" -eq 1 ]
