@@ -44,3 +44,32 @@ ln -s ../elsewhere posts/older
 expect_exit 0 "$PROGRAM" posts
 expect_text err posts/older
 [ "$(grep -c '^From' out)" -eq 1 ]
+
+# Wherever a link leads and however deep it is, it's named if it may hide posts, and only then.
+mkdir posts/2011 posts/.drafts
+touch photo.jpg posts/index.css
+for target in "$PWD/elsewhere" ../../elsewhere .. ../older; do
+  ln -s "$target" posts/2011/more.d
+  expect_exit 0 "$PROGRAM" posts --out cards
+  expect_text err posts/2011/more.d
+  [ "$(wc -l < err)" -eq 2 ]
+  [ "$(ls cards)" = toast.card.txt ]
+  rm posts/2011/more.d
+done
+
+rm posts/older
+ln -s ../photo.jpg posts/photo.jpg
+ln -s index.css posts/style
+ln -s missing posts/broken
+ln -s ../elsewhere posts/.hidden
+ln -s ../../elsewhere posts/.drafts/older
+ln -s toast.md posts/again.md
+expect_exit 0 "$PROGRAM" posts
+[ ! -s err ]
+[ "$(grep -c '^From' out)" -eq 2 ]
+
+# Naming it changes no exit code.
+mkdir empty
+ln -s ../elsewhere empty/older
+expect_exit 1 "$PROGRAM" empty
+expect_text err empty/older
