@@ -60,5 +60,6 @@
 - The numbers in "five spice", "7 grain", "16/20 shrimp", "80/20 beef" and "110 F" aren't amounts.
 - A post has to be in UTF-8, or name its charset in a byte order mark or a meta tag.
 - A folder is searched at every depth for .html, .htm, .md, .markdown and .txt files, apart from hidden ones.
+- A linked subfolder isn't followed. It's named on standard error, which doesn't change the exit code. Nothing outside the folder is looked at, so any link that leads out is named, unless its name is a picture's or the like.
 - With `--out`, 2011/pie.md becomes 2011-pie.card.txt, .html or .json, and a name that two posts share gets a number. An earlier card of that name is replaced, and none is ever removed. A file with ".card." in its name is never read as a post.
 - Printed JSON lists a post that got no card too, with the reason.

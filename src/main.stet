@@ -1,11 +1,13 @@
 // The command: finds the posts, and prints or saves their cards. Only this module uses files.
 import cli
+import file_details
 import io
 import printf
 import system
 import ./card_files
 import ./html_card
 import ./json_card
+import ./links
 import ./post
 import ./report { Report }
 import ./text_card
@@ -71,13 +73,15 @@ fn find_sources(argument: cli.FileOrDash, edit status: Status) -> List<Source> {
     enter: below => not card_files.file_name(below).starts_with("."),
     on_failure: (_, failure) => status.complain(:unreadable, failure.unquoted()),
   )
-  sources = entries.filter(is_post).map(entry => {
-    Source {
-      path: entry.path,
-      name: "{name.trim_suffix("/")}/{entry.name}",
-      short_name: entry.name,
+  var sources = List<Source>()
+  for entry in entries {
+    full_name = "{name.trim_suffix("/")}/{entry.name}"
+    if is_post(entry) {
+      sources.push(Source { path: entry.path, name: full_name, short_name: entry.name })
+    } else if may_be_linked_folder(entry, path) {
+      Log.line("recipe-card: {system.unquoted_line(full_name)}: is a link, and wasn't followed")
     }
-  })
+  }
 
   if sources.is_empty() { status.complain(:no_card, "{name}: has no posts") }
   sources
@@ -88,6 +92,22 @@ fn is_post(entry: io.WalkEntry) -> Bool {
     and post.syntax_by_name(entry.name) is not none
     and not card_files.is_card(entry.name)
     and not card_files.file_name(entry.name).starts_with(".")
+}
+
+// The limits allow no look outside `top`. For a link that may lead there, its name has to do.
+fn may_be_linked_folder(entry: io.WalkEntry, top: Path) -> Bool {
+  name = card_files.file_name(entry.name)
+  if entry.stat.kind is not :link or name.starts_with(".") { return false }
+
+  kind = kind_of_target(entry, top) catch _ { :unknown }
+  kind is some(:folder) or (kind is some(:link | :unknown) and not links.is_named_as_file(name))
+}
+
+// Returns none if the link is broken.
+fn kind_of_target(link: io.WalkEntry, top: Path) -> system.FileKind? {
+  target = system.decode_file_name(file_details.link_target(link.path))
+  below = links.target_below(link.name, target) else return :unknown
+  file_details.metadata(top.inside(below) else return :unknown, follow: false)?.kind
 }
 
 fn examine(source: Source, edit status: Status) -> Report? {
