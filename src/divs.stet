@@ -107,7 +107,8 @@ fn may_be_food(line: Block) -> Bool {
 
   starts_in_lower_case(line.text)
     or is_unit(line.text)
-    or (not known.gives_order() and (known.clues.has(:fragment) or is_name_of_food(line.text)))
+    or is_name_of_food(line.text)
+    or (known.clues.has(:fragment) and not known.gives_order())
 }
 
 const max_name_words = 3

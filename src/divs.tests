@@ -14,6 +14,7 @@ table Row    | cells: Str {
   described  | "3|large|eggs"
   verb_unit  | "1|Slice|bread"
   verb_food  | "1|slice bread"
+  verb_first | "1 cup|Cut green beans"
   stopped    | "2|Eggs, at room temperature."
   wordy      | "1|chicken that you have roasted"
   sized      | "2|14 oz cans tomatoes"
