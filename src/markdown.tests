@@ -40,6 +40,7 @@ test "what's dropped takes no other line with it, and leaves the line numbers ri
 table Entry | lines: Str {
   plain     | "2 cups flour"
   spelled   | "Half a lemon"
+  hedged    | "About 2 cups stock"
   typeset   | "&frac12; cup milk"
   styled    | "**250g** [red lentils](lentils.html)"
   package   | "14 oz can tomatoes"

@@ -1,5 +1,6 @@
 // "Yogurt to serve with" looks like a wrapped line, but above "1 tsp salt" it's a whole ingredient.
 // This finds where the next one starts, in lines that would otherwise be joined.
+import ./amount
 import ./block { Block }
 import ./evidence { Evidence }
 import ./headings
@@ -8,6 +9,7 @@ import ./lexicon
 import ./markdown { ends_sentence, unquoted }
 import ./markdown_inline
 import ./quantity
+import ./terms
 import ./web_page
 import ./words
 
@@ -31,6 +33,8 @@ pub fn with_breaks(lines: [Str], start: Size, end: Size) -> Text {
 
 // Whether a line begins with an amount and names a known food.
 fn starts_food(lines: [Str], at: Size) -> Bool {
+  if starts_as_prose(unquoted(lines[at])) { return false }
+
   given = (quantity.read(text_of(lines[at..at + 1])) else return false).quantity
   if (given.amount is none and given.package is none) or ends_inside_amount(lines, at - 1) {
     return false
@@ -43,6 +47,14 @@ fn starts_food(lines: [Str], at: Size) -> Bool {
     and not (given.unit is some(unit) and unit.kind is :gauge and not unit.is_length())
   lexicon.foods.occurs_in(words.of(if is_cut { ingredient.split(line).food } else { line }))
 }
+
+// This spares most lines of a story from being read twice.
+fn starts_as_prose(line: Str) -> Bool {
+  word = line[..line.skip(0, letters)].lower_ascii()
+  word is not "" | "up" and not terms.hedges.has(word) and amount.read(line) is none
+}
+
+const letters = ascii_set_where(byte => byte.is_letter())
 
 // "2 to" above "3 cups water" does.
 fn ends_inside_amount(lines: [Str], at: Size) -> Bool {
