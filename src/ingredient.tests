@@ -222,3 +222,7 @@ test "a line has the same parts with its quantity after the food" {
   ending = each("", ", rinsed")
   expect parts("beans{each(", ", ": ", " - ")}{said}{ending}") == parts("{said} beans{ending}")
 }
+
+test "a decimal size isn't a count and a smaller size" {
+  expect parts("2.500 g bags sugar") == "|bag|5/2 gram|sugar|"
+}
