@@ -226,3 +226,9 @@ test "a line has the same parts with its quantity after the food" {
 test "a decimal size isn't a count and a smaller size" {
   expect parts("2.500 g bags sugar") == "|bag|5/2 gram|sugar|"
 }
+
+test "a size with a point is never split at it" (whole: u8, places: u8) {
+  size = "{whole}.{places} {each("oz", "lb", "g", "l")}"
+  found = split("{size} {each("bag", "bags", "packets", "cans")} beans").quantity
+  expect found.amount is none and found.package?.amount == split("{size} beans").quantity.amount
+}
