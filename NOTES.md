@@ -48,7 +48,7 @@
 - Ingredients with no convincing steps yet stay on the card of the later steps that use them, even across a heading.
 - "14 oz can" has a size and no amount, and "a 14 oz can" has an amount of 1.
 - The unit of a size may be set off by any dash, or by punctuation if a package follows, as in "14 (ounce) can". If it still isn't read, as in "14 once can", the line has no amount, and a doubt. Before plural packages, as in "14 once cans" and "6 empty jars", a number over four is the count, with a doubt.
-- "2-14 oz cans" and "2 1/2 lb bags" are read as two packages, and "14-16 oz can" and "10 3/4 oz can" as sizes. So is "14 1/2 oz cans", since only a packet or a package holds less than an ounce. Each gets a doubt.
+- "2-14 oz cans" and "2 1/2 lb bags" are read as two packages, and "14-16 oz can" and "10 3/4 oz can" as sizes. So is "14 1/2 oz cans", since only a packet or a package holds less than an ounce, and so is a decimal such as that of "2.5 lb bags". Each gets a doubt.
 - "1-1/2" is one and a half, "1,5" is a decimal, and "1,500" is fifteen hundred. "T" is a tablespoon and "t" a teaspoon.
 - Where a point and exactly three digits come before grams or milliliters, and the number doesn't begin with 0, it's read as a decimal, with a doubt. So "1.000 g" is one gram.
 - "One 1/2 cups" is a cup and a half. "Two 1/2 lb steaks" are two of 1/2 lb, with a doubt.

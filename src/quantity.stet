@@ -242,6 +242,7 @@ fn separate_count_from_size(edit found: List<Term>, text: Str) -> Bool {
     text[..found[1].end].trim_suffix(".").ends_with("s")
       and count.low.numerator > 1
       and not is_too_small
+      and not size.amount.written.has('.')  // Nor are "2.5 lb bags" two.
   }
 
   if is_count {
