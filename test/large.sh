@@ -33,3 +33,19 @@ for _ in $(seq 20); do cat posts/*; done > huge.md
 timeout 30 "$PROGRAM" links.md > printed
 [ "$(grep -c INGREDIENTS printed)" -eq 2 ]
 [ "$(grep -c 'is left out' printed)" -eq 20000 ]
+
+# Nor do endless run-on lines, buttons, divs or story after the last step.
+{
+  echo "$recipe"
+  yes 'The roads will be busy.' | head -n 20000
+  printf '\n## Rice Pudding\n'
+  yes '1 cup rice and' | head -n 20000
+  yes '<div>2 cups</div><div>milk</div>' | head -n 20000
+  printf '\nBoil the rice'
+  yes ' for <button>20 minutes</button><button>2x</button>' | head -n 20000 | tr -d '\n'
+} > rows.md
+timeout 60 "$PROGRAM" rows.md > printed
+[ "$(grep -c 'Left out as story' printed)" -eq 20000 ]
+[ "$(grep -c '1 cup  *rice and$' printed)" -eq 20000 ]
+[ "$(grep -c '2 cups  milk$' printed)" -eq 20000 ]
+[ "$(grep -o minutes printed | wc -l)" -eq 20000 ]
