@@ -1,15 +1,9 @@
 # Notes
 
 ## Open questions
-- SPEC.md doesn't say how posts are stored. They're taken to be in English, one to a file, as HTML, Markdown or plain text. A whole-blog export has to be split into files first.
-- SPEC.md doesn't say what "convincing" means. The bar errs toward no card, so a recipe that's told only in running prose, with no list of ingredients, gets none.
-- Is a list that the last step leads into, as "Top with:" does, "after the last step"? It's taken as part of that step, and stays on the card even with no units, since the step makes no sense without it.
-- Should a line that begins "Two days ago" get a doubt if it goes on to give a step? Rule 6 suggests so, but such lines were asked to be story with no doubt, so it gets none.
-- Should a recipe that a post gives twice, in its text and in a plugin's box, get one card? It gets two, with no doubt. A walk-through above "How to make pot roast" is printed with the method too.
-- Should text in a footer, a sidebar, a button or under a plain "Comments" heading get a doubt if it reads as the recipe's? It gets none, since most readers' comments would. So a timer's button is missing from "Bake for 20 minutes", and a second recipe below "Comments" gets no card.
-- Should "Salt and pepper" get a doubt where it's printed as a group's name, and "2 Cup Brownies" where a link is printed as an ingredient? Both follow the rules in README.md, and get none.
-- Is "4-6 oz salmon fillets" a range or four fillets, "1.000 g" one gram or a thousand, and a table's row "1 | 1/2 lb" one piece or a pound and a half? They're read as a range, one gram and a pound and a half, with no doubt.
-- Is the one heading above a recipe's only list its title? It's taken as that, which suits "Gravy", but makes "Dough" the title of a post on shortbread.
+- Should a line with no amount, or with no known food, start an ingredient below one that ends in a word such as "with"? It's joined, with no doubt, since "Salt" there looks just like the "Dijon mustard" of "rubbed with Dijon mustard".
+- Should a short paragraph directly under a photo get a doubt after the last step? It's a caption and not story, so "Invert onto a plate" there gets none, and the doubts stop at it.
+- Should a button that holds only a food be read inside a step, as in "Whisk the [flour]"? It isn't, and nor is one with an unknown food and no unit. Neither gets a doubt.
 
 ## Rules that must always hold
 1. An amount is exactly what I wrote. A third never becomes 0.33, and a range keeps both ends.
