@@ -46,7 +46,7 @@ fn number_of_step(cells: [Cell], at: Size, last_number: Int?) -> Int? {
   if not cell.fills_div or is_set_apart(cell.block) or is_set_apart(next) { return none }
 
   is_expected = number - 1 == last_number
-    or (at > 0 and headings.section_named(cells[at - 1].block.text) == :steps)
+    or (number == 1 and at > 0 and headings.section_named(cells[at - 1].block.text) == :steps)
 
   // The 3 at the end of the row "eggs, 3" belongs to the eggs.
   if cell.row_start < at and not is_expected { return none }
@@ -54,7 +54,7 @@ fn number_of_step(cells: [Cell], at: Size, last_number: Int?) -> Int? {
 }
 
 // Taking a food for a step would lose its count, so that takes some sign of a step. `is_expected`
-// is whether the number before it follows the last step's, or a heading for steps.
+// is whether the number before it follows the last step's, or is the 1 under a heading for steps.
 fn reads_as_step(line: Block, is_expected: Bool) -> Bool {
   known = Evidence(line)
   if known.section is not none or is_unit(line.text) { return false }
@@ -66,14 +66,13 @@ fn reads_as_step(line: Block, is_expected: Bool) -> Bool {
     return is_expected or not (is_lower and may_be_noun) or headings.is_order(line.text)
   }
 
-  if is_name_of_food(line.text) { return false }
+  has_stop = line.text.bytes is [.., '.' | '!' | '?']
+  if is_name_of_food(line.text) { return is_expected and has_stop }
   if is_expected { return not is_lower or known.clues.has(:sentence) }
-  line.text.bytes is [.., '.' | '!' | '?']
-    and not (is_lower and lexicon.foods.occurs_in(words.of(line.text)))
+  has_stop and not (is_lower and lexicon.foods.occurs_in(words.of(line.text)))
 }
 
-// Returns the block at `start`, with any unit and food that complete it, and how many cells that
-// is.
+// Returns the block at `start` with any unit and food that complete it, and how many cells it took.
 fn with_food(cells: [Cell], start: Size) -> (Block, Size) {
   var line = cells[start].block, used = 1
   if not is_plain(cells[start]) { return (line, used) }

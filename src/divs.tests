@@ -46,6 +46,7 @@ table Step | text: Str {
   unknown  | "Invert onto a plate."
   verbless | "Garlic and oil into a pan"
   wordy    | "Onions go in next."
+  food     | "Salt generously."
   farewell | "Enjoy"
 }
 
@@ -70,6 +71,7 @@ test "an amount isn't joined to what isn't its food" {
   expect texts("<div>2 cups</div><div>{next}</div>") == ["2 cups", next]
   expect texts("<div>2 cups</div><div><h3>Syrup</h3></div>").size == 2
   expect texts("<div>2 cups</div><div class=caption>Flour</div>").size == 2
+  expect texts("<div>Preparation</div><div>15</div><div>Minutes</div>")[1] == "15 Minutes"
   expect texts("<p>2 cups</p><p>flour</p>").size == 2
   expect texts("<div>4</div><ul><li>flour</ul>").size == 2
 }

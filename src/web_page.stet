@@ -23,8 +23,8 @@ const furniture_names = Vocabulary("""
   """)
 
 const other_tags = Vocabulary("""
-  a abbr b big br button cite code em font head i img input ins label link mark meta picture small source
-  span strong sub sup tbody td th time u video
+  a abbr b big br button cite code em font head i img input ins label link mark meta picture small
+  source span strong sub sup tbody td th time u video
   """)
 
 pub fn is_tag(name: Str) -> Bool {
