@@ -93,6 +93,7 @@ test "a step, a note or a story stays whole when it's wrapped before an amount o
     ("When butter melts, stir in flour and", "2 cups milk."),
     ("Massage kale with", "1 tbsp oil."),
     ("Massage the kale with", "1 tbsp oil"),
+    ("1 cup of the flour goes in with", "2 eggs."),
     ("Note: use oil or", "2 tbsp butter"),
     ("I came home with about", "2 pounds of apples and\n3 lemons."),
   )

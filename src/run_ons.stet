@@ -69,14 +69,19 @@ fn ends_inside_amount(lines: [Str], at: Size) -> Bool {
 fn is_among_ingredients(lines: [Str], start: Size, cut: Size, end: Size) -> Bool {
   known = evidence_in(lines[start..cut])
   if is_instruction(known) { return false }
-  if is_food(known) and known.has_amount() { return true }
 
+  text = text_of(lines[start..cut])
   has_stop = ends_sentence(unquoted(lines[end - 1]))
+  if is_food(known) and known.has_amount() {
+    // "1 cup of the flour goes in with" begins a sentence.
+    return not (has_stop and has_sentence_word(ingredient.split(text).food))
+  }
+
   if has_stop and is_instruction(evidence_in(lines[start..end])) { return false }
 
   // It may still be a step whose verb isn't known, as "Massage kale with" is. So the further it is
   // from a list, the less it may look like a sentence.
-  is_terse = not lexicon.sentence_words.occurs_in(words.of(text_of(lines[start..cut])))
+  is_terse = not has_sentence_word(text)
   touches_list =
     (start > 0 and is_listed(lines[start - 1])) or (end < lines.size and is_listed(lines[end]))
   if has_stop { return touches_list and is_terse }
@@ -84,6 +89,8 @@ fn is_among_ingredients(lines: [Str], start: Size, cut: Size, end: Size) -> Bool
   above = lines[..start].last_where(line => unquoted(line) != "") else return false
   opens_list(above) or (is_terse and is_listed(above))
 }
+
+fn has_sentence_word(text: Str) -> Bool { lexicon.sentence_words.occurs_in(words.of(text)) }
 
 fn is_instruction(known: Evidence) -> Bool { known.gives_order() or known.clues.has(:marked_note) }
 
