@@ -1,18 +1,18 @@
 # Notes
 
 ## Open questions
-- Should a line with no amount, or with no known food, start an ingredient below one that ends in a word such as "with"? It's joined, with no doubt, since "Salt" there looks just like the "Dijon mustard" of "rubbed with Dijon mustard".
-- Should a short paragraph directly under a photo get a doubt after the last step? It's a caption and not story, so "Invert onto a plate" there gets none, and the doubts stop at it.
-- Should a button that holds only a food be read inside a step, as in "Whisk the [flour]"? It isn't, and nor is one with an unknown food and no unit. Neither gets a doubt.
+- Should a step or a note that I name above a recipe's own heading go on that recipe's card, or fail as a line that no card would show? It goes on the card, which keeps its title. Only a `title:` correction keeps it off.
+- Should a doubt about links or a walk-through be reworded if my corrections change the steps around it? Its blocks keep their label, so it still gives the reason that they got it for.
 
 ## Rules that must always hold
 1. An amount is exactly what I wrote. A third never becomes 0.33, and a range keeps both ends.
 2. A package's size is never taken for a count. A 14-ounce can isn't 14 cans.
 3. Every line on a card comes from my post, and says where.
-4. A post without convincing ingredients and steps gets no card.
+4. A post without convincing ingredients and steps gets no card. An ingredient that I name in a correction counts as a known food with an amount, and one step that I name is convincing.
 5. My whole recipe is on the card, once, and nothing else is. Where that was a close call, I'm told why.
 6. Whenever a step or an ingredient may have been left off, I'm told.
-7. My posts are never changed.
+7. My posts are never changed, and nor is my file of corrections.
+8. Each correction is obeyed on exactly the blocks that it names, or I'm told. It never relabels another block.
 
 ## Other rules
 - Convincing ingredients are at least two lines that have a unit or name a known food, with one that's a known food with an amount.
@@ -57,3 +57,12 @@
 - A linked subfolder isn't followed. It's named on standard error, which doesn't change the exit code. Nothing outside the folder is looked at, so any link that leads out is named, unless its name is a picture's or the like.
 - With `--out`, 2011/pie.md becomes 2011-pie.card.txt, .html or .json, and a name that two posts share gets a number. An earlier card of that name is replaced, and none is ever removed. A file with ".card." in its name is never read as a post.
 - Printed JSON lists a post that got no card too, with the reason.
+- In a file of corrections, the words before the colon are in lower case. A `through:` has to follow a correction, and one that follows a title or another `through:` is a malformed line. So is "4 of 3".
+- A name is compared with all of its spaces taken out, and its quotes may be straight or curly. A block fits if it does on any reading, so "Wait..." fits both "Wait..." and "Wait for it". A bare "..." isn't a beginning.
+- "Corrected at line 2" gives the line of the label, and not of its `through:`.
+- A correction that later ones wholly override still has to fit its blocks.
+- A heading that I name is never a title. It heads notes only if no ingredient or step comes before the next heading. If it heads nothing, no card would show it.
+- Under a title that I name, the heading over the ingredients is a group's. Later recipes below it still get their own cards.
+- A doubt about a run that's left out starts and ends at blocks that I haven't named, and is cut in two where I put one on the card.
+- A line that I take off a card doesn't end the doubts about the blocks beside it, or those after the last step.
+- If the file of corrections is given as a post, as `posts/*` may do, it's passed over with a line on standard error. If it's the only post, the exit code is 2. A card that would replace it isn't saved, and the exit code is 3.
