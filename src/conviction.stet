@@ -12,12 +12,14 @@ pub table Refusal  | explanation: Str {
 
 spec fn lists_food(blocks: [Labeled]) -> Bool {
   blocks.count(
-    found => found.label is :ingredient and found.clues.any(clue => clue is :names_food | :measured)
+    found => found.label is :ingredient
+      and (found.is_named() or found.clues.any(clue => clue is :names_food | :measured))
   ) >= 2
     and blocks.any(found => {
       found.label is :ingredient
-        and found.clues.has(:names_food)
-        and found.clues.any(clue => clue is :measured | :counted)
+        and (found.is_named()
+          or (found.clues.has(:names_food)
+            and found.clues.any(clue => clue is :measured | :counted)))
     })
 }
 
@@ -32,9 +34,14 @@ pub fn refusal(blocks: [Labeled]) -> Refusal? {
   claim if result is none { blocks.count(found => found.label is :ingredient) >= 2 }
   claim if result is none { blocks.count(found => found.label is :step) >= 1 }
 
-  // A packing list, or cooking that's only watched, is never enough.
+  // A packing list, or cooking that's only watched, is never enough, unless the author says so.
   claim if result is none {
-    lists_food(blocks) and blocks.any(found => gives_order(found))
+    lists_food(blocks)
+      and blocks.any(found => gives_order(found) or (found.label is :step and found.is_named()))
+  }
+
+  claim if lists_food(blocks) and blocks.any(found => found.label is :step and found.is_named()) {
+    result is none
   }
 
   // A list of food with two cooking instructions always is, unless all may be figures of speech.
@@ -48,6 +55,7 @@ pub fn refusal(blocks: [Labeled]) -> Refusal? {
 
   if blocks.count(is_believable_ingredient) < 2 { return :few_ingredients }
   if not blocks.any(is_measured_food) { return :no_measured_food }
+  if blocks.any(found => found.label is :step and found.is_named()) { return none }
   cooking_steps = blocks.count(is_cooking_step)
   if cooking_steps == 0 and blocks.count(is_assembly_step) < 2 { return :no_cooking }
 
@@ -59,13 +67,13 @@ pub fn refusal(blocks: [Labeled]) -> Refusal? {
 }
 
 fn is_believable_ingredient(found: Labeled) -> Bool {
-  found.label is :ingredient and (found.clues.has(:names_food) or found.clues.has(:measured))
+  found.label is :ingredient
+    and (found.is_named() or found.clues.has(:names_food) or found.clues.has(:measured))
 }
 
 fn is_measured_food(found: Labeled) -> Bool {
   found.label is :ingredient
-    and found.clues.has(:names_food)
-    and (found.clues.has(:measured) or found.clues.has(:counted))
+    and (found.is_named() or (found.clues.has(:names_food) and found.has_amount()))
 }
 
 fn is_trusted_step(found: Labeled) -> Bool {

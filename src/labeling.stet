@@ -5,6 +5,7 @@
 import ./best_path { Offer, Zone, zone_count }
 import ./block { Block }
 import ./clues { Clue, Label }
+import ./corrections { Line, Role }
 import ./evidence { Evidence, ruled_out }
 import ./group_names
 import ./neighbors
@@ -13,8 +14,13 @@ import ./neighbors
 // ingredient, a step or a note is `refused` if its stretch of the post gets no card.
 pub type Fate = kept | omitted | refused
 
+// What the author said that a block is, and at which line of the corrections. `printed_as` is its
+// label without them, if that made it an ingredient, a step or a note on a card.
+pub data Mark { role: Role, line: Line, printed_as: Label? }
+
 // `rival` is the next best label, and `margin` is how many points it lost by. `by_wording` is the
-// label that the block would get if it had no neighbors.
+// label that the block would get if it had no neighbors. A `mark` changes neither those nor
+// `clues`.
 pub data Labeled {
   block: Block,
   label: Label,
@@ -23,11 +29,14 @@ pub data Labeled {
   margin: Int,
   by_wording: Label,
   fate: Fate = :kept,
+  mark: Mark? = none,
 }
 
 pub fn Labeled.has_amount(self) -> Bool { @clues.has(:measured) or @clues.has(:counted) }
 
 pub fn Labeled.is_omitted(self) -> Bool { @fate is :omitted }
+
+pub fn Labeled.is_named(self) -> Bool { @mark is not none }
 
 table points_in_zone(label: Label, zone: Zone) -> Int {
   :story                                      | :intro or :interlude                 => 2

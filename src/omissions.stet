@@ -39,7 +39,42 @@ fn leave_out(edit blocks: [Labeled], reason: Reason) -> Doubt {
     found.clues.push(reason.clue)
   }
 
-  Doubt.about_run(blocks, "is left out, because {reason.explanation}")
+  reason.doubt(blocks)
+}
+
+fn Reason.doubt(self, run: [Labeled]) -> Doubt {
+  require run.size > 0
+
+  Doubt.about_run(run, "is left out, because {@explanation}")
+}
+
+// After corrections, returns the doubts about the omitted blocks that the author didn't name.
+pub fn unsettled(blocks: [Labeled]) -> List<Doubt> {
+  claim every found in blocks {
+    if found.is_omitted() and not found.is_named() { is_told(found.block, result) }
+  }
+
+  var told = List<Doubt>(), end = 0
+  for at, found in blocks {
+    if at < end or not is_unsettled(found) { continue }
+    reason = reason_for(found)
+    rest = blocks[at + 1..]
+    run = rest[..(rest.find_where(next => not is_in_run(next, reason)) else rest.size)]
+    end = at + 1 + (run.find_last_where(is_unsettled).map(last => last + 1) else 0)
+    told.push(reason.doubt(blocks[at..end]))
+  }
+
+  told
+}
+
+fn is_unsettled(found: Labeled) -> Bool { found.is_omitted() and not found.is_named() }
+
+fn is_in_run(found: Labeled, reason: Reason) -> Bool {
+  found.label is :detail or (found.is_omitted() and reason_for(found) == reason)
+}
+
+fn reason_for(omitted: Labeled) -> Reason {
+  if omitted.clues.has(:in_walk_through) { :walk_through } else { :links }
 }
 
 // `ends` says where each recipe ends.

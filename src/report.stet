@@ -5,11 +5,14 @@ import ./boundaries
 import ./card { Card }
 import ./clues { Label }
 import ./conviction { Refusal }
+import ./corrections { Correction, Fault, Faults }
 import ./doubt { Doubt, is_told }
 import ./doubts { is_close_call, is_puzzling }
 import ./labeling { Labeled }
+import ./naming
 import ./omissions { may_be_recipe }
 import ./post
+import ./relabeling
 import ./unprinted { may_be_missed }
 
 // `refusal` says why there are no cards.
@@ -63,6 +66,25 @@ pub fn of(name: Str, source: Str) -> Report {
   of_labeled(name, labeling.label_all(post.blocks(name, source)))
 }
 
+// Fails unless each correction can be obeyed.
+pub fn corrected(name: Str, source: Str, listed: [Correction]) -> Report {
+  plain = post.blocks(name, source)
+  var faults = List<Fault>()
+  spans = naming.spans(listed, plain, edit faults)
+  var labeled = labeling.label_all(plain)
+  blocks = relabeling.apply(of_labeled(name, labeled).blocks, spans)
+
+  // As in `of_labeled`, a walk-through's steps help to show where its recipe begins.
+  _ = omissions.leave_out_links(edit labeled)
+  ends = boundaries.recipe_ends(relabeling.apply(labeled, spans))
+
+  found = assemble(name, blocks, ends, omissions.unsettled(blocks))
+  faults.append(relabeling.unshown(found.blocks))
+  faults.sort_by(fault => fault.line.number)
+  if not faults.is_empty() { fail Faults { faults } }
+  found
+}
+
 fn of_labeled(name: Str, take labeled: List<Labeled>) -> Report {
   proved require every found in labeled { found.fate is :kept }
 
@@ -85,8 +107,13 @@ fn of_labeled(name: Str, take labeled: List<Labeled>) -> Report {
   ends = boundaries.recipe_ends(blocks)
   told.append(omissions.leave_out_walk_throughs(edit blocks, ends))
 
+  prove every at, now in blocks { omissions.is_fair_change((old labeled)[at], now, told) }
+  assemble(name, blocks, ends, told)
+}
+
+// `ends` says where each recipe ends, and `told` has the doubts about the omitted blocks.
+fn assemble(name: Str, take blocks: List<Labeled>, ends: [Size], take told: List<Doubt>) -> Report {
   spec sifted = blocks
-  prove every at, now in sifted { omissions.is_fair_change((old labeled)[at], now, told) }
   spec omitted = told
 
   var draft = Draft { doubts: told }, start = 0

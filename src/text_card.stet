@@ -34,12 +34,14 @@ fn render_post(post: Report) -> Text? {
 pub fn explain(post: Report) -> Text {
   var page = source_row(post)
   for found in post.blocks {
-    page.add(row(found.block, "{found.label.name}: ", found.block.text))
+    page.add(row(found.block, "{found.mark?.role.name else found.label.name}: ", found.block.text))
     if found.label is :ingredient {
       page.add(wrapped("", "  parts: ", "{ingredient.split(found.block.text)}"))
     }
 
-    if not found.clues.is_empty() {
+    if found.mark is some(mark) {
+      page.add(wrapped("", "  clues: ", "corrected at line {mark.line.number}"))
+    } else if not found.clues.is_empty() {
       page.add(wrapped("", "  clues: ", found.clues.map(clue => clue.reason()).join("; ")))
     }
   }

@@ -1,0 +1,73 @@
+import ./corrected_posts { corrected, faults, layout }
+import ./text_card
+
+const rice =
+  "# Rice\n\n- 1 cup rice\n- 2 cups water\n\n1. Boil the water.\n2. Stir in the rice.\n\n"
+
+const rice_card = "Rice: i 1 cup rice;i 2 cups water;s Boil the water.;s Stir in the rice."
+
+test "a block goes on the card as what it's named, or stays off" {
+  source = "{rice}We were late.\n\nI was tired."
+  label = each("ingredient", "step", "note")
+  expect layout(corrected(source, "{label}: We were late."))
+    == ["{rice_card};{label[..1]} We were late."]
+  expect layout(corrected(source, "story: Boil..."))
+    == [rice_card.replace("s Boil the water.;", "")]
+}
+
+test "the later of two corrections wins" {
+  source = "{rice}We were late.\n\nI was tired."
+  all = "note: We were...\nthrough: I was..."
+  expect layout(corrected(source, "{all}\nstory: We were...")) == ["{rice_card};n I was tired."]
+  expect layout(corrected(source, "story: We were...\n{all}"))
+    == ["{rice_card};n We were late.;n I was tired."]
+}
+
+const links = "More ideas:\n- 10 Ways With Eggs\n- 3 Bean Chili\n- 2 Ingredient Pancakes"
+
+test "a link goes on the card without the rest of its list" {
+  expect layout(corrected(rice + links, "ingredient: 3 Bean Chili"))
+    == ["{rice_card};i 3 Bean Chili"]
+}
+
+const walk = "Heat the pot.\n\nBrown the carrots.\n\nAdd the beef.\n\n"
+
+const roast =
+  "## Ingredients\n- 6 carrots\n- 4 lb beef\n\n## Directions\nRoast the beef and carrots."
+
+const roast_lines = "i 6 carrots;i 4 lb beef;s Roast the beef and carrots."
+
+test "a walk-through's step goes on the card without the others" {
+  expect layout(corrected("# Sunday\n{walk}{roast}", "step: Brown..."))
+    == ["Sunday: s Brown the carrots.;{roast_lines}"]
+}
+
+test "a walk-through stays off even if the steps below it are taken off" {
+  found = corrected("# Sunday\n{walk}{roast}", "story: Roast the...")
+  expect found.cards.is_empty() and found.refusal == :no_cooking
+}
+
+const drink = "- 3/4 oz Chartreuse\n- Luxardo\n\nInto the coupe they go."
+
+test "named ingredients and one named step are convincing, but a card needs two and one" {
+  both = "ingredient: 3/4 oz...\nthrough: Luxardo"
+  expect layout(corrected(drink, "{both}\nstep: Into..."))
+    == ["none: i 3/4 oz Chartreuse;i Luxardo;s Into the coupe they go."]
+
+  unshown = "no card would show the post's line"
+  because = "as it isn't in a convincing recipe"
+  expect faults(drink, "{both}\nstory: Into...") == ["2: {unshown} 1, {because}"]
+  expect faults(drink, "ingredient: Luxardo\nstory: 3/4 oz...\nstep: Into...")
+    == ["2: {unshown} 2, {because}", "4: {unshown} 4, {because}"]
+}
+
+test "every correction that fails is given, in the file's order" {
+  expect faults(drink, "note: Into...\nstory: Luxardo\nstep: Shake.").map(fault => fault[..10])
+    == ["2: no card", "4: no bloc"]
+}
+
+test "a correction is the only clue that's shown" {
+  shown = text_card.explain(corrected(rice, "story: Boil...\ningredient: 1 cup...\nthrough: 2..."))
+  expect shown.contains("story: Boil the water.\n        |   clues: corrected at line 2\n      7 |")
+  expect shown.contains("food water\n        |   clues: corrected at line 3\n      6 |")
+}
