@@ -7,6 +7,7 @@ import ./words
 
 // Whether the block at `at` is a card's last step, or one of the paragraphs of story directly after
 // it. Those stop at a colon, at the author's own voice, and at a sidebar, a footer or the comments.
+// They don't stop at a step that a correction made story.
 pub spec fn ends_method(blocks: [Labeled], cards: [Card], at: Int) -> Bool {
   if at < 0 or at >= blocks.size { return false }
   found = blocks[at]
@@ -14,10 +15,9 @@ pub spec fn ends_method(blocks: [Labeled], cards: [Card], at: Int) -> Bool {
     return any recipe in cards { recipe.last_step() == found.block }
   }
 
-  at > 0
-    and ends_method(blocks, cards, at - 1)
-    and found.label is :story
-    and found.block.shape is :paragraph | :bold | :italic
+  if at == 0 or not ends_method(blocks, cards, at - 1) or found.label is not :story { return false }
+  if found.mark?.printed_as == :step { return true }
+  found.block.shape is :paragraph | :bold | :italic
     and not found.clues.has(:heading_like)
     and not found.block.text.ends_with(":")
     and not is_personal(found.block.text)
@@ -29,7 +29,10 @@ pub spec fn ends_method(blocks: [Labeled], cards: [Card], at: Int) -> Bool {
 pub fn doubts(blocks: [Labeled], cards: [Card], told: [Doubt]) -> List<Doubt> {
   claim every at, found in blocks {
     if ends_method(blocks, cards, at) and found.label is :story and found.fate is :kept {
-      is_told(found.block, told) or is_told(found.block, result) or found.clues.has(:looks_back)
+      is_told(found.block, told)
+        or is_told(found.block, result)
+        or found.clues.has(:looks_back)
+        or found.is_named()
     }
   }
 
@@ -47,6 +50,7 @@ pub fn doubts(blocks: [Labeled], cards: [Card], told: [Doubt]) -> List<Doubt> {
     is_at_end = is_at_end and goes_on(blocks[at - 1], found)
     if is_at_end
         and found.fate is :kept
+        and not found.is_named()
         and not found.clues.has(:looks_back)
         and not seen.has(found.block) {
       more.push(Doubt.about_block(found.block, explanation))
@@ -59,6 +63,7 @@ pub fn doubts(blocks: [Labeled], cards: [Card], told: [Doubt]) -> List<Doubt> {
 const explanation = "Left out as story. But it follows the last step, and could be one."
 
 fn goes_on(above: Labeled, found: Labeled) -> Bool {
+  if found.label is :story and found.mark?.printed_as == :step { return true }
   line = found.block
   is_paragraph = line.shape is :paragraph | :bold | :italic and not found.clues.has(:heading_like)
   is_elsewhere = line.aside_depth > above.block.aside_depth or opens_comments(found)

@@ -1,3 +1,4 @@
+import ./corrected_posts
 import ./drawn_posts { Recipe, Style }
 import ./report
 
@@ -68,4 +69,19 @@ test "a recipe that's all in an aside gets its doubt" {
 test "story after an earlier step, or after steps with no card, isn't doubted as a last step" {
   expect doubted("a.html", "{cake}<p>{tin}<p>{roads}<p>Slice the cake.<p>Serve with cream.") == []
   expect doubted("a.html", "<body><p>Whisk the eggs.<p>Bake for 30 minutes.<p>{tin}") == []
+}
+
+const list = "- 1 cup flour\n- 2 eggs\n\n1. Whisk the eggs.\n2. Bake for 30 minutes.\n\n"
+
+test "the doubts follow the corrected last step" {
+  source = "{list}{tin}\n\nWe turn it out.\n\n{roads}"
+  expect corrected_posts.doubted(source, "") == [tin]
+  expect corrected_posts.doubted(source, "story: Pack...\nstep: We turn...") == [roads]
+  expect corrected_posts.doubted(source, "story: Pack...\nthrough: We turn...") == []
+  expect corrected_posts.doubted(source, "note: Pack...") == []
+}
+
+test "the doubts go on past a block that's named as story" {
+  expect corrected_posts.doubted("{list}{tin}\n\n{roads}", "story: Pack...") == [roads]
+  expect corrected_posts.doubted("{list}{tin}", "story: Bake...") == [tin]
 }

@@ -10,7 +10,7 @@ import ./terms
 const close_margin = 2
 
 // Whether a block's wording says otherwise than its label, or another label lost by one weak clue
-// at most, where that decides what's in the recipe.
+// at most, where that decides what's in the recipe. The author's own label is never one.
 pub spec fn is_close_call(found: Labeled) -> Bool {
   is_taken = found.label is :ingredient | :step | :note
   goes_against_wording = found.by_wording != found.label
@@ -18,7 +18,7 @@ pub spec fn is_close_call(found: Labeled) -> Bool {
   is_narrow = found.margin <= 2
     and found.rival != found.label
     and (is_taken or found.rival is :ingredient | :step)
-  goes_against_wording or is_narrow
+  (goes_against_wording or is_narrow) and not found.is_named()
 }
 
 pub spec fn is_puzzling(found: Labeled) -> Bool {
@@ -50,9 +50,11 @@ pub fn find(blocks: [Labeled]) -> List<Doubt> {
     }
 
     if at < explained_until or found.is_omitted() { continue }
-    if (doubtful_rival(found) else interrupted_label(at, blocks)) is some(rival) {
+    if not found.is_named()
+        and (doubtful_rival(found) else interrupted_label(at, blocks)) is some(rival) {
       explained_until = at + 1 + count_alike(found, blocks[at + 1..], rival)
-      doubts.push(Doubt.about_list(blocks[at..explained_until], explain_label(found, rival)))
+      items = blocks[at..explained_until].filter(item => not item.is_named())
+      doubts.push(Doubt.about_list(items, explain_label(found, rival)))
     }
 
     if found.label is not :ingredient { continue }
@@ -71,14 +73,13 @@ pub fn find(blocks: [Labeled]) -> List<Doubt> {
   doubts
 }
 
-// A list that's left out gets one doubt. Returns how many more of its items that covers.
+// A list that's left out gets one doubt. Returns how many more of its items that reaches over.
 fn count_alike(first: Labeled, following: [Labeled], rival: Label) -> Size {
   if first.label is not :story or not first.block.is_list_item() { return 0 }
   following.find_where(next => {
     next.label is not :story
-      or next.is_omitted()
       or next.block.shape != first.block.shape
-      or doubtful_rival(next) != rival
+      or (not next.is_named() and (next.is_omitted() or doubtful_rival(next) != rival))
   }) else following.size
 }
 
@@ -123,8 +124,8 @@ fn doubtful_rival(found: Labeled) -> Label? {
 // If this block is an aside in the middle of the ingredients or the steps, returns their label.
 fn interrupted_label(at: Size, blocks: [Labeled]) -> Label? {
   if blocks[at].clues.has(:looks_back) { return none }
-  before = (try blocks.get(at - 1)).label
-  after = (try blocks.get(at + 1)).label
+  before = (try blocks[..at].last_where(found => not found.is_taken_off())).label
+  after = (try blocks[at + 1..].first_where(found => not found.is_taken_off())).label
   if blocks[at].label is :story and before.is_recipe() and after is :ingredient | :step {
     after
   } else {

@@ -1,3 +1,4 @@
+import ./corrected_posts { corrected, doubted }
 import ./labeling
 import ./markdown
 
@@ -87,4 +88,39 @@ test "a point is doubted just where it may mark thousands of grams or milliliter
 test "a doubt about thousands doesn't take the place of another" {
   expect doubts_in("- 1.000-g bag flour\n{recipe}").map(doubt => doubt.cut_text("But ").1 else "")
     == ["it gives only a size, and doesn't say how many.", "its point may mark thousands."]
+}
+
+test "a named block gets no doubt about its label, but keeps one about its amount" {
+  source = "- Hing\n- 2-14 oz cans beans\n{recipe}"
+  expect doubted(source, "") == ["Hing", "2-14 oz cans beans"]
+  expect doubted(source, "{each("ingredient", "story")}: Hing\ningredient: 2-14...")
+    == ["2-14 oz cans beans"]
+}
+
+test "a list's doubt goes only when all of it is named" {
+  source = "{recipe}\n## Nutrition\n- Sugar: 9 g\n- Salt: 1 g\n- Butter: 2 g"
+  (fixes, first) = each(("Sugar...", "Salt: 1 g"), ("Salt...", "Sugar: 9 g"))
+  [doubt] = corrected(source, "story: {fixes}").doubts else panic("expected one doubt")
+  expect doubt.block.text == first
+  expect doubt.explanation.ends_with("The same goes for 1 more in its list.")
+  expect doubted(source, "story: Sugar...\nthrough: Butter...") == []
+}
+
+test "an aside keeps its doubt if the line beside it is taken off" {
+  source = recipe.replace("2. ", "\nMy mother was here.\n\n2. ") + "\n3. Simmer the rice."
+  expect doubted(source, "story: Stir in...") == ["My mother was here."]
+  expect doubted("- 1 leek\n{recipe.replace("\n\n", "\n\n**Salt**\n\nMethod\n")}", "story: 1 onion")
+    == ["Salt"]
+}
+
+test "lines that a correction pushes off a card get a doubt" {
+  source = "{recipe}\n\n## Fudge\n- 2 cups sugar\n- 4 oz chocolate\n\nMelt the sugar."
+  found = corrected(source, "story: 2 cups sugar")
+  expect found.cards.size == 1
+  expect found.doubts.map(doubt => (doubt.block.first_line, doubt.explanation)) == [
+    (
+      9,
+      "From here to line 11 looks like a recipe, but it doesn't list two convincing ingredients.",
+    ),
+  ]
 }

@@ -38,6 +38,11 @@ pub fn Labeled.is_omitted(self) -> Bool { @fate is :omitted }
 
 pub fn Labeled.is_named(self) -> Bool { @mark is not none }
 
+// Whether a correction made story or a heading of what was on a card as part of the recipe.
+pub fn Labeled.is_taken_off(self) -> Bool {
+  @mark is some(mark) and mark.printed_as is not none and not @label.is_recipe()
+}
+
 table points_in_zone(label: Label, zone: Zone) -> Int {
   :story                                      | :intro or :interlude                 => 2
   :story                                      | :ingredients                         => -3

@@ -1,3 +1,4 @@
+import ./corrected_posts { corrected }
 import ./drawn_posts { Recipe, Style, anecdote, bullets, cards, paragraphs }
 import ./labeling
 import ./post
@@ -209,4 +210,23 @@ test "in any jumble, a line that reads as the recipe's is on one card, or a doub
 
     expect printed.count(block => block == line.block) == if is_told { 0 } else { 1 }
   }
+}
+
+// Gives the first and last lines of each doubt about a run.
+fn runs_left_out(source: Str, fixes: Str) -> Text {
+  corrected(source, fixes).doubts
+    .map(
+      doubt => "{doubt.block.first_line}-{doubt.explanation.trim_prefix("From here to line ").cut(' ').0}"
+    )
+    .join(" ")
+}
+
+test "a run's doubt stays for the blocks that aren't named" {
+  source = "# Sunday\n{two_steps}Serves 4\n\nAdd the beef.\n\n{roast}"
+  expect runs_left_out(source, "") == "2-8"
+  expect runs_left_out(source, "{each("story", "step")}: Heat...") == "4-8"
+  expect runs_left_out(source, "story: Add...") == "2-4"
+  expect runs_left_out(source, "story: Brown...") == "2-8"
+  expect runs_left_out(source, "step: Brown...") == "2-2 8-8"
+  expect runs_left_out(source, "story: Heat...\nthrough: Brown...\nstep: Add...") == ""
 }

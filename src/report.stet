@@ -42,7 +42,7 @@ pub type Report {
   // Nor is a last step lost for passing as story, whatever its verb.
   claim every at, found in @blocks {
     if ends_method(@blocks, @cards, at) and found.label is :story {
-      is_told(found.block, @doubts) or found.clues.has(:looks_back)
+      is_told(found.block, @doubts) or found.clues.has(:looks_back) or found.is_named()
     }
   }
 
@@ -57,7 +57,10 @@ pub spec fn kept_lines(blocks: [Labeled]) -> [(Label, Block)] {
 }
 
 pub spec fn needs_doubt(found: Labeled) -> Bool {
-  found.fate is not :kept or is_close_call(found) or is_puzzling(found)
+  found.fate is :refused
+    or (found.fate is :omitted and not found.is_named())
+    or is_close_call(found)
+    or is_puzzling(found)
 }
 
 pub fn of(name: Str, source: Str) -> Report {

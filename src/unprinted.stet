@@ -7,9 +7,10 @@ import ./labeling { Labeled }
 
 // Whether the block at `at` is one of those, and gives something that a cook would want: a yield or
 // a time, a remark in brackets after a section's name, a cooking instruction, an amount of food, or
-// a food just after an ingredient. The post's own title is let off.
+// a food just after an ingredient. The post's own title is let off, and so is a named block.
 pub spec fn may_be_missed(blocks: [Labeled], at: Int) -> Bool {
   found = blocks[at]
+  if found.is_named() { return false }
   said = clues.in_wording(found.block)
   gives_food = said.has(:names_food)
     and (said.has(:measured)
@@ -38,12 +39,15 @@ pub fn doubts(blocks: [Labeled], cards: [Card], told: [Doubt]) -> List<Doubt> {
     invariant if at > 0 and blocks[at - 1].label is :ingredient { is_in_list }
 
     if found.fate is :kept
+        and not found.is_named()
         and worth(found, is_in_list) is some(reason)
         and not seen.has(found.block) {
       more.push(Doubt.about_block(found.block, "Left out as {found.label.noun}. But {reason}."))
     }
 
-    if found.label is not :heading { is_in_list = found.label is :ingredient }
+    if found.label is not :heading and not found.is_taken_off() {
+      is_in_list = found.label is :ingredient
+    }
   }
 
   more
