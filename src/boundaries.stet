@@ -96,7 +96,7 @@ fn announced_start(turn: Turn, blocks: [Labeled]) -> Size? {
   var is_titled = false, is_part = false
   for found in gap {
     if found.label is not :heading { continue }
-    if headings.names_part(found.block.text) {
+    if outline.is_part(found) {
       is_part = true
     } else if headings.names_known_dish(found.block.text) {
       is_titled = true
@@ -104,9 +104,12 @@ fn announced_start(turn: Turn, blocks: [Labeled]) -> Size? {
   }
 
   is_announced = turn.has_ingredients
-    and gap.any(found => headings.section_named(found.block.text) == :ingredients)
+    and gap.any(
+      found => not found.is_named() and headings.section_named(found.block.text) == :ingredients
+    )
   if not is_titled and (is_part or not is_announced) { return none }
-  turn.gap_start + try gap.find_where(found => found.label is :heading | :section)
+  turn.gap_start
+    + try gap.find_where(found => found.label is :heading | :section and not found.is_named())
 }
 
 // Returns the blocks from the first of `turns` to the next heading's ingredients, if they're a
@@ -141,7 +144,7 @@ fn find_title(turn: Turn, blocks: [Labeled]) -> Size? {
   steps_end = turn.first_step + (last_clear_line else 0)
   earlier = title_above_steps(turn, steps_end, blocks)
   nearest = heading_below_steps(turn, steps_end, blocks) else return earlier
-  if headings.names_stage(blocks[nearest].block.text) { return none }
+  if names_stage(blocks[nearest]) { return none }
 
   // After a walk-through, a post may give the title again, or just say "The recipe".
   repeats_title = earlier is some(at) and words.of(blocks[nearest].block.text).all(word => {
@@ -149,6 +152,11 @@ fn find_title(turn: Turn, blocks: [Labeled]) -> Size? {
   })
 
   if repeats_title { earlier } else { nearest }
+}
+
+// Whether a heading is for one stage of a recipe, and so can't be a dish's title.
+fn names_stage(heading: Labeled) -> Bool {
+  outline.is_part(heading) or headings.is_order(heading.block.text)
 }
 
 // Returns "Mashed Potatoes" even if "For the mash" comes between it and the ingredients.
@@ -184,8 +192,8 @@ fn title_above_steps(turn: Turn, steps_end: Size, blocks: [Labeled]) -> Size? {
   for at in reverse turn.first_step..steps_end {
     found = blocks[at]
     if found.label is not :heading { continue }
-    if headings.names_stage(found.block.text) {
-      if headings.names_part(found.block.text) { part = at }
+    if names_stage(found) {
+      if outline.is_part(found) { part = at }
       continue
     }
 

@@ -13,7 +13,9 @@ pub type Card {
   pub readonly title: Block?,
   pub readonly details: List<Block>,
   pub readonly entries: List<Entry>,
+  pub readonly named_headings: List<Labeled>,  // those that it prints, of the ones the author named
 }
+  claim every found in @named_headings { shows(self, found.block) }
 
 spec fn is_from(line: Block, blocks: [Labeled]) -> Bool {
   any found in blocks { found.block == line }
@@ -92,7 +94,21 @@ pub fn make(blocks: [Labeled]) -> Card {
     title: plan.title.map(position => blocks[position].block),
     details: plan.details.map(position => blocks[position].block),
     entries: entries_of(blocks, plan.group_headings),
+    named_headings: named_headings(blocks, plan),
   }
+}
+
+fn named_headings(blocks: [Labeled], plan: outline.Outline) -> List<Labeled> {
+  var named = List<Labeled>()
+  for at, found in blocks {
+    if found.label.is_recipe()
+        and plan.group_headings.get(at) is some(heading)
+        and blocks[heading].is_named() {
+      named.push(blocks[heading])
+    }
+  }
+
+  named
 }
 
 fn entries_of(blocks: [Labeled], group_headings: Map<Size, Size>) -> List<Entry> {

@@ -91,9 +91,6 @@ pub fn is_instruction(text: Str) -> Bool {
       and (next is "and" | "at" | "for" | "until" | "with" or lexicon.timing_words.has(next)))
 }
 
-// Whether a heading is for one stage of a recipe, and so can't be a dish's title.
-pub fn names_stage(text: Str) -> Bool { names_part(text) or is_order(text) }
-
 // Whether `lower` is styled as a subheading of `upper`.
 pub fn outranks(upper: Block, lower: Block) -> Bool { depth(upper) < depth(lower) }
 

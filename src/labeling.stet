@@ -38,6 +38,8 @@ pub fn Labeled.is_omitted(self) -> Bool { @fate is :omitted }
 
 pub fn Labeled.is_named(self) -> Bool { @mark is not none }
 
+pub fn Labeled.is_named_as(self, role: Role) -> Bool { @mark?.role == role }
+
 // Whether a correction made story or a heading of what was on a card as part of the recipe.
 pub fn Labeled.is_taken_off(self) -> Bool {
   @mark is some(mark) and mark.printed_as is not none and not @label.is_recipe()

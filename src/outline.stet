@@ -33,7 +33,7 @@ pub fn of(blocks: [Labeled]) -> Outline {
 }
 
 fn find_groups(blocks: [Labeled]) -> Map<Size, Size> {
-  var groups = Map<Size, Size>(), waiting: Size? = none
+  var groups = Map<Size, Size>(), waiting: Size? = none, is_for_notes = false
 
   // Among the ingredients, a heading waits for its list even if story comes first.
   var is_among_ingredients = false, list_heading: Size? = none
@@ -43,7 +43,10 @@ fn find_groups(blocks: [Labeled]) -> Map<Size, Size> {
   for at, found in blocks {
     match found.label {
       :heading => {
-        waiting = if is_post_title(found) or is_about_travel(found) { none } else { at }
+        is_group = found.is_named_as(:heading)
+          or not (found.is_named() or is_post_title(found) or is_about_travel(found))
+        waiting = if is_group { at } else { none }
+        is_for_notes = found.is_named_as(:heading) and has_only_notes(blocks[at + 1..])
         if is_among_ingredients and is_name(found) { list_heading = at }
       }
       :section => {
@@ -76,9 +79,13 @@ fn find_groups(blocks: [Labeled]) -> Map<Size, Size> {
         list_heading = none
 
         // "Whisk together:" makes sense only if the card shows which ingredients it means.
-        if found.clues.has(:introduces_list) { groups[at + 1] = at }
+        if found.clues.has(:introduces_list)
+            and blocks.get(at + 1)?.mark?.role is none | some(:ingredient) {
+          groups[at + 1] = at
+        }
       }
-      :note => if not names_part(waiting, blocks) and waiting.take() is some(heading) {
+      :note => if (is_for_notes or not names_part(waiting, blocks))
+          and waiting.take() is some(heading) {
         groups[at] = heading
       }
     }
@@ -87,20 +94,40 @@ fn find_groups(blocks: [Labeled]) -> Map<Size, Size> {
   groups
 }
 
+// Whether the blocks under a heading are notes, with no ingredient or step for it to wait for.
+fn has_only_notes(below: [Labeled]) -> Bool {
+  below.first_where(found => found.label is :heading | :section or found.label.is_recipe())?.label
+      == :note
+    and below.first_where(found => found.label is :heading | :ingredient | :step)?.label is none
+      | some(:heading)
+}
+
 // Such a heading names neither the recipe nor its steps.
 fn is_about_ingredients(found: Labeled) -> Bool {
   found.label is :section or words.of(found.block.text) is ["ingredients", ..]
 }
 
 pub fn names_part(heading: Size?, blocks: [Labeled]) -> Bool {
-  heading is some(at) and headings.names_part(blocks[at].block.text)
+  heading is some(at) and is_part(blocks[at])
 }
 
-fn is_post_title(found: Labeled) -> Bool { found.block.shape is :heading(1) | :page_title }
+// A heading that the author named is a part's, whatever its words.
+pub fn is_part(heading: Labeled) -> Bool {
+  if heading.is_named() {
+    heading.is_named_as(:heading)
+  } else {
+    headings.names_part(heading.block.text)
+  }
+}
+
+fn is_post_title(found: Labeled) -> Bool {
+  found.block.shape is :heading(1) | :page_title and not found.is_named()
+}
 
 // Whether the heading just above the recipe's first line names all of it, and not just a group.
 fn is_title(heading: Size, blocks: [Labeled], groups: Map<Size, Size>) -> Bool {
   if blocks[heading].label is not :heading
+      or blocks[heading].is_named()
       or is_about_ingredients(blocks[heading])
       or words.of(blocks[heading].block.text) is ["for", ..] {
     return false
@@ -121,16 +148,20 @@ fn find_title(intro: [Labeled]) -> Size? {
   intro.find_last_where(names_dish)
     else intro.find_last_where(is_post_title)
     else intro.find_where(found => found.label is :heading and is_name(found))
-    else if intro is [first, ..] and first.clues.has(:fragment) and first.label is :story {
-      0
-    } else {
-      none
-    }
+    else if intro is [first, ..]
+        and first.clues.has(:fragment)
+        and first.label is :story
+        and not first.is_named() {
+          0
+        } else {
+          none
+        }
 }
 
 pub fn is_name(found: Labeled) -> Bool {
   said = words.of(found.block.text)
   found.label is :heading
+    and not found.is_named()
     and not is_about_travel(found)
     and not lexicon.sentence_words.occurs_in(said.filter(word => word is not "the" | "my"))
     and said is not ["how" | "why" | "what" | "tips" | "more" | "about" | "equipment", ..]

@@ -1,5 +1,6 @@
 // Gives the blocks that the author named their labels, and checks that the cards obey.
-import ./corrections { Fault }
+import ./card { Card }
+import ./corrections { Fault, Role }
 import ./labeling { Labeled, Mark }
 import ./naming { Span }
 
@@ -22,15 +23,29 @@ fn relabel(was: Labeled, naming: Span?) -> Labeled {
 }
 
 // Returns a fault for each correction that asks for a line that no card shows.
-pub fn unshown(blocks: [Labeled]) -> List<Fault> {
+pub fn unshown(blocks: [Labeled], cards: [Card]) -> List<Fault> {
+  // Two blocks on one line of a post may be alike in all but their marks.
+  printed =
+    Set.of(cards.flat_map(recipe => recipe.named_headings.map(found => (found.block, found.mark))))
   var faults = List<Fault>(), blamed = Set<Size>()
   for found in blocks {
     mark = found.mark else continue
-    if found.fate is :refused and blamed.add(mark.line.number) {
+    is_shown = match mark.role {
+      :story => continue
+      :ingredient | :step | :note => found.fate is :kept
+      :heading | :title => printed.has((found.block, found.mark))
+    }
+
+    if not is_shown and blamed.add(mark.line.number) {
       reason = "no card would show the post's line {found.block.first_line}"
-      faults.push(Fault { line: mark.line, reason: "{reason}, as it isn't in a convincing recipe" })
+      faults.push(Fault { line: mark.line, reason: "{reason}, as {hindrance(mark.role)}" })
     }
   }
 
   faults
+}
+
+table hindrance(role: Role) -> Str {
+  :heading => "it heads no line of a convincing recipe"
+  else     => "it isn't in a convincing recipe"
 }

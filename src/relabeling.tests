@@ -71,3 +71,49 @@ test "a correction is the only clue that's shown" {
   expect shown.contains("story: Boil the water.\n        |   clues: corrected at line 2\n      7 |")
   expect shown.contains("food water\n        |   clues: corrected at line 3\n      6 |")
 }
+
+const syrup = "- 1 cup sugar\n- 2 lemons\n\nBoil the sugar and lemons.\n\n"
+
+test "a named heading is a group's, and starts no card, whatever it says" {
+  name = each("Syrup", "Fudge", "Ingredients", "Our trip to the airport", "We made this too.")
+  source = "{rice}{each("", "# ", "## ", "- ")}{name}\n\n{each("", "My aunt was late.\n\n")}{syrup}"
+  over_steps = if name == "Ingredients" { "" } else { "[{name}] " }
+  expect layout(corrected(source, "heading: {name}\ningredient: 1 cup sugar\nthrough: 2 lemons"))
+    == ["{rice_card};[{name}] i 1 cup sugar;i 2 lemons;{over_steps}s Boil the sugar and lemons."]
+}
+
+test "neither a named heading nor story is a title" {
+  source = "{each("", "# ", "## ")}Lemon Syrup\n\n{syrup}"
+  expect layout(corrected(source, "heading: Lemon..."))[0]
+    .starts_with("none: [Lemon Syrup] i 1 cup")
+  expect layout(corrected(source, "story: Lemon..."))[0].starts_with("none: i 1 cup")
+}
+
+test "a heading that's named as story starts no card" {
+  expect corrected("{rice}## Ingredients\n{syrup}", "story: Ingredients").cards.size == 1
+}
+
+test "a named heading is over notes only if it has nothing else" {
+  tip = "Tip: it keeps a week."
+  expect layout(corrected("{rice}Later\n\n{tip}", "heading: Later"))
+    == ["{rice_card};[Later] n {tip}"]
+  expect layout(corrected("{rice}Later\n\n{tip}\n\n{syrup}", "heading: Later"))[0]
+    .starts_with("{rice_card};n {tip};[Later] i 1 cup sugar")
+}
+
+test "a step that leads into a list heads only ingredients" {
+  source = "{rice}Stir in:\n- 2 tbsp butter"
+  expect layout(corrected(source, "step: Stir in:"))
+    == ["{rice_card};s Stir in:;[Stir in:] i 2 tbsp butter"]
+  expect layout(corrected(source, "step: 2 tbsp butter"))
+    == ["{rice_card};s Stir in:;s 2 tbsp butter"]
+}
+
+test "a heading that heads nothing is a fault" {
+  expect faults("{rice}Later\n\n{each("", "## Topping\n{syrup}")}", "heading: Later")
+    == ["2: no card would show the post's line 9, as it heads no line of a convincing recipe"]
+
+  twins = "{rice}<h2>Syrup</h2><h2>Syrup</h2>\n\n{syrup}"
+  expect faults(twins, "heading 1 of 2: Syrup\nheading 2 of 2: Syrup").map(fault => fault[..2])
+    == ["2:"]
+}

@@ -82,7 +82,7 @@ pub fn corrected(name: Str, source: Str, listed: [Correction]) -> Report {
   ends = boundaries.recipe_ends(relabeling.apply(labeled, spans))
 
   found = assemble(name, blocks, ends, omissions.unsettled(blocks))
-  faults.append(relabeling.unshown(found.blocks))
+  faults.append(relabeling.unshown(found.blocks, found.cards))
   faults.sort_by(fault => fault.line.number)
   if not faults.is_empty() { fail Faults { faults } }
   found
