@@ -47,6 +47,33 @@ pub fn recipe_ends(blocks: [Labeled]) -> List<Size> {
   ends + [blocks.size]
 }
 
+// Cuts a corrected post. `guide` is the same as `blocks`, but with the walk-throughs still in.
+pub fn corrected_ends(guide: [Labeled], blocks: [Labeled]) -> List<Size> {
+  claim result.size > 0 and result[result.size - 1] == blocks.size
+
+  var ends = List<Size>(), start = 0
+  for next in 1..=blocks.size {
+    if next < blocks.size and not blocks[next].is_named_as(:title) { continue }
+    for size in recipe_ends(guide[start..next]) {
+      end = start + size
+      is_cut = end == next or not is_stranded(blocks[(ends.last() else 0)..end])
+      if is_cut and end < blocks.size { ends.push(end) }
+    }
+
+    start = next
+  }
+
+  ends + [blocks.size]
+}
+
+// A step that's named in a walk-through is meant for the recipe below, though its heading comes
+// between them.
+fn is_stranded(stretch: [Labeled]) -> Bool {
+  stretch.any(found => found.is_named() and found.label is not :story)
+    and not (stretch.any(found => found.label is :ingredient)
+      and stretch.any(found => found.label is :step))
+}
+
 fn find_turns(blocks: [Labeled]) -> List<Turn> {
   claim every turn in result {
     turn.ingredient < blocks.size and blocks[turn.first_step].label is :step

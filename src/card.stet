@@ -100,6 +100,7 @@ pub fn make(blocks: [Labeled]) -> Card {
 
 fn named_headings(blocks: [Labeled], plan: outline.Outline) -> List<Labeled> {
   var named = List<Labeled>()
+  if plan.title is some(at) and blocks[at].is_named() { named.push(blocks[at]) }
   for at, found in blocks {
     if found.label.is_recipe()
         and plan.group_headings.get(at) is some(heading)

@@ -15,8 +15,10 @@ pub fn of(blocks: [Labeled]) -> Outline {
   first = blocks.find_where(found => found.label.is_recipe()) else panic("a recipe has lines")
   last = blocks.find_last_where(found => found.label.is_recipe()) else panic("a recipe has lines")
   var group_headings = find_groups(blocks)
-  if group_headings.get(first) is some(heading) and is_title(heading, blocks, group_headings) {
-    group_headings.retain((_, other) => other != heading)
+  title = if blocks[0].is_named_as(:title) {
+    some(0)
+  } else {
+    take_title(first, blocks, edit group_headings)
   }
 
   // A yield at the top of the post is no further off for the walk-through that follows it.
@@ -28,8 +30,26 @@ pub fn of(blocks: [Labeled]) -> Outline {
     }
   }
 
-  title = find_title(blocks[..(group_headings.get(first) else first)])
   Outline { title, details, group_headings }
+}
+
+// `first` is the recipe's first line. A heading that turns out to be the title leaves `groups`.
+fn take_title(first: Size, blocks: [Labeled], edit groups: Map<Size, Size>) -> Size? {
+  // A step or a note that's brought in from the story doesn't cost the recipe its title below.
+  own = first + (blocks[first..].find_where(is_own_line) else 0)
+  start = if blocks[first..own].any(is_name) { own } else { first }
+  if groups.get(start) is some(heading) and is_title(heading, blocks, groups) {
+    groups.retain((_, other) => other != heading)
+  }
+
+  title = find_title(blocks[..(groups.get(start) else start)])
+  if start != first { groups.retain((_, heading) => title != heading) }
+  title
+}
+
+fn is_own_line(found: Labeled) -> Bool {
+  is_brought_in = found.mark is some(mark) and mark.printed_as is none
+  found.label is :ingredient or (found.label.is_recipe() and not is_brought_in)
 }
 
 fn find_groups(blocks: [Labeled]) -> Map<Size, Size> {

@@ -117,3 +117,42 @@ test "a heading that heads nothing is a fault" {
   expect faults(twins, "heading 1 of 2: Syrup\nheading 2 of 2: Syrup").map(fault => fault[..2])
     == ["2:"]
 }
+
+test "a title starts a card, and later recipes keep their own" {
+  source = "{rice}**Gravy**\n\n{syrup}## Fudge\n{syrup}"
+  lines = "i 1 cup sugar;i 2 lemons;s Boil the sugar and lemons."
+  expect layout(corrected(source, "title: Gravy"))
+    == [rice_card, "Gravy: {lines}", "Fudge: {lines}"]
+}
+
+test "nothing above a title goes on its card" {
+  found = corrected("# Sunday\nServes 4\n\n{walk}We call it this.\n\n{syrup}", "title: We call...")
+  expect layout(found)
+    == ["We call it this.: i 1 cup sugar;i 2 lemons;s Boil the sugar and lemons."]
+  expect found.cards[0].details == []
+  expect found.doubts.map(doubt => doubt.block.text) == ["Serves 4", "Heat the pot."]
+  expect faults("{walk}Syrup\n\n{syrup}", "step: Heat...\ntitle: Syrup").map(fault => fault[..10])
+    == ["2: no card"]
+}
+
+test "under a named title, the only heading is a group's" {
+  expect layout(corrected("My Pie\n\n## Dough\n{syrup}", "title: My Pie"))[0]
+    .starts_with("My Pie: [Dough] i 1 cup sugar")
+}
+
+test "a title with no recipe of its own is a fault, and isn't lent to the next" {
+  expect faults("{rice}The end", "title: The end").size == 1
+  expect faults("Tea\n\n- 2 cups water\n\nBoil the water.\n\n## Fudge\n{syrup}", "title: Tea").size
+    == 1
+  expect faults("Sunday\n\nSyrup\n\n{syrup}", "title: Sunday\ntitle: Syrup").size == 1
+}
+
+test "a line that's named above a recipe's heading goes on its card, which keeps its title" {
+  source = "# Sunday\n{walk}## Beef Stew\n{roast}"
+  label = each("step", "note")
+  expect layout(corrected(source, "{label}: Brown..."))
+    == ["Beef Stew: {label[..1]} Brown the carrots.;{roast_lines}"]
+  expect layout(corrected(source, "title: Sunday")) == ["Sunday: {roast_lines}"]
+}
+
+test "a post with no blocks gets no card" { expect corrected("", "").cards.is_empty() }

@@ -79,7 +79,7 @@ pub fn corrected(name: Str, source: Str, listed: [Correction]) -> Report {
 
   // As in `of_labeled`, a walk-through's steps help to show where its recipe begins.
   _ = omissions.leave_out_links(edit labeled)
-  ends = boundaries.recipe_ends(relabeling.apply(labeled, spans))
+  ends = boundaries.corrected_ends(relabeling.apply(labeled, spans), blocks)
 
   found = assemble(name, blocks, ends, omissions.unsettled(blocks))
   faults.append(relabeling.unshown(found.blocks, found.cards))
@@ -183,9 +183,13 @@ fn Draft.add(edit self, edit stretch: [Labeled], whole: ProofOnly<List<Block>>) 
     @is_made_of(whole)
   }
 
+  // Nothing above a named title goes on its card, and it's no other card's title.
+  is_titled = stretch is [first, ..] and first.is_named_as(:title)
+  if is_titled { @intro.clear() }
+
   if conviction.refusal(stretch) is some(refusal) {
     @last_refusal = refusal
-    @intro.append(as_intro(stretch))
+    if not is_titled { @intro.append(as_intro(stretch)) }
     @doubts.append(doubts.about_refusal(stretch, refusal))
     for edit found in stretch {
       if found.label.is_recipe() { found.fate = :refused }
