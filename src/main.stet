@@ -5,6 +5,7 @@ import io
 import printf
 import system
 import ./card_files
+import ./corrections { Correction, Faults }
 import ./html_card
 import ./json_card
 import ./links
@@ -24,10 +25,14 @@ data Options {
   format: Format = :text,  // html is for printing, and json has each ingredient's parts
   out: cli.File?,          // save a file for each post in this folder, in place of printing
   explain: Bool,           // print each block's label, clues and parts in place of the card
+  corrections: cli.File?,  // relabel the blocks that this file names
 } where not explain or (format is :text and out is none), "--explain only prints text"
 
 Options is cli.Cli {
-  posts as "POST", format as "-f --format", out as "-o --out FOLDER"
+  posts as "POST",
+  format as "-f --format",
+  out as "-o --out FOLDER",
+  corrections as "-c --corrections FILE"
 }
 
 type Posts = List<cli.FileOrDash> where it.size > 0
@@ -52,13 +57,67 @@ fn Status.complain(edit self, problem: Problem, message: Str) {
   @exit_code = max(@exit_code, code)
 }
 
+fn Status.report_faults(edit self, failure: Faults, file: cli.File, post_name: Str? = none) {
+  context = post_name.map(name => "{name}: ") else ""
+  for fault in failure.faults {
+    place = "{file.text()}, line {fault.line.number}"
+    @complain(:unreadable, "{context}{place}: {fault.line.text}: {fault.reason}")
+  }
+}
+
+// `posts` has each post's corrections, by its key.
+data Corrections { file: cli.File, posts: Map<Text, List<Correction>> }
+
+fn read_corrections(file: cli.File, edit status: Status) -> Corrections? {
+  posts = corrections.parse(io.read(file.path())) catch e {
+    match e {
+      io.Error(failure) => status.complain(:unreadable, failure.unquoted())
+      Faults(failure) => status.report_faults(failure, file)
+    }
+
+    return none
+  }
+
+  Corrections { file, posts }
+}
+
+fn Corrections.mention_absent_posts(self, sources: [Source]) {
+  present = Set.of(sources.map(source => corrections.post_key(source.name)))
+  absent = @posts.keys().filter(key => not present.has(key))
+  first = absent.first() else return
+  count = absent.size.with_noun("post that isn't", "posts that aren't")
+  message = "{@file.text()}: names {count} in this run, starting with {first}"
+  Log.line("recipe-card: {system.unquoted_line(message)}")
+}
+
+fn is_corrections(path: Path, options: Options) -> Bool {
+  claim never uses files except [files.read]
+
+  file = options.corrections else return false
+
+  // A path that can't be looked at can't be read or written either, and is reported then.
+  io.is_same_file(path, file.path()) catch _ { false }
+}
+
 // Standard input has no path. `short_name` leaves out the folder that was named.
 data Source { path: Path?, name: Text, short_name: Text }
 
-fn find_sources(argument: cli.FileOrDash, edit status: Status) -> List<Source> {
+fn find_sources(argument: cli.FileOrDash, options: Options, edit status: Status) -> List<Source> {
   path = argument.path()
     else return [Source { path: none, name: "standard input", short_name: "recipe" }]
   name = argument.text()
+  if is_corrections(path, options) {
+    // Among others, it's likely to have come from a pattern such as posts/*.
+    message = "{name}: holds the corrections, and isn't read as a post"
+    if options.posts.size == 1 {
+      status.complain(:unreadable, message)
+    } else {
+      Log.line("recipe-card: {system.unquoted_line(message)}")
+    }
+
+    return []
+  }
+
   if io.stat(path)?.kind != :folder {
     if not card_files.is_card(name) {
       return [Source { path, name, short_name: card_files.file_name(name) }]
@@ -77,6 +136,7 @@ fn find_sources(argument: cli.FileOrDash, edit status: Status) -> List<Source> {
   for entry in entries {
     full_name = "{name.trim_suffix("/")}/{entry.name}"
     if is_post(entry) {
+      if is_corrections(entry.path, options) { continue }
       sources.push(Source { path: entry.path, name: full_name, short_name: entry.name })
     } else if may_be_linked_folder(entry, path) {
       Log.line("recipe-card: {system.unquoted_line(full_name)}: is a link, and wasn't followed")
@@ -110,7 +170,7 @@ fn kind_of_target(link: io.WalkEntry, top: Path) -> system.FileKind? {
   file_details.metadata(top.inside(below) else return :unknown, follow: false)?.kind
 }
 
-fn examine(source: Source, edit status: Status) -> Report? {
+fn examine(source: Source, given: Corrections?, edit status: Status) -> Report? {
   bytes = (io.reader_or_stdin(source.path).read_all()) catch e {
     status.complain(:unreadable, e.unquoted())
     return none
@@ -121,7 +181,16 @@ fn examine(source: Source, edit status: Status) -> Report? {
     return none
   }
 
-  found = report.of(source.name, text)
+  found = if given is some(all)
+      and all.posts.get(corrections.post_key(source.name)) is some(listed) {
+    report.corrected(source.name, text, listed) catch failure {
+      status.report_faults(failure, all.file, source.name)
+      return none
+    }
+  } else {
+    report.of(source.name, text)
+  }
+
   if found.refusal is some(refusal) {
     status.complain(:no_card, "{source.name}: no card, because {refusal.explanation}")
   }
@@ -141,12 +210,14 @@ fn render(reports: [Report], options: Options) -> Text {
 fn card_path(folder: Path, name: Str) -> Path { "{folder}/{name}" }
 
 fn save(found: Report, folder: Path, name: Str, options: Options) {
-  claim never uses files except [io.make_folders, io.save]
+  claim never uses files except [io.make_folders, io.save, is_corrections]
   claim io.save.calls.size <= 1
   claim before io.save(saved, _, _) { saved == card_path(folder, name) }
+  claim before io.save(saved, _, _) { last is_corrections(saved, _) returned false }
 
   io.make_folders(folder)
   path = card_path(folder, name)
+  if is_corrections(path, options) { fail io.error(path, :exists) }
   io.save(path, render([found], options))
   summary = "{found.cards.size.with_noun("card", "cards")}, {found.doubts.size.with_noun("doubt", "doubts")}"
   io.write_stdout("{printf.replace_control_chars(path.display())}: {summary}\n")
@@ -155,16 +226,24 @@ fn save(found: Report, folder: Path, name: Str, options: Options) {
 fn main() -> u8 {
   options = cli.read<Options>("recipe-card") catch e { return cli.report(e) }
   var status = Status {}, sources = List<Source>()
+  given = if options.corrections is some(file) {
+    some(read_corrections(file, edit status) else return status.exit_code)
+  } else {
+    none
+  }
+
   for argument in options.posts {
-    sources.append(find_sources(argument, edit status)) catch e {
+    sources.append(find_sources(argument, options, edit status)) catch e {
       status.complain(:unreadable, e.unquoted())
     }
   }
 
+  if given is some(all) { all.mention_absent_posts(sources) }
+
   var names = card_files.Names(), to_print = List<Report>()
   for source in sources {
     name = names.assign(source.short_name, options.format.extension)
-    found = examine(source, edit status) else continue
+    found = examine(source, given, edit status) else continue
     match options.out {
       none => to_print.push(found)
       some(folder) => if not found.cards.is_empty() {
