@@ -38,15 +38,14 @@ pub fn parse(file: [u8]) -> Map<Text, List<Correction>> {
   for bytes in (file.strip_prefix("\u{feff}") else file).split('\n') {
     number += 1
     line = Line { number, text: unicode.trim(bytes.utf8_lossy()) }
-    if bytes.utf8() is none { faults.push(Fault { line, reason: "it isn't in UTF-8" }) }
-    if line.text == "" or line.text.starts_with("#") { continue }
-    reader.read(line) catch problem {
-      faults.push(Fault { line, reason: problem.reason })
-      reader.follows_fault = true
-      continue
+    var problem: Problem? = none
+    if line.text != "" and not line.text.starts_with("#") {
+      reader.read(line) catch failure { problem = failure }
+      reader.follows_fault = problem is not none
     }
 
-    reader.follows_fault = false
+    if bytes.utf8() is none { problem = :not_utf8 }
+    if problem is some(found) { faults.push(Fault { line, reason: found.reason }) }
   }
 
   if not faults.is_empty() { fail Faults { faults } }
@@ -55,6 +54,7 @@ pub fn parse(file: [u8]) -> Map<Text, List<Correction>> {
 
 table Problem      | reason: Str {
   unknown_start    | "expected post, ingredient, step, note, story, heading, title or through, and a colon"
+  not_utf8         | "it isn't in UTF-8"
   bad_rank         | "expected a colon after the label, or after a count such as \"2 of 3\""
   nothing_named    | "nothing follows the colon"
   before_post      | "it comes before any post"

@@ -209,6 +209,8 @@ fn render(reports: [Report], options: Options) -> Text {
 
 fn card_path(folder: Path, name: Str) -> Path { "{folder}/{name}" }
 
+data HoldsCorrections { path: Text }
+
 fn save(found: Report, folder: Path, name: Str, options: Options) {
   claim never uses files except [io.make_folders, io.save, is_corrections]
   claim io.save.calls.size <= 1
@@ -217,7 +219,7 @@ fn save(found: Report, folder: Path, name: Str, options: Options) {
 
   io.make_folders(folder)
   path = card_path(folder, name)
-  if is_corrections(path, options) { fail io.error(path, :exists) }
+  if is_corrections(path, options) { fail HoldsCorrections { path: path.display() } }
   io.save(path, render([found], options))
   summary = "{found.cards.size.with_noun("card", "cards")}, {found.doubts.size.with_noun("doubt", "doubts")}"
   io.write_stdout("{printf.replace_control_chars(path.display())}: {summary}\n")
@@ -248,7 +250,10 @@ fn main() -> u8 {
       none => to_print.push(found)
       some(folder) => if not found.cards.is_empty() {
         save(found, folder.path(), name, options) catch e {
-          status.complain(:unwritten, e.unquoted())
+          status.complain(:unwritten, match e {
+            io.Error(failure) => failure.unquoted()
+            HoldsCorrections(clash) => "{clash.path}: holds the corrections, and isn't replaced"
+          })
         }
       }
     }

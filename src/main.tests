@@ -1086,3 +1086,82 @@ test "a malformed line of corrections stops the run" with scenarios {
     expect run_command("rice.md toast.md -c fixes.txt") == CommandResult { exit_code: 2, stderr }
   })
 }
+
+const toast_fixes = "post: posts/toast.md\nnote: We were hungry.\n"
+
+test "corrections apply to every format, and to standard input" with scenarios {
+  with_posts(() => {
+    write_file("fixes", toast_fixes + "post: standard input\nstory: Toast\n")
+    format = each("text", "html", "json")
+    printed = run_command("./posts/toast.md - -f {format} -c fixes", input: toast)
+    expect printed.exit_code == 0 and printed.stderr == ""
+    expect printed.stdout.count("We were hungry.") == 1
+    expect printed.stdout.count("Toast") == 3
+  })
+}
+
+test "a post whose correction fails keeps its earlier card" with scenarios {
+  with_posts(() => {
+    write_file("fixes", toast_fixes)
+    expect run_command("posts/toast.md -c fixes -o cards").exit_code == 0
+    saved = read_file("cards/toast.card.txt")
+    expect saved?.contains("- We were hungry.") == true
+
+    write_file("posts/toast.md", toast.replace("hungry", "starving"))
+    write_file("posts/toast.txt", toast)
+    expect run_command("posts/toast.md posts/toast.txt -c fixes -o cards") == CommandResult {
+      exit_code: 2,
+      stdout: "cards/toast-2.card.txt: 1 card, 0 doubts\n",
+      stderr: "recipe-card: posts/toast.md: fixes, line 2: note: We were hungry.: no block fits\n",
+    }
+
+    expect read_file("cards/toast.card.txt") == saved
+    expect run_command("posts/toast.md -c fixes -f json").stdout == "[]\n"
+    expect run_command("posts/toast.md -c fixes --explain").stdout == ""
+  })
+}
+
+test "nothing is printed or saved if the corrections can't be read" with scenarios {
+  with_posts(() => {
+    write_file("twice", "{toast_fixes}post: ./posts/toast.md")
+    write_file("latin", [0xe9])
+    file = each("missing", "posts", "twice", "latin")
+    ran = run_command("posts/toast.md -c {file} {each("-f json", "-o cards", "--explain")}")
+    expect ran.exit_code == 2 and ran.stdout == ""
+    expect ran.stderr.starts_with("recipe-card: {file}") and ran.stderr.lines().size == 1
+    expect read_file("cards/toast.card.txt") is none
+  })
+}
+
+test "posts that aren't in the run are counted on one line" with scenarios {
+  with_posts(() => {
+    write_file("fixes", "post: z.md\npost: posts/toast.md\npost: toast.md\nstory: Toast")
+    expect run_command("posts/toast.md -c fixes") == CommandResult {
+      stdout: "From posts/toast.md\n{toast_card}",
+      stderr: "recipe-card: fixes: names 2 posts that aren't in this run, starting with z.md\n",
+    }
+  })
+}
+
+test "the corrections aren't read as a post, even if they're given as one" with scenarios {
+  with_posts(() => {
+    write_file("posts/fixes.txt", "# Nothing yet")
+    stderr = "recipe-card: posts/fixes.txt: holds the corrections, and isn't read as a post\n"
+    expect run_command("posts/fixes.txt posts/toast.md -c ./posts/fixes.txt")
+      == CommandResult { stdout: "From posts/toast.md\n{toast_card}", stderr }
+    expect run_command("posts/fixes.txt -c posts/fixes.txt")
+      == CommandResult { exit_code: 2, stderr }
+  })
+}
+
+test "a card never replaces the corrections" with scenarios {
+  with_posts(() => {
+    write_file("posts/toast.card.txt", toast_fixes)
+    expect run_command("posts/toast.md -o posts -c posts/toast.card.txt") == CommandResult {
+      exit_code: 3,
+      stderr: "recipe-card: posts/toast.card.txt: holds the corrections, and isn't replaced\n",
+    }
+
+    expect read_file("posts/toast.card.txt") == toast_fixes
+  })
+}

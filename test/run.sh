@@ -73,3 +73,23 @@ mkdir empty
 ln -s ../elsewhere empty/older
 expect_exit 1 "$PROGRAM" empty
 expect_text err empty/older
+
+# By whatever name, the corrections are neither read as a post nor replaced by a card.
+mkdir blog
+cp toast.md blog
+printf 'post: blog/toast.md\ningredient: 2 slices bread\n' > blog/fixes.txt
+cp blog/fixes.txt original
+ln -s fixes.txt blog/soft.txt
+ln blog/fixes.txt blog/hard.txt
+ln -s blog/fixes.txt outside.txt
+for name in blog/fixes.txt "$PWD/blog/soft.txt" outside.txt; do
+  expect_exit 0 "$PROGRAM" blog --explain -c "$name"
+  [ ! -s err ]
+  [ "$(grep -c '^From' out)" -eq 1 ]
+  expect_text out 'corrected at line 2'
+done
+
+cp original cards/toast.card.txt
+ln -s cards/toast.card.txt linked.txt
+expect_exit 3 "$PROGRAM" blog/toast.md --out cards -c linked.txt
+cmp linked.txt original
