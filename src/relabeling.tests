@@ -1,4 +1,5 @@
 import ./corrected_posts { corrected, faults, layout }
+import ./report { Report }
 import ./text_card
 
 const rice =
@@ -156,3 +157,126 @@ test "a line that's named above a recipe's heading goes on its card, which keeps
 }
 
 test "a post with no blocks gets no card" { expect corrected("", "").cards.is_empty() }
+
+table Piece   | text: Str {
+  story       | "My aunt was late."
+  remark      | "The roads will be busy."
+  ingredients | "## Ingredients"
+  steps       | "Directions:"
+  part        | "For the filling:"
+  dish        | "## Beef Stew"
+  title       | "**Champ**"
+  detail      | "Serves 4"
+  measured    | "- 2 cups flour"
+  unknown     | "- Calvados"
+  lead_in     | "Stir in:"
+  mix         | "Mix the flour and plums."
+  tip         | "Tip: it keeps a week."
+  short       | "- 1 cup sugar\n- 2 lemons\n\nBoil the sugar and lemons."
+  walked      | "Heat the pot.\n\nBrown the carrots."
+  full        | "## Ingredients\n- 6 carrots\n- 4 lb beef\n\n## Directions\nRoast the beef and carrots."
+  linked      | "More ideas:\n- 10 Ways With Eggs\n- 3 Bean Chili"
+}
+
+type Pieces = List<Piece> where it.size <= 6
+data Jumble { before: Pieces, after: Pieces }
+
+fn Jumble.source(self) -> Text {
+  (@before + [Piece.full] + @after).map(piece => Text(piece.text)).join("\n\n")
+}
+
+// The line of corrections that names the block at `at`.
+fn line_for(start: Str, at: Size, blocks: [Labeled]) -> Text {
+  text = blocks[at].block.text
+  rank = blocks[..=at].count(found => found.block.text == text)
+  "{start} {rank} of {blocks.count(found => found.block.text == text)}: {text}\n"
+}
+
+// Goes by a doubt's words, as the author would.
+fn is_doubted(at: Size, found: Report) -> Bool {
+  line = found.blocks[at].block
+  found.doubts.any(doubt => {
+    last = doubt.explanation.strip_prefix("From here to line ")?.cut(' ').0.to_int()
+    doubt.block == line or (last is some(end) and doubt.block.first_line <= line.first_line <= end)
+  })
+}
+
+type Fixes = List<(Role, u8, u8?)> where it.size <= 3
+
+test "in any jumble, corrections are obeyed on just their blocks, or else they're blamed" (
+  jumble: Jumble,
+  fixes: Fixes,
+) {
+  set_time_limit(120s)
+  source = jumble.source()
+  before = report.of("a.md", source)
+  var file = "", asked = List.filled_by(before.blocks.size, _ => List<(Role, Size)>())
+  for (role, place, reach) in fixes {
+    first = Int(place) % asked.size
+    last = if role is :title { first } else { min(first + Int(reach else 0) % 4, asked.size - 1) }
+    for at in first..=last { asked[at].push((role, file.count("\n") + 2)) }
+    file.add(line_for(role.name, first, before.blocks))
+    if last > first { file.add(line_for("through", last, before.blocks)) }
+  }
+
+  after = corrected(source, file) catch e {
+    expect e.faults.all(fault => {
+      fault.reason.starts_with("no card would show")
+        and asked.any(
+          all => all.last() is some((role, line)) and role != :story and line == fault.line.number
+        )
+    })
+
+    return
+  }
+
+  entries = after.cards.flat_map(card => card.entries)
+  for at, was in before.blocks {
+    line = was.block
+    printed_as = entries.filter(entry => entry.block == line).map(entry => entry.label)
+    some((role, _)) = asked[at].last() else {
+      expect after.blocks[at].label == was.label
+      expect printed_as == [] or printed_as == [was.label]
+      if was.label.is_recipe() or was.is_omitted() {
+        expect printed_as != [] or is_doubted(at, after)
+      }
+
+      continue
+    }
+
+    expect not after.doubts.any(doubt => doubt.block == line)
+    titled = after.cards.filter(card => card.title == line)
+    expect titled.size == if role is :title { 1 } else { 0 }
+    expect titled.all(card => card.lines().all(other => other.first_line >= line.first_line))
+    match role {
+      :story => expect not after.cards.any(card => card.lines().has(line))
+      :title => expect not entries.any(entry => entry.heading == line)
+      :heading => expect entries.any(entry => entry.heading == line)
+      :ingredient | :step | :note => expect printed_as == [role.label]
+    }
+  }
+}
+
+test "with nothing to correct, a post's report is the same" (jumble: Jumble) {
+  set_time_limit(120s)
+  (before, after) = (report.of("a.md", jumble.source()), corrected(jumble.source(), ""))
+  expect after.blocks == before.blocks
+  expect text_card.render([after]) == text_card.render([before])
+}
+
+test "confirming a line of story costs no other block its doubt, and adds none" (
+  jumble: Jumble,
+  place: u8,
+) {
+  set_time_limit(120s)
+  before = report.of("a.md", jumble.source())
+  chosen = Int(place) % before.blocks.size
+  if before.blocks[chosen].label is not :story { return }
+  after = corrected(jumble.source(), line_for("story", chosen, before.blocks))
+  expect after.cards.map(card => card.entries) == before.cards.map(card => card.entries)
+  for at, found in before.blocks {
+    if at != chosen and found.label is not :detail {
+      expect is_doubted(at, after) == is_doubted(at, before)
+    }
+  }
+}
