@@ -49,6 +49,8 @@ pub fn recipe_ends(blocks: [Labeled]) -> List<Size> {
 
 // Cuts a corrected post. `guide` is the same as `blocks`, but with the walk-throughs still in.
 pub fn corrected_ends(guide: [Labeled], blocks: [Labeled]) -> List<Size> {
+  require guide.size == blocks.size
+
   claim result.size > 0 and result[result.size - 1] == blocks.size
 
   var ends = List<Size>(), start = 0

@@ -90,29 +90,29 @@ pub fn make(blocks: [Labeled]) -> Card {
   if conviction.refusal(blocks) is some(refusal) { fail refusal }
 
   plan = outline.of(blocks)
+  var named_headings = List<Labeled>()
+  entries = entries_of(blocks, plan.group_headings, edit named_headings)
+  if plan.title is some(at) and blocks[at].is_named() { named_headings.push(blocks[at]) }
   Card {
     title: plan.title.map(position => blocks[position].block),
     details: plan.details.map(position => blocks[position].block),
-    entries: entries_of(blocks, plan.group_headings),
-    named_headings: named_headings(blocks, plan),
+    entries,
+    named_headings,
   }
 }
 
-fn named_headings(blocks: [Labeled], plan: outline.Outline) -> List<Labeled> {
-  var named = List<Labeled>()
-  if plan.title is some(at) and blocks[at].is_named() { named.push(blocks[at]) }
-  for at, found in blocks {
-    if found.label.is_recipe()
-        and plan.group_headings.get(at) is some(heading)
-        and blocks[heading].is_named() {
-      named.push(blocks[heading])
-    }
+// Fills `named` with the entries' headings that the author named.
+fn entries_of(
+  blocks: [Labeled],
+  group_headings: Map<Size, Size>,
+  edit named: List<Labeled>,
+) -> List<Entry> {
+  proved require named.is_empty()
+
+  claim every found in named {
+    any entry in result { entry.heading == found.block }
   }
 
-  named
-}
-
-fn entries_of(blocks: [Labeled], group_headings: Map<Size, Size>) -> List<Entry> {
   claim result.count(entry => entry.label is :ingredient)
     == blocks.count(found => found.label is :ingredient)
   claim result.count(entry => entry.label is :step) == blocks.count(found => found.label is :step)
@@ -126,8 +126,14 @@ fn entries_of(blocks: [Labeled], group_headings: Map<Size, Size>) -> List<Entry>
 
   var entries = List<Entry>()
   for at, found in blocks {
+    invariant every earlier in named {
+      any entry in entries { entry.heading == earlier.block }
+    }
+
     if not found.label.is_recipe() { continue }
-    heading = group_headings.get(at).map(position => blocks[position].block)
+    above = group_headings.get(at)
+    if above is some(position) and blocks[position].is_named() { named.push(blocks[position]) }
+    heading = above.map(position => blocks[position].block)
     entries.push(Entry { label: found.label, block: found.block, heading })
   }
 

@@ -8,7 +8,9 @@ const max_name_words = 4
 
 pub fn mark(edit blocks: [Labeled]) {
   claim every at, found in blocks {
-    found.block == (old blocks)[at].block and found.fate == (old blocks)[at].fate
+    found.block == (old blocks)[at].block
+      and found.fate == (old blocks)[at].fate
+      and found.mark == (old blocks)[at].mark
   }
 
   // A list's first line may be "Cooking spray", so it waits for a later name to vouch for it.

@@ -83,7 +83,9 @@ fn best_label(points: fn(Label) -> Int) -> Label {
 pub fn label_all(blocks: [Block]) -> List<Labeled> {
   // Labeling loses and changes no block.
   claim result.size == blocks.size
-  claim every at, found in result { found.block == blocks[at] and found.fate is :kept }
+  claim every at, found in result {
+    found.block == blocks[at] and found.fate is :kept and found.mark is none
+  }
 
   var facts = blocks.map(block => Evidence(block))
   by_wording = facts.map(known => {

@@ -6,49 +6,69 @@ import ./corrections { Correction, Fault, Line, Name, Role }
 // A correction names the blocks from `first` to `last`, inclusive.
 pub data Span { role: Role, line: Line, first: Size, last: Size } where first <= last
 
-// Each correction gives a span, or else adds to `faults`.
-pub fn spans(listed: [Correction], blocks: [Block], edit faults: List<Fault>) -> List<Span> {
-  claim every correction in listed {
-    faults.size > (old faults).size or any span in result {
-      span.line == correction.first.line and span.role == correction.role
+// Each correction gives either a span or some faults.
+pub data Found { spans: List<Span> = [], faults: List<Fault> = [] }
+
+// Whether a name is for the block at `at`. `keys` has each block's text, without its spacing.
+spec fn picks(name: Name, keys: [Text], at: Size) -> Bool {
+  ways = readings(name.words)
+  at < keys.size
+    and fits(ways, keys[at])
+    and keys[..at].count(key => fits(ways, key)) == name.rank - 1
+    and keys.count(key => fits(ways, key)) == name.count
+}
+
+spec fn is_span_of(span: Span, correction: Correction, keys: [Text]) -> Bool {
+  span.role == correction.role
+    and span.line == correction.first.line
+    and picks(correction.first, keys, span.first)
+    and if correction.last is some(name) {
+      picks(name, keys, span.last)
+    } else {
+      span.last == span.first
     }
+}
+
+pub fn find(listed: [Correction], blocks: [Block]) -> Found {
+  find_among(listed, blocks.map(block => without_spacing(block.text)), blocks)
+}
+
+fn find_among(listed: [Correction], keys: [Text], blocks: [Block]) -> Found {
+  claim if result.faults.is_empty() {
+    result.spans.size == listed.size
+      and every at, span in result.spans { is_span_of(span, listed[at], keys) }
   }
 
-  keys = blocks.map(block => without_spacing(block.text))
-  var found = List<Span>()
-  for correction in listed {
+  var found = Found {}
+  for index, correction in listed {
+    invariant if found.faults.is_empty() {
+      found.spans.size == index
+        and every at, span in found.spans { is_span_of(span, listed[at], keys) }
+    }
+
     line = correction.first.line
     first = locate(correction.first, keys)
     if first is none {
-      faults.push(Fault { line, reason: misfit(correction.first, keys, blocks) })
+      found.faults.push(Fault { line, reason: misfit(correction.first, keys, blocks) })
     }
 
-    var last = first
-    if correction.last is some(name) {
-      last = locate(name, keys)
-      context = "It extends line {line.number}, {line.text}"
-      if last is none {
-        faults.push(Fault { line: name.line, reason: "{misfit(name, keys, blocks)}. {context}" })
-      } else if first is some(start) and last is some(end) and end < start {
-        faults.push(Fault { line: name.line, reason: "it runs backwards. {context}" })
-      }
-    }
-
+    last = if correction.last is some(name) { locate(name, keys) } else { first }
     if first is some(start) and last is some(end) and start <= end {
-      found.push(Span { role: correction.role, line, first: start, last: end })
+      found.spans.push(Span { role: correction.role, line, first: start, last: end })
+    } else if correction.last is some(name) and (last is none or first is not none) {
+      reason: Text = if last is none { misfit(name, keys, blocks) } else { "it runs backwards" }
+      context = "It extends line {line.number}, {line.text}"
+      found.faults.push(Fault { line: name.line, reason: "{reason}. {context}" })
     }
   }
 
   found
 }
 
-// `keys` has each block's text, without its spacing.
 fn locate(name: Name, keys: [Text]) -> Size? {
-  claim (result is not none) == (keys.count(key => fits(readings(name.words), key)) == name.count)
-  claim if result is some(at) {
-    at < keys.size
-      and fits(readings(name.words), keys[at])
-      and keys[..at].count(key => fits(readings(name.words), key)) == name.rank - 1
+  claim if result is some(at) { picks(name, keys, at) }
+  claim if result is none {
+    keys.count(key => fits(readings(name.words), key)) != name.count
   }
 
   positions = fitting(readings(name.words), keys)
@@ -56,6 +76,11 @@ fn locate(name: Name, keys: [Text]) -> Size? {
 }
 
 fn fitting(ways: [Reading], keys: [Text]) -> List<Size> {
+  claim result.size == keys.count(key => fits(ways, key))
+  claim every rank, at in result {
+    at < keys.size and fits(ways, keys[at]) and keys[..at].count(key => fits(ways, key)) == rank
+  }
+
   var positions = List<Size>()
   for at, key in keys {
     if fits(ways, key) { positions.push(at) }

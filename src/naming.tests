@@ -4,10 +4,9 @@ fn named(texts: [Text], file: Str) -> List<Text> {
     Block { text: texts[at], first_line: at + 1, last_line: at + 1, shape: :paragraph }
   })
 
-  var faults = List<Fault>()
-  found = spans(corrections.parse("post: a\n{file}").values()[0], blocks, edit faults)
-  found.map(span => "{span.first}-{span.last}")
-    + faults.map(fault => "line {fault.line.number}: {fault.reason}")
+  found = find(corrections.parse("post: a\n{file}").values()[0], blocks)
+  found.spans.map(span => "{span.first}-{span.last}")
+    + found.faults.map(fault => "line {fault.line.number}: {fault.reason}")
 }
 
 const rice: List<Text> = [

@@ -19,12 +19,17 @@ pub spec fn may_be_recipe(found: Labeled) -> Bool {
 }
 
 // A block can only be taken off the card, and never in silence. Either it's omitted under one of
-// the doubts in `told`, or it's left as a close call, for `doubts.find` to explain.
+// the doubts in `told`, or it's left as a close call, for `doubts.find` to explain. All of
+// this comes before any corrections, and `report` proves that no block is named yet.
 pub spec fn is_fair_change(was: Labeled, now: Labeled, told: [Doubt]) -> Bool {
   is_accounted_for = (now.fate is :omitted and is_told(now.block, told))
-    or (now.fate == was.fate and (is_close_call(now) or not may_be_recipe(was)))
+    or (now.fate == was.fate and (is_close_call(now) or now.is_named() or not may_be_recipe(was)))
 
-  now == was or (now.block == was.block and now.label is :story | :caption and is_accounted_for)
+  now == was
+    or (now.block == was.block
+      and now.mark == was.mark
+      and now.label is :story | :caption
+      and is_accounted_for)
 }
 
 fn leave_out(edit blocks: [Labeled], reason: Reason) -> Doubt {
@@ -45,6 +50,8 @@ fn leave_out(edit blocks: [Labeled], reason: Reason) -> Doubt {
 fn Reason.doubt(self, run: [Labeled]) -> Doubt {
   require run.size > 0
 
+  claim result.covered == run.map(found => found.block)
+
   Doubt.about_run(run, "is left out, because {@explanation}")
 }
 
@@ -56,6 +63,10 @@ pub fn unsettled(blocks: [Labeled]) -> List<Doubt> {
 
   var told = List<Doubt>(), end = 0
   for at, found in blocks {
+    invariant every i in 0..max(at, end) {
+      if is_unsettled(blocks[i]) { is_told(blocks[i].block, told) }
+    }
+
     if at < end or not is_unsettled(found) { continue }
     reason = reason_for(found)
     rest = blocks[at + 1..]

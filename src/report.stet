@@ -5,7 +5,7 @@ import ./boundaries
 import ./card { Card }
 import ./clues { Label }
 import ./conviction { Refusal }
-import ./corrections { Correction, Fault, Faults }
+import ./corrections { Correction, Faults }
 import ./doubt { Doubt, is_told }
 import ./doubts { is_close_call, is_puzzling }
 import ./labeling { Labeled }
@@ -65,37 +65,58 @@ pub spec fn needs_doubt(found: Labeled) -> Bool {
 
 pub fn of(name: Str, source: Str) -> Report {
   claim result.blocks.map(found => found.block) == post.blocks(name, source)
+  claim every found in result.blocks { not found.is_named() }
 
   of_labeled(name, labeling.label_all(post.blocks(name, source)))
 }
 
 // Fails unless each correction can be obeyed.
 pub fn corrected(name: Str, source: Str, listed: [Correction]) -> Report {
+  // Each block has the label that it's given last, or else the one that it has with no corrections.
+  claim if succeeds {
+    named = naming.find(listed, post.blocks(name, source))
+    uncorrected = of(name, source).blocks
+    named.faults.is_empty()
+      and result.blocks.size == uncorrected.size
+      and every at, now in result.blocks {
+        relabeling.is_obeyed(uncorrected[at], now, named.spans, at)
+      }
+  }
+
+  claim if succeeds {
+    every found in result.blocks { relabeling.is_granted(found, result.cards) }
+  }
+
   plain = post.blocks(name, source)
-  var faults = List<Fault>()
-  spans = naming.spans(listed, plain, edit faults)
+  named = naming.find(listed, plain)
   var labeled = labeling.label_all(plain)
-  blocks = relabeling.apply(of_labeled(name, labeled).blocks, spans)
+  blocks = relabeling.apply(of_labeled(name, labeled).blocks, named.spans)
 
   // As in `of_labeled`, a walk-through's steps help to show where its recipe begins.
   _ = omissions.leave_out_links(edit labeled)
-  ends = boundaries.corrected_ends(relabeling.apply(labeled, spans), blocks)
+  ends = boundaries.corrected_ends(relabeling.apply(labeled, named.spans), blocks)
 
   found = assemble(name, blocks, ends, omissions.unsettled(blocks))
-  faults.append(relabeling.unshown(found.blocks, found.cards))
-  faults.sort_by(fault => fault.line.number)
-  if not faults.is_empty() { fail Faults { faults } }
+  faults = named.faults + relabeling.unshown(found.blocks, found.cards)
+  if not faults.is_empty() {
+    fail Faults { faults: faults.sorted_by(fault => fault.line.number) }
+  }
+
   found
 }
 
 fn of_labeled(name: Str, take labeled: List<Labeled>) -> Report {
-  proved require every found in labeled { found.fate is :kept }
+  proved require every found in labeled { found.fate is :kept and not found.is_named() }
 
   // Each block is still there, and none has been made an ingredient, a step or a note.
   claim result.blocks.size == (old labeled).size
   claim every at, was in old labeled {
     result.blocks[at].block == was.block
       and (result.blocks[at].label == was.label or result.blocks[at].label is :story | :caption)
+  }
+
+  claim every found in result.blocks {
+    not found.is_named() and (found.fate is not :omitted or found.label is :story | :caption)
   }
 
   // Whatever may be part of a recipe is on a card, or else the author is told.
@@ -116,6 +137,23 @@ fn of_labeled(name: Str, take labeled: List<Labeled>) -> Report {
 
 // `ends` says where each recipe ends, and `told` has the doubts about the omitted blocks.
 fn assemble(name: Str, take blocks: List<Labeled>, ends: [Size], take told: List<Doubt>) -> Report {
+  proved require ends.size > 0 and ends[ends.size - 1] == blocks.size
+  proved require every found in blocks {
+    found.fate is :kept
+      or (found.fate is :omitted
+        and found.label is :story | :caption
+        and (found.is_named() or is_told(found.block, told)))
+  }
+
+  claim result.blocks.size == (old blocks).size
+  claim every at, was in old blocks {
+    result.blocks[at] == was or result.blocks[at] == Labeled { ..was, fate: :refused }
+  }
+
+  claim every was in old blocks {
+    if is_told(was.block, old told) { is_told(was.block, result.doubts) }
+  }
+
   spec sifted = blocks
   spec omitted = told
 
