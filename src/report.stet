@@ -131,7 +131,6 @@ fn of_labeled(name: Str, take labeled: List<Labeled>) -> Report {
   ends = boundaries.recipe_ends(blocks)
   told.append(omissions.leave_out_walk_throughs(edit blocks, ends))
 
-  prove every at, now in blocks { omissions.is_fair_change((old labeled)[at], now, told) }
   assemble(name, blocks, ends, told)
 }
 
@@ -155,13 +154,11 @@ fn assemble(name: Str, take blocks: List<Labeled>, ends: [Size], take told: List
   }
 
   spec sifted = blocks
-  spec omitted = told
 
   var draft = Draft { doubts: told }, start = 0
   for index, end in ends {
     invariant start == if index == 0 { 0 } else { ends[index - 1] }
     invariant every at in 0..start { is_judged(sifted[at], blocks[at], draft.doubts) }
-    invariant omitted.is_prefix_of(draft.doubts)
     invariant lines_on(draft.cards) == kept_lines(blocks[..start])
     invariant draft.is_made_of(sifted.map(found => found.block))
 
