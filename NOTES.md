@@ -1,7 +1,7 @@
 # Notes
 
 ## Open questions
-- Should a step or a note that I name above a recipe's own heading go on that recipe's card, or fail as a line that no card would show? It goes on the card, which keeps its title. Only a `title:` correction keeps it off.
+- Should a step or a note that I name above a recipe's own heading go on that recipe's card, or fail as a line that no card would show? It goes on the card, which keeps its title. It fails if that title is one that I named, or if other steps or notes there, which I didn't name, would come with it.
 - Should a doubt about links or a walk-through be reworded if my corrections change the steps around it? Its blocks keep their label, so it still gives the reason that they got it for.
 
 ## Rules that must always hold

@@ -69,11 +69,13 @@ pub fn corrected_ends(guide: [Labeled], blocks: [Labeled]) -> List<Size> {
 }
 
 // A step that's named in a walk-through is meant for the recipe below, though its heading comes
-// between them.
+// between them. But only a named title takes lines there that weren't asked for.
 fn is_stranded(stretch: [Labeled]) -> Bool {
-  stretch.any(found => found.is_named() and found.label is not :story)
-    and not (stretch.any(found => found.label is :ingredient)
-      and stretch.any(found => found.label is :step))
+  is_half = not stretch.any(found => found.label is :ingredient)
+    or not stretch.any(found => found.label is :step)
+  is_asked_for = stretch.any(found => found.is_named() and found.label is not :story)
+    and stretch.all(found => found.is_named() or not found.label.is_recipe())
+  is_half and (is_asked_for or stretch[0].is_named_as(:title))
 }
 
 fn find_turns(blocks: [Labeled]) -> List<Turn> {

@@ -156,6 +156,14 @@ test "a line that's named above a recipe's heading goes on its card, which keeps
   expect layout(corrected(source, "title: Sunday")) == ["Sunday: {roast_lines}"]
 }
 
+test "a named step doesn't bring the unnamed ones of its stretch onto the next card" {
+  source = "# Sunday\n{walk}## Beef Stew\n{syrup}"
+  expect faults(source, "step: Brown...").map(fault => fault[..10]) == ["2: no card"]
+  expect layout(corrected(source, "story: Heat...\nthrough: Add...\nstep: Brown..."))[0]
+    .starts_with("Beef Stew: s Brown the carrots.;i 1 cup sugar")
+  expect layout(corrected(source, "title: Sunday"))[0].starts_with("Sunday: s Heat the pot.")
+}
+
 test "a post with no blocks gets no card" { expect corrected("", "").cards.is_empty() }
 
 table Piece   | text: Str {

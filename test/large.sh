@@ -49,3 +49,21 @@ timeout 60 "$PROGRAM" rows.md > printed
 [ "$(grep -c '1 cup  *rice and$' printed)" -eq 20000 ]
 [ "$(grep -c '2 cups  milk$' printed)" -eq 20000 ]
 [ "$(grep -o minutes printed | wc -l)" -eq 20000 ]
+
+# Nor do corrections, for every post of a blog, for every recipe of a post, or over a long run.
+for number in $(seq 500); do
+  printf 'post: posts/%s.md\nnote: We were late...\n' "$number"
+done > fixes
+timeout 30 "$PROGRAM" posts -c fixes > printed
+[ "$(grep -c -- '- We were late' printed)" -eq 500 ]
+
+for _ in $(seq 4); do cat posts/*; done > long.md
+{
+  echo 'post: long.md'
+  seq -f 'title %g of 2000: We were late...' 2000
+  seq -f 'heading %g of 2000: Leek Soup' 2000
+  printf 'post: links.md\nstory 1 of 20000: 10 Ways...\nthrough 19999 of 20000: 10 Ways...\n'
+} > fixes
+timeout 60 "$PROGRAM" long.md links.md -c fixes > printed
+[ "$(grep -c '| We were late' printed)" -eq 2000 ]
+[ "$(grep -c 'is left out' printed)" -eq 1 ]
