@@ -64,5 +64,5 @@
 - A heading that I name is never a title. It heads notes only if no ingredient or step comes before the next heading. If it heads nothing, no card would show it.
 - Under a title that I name, the heading over the ingredients is a group's. Later recipes below it still get their own cards.
 - A doubt about a run that's left out starts and ends at blocks that I haven't named, and is cut in two where I put one on the card.
-- A line that I take off a card doesn't end the doubts about the blocks beside it, or those after the last step.
+- A line that I take off a card doesn't end the doubts about the blocks beside it, or those after the last step. Nor does the rest of its list lose its heading.
 - If the file of corrections is given as a post, as `posts/*` may do, it's passed over with a line on standard error. If it's the only post, the exit code is 2. A card that would replace it isn't saved, and the exit code is 3.

@@ -42,7 +42,9 @@ fn take_title(first: Size, blocks: [Labeled], edit groups: Map<Size, Size>) -> S
     groups.retain((_, other) => other != heading)
   }
 
-  title = find_title(blocks[..(groups.get(start) else start)])
+  var intro_end = groups.get(start) else start
+  while intro_end > 0 and is_cut_from_list(intro_end - 1, blocks) { intro_end -= 1 }
+  title = find_title(blocks[..intro_end])
   if start != first { groups.retain((_, heading) => title != heading) }
   title
 }
@@ -78,7 +80,9 @@ fn find_groups(blocks: [Labeled]) -> Map<Size, Size> {
           waiting = if is_among_ingredients { none } else { remark }
         }
       }
-      :story => if not names_part(waiting, blocks) { waiting = none }
+      :story => if not names_part(waiting, blocks) and not is_cut_from_list(at, blocks) {
+        waiting = none
+      }
       :caption | :detail => {}
       :ingredient => {
         heading = waiting.take() else list_heading
@@ -114,12 +118,19 @@ fn find_groups(blocks: [Labeled]) -> Map<Size, Size> {
   groups
 }
 
+// Whether a correction made story of a line that had another like it below. That doesn't part the
+// rest of its list from their heading.
+fn is_cut_from_list(at: Size, blocks: [Labeled]) -> Bool {
+  was = blocks[at].mark?.printed_as else return false
+  next = blocks.get(at + 1) else return false
+  blocks[at].label is :story and (next.label == was or next.mark?.printed_as == was)
+}
+
 // Whether the blocks under a heading are notes, with no ingredient or step for it to wait for.
 fn has_only_notes(below: [Labeled]) -> Bool {
-  below.first_where(found => found.label is :heading | :section or found.label.is_recipe())?.label
-      == :note
-    and below.first_where(found => found.label is :heading | :ingredient | :step)?.label is none
-      | some(:heading)
+  first = below.first_where(found => found.label is :heading | :section or found.label.is_recipe())
+  end = below.first_where(found => found.label is :heading | :ingredient | :step)
+  first?.label == :note and end?.label is none | some(:heading)
 }
 
 // Such a heading names neither the recipe nor its steps.
@@ -168,14 +179,11 @@ fn find_title(intro: [Labeled]) -> Size? {
   intro.find_last_where(names_dish)
     else intro.find_last_where(is_post_title)
     else intro.find_where(found => found.label is :heading and is_name(found))
-    else if intro is [first, ..]
-        and first.clues.has(:fragment)
-        and first.label is :story
-        and not first.is_named() {
-          0
-        } else {
-          none
-        }
+    else if intro is [first, ..] and may_be_plain_title(first) { 0 } else { none }
+}
+
+fn may_be_plain_title(first: Labeled) -> Bool {
+  first.label is :story and first.clues.has(:fragment) and not first.is_named()
 }
 
 pub fn is_name(found: Labeled) -> Bool {

@@ -90,6 +90,17 @@ test "neither a named heading nor story is a title" {
   expect layout(corrected(source, "story: Lemon..."))[0].starts_with("none: i 1 cup")
 }
 
+test "a list keeps its heading or its title when its first lines are taken off" {
+  fixes = "story: 1 leek\nthrough: 2 eggs"
+  first = "# Sunday\n**Champ**\n- 1 leek\n- 2 eggs\n"
+  expect layout(corrected(first + syrup, fixes))[0].starts_with("Champ: i 1 cup sugar")
+  expect layout(corrected("{first}- 1 lime\n\n**Topping**\n{syrup}", fixes))[0]
+    .starts_with("Sunday: [Champ] i 1 lime;[Topping] i 1 cup sugar")
+  expect layout(
+    corrected("# Sunday\n## Champ\n{walk}{syrup}", "story: Heat...\nthrough: Add...")
+  )[0].starts_with("Sunday: i 1 cup sugar")
+}
+
 test "a heading that's named as story starts no card" {
   expect corrected("{rice}## Ingredients\n{syrup}", "story: Ingredients").cards.size == 1
 }
