@@ -1,8 +1,7 @@
 # Notes
 
 ## Open questions
-- Should a step or a note that I name above a recipe's own heading go on that recipe's card, or fail as a line that no card would show? It goes on the card, which keeps its title. It fails if that title is one that I named, or if other steps or notes there, which I didn't name, would come with it.
-- Should a doubt about links or a walk-through be reworded if my corrections change the steps around it? Its blocks keep their label, so it still gives the reason that they got it for.
+- Should `--neat-fractions` close up "2 1/2 lb bags"? It looks like a mixed number, but it's read as two bags of 1/2 lb, and "2½ lb bags" would lose that count, against rules 1 and 2. So it's printed as "2 ½ lb bags".
 
 ## Rules that must always hold
 1. An amount is exactly what I wrote. A third never becomes 0.33, and a range keeps both ends.
@@ -17,7 +16,7 @@
 ## Other rules
 - Convincing ingredients are at least two lines that have a unit or name a known food, with one that's a known food with an amount.
 - Convincing steps have a cooking verb twice, or once if they also mention an ingredient or "everything". Two plain instructions about the ingredients will do under a heading for steps. Cooking that's only watched or planned doesn't count, and figures of speech such as "beat the crowds" and "soak up the sun" aren't enough by themselves.
-- A card keeps each line's own words and order, less markup, bullets and step numbers. Its own words are the section titles, new step numbers, the post's file name, and "Recipe" if there's no title.
+- A card keeps each line's own words and order, less markup, bullets and step numbers, though `--neat-fractions` restyles its ingredients' fractions. Its own words are the section titles, new step numbers, the post's file name, and "Recipe" if there's no title.
 - Struck-out and hidden text isn't read, but what follows a `<!--` that's never closed is. Captions, menus, readers' comments, equipment and nutrition lists stay off the card, and so do tips that come before the recipe.
 - A button's words are read if they hold a length of time or an amount of food, so "Print", "Copy" and "2x" stay off. They're also read if they're the number of one, as the 20 of "20 minutes" is, or a known food or a cooking instruction that an item of a list would be without, as "Salt" is.
 - A food in capitals or bold is an ingredient, and not a heading, if the ingredient directly above is styled the same.
@@ -66,3 +65,7 @@
 - A doubt about a run that's left out starts and ends at blocks that I haven't named, and is cut in two where I put one on the card.
 - A line that I take off a card doesn't end the doubts about the blocks beside it, or those after the last step. Nor does the rest of its list lose its heading.
 - If the file of corrections is given as a post, as `posts/*` may do, it's passed over with a line on standard error. If it's the only post, the exit code is 2. A card that would replace it isn't saved, and the exit code is 3.
+- `--neat-fractions` leaves a fraction that's part of a longer number, as in "11/2", "1/25" and "3/4/2011". It also leaves one with spaces around its slash, with another kind of slash or in raised digits. Letters after a fraction stay, so "1/3rd" is "⅓rd".
+- It closes up a mixed number with any joint that an amount may have, so "1 & 1/2", "1 + 1/2" and "1 - 1/2" are "1½" too.
+- It doesn't join a fraction to a number in words, a decimal, another fraction, a zero or the end of a name. So "1/4-1/2" is "¼-½", "0-1/2" is "0-½", and the numbers of "V8 1/2 cup" and "Pimm's No. 1 - 1/2 cup" stay apart.
+- A count stays apart from a package's size wherever they are in the line, as in "1 lb spinach (2 ½ lb bags)". A length is closed up, as in "cut into 2½-inch pieces", unless the line's own amount could be a count or a size.
