@@ -1,0 +1,90 @@
+// Prints the fractions of an ingredient's line in one style. This is only for laying out a card:
+// labels, doubts and corrections all go by the post's own words.
+import unicode
+import ./amount
+import ./ingredient { is_numeral }
+
+pub type FractionStyle = as_typed | neat
+
+// What a card prints of an ingredient: any quantity that it starts with, and the words after that.
+pub data Columns { lead: Text, rest: Text }
+
+pub fn columns(line: Str, style: FractionStyle) -> Columns {
+  // The line is split as it was typed, so that both styles have the same words in each column.
+  parts = ingredient.split(line)
+  if style is :as_typed { return Columns { lead: parts.lead, rest: parts.rest } }
+
+  changes = find_changes(line)
+  Columns {
+    lead: apply(changes, line, 0, parts.lead.size),
+    rest: apply(changes, line, parts.lead.size, line.size),
+  }
+}
+
+table Glyph     | above: Str | below: Str | character: Str {
+  half          | "1"        | "2"        | "½"
+  third         | "1"        | "3"        | "⅓"
+  two_thirds    | "2"        | "3"        | "⅔"
+  quarter       | "1"        | "4"        | "¼"
+  three_fourths | "3"        | "4"        | "¾"
+  eighth        | "1"        | "8"        | "⅛"
+  three_eighths | "3"        | "8"        | "⅜"
+  five_eighths  | "5"        | "8"        | "⅝"
+  seven_eighths | "7"        | "8"        | "⅞"
+}
+
+fn Glyph.is_typed_as(self, number: Str) -> Bool {
+  number == @character
+    or number.strip_prefix(@above)?.strip_suffix(@below) is some("/" | "\u{2044}")
+}
+
+// The bytes of a line from `start` up to `end` are printed as `glyph`.
+data Change { start: Size, end: Size, glyph: Glyph }
+
+fn find_changes(line: Str) -> List<Change> {
+  var changes = List<Change>()
+  for number in numbers_in(line) {
+    glyph =
+      Glyph.all.first_where(one => one.is_typed_as(line[number.start..number.end])) else continue
+    changes.push(Change { start: number.start, end: number.end, glyph })
+  }
+
+  changes
+}
+
+// Returns `line` from `start` up to `end`, with the changes that lie within that.
+fn apply(changes: [Change], line: Str, start: Size, end: Size) -> Text {
+  var printed = "", done = start
+  for change in changes {
+    if change.start < start or change.end > end { continue }
+    printed.add(line[done..change.start] + change.glyph.character)
+    done = change.end
+  }
+
+  printed + line[done..end]
+}
+
+data Span { start: Size, end: Size }
+
+// Each number is taken whole, so that no half is found in "11/2", "1/25" or "1/2/2011".
+fn numbers_in(line: Str) -> List<Span> {
+  var numbers = List<Span>(), rest = line
+  loop {
+    number = unicode.split_prefix_where(rest, character => not is_numeral(character)).1
+    if number == "" { return numbers }
+    rest = after_number(number)
+    numbers.push(Span { start: line.size - number.size, end: line.size - rest.size })
+  }
+}
+
+fn after_number(text: Str) -> Str {
+  var next = text
+  loop {
+    rest = unicode.split_prefix_where(next, is_numeral).1
+    next = rest
+    mark = next.next_char() else return rest
+    var ahead = next
+    has_more = ahead.next_char() is some(character) and is_numeral(character)
+    if not has_more or not (mark is '.' | ',' or amount.is_slash(mark)) { return rest }
+  }
+}
