@@ -2,17 +2,17 @@
 import markup
 import ./block { Block }
 import ./card { Card }
+import ./fraction_style { FractionStyle }
 import ./headings { Section }
-import ./ingredient
 import ./report { Report }
 
 const style: Html = embed "card_style.html"
 
-pub fn render(reports: [Report]) -> Text {
+pub fn render(reports: [Report], fractions: FractionStyle) -> Text {
   var body = List<Html>(), titles = List<Text>()
   for post in reports {
     for recipe in post.cards {
-      body.push(render_card(recipe, post.name))
+      body.push(render_card(recipe, post.name, fractions))
       titles.push(recipe.title?.text else "Recipe")
     }
 
@@ -35,11 +35,11 @@ pub fn render(reports: [Report]) -> Text {
   page.into_text()
 }
 
-fn render_card(recipe: Card, post_name: Str) -> Html {
+fn render_card(recipe: Card, post_name: Str, fractions: FractionStyle) -> Html {
   title: Html = if recipe.title is some(line) { traced(line) } else { "Recipe" }
   var body = List<Html>()
   for detail in recipe.details { body.push("<p>{traced(detail)}</p>\n") }
-  for section in Section.all { body.append(render_section(recipe, section)) }
+  for section in Section.all { body.append(render_section(recipe, section, fractions)) }
 
   """
     <article>
@@ -50,7 +50,7 @@ fn render_card(recipe: Card, post_name: Str) -> Html {
     """
 }
 
-fn render_section(recipe: Card, section: Section) -> List<Html> {
+fn render_section(recipe: Card, section: Section, fractions: FractionStyle) -> List<Html> {
   groups = recipe.groups(section)
   if groups.is_empty() { return [] }
 
@@ -60,7 +60,7 @@ fn render_section(recipe: Card, section: Section) -> List<Html> {
       body.push("<h3>{source_of(heading)}{heading.text.trim_suffix(":")}</h3>\n")
     }
 
-    items = group.lines.map(line => render_item(line, section))
+    items = group.lines.map(line => render_item(line, section, fractions))
     body.push(
       if section is :steps {
         "<ol start=\"{number}\">\n{items}</ol>\n"
@@ -74,9 +74,9 @@ fn render_section(recipe: Card, section: Section) -> List<Html> {
   body
 }
 
-fn render_item(line: Block, section: Section) -> Html {
+fn render_item(line: Block, section: Section, fractions: FractionStyle) -> Html {
   if section is not :ingredients { return "<li>{traced(line)}</li>\n" }
-  parts = ingredient.split(line.text)
+  parts = fraction_style.columns(line.text, fractions)
   "<li>{source_of(line)}<b>{parts.lead}</b>{parts.rest}</li>\n"
 }
 

@@ -1,5 +1,5 @@
 import html
-import ./printed_posts { Posts, lines_of, numbers_of, reports }
+import ./printed_posts { Posts, in_style, lines_of, numbers_of, reports }
 
 // Reads a page as a browser would, with "tag: words" for each line. An item of a numbered list has
 // its number for a tag, and any other item has the name of its section.
@@ -31,7 +31,7 @@ fn read_back(page: Str) -> List<Text> {
   lines
 }
 
-fn shown_of(recipe: Card) -> List<Text> {
+fn shown_of(recipe: Card, fractions: FractionStyle) -> List<Text> {
   var shown: List<Text> = if recipe.title is none { ["h1: Recipe"] } else { [] }, step = 0
   for (role, line) in lines_of(recipe) {
     if role is :step { step += 1 }
@@ -44,7 +44,12 @@ fn shown_of(recipe: Card) -> List<Text> {
       :note => "Notes"
     }
 
-    words = if role is :heading { line.text.trim_suffix(":") } else { line.text[..] }
+    words: Text = match role {
+      :heading => line.text.trim_suffix(":")
+      :ingredient => in_style(line.text, fractions)
+      else => line.text
+    }
+
     shown.push("{place}: [{numbers_of(line)}] {words}")
   }
 
@@ -53,11 +58,12 @@ fn shown_of(recipe: Card) -> List<Text> {
 
 test "an HTML card has every line and every doubt, with its words and line numbers" (posts: Posts) {
   found = reports(posts)
+  fractions = each(FractionStyle.all)
   var expected = List<Text>()
   for post in found {
     if post.cards.is_empty() { continue }
     for recipe in post.cards {
-      expected.append(shown_of(recipe))
+      expected.append(shown_of(recipe, fractions))
       expected.push("footer: From {post.name}. The small numbers are its lines.")
     }
 
@@ -67,5 +73,5 @@ test "an HTML card has every line and every doubt, with its words and line numbe
     }
   }
 
-  expect read_back(render(found)) == expected
+  expect read_back(render(found, fractions)) == expected
 }

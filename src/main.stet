@@ -6,6 +6,7 @@ import printf
 import system
 import ./card_files
 import ./corrections { Correction, Faults }
+import ./fraction_style { FractionStyle }
 import ./html_card
 import ./json_card
 import ./links
@@ -26,6 +27,7 @@ data Options {
   out: cli.File?,          // save a file for each post in this folder, in place of printing
   explain: Bool,           // print each block's label, clues and parts in place of the card
   corrections: cli.File?,  // relabel the blocks that this file names
+  neat_fractions: Bool,    // print an ingredient's 1 1/2 as 1½, on text and HTML cards
 } where not explain or (format is :text and out is none), "--explain only prints text"
 
 Options is cli.Cli {
@@ -199,10 +201,11 @@ fn examine(source: Source, given: Corrections?, edit status: Status) -> Report? 
 }
 
 fn render(reports: [Report], options: Options) -> Text {
+  fractions: FractionStyle = if options.neat_fractions { :neat } else { :as_typed }
   match options.format {
     :text if options.explain => reports.map(text_card.explain).join("\n")
-    :text => text_card.render(reports)
-    :html => html_card.render(reports)
+    :text => text_card.render(reports, fractions)
+    :html => html_card.render(reports, fractions)
     :json => json_card.render(reports)
   }
 }

@@ -1165,3 +1165,35 @@ test "a card never replaces the corrections" with scenarios {
     expect read_file("posts/toast.card.txt") == toast_fixes
   })
 }
+
+const walnut_post = """
+  # Walnuts
+
+  - 3/4 cup walnuts, toasted until they smell good and cut in 1/4-inch bits
+  - 1/2 cup sugar
+
+  Boil the walnuts in the sugar.
+
+  """
+
+test "columns line up, and lines wrap, by the fractions that are printed" with scenarios {
+  with_files([("nuts.md", walnut_post)], () => {
+    expect run_command("nuts.md").stdout.contains("1/4-inch\n        |            bits\n")
+    expect run_command("nuts.md --neat-fractions").stdout.lines()[4..6] == [
+      "      3 |   ¾ cup  walnuts, toasted until they smell good and cut in ¼-inch bits",
+      "      4 |   ½ cup  sugar",
+    ]
+  })
+}
+
+test "a saved card with neat fractions keeps its name, and holds what's printed" with scenarios {
+  format = each(Format.all)
+  with_files([("nuts.md", walnut_post)], () => {
+    command = "nuts.md -f {format.name}"
+    summary = run_command("{command} -o cards")
+    expect run_command("{command} -o cards --neat-fractions") == summary
+    printed = run_command("{command} --neat-fractions").stdout
+    expect read_file("cards/nuts.card.{format.extension}") == printed
+    expect printed.contains("¾ cup") == (format is not :json)
+  })
+}

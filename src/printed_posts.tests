@@ -1,6 +1,7 @@
 // Draws posts that are awkward to lay out, and says what any format has to show of them.
 import ./block { Block }
 import ./card { Card }
+import ./fraction_style { FractionStyle }
 import ./report { Report }
 
 pub table Piece | text: Str {
@@ -21,6 +22,12 @@ pub table Piece | text: Str {
   notes         | "## Notes"
   tip           | "Tip: it keeps for a week in the fridge, or for three months if you wrap it and freeze it."
   links         | "More ideas:\n- 10 Ways With Eggs\n- 3 Bean Chili"
+  fractions     | "- 3/4 cup walnuts, toasted until they smell sweet and then cut into 1/4-inch bits"
+  odd_fraction  | "- 1/2 + 1/4 cup milk"
+  half_title    | "## 1/2 Hour Fudge\nCook time: 1/2 hour"
+  half_part     | "For 1/2 of the filling:"
+  half_step     | "Stir in 1/2 cup of the stock."
+  half_tip      | "Tip: you can freeze it in 1/2 cup portions."
 }
 
 type Pieces = List<Piece> where it.size <= 12
@@ -61,6 +68,12 @@ pub fn lines_of(recipe: Card) -> List<(Role, Block)> {
   }
 
   lines
+}
+
+// The words that a card prints of an ingredient. It knows only the fractions of the pieces above.
+pub fn in_style(line: Str, fractions: FractionStyle) -> Text {
+  if fractions is :as_typed { return line }
+  line.replace("1/2", "½").replace("1/4", "¼").replace("3/4", "¾")
 }
 
 pub fn numbers_of(line: Block) -> Text {

@@ -280,7 +280,7 @@ test "with nothing to correct, a post's report is the same" (jumble: Jumble) {
   set_time_limit(120s)
   (before, after) = (report.of("a.md", jumble.source()), corrected(jumble.source(), ""))
   expect after.blocks == before.blocks
-  expect text_card.render([after]) == text_card.render([before])
+  expect text_card.render([after], :as_typed) == text_card.render([before], :as_typed)
 }
 
 test "confirming a line of story costs no other block its doubt, and adds none" (

@@ -4,6 +4,7 @@ import unicode
 import unicode/wrapping
 import ./block { Block }
 import ./card { Card }
+import ./fraction_style { FractionStyle }
 import ./headings { Section }
 import ./ingredient
 import ./report { Report }
@@ -16,12 +17,14 @@ const max_quantity_width = 24
 
 const max_quote_width = 66
 
-pub fn render(reports: [Report]) -> Text { reports.filter_map(render_post).join("\n") }
+pub fn render(reports: [Report], fractions: FractionStyle) -> Text {
+  reports.filter_map(post => render_post(post, fractions)).join("\n")
+}
 
-fn render_post(post: Report) -> Text? {
+fn render_post(post: Report, fractions: FractionStyle) -> Text? {
   if post.cards.is_empty() { return none }
 
-  var page = source_row(post) + post.cards.map(render_card).join("\n")
+  var page = source_row(post) + post.cards.map(recipe => render_card(recipe, fractions)).join("\n")
   if not post.doubts.is_empty() { page.add("\nDoubtful choices\n") }
   for doubt in post.doubts {
     page.add(row(doubt.block, "", quote(doubt.block)) + wrapped("", "  ", doubt.explanation))
@@ -53,7 +56,7 @@ fn source_row(post: Report) -> Text { "From {printf.replace_control_chars(post.n
 
 fn quote(source: Block) -> Text { "\"{unicode.truncate(source.text, max_quote_width)}\"" }
 
-fn render_card(recipe: Card) -> Text {
+fn render_card(recipe: Card, fractions: FractionStyle) -> Text {
   var page = if recipe.title is some(title) {
     row(title, "", title.text)
   } else {
@@ -61,11 +64,11 @@ fn render_card(recipe: Card) -> Text {
   }
 
   for detail in recipe.details { page.add(row(detail, "", detail.text)) }
-  for section in Section.all { page.add(render_section(recipe, section)) }
+  for section in Section.all { page.add(render_section(recipe, section, fractions)) }
   page
 }
 
-fn render_section(recipe: Card, section: Section) -> Text {
+fn render_section(recipe: Card, section: Section, fractions: FractionStyle) -> Text {
   groups = recipe.groups(section)
   if groups.is_empty() { return "" }
 
@@ -73,7 +76,7 @@ fn render_section(recipe: Card, section: Section) -> Text {
   for group in groups {
     if group.heading is some(heading) { page.add(row(heading, "", heading.text.trim_suffix(":"))) }
     match section {
-      :ingredients => page.add(render_ingredients(group.lines))
+      :ingredients => page.add(render_ingredients(group.lines, fractions))
       :steps => for line in group.lines {
         step += 1
         page.add(row(line, "  {step}. ", line.text))
@@ -86,8 +89,8 @@ fn render_section(recipe: Card, section: Section) -> Text {
 }
 
 // The words stay in the author's order, since a cup of sifted flour isn't a cup of flour, sifted.
-fn render_ingredients(lines: [Block]) -> Text {
-  parts = lines.map(line => ingredient.split(line.text))
+fn render_ingredients(lines: [Block], fractions: FractionStyle) -> Text {
+  parts = lines.map(line => fraction_style.columns(line.text, fractions))
   var width = 0, page = ""
   for part in parts {
     needed = unicode.display_width(part.lead)

@@ -1,4 +1,4 @@
-import ./printed_posts { Posts, lines_of, numbers_of, reports }
+import ./printed_posts { Posts, in_style, lines_of, numbers_of, reports }
 
 // Reads a page as "numbers|words" for each row, with wrapped rows joined up again.
 fn read_back(page: Str) -> List<Text> {
@@ -27,7 +27,7 @@ fn in_columns(line: Str) -> Text {
   "{line[..size].trim()} {line[size..].trim()}".trim()
 }
 
-fn rows_of(recipe: Card) -> List<Text> {
+fn rows_of(recipe: Card, fractions: FractionStyle) -> List<Text> {
   var rows: List<Text> = if recipe.title is none { ["|Recipe"] } else { [] }
   var step = 0, section = ""
   lines = lines_of(recipe)
@@ -44,7 +44,7 @@ fn rows_of(recipe: Card) -> List<Text> {
     if role is :step { step += 1 }
     words: Text = match role {
       :heading => line.text.trim_suffix(":")
-      :ingredient => in_columns(line.text)
+      :ingredient => in_style(in_columns(line.text), fractions)
       :step => "{step}. {line.text}"
       :note => "- {line.text}"
       else => line.text
@@ -58,11 +58,12 @@ fn rows_of(recipe: Card) -> List<Text> {
 
 test "a text card has every line and every doubt, with its words and line numbers" (posts: Posts) {
   found = reports(posts)
+  fractions = each(FractionStyle.all)
   var expected = List<Text>()
   for post in found {
     if post.cards.is_empty() { continue }
     expected.push("From {post.name}")
-    expected.append(post.cards.flat_map(rows_of))
+    expected.append(post.cards.flat_map(recipe => rows_of(recipe, fractions)))
     if not post.doubts.is_empty() { expected.push("Doubtful choices") }
     for doubt in post.doubts {
       start = unicode.truncate(doubt.block.text, 66)
@@ -70,5 +71,5 @@ test "a text card has every line and every doubt, with its words and line number
     }
   }
 
-  expect read_back(render(found)) == expected
+  expect read_back(render(found, fractions)) == expected
 }

@@ -21,12 +21,15 @@ expect_text() {
 printf '2 slices bread\n1/3 tbsp butter\n\nToast the bread.\n' > toast.md
 expect_exit 0 "$PROGRAM" toast.md
 expect_text out '2 |   1/3 tbsp  butter'
+expect_exit 0 "$PROGRAM" toast.md --neat-fractions
+expect_text out '2 |   ⅓ tbsp    butter'
 
 expect_exit 2 "$PROGRAM" missing
 expect_text err 'no such file or folder'
 
 expect_exit 0 "$PROGRAM" --help
 expect_text out usage
+expect_text out --neat-fractions
 
 # A post is unchanged even if its card's name is a link to it.
 cp toast.md original
