@@ -447,3 +447,7 @@ pub fn skip_phrase(text: Str, phrase: Str) -> Str? {
   var ahead = rest
   if ahead.next_char() is some(next) and unicode.is_letter(next) { none } else { rest }
 }
+
+pub fn is_numeral(character: Char) -> Bool {
+  unicode.category(character) is :decimal_number | :other_number
+}

@@ -58,7 +58,7 @@ fn tidied(line: Block, text: Str) -> Block {
 
 fn is_time_or_food(phrase: Str) -> Bool {
   (_, start) = unicode.split_prefix_where(phrase, character => {
-    not unicode.is_letter(character) and not ingredient.is_numeral(character)
+    not unicode.is_letter(character) and not amount.is_numeral(character)
   })
 
   starts_with_time(start) or is_amount_of_food(start)

@@ -2,7 +2,7 @@
 // labels, doubts and corrections all go by the post's own words.
 import unicode
 import ./amount
-import ./ingredient { is_numeral }
+import ./ingredient
 
 pub type FractionStyle = as_typed | neat
 
@@ -70,7 +70,7 @@ data Span { start: Size, end: Size }
 fn numbers_in(line: Str) -> List<Span> {
   var numbers = List<Span>(), rest = line
   loop {
-    number = unicode.split_prefix_where(rest, character => not is_numeral(character)).1
+    number = unicode.split_prefix_where(rest, character => not amount.is_numeral(character)).1
     if number == "" { return numbers }
     rest = after_number(number)
     numbers.push(Span { start: line.size - number.size, end: line.size - rest.size })
@@ -80,11 +80,11 @@ fn numbers_in(line: Str) -> List<Span> {
 fn after_number(text: Str) -> Str {
   var next = text
   loop {
-    rest = unicode.split_prefix_where(next, is_numeral).1
+    rest = unicode.split_prefix_where(next, amount.is_numeral).1
     next = rest
     mark = next.next_char() else return rest
     var ahead = next
-    has_more = ahead.next_char() is some(character) and is_numeral(character)
+    has_more = ahead.next_char() is some(character) and amount.is_numeral(character)
     if not has_more or not (mark is '.' | ',' or amount.is_slash(mark)) { return rest }
   }
 }

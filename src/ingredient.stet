@@ -110,7 +110,8 @@ fn split_amount_first(line: Str) -> Ingredient? {
 fn split_amount_later(line: Str) -> Ingredient? {
   claim if result is some(parts) { parts.lead == "" and parts.rest == line }
 
-  (before, from_number) = unicode.split_prefix_where(line, character => not is_numeral(character))
+  (before, from_number) =
+    unicode.split_prefix_where(line, character => not amount.is_numeral(character))
   if line.cut_text(" of ") is (part, some(source))
       and part.size < before.size
       and words.of(part).any(word => word is "juice" | "zest" | "seeds" | "peel" | "rind")
@@ -263,13 +264,10 @@ fn joined(first: Str, second: Str) -> Text {
   [tidy(first), tidy(second)].filter(part => part != "").join(", ")
 }
 
-pub fn is_numeral(character: Char) -> Bool {
-  unicode.category(character) is :decimal_number | :other_number
-}
-
 fn has_stray_number(food: Str) -> Bool {
-  food.words()
-    .any(word => word != "00" and not word.ends_with("%") and word.char_list().any(is_numeral))
+  food.words().any(
+    word => word != "00" and not word.ends_with("%") and word.char_list().any(amount.is_numeral)
+  )
 }
 
 const number_endings = Vocabulary.with_plurals("""

@@ -1,6 +1,7 @@
 // Decides which number in an ingredient line says how much to use, and which is a package's size.
 part quantity_specs
 
+import unicode
 import ./amount { Amount }
 import ./fraction { Fraction, is_sum }
 import ./terms { Link, Measure, Term, is_next }
@@ -251,6 +252,47 @@ fn separate_count_from_size(edit found: List<Term>, text: Str) -> Bool {
   }
 
   true
+}
+
+// Returns the offset of each count that looks like part of its package's size, anywhere in a line,
+// as the 2 of "spinach (2 1/2 lb bags)" does. The lengths of "2 1/2-inch pieces" aren't packages.
+pub fn hidden_counts(line: Str) -> Set<Size> {
+  var counts = Set<Size>(), rest = line
+  while rest != "" {
+    cut = if amount.read(rest) is none { List<Term>() } else { terms.read(rest) }
+    for at in 0..cut.size {
+      // In "2 (3 1/2 oz) packages", the count has been given.
+      if at > 0 and cut[at - 1].value is :number(_) { continue }
+      size = size_at(cut, at) else continue
+      if size.unit.is_length() or not starts_with_count(cut[at..], rest) { continue }
+      after_previous = rest[(cut.get(at - 1)?.end else 0)..]
+      counts.add(line.size - span(after_previous, size.amount).size)
+    }
+
+    rest = if cut.last() is some(last) { rest[last.end..] } else { after_word(rest) }
+  }
+
+  counts
+}
+
+// Whether the first of `cut` is two numbers, a count and a size. Three terms are enough to tell.
+fn starts_with_count(cut: [Term], text: Str) -> Bool {
+  var found = copy cut.first_items(3)
+  bring_container_forward(edit found)
+  separate_count_from_size(edit found, text) and found[0].value is :number(_)
+}
+
+// Skips a word, a run of numerals and slashes, or else one character.
+fn after_word(text: Str) -> Str {
+  var rest = text
+  first = rest.next_char() else return rest
+  if unicode.is_letter(first) { return unicode.split_prefix_where(rest, unicode.is_letter).1 }
+  if not is_in_fraction(first) { return rest }
+  unicode.split_prefix_where(rest, is_in_fraction).1
+}
+
+fn is_in_fraction(character: Char) -> Bool {
+  amount.is_numeral(character) or amount.is_slash(character)
 }
 
 // "One 1/4 oz packet" is a count and a size, but "one 1/2 cups" is a mixed number. Returns true if

@@ -95,3 +95,22 @@ test "a package size is never the count, however it's written" (cans: u8, ounces
 
   expect summary("{weight} can beans") == "- can of {size} ounce"
 }
+
+// Shows the line from each hidden count on.
+fn from_hidden_counts(line: Str) -> Text {
+  hidden_counts(line).keys().map(at => Text(line[at..])).join("|")
+}
+
+test from_hidden_counts {
+  "2 1/2 lb bags"                        => "2 1/2 lb bags"
+  "Épinards: 2-½ lb (225 g) bags"        => "2-½ lb (225 g) bags"
+  "1 lb (2 1/2 lb bags) spinach"         => "2 1/2 lb bags) spinach"
+  "kale, 3 1/4 lb bags or 2 3/8 lb tubs" => "3 1/4 lb bags or 2 3/8 lb tubs|2 3/8 lb tubs"
+  "2 1/2 lb spinach"                     => ""
+  "2 1/2 lb bag"                         => ""
+  "14 1/2 oz cans"                       => ""
+  "2 small (3 1/2 oz) packages"          => ""
+  "potatoes (two 2 1/2 lb bags)"         => ""
+  "cut into 2 1/2-inch pieces"           => ""
+  ""                                     => ""
+}
