@@ -2,7 +2,8 @@
 // labels, doubts and corrections all go by the post's own words.
 import unicode
 import ./amount
-import ./ingredient
+import ./ingredient { Ingredient }
+import ./quantity
 
 pub type FractionStyle = as_typed | neat
 
@@ -14,7 +15,7 @@ pub fn columns(line: Str, style: FractionStyle) -> Columns {
   parts = ingredient.split(line)
   if style is :as_typed { return Columns { lead: parts.lead, rest: parts.rest } }
 
-  changes = find_changes(line)
+  changes = find_changes(line, parts)
   Columns {
     lead: apply(changes, line, 0, parts.lead.size),
     rest: apply(changes, line, parts.lead.size, line.size),
@@ -38,19 +39,73 @@ fn Glyph.is_typed_as(self, number: Str) -> Bool {
     or number.strip_prefix(@above)?.strip_suffix(@below) is some("/" | "\u{2044}")
 }
 
-// The bytes of a line from `start` up to `end` are printed as `glyph`.
+// The bytes of a line from `start` up to `end` are printed as `glyph`. They're a fraction, after
+// any joint that ties it to a whole number.
 data Change { start: Size, end: Size, glyph: Glyph }
 
-fn find_changes(line: Str) -> List<Change> {
+fn find_changes(line: Str, parts: Ingredient) -> List<Change> {
+  numbers = numbers_in(line)
+  counts = counts_in(line, numbers, parts)
   var changes = List<Change>()
-  for number in numbers_in(line) {
+  for at, number in numbers {
     glyph =
       Glyph.all.first_where(one => one.is_typed_as(line[number.start..number.end])) else continue
-    changes.push(Change { start: number.start, end: number.end, glyph })
+    start = if numbers.get(at - 1) is some(whole)
+        and not counts.has(whole.start)
+        and is_mixed_number(line, whole, number) {
+      whole.end
+    } else {
+      number.start
+    }
+
+    changes.push(Change { start, end: number.end, glyph })
   }
 
   changes
 }
+
+// Returns where each count starts. Closed up, the two bags of "2 1/2 lb bags" would be 2½ lb bags.
+fn counts_in(line: Str, numbers: [Span], parts: Ingredient) -> Set<Size> {
+  var counts = quantity.hidden_counts(line)
+  if numbers.first() is some(first)
+      and parts.quantity.amount?.written == line[first.start..first.end] {
+    counts.add(first.start)
+  }
+
+  counts
+}
+
+fn is_mixed_number(line: Str, whole: Span, share: Span) -> Bool {
+  before = line[..whole.start]
+  digits = line[whole.start..whole.end]
+  joint = line[whole.end..share.start]
+  digits.parse_digits(10) is not none
+    and not digits.starts_with("0")
+    and amount.is_mixed_number_joint(joint)
+    and not is_end_of_number(before)
+    and not is_end_of_name(before, joint)
+}
+
+// Whether digits after `before` end a number, as in the ranges ".25-1/2" and "1 / 4-1/2".
+fn is_end_of_number(before: Str) -> Bool {
+  if before.strip_suffix(".") is some(earlier) {
+    return last_char(earlier) is none | some(' ' | '(' | '-' | '–')
+  }
+
+  (above, slashes) = unicode.split_suffix_where(before.trim_end(), amount.is_slash)
+  slashes != "" and above.trim_end().bytes is [.., '0'..='9']
+}
+
+// Whether digits after `before` end a name, as in "V8 1/2 cup" and "Pimm's No. 1 - 1/2 cup".
+fn is_end_of_name(before: Str, joint: Str) -> Bool {
+  is_set_off = joint is " - " | " – "
+  last = last_char(if is_set_off { before.trim_end_chars(ascii_set(" .")) } else { before })
+    else return false
+  last != 'x' and unicode.is_letter(last)  // The x of "9x13 1/2" means "by".
+}
+
+// No character takes more than four bytes.
+fn last_char(text: Str) -> Char? { text.last_bytes(4).char_list().last() }
 
 // Returns `line` from `start` up to `end`, with the changes that lie within that.
 fn apply(changes: [Change], line: Str, start: Size, end: Size) -> Text {
