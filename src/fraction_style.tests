@@ -1,3 +1,5 @@
+import ./fraction { Fraction }
+
 // Shows a line's two columns in the neat style.
 fn neat(line: Str) -> Text {
   printed = columns(line, :neat)
@@ -107,4 +109,118 @@ test "a size that's a mixed number is closed up" {
   expect neat("2 2 1/2 lb bags potatoes") == "2 2½ lb bags| potatoes"
   expect neat("2 (3 1/2 oz) packages pudding") == "2 (3½ oz) packages| pudding"
   expect neat("2 1/2 lb bags kale, in 2 1/2 cups water") == "2 ½ lb bags| kale, in 2½ cups water"
+}
+
+fn neat_line(line: Str) -> Text {
+  printed = columns(line, :neat)
+  printed.lead + printed.rest
+}
+
+table Numeral | typed: Str {
+  zero        | "0"
+  one         | "1"
+  two         | "2"
+  fourteen    | "14"
+  decimal     | "1.5"
+  point       | ".25"
+  word        | "two"
+  half        | "1/2"
+  quarters    | "3\u{2044}4"
+  third       | "⅓"
+  sixteenth   | "1/16"
+  improper    | "11/2"
+}
+
+table Gap | typed: Str {
+  space   | " "
+  hyphen  | "-"
+  dash    | " – "
+  joined  | " and "
+  up_to   | " to "
+  times   | " x "
+  bracket | " ("
+}
+
+table Ending | typed: Str {
+  bare       | ""
+  cups       | " cups"
+  bag        | " lb bag"
+  bags       | " lb bags"
+  cans       | " oz) cans"
+  packets    | "-ounce packets"
+  metric     | " lb (225 g) bags"
+  slices     | "-inch slices"
+}
+
+type MoreNumerals = List<(Gap, Numeral)> where it.size <= 3
+
+// The value of each number or range, from left to right.
+fn amounts_in(line: Str) -> List<Text> {
+  var found = List<Text>(), rest = line
+  while rest != "" {
+    if amount.read(rest) is some((number, after)) {
+      found.push("{number}")
+      rest = after
+    } else {
+      _ = rest.next_char()
+    }
+  }
+
+  found
+}
+
+// The values that a line is read as, without their spelling.
+fn values_in(line: Str) -> Text {
+  parts = ingredient.split(line)
+  Ingredient { ..parts, food: "", preparation: "" }.text()
+}
+
+// To a cook, "2½ lb bags" has one number. The reader may find two, but never does in "2+½".
+fn as_a_cook_reads(printed: Str) -> Text {
+  var spelled = ""
+  for character in printed.chars {
+    if character is '½' | '¾' | '⅓' and spelled.bytes is [.., '0'..='9'] { spelled.add("+") }
+    spelled.push_char(character)
+  }
+
+  spelled
+}
+
+test "a neat line is read as the same amount and the same size" (
+  first: Numeral,
+  more: MoreNumerals,
+) {
+  numbers = first.typed + more.map(((gap, numeral)) => gap.typed + numeral.typed).join("")
+  for ending in Ending.all {
+    for line in ["{numbers}{ending.typed} kale", "Kale: {numbers}{ending.typed}"] {
+      printed = neat_line(line)
+      expect amounts_in(printed) == amounts_in(line)
+
+      // With a word fewer before "bag", the reader may suspect a misspelled unit, and give up.
+      is_unread = ending is :bag and ingredient.split(printed).quantity == quantity.Quantity {}
+      if not is_unread {
+        expect values_in(as_a_cook_reads(printed)) == values_in(line)
+      }
+    }
+  }
+}
+
+test "no digit runs into a fraction unless they're one amount" (whole: u8, ending: Ending) {
+  line = "{whole}{each(" ", "-")}1/2{ending.typed} kale"
+  read = ingredient.split(line).quantity
+  is_count = read.amount?.low == Fraction.whole(whole)
+  expect neat_line(line).starts_with("{whole}½") == (whole > 0 and not is_count)
+}
+
+// What's left of a line once its fractions are spelled out, and anything like a joint is dropped.
+fn without_joints(line: Str) -> Text {
+  plain = unicode.nfkd(line).lower_ascii().replace("\u{2044}", "/").replace("and", "")
+  unicode
+    .split_where(plain, mark => mark.is_space() or mark is '-' | '\u{2010}' | '–' | '&' | '+')
+    .join("")
+}
+
+test "whatever is around them, no digit or word is lost" (pieces: List<(Text, Gap, Numeral)>) {
+  line = pieces.map(((words, gap, numeral)) => words + gap.typed + numeral.typed).join("")
+  expect without_joints(neat_line(line)) == without_joints(line)
 }

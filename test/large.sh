@@ -67,3 +67,18 @@ for _ in $(seq 4); do cat posts/*; done > long.md
 timeout 60 "$PROGRAM" long.md links.md -c fixes > printed
 [ "$(grep -c '| We were late' printed)" -eq 2000 ]
 [ "$(grep -c 'is left out' printed)" -eq 1 ]
+
+# Nor do neat fractions, in endless lines of them.
+{
+  printf '## Fudge\n- 2 eggs\n'
+  for piece in '1 1/2 ' '2 1/2 lb bags, ' 'kale 1 1/2 ' '½/' 'a '; do
+    printf -- '- 1 cup sugar '
+    yes "$piece" | head -n 50000 | tr -d '\n'
+    echo
+  done
+  printf '\nBoil the sugar.\n'
+} > fractions.md
+printf 'post: fractions.md\ningredient: 2 eggs\nthrough: 1 cup sugar a a...\n' > fixes
+timeout 60 "$PROGRAM" fractions.md -c fixes -f html --neat-fractions > printed
+[ "$(grep -o '1½' printed | wc -l)" -eq 100000 ]
+[ "$(grep -o '2 ½ lb' printed | wc -l)" -eq 50000 ]
