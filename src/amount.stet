@@ -118,7 +118,7 @@ const mixed_number_joints: List<Text> = [
 ]
 
 // Whether `text` may come between the whole number and the fraction of a mixed number.
-pub fn is_mixed_number_joint(text: Str) -> Bool {
+pub fn is_mixed_number_joint(text: [u8]) -> Bool {
   mixed_number_joints.any(joint => text.trim().equals_no_case_ascii(joint))
 }
 

@@ -11,6 +11,8 @@ pub type FractionStyle = as_typed | neat
 pub data Columns { lead: Text, rest: Text }
 
 pub fn columns(line: Str, style: FractionStyle) -> Columns {
+  claim if style is :as_typed { result.lead.bytes + result.rest.bytes == line.bytes }
+
   // The line is split as it was typed, so that both styles have the same words in each column.
   parts = ingredient.split(line)
   if style is :as_typed { return Columns { lead: parts.lead, rest: parts.rest } }
@@ -34,20 +36,46 @@ table Glyph     | above: Str | below: Str | character: Str {
   seven_eighths | "7"        | "8"        | "⅞"
 }
 
+spec fn spells(number: [u8], glyph: Glyph) -> Bool {
+  number == glyph.character.bytes
+    or number == glyph.above.bytes + "/".bytes + glyph.below.bytes
+    or number == glyph.above.bytes + "\u{2044}".bytes + glyph.below.bytes
+}
+
 fn Glyph.is_typed_as(self, number: Str) -> Bool {
+  claim if result { spells(number, self) }
+
   number == @character
     or number.strip_prefix(@above)?.strip_suffix(@below) is some("/" | "\u{2044}")
 }
 
-// The bytes of a line from `start` up to `end` are printed as `glyph`. They're a fraction, after
-// any joint that ties it to a whole number.
-data Change { start: Size, end: Size, glyph: Glyph }
+// The bytes of a line from `start` up to `end` are printed as `glyph`. Any before `fraction_start`
+// are the joint that ties the fraction to a whole number.
+data Change { start: Size, fraction_start: Size, end: Size, glyph: Glyph }
+
+spec fn is_joint(line: Str, start: Size, end: Size) -> Bool {
+  start <= end <= line.size and amount.is_mixed_number_joint(line.bytes[start..end])
+}
 
 fn find_changes(line: Str, parts: Ingredient) -> List<Change> {
+  // A character only stands for the fraction that was typed there.
+  claim every change in result {
+    spells(line.bytes[change.fraction_start..change.end], change.glyph)
+  }
+
+  // Nothing else is dropped but a mixed number's joint.
+  claim every change in result {
+    change.start == change.fraction_start or is_joint(line, change.start, change.fraction_start)
+  }
+
   numbers = numbers_in(line)
   counts = counts_in(line, numbers, parts)
   var changes = List<Change>()
   for at, number in numbers {
+    invariant every change in changes {
+      change.start == change.fraction_start or is_joint(line, change.start, change.fraction_start)
+    }
+
     glyph =
       Glyph.all.first_where(one => one.is_typed_as(line[number.start..number.end])) else continue
     start = if numbers.get(at - 1) is some(whole)
@@ -58,7 +86,7 @@ fn find_changes(line: Str, parts: Ingredient) -> List<Change> {
       number.start
     }
 
-    changes.push(Change { start, end: number.end, glyph })
+    changes.push(Change { start, fraction_start: number.start, end: number.end, glyph })
   }
 
   changes
@@ -76,6 +104,8 @@ fn counts_in(line: Str, numbers: [Span], parts: Ingredient) -> Set<Size> {
 }
 
 fn is_mixed_number(line: Str, whole: Span, share: Span) -> Bool {
+  claim if result { is_joint(line, whole.end, share.start) }
+
   before = line[..whole.start]
   digits = line[whole.start..whole.end]
   joint = line[whole.end..share.start]
