@@ -68,4 +68,5 @@
 - `--neat-fractions` leaves a fraction that's part of a longer number, as in "11/2", "1/25" and "3/4/2011". It also leaves one with spaces around its slash, with another kind of slash or in raised digits. Letters after a fraction stay, so "1/3rd" is "⅓rd".
 - It closes up a mixed number with any joint that an amount may have, so "1 & 1/2", "1 + 1/2" and "1 - 1/2" are "1½" too.
 - It doesn't join a fraction to a number in words, a decimal, another fraction, a zero or the end of a name. So "1/4-1/2" is "¼-½", "0-1/2" is "0-½", and the numbers of "V8 1/2 cup" and "Pimm's No. 1 - 1/2 cup" stay apart.
-- A count stays apart from a package's size wherever they are in the line, as in "1 lb spinach (2 ½ lb bags)". A length is closed up, as in "cut into 2½-inch pieces", unless the line's own amount could be a count or a size.
+- A count stays apart from a package's size wherever they are in the line, as in "1 lb spinach (2 ½ lb bags)". A length is closed up, as in "cut into 2½-inch pieces", unless it's read as the line's own count and size, as in "2 ½-inch slices ginger".
+- A line's first number also stays apart from a hyphenated size if it's over one and the food is plural, as in "4 ½-pound lobsters". "3½-pound roast" and "2½ tsp cloves" are closed up.

@@ -4,6 +4,7 @@ import unicode
 import ./amount
 import ./ingredient { Ingredient }
 import ./quantity
+import ./words
 
 pub type FractionStyle = as_typed | neat
 
@@ -95,12 +96,22 @@ fn find_changes(line: Str, parts: Ingredient) -> List<Change> {
 // Returns where each count starts. Closed up, the two bags of "2 1/2 lb bags" would be 2½ lb bags.
 fn counts_in(line: Str, numbers: [Span], parts: Ingredient) -> Set<Size> {
   var counts = quantity.hidden_counts(line)
-  if numbers.first() is some(first)
-      and parts.quantity.amount?.written == line[first.start..first.end] {
-    counts.add(first.start)
-  }
-
+  [first, second, ..] = numbers else return counts
+  is_read_as_count = parts.puzzle == :count_or_size
+    and parts.quantity.amount?.written == line[first.start..first.end]
+  if is_read_as_count or may_be_unread_count(line, first, second, parts) { counts.add(first.start) }
   counts
+}
+
+// No count is read in "4 1/2-inch-thick pork chops", but the plural says that there may be one.
+fn may_be_unread_count(line: Str, first: Span, second: Span, parts: Ingredient) -> Bool {
+  parts.quantity.amount is none
+    and parts.quantity.unit is none
+    and first.start == 0
+    and line[..first.end] != "1"
+    and line[first.end..second.start] == " "
+    and line[second.end..].starts_with("-")
+    and words.of(parts.food).any(word => word.ends_with("s") and not word.ends_with("ss"))
 }
 
 fn is_mixed_number(line: Str, whole: Span, share: Span) -> Bool {

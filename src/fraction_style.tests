@@ -103,6 +103,21 @@ test "a count stays apart from its package's size" {
   expect neat("1 lb spinach (2 1/2 lb bags)") == "1 lb| spinach (2 ½ lb bags)"
 }
 
+test "a number that may count a plural food stays apart from its size" {
+  expect neat("4 1/2-inch-thick pork chops") == "|4 ½-inch-thick pork chops"
+  expect neat("4 1/2-pound lobsters") == "4 ½-pound| lobsters"
+  expect neat("4-1/2-pound lobsters") == "4½-pound| lobsters"
+  expect neat("1 1/2-inch-thick pork chops") == "|1½-inch-thick pork chops"
+  expect neat("3 1/2-pound boneless roast") == "3½-pound| boneless roast"
+  expect neat("14 1/2-ounce can tomatoes") == "14½-ounce can| tomatoes"
+  expect neat("2 1/2 lb potatoes") == "2½ lb| potatoes"
+}
+
+test "cloves are only counted if they're garlic" {
+  expect neat("2 1/2 tsp whole cloves") == "2½ tsp whole cloves|"
+  expect neat("2 1/2 oz cloves garlic") == "2 ½ oz cloves| garlic"
+}
+
 test "a size that's a mixed number is closed up" {
   expect neat("10 3/4 oz can soup") == "10¾ oz can| soup"
   expect neat("14 1/2 oz cans tomatoes") == "14½ oz cans| tomatoes"

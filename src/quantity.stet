@@ -276,10 +276,13 @@ pub fn hidden_counts(line: Str) -> Set<Size> {
 }
 
 // Whether the first of `cut` is two numbers, a count and a size. Three terms are enough to tell.
+// The cloves of "2 1/2 tsp cloves" are the spice, and aren't counted.
 fn starts_with_count(cut: [Term], text: Str) -> Bool {
   var found = copy cut.first_items(3)
   bring_container_forward(edit found)
-  separate_count_from_size(edit found, text) and found[0].value is :number(_)
+  counted_unit_at(found, 1) != :clove
+    and separate_count_from_size(edit found, text)
+    and found[0].value is :number(_)
 }
 
 // Skips a word, a run of numerals and slashes, or else one character.
