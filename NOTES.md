@@ -1,7 +1,7 @@
 # Notes
 
 ## Open questions
-- Should `--neat-fractions` close up "2 1/2 lb bags"? It looks like a mixed number, but it's read as two bags of 1/2 lb, and "2½ lb bags" would lose that count, against rules 1 and 2. So it's printed as "2 ½ lb bags".
+- Should `--neat-fractions` close up "2 1/2 lb bags"? It looks like a mixed number, but it's read as two bags of 1/2 lb, and "2½ lb bags" would lose that count, against rules 1 and 2. So it's printed as "2 ½ lb bags", and "4 1/2-pound lobsters" stays apart too.
 
 ## Rules that must always hold
 1. An amount is exactly what I wrote. A third never becomes 0.33, and a range keeps both ends.
