@@ -43,7 +43,7 @@ fn rows_of(recipe: Card, fractions: FractionStyle) -> List<Text> {
     section = next_section
     if role is :step { step += 1 }
     words: Text = match role {
-      :heading => line.text.trim_suffix(":")
+      :heading => line.text.trim_suffix(":").trim_end()
       :ingredient => in_style(in_columns(line.text), fractions)
       :step => "{step}. {line.text}"
       :note => "- {line.text}"
@@ -72,4 +72,9 @@ test "a text card has every line and every doubt, with its words and line number
   }
 
   expect read_back(render(found, fractions)) == expected
+}
+
+test "a heading loses its colon, and any space before that" {
+  found = report.of("a.md", "- 3 leeks\n- 1 l stock\n\nBoil the leeks :\n2 egg\n")
+  expect render([found], :as_typed).contains("4 | Boil the leeks\n")
 }
