@@ -1551,3 +1551,81 @@ test "--neat-fractions changes nothing in JSON" with scenarios {
     expect run_command("rice.md -f json --neat-fractions") == CommandResult { stdout }
   })
 }
+
+test "bold instructions with nothing under them are steps" with scenarios {
+  check_card(
+    "bread.md",
+    """
+      # Bread
+
+      ## Ingredients
+
+      - 2 cups flour
+      - 1 cup water
+
+      ## Method
+
+      Mix the flour and water.
+
+      **Let rise for 2 hours**
+
+      **Add 2 eggs**
+
+      **Shape into a loaf**
+
+      Bake for 40 minutes.
+
+      """,
+    """
+      From bread.md
+            1 | Bread
+              |
+              | INGREDIENTS
+            5 |   2 cups  flour
+            6 |   1 cup   water
+              |
+              | STEPS
+           10 |   1. Mix the flour and water.
+           12 |   2. Let rise for 2 hours
+           14 |   3. Add 2 eggs
+           16 | Shape into a loaf
+           18 |   4. Bake for 40 minutes.
+
+      """,
+  )
+}
+
+test "a numbered item between two steps is a step" with scenarios {
+  check_card(
+    "bread.md",
+    """
+      # Bread
+
+      ## Ingredients
+
+      - 2 cups flour
+      - 1 cup water
+
+      ## Method
+
+      1. Mix the flour and water.
+      2. Above all, do not open the oven door.
+      3. Bake until golden.
+
+      """,
+    """
+      From bread.md
+            1 | Bread
+              |
+              | INGREDIENTS
+            5 |   2 cups  flour
+            6 |   1 cup   water
+              |
+              | STEPS
+           10 |   1. Mix the flour and water.
+           11 |   2. Above all, do not open the oven door.
+           12 |   3. Bake until golden.
+
+      """,
+  )
+}
