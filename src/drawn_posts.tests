@@ -46,3 +46,23 @@ pub fn cards(found: Report) -> List<Text> {
     "{card.title?.text else "none"}: {card.entries.map(entry => entry.block.text).join(";")}"
   })
 }
+
+// Whether a card prints a line with these words, in any of its places.
+pub fn is_printed(text: Str, found: Report) -> Bool {
+  found.cards.any(card => card.lines().any(line => line.text == text))
+}
+
+pub fn steps_on(found: Report) -> List<Text> {
+  found.cards.flat_map(card => {
+    card.entries.filter(entry => entry.label is :step).map(entry => entry.block.text)
+  })
+}
+
+// Goes by a doubt's words, as the author would.
+pub fn is_doubted(at: Size, found: Report) -> Bool {
+  line = found.blocks[at].block
+  found.doubts.any(doubt => {
+    last = doubt.explanation.strip_prefix("From here to line ")?.cut(' ').0.to_int()
+    doubt.block == line or (last is some(end) and doubt.block.first_line <= line.first_line <= end)
+  })
+}

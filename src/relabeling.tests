@@ -1,5 +1,6 @@
 import ./corrected_posts { corrected, faults, layout }
-import ./report { Report }
+import ./drawn_posts { is_doubted }
+import ./report
 import ./text_card
 
 const rice =
@@ -209,15 +210,6 @@ fn line_for(start: Str, at: Size, blocks: [Labeled]) -> Text {
   text = blocks[at].block.text
   rank = blocks[..=at].count(found => found.block.text == text)
   "{start} {rank} of {blocks.count(found => found.block.text == text)}: {text}\n"
-}
-
-// Goes by a doubt's words, as the author would.
-fn is_doubted(at: Size, found: Report) -> Bool {
-  line = found.blocks[at].block
-  found.doubts.any(doubt => {
-    last = doubt.explanation.strip_prefix("From here to line ")?.cut(' ').0.to_int()
-    doubt.block == line or (last is some(end) and doubt.block.first_line <= line.first_line <= end)
-  })
 }
 
 type Fixes = List<(Role, u8, u8?)> where it.size <= 3

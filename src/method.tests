@@ -1,0 +1,136 @@
+import ./drawn_posts { is_doubted, is_printed, paragraphs, steps_on }
+import ./report
+
+const top = "# Bread\n\n## Ingredients\n\n- 2 cups flour\n- 1 cup water"
+const mix = "Mix the flour and water."
+const bake = "Bake until golden."
+
+// `is_order` is whether its wording alone shows that it's an instruction.
+table Step  | is_order: Bool | text: Str {
+  cooking   | true           | "Knead the dough"
+  one_word  | true           | "Serve"
+  adverb    | true           | "Cool completely"
+  everyday  | true           | "Let rise for 2 hours"
+  counted   | true           | "Add 2 eggs"
+  opener    | true           | "Now cover loosely"
+  baker     | true           | "Punch down the dough"
+  forbidden | true           | "Do not open the door"
+  timed     | false          | "40 minutes at 350°F"
+  heated    | false          | "Another 10 at 200C"
+  unknown   | false          | "Eat warm"
+  made_up   | false          | "Zorble onto a plate"
+  verbless  | false          | "Into the tin it goes"
+  personal  | false          | "Then we let it rest"
+}
+
+table Ending | text: Str {
+  nothing    | ""
+  notes      | "## Notes\n\nIt keeps for a week."
+  part       | "**Glaze**\n\n- 1 cup sugar\n- 1 tbsp milk\n\nWhisk the sugar and milk."
+  dish       | "## Fudge\n\n- 2 cups sugar\n- 4 oz chocolate\n\nMelt the sugar."
+  comments   | "## Comments\n\nLovely!"
+  footer     | "<footer>All rights reserved.</footer>"
+  story      | "My aunt was late."
+  links      | "- 10 Ways With Eggs\n- 3 Bean Chili"
+  tip        | "Tip: it keeps a week."
+}
+
+type Look = plain | bold | capitals
+
+table Look.words(self, text: Str) -> Text {
+  :capitals | _ => text.upper_ascii()
+  _         | _ => Text(text)
+}
+
+fn Look.source(self, text: Str) -> Text {
+  if self is :bold { "**{text}**" } else { @words(text) }
+}
+
+type Steps = List<(Step, Look)> where it.size <= 3
+
+// Steps go before, between and after two plain ones, with or without story below the middle ones.
+data Method {
+  has_heading: Bool,
+  first: Steps,
+  middle: Steps,
+  has_aside: Bool,
+  last: Steps,
+  ending: Ending,
+}
+
+fn Method.source(self, is_styled: Bool) -> Text {
+  runs = [@first, @middle, @last].map(steps => {
+    paragraphs(
+      steps.map(((step, look)) => (if is_styled { look } else { Look.plain }).source(step.text))
+    )
+  })
+
+  heading = if @has_heading { "## Method" } else { "" }
+  aside = if @has_aside { "My son dropped the camera." } else { "" }
+  paragraphs([top, heading, runs[0], mix, runs[1], aside, bake, runs[2], @ending.text])
+}
+
+test "a step that's put in bold or capitals stays on the card, or gets a doubt" (method: Method) {
+  set_time_limit(120s)
+  plain = report.of("a.md", method.source(is_styled: false))
+  styled = report.of("a.md", method.source(is_styled: true))
+  printed = styled.cards.flat_map(card => card.lines())
+  for at, was in plain.blocks {
+    line = styled.blocks[at].block
+    if was.label is :step and line != was.block {
+      expect printed.has(line) or is_doubted(at, styled)
+    }
+  }
+}
+
+test "after a step, each instruction with nothing under it is a step" (steps: Steps) {
+  set_time_limit(120s)
+  orders = steps.filter(((step, look)) => step.is_order and look is not :plain)
+  ending = each(Ending.nothing, :notes, :part, :dish, :comments, :footer)
+  lines = paragraphs(orders.map(((step, look)) => look.source(step.text)))
+  found = report.of("a.md", paragraphs([top, "## Method", mix, bake, lines, ending.text]))
+  expect steps_on(found).first_items(2 + orders.size)
+    == [Text(mix), Text(bake)] + orders.map(((step, look)) => look.words(step.text))
+}
+
+test "so is a heading of any level, less its number" {
+  step = each(Step.all.filter(step => step.is_order))
+  heading = each("# ", "### ", "### 3. ") + step.text
+  expect steps_on(report.of("a.md", paragraphs([top, mix, bake, heading])))
+    == [mix, bake, step.text]
+}
+
+test "after a step, a heading with a time or a temperature is on the card, or gets a doubt" {
+  text = each("40 minutes at 350°F", "Two hours in the fridge", "At 180C", "Gas mark 4")
+  heading = each("**@**", "### @", "# @").replace("@", text)
+  above = each("", "My son dropped the camera.")
+  found = report.of("a.md", paragraphs([top, mix, bake, above, heading, each(Ending.all).text]))
+  expect is_printed(text, found) or found.doubts.any(doubt => doubt.block.text == text)
+}
+
+// By its wording, each of these is something other than a step.
+table Item   | text: Str {
+  caption    | "Above all, do not open the oven door."
+  story      | "My aunt told me to visit the museum while I waited."
+  readers    | "Thanks to my readers for this trick."
+  ingredient | "2 cups flour"
+  note       | "Tip: a fork is fine."
+  heading    | "For the crust:"
+  section    | "Preparation"
+  yield      | "Makes 2 loaves"
+  link       | "Two days ago, feed the starter."
+}
+
+test "a numbered list keeps every item between two of its steps" (
+  items: List<Item>,
+  has_heading: Bool,
+) {
+  steps = [Text(mix)] + items.first_items(2).map(item => Text(item.text)) + [Text(bake)]
+  list = each(
+    List.filled_by(steps.size, at => "{at + 1}. {steps[at]}").join("\n"),
+    steps.map(step => "1. {step}").join("\n\n"),
+    "<ol>{steps.map(step => "<li>{step}<figcaption>Ta-da</figcaption>").join("")}</ol>",
+  )
+  found = report.of("a.md", paragraphs([top, if has_heading { "## Method" } else { "" }, list]))
+  expect steps_on(found) == steps
+}
