@@ -27,6 +27,7 @@ pub data Block {
   follows_photo: Bool = false,
   follows_blank: Bool = false,  // whether a reader sees a blank line above it
   aside_depth: Size = 0,        // how many elements around it may be sidebars or footers
+  number: Int = 0,              // in its list, if it's numbered
 }
 
 pub fn Block.is_list_item(self) -> Bool { @shape is :bullet | :numbered }
@@ -50,6 +51,7 @@ pub fn Block.tidy(edit self) {
     @text = Text(rest)
     @shape = :bullet
   } else if after_number(@text) is some(rest) {
+    @number = first_number(@text)
     @text = Text(rest)
     @shape = :numbered
   }
@@ -81,6 +83,12 @@ fn after_number(text: Str) -> Str? {
   if next.bytes is not ['.' | ')', ' ' | ')' | 'A'..='Z', ..] { return none }
   rest = after_punctuation(next)
   if starts_with_unit(rest) { none } else { rest }
+}
+
+fn first_number(marker: Str) -> Int {
+  from_digits = unicode.split_prefix_where(marker, character => not character.is_digit()).1
+  digits = unicode.split_prefix_where(from_digits, character => character.is_digit()).0
+  digits.to_int() else panic("a step's marker has a small number")
 }
 
 fn after_digits(text: Str) -> Str? {

@@ -23,7 +23,10 @@ pub fn join(cells: [Cell]) -> List<Block> {
 
       // A number out of turn may count likes, and shouldn't help story to pass for a step.
       is_in_turn = number == 1 or number - 1 == last_number
-      if is_in_turn and step.shape is :paragraph { step.shape = :numbered }
+      if is_in_turn and step.shape is :paragraph {
+        step = Block { ..step, shape: :numbered, number }
+      }
+
       blocks.push(step)
       last_number = number
       at += 2

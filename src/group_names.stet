@@ -69,8 +69,6 @@ fn reads_as_name(found: Labeled) -> Bool {
 }
 
 fn make_heading(edit found: Labeled) {
-  found.label = :heading
-  found.by_wording = :heading
-  found.margin = Int.max_value()
+  found.settle(:heading)
   found.clues.push(:heads_group)
 }

@@ -8,6 +8,7 @@ import ./clues { Clue, Label }
 import ./corrections { Line, Role }
 import ./evidence { Evidence, ruled_out }
 import ./group_names
+import ./method
 import ./neighbors
 
 // A block is `omitted` if it's left out for its place in the post, after it was labeled. An
@@ -39,6 +40,13 @@ pub fn Labeled.is_omitted(self) -> Bool { @fate is :omitted }
 pub fn Labeled.is_named(self) -> Bool { @mark is not none }
 
 pub fn Labeled.is_named_as(self, role: Role) -> Bool { @mark?.role == role }
+
+// Gives a block the label that its place leaves no doubt of.
+pub fn Labeled.settle(edit self, label: Label) {
+  @label = label
+  @by_wording = label
+  @margin = Int.max_value()
+}
 
 // Whether a correction made story or a heading of what was on a card as part of the recipe.
 pub fn Labeled.is_taken_off(self) -> Bool {
@@ -115,6 +123,7 @@ pub fn label_all(blocks: [Block]) -> List<Labeled> {
     }
   })
 
+  method.mark(edit labeled)
   group_names.mark(edit labeled)
   labeled
 }

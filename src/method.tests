@@ -134,3 +134,16 @@ test "a numbered list keeps every item between two of its steps" (
   found = report.of("a.md", paragraphs([top, if has_heading { "## Method" } else { "" }, list]))
   expect steps_on(found) == steps
 }
+
+test "an item isn't a step for being between two lists of steps" {
+  source = each(
+    "1. Preheat the oven.\n\n1. 2 cups flour\n2. 1 cup water\n\n1. {mix}",
+    "<ol><li>Preheat the oven.</ol><ol><li>2 cups flour<li>1 cup water</ol><ol><li>{mix}</ol>",
+  )
+  expect steps_on(report.of("a.md", source)) == ["Preheat the oven.", mix]
+}
+
+test "a list may go on in another element" {
+  source = "{top}\n\n<ol><li>{mix}<li>{Item.caption.text}</ol><ol start=3><li>{bake}</ol>"
+  expect steps_on(report.of("a.md", source)) == [mix, Item.caption.text, bake]
+}

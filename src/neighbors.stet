@@ -4,6 +4,7 @@ import ./clues { Clue }
 import ./evidence { Evidence }
 import ./headings
 import ./lexicon
+import ./numbered_lists
 import ./words
 
 pub fn add_clues(edit facts: [Evidence], blocks: [Block]) {
@@ -135,6 +136,14 @@ fn clue_under(known: Evidence, heading: Block, current: Clue?) -> Clue? {
 
 // A list is a run of bullets, of numbered items or of short lines.
 fn add_list_clues(edit facts: [Evidence], blocks: [Block]) {
+  // An item between two steps is one whatever its words, so they say nothing of its list.
+  var is_trip = facts.map(known => known.clues.has(:travel))
+  for list in numbered_lists.find(blocks) {
+    for at in numbered_lists.between_steps(list, item => surely_cooks(facts[item])) {
+      is_trip[at] = false
+    }
+  }
+
   var start = 0
   for end in 1..=blocks.size {
     is_same_list = end < blocks.size
@@ -145,11 +154,19 @@ fn add_list_clues(edit facts: [Evidence], blocks: [Block]) {
 
     if is_item(facts[start], blocks[start]) {
       is_for_part = start > 0 and headings.names_part(blocks[start - 1].text)
-      judge_list(edit facts[start..end], is_for_part)
+      judge_list(
+        edit facts[start..end],
+        is_for_part,
+        trips: is_trip[start..end].count(trip => trip),
+      )
     }
 
     start = end
   }
+}
+
+fn surely_cooks(known: Evidence) -> Bool {
+  known.clues.has(:cooking_order) and not known.clues.has(:figurative)
 }
 
 fn is_item(known: Evidence, block: Block) -> Bool {
@@ -157,9 +174,8 @@ fn is_item(known: Evidence, block: Block) -> Bool {
     and (block.is_list_item() or known.clues.has(:fragment) or known.has_amount())
 }
 
-fn judge_list(edit items: [Evidence], is_for_part: Bool) {
-  is_about_travel =
-    items.size > 1 and 3 * items.count(item => item.clues.has(:travel)) >= items.size
+fn judge_list(edit items: [Evidence], is_for_part: Bool, trips: Int) {
+  is_about_travel = items.size > 1 and 3 * trips >= items.size
   is_unmeasured = not is_for_part
     and not items.any(item => item.has_amount() or item.clues.has(:under_ingredients))
   for edit item in items {

@@ -61,6 +61,7 @@ fn has_blank_line(text: Str) -> Bool { text.trim().lines().any(line => line.is_b
 data Context {
   shape: Shape = :paragraph,
   item_shape: Shape = :bullet,
+  item_number: Int = 0,  // of the latest item of the nearest list
   is_bold: Bool = false,
   is_italic: Bool = false,
   is_unread: Bool = false,
@@ -92,6 +93,7 @@ fn Context.inside(self, tag: Tag) -> Context {
       "ul" => :bullet
       else => @item_shape
     },
+    item_number: if tag.name is "ol" | "ul" { first_number(tag) - 1 } else { @item_number },
     is_bold: style.is_bold else (@is_bold or tag.name is "b" | "strong" | "u" | "dt"),
     is_italic: style.is_italic else (@is_italic or tag.name is "i" | "em"),
     is_unread: @is_unread
@@ -104,6 +106,8 @@ fn Context.inside(self, tag: Tag) -> Context {
     part: if part_tags.has(tag.name) { tag.name } else { @part },
   }
 }
+
+fn first_number(list: Tag) -> Int { u16.of(list.get("start")?.to_int() else 1) else 1 }
 
 fn names_of(tag: Tag) -> Text {
   "{tag.get("class") else ""} {tag.get("id") else ""}".lower_ascii()
@@ -209,6 +213,7 @@ fn Reader.start(edit self, tag: Tag) {
   }
 
   if html.is_void(tag.name) or tag.is_self_closing { return }
+  if tag.name == "li" and not @open.is_empty() { @open[@open.size - 1].1.item_number += 1 }
   var context = Context { ..@context().inside(tag), first_block: @cells.size }
   if tag.name == "button" { context.button = @start_button(context.shape) }
   @open.push((tag.name, context))
@@ -317,6 +322,7 @@ fn Reader.add(edit self, text: Str, line: Size) {
       follows_photo,
       follows_blank,
       aside_depth: context.aside_depth,
+      number: context.item_number,
     }
 
     return
