@@ -1,17 +1,34 @@
 // Some authors style their steps as headings. One with nothing under it heads nothing, so it's read
-// as the plain step that it is.
+// as the plain step that it is. Where that takes more than its wording to tell, `method` decides.
 import ./block { Block }
+import ./clues
 import ./headings
 
 pub fn demote(edit blocks: [Block]) {
   for at in 0..blocks.size {
-    if blocks[at].shape is :heading(2..=6) | :bold
-        and headings.is_instruction(blocks[at].text)
-        and not (blocks.get(at + 1) is some(next) and heads(blocks[at], next)) {
+    line = blocks[at]
+    is_bare = headings.looks_like_heading(line) and has_nothing_under(line, blocks[at + 1..])
+    is_numbered_order = is_bare and block.has_marker(line.text) and clues.is_command(line.text)
+    is_plain_order = line.shape is :heading(2..=6) | :bold
+      and headings.is_instruction(line.text)
+      and not (blocks.get(at + 1) is some(next) and heads(line, next))
+    blocks[at].is_bare = is_bare
+    if is_numbered_order or is_plain_order {
       blocks[at].shape = :paragraph
       blocks[at].tidy()
     }
   }
+}
+
+fn has_nothing_under(heading: Block, below: [Block]) -> Bool {
+  if heading.shape is :caption | :furniture | :page_title { return false }
+  next = below.first_where(line => line.shape is not :caption | :furniture) else return true
+  section = headings.section_named(next.text)
+  if section is some(:ingredients | :steps) { return headings.outranks(next, heading) }
+
+  // Bold and capitals are two ways to stress a step, so neither is over the other.
+  (section is not none or headings.looks_like_heading(next))
+    and not (heading.shape is :heading(_) and headings.outranks(heading, next))
 }
 
 // "Slice and Bake Cookies" is a title if its ingredients or one of its parts come next.

@@ -28,6 +28,7 @@ pub data Block {
   follows_blank: Bool = false,  // whether a reader sees a blank line above it
   aside_depth: Size = 0,        // how many elements around it may be sidebars or footers
   number: Int = 0,              // in its list, if it's numbered
+  is_bare: Bool = false,        // whether it was styled as a heading, with nothing under it
 }
 
 pub fn Block.is_list_item(self) -> Bool { @shape is :bullet | :numbered }

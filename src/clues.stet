@@ -233,6 +233,22 @@ fn gives_order(found: [Text]) -> Bool {
   not food_modifiers.has(verb) or after_verbs.has(next) or (verb, next) is ("cream", "butter")
 }
 
+// Whether a line begins with an order, as "Now cover loosely" does and "Roast Chicken" doesn't.
+pub fn is_command(text: Str) -> Bool {
+  found = words.of(text)
+  if found is ["do", "not", ..] | ["don't" | "never", ..] { return true }
+  said = found.filter(word => not openers.has(word) and word != "step")
+  [verb, ..] = said else return false
+  if is_marked_note(text) or said.get(1) == "of" { return false }
+  if food_modifiers.has(verb) and said.get(1) is some(next) {
+    return gives_order(said) or lexicon.timing_words.has(next) or next.ends_with("ly")
+  }
+
+  lexicon.cooking_verbs.has(verb)
+    or lexicon.everyday_verbs.has(verb)
+    or lexicon.other_verbs.has(verb)
+}
+
 // "I usually let it rest" is a polite order.
 fn tells_habit(found: [Text]) -> Bool {
   found is ["i" | "you", "usually" | "just" | "then" | "always", verb, ..]

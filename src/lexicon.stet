@@ -57,6 +57,13 @@ pub const everyday_verbs = Vocabulary("""
   top transfer trim turn warm wash wrap
   """)
 
+// These are too common, or too rare, to count as clues. But a line that's styled as a heading and
+// begins with one gives an instruction.
+pub const other_verbs = Vocabulary("""
+  braid check core deflate ferment give invert keep make move plait proof prove punch push rise
+  score sit stand stretch take test tuck twist unmold unmould use wait
+  """)
+
 pub const kitchen_words = Vocabulary.with_plurals("""
   batter blender boil bowl bubbling dough foil fridge golden griddle heat lid mixer
   mixture oven pan parchment pot processor rack refrigerator saucepan skillet smooth spatula tender

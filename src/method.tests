@@ -147,3 +147,26 @@ test "a list may go on in another element" {
   source = "{top}\n\n<ol><li>{mix}<li>{Item.caption.text}</ol><ol start=3><li>{bake}</ol>"
   expect steps_on(report.of("a.md", source)) == [mix, Item.caption.text, bake]
 }
+
+test "a title, a part's name or a word to the readers isn't a step for its verb" {
+  second = "- 1 cup sugar\n- 2 lemons\n\nBoil the sugar and lemons."
+  ending = each(
+    "**Drop Biscuits**\n\n**Dry**\n\n{second}",
+    "SLICE AND BAKE COOKIES\n\nDOUGH\n\n{second}",
+    "**Make the syrup**\n\nIngredients\n\n{second}",
+    "**Top Posts**",
+    "**Leave a reply**",
+    "**Drop me a line**",
+    "DON'T MISS A RECIPE",
+    "My aunt was late.\n\n**Take care**",
+    "## Comments\n\n**Add 2 eggs**",
+  )
+  found = report.of("a.md", paragraphs([top, mix, bake, ending]))
+  expect steps_on(found).filter(step => not second.ends_with(step)) == [mix, bake]
+}
+
+test "a whole method may be in capitals" {
+  steps: List<Text> = ["ADD THE WATER TO THE FLOUR", "LET RISE 2 HOURS", "BAKE UNTIL GOLDEN"]
+  source = paragraphs([Text(top), each("", "## Method")] + steps)
+  expect steps_on(report.of("a.md", source)) == steps
+}

@@ -191,7 +191,8 @@ test "a step that's styled as a heading, with nothing under it, is on the card" 
 
 test "a recipe's line that passes for a heading, a caption or a time is mentioned" {
   expect doubted("{batter}**Salt**\n\n**Nutmeg**\n\n{baking}") == ["Salt", "Nutmeg"]
-  expect doubted("{batter}{baking}BAKE 20 MINUTES") == ["BAKE 20 MINUTES"]
+  expect steps("{batter}{baking}BAKE 20 MINUTES").last() == "BAKE 20 MINUTES"
+  expect doubted("{batter}{baking}BAKE 20 MINUTES\n\nWe were late.") == ["BAKE 20 MINUTES"]
   expect doubted("{batter}{baking}<figcaption>Bake it.</figcaption>") == ["Bake it."]
   expect doubted("{batter}<thead><tr><td>1 cup<td>milk</thead>\n\n{baking}") == ["1 cup milk"]
   expect doubted("Bake time: 1 hour\n\n{"We were late.\n\n".repeat(9)}{batter}{baking}")
