@@ -244,9 +244,7 @@ pub fn is_command(text: Str) -> Bool {
     return gives_order(said) or lexicon.timing_words.has(next) or next.ends_with("ly")
   }
 
-  lexicon.cooking_verbs.has(verb)
-    or lexicon.everyday_verbs.has(verb)
-    or lexicon.other_verbs.has(verb)
+  lexicon.is_verb(verb)
 }
 
 // "I usually let it rest" is a polite order.

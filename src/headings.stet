@@ -59,13 +59,12 @@ pub fn looks_like_heading(block: Block) -> Bool {
       or found[0] is "to" | "for"
   }
 
-  is_shouted = block.text == block.text.upper_ascii()
-    and block.text[0].is_letter()
-    and not block.is_list_item()
   block.shape is :bold
-    or is_shouted
+    or (is_in_capitals(block) and block.text[0].is_letter() and not block.is_list_item())
     or (found is ["for", "the", ..] and not block.text.has(':') and not block.text.has(','))
 }
+
+pub fn is_in_capitals(block: Block) -> Bool { block.text == block.text.upper_ascii() }
 
 // Whether a heading names one part of a dish, as "Dough" and "For the apples" do.
 pub fn names_part(text: Str) -> Bool {

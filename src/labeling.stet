@@ -21,7 +21,8 @@ pub data Mark { role: Role, line: Line, printed_as: Label? }
 
 // `rival` is the next best label, and `margin` is how many points it lost by. `by_wording` is the
 // label that the block would get if it had no neighbors. A `mark` changes neither those nor
-// `clues`.
+// `clues`. `may_be_step` is for a block that may have been taken for a heading or a caption only
+// for its style.
 pub data Labeled {
   block: Block,
   label: Label,
@@ -29,6 +30,7 @@ pub data Labeled {
   rival: Label,
   margin: Int,
   by_wording: Label,
+  may_be_step: Bool = false,
   fate: Fate = :kept,
   mark: Mark? = none,
 }

@@ -64,6 +64,10 @@ pub const other_verbs = Vocabulary("""
   score sit stand stretch take test tuck twist unmold unmould use wait
   """)
 
+pub fn is_verb(word: Str) -> Bool {
+  cooking_verbs.has(word) or everyday_verbs.has(word) or other_verbs.has(word)
+}
+
 pub const kitchen_words = Vocabulary.with_plurals("""
   batter blender boil bowl bubbling dough foil fridge golden griddle heat lid mixer
   mixture oven pan parchment pot processor rack refrigerator saucepan skillet smooth spatula tender

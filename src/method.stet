@@ -2,8 +2,10 @@
 import ./clues { Label }
 import ./headings
 import ./labeling { Labeled }
+import ./lexicon
 import ./numbered_lists
-import ./words
+import ./times
+import ./words { Vocabulary }
 
 pub fn mark(edit blocks: [Labeled]) {
   claim every at, found in blocks { is_same_block((old blocks)[at], found) }
@@ -12,6 +14,8 @@ pub fn mark(edit blocks: [Labeled]) {
   for list in numbered_lists.find(blocks.map(found => found.block)) {
     mark_items(edit blocks, list)
   }
+
+  mark_possible_steps(edit blocks)
 }
 
 spec fn is_same_block(was: Labeled, now: Labeled) -> Bool {
@@ -98,6 +102,8 @@ fn is_bare_order(found: Labeled, place: Place, next: Label?) -> Bool {
   }
 }
 
+fn sounds_like_story(found: Labeled) -> Bool { found.clues.any(clue => clue.points(:story) > 0) }
+
 fn is_about_cooking(found: Labeled) -> Bool {
   found.clues.any(clue => clue is :cooking_order | :kitchen_talk | :names_food | :timing)
 }
@@ -106,7 +112,7 @@ fn is_about_cooking(found: Labeled) -> Bool {
 fn is_to_readers(found: Labeled) -> Bool {
   found.clues.has(:blog_talk)
     or words.of(found.block.text).any(word => word is "recipe" | "recipes")
-    or (found.clues.any(clue => clue.points(:story) > 0) and not is_about_cooking(found))
+    or (sounds_like_story(found) and not is_about_cooking(found))
 }
 
 // "Drop Biscuits" may be the title of the recipe below, but "Drop in 2 Eggs" isn't.
@@ -121,4 +127,51 @@ fn may_be_name(text: Str) -> Bool {
       word => word is "a" | "for" | "in" | "into" | "it" | "not" | "onto" | "the" | "them" | "until"
     )
     and not headings.is_order(text)
+}
+
+fn mark_possible_steps(edit blocks: [Labeled]) {
+  claim every at, found in blocks { is_same_block((old blocks)[at], found) }
+
+  below = labels_below(blocks)
+  var place = Place.outside, follows_step = false
+  for at in 0..blocks.size {
+    blocks[at].may_be_step = may_be_step(blocks[at], place, below[at], follows_step)
+    place = place.below(blocks[at])
+    if blocks[at].label is :step { follows_step = true }
+  }
+}
+
+fn may_be_step(found: Labeled, place: Place, next: Label?, follows_step: Bool) -> Bool {
+  line = found.block
+  is_in_method = place is :in_method | :after_story
+  if found.label is :caption {
+    return line.shape is :numbered and (is_in_method or next == :step)
+  }
+
+  if found.label is not :heading or line.shape is :page_title { return false }
+  if (follows_step or place is not :outside) and times.occurs_in(line.text) { return true }
+
+  is_order = clues.is_command(line.text) and not is_to_readers(found)
+  is_stressed = line.shape is :bold or (line.shape is :paragraph and headings.is_in_capitals(line))
+  if not is_stressed { return is_order and is_in_method }
+
+  if place is :outside { return is_order and is_about_cooking(found) }
+
+  // No list of verbs is complete, so once the recipe has begun, a line needn't show that it's an
+  // order.
+  is_order or (is_in_method and next == :step) or not is_plainly_no_order(found)
+}
+
+const heading_openers = Vocabulary("a about an final happy how let's more my our what why your")
+
+// Whether a line reads as "Happy baking", "The verdict" and "Serving ideas" do. "Then we let it
+// rest" and "The dough goes in the fridge" don't.
+fn is_plainly_no_order(found: Labeled) -> Bool {
+  said = words.of(found.block.text)
+  [first, ..] = said else return true
+  if found.clues.has(:blog_talk) or heading_openers.has(first) { return true }
+  if said.any(lexicon.is_verb) { return false }
+  headings.names_other_list(found.block.text)
+    or (said.size <= 2 and (first.ends_with("ing") or first.ends_with("s")))
+    or (not is_about_cooking(found) and (sounds_like_story(found) or first is "the" | "you"))
 }

@@ -170,3 +170,37 @@ test "a whole method may be in capitals" {
   source = paragraphs([Text(top), each("", "## Method")] + steps)
   expect steps_on(report.of("a.md", source)) == steps
 }
+
+fn doubted(source: Str) -> List<Text> {
+  report.of("a.md", source).doubts.map(doubt => doubt.block.text)
+}
+
+test "a bold line that's plainly no step gets no doubt" {
+  line = each(
+    "Happy baking!",
+    "The verdict",
+    "Why I love it",
+    "Nutrition",
+    "Serving ideas",
+    "A word on flour",
+    "Thanks for reading",
+  )
+  expect doubted(paragraphs([top, mix, bake, "**{line}**"])) == []
+  expect doubted(paragraphs(["**Take your time**", "My aunt was late.", top, mix, bake])) == []
+}
+
+test "a last item that passes for a caption gets a doubt" {
+  expect doubted("{top}\n\n1. {mix}\n2. {bake}\n3. {Item.caption.text}") == [Item.caption.text]
+}
+
+test "a stressed line gets a doubt even if no verb is known, and other lines part it from the steps" {
+  (line, source) = each(
+    (
+      "EAT WARM",
+      paragraphs([top, "EAT WARM", "INTO THE TIN IT GOES", "2 HOURS AT 350°F", mix, bake]),
+    ),
+    ("Zorble it", paragraphs([top, mix, bake, "We rest.", "**Zorble it**", "My aunt was late."])),
+    ("THEN WE LET IT REST", paragraphs([top, mix, bake, "THEN WE LET IT REST", Ending.dish.text])),
+  )
+  expect doubted(source).has(line)
+}

@@ -123,7 +123,7 @@ fn read_link_word(text: Str) -> (Link, Str)? {
 }
 
 // From here up, the C of "180C" is a temperature and not cups.
-const min_celsius = 30
+pub const min_celsius = 30
 
 // People write "2 pkg. yeast", but a larger number before one package is its size.
 const max_singular_count = 4

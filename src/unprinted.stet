@@ -7,10 +7,12 @@ import ./labeling { Labeled }
 
 // Whether the block at `at` is one of those, and gives something that a cook would want: a yield or
 // a time, a remark in brackets after a section's name, a cooking instruction, an amount of food, or
-// a food just after an ingredient. The post's own title is let off, and so is a named block.
+// a food just after an ingredient. So does any that may be a step. The post's own title is
+// otherwise let off, and so is a named block.
 pub spec fn may_be_missed(blocks: [Labeled], at: Int) -> Bool {
   found = blocks[at]
   if found.is_named() { return false }
+  if found.may_be_step { return true }
   said = clues.in_wording(found.block)
   gives_food = said.has(:names_food)
     and (said.has(:measured)
@@ -40,7 +42,7 @@ pub fn doubts(blocks: [Labeled], cards: [Card], told: [Doubt]) -> List<Doubt> {
 
     if found.fate is :kept
         and not found.is_named()
-        and worth(found, is_in_list) is some(reason)
+        and (worth(found, is_in_list) else worth_as_step(found)) is some(reason)
         and not seen.has(found.block) {
       more.push(Doubt.about_block(found.block, "Left out as {found.label.noun}. But {reason}."))
     }
@@ -68,4 +70,8 @@ fn worth(found: Labeled, is_in_list: Bool) -> Str? {
     }
     else => none
   }
+}
+
+fn worth_as_step(found: Labeled) -> Str? {
+  if found.may_be_step { "it could be a step" } else { none }
 }
