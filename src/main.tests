@@ -1629,3 +1629,106 @@ test "a numbered item between two steps is a step" with scenarios {
       """,
   )
 }
+
+test "a group keeps its heading when a step comes before its list" with scenarios {
+  check_card(
+    "buns.md",
+    """
+      # Buns
+
+      **Dough**
+
+      - 2 cups flour
+      - 1 cup water
+
+      Mix the flour and water.
+
+      Bake until golden.
+
+      **Glaze**
+
+      Whisk these until smooth.
+
+      - 1 cup sugar
+      - 1 tbsp milk
+
+      Brush it over the buns.
+
+      """,
+    """
+      From buns.md
+            1 | Buns
+              |
+              | INGREDIENTS
+            3 | Dough
+            5 |   2 cups  flour
+            6 |   1 cup   water
+           12 | Glaze
+           16 |   1 cup   sugar
+           17 |   1 tbsp  milk
+              |
+              | STEPS
+            3 | Dough
+            8 |   1. Mix the flour and water.
+           10 |   2. Bake until golden.
+           12 | Glaze
+           14 |   3. Whisk these until smooth.
+           19 |   4. Brush it over the buns.
+
+      """,
+  )
+}
+
+test "a group keeps its heading, whatever its words" with scenarios {
+  check_card(
+    "bread.md",
+    """
+      # Bread
+
+      ## Ingredients
+
+      **Dough**
+
+      - 2 cups flour
+      - 1 cup water
+
+      **If you want it sweet**
+
+      My kids love this.
+
+      - 1 cup sugar
+      - 1 tbsp milk
+
+      **For the trail mix**
+
+      - 1/2 cup peanuts
+      - 1/4 cup raisins
+
+      ## Method
+
+      1. Mix the flour and water.
+      2. Bake until golden.
+
+      """,
+    """
+      From bread.md
+            1 | Bread
+              |
+              | INGREDIENTS
+            5 | Dough
+            7 |   2 cups  flour
+            8 |   1 cup   water
+           10 | If you want it sweet
+           14 |   1 cup   sugar
+           15 |   1 tbsp  milk
+           17 | For the trail mix
+           19 |   1/2 cup  peanuts
+           20 |   1/4 cup  raisins
+              |
+              | STEPS
+           24 |   1. Mix the flour and water.
+           25 |   2. Bake until golden.
+
+      """,
+  )
+}
