@@ -3,6 +3,7 @@
 import ./headings
 import ./labeling { Labeled }
 import ./lexicon
+import ./list_headings
 import ./words
 
 // `group_headings` goes from the first line of each group to its heading.
@@ -21,6 +22,8 @@ pub fn of(blocks: [Labeled]) -> Outline {
     take_title(first, blocks, edit group_headings)
   }
 
+  add_lead_ins(edit group_headings, blocks)
+
   // A yield at the top of the post is no further off for the walk-through that follows it.
   top = blocks[..first].find_where(found => found.is_omitted()) else first
   var details = List<Size>()
@@ -38,15 +41,23 @@ fn take_title(first: Size, blocks: [Labeled], edit groups: Map<Size, Size>) -> S
   // A step or a note that's brought in from the story doesn't cost the recipe its title below.
   own = first + (blocks[first..].find_where(is_own_line) else 0)
   start = if blocks[first..own].any(is_name) { own } else { first }
-  if groups.get(start) is some(heading) and is_title(heading, blocks, groups) {
+  if opening_heading(start, blocks, groups) is some(heading) and is_title(heading, blocks, groups) {
     groups.retain((_, other) => other != heading)
   }
 
-  var intro_end = groups.get(start) else start
+  var intro_end = opening_heading(start, blocks, groups) else start
   while intro_end > 0 and is_cut_from_list(intro_end - 1, blocks) { intro_end -= 1 }
   title = find_title(blocks[..intro_end])
   if start != first { groups.retain((_, heading) => title != heading) }
   title
+}
+
+// Returns the heading of the line at `start`, or else that of the first list, if it's above that
+// line.
+fn opening_heading(start: Size, blocks: [Labeled], groups: Map<Size, Size>) -> Size? {
+  if groups.get(start) is some(heading) { return heading }
+  heading = try groups.get(try blocks.find_where(found => found.label is :ingredient))
+  if heading < start { heading } else { none }
 }
 
 fn is_own_line(found: Labeled) -> Bool {
@@ -55,13 +66,10 @@ fn is_own_line(found: Labeled) -> Bool {
 }
 
 fn find_groups(blocks: [Labeled]) -> Map<Size, Size> {
-  var groups = Map<Size, Size>(), waiting: Size? = none, is_for_notes = false
-
-  // Among the ingredients, a heading waits for its list even if story comes first.
-  var is_among_ingredients = false, list_heading: Size? = none
+  var groups = list_headings.find(blocks), waiting: Size? = none, is_for_notes = false
 
   // In a post that goes "Dough", its ingredients, its steps, "Filling", one heading covers both.
-  var since_last_step = List<Size?>()
+  var since_last_step = List<Size?>(), last_step = 0
   for at, found in blocks {
     match found.label {
       :heading => {
@@ -69,44 +77,33 @@ fn find_groups(blocks: [Labeled]) -> Map<Size, Size> {
           or not (found.is_named() or is_post_title(found) or is_about_travel(found))
         waiting = if is_group { at } else { none }
         is_for_notes = found.is_named_as(:heading) and has_only_notes(blocks[at + 1..])
-        if is_among_ingredients and is_name(found) { list_heading = at }
       }
-      :section => {
-        // "Ingredients (filling)" says more than the card's own heading does.
-        remark = if found.block.text.has('(') { some(at) } else { none }
-        is_among_ingredients = headings.section_named(found.block.text) == :ingredients
-        list_heading = if is_among_ingredients { remark } else { none }
-        if not names_part(waiting, blocks) {
-          waiting = if is_among_ingredients { none } else { remark }
-        }
+      :section => if not names_part(waiting, blocks) {
+        // "Method (by hand)" says more than the card's own heading does.
+        has_remark =
+          found.block.text.has('(') and headings.section_named(found.block.text) != :ingredients
+        waiting = if has_remark { at } else { none }
       }
       :story => if not names_part(waiting, blocks) and not is_cut_from_list(at, blocks) {
         waiting = none
       }
       :caption | :detail => {}
       :ingredient => {
-        heading = waiting.take() else list_heading
-        if heading is some(above) { groups[at] = above }
+        waiting = none
+        heading = groups.get(at)
         if heading is not none or since_last_step.is_empty() {
-          is_for_list = heading is some(above) and is_about_ingredients(blocks[above])
-          since_last_step.push(if is_for_list { none } else { heading })
+          // A heading that's over a step already goes on over those after its list.
+          is_shared = heading is some(above)
+            and above >= last_step
+            and not is_about_ingredients(blocks[above])
+          since_last_step.push(if is_shared { heading } else { none })
         }
-
-        is_among_ingredients = true
-        list_heading = none
       }
       :step => {
         shared_heading = if since_last_step is [only] { only } else { none }
         if (waiting.take() else shared_heading) is some(heading) { groups[at] = heading }
         since_last_step.clear()
-        is_among_ingredients = false
-        list_heading = none
-
-        // "Whisk together:" makes sense only if the card shows which ingredients it means.
-        if found.clues.has(:introduces_list)
-            and blocks.get(at + 1)?.mark?.role is none | some(:ingredient) {
-          groups[at + 1] = at
-        }
+        last_step = at
       }
       :note => if (is_for_notes or not names_part(waiting, blocks))
           and waiting.take() is some(heading) {
@@ -118,9 +115,22 @@ fn find_groups(blocks: [Labeled]) -> Map<Size, Size> {
   groups
 }
 
+// "Whisk together:" makes sense only if the card shows which ingredients it means.
+fn add_lead_ins(edit groups: Map<Size, Size>, blocks: [Labeled]) {
+  for at in 1..blocks.size {
+    if is_lead_in(blocks[at - 1])
+        and blocks[at].mark?.role is none | some(:ingredient)
+        and not groups.has(at) {
+      groups[at] = at - 1
+    }
+  }
+}
+
+fn is_lead_in(found: Labeled) -> Bool { found.label is :step and found.clues.has(:introduces_list) }
+
 // Whether a correction made story of a line that had another like it below. That doesn't part the
 // rest of its list from their heading.
-fn is_cut_from_list(at: Size, blocks: [Labeled]) -> Bool {
+pub fn is_cut_from_list(at: Size, blocks: [Labeled]) -> Bool {
   was = blocks[at].mark?.printed_as else return false
   next = blocks.get(at + 1) else return false
   blocks[at].label is :story and (next.label == was or next.mark?.printed_as == was)
@@ -134,7 +144,7 @@ fn has_only_notes(below: [Labeled]) -> Bool {
 }
 
 // Such a heading names neither the recipe nor its steps.
-fn is_about_ingredients(found: Labeled) -> Bool {
+pub fn is_about_ingredients(found: Labeled) -> Bool {
   found.label is :section or words.of(found.block.text) is ["ingredients", ..]
 }
 
@@ -151,7 +161,7 @@ pub fn is_part(heading: Labeled) -> Bool {
   }
 }
 
-fn is_post_title(found: Labeled) -> Bool {
+pub fn is_post_title(found: Labeled) -> Bool {
   found.block.shape is :heading(1) | :page_title and not found.is_named()
 }
 
@@ -166,6 +176,7 @@ fn is_title(heading: Size, blocks: [Labeled], groups: Map<Size, Size>) -> Bool {
 
   if heading > 0 and blocks[heading - 1].label is :section { return false }
   has_siblings = groups.any((line, other) => other != heading and blocks[line].label is :ingredient)
+    or blocks.any(is_lead_in)
   not has_siblings or (not names_part(heading, blocks) and find_title(blocks[..heading]) is none)
 }
 
@@ -199,6 +210,6 @@ pub fn is_name(found: Labeled) -> Bool {
 
 fn names_dish(found: Labeled) -> Bool { is_name(found) and headings.names_food(found.block.text) }
 
-fn is_about_travel(found: Labeled) -> Bool {
+pub fn is_about_travel(found: Labeled) -> Bool {
   found.clues.has(:travel) and not headings.names_food(found.block.text)
 }
