@@ -14,9 +14,11 @@ pub fn mark(edit blocks: [Labeled]) {
   }
 
   // A list's first line may be "Cooking spray", so it waits for a later name to vouch for it.
-  var first_line: Size? = none, is_in_list = false
+  var first_line: Size? = none, is_in_list = false, list_start = 0
   for at in 0..blocks.size {
-    if heads_amounts(at, blocks) and reads_as_name(blocks[at]) {
+    if at < list_start { continue }
+    if amounts_below(at, blocks) is some(start) and reads_as_name(blocks[at]) {
+      list_start = start
       if not is_in_list {
         // A spray is no food, so at the top of a list with no heading it would pass for story.
         if blocks[at].label is :story and words.of(blocks[at].block.text).has("spray") {
@@ -38,12 +40,22 @@ pub fn mark(edit blocks: [Labeled]) {
   }
 }
 
-fn heads_amounts(at: Size, blocks: [Labeled]) -> Bool {
-  below = blocks.get(at + 1) else return false
-  blocks[at].block.follows_blank
-    and not below.block.follows_blank
-    and below.label is :ingredient
-    and below.has_amount()
+// Returns where the list begins, if the block at `at` has a blank line above it and an amount
+// below. Steps and remarks may come between them, if they're directly below it.
+fn amounts_below(at: Size, blocks: [Labeled]) -> Size? {
+  if not blocks[at].block.follows_blank { return none }
+  below = blocks[at + 1..]
+  offset = try below.find_where(
+    found => found.block.follows_blank or found.label is not :step | :story | :note
+  )
+  item = below[offset]
+  is_placed = if offset == 0 {
+    not item.block.follows_blank
+  } else {
+    blocks[at].clues.has(:fragment)
+  }
+
+  if is_placed and item.label is :ingredient and item.has_amount() { at + 1 + offset } else { none }
 }
 
 fn reads_as_name(found: Labeled) -> Bool {

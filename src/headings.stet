@@ -82,6 +82,9 @@ pub fn is_order(text: Str) -> Bool {
     and (verb == "make" or lexicon.cooking_verbs.has(verb) or lexicon.everyday_verbs.has(verb))
 }
 
+// Such an order, as in "Make the syrup", may be the name of a group.
+pub fn says_what_to_make(text: Str) -> Bool { words.of(text) is ["make" | "prepare", ..] }
+
 // Whether a line is an order, or starts as "Bake for 20 minutes" and "Cool and serve" do.
 pub fn is_instruction(text: Str) -> Bool {
   is_order(text)

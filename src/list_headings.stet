@@ -2,6 +2,7 @@
 import ./headings
 import ./labeling { Labeled }
 import ./outline
+import ./words
 
 // Above the first list, a heading with more paragraphs of story than this under it is the story's.
 const max_remarks = 2
@@ -72,9 +73,8 @@ fn may_name_list(heading: Labeled, in_intro: Bool) -> Bool {
 // Whether a heading such as "Why I like them" is over a remark, straight after a group's name.
 fn is_aside(at: Size, heading: Size?, blocks: [Labeled]) -> Bool {
   heading == at - 1
-    and outline.is_name(blocks[at - 1])
-    and not (blocks[at].is_named() or outline.is_name(blocks[at]) or outline.is_part(blocks[at]))
-    and not headings.outranks(blocks[at].block, blocks[at - 1].block)
+    and not blocks[at].is_named()
+    and words.of(blocks[at].block.text) is ["about" | "how" | "tips" | "why", ..]
     and blocks.get(at + 1)?.label == :story
 }
 

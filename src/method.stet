@@ -16,6 +16,7 @@ pub fn mark(edit blocks: [Labeled]) {
   }
 
   mark_possible_steps(edit blocks)
+  mark_asides(edit blocks)
 }
 
 spec fn is_same_block(was: Labeled, now: Labeled) -> Bool {
@@ -172,6 +173,48 @@ fn is_plainly_no_order(found: Labeled) -> Bool {
   if found.clues.has(:blog_talk) or heading_openers.has(first) { return true }
   if said.any(lexicon.is_verb) { return false }
   headings.names_other_list(found.block.text)
+    or headings.names_part(found.block.text)
     or (said.size <= 2 and (first.ends_with("ing") or first.ends_with("s")))
     or (not is_about_cooking(found) and (sounds_like_story(found) or first is "the" | "you"))
+}
+
+// A step or a remark that's stressed isn't the heading of a list whose own heading is just above
+// it.
+fn mark_asides(edit blocks: [Labeled]) {
+  claim every at, found in blocks { is_same_block((old blocks)[at], found) }
+
+  for at in 1..blocks.size - 1 {
+    if blocks[at].label is not :heading
+        or blocks[at].block.shape is :heading(_)
+        or blocks[at + 1].label is not :ingredient
+        or not may_name_group(blocks[at - 1]) {
+      continue
+    }
+
+    if is_step_for_list(blocks[at].block.text) {
+      make_step(edit blocks[at])
+    } else if is_remark(blocks[at]) {
+      blocks[at].settle(:story)
+    }
+  }
+}
+
+// The top two levels of heading are for titles.
+fn may_name_group(found: Labeled) -> Bool {
+  found.label is :heading
+    and (headings.names_part(found.block.text)
+      or found.block.shape is not :heading(1 | 2) | :page_title)
+}
+
+fn is_step_for_list(text: Str) -> Bool {
+  clues.is_command(text)
+    and not may_be_name(text)
+    and not headings.says_what_to_make(text)
+    and text.has(' ')
+}
+
+fn is_remark(found: Labeled) -> Bool {
+  text = found.block.text
+  not headings.names_part(text)
+    and (text.ends_with("!") or (found.clues.has(:sentence) and sounds_like_story(found)))
 }

@@ -53,9 +53,20 @@ fn is_plain_heading(at: Size, facts: [Evidence], blocks: [Block]) -> Bool {
   is_title = is_title_case and said.size > 1 and headings.names_food(text)
   follows_fragment = at > 0 and (facts[at - 1].clues.has(:fragment) or facts[at - 1].is_heading())
   is_group_name = blocks[at].shape is :italic or (headings.names_part(text) and said.size == 1)
-  leads_list = facts.get(at + 1) is some(next) and next.has_amount()
-  (is_title and not follows_fragment and not text.has(',')) or (leads_list and is_group_name)
+  (is_title and not follows_fragment and not text.has(','))
+    or (is_group_name and leads_list(blocks[at], facts[at + 1..]))
 }
+
+// A step or a remark may come before the list, if the name is set apart from what's above it.
+fn leads_list(name: Block, below: [Evidence]) -> Bool {
+  if below is [next, ..] and next.has_amount() { return true }
+  name.follows_blank
+    and not name.follows_photo
+    and below.first_where(known => not is_prose(known)) is some(item)
+    and item.is_measured_food()
+}
+
+fn is_prose(known: Evidence) -> Bool { known.clues.has(:sentence) and not known.is_heading() }
 
 // Capitals or bold don't make a heading of "Salt" if the ingredient just above has them too.
 fn blends_into_list(at: Size, facts: [Evidence], blocks: [Block]) -> Bool {
@@ -121,12 +132,17 @@ fn clue_under(known: Evidence, heading: Block, current: Clue?) -> Clue? {
   is_subheading = headings.names_part(heading.text)
     or starts_with_verb(heading.text)
     or words.of(heading.text) is ["make", ..]
+
+  // Nobody is hiking in "For the trail mix".
+  is_for_food = headings.names_food(heading.text)
+    or words.of(heading.text) is [.., "mix"]
+    or (current == :under_ingredients and headings.names_part(heading.text))
   match known.section {
     some(:ingredients) => :under_ingredients
     some(:steps) => :under_steps
     some(:notes) => :under_notes
     none if heading.shape is :heading(1) => none  // A post's title is over the recipe too.
-    none if known.clues.has(:travel) and not headings.names_food(heading.text) => :under_travel
+    none if known.clues.has(:travel) and not is_for_food => :under_travel
     none if headings.names_other_list(heading.text) => :under_other_list
     none if is_subheading and current is some(:under_ingredients | :under_steps) => current
     none if is_subheading or headings.names_food(heading.text) or known.clues.has(:advice) => none
@@ -144,7 +160,7 @@ fn add_list_clues(edit facts: [Evidence], blocks: [Block]) {
     }
   }
 
-  var start = 0
+  var start = 0, is_under_part = false
   for end in 1..=blocks.size {
     is_same_list = end < blocks.size
       and blocks[end].shape == blocks[start].shape
@@ -153,7 +169,8 @@ fn add_list_clues(edit facts: [Evidence], blocks: [Block]) {
     if is_same_list { continue }
 
     if is_item(facts[start], blocks[start]) {
-      is_for_part = start > 0 and headings.names_part(blocks[start - 1].text)
+      is_for_part = (start > 0 and headings.names_part(blocks[start - 1].text))
+        or (is_under_part and (end - start > 1 or blocks[start].shape is :bullet))
       judge_list(
         edit facts[start..end],
         is_for_part,
@@ -161,6 +178,9 @@ fn add_list_clues(edit facts: [Evidence], blocks: [Block]) {
       )
     }
 
+    // A part's heading speaks for its list, even with steps and remarks between them.
+    is_under_part = (facts[start].is_heading() and headings.names_part(blocks[start].text))
+      or (is_under_part and facts[start..end].all(known => known.clues.has(:sentence)))
     start = end
   }
 }

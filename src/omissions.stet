@@ -8,6 +8,7 @@ import ./doubts { is_close_call }
 import ./headings { Section }
 import ./labeling { Labeled }
 import ./outline
+import ./words
 
 table Reason   | clue: Clue       | explanation: Str {
   walk_through | :in_walk_through | "the recipe gives its own steps below"
@@ -218,32 +219,62 @@ fn leave_out_heading(edit found: Labeled) {
 // Finds the lists without units that come after a step, and have none of their own.
 fn find_suspects(blocks: [Labeled]) -> List<Suspect> {
   var suspects = List<Suspect>(), follows_step = false, heading: Size? = none, end = 0
+  var has_ingredients = false, steps = 0
   for at, found in blocks {
-    if found.label is :heading | :section { heading = at }
+    if found.label is :heading | :section {
+      heading = at
+      steps = 0
+    }
+
     if found.label is :step and not is_title_of_post(found) {
       follows_step = true
-      heading = none
+      steps += 1
     }
 
     reads_as_ingredient =
       found.label is :ingredient or (found.by_wording is :ingredient and is_title_of_post(found))
-    if not reads_as_ingredient or not follows_step or at < end { continue }
+    if not reads_as_ingredient or at < end { continue }
+    if not follows_step {
+      heading = none
+      has_ingredients = true
+      continue
+    }
+
     start = edge_of_list(blocks, at, -1)
     end = edge_of_list(blocks, at, 1) + 1
     farewell_end =
       end + (blocks[end..].find_where(next => not is_chatter(next)) else blocks.size - end)
-    is_vouched_for = outline.names_part(heading, blocks)
-      or (heading is some(above) and opens(blocks[above], :ingredients))
+    is_vouched_for = (heading is some(above)
+        and (has_ingredients or steps == 0)
+        and vouches(blocks[above], steps, blocks[start..end]))
       or blocks[start - 1].clues.has(:introduces_list)
       or starts_with_steps(blocks[farewell_end..])
     if not is_vouched_for and not blocks[start..end].any(item => item.clues.has(:measured)) {
-      suspects.push(Suspect { heading, start, end, farewell_end })
+      suspects.push(Suspect {
+        heading: if steps == 0 { heading } else { none },
+        start,
+        end,
+        farewell_end,
+      })
     }
 
     heading = none
+    has_ingredients = true
   }
 
   suspects
+}
+
+// Whether a heading shows that `list` is a group of ingredients, with that many steps between them.
+fn vouches(heading: Labeled, steps: Int, list: [Labeled]) -> Bool {
+  is_for_list = outline.is_part(heading) or opens(heading, :ingredients)
+  if steps == 0 { return is_for_list }
+
+  // A group's step may come before its list. But a heading over the last steps may have links
+  // below.
+  has_titles = list.all(item => is_in_title_case(item.block.text))
+    and list.any(item => words.of(item.block.text).size > 1)
+  (is_for_list or (steps == 1 and heading.label is :heading)) and not has_titles
 }
 
 fn is_chatter(found: Labeled) -> Bool {
@@ -289,9 +320,13 @@ fn is_title_of_post(found: Labeled) -> Bool {
   found.block.shape is :bullet
     and found.label is :step
     and text.has(' ')
-    and text != text.upper_ascii()
-    and text.words().all(word => word[0] is not 'a'..='z' or word is "a" | "and" | "of" | "with")
+    and is_in_title_case(text)
     and not text.ends_with(".")
+}
+
+fn is_in_title_case(text: Str) -> Bool {
+  text != text.upper_ascii()
+    and text.words().all(word => word[0] is not 'a'..='z' or word is "a" | "and" | "of" | "with")
 }
 
 // Whether a list is the first group of the recipe that seemed to begin at `next`, as it is if it's

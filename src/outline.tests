@@ -71,14 +71,12 @@ test "each list is under its own heading, with a step or a remark above it or be
   set_time_limit(120s)
   var parts: List<Text> = ["# Buns"], expected = List<Text>(), follows_part = true
   if layout is :with_sections { parts.push("## Ingredients") }
-  for at, group in [Group { ..first, listing: :measured }, second] + others {
+  for at, group in [first, second] + others {
     // After steps, one name that isn't a part's below another is the title of a second dish.
     name = if follows_part or group.name.is_part { group.name } else { Name.glaze }
     follows_part = name.is_part
     parts.push(group.source(name.text, style))
-    expected.push(
-      "{name.text}: {(if at == 0 { Listing.measured } else { group.listing }).lines.replace("- ", "")}"
-    )
+    expected.push("{name.text}: {group.listing.lines.replace("- ", "")}")
     if at == 0 and layout is :steps_after_first { parts.push("Stir the sugar into the milk.") }
   }
 
@@ -115,4 +113,42 @@ test "a plain name heads its list, with a step or a remark between them" {
   lines = [name, between, Listing.plain.lines].filter(line => line != "").join("\n")
   source = paragraphs(["# Buns", "Sponge\n2 cups flour\n1 cup water", lines, method])
   expect groups_in(source).last() == "{name.replace("*", "")}: {Listing.plain.lines}"
+}
+
+fn title_and_groups(source: Str) -> Text {
+  [card] = report.of("a.md", source).cards else panic("expected one card")
+  names = card.groups(:ingredients).map(group => group.heading?.text else "-")
+  "{card.title?.text else "none"}: {names.join(", ")}"
+}
+
+const glaze = "**Glaze**\n\n- 1 cup sugar\n- 1 tbsp milk"
+
+test "a title or a heading of the story isn't a group's, for being above the first list" {
+  story = "We were late.\n\n"
+  expect title_and_groups("# Sunday\n## Apple Pie\n{story}{dough}\n\n{glaze}\n\n{method}")
+    == "Apple Pie: -, Glaze"
+  expect title_and_groups("# Sunday\n## Our week\n{story.repeat(3)}{dough}\n\n{glaze}\n\n{method}")
+    == "Sunday: -, Glaze"
+  expect title_and_groups("# Sunday\n## Champ\nPreheat the oven.\n\n{dough}\n\n{method}")
+    == "Champ: -"
+}
+
+test "a heading over equipment, or over a remark, doesn't name the list after that" {
+  between =
+    each("**Equipment**\n- Bowl\n- Whisk\n\nWe were late.", "**Why I like it**\n\nWe were late.")
+  source = "# Buns\n## Ingredients\n**Dough**\n{between}\n\n{dough}\n\n{method}"
+  expect title_and_groups(source) == if between.contains("Why") { "Buns: Dough" } else { "Buns: -" }
+}
+
+test "a step that leads into a list names it, unless a group's heading does" {
+  extra = "Top with:\n- 1 cup sugar"
+  expect title_and_groups("# Buns\n{dough}\n## Method\n### Baking\n{method}\n\n{extra}")
+    == "Buns: -, Top with:"
+  expect title_and_groups("**Buns**\n\nStir in:\n{dough}\n\n{method}") == "Buns: Stir in:"
+}
+
+test "links below a part's steps are still left off" {
+  source =
+    "# Buns\n{dough}\n## Method\n**Glaze**\n\n{method}\n\n- 10 Ways With Eggs\n- 3 Bean Chili"
+  expect title_and_groups(source) == "Buns: -"
 }
