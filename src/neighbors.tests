@@ -1,0 +1,89 @@
+import ./drawn_posts { Recipe, Style, cards, paragraphs }
+import ./report
+
+table Count | text: Str {
+  digit     | "1"
+  digits    | "1,204"
+  one       | "One"
+  several   | "three"
+  compound  | "Twenty-two"
+  no        | "No"
+}
+
+// The # is the count, and the @ is the post's title.
+table Wording | pattern: Str {
+  thought     | "# thought on “@”"
+  thoughts    | "# Thoughts on \"@\""
+  response    | "# Response to “@”"
+  responses   | "# responses to @"
+  replies     | "# Replies to ‘@’"
+  comments    | "# comments on @"
+  bare        | "# Comments"
+  readers     | "Reader Comments"
+  counted     | "Readers’ comments (#)"
+}
+
+table Markup | pattern: Str {
+  heading    | "## @"
+  bold       | "**@**"
+  html       | "<h3>@</h3>"
+}
+
+table Comment | text: Str {
+  name        | "Jane says:"
+  step        | "Add 2 cups of sugar and bake for 3 hours."
+  bold_step   | "**Add 2 eggs**"
+  list        | "- 2 cups sugar\n- 1 cup cream"
+  numbered    | "1. Boil the sugar.\n2. Stir in the cream."
+  tip         | "Tip: it keeps a week."
+  time        | "Prep time: 10 minutes"
+}
+
+data Heading { count: Count, wording: Wording, markup: Markup, has_long_title: Bool }
+
+fn Heading.source(self, title: Str) -> Text {
+  name = if @has_long_title { "The very best {title} that I have ever made" } else { Text(title) }
+  count = if @wording is :counted { "12" } else { @count.text }
+  @markup.pattern.replace("@", @wording.pattern.replace("#", count).replace("@", name))
+}
+
+type Comments = List<Comment> where it.size <= 4
+
+test "a blog's heading for comments, and all under it, change no card and add no doubt" (
+  recipe: Recipe,
+  style: Style,
+  heading: Heading,
+  comments: Comments,
+) {
+  post = recipe.source(style)
+  below = comments.map(comment => Text(comment.text))
+  before = report.of("a.md", post)
+  after = report.of("a.md", paragraphs([post, heading.source(recipe.dish.title)] + below))
+  expect after.cards.map(card => card.lines()) == before.cards.map(card => card.lines())
+  expect after.doubts.map(doubt => doubt.block) == before.doubts.map(doubt => doubt.block)
+}
+
+test "above the recipe, such a heading hides nothing" (recipe: Recipe, heading: Heading) {
+  source = paragraphs(["# Sunday", heading.source("Rice"), recipe.source(:heading)])
+  expect cards(report.of("a.md", source)) == [recipe.card()]
+
+  // This title reads as an amount of food, but the recipe hasn't gone by.
+  expect report.of("a.md", source.replace("Sunday", "3 Bean Chili")).cards.size == 1
+}
+
+test "the author's own thoughts hide nothing" (first: Recipe, second: Recipe) {
+  own = each(
+    "3 thoughts on sourdough",
+    "One thought on Sunday's lunch",
+    "Thoughts on “Dinner”",
+    "One comment from my aunt",
+    "Two comments on the flour",
+  )
+  source = paragraphs([
+    first.source(:heading),
+    "## {own}",
+    "I was slow to like it.",
+    second.source(:heading),
+  ])
+  expect report.of("a.md", source).cards.size == 2
+}
