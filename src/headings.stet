@@ -1,4 +1,5 @@
 // Recognizes the lines that organize a recipe, whether or not they're marked up as headings.
+import ./amount { skip_phrase }
 import ./block { Block }
 import ./lexicon
 import ./quantity
@@ -114,12 +115,42 @@ pub fn names_other_list(text: Str) -> Bool { other_lists.occurs_in(words.of(text
 
 pub fn opens_comments(text: Str) -> Bool {
   words.of(text) is ["comment" | "comments" | "responses" | "replies", ..]
-    | ["leave", "a", "reply" | "comment"]
+      | ["leave", "a", "reply" | "comment"]
+    or is_blog_heading(text)
 }
 
 // Given a heading that opens comments, whether a blog wrote it, as it does "3 comments on Pie".
 pub fn surely_opens_comments(text: Str) -> Bool {
-  text.bytes is ['0'..='9', ..] or words.of(text) is [_] | ["leave", ..]
+  text.bytes is ['0'..='9', ..] or words.of(text) is [_] | ["leave", ..] or is_blog_heading(text)
+}
+
+const comment_words = Vocabulary("comment comments replies reply response responses")
+
+// Whether a line is "Reader Comments", or counts them, as "One Response to Pie" does.
+pub fn is_blog_heading(text: Str) -> Bool {
+  if words.of(text) is ["reader" | "readers" | "reader's", "comments"] { return true }
+
+  // An author writes "Two comments:", where a blog has "2 comments:".
+  if text.ends_with(":")
+      and amount.read(text)?.0.is_spelled() == true
+      and not text.contains(" to ") {
+    return false
+  }
+
+  counted = (amount.read(text)?.1 else skip_phrase(text, "no") else return false).trim_start()
+  (noun, rest) = counted.cut(' ')
+  [name] = words.of(noun) else return false
+  ending = rest else ""
+  title = skip_phrase(ending, "on")?.trim_start()
+    else skip_phrase(ending, "to")?.trim_start()
+    else return comment_words.has(name) and words.of(ending) is [] | ["yet"] | ["so", "far"]
+
+  // A post's title doesn't begin in lower case, so "Two comments on the flour" is the author's.
+  if name is "thought" | "thoughts" {
+    ["“", "\"", "‘", "'", "«", "„"].any(quote => title.starts_with(quote))
+  } else {
+    comment_words.has(name) and title.bytes is not ['a'..='z', ..]
+  }
 }
 
 pub fn names_known_dish(text: Str) -> Bool { lexicon.dishes.occurs_in(words.of(text)) }

@@ -89,20 +89,29 @@ fn blends_into_list(at: Size, facts: [Evidence], blocks: [Block]) -> Bool {
 fn mark_comments(edit facts: [Evidence], blocks: [Block]) {
   var has_recipe = false, is_comment = false, is_sure = false
   for at, block in blocks {
-    if facts[at].is_measured_food() { has_recipe = true }
-    if has_recipe and facts[at].is_heading() and headings.opens_comments(block.text) {
-      is_comment = true
-      is_sure = is_sure or headings.surely_opens_comments(block.text)
+    is_blog_heading = is_set_off(block) and headings.is_blog_heading(block.text)
+    if is_blog_heading or (facts[at].is_heading() and headings.opens_comments(block.text)) {
+      is_comment = has_recipe
+      is_sure = is_sure or (has_recipe and headings.surely_opens_comments(block.text))
+    } else if facts[at].is_measured_food() and block.shape is not :heading(1 | 2) {
+      has_recipe = true
     }
 
-    if is_comment {
+    if is_comment or is_blog_heading {
       facts[at] = Evidence {
-        clues: if is_sure { [] } else { [:under_comments] },
+        clues: if is_sure or is_blog_heading { [] } else { [:under_comments] },
         section: none,
         certain: :story,
       }
     }
   }
+}
+
+// "3 thoughts on “Bread”" reads as an amount of food, so its clues don't show that it's a heading.
+fn is_set_off(block: Block) -> Bool {
+  block.shape is :heading(_) | :bold
+    or headings.looks_like_heading(block)
+    or (block.shape is :paragraph and (block.text.ends_with("”") or block.text.ends_with("\"")))
 }
 
 // A heading speaks for the blocks under it. If they're a list, that's only until the list ends.

@@ -65,7 +65,8 @@ test "a blog's heading for comments, and all under it, change no card and add no
 
 test "above the recipe, such a heading hides nothing" (recipe: Recipe, heading: Heading) {
   source = paragraphs(["# Sunday", heading.source("Rice"), recipe.source(:heading)])
-  expect cards(report.of("a.md", source)) == [recipe.card()]
+  without = paragraphs(["# Sunday", recipe.source(:heading)])
+  expect cards(report.of("a.md", source)) == cards(report.of("a.md", without))
 
   // This title reads as an amount of food, but the recipe hasn't gone by.
   expect report.of("a.md", source.replace("Sunday", "3 Bean Chili")).cards.size == 1
@@ -77,6 +78,7 @@ test "the author's own thoughts hide nothing" (first: Recipe, second: Recipe) {
     "One thought on Sunday's lunch",
     "Thoughts on “Dinner”",
     "One comment from my aunt",
+    "One comment:",
     "Two comments on the flour",
   )
   source = paragraphs([
@@ -86,4 +88,14 @@ test "the author's own thoughts hide nothing" (first: Recipe, second: Recipe) {
     second.source(:heading),
   ])
   expect report.of("a.md", source).cards.size == 2
+}
+
+test "in plain text, a count of replies to a quoted title opens the comments" {
+  post = Recipe { dish: :fudge, has_sections: true, has_story: false }.source(:heading)
+  source = paragraphs([
+    post,
+    each("3 thoughts on “Fudge”", "One Response to \"Fudge\""),
+    Comment.step.text,
+  ])
+  expect cards(report.of("a.txt", source)) == cards(report.of("a.txt", post))
 }
