@@ -204,3 +204,48 @@ test "a stressed line gets a doubt even if no verb is known, and other lines par
   )
   expect doubted(source).has(line)
 }
+
+table Timed | text: Str {
+  chill     | "Chill: 2 hours, wrapped in plastic."
+  bake      | "Bake: 12 minutes at 350."
+  degrees   | "Bake: 350 until golden"
+  cook      | "Cook time: 5 minutes"
+  rise      | "Second rise: about an hour"
+  oven      | "Oven: 425°F"
+  freezer   | "Freezer: 20 minutes"
+}
+
+type Timings = List<Timed> where it.size <= 2
+
+test "a method keeps its steps in order, however many of them read as times" (
+  first: Timings,
+  middle: Timings,
+  last: Timings,
+  is_numbered: Bool,
+  has_heading: Bool,
+) {
+  [before, between, after] = [first, middle, last].map(run => run.map(timed => Text(timed.text)))
+    else panic("there are three runs")
+  inner = [Text(mix)] + between + [Text(bake)]
+  steps = if is_numbered { before + inner + after } else { inner }
+  lines =
+    List.filled_by(steps.size, at => if is_numbered { "{at + 1}. {steps[at]}" } else { steps[at] })
+  heading = if has_heading { "## Method" } else { "" }
+  found = report.of("a.md", paragraphs([Text(top), heading] + lines))
+  expect steps_on(found) == steps
+  expect found.cards[0].details == []
+}
+
+test "a numbered method may be nothing but times" {
+  source = "{top}\n\n## Method\n\n1. {Timed.chill.text}\n2. {Timed.bake.text}"
+  expect steps_on(report.of("a.md", source)) == [Timed.chill.text, Timed.bake.text]
+}
+
+test "a yield, a note or a numbered list of times isn't a step" {
+  source = each(
+    paragraphs([top, mix, "Serves: 4", bake]),
+    paragraphs([top, mix, "Note: 2 hours is plenty.", bake]),
+    paragraphs(["1. Prep time: 10 minutes\n2. Bake: 40 minutes", top, mix, bake]),
+  )
+  expect steps_on(report.of("a.md", source)) == [mix, bake]
+}
