@@ -3,6 +3,7 @@ import ./amount { skip_phrase }
 import ./block { Block }
 import ./lexicon
 import ./quantity
+import ./times
 import ./words { Vocabulary }
 
 pub table Section | title: Str    | names: Str {
@@ -18,6 +19,8 @@ const padding = Vocabulary("""
 const detail_names = Vocabulary(
   "active bake calories chill cook cooking feeds makes prep preparation serves servings total yield yields"
 )
+
+const yield_names = Vocabulary("feeds makes serves servings yield yields")
 
 const max_heading_words = 8
 
@@ -36,12 +39,20 @@ pub fn is_detail(text: Str) -> Bool {
   [name, ..] = found else return false
   if not detail_names.has(name) or found.size > 2 * max_heading_words { return false }
   (_, some(value)) = text.cut_in(ascii_set(": ")) else return false
-  if name is "serves" | "servings" | "makes" | "feeds" | "yield" | "yields" {
-    return quantity.read(value.trim_start()) is not none
-  }
+  if yield_names.has(name) { return quantity.read(value.trim_start()) is not none }
 
   found.get(1) == "time"
     or (text.get(name.size) == ':' and quantity.read(value.trim_start()) is not none)
+}
+
+// Whether this is a line such as "Rise: 2 hours", or "Bake: 350", whose name shows what its number
+// is.
+pub fn is_timing(text: Str) -> Bool {
+  times.name_in(text) is not none
+    or (text.has(':')
+      and is_detail(text)
+      and words.of(text) is [name, ..]
+      and not (yield_names.has(name) or name == "calories"))
 }
 
 pub fn looks_like_heading(block: Block) -> Bool {

@@ -11,6 +11,7 @@ pub fn mark(edit blocks: [Labeled]) {
   claim every at, found in blocks { is_same_block((old blocks)[at], found) }
 
   mark_bare_orders(edit blocks)
+  mark_timings_between_steps(edit blocks)
   for list in numbered_lists.find(blocks.map(found => found.block)) {
     mark_items(edit blocks, list)
   }
@@ -33,6 +34,12 @@ fn make_step(edit found: Labeled) {
 fn mark_items(edit blocks: [Labeled], list: [Size]) {
   claim every at, found in blocks { is_same_block((old blocks)[at], found) }
 
+  is_method = list.any(at => blocks[at].label is :step)
+    or (blocks.get(list[0] - 1) is some(above) and opens_method(above))
+  for at in list {
+    if is_method and is_misplaced_timing(blocks[at]) { make_step(edit blocks[at]) }
+  }
+
   for at in numbered_lists.between_steps(list, item => blocks[item].label is :step) {
     if blocks[at].label is :step { continue }
 
@@ -43,6 +50,43 @@ fn mark_items(edit blocks: [Labeled], list: [Size]) {
   }
 }
 
+fn opens_method(found: Labeled) -> Bool {
+  found.label is :section and headings.section_named(found.block.text) == :steps
+}
+
+// Several in a row are between two steps too, and so is one under a photo's caption.
+fn mark_timings_between_steps(edit blocks: [Labeled]) {
+  claim every at, found in blocks { is_same_block((old blocks)[at], found) }
+
+  var follows_step = false, waiting = List<Size>()
+  for at in 0..blocks.size {
+    if is_misplaced_timing(blocks[at]) {
+      waiting.push(at)
+    } else if blocks[at].label is not :caption {
+      is_step = blocks[at].label is :step
+      for timing in replace(edit waiting, []) {
+        if follows_step and is_step { make_step(edit blocks[timing]) }
+      }
+
+      follows_step = is_step
+    }
+  }
+}
+
+// Whether a line such as "Chill: 2 hours" wasn't taken for a step, and could be one.
+fn is_misplaced_timing(found: Labeled) -> Bool {
+  found.label is not :step
+    and is_authors_text(found)
+    and not found.clues.has(:marked_note)
+    and headings.is_timing(found.block.text)
+}
+
+// Whether a block is in the body of the post, and not a caption, a menu or a reader's comment.
+fn is_authors_text(found: Labeled) -> Bool {
+  found.block.shape is not :caption | :furniture | :page_title
+    and not (found.label is :story and found.clues.all(clue => clue is :under_comments))
+}
+
 // Where a block is, going by the nearest ingredient, step or section's heading above it. It's
 // `after_story` once story has come between it and a step.
 type Place = outside | after_ingredient | in_method | after_story
@@ -51,11 +95,7 @@ fn Place.below(self, found: Labeled) -> Place {
   match found.label {
     :ingredient => :after_ingredient
     :step => :in_method
-    :section => if headings.section_named(found.block.text) == :steps {
-      :in_method
-    } else {
-      :outside
-    }
+    :section => if opens_method(found) { :in_method } else { :outside }
     :story if self is :in_method and not found.clues.has(:looks_back) => :after_story
     else => self
   }
@@ -85,10 +125,9 @@ fn mark_bare_orders(edit blocks: [Labeled]) {
 
 fn is_bare_order(found: Labeled, place: Place, next: Label?) -> Bool {
   text = found.block.text
-  is_comment = found.clues.all(clue => clue is :under_comments)
   if not found.block.is_bare
       or found.label is not :heading | :story | :note
-      or is_comment
+      or not is_authors_text(found)
       or not clues.is_command(text)
       or is_to_readers(found)
       or (may_be_name(text) and (next == :ingredient or headings.names_known_dish(text))) {

@@ -167,6 +167,15 @@ fn add_list_clues(edit facts: [Evidence], blocks: [Block]) {
     for at in numbered_lists.between_steps(list, item => surely_cooks(facts[item])) {
       is_trip[at] = false
     }
+
+    // Nor is "Freezer: 20 minutes" advice in a list of steps.
+    if not list.any(item => surely_cooks(facts[item]) and not facts[item].clues.has(:under_notes)) {
+      continue
+    }
+
+    for at in list {
+      if headings.is_timing(blocks[at].text) { facts[at].clues.retain(clue => clue is not :advice) }
+    }
   }
 
   var start = 0, is_under_part = false

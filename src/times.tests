@@ -9,3 +9,23 @@ test occurs_in {
   "Day 2"                   => false
   ""                        => false
 }
+
+test name_in {
+  "Rise time: 2 hours"               => "Rise time"
+  "Baking time: 35-40 minutes"       => "Baking time"
+  "Second rise: about an hour"       => "Second rise"
+  "Rest: at least half an hour"      => "Rest"
+  "Soak: overnight"                  => "Soak"
+  "Proof: 1h30"                      => "Proof"
+  "Oven: 425°F"                      => "Oven"
+  "Oven temp: 425"                   => "Oven temp"
+  "Water: 40 C"                      => "Water"
+  "Flour: 2 C"                       => none
+  "Posted: 3 days ago"               => none
+  "Posted: about an hour ago"        => none
+  "Edited: 1 year, 2 months ago"     => none
+  "Update: 2 years later, it's fine" => none
+  "Time for the rise: 2 hours"       => none
+  "10:30 minutes"                    => none
+  "Oven:"                            => none
+}
