@@ -49,5 +49,6 @@ fn heads(heading: Block, next: Block) -> Bool {
     or headings.outranks(heading, next)
     or headings.names_part(next.text)
     or headings.is_detail(next.text)
+    or headings.is_timing(next.text)
     or headings.section_named(next.text) is some(:ingredients | :steps)
 }

@@ -6,6 +6,7 @@ import ./best_path { Offer, Zone, zone_count }
 import ./block { Block }
 import ./clues { Clue, Label }
 import ./corrections { Line, Role }
+import ./details
 import ./evidence { Evidence, ruled_out }
 import ./group_names
 import ./method
@@ -42,6 +43,12 @@ pub fn Labeled.is_omitted(self) -> Bool { @fate is :omitted }
 pub fn Labeled.is_named(self) -> Bool { @mark is not none }
 
 pub fn Labeled.is_named_as(self, role: Role) -> Bool { @mark?.role == role }
+
+// Whether a block is the post's own text, and not a caption, a menu or a reader's comment.
+pub fn Labeled.is_in_body(self) -> Bool {
+  @block.shape is not :caption | :furniture | :page_title
+    and not (@label is :story and @clues.all(clue => clue is :under_comments))
+}
 
 // Gives a block the label that its place leaves no doubt of.
 pub fn Labeled.settle(edit self, label: Label) {
@@ -98,6 +105,30 @@ pub fn label_all(blocks: [Block]) -> List<Labeled> {
   }
 
   var facts = blocks.map(block => Evidence(block))
+  var labeled = weigh(blocks, facts)
+
+  // A time that was taken for something else swayed its neighbors, so they're weighed again.
+  timings = details.find(labeled)
+  if not timings.is_empty() {
+    for at in timings {
+      facts[at] = Evidence { clues: [], section: none, certain: :detail }
+    }
+
+    labeled = weigh(blocks, facts)
+  }
+
+  method.mark(edit labeled)
+  group_names.mark(edit labeled)
+  labeled
+}
+
+// `facts` has what each block's own wording shows.
+fn weigh(blocks: [Block], take facts: List<Evidence>) -> List<Labeled> {
+  claim result.size == blocks.size
+  claim every at, found in result {
+    found.block == blocks[at] and found.fate is :kept and found.mark is none
+  }
+
   by_wording = facts.map(known => {
     best_label(label => if label is :story {
       points_in(known, label, :intro)
@@ -109,7 +140,7 @@ pub fn label_all(blocks: [Block]) -> List<Labeled> {
   neighbors.add_clues(edit facts, blocks)
   choices = best_path.choose(List.filled_by(blocks.size, at => offer_at(at, blocks, facts)))
 
-  var labeled = List.filled_by(blocks.size, at => {
+  List.filled_by(blocks.size, at => {
     (label, rival, margin) = decide(facts[at], choices[at])
     Labeled {
       block: blocks[at],
@@ -124,10 +155,6 @@ pub fn label_all(blocks: [Block]) -> List<Labeled> {
       },
     }
   })
-
-  method.mark(edit labeled)
-  group_names.mark(edit labeled)
-  labeled
 }
 
 // Returns the label, its rival and the margin between them.

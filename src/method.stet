@@ -76,15 +76,9 @@ fn mark_timings_between_steps(edit blocks: [Labeled]) {
 // Whether a line such as "Chill: 2 hours" wasn't taken for a step, and could be one.
 fn is_misplaced_timing(found: Labeled) -> Bool {
   found.label is not :step
-    and is_authors_text(found)
+    and found.is_in_body()
     and not found.clues.has(:marked_note)
     and headings.is_timing(found.block.text)
-}
-
-// Whether a block is in the body of the post, and not a caption, a menu or a reader's comment.
-fn is_authors_text(found: Labeled) -> Bool {
-  found.block.shape is not :caption | :furniture | :page_title
-    and not (found.label is :story and found.clues.all(clue => clue is :under_comments))
 }
 
 // Where a block is, going by the nearest ingredient, step or section's heading above it. It's
@@ -127,7 +121,7 @@ fn is_bare_order(found: Labeled, place: Place, next: Label?) -> Bool {
   text = found.block.text
   if not found.block.is_bare
       or found.label is not :heading | :story | :note
-      or not is_authors_text(found)
+      or not found.is_in_body()
       or not clues.is_command(text)
       or is_to_readers(found)
       or (may_be_name(text) and (next == :ingredient or headings.names_known_dish(text))) {

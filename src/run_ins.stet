@@ -18,7 +18,9 @@ pub fn separate(block: Block) -> List<Block> {
     return [heading, Block { ..inside, text: rest, shape: :paragraph }]
   }
 
-  is_part = headings.names_part(name) and is_measured_food(rest.cut_text(", ").0)
+  is_part = headings.names_part(name)
+    and is_measured_food(rest.cut_text(", ").0)
+    and not headings.is_timing(block.text)
   if section != :ingredients and not is_part { return [block] }
 
   var blocks: List<Block> = [heading]

@@ -4,6 +4,7 @@ import ./card { Card }
 import ./clues
 import ./doubt { Doubt, is_told }
 import ./labeling { Labeled }
+import ./times
 
 // Whether the block at `at` is one of those, and gives something that a cook would want: a yield or
 // a time, a remark in brackets after a section's name, a cooking instruction, an amount of food, or
@@ -18,11 +19,12 @@ pub spec fn may_be_missed(blocks: [Labeled], at: Int) -> Bool {
     and (said.has(:measured)
       or said.has(:counted)
       or (found.label is :heading and at > 0 and blocks[at - 1].label is :ingredient))
+  gives_time = found.label is :heading and times.name_in(found.block.text) is not none
   found.label is :detail
     or (found.label is :section and found.block.text.has('('))
     or (found.label is :heading | :caption
       and found.block.shape is not :heading(1) | :page_title
-      and (said.has(:cooking_order) or gives_food))
+      and (said.has(:cooking_order) or gives_food or gives_time))
 }
 
 // Returns the doubts that are needed besides those in `told`.
@@ -66,7 +68,9 @@ fn worth(found: Labeled, is_in_list: Bool) -> Str? {
       if said.has(:cooking_order) { return "it could be a step" }
       is_listed =
         said.has(:measured) or said.has(:counted) or (found.label is :heading and is_in_list)
-      if said.has(:names_food) and is_listed { "it could be an ingredient" } else { none }
+      if said.has(:names_food) and is_listed { return "it could be an ingredient" }
+      is_timing = found.label is :heading and times.name_in(found.block.text) is not none
+      if is_timing { "the recipe may need it" } else { none }
     }
     else => none
   }
