@@ -34,13 +34,21 @@ fn heads_aside_and_list(lines: [Block]) -> Bool {
 
 fn has_nothing_under(heading: Block, below: [Block]) -> Bool {
   if heading.shape is :caption | :furniture | :page_title { return false }
-  next = below.first_where(line => line.shape is not :caption | :furniture) else return true
+  next = below.first_where(line => line.shape is not :caption | :furniture and not is_yield(line))
+    else return true
   section = headings.section_named(next.text)
   if section is some(:ingredients | :steps) { return headings.outranks(next, heading) }
 
   // Bold and capitals are two ways to stress a step, so neither is over the other.
   (section is not none or headings.looks_like_heading(next))
     and not (heading.shape is :heading(_) and headings.outranks(heading, next))
+}
+
+// A time may be a step, but "Serves 4" is about the whole recipe.
+fn is_yield(line: Block) -> Bool {
+  headings.is_detail(line.text)
+    and not headings.is_timing(line.text)
+    and not headings.looks_like_heading(line)
 }
 
 // "Slice and Bake Cookies" is a title if its ingredients or one of its parts come next.

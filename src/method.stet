@@ -1,4 +1,5 @@
 // Finds the steps that their wording or their style hid, by their place in the method.
+import ./block { Block }
 import ./clues { Label }
 import ./headings
 import ./labeling { Labeled }
@@ -54,7 +55,8 @@ fn opens_method(found: Labeled) -> Bool {
   found.label is :section and headings.section_named(found.block.text) == :steps
 }
 
-// Several in a row are between two steps too, and so is one under a photo's caption.
+// Several in a row are between two steps too. A caption doesn't part them, and nor does a step
+// that's printed as a heading.
 fn mark_timings_between_steps(edit blocks: [Labeled]) {
   claim every at, found in blocks { is_same_block((old blocks)[at], found) }
 
@@ -62,7 +64,8 @@ fn mark_timings_between_steps(edit blocks: [Labeled]) {
   for at in 0..blocks.size {
     if is_misplaced_timing(blocks[at]) {
       waiting.push(at)
-    } else if blocks[at].label is not :caption {
+    } else if blocks[at].label is not :caption
+        and not (blocks[at].label is :heading and is_stressed_step(blocks[at].block)) {
       is_step = blocks[at].label is :step
       for timing in replace(edit waiting, []) {
         if follows_step and is_step { make_step(edit blocks[timing]) }
@@ -196,7 +199,9 @@ fn may_be_step(found: Labeled, place: Place, next: Label?, follows_step: Bool) -
   is_order or (is_in_method and next == :step) or not is_plainly_no_order(found)
 }
 
-const heading_openers = Vocabulary("a about an final happy how let's more my our what why your")
+const heading_openers = Vocabulary("""
+  a about an final happy how let's like more my our pin print rate share what why your
+  """)
 
 // Whether a line reads as "Happy baking", "The verdict" and "Serving ideas" do. "Then we let it
 // rest" and "The dough goes in the fridge" don't.
@@ -207,6 +212,7 @@ fn is_plainly_no_order(found: Labeled) -> Bool {
   if said.any(lexicon.is_verb) { return false }
   headings.names_other_list(found.block.text)
     or headings.names_part(found.block.text)
+    or (not found.block.is_bare and (said.size == 1 or found.block.text.ends_with(":")))
     or (said.size <= 2 and (first.ends_with("ing") or first.ends_with("s")))
     or (not is_about_cooking(found) and (sounds_like_story(found) or first is "the" | "you"))
 }
@@ -224,7 +230,7 @@ fn mark_asides(edit blocks: [Labeled]) {
       continue
     }
 
-    if is_step_for_list(blocks[at].block.text) {
+    if is_stressed_step(blocks[at].block) {
       make_step(edit blocks[at])
     } else if is_remark(blocks[at]) {
       blocks[at].settle(:story)
@@ -239,8 +245,10 @@ fn may_name_group(found: Labeled) -> Bool {
       or found.block.shape is not :heading(1 | 2) | :page_title)
 }
 
-fn is_step_for_list(text: Str) -> Bool {
-  clues.is_command(text)
+fn is_stressed_step(line: Block) -> Bool {
+  text = line.text
+  line.shape is not :heading(_)
+    and clues.is_command(text)
     and not may_be_name(text)
     and not headings.says_what_to_make(text)
     and text.has(' ')

@@ -181,6 +181,8 @@ test "a bold line that's plainly no step gets no doubt" {
     "The verdict",
     "Why I love it",
     "Nutrition",
+    "Share this:",
+    "Print recipe",
     "Serving ideas",
     "A word on flour",
     "Thanks for reading",
@@ -248,4 +250,15 @@ test "a yield, a note or a numbered list of times isn't a step" {
     paragraphs(["1. Prep time: 10 minutes\n2. Bake: 40 minutes", top, mix, bake]),
   )
   expect steps_on(report.of("a.md", source)) == [mix, bake]
+}
+
+test "a time is between two steps even if one of them is printed as a heading" {
+  found = report.of("a.md", paragraphs([top, mix, "**Shape into a loaf**", Timed.chill.text, bake]))
+  expect steps_on(found) == [mix, Timed.chill.text, bake]
+  expect is_printed("Shape into a loaf", found)
+}
+
+test "a yield isn't under the bold step above it" {
+  found = report.of("a.md", paragraphs([top, mix, bake, "**Let rest 10 minutes**", "Serves 4"]))
+  expect steps_on(found) == [mix, bake, "Let rest 10 minutes"]
 }
