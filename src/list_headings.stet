@@ -49,7 +49,7 @@ fn pair_up(blocks: [Labeled]) -> List<Pair> {
       :step => {
         // Far down a method, "Top with:" says more of its list than the heading over the steps
         // does.
-        is_for_part = outline.names_part(heading, blocks) and section != :steps
+        is_for_part = outline.names_part(heading, blocks) and section != :steps and steps == 1
         if found.clues.has(:introduces_list) and steps > 0 and not is_for_part { heading = none }
         steps += 1
       }
@@ -74,8 +74,12 @@ fn may_name_list(heading: Labeled, in_intro: Bool) -> Bool {
 fn is_aside(at: Size, heading: Size?, blocks: [Labeled]) -> Bool {
   heading == at - 1
     and not blocks[at].is_named()
-    and words.of(blocks[at].block.text) is ["about" | "how" | "tips" | "why", ..]
+    and is_over_story(blocks[at])
     and blocks.get(at + 1)?.label == :story
+}
+
+fn is_over_story(heading: Labeled) -> Bool {
+  words.of(heading.block.text) is ["about" | "how" | "tips" | "why", ..]
 }
 
 // Whether a heading still holds below a section's, as "Glaze" does below its own "Ingredients".
@@ -89,8 +93,9 @@ fn spans(heading: Labeled, section: Labeled, steps: Int, in_intro: Bool) -> Bool
       and headings.outranks(heading.block, section.block))
 }
 
-// Whether `found` shows that its heading is over a list of equipment, or of things to pack.
+// Whether `found` shows that its heading is over a list of links, equipment or things to pack.
 fn is_other_item(found: Labeled, heading: Labeled) -> Bool {
+  if found.clues.has(:after_last_step) { return true }
   (found.block.is_list_item() or found.clues.has(:fragment))
     and not outline.is_part(heading)
     and (headings.names_other_list(heading.block.text) or outline.is_about_travel(heading))
@@ -106,7 +111,7 @@ fn is_first_group(first: Pair, second: Pair?, blocks: [Labeled]) -> Bool {
     and not outline.is_about_travel(heading)
     and not blocks[first.list - 1].clues.has(:introduces_list)
   if is_plain { return true }
-  if remarks > max_remarks { return false }
+  if remarks > max_remarks or (remarks > 0 and is_over_story(heading)) { return false }
   if blocks[0].is_named_as(:title) { return true }
 
   // Otherwise it takes a second group to show that it's one. A dish's title often has story under

@@ -125,6 +125,8 @@ const glaze = "**Glaze**\n\n- 1 cup sugar\n- 1 tbsp milk"
 
 test "a title or a heading of the story isn't a group's, for being above the first list" {
   story = "We were late.\n\n"
+  expect title_and_groups("# Sunday\n## Why I love it\n{story}{dough}\n\n{glaze}\n\n{method}")
+    == "Sunday: -, Glaze"
   expect title_and_groups("# Sunday\n## Apple Pie\n{story}{dough}\n\n{glaze}\n\n{method}")
     == "Apple Pie: -, Glaze"
   expect title_and_groups("# Sunday\n## Our week\n{story.repeat(3)}{dough}\n\n{glaze}\n\n{method}")
@@ -143,6 +145,8 @@ test "a heading over equipment, or over a remark, doesn't name the list after th
 test "a step that leads into a list names it, unless a group's heading does" {
   extra = "Top with:\n- 1 cup sugar"
   expect title_and_groups("# Buns\n{dough}\n## Method\n### Baking\n{method}\n\n{extra}")
+    == "Buns: -, Top with:"
+  expect title_and_groups("# Buns\n{dough}\n\n**Dough**\n\n{method}\n\n{extra}")
     == "Buns: -, Top with:"
   expect title_and_groups("**Buns**\n\nStir in:\n{dough}\n\n{method}") == "Buns: Stir in:"
 }
