@@ -200,7 +200,7 @@ fn may_be_step(found: Labeled, place: Place, next: Label?, follows_step: Bool) -
 }
 
 const heading_openers = Vocabulary("""
-  a about an final happy how let's like more my our pin print rate share what why your
+  a about an final happy like more my our pin print rate share your
   """)
 
 // Whether a line reads as "Happy baking", "The verdict" and "Serving ideas" do. "Then we let it
@@ -208,9 +208,10 @@ const heading_openers = Vocabulary("""
 fn is_plainly_no_order(found: Labeled) -> Bool {
   said = words.of(found.block.text)
   [first, ..] = said else return true
-  if found.clues.has(:blog_talk) or heading_openers.has(first) { return true }
+  if found.clues.has(:blog_talk) or first is "how" | "let's" | "what" | "why" { return true }
   if said.any(lexicon.is_verb) { return false }
-  headings.names_other_list(found.block.text)
+  heading_openers.has(first)
+    or headings.names_other_list(found.block.text)
     or headings.names_part(found.block.text)
     or (not found.block.is_bare and (said.size == 1 or found.block.text.ends_with(":")))
     or (said.size <= 2 and (first.ends_with("ing") or first.ends_with("s")))

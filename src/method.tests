@@ -20,6 +20,7 @@ table Step  | is_order: Bool | text: Str {
   unknown   | false          | "Eat warm"
   made_up   | false          | "Zorble onto a plate"
   verbless  | false          | "Into the tin it goes"
+  hint      | false          | "A quick stir helps"
   personal  | false          | "Then we let it rest"
 }
 
