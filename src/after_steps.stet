@@ -41,6 +41,14 @@ pub fn doubts(blocks: [Labeled], cards: [Card], told: [Doubt]) -> List<Doubt> {
   var more = List<Doubt>(), is_at_end = false
   for at, found in blocks {
     invariant if ends_method(blocks, cards, at - 1) { is_at_end }
+    invariant every i in 0..at {
+      if ends_method(blocks, cards, i) and blocks[i].label is :story and blocks[i].fate is :kept {
+        is_told(blocks[i].block, told)
+          or is_told(blocks[i].block, more)
+          or blocks[i].clues.has(:looks_back)
+          or blocks[i].is_named()
+      }
+    }
 
     if found.label is :step {
       is_at_end = last_steps.has(found.block)
