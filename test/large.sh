@@ -82,3 +82,23 @@ printf 'post: fractions.md\ningredient: 2 eggs\nthrough: 1 cup sugar a a...\n' >
 timeout 60 "$PROGRAM" fractions.md -c fixes -f html --neat-fractions > printed
 [ "$(grep -o '1½' printed | wc -l)" -eq 100000 ]
 [ "$(grep -o '2 ½ lb' printed | wc -l)" -eq 50000 ]
+
+# Nor does an endless method, or a group's heading far above its list.
+{
+  printf '## Fudge\n- 2 eggs\n- 1 cup sugar\n\nBoil the sugar.\n\n'
+  yes '**Add 2 eggs**' | head -n 20000 | sed G
+  printf 'Stir well.\n\n'
+  yes 'Rise time: 2 hours' | head -n 20000 | sed G
+  printf '1. Stir well.\n'
+  yes '1. Above all, be patient.' | head -n 20000
+  printf '1. Stir well.\n\n**Glaze**\n\n'
+  yes 'My kids love this.' | head -n 20000 | sed G
+  printf -- '- 1 cup sugar\n\nPour it on.\n\n## 20000 thoughts on "Fudge"\n\n'
+  yes 'Add 2 cups of rum.' | head -n 20000 | sed G
+} > method.md
+timeout 60 "$PROGRAM" method.md > printed
+[ "$(grep -c '\. Add 2 eggs$' printed)" -eq 19999 ]
+[ "$(grep -c '\. Rise time: 2 hours$' printed)" -eq 20000 ]
+[ "$(grep -c '\. Above all' printed)" -eq 20000 ]
+[ "$(grep -c '| Glaze$' printed)" -eq 2 ]
+[ "$(grep -c rum printed)" -eq 0 ]
