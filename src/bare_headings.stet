@@ -8,8 +8,9 @@ import ./headings
 pub fn demote(edit blocks: [Block]) {
   for at in 0..blocks.size {
     line = blocks[at]
-    if heads_aside_and_list(blocks[at..]) { continue }
-    is_bare = headings.looks_like_heading(line) and has_nothing_under(line, blocks[at + 1..])
+    is_styled = headings.looks_like_heading(line)
+    if is_styled and heads_aside_and_list(blocks[at..]) { continue }
+    is_bare = is_styled and has_nothing_under(line, blocks[at + 1..])
     is_numbered_order = is_bare and block.has_marker(line.text) and clues.is_command(line.text)
     is_plain_order = line.shape is :heading(2..=6) | :bold
       and headings.is_instruction(line.text)
@@ -25,8 +26,7 @@ pub fn demote(edit blocks: [Block]) {
 // Whether "Make the syrup" has its list below a step or a remark, which may be in bold too.
 fn heads_aside_and_list(lines: [Block]) -> Bool {
   [heading, aside, item, ..] = lines else return false
-  headings.looks_like_heading(heading)
-    and headings.says_what_to_make(heading.text)
+  headings.says_what_to_make(heading.text)
     and not headings.says_what_to_make(aside.text)
     and clues.in_wording(aside).has(:sentence)
     and Evidence(item).is_measured_food()

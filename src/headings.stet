@@ -56,13 +56,15 @@ pub fn is_timing(text: Str) -> Bool {
 }
 
 pub fn looks_like_heading(block: Block) -> Bool {
-  if block.shape is :heading(_) | :page_title { return true }
+  block.shape is :heading(_) | :page_title
+    or (is_styled_as_heading(block) and quantity.read(block.text)?.quantity.unit is none)
+}
+
+fn is_styled_as_heading(block: Block) -> Bool {
   found = words.of(block.text)
   if found.is_empty() or found.size > max_heading_words or block.text.ends_with(".") {
     return false
   }
-
-  if quantity.read(block.text)?.quantity.unit is not none { return false }
 
   // "Whisk together:" is a step, even though a list follows it.
   if block.text.ends_with(":") {
@@ -139,7 +141,11 @@ const comment_words = Vocabulary("comment comments replies reply response respon
 
 // Whether a line is "Reader Comments", or counts them, as "One Response to Pie" does.
 pub fn is_blog_heading(text: Str) -> Bool {
-  if words.of(text) is ["reader" | "readers" | "reader's", "comments"] { return true }
+  said = words.of(text)
+  if said is ["reader" | "readers" | "reader's", "comments"] { return true }
+  if not said.any(word => comment_words.has(word) or word is "thought" | "thoughts") {
+    return false
+  }
 
   // An author writes "Two comments:", where a blog has "2 comments:".
   if text.ends_with(":")

@@ -89,7 +89,7 @@ fn blends_into_list(at: Size, facts: [Evidence], blocks: [Block]) -> Bool {
 fn mark_comments(edit facts: [Evidence], blocks: [Block]) {
   var has_recipe = false, is_comment = false, is_sure = false
   for at, block in blocks {
-    is_blog_heading = is_set_off(block) and headings.is_blog_heading(block.text)
+    is_blog_heading = is_set_off(facts[at], block) and headings.is_blog_heading(block.text)
     if is_blog_heading or (facts[at].is_heading() and headings.opens_comments(block.text)) {
       is_comment = has_recipe
       is_sure = is_sure or (has_recipe and headings.surely_opens_comments(block.text))
@@ -108,9 +108,10 @@ fn mark_comments(edit facts: [Evidence], blocks: [Block]) {
 }
 
 // "3 thoughts on “Bread”" reads as an amount of food, so its clues don't show that it's a heading.
-fn is_set_off(block: Block) -> Bool {
+fn is_set_off(known: Evidence, block: Block) -> Bool {
   block.shape is :heading(_) | :bold
-    or headings.looks_like_heading(block)
+    or known.is_heading()
+    or (known.is_measured_food() and block.text.ends_with(":"))
     or (block.shape is :paragraph and (block.text.ends_with("”") or block.text.ends_with("\"")))
 }
 
