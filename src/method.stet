@@ -233,7 +233,7 @@ fn mark_asides(edit blocks: [Labeled]) {
 
     if is_stressed_step(blocks[at].block) {
       make_step(edit blocks[at])
-    } else if is_remark(blocks[at]) {
+    } else if is_remark(blocks[at], blocks[at - 1]) {
       blocks[at].settle(:story)
     }
   }
@@ -255,8 +255,13 @@ fn is_stressed_step(line: Block) -> Bool {
     and text.has(' ')
 }
 
-fn is_remark(found: Labeled) -> Bool {
+fn is_remark(found: Labeled, above: Labeled) -> Bool {
   text = found.block.text
+  points_to_list = words.of(text).any(word => word is "following" | "need" | "these")
+  is_italic_aside = found.block.shape is :italic and not headings.names_food(text)
   not headings.names_part(text)
-    and (text.ends_with("!") or (found.clues.has(:sentence) and sounds_like_story(found)))
+    and (text.ends_with("!")
+      or points_to_list
+      or (is_italic_aside and headings.names_part(above.block.text))
+      or (found.clues.has(:sentence) and sounds_like_story(found)))
 }

@@ -153,7 +153,9 @@ fn clue_under(known: Evidence, heading: Block, current: Clue?) -> Clue? {
     some(:notes) => :under_notes
     none if heading.shape is :heading(1) => none  // A post's title is over the recipe too.
     none if known.clues.has(:travel) and not is_for_food => :under_travel
-    none if headings.names_other_list(heading.text) => :under_other_list
+    none
+      if headings.names_other_list(heading.text)
+        and not (is_for_food and words.of(heading.text) is ["for", "the", ..]) => :under_other_list
     none if is_subheading and current is some(:under_ingredients | :under_steps) => current
     none if is_subheading or headings.names_food(heading.text) or known.clues.has(:advice) => none
     none => :under_unrelated

@@ -5,6 +5,7 @@ import ./report
 table Name  | is_part: Bool | text: Str {
   glaze     | true          | "Glaze"
   trail_mix | true          | "For the trail mix"
+  yeast     | true          | "For the nutritional yeast topping"
   syrup     | false         | "Syrup"
   apples    | false         | "Apples"
   condition | false         | "If you want it sweet"
@@ -31,6 +32,7 @@ table Between | text: Str {
   bold_step   | "**Whisk these until smooth**"
   remark      | "My kids love this."
   bold_remark | "**My kids love this**"
+  pointer     | "You will need these:"
   tip         | "Tip: it keeps a week."
   lead_in     | "Whisk together:"
 }
@@ -155,4 +157,9 @@ test "links below a part's steps are still left off" {
   source =
     "# Buns\n{dough}\n## Method\n**Glaze**\n\n{method}\n\n- 10 Ways With Eggs\n- 3 Bean Chili"
   expect title_and_groups(source) == "Buns: -"
+}
+
+test "a remark in italics doesn't take a part's place" {
+  source = "# Buns\n\n**Dough**\n\n{dough}\n\n**Glaze**\n\n*So good*\n\n{dough}\n\n{method}"
+  expect title_and_groups(source) == "Buns: Dough, Glaze"
 }
