@@ -1,7 +1,7 @@
 # Notes
 
 ## Open questions
-- Should `--neat-fractions` close up "2 1/2 lb bags"? It looks like a mixed number, but it's read as two bags of 1/2 lb, and "2½ lb bags" would lose that count, against rules 1 and 2. So it's printed as "2 ½ lb bags", and "4 1/2-pound lobsters" stays apart too.
+- Does rule 10 hold between dishes too? "Sponge" and "Syrup", each with its list and then its only step, are two dishes with a card each, as README.md says. Move either step above its list, and they're two groups on one card. Each list keeps its name either way, so it's left at that.
 
 ## Rules that must always hold
 1. An amount is exactly what I wrote. A third never becomes 0.33, and a range keeps both ends.
@@ -12,6 +12,8 @@
 6. Whenever a step or an ingredient may have been left off, I'm told.
 7. My posts are never changed, and nor is my file of corrections.
 8. Each correction is obeyed on exactly the blocks that it names, or I'm told. It never relabels another block.
+9. A step that I put in bold or capitals stays on the card, or gets a doubt.
+10. Moving a step or a remark from just below a group's list to just above it never changes the groups of ingredients.
 
 ## Other rules
 - Convincing ingredients are at least two lines that have a unit or name a known food, with one that's a known food with an amount.
@@ -20,10 +22,13 @@
 - Struck-out and hidden text isn't read, but what follows a `<!--` that's never closed is. Captions, menus, readers' comments, equipment and nutrition lists stay off the card, and so do tips that come before the recipe.
 - A button's words are read if they hold a length of time or an amount of food, so "Print", "Copy" and "2x" stay off. They're also read if they're the number of one, as the 20 of "20 minutes" is, or a known food or a cooking instruction that an item of a list would be without, as "Salt" is.
 - A food in capitals or bold is an ingredient, and not a heading, if the ingredient directly above is styled the same.
-- A heading or a bold line that gives an instruction, and has nothing under it, is a step.
+- A heading or a bold line such as "Bake for 20 minutes" or "Chill the dough", with nothing under it, is read as a plain line wherever it is. A caption or a yield doesn't count as something under a heading.
+- A step or a remark in bold, capitals or italics, between a group's heading and its list, isn't that list's heading. "Make the syrup" is a name, and not a step.
+- A numbered list goes on past photos, paragraphs and bullets for as long as its numbers don't fall. A numbered "For the glaze:" between two steps is a step, and still heads its list.
+- A list with no units after the last step stays if only steps part it from a part's heading, or one step from any other heading, unless it's all in title case.
 - A section's heading with a remark in brackets, as "Ingredients (filling)" has, is printed as a group's heading.
 - A yield or a time that's too far from the recipe to go on its card gets a doubt.
-- Everything under a heading for comments is left off. Lines there that read as a recipe's get doubts, unless the heading is plainly a blog's own, as "Comments", "3 comments on Pie" and "Leave a reply" are.
+- Everything under a heading for comments is left off. Lines there that read as a recipe's get doubts, unless the heading is plainly a blog's own, as "Comments", "3 comments on Pie" and "Leave a reply" are. Above the first ingredient, such a heading hides nothing.
 - A number at the start of a line is a step's unless it's over 99, a unit follows as in "10. oz", or the line above breaks off at a word such as "to" and the number isn't the next in the list.
 - Among ingredients, a line that begins with an amount and names a known food starts a new ingredient, whatever word ends the line above, unless it's indented further than that ingredient's first line. A wrapped step stays whole, and so do "cut into" above "1-inch cubes" and an amount that wraps, as "2 to" above "3 cups water" does.
 - Neighboring `<div>`s that hold only an amount, perhaps its unit, and then a food with no amount of its own are one ingredient. A whole number alone in a `<div>` before a step is that step's number, and isn't printed. An amount at the end of a row isn't joined to the next row.

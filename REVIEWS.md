@@ -1,5 +1,7 @@
 # Reviews
 
+Bugs 1, 2, 3, 9 and 10 have been fixed since these were written.
+
 ## 2027-01-08, of d7cd5ff
 
 Tried on the built program: about 250 odd ingredient lines, with and without `--neat-fractions`; about 50 handwritten posts in Markdown, HTML and text; 10,000 jumbled posts and 2,500 files of random corrections; clashing card names, links, saving into the posts' folder, a file cut short, UTF-16, a full disk and piping a card back in; 8 MB of inline photo, and 20,000 comments. Nothing panicked or took over 2 s. `--neat-fractions` had only the small fault in bug 8.
