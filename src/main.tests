@@ -1988,3 +1988,342 @@ test "any time or temperature under the title is on the card" with scenarios {
       """,
   )
 }
+
+const plain_toast = """
+  # Toast
+
+  - 2 slices bread
+  - 1 tbsp butter
+
+  Toast the bread, and spread it with the butter.
+
+  """
+
+test "a plain-text post has its one-line list split and its wrapped step joined" with scenarios {
+  input = """
+    LEMON RICE
+
+    My aunt made this every summer, and I never tired of it.
+
+    Serves 4
+
+    Ingredients: 1 cup rice, 2 cups water, 1 lemon
+
+    Boil the water, stir in the rice and simmer it gently for
+    20 minutes.
+
+    Squeeze the lemon over the rice.
+
+    Tip: it keeps for two days in the fridge.
+
+    """
+  stdout = """
+    From standard input
+          1 | LEMON RICE
+          5 | Serves 4
+            |
+            | INGREDIENTS
+          7 |   1 cup   rice
+          7 |   2 cups  water
+          7 |   1       lemon
+            |
+            | STEPS
+       9-10 |   1. Boil the water, stir in the rice and simmer it gently for 20
+            |      minutes.
+         12 |   2. Squeeze the lemon over the rice.
+            |
+            | NOTES
+         14 |   - Tip: it keeps for two days in the fridge.
+
+    """
+  with_files([], () => {
+    expect run_command("-", input: input) == CommandResult { stdout }
+  })
+}
+
+test "a packing list gets no card, and doesn't stop the next post" with scenarios {
+  trip = """
+    # A day at the beach
+
+    What to pack:
+
+    - 2 bottles water
+    - 1 bag peanuts
+    - 3 apples
+
+    Beat the crowds by going early.
+
+    Soak up the sun.
+
+    """
+  stdout = """
+    From toast.md
+          1 | Toast
+            |
+            | INGREDIENTS
+          3 |   2 slices  bread
+          4 |   1 tbsp    butter
+            |
+            | STEPS
+          6 |   1. Toast the bread, and spread it with the butter.
+
+    """
+  with_files([("trip.md", trip), ("toast.md", plain_toast)], () => {
+    ran = run_command("trip.md toast.md")
+    expect ran.exit_code == 1 and ran.stdout == stdout and ran.stderr.contains("trip.md: no card")
+  })
+}
+
+test "a saved card is named for its post's path, and holds what the post prints" with scenarios {
+  saved = [
+    ("posts/2011/toast.md", "cards/2011-toast.card.txt"),
+    ("posts/toast.md", "cards/toast.card.txt"),
+    ("posts/toast.txt", "cards/toast-2.card.txt"),
+  ]
+  with_files([("posts/.draft.md", plain_toast)], () => {
+    for (name, _) in saved { write_file(name, plain_toast) }
+    stdout = saved.map(((_, card)) => "{card}: 1 card, 0 doubts\n").join("")
+    expect run_command("posts --out cards") == CommandResult { stdout }
+    for (name, card) in saved { expect read_file(card) == run_command(name).stdout }
+  })
+}
+
+test "--explain is refused with another format" with scenarios {
+  with_files([("toast.md", plain_toast)], () => {
+    ran = run_command("toast.md --explain --format json")
+    expect ran.exit_code == 2 and ran.stdout == "" and ran.stderr.contains("--explain")
+  })
+}
+
+test "printed JSON has each post's cards, or its reason for having none" with scenarios {
+  beans = """
+    # Beans
+
+    - 2-3 (14.5 oz) cans beans, drained
+    - 1/3 cup (80 ml) water
+
+    Simmer the beans in the water.
+
+    """
+  week = "# Our week\n\nMy aunt was late again.\n"
+  stdout = """
+    [
+      \{
+        "post": "beans.md",
+        "cards": [
+          \{
+            "title": \{
+              "text": "Beans",
+              "first_line": 1,
+              "last_line": 1
+            },
+            "details": [],
+            "ingredients": [
+              \{
+                "lines": [
+                  \{
+                    "text": "2-3 (14.5 oz) cans beans, drained",
+                    "first_line": 3,
+                    "last_line": 3,
+                    "parts": \{
+                      "amount": \{
+                        "written": "2-3",
+                        "value": "2",
+                        "up_to": "3"
+                      },
+                      "unit": "can",
+                      "package_size": \{
+                        "amount": \{
+                          "written": "14.5",
+                          "value": "29/2"
+                        },
+                        "unit": "ounce"
+                      },
+                      "other_measures": [],
+                      "food": "beans",
+                      "preparation": "drained"
+                    }
+                  },
+                  \{
+                    "text": "1/3 cup (80 ml) water",
+                    "first_line": 4,
+                    "last_line": 4,
+                    "parts": \{
+                      "amount": \{
+                        "written": "1/3",
+                        "value": "1/3"
+                      },
+                      "unit": "cup",
+                      "other_measures": [
+                        \{
+                          "relation": "same_as",
+                          "amount": \{
+                            "written": "80",
+                            "value": "80"
+                          },
+                          "unit": "milliliter"
+                        }
+                      ],
+                      "food": "water",
+                      "preparation": ""
+                    }
+                  }
+                ]
+              }
+            ],
+            "steps": [
+              \{
+                "lines": [
+                  \{
+                    "text": "Simmer the beans in the water.",
+                    "first_line": 6,
+                    "last_line": 6
+                  }
+                ]
+              }
+            ],
+            "notes": []
+          }
+        ],
+        "doubts": []
+      },
+      \{
+        "post": "week.md",
+        "cards": [],
+        "no_card_because": "it doesn't list two convincing ingredients",
+        "doubts": []
+      }
+    ]
+
+    """
+  with_files([("beans.md", beans), ("week.md", week)], () => {
+    ran = run_command("beans.md week.md -f json")
+    expect ran.exit_code == 1 and ran.stdout == stdout and ran.stderr.contains("week.md: no card")
+  })
+}
+
+test "front matter gives the title, and a table's rows are ingredients" with scenarios {
+  check_card(
+    "dal.md",
+    """
+      ---
+      title: "Red Lentil Dal"
+      ---
+
+      ## Ingredients
+
+      | Amount | Food |
+      |-|-|
+      | 1 cup | red lentils |
+      | ~~2~~ 3 cups | water |
+      | 1/3 tsp | turmeric |
+
+      ## Method
+
+      1. Rinse the lentils.
+      2. Simmer them in the water with the turmeric.
+
+      """,
+    """
+      From dal.md
+            2 | Red Lentil Dal
+              |
+              | INGREDIENTS
+            9 |   1 cup    red lentils
+           10 |   3 cups   water
+           11 |   1/3 tsp  turmeric
+              |
+              | STEPS
+           15 |   1. Rinse the lentils.
+           16 |   2. Simmer them in the water with the turmeric.
+
+      """,
+  )
+}
+
+test "a page's menu, captions, comments and hidden text stay off the card" with scenarios {
+  check_card(
+    "eggs.html",
+    """
+      <html><body><nav><ul><li>Home</li><li>12 Egg Recipes</li></ul></nav>
+      <h1>Soft Eggs</h1>
+      <h2>Ingredients</h2>
+      <ul><li>2 eggs</li>
+      <li hidden>1 cup cream</li>
+      <li>4 cups water</li></ul>
+      <figure><img src="a.jpg"><figcaption>Our hens</figcaption></figure>
+      <h2>Method</h2>
+      <ol><li>Boil the eggs in the water for <button>6m</button>.</li>
+      <li>Rinse them for <button>30s</button>. <button>Copy</button></li></ol>
+      <div id="comments"><p>Add 1 cup of vinegar and boil for 1 hour.</p></div>
+      </body></html>
+
+      """,
+    """
+      From eggs.html
+            2 | Soft Eggs
+              |
+              | INGREDIENTS
+            4 |   2       eggs
+            6 |   4 cups  water
+              |
+              | STEPS
+            9 |   1. Boil the eggs in the water for 6m.
+           10 |   2. Rinse them for 30s.
+
+      """,
+  )
+}
+
+test "steps that lead into lists head them, and a closing bold time gets a doubt" with scenarios {
+  check_card(
+    "cake.md",
+    """
+      # Coffee Cake
+
+      Soak: 2 nights
+
+      Whisk together:
+
+      - 2 cups flour
+      - 1 cup sugar
+
+      Stir in:
+
+      - 2 eggs
+      - 1 cup milk
+
+      Pour into a pan.
+
+      **40 minutes at 350°F**
+
+      """,
+    """
+      From cake.md
+            1 | Coffee Cake
+            3 | Soak: 2 nights
+              |
+              | INGREDIENTS
+            5 | Whisk together
+            7 |   2 cups  flour
+            8 |   1 cup   sugar
+           10 | Stir in
+           12 |   2      eggs
+           13 |   1 cup  milk
+              |
+              | STEPS
+            5 |   1. Whisk together:
+           10 |   2. Stir in:
+           15 |   3. Pour into a pan.
+
+      Doubtful choices
+           10 | "Stir in:"
+              |   Taken as a step, because it gives a cooking instruction, leads into
+              |   a list of ingredients and fits its neighbors better that way. It
+              |   could be a heading.
+           17 | "40 minutes at 350°F"
+              |   Left out as a heading. But it could be a step.
+
+      """,
+  )
+}
