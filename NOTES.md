@@ -80,6 +80,6 @@ These are the rules that neither SPEC.md nor README.md gives.
 
 ### Neat fractions
 - `--neat-fractions` leaves a fraction that's part of a longer number, as in "1/25" and "3/4/2011". It also leaves one with spaces around its slash, with another kind of slash or in raised digits. Letters after a fraction stay, so "1/3rd" is "⅓rd".
-- It closes up "1 & 1/2" and "1 + 1/2" too, and "1 - 1/2" at the start of a line.
+- It closes up "1 & 1/2" and "1 + 1/2" too, and "1 - 1/2" where that begins the ingredient's amount.
 - It doesn't join a fraction to a number in words, a decimal, another fraction, a zero or the end of a name. So "1/4-1/2" is "¼-½", "0-1/2" is "0-½", and the numbers of "V8 1/2 cup" and "Pimm's No. 1 - 1/2 cup" stay apart.
 - A count stays apart from a package's size wherever they are in the line, as in "1 lb spinach (2 ½ lb bags)". A line's first number also stays apart from a hyphenated size if it's over one and the food is plural, so "3½-pound roast" and "2½ tsp cloves" are closed up. A length is closed up, as in "cut into 2½-inch pieces", unless it's read as the line's own count and size, as in "2 ½-inch slices ginger".
