@@ -5,6 +5,7 @@ part amount_specs
 
 import unicode
 import ./fraction { Fraction, is_sum }
+import ./words { skip_phrase }
 
 // `high` is the upper end of a range.
 pub data Amount { written: Text, low: Fraction, high: Fraction? = none }
@@ -434,23 +435,6 @@ fn read_fraction_word(text: Str) -> (Fraction, Str)? {
   }
 
   none
-}
-
-// Returns what follows the whole words of `phrase`, which may have capitals or hyphens in `text`.
-pub fn skip_phrase(text: Str, phrase: Str) -> Str? {
-  from text
-
-  claim if result is some(rest) { rest.size == text.size - phrase.size }
-  claim if starts_with_digit(text) and phrase.bytes is ['a'..='z', ..] { result is none }
-
-  for at, wanted in phrase.bytes {
-    found = (try text.get(at)).lower_ascii()
-    if found != wanted and (found, wanted) is not ('-', ' ') { return none }
-  }
-
-  rest = text[phrase.size..]
-  var ahead = rest
-  if ahead.next_char() is some(next) and unicode.is_letter(next) { none } else { rest }
 }
 
 pub fn is_numeral(character: Char) -> Bool {

@@ -1,9 +1,9 @@
 // A post is a list of blocks: its paragraphs, headings, list items and captions, without markup.
 import unicode
-import ./amount { skip_phrase }
+import ./amount
 import ./lexicon
 import ./units
-import ./words { Vocabulary }
+import ./words { Vocabulary, skip_phrase }
 
 // How a block looks. `bold` and `italic` mean that all of it is. `page_title` is a title that isn't
 // part of the text, and `furniture` is what surrounds a post, such as menus and readers' comments.

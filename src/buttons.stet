@@ -1,13 +1,13 @@
 // Most buttons are a page's controls, such as "Print" and "2x". This picks out those that hold some
 // of the recipe.
 import unicode
-import ./amount { skip_phrase }
+import ./amount
 import ./block { Block }
 import ./evidence { Evidence }
 import ./ingredient
 import ./lexicon
 import ./quantity { Quantity }
-import ./words { Vocabulary }
+import ./words { Vocabulary, skip_phrase }
 
 // `before` is the start of a button's line, and `after` is the rest of it, up to the next button.
 pub data Button { before: Block, words: Text = "", after: Text = "" }

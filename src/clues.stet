@@ -1,10 +1,10 @@
 // The evidence about what a block is, and how much each piece of it counts.
-import ./amount { skip_phrase }
+import ./amount
 import ./block { Block }
 import ./headings
 import ./ingredient { Ingredient }
 import ./lexicon
-import ./words { Vocabulary }
+import ./words { Vocabulary, skip_phrase }
 
 // A `section` is a heading such as "Ingredients", and a `detail` is a yield or a time.
 pub table Label | noun: Str {

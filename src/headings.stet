@@ -1,10 +1,10 @@
 // Recognizes the lines that organize a recipe, whether or not they're marked up as headings.
-import ./amount { skip_phrase }
+import ./amount
 import ./block { Block }
 import ./lexicon
 import ./quantity
 import ./times
-import ./words { Vocabulary }
+import ./words { Vocabulary, skip_phrase }
 
 pub table Section | title: Str    | names: Str {
   ingredients     | "Ingredients" | "ingredients,ingredient list,need,shopping list,goes in,goes in it"
@@ -74,11 +74,9 @@ fn is_styled_as_heading(block: Block) -> Bool {
   }
 
   block.shape is :bold
-    or (is_in_capitals(block) and block.text[0].is_letter() and not block.is_list_item())
+    or (words.is_in_capitals(block.text) and block.text[0].is_letter() and not block.is_list_item())
     or (found is ["for", "the", ..] and not block.text.has(':') and not block.text.has(','))
 }
-
-pub fn is_in_capitals(block: Block) -> Bool { block.text == block.text.upper_ascii() }
 
 // Whether a heading names one part of a dish, as "Dough" and "For the apples" do.
 pub fn names_part(text: Str) -> Bool {

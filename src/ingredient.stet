@@ -1,9 +1,9 @@
 // Splits an ingredient line into amount, unit, food and preparation.
 import unicode
-import ./amount { skip_phrase }
+import ./amount
 import ./quantity { Extra, Quantity, Reading }
 import ./terms { Measure }
-import ./words { Vocabulary }
+import ./words { Vocabulary, skip_phrase }
 
 // `lead` is the quantity as it was written, if the line starts with one, and `rest` is what
 // follows.

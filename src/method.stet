@@ -155,9 +155,11 @@ fn is_to_readers(found: Labeled) -> Bool {
 // "Drop Biscuits" may be the title of the recipe below, but "Drop in 2 Eggs" isn't.
 fn may_be_name(text: Str) -> Bool {
   said = words.of(text)
+
+  // Few words may be in lower case, since a step has them too. Capitals stress a step as often.
   is_title_case = said.size > 1
-    and text != text.upper_ascii()
-    and text.words().all(word => word[0] is not 'a'..='z' or word is "and" | "with")
+    and not words.is_in_capitals(text)
+    and words.is_capitalized(text, is_minor: word => word is "and" | "with")
   (is_title_case or headings.names_food(text) or headings.names_part(text))
     and not text.bytes.any(byte => byte.is_digit())
     and not said.any(
@@ -189,7 +191,8 @@ fn may_be_step(found: Labeled, place: Place, next: Label?, follows_step: Bool) -
   if (follows_step or place is not :outside) and times.occurs_in(line.text) { return true }
 
   is_order = clues.is_command(line.text) and not is_to_readers(found)
-  is_stressed = line.shape is :bold or (line.shape is :paragraph and headings.is_in_capitals(line))
+  is_stressed =
+    line.shape is :bold or (line.shape is :paragraph and words.is_in_capitals(line.text))
   if not is_stressed { return is_order and is_in_method }
 
   if place is :outside { return is_order and is_about_cooking(found) }

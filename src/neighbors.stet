@@ -48,8 +48,10 @@ fn is_plain_heading(at: Size, facts: [Evidence], blocks: [Block]) -> Bool {
   }
 
   said = words.of(text)
+
+  // This line is no sentence, so any short word may be in lower case, and capitals will do.
   is_title_case =
-    text.words().all(word => word.size <= 4 or word[0] is not 'a'..='z') and text[0] is 'A'..='Z'
+    words.is_capitalized(text, is_minor: word => word.size <= 4) and text[0] is 'A'..='Z'
   is_title = is_title_case and said.size > 1 and headings.names_food(text)
   follows_fragment = at > 0 and (facts[at - 1].clues.has(:fragment) or facts[at - 1].is_heading())
   is_group_name = blocks[at].shape is :italic or (headings.names_part(text) and said.size == 1)
@@ -73,8 +75,7 @@ fn blends_into_list(at: Size, facts: [Evidence], blocks: [Block]) -> Bool {
   above = blocks.get(at - 1) else return false
   line = blocks[at]
   is_alike = line.shape == above.shape
-    and (line.shape is :bold
-      or (line.shape is :paragraph and above.text == above.text.upper_ascii()))
+    and (line.shape is :bold or (line.shape is :paragraph and words.is_in_capitals(above.text)))
   is_alike
     and not line.follows_blank
     and facts[at].clues.has(:names_food)

@@ -324,9 +324,10 @@ fn is_title_of_post(found: Labeled) -> Bool {
     and not text.ends_with(".")
 }
 
+// A link has a post's whole title, with its "a" and "of". A whole recipe may be in capitals.
 fn is_in_title_case(text: Str) -> Bool {
-  text != text.upper_ascii()
-    and text.words().all(word => word[0] is not 'a'..='z' or word is "a" | "and" | "of" | "with")
+  not words.is_in_capitals(text)
+    and words.is_capitalized(text, is_minor: word => word is "a" | "and" | "of" | "with")
 }
 
 // Whether a list is the first group of the recipe that seemed to begin at `next`, as it is if it's

@@ -4,9 +4,9 @@ part quantity_specs
 import unicode
 import ./amount { Amount }
 import ./fraction { Fraction, is_sum }
-import ./terms { Link, Measure, Term, is_next }
+import ./terms { Link, Measure, Term }
 import ./units { Unit }
-import ./words
+import ./words { is_next }
 
 // `package` is the size of one can, or of one item such as a chicken.
 pub data Quantity { amount: Amount? = none, unit: Unit? = none, package: Measure? = none }

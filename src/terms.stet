@@ -1,10 +1,10 @@
 // Cuts the start of an ingredient line into numbers and units, without deciding what they mean.
 import unicode
-import ./amount { Amount, skip_phrase }
+import ./amount { Amount }
 import ./fraction { Fraction }
 import ./lexicon
 import ./units { Unit }
-import ./words
+import ./words { is_next, skip_phrase }
 
 pub data Measure { amount: Amount, unit: Unit }
 
@@ -74,10 +74,6 @@ fn join_loose_size(edit terms: List<Term>) {
   size = Term { value: :size(Measure { amount: number, unit }), link: first.link, end: second.end }
   terms.truncate(terms.size - 2)
   terms.push(size)
-}
-
-pub fn is_next(text: Str, phrase: Str) -> Bool {
-  skip_phrase(text.trim_start(), phrase) is not none
 }
 
 // Skips the punctuation and small words before a term.

@@ -1,11 +1,11 @@
 // Recognizes lengths of time and temperatures.
 import unicode
-import ./amount { Amount, skip_phrase }
+import ./amount { Amount }
 import ./block
 import ./fraction { Fraction }
 import ./lexicon
 import ./terms
-import ./words { Vocabulary }
+import ./words { Vocabulary, skip_phrase }
 
 const short_units = Vocabulary("h night nights sec secs")
 const scales = Vocabulary("celsius centigrade deg degree degrees fahrenheit")
@@ -68,7 +68,7 @@ fn without_hedges(text: Str) -> Str {
 fn is_hot(number: Amount) -> Bool { not number.low.is_below(Fraction.whole(terms.min_celsius)) }
 
 fn starts(text: Str) -> Bool {
-  if ["overnight", "gas mark", "room temperature"].any(phrase => terms.is_next(text, phrase)) {
+  if ["overnight", "gas mark", "room temperature"].any(phrase => words.is_next(text, phrase)) {
     return true
   }
 

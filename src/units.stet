@@ -1,5 +1,5 @@
 // The units that recipes use.
-import ./amount { skip_phrase }
+import ./words { skip_phrase }
 
 // A `gauge` says how much, as ounces do. The others are counted: a `container` is what food is sold
 // in, a `portion` is a natural piece of it, and a `dab` is left to the cook.
