@@ -33,7 +33,7 @@ fn heads_aside_and_list(lines: [Block]) -> Bool {
 }
 
 fn has_nothing_under(heading: Block, below: [Block]) -> Bool {
-  if heading.shape is :caption | :furniture | :page_title { return false }
+  if heading.is_set_apart() { return false }
   next = below.first_where(line => line.shape is not :caption | :furniture and not is_yield(line))
     else return true
   section = headings.section_named(next.text)

@@ -33,6 +33,9 @@ pub data Block {
 
 pub fn Block.is_list_item(self) -> Bool { @shape is :bullet | :numbered }
 
+// Whether its markup shows that a block isn't part of the post's own text.
+pub fn Block.is_set_apart(self) -> Bool { @shape is :caption | :furniture | :page_title }
+
 pub fn Block.line_numbers(self) -> Text {
   if @first_line == @last_line { "{@first_line}" } else { "{@first_line}-{@last_line}" }
 }
@@ -44,7 +47,7 @@ pub fn Block.tidy(edit self) {
     .split_where(visible, character => character.is_space() or character.is_unsafe_to_print())
     .filter(word => word != "")
     .join(" ")
-  if @shape is :caption | :page_title | :furniture | :heading(_) { return }
+  if @is_set_apart() or @shape is :heading(_) { return }
 
   if @text.starts_with("[caption") or @text.ends_with("[/caption]") {
     @shape = :caption

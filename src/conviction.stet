@@ -54,7 +54,7 @@ pub fn refusal(blocks: [Labeled]) -> Refusal? {
   }
 
   if blocks.count(is_believable_ingredient) < 2 { return :few_ingredients }
-  if not blocks.any(is_measured_food) { return :no_measured_food }
+  if not blocks.any(is_sure_ingredient) { return :no_measured_food }
   if blocks.any(found => found.label is :step and found.is_named()) { return none }
   cooking_steps = blocks.count(is_cooking_step)
   if cooking_steps == 0 and blocks.count(is_assembly_step) < 2 { return :no_cooking }
@@ -71,7 +71,8 @@ fn is_believable_ingredient(found: Labeled) -> Bool {
     and (found.is_named() or found.clues.has(:names_food) or found.clues.has(:measured))
 }
 
-fn is_measured_food(found: Labeled) -> Bool {
+// It takes a known food with an amount, or else the author's word.
+fn is_sure_ingredient(found: Labeled) -> Bool {
   found.label is :ingredient
     and (found.is_named() or (found.clues.has(:names_food) and found.has_amount()))
 }

@@ -46,7 +46,7 @@ fn number_of_step(cells: [Cell], at: Size, last_number: Int?) -> Int? {
   cell = cells[at]
   number = try cell.block.text.trim_end_chars(ascii_set(".)")).parse_digits(10)
   next = (try cells.get(at + 1)).block
-  if not cell.fills_div or is_set_apart(cell.block) or is_set_apart(next) { return none }
+  if not cell.fills_div or cell.block.is_set_apart() or next.is_set_apart() { return none }
 
   is_expected = number - 1 == last_number
     or (number == 1 and at > 0 and headings.section_named(cells[at - 1].block.text) == :steps)
@@ -127,7 +127,5 @@ fn is_unit(text: Str) -> Bool { quantity.is_bare("1 {text}") }
 fn starts_in_lower_case(text: Str) -> Bool { text.bytes is ['a'..='z', ..] }
 
 fn is_plain(cell: Cell) -> Bool {
-  cell.fills_div and not is_set_apart(cell.block) and cell.block.shape is not :heading(_)
+  cell.fills_div and not cell.block.is_set_apart() and cell.block.shape is not :heading(_)
 }
-
-fn is_set_apart(line: Block) -> Bool { line.shape is :caption | :furniture | :page_title }

@@ -10,7 +10,7 @@ pub const ruled_out = -1000
 pub data Evidence { clues: List<Clue>, section: Section?, certain: Label? }
 
 pub fn Evidence.new(block: Block) -> Evidence {
-  if block.shape is :caption | :furniture | :page_title {
+  if block.is_set_apart() {
     certain: Label = match block.shape {
       :caption => :caption
       :page_title => :heading
@@ -53,4 +53,5 @@ pub fn Evidence.gives_order(self) -> Bool {
   @clues.has(:cooking_order) or @clues.has(:everyday_order)
 }
 
+// Whether a block names a known food, and has an amount or a unit.
 pub fn Evidence.is_measured_food(self) -> Bool { @has_amount() and @clues.has(:names_food) }

@@ -46,7 +46,7 @@ pub fn Labeled.is_named_as(self, role: Role) -> Bool { @mark?.role == role }
 
 // Whether a block is the post's own text, and not a caption, a menu or a reader's comment.
 pub fn Labeled.is_in_body(self) -> Bool {
-  @block.shape is not :caption | :furniture | :page_title
+  not @block.is_set_apart()
     and not (@label is :story and @clues.all(clue => clue is :under_comments))
 }
 

@@ -19,7 +19,7 @@ pub fn separate(block: Block) -> List<Block> {
   }
 
   is_part = headings.names_part(name)
-    and is_measured_food(rest.cut_text(", ").0)
+    and is_amount_of_something(rest.cut_text(", ").0)
     and not headings.is_timing(block.text)
   if section != :ingredients and not is_part { return [block] }
 
@@ -37,7 +37,7 @@ fn items(listing: Str) -> List<Text> {
       found[found.size - 1].add("{mark}{piece}")
     } else if item.cut_last_text(" and ") is (first, some(second))
         and starts_item(first)
-        and is_measured_food(second) {
+        and is_amount_of_something(second) {
       found.push(first)
       found.push(second)
     } else if item != "" {
@@ -63,11 +63,12 @@ fn pieces(listing: Str) -> List<(Char, Str)> {
 
 fn starts_item(text: Str) -> Bool {
   said = words.of(text)
-  is_measured_food(text)
+  is_amount_of_something(text)
     or (lexicon.foods.occurs_in(said)
       and said is not ["or" | "such" | "preferably" | "in" | "with" | "seeds", ..])
 }
 
-fn is_measured_food(text: Str) -> Bool {
+// What's measured needn't be a known food, since the heading before it vouches for the list.
+fn is_amount_of_something(text: Str) -> Bool {
   quantity.read(text) is not none and ingredient.split(text).food != ""
 }

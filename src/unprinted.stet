@@ -44,7 +44,7 @@ pub fn doubts(blocks: [Labeled], cards: [Card], told: [Doubt]) -> List<Doubt> {
 
     if found.fate is :kept
         and not found.is_named()
-        and (worth(found, is_in_list) else worth_as_step(found)) is some(reason)
+        and worth(found, is_in_list) is some(reason)
         and not seen.has(found.block) {
       more.push(Doubt.about_block(found.block, "Left out as {found.label.noun}. But {reason}."))
     }
@@ -61,21 +61,19 @@ pub fn doubts(blocks: [Labeled], cards: [Card], told: [Doubt]) -> List<Doubt> {
 // ingredient.
 fn worth(found: Labeled, is_in_list: Bool) -> Str? {
   match found.label {
-    :detail => "the recipe may need it"
-    :section if found.block.text.has('(') => "the recipe may need what's in its brackets"
+    :detail => return "the recipe may need it"
+    :section if found.block.text.has('(') => return "the recipe may need what's in its brackets"
     :heading | :caption if found.block.shape is not :heading(1) | :page_title => {
       said = clues.in_wording(found.block)
       if said.has(:cooking_order) { return "it could be a step" }
       is_listed =
         said.has(:measured) or said.has(:counted) or (found.label is :heading and is_in_list)
       if said.has(:names_food) and is_listed { return "it could be an ingredient" }
-      is_timing = found.label is :heading and times.name_in(found.block.text) is not none
-      if is_timing { "the recipe may need it" } else { none }
+      gives_time = found.label is :heading and times.name_in(found.block.text) is not none
+      if gives_time { return "the recipe may need it" }
     }
-    else => none
+    else => {}
   }
-}
 
-fn worth_as_step(found: Labeled) -> Str? {
   if found.may_be_step { "it could be a step" } else { none }
 }
