@@ -4,6 +4,7 @@ import ./block { Block }
 import ./clues
 import ./evidence { Evidence }
 import ./headings
+import ./orders
 
 pub fn demote(edit blocks: [Block]) {
   for at in 0..blocks.size {
@@ -11,9 +12,9 @@ pub fn demote(edit blocks: [Block]) {
     is_styled = headings.looks_like_heading(line)
     if is_styled and heads_aside_and_list(blocks[at..]) { continue }
     is_bare = is_styled and has_nothing_under(line, blocks[at + 1..])
-    is_numbered_order = is_bare and block.has_marker(line.text) and clues.is_command(line.text)
+    is_numbered_order = is_bare and block.has_marker(line.text) and orders.is_possible(line.text)
     is_plain_order = line.shape is :heading(2..=6) | :bold
-      and headings.is_instruction(line.text)
+      and (orders.is_unmistakable(line.text) or orders.says_how_to_cook(line.text))
       and not (blocks.get(at + 1) is some(next) and heads(line, next))
     blocks[at].is_bare = is_bare
     if is_numbered_order or is_plain_order {
@@ -26,8 +27,8 @@ pub fn demote(edit blocks: [Block]) {
 // Whether "Make the syrup" has its list below a step or a remark, which may be in bold too.
 fn heads_aside_and_list(lines: [Block]) -> Bool {
   [heading, aside, item, ..] = lines else return false
-  headings.says_what_to_make(heading.text)
-    and not headings.says_what_to_make(aside.text)
+  orders.says_what_to_make(heading.text)
+    and not orders.says_what_to_make(aside.text)
     and clues.in_wording(aside).has(:sentence)
     and Evidence(item).is_measured_food()
 }

@@ -165,8 +165,7 @@ fn ends_marker(text: Str) -> Bool {
 // Whether a text begins with a verb, or with a capital that isn't a unit's or a food's.
 fn starts_sentence(text: Str) -> Bool {
   [first, ..] = words.of(text.cut(' ').0) else return false
-  lexicon.cooking_verbs.has(first)
-    or lexicon.everyday_verbs.has(first)
+  lexicon.is_step_verb(first)
     or (text[0] is 'A'..='Z'
       and not lexicon.foods.has(first)
       and (first == "in" or units.read(text) is none))

@@ -2,6 +2,7 @@
 import ./conviction
 import ./headings
 import ./labeling { Labeled }
+import ./orders
 import ./outline
 import ./words { Vocabulary }
 
@@ -187,7 +188,7 @@ fn find_title(turn: Turn, blocks: [Labeled]) -> Size? {
 
 // Whether a heading is for one stage of a recipe, and so can't be a dish's title.
 fn names_stage(heading: Labeled) -> Bool {
-  outline.is_part(heading) or headings.is_order(heading.block.text)
+  outline.is_part(heading) or orders.is_unmistakable(heading.block.text)
 }
 
 // Returns "Mashed Potatoes" even if "For the mash" comes between it and the ingredients.

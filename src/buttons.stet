@@ -25,7 +25,7 @@ pub fn Button.role(self) -> Role {
   if is_number {
     // The 20 of "20 minutes" is needed, but not the 1 before "Melt butter".
     phrase = "{inside.text} {after.text.words().list().first_items(max_phrase_words).join(" ")}"
-    numbers_step = before.text == "" and Evidence(after).gives_order()
+    numbers_step = before.text == "" and Evidence(after).has_order_clue()
     return if is_time_or_food(phrase) and not numbers_step { :part_of_line } else { :control }
   }
 

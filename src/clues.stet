@@ -4,7 +4,8 @@ import ./block { Block }
 import ./headings
 import ./ingredient { Ingredient }
 import ./lexicon
-import ./words { Vocabulary, skip_phrase }
+import ./orders
+import ./words { skip_phrase }
 
 // A `section` is a heading such as "Ingredients", and a `detail` is a yield or a time.
 pub table Label | noun: Str {
@@ -119,15 +120,6 @@ pub fn Clue.points(self, label: Label) -> Int {
   }
 }
 
-const openers = Vocabulary("""
-  and carefully do don't finally finely first gently gradually immediately just lastly lightly
-  meanwhile next not now quickly roughly simply slowly then thinly thoroughly
-  """)
-
-const after_verbs = Vocabulary("""
-  a all and at each everything for in into it off on out over the them together until up well with
-  """)
-
 const max_fragment_words = 6
 const max_caption_words = 14
 
@@ -137,7 +129,7 @@ pub fn in_wording(block: Block) -> List<Clue> {
 
   // In "2 eggs (my aunt used 3)", the aside doesn't make the line a story.
   is_plain_ingredient = clues.has(:names_food) and (clues.has(:measured) or clues.has(:counted))
-  if not is_plain_ingredient or gives_order(found) {
+  if not is_plain_ingredient or orders.starts_with_verb_not_food(found) {
     clues.append(as_instruction(block.text, found, may_be_food: clues.has(:names_food)))
     clues.append(as_story(found))
   }
@@ -175,7 +167,9 @@ fn is_sentence(text: Str, parts: Ingredient, food: [Text]) -> Bool {
     return lexicon.sentence_words.occurs_in(food) and (has_stop or parts.quantity.unit is none)
   }
 
-  if lexicon.sentence_words.occurs_in(food) or gives_order(food) or food.size > max_fragment_words {
+  if lexicon.sentence_words.occurs_in(food)
+      or orders.starts_with_verb_not_food(food)
+      or food.size > max_fragment_words {
     return true
   }
 
@@ -189,9 +183,9 @@ fn as_instruction(text: Str, found: [Text], may_be_food: Bool) -> List<Clue> {
   var clues = List<Clue>()
 
   // "Brown sugar" is a food, and "Brown the onions" is an order.
-  if not may_be_food or gives_order(found) or text.contains(" until ") {
-    said = if is_marked_note(text) { text.cut(':').1 else text } else { text }
-    verbs = said.split_in(ascii_set(".,;:!")).filter_map(clause => first_verb(clause))
+  if not may_be_food or orders.starts_with_verb_not_food(found) or text.contains(" until ") {
+    said = if headings.is_marked_note(text) { text.cut(':').1 else text } else { text }
+    verbs = said.split_in(ascii_set(".,;:!")).filter_map(orders.first_verb)
     if lexicon.cooking_verbs.occurs_in(verbs) {
       clues.push(:cooking_order)
     } else {
@@ -212,46 +206,15 @@ fn as_instruction(text: Str, found: [Text], may_be_food: Bool) -> List<Clue> {
     if lexicon.advice_words.occurs_in(found) { clues.push(:advice) }
   }
 
-  if is_marked_note(text) { clues.push(:marked_note) }
+  if headings.is_marked_note(text) { clues.push(:marked_note) }
   clues
-}
-
-fn first_verb(clause: Str) -> Text? {
-  found = words.of(clause).filter(word => not openers.has(word))
-  is_food =
-    found is ["brown", "sugar" | "rice", ..] | ["cream"] | ["cream", "cheese" | "and" | "or", ..]
-  if is_food { none } else { found.first() }
-}
-
-// These verbs begin the names of foods too.
-const food_modifiers = Vocabulary("brown cool cream freeze roast stir top warm")
-
-fn gives_order(found: [Text]) -> Bool {
-  [verb, next, ..] = found else return false
-  if next == "of" { return false }  // "Squeeze of lime"
-  if not lexicon.cooking_verbs.has(verb) and not lexicon.everyday_verbs.has(verb) { return false }
-  not food_modifiers.has(verb) or after_verbs.has(next) or (verb, next) is ("cream", "butter")
-}
-
-// Whether a line begins with an order, as "Now cover loosely" does and "Roast Chicken" doesn't.
-pub fn is_command(text: Str) -> Bool {
-  found = words.of(text)
-  if found is ["do", "not", ..] | ["don't" | "never", ..] { return true }
-  said = found.filter(word => not openers.has(word) and word != "step")
-  [verb, ..] = said else return false
-  if is_marked_note(text) or said.get(1) == "of" { return false }
-  if food_modifiers.has(verb) and said.get(1) is some(next) {
-    return gives_order(said) or lexicon.timing_words.has(next) or next.ends_with("ly")
-  }
-
-  lexicon.is_verb(verb)
 }
 
 // "I usually let it rest" is a polite order.
 fn tells_habit(found: [Text]) -> Bool {
   found is ["i" | "you", "usually" | "just" | "then" | "always", verb, ..]
       | ["then" | "next", "i" | "you", verb, ..]
-    and (lexicon.everyday_verbs.has(verb) or lexicon.cooking_verbs.has(verb))
+    and lexicon.is_step_verb(verb)
 }
 
 // Finds the verb in "then I whisk" or "and bake it".
@@ -275,15 +238,6 @@ fn is_figurative(found: [Text]) -> Bool {
   }
 
   lexicon.cooking_verbs.occurs_in(found)
-}
-
-fn is_marked_note(text: Str) -> Bool {
-  if text.starts_with("*") { return true }
-  (mark, some(_)) = text.cut(':') else return false
-  found = words.of(mark)
-  found.size <= 3 and found.any(word => {
-    word is "note" | "notes" | "tip" | "hint" | "variation" | "storage" | "ahead" | "nb"
-  })
 }
 
 fn as_story(found: [Text]) -> List<Clue> {

@@ -5,6 +5,7 @@ import ./evidence { Evidence }
 import ./headings
 import ./ingredient
 import ./lexicon
+import ./orders
 import ./quantity
 import ./words
 
@@ -62,11 +63,11 @@ fn reads_as_step(line: Block, is_expected: Bool) -> Bool {
   known = Evidence(line)
   if known.section is not none or is_unit(line.text) { return false }
   is_lower = starts_in_lower_case(line.text)
-  if known.gives_order() {
+  if known.has_order_clue() {
     // "1 slice bread" and "1 roll" aren't orders.
     may_be_noun = not line.text.has(' ')
       or (quantity.read("1 {line.text}")?.quantity.unit is some(unit) and not unit.is_length())
-    return is_expected or not (is_lower and may_be_noun) or headings.is_order(line.text)
+    return is_expected or not (is_lower and may_be_noun) or orders.is_unmistakable(line.text)
   }
 
   has_stop = line.text.bytes is [.., '.' | '!' | '?']
@@ -110,7 +111,7 @@ fn may_be_food(line: Block) -> Bool {
   starts_in_lower_case(line.text)
     or is_unit(line.text)
     or is_name_of_food(line.text)
-    or (known.clues.has(:fragment) and not known.gives_order())
+    or (known.clues.has(:fragment) and not known.has_order_clue())
 }
 
 const max_name_words = 3

@@ -49,7 +49,8 @@ pub fn Evidence.points(self, label: Label) -> Int {
 
 pub fn Evidence.has_amount(self) -> Bool { @clues.has(:measured) or @clues.has(:counted) }
 
-pub fn Evidence.gives_order(self) -> Bool {
+// Whether any of a block's clauses was found to give an order.
+pub fn Evidence.has_order_clue(self) -> Bool {
   @clues.has(:cooking_order) or @clues.has(:everyday_order)
 }
 

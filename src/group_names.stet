@@ -2,6 +2,7 @@
 import ./headings
 import ./ingredient
 import ./labeling { Labeled }
+import ./orders
 import ./words
 
 const max_name_words = 4
@@ -76,7 +77,7 @@ fn reads_as_name(found: Labeled) -> Bool {
 
   // "Stir in:" and "Mix well" stay steps, and "Here we go!" stays story.
   is_sentence = found.label is not :ingredient
-    and (text.bytes is [.., '.' | '!' | '?' | ':'] or headings.is_order(text))
+    and (text.bytes is [.., '.' | '!' | '?' | ':'] or orders.is_unmistakable(text))
   not says_how_much and not is_sentence
 }
 

@@ -88,21 +88,14 @@ pub fn names_part(text: Str) -> Bool {
   }
 }
 
-// Whether a line such as "Make the syrup" or "Stir in" is an order. "Roast Chicken" isn't.
-pub fn is_order(text: Str) -> Bool {
-  words.of(text) is [verb, "the" | "it" | "them" | "in" | "together" | "well" | "everything", ..]
-    and (verb == "make" or lexicon.cooking_verbs.has(verb) or lexicon.everyday_verbs.has(verb))
-}
-
-// Such an order, as in "Make the syrup", may be the name of a group.
-pub fn says_what_to_make(text: Str) -> Bool { words.of(text) is ["make" | "prepare", ..] }
-
-// Whether a line is an order, or starts as "Bake for 20 minutes" and "Cool and serve" do.
-pub fn is_instruction(text: Str) -> Bool {
-  is_order(text)
-    or (words.of(text) is [verb, next, ..]
-      and lexicon.cooking_verbs.has(verb)
-      and (next is "and" | "at" | "for" | "until" | "with" or lexicon.timing_words.has(next)))
+// Whether a line begins as "Tip: use a fork" or a footnote does.
+pub fn is_marked_note(text: Str) -> Bool {
+  if text.starts_with("*") { return true }
+  (mark, some(_)) = text.cut(':') else return false
+  found = words.of(mark)
+  found.size <= 3 and found.any(word => {
+    word is "note" | "notes" | "tip" | "hint" | "variation" | "storage" | "ahead" | "nb"
+  })
 }
 
 // Whether `lower` is styled as a subheading of `upper`.

@@ -64,9 +64,10 @@ pub const other_verbs = Vocabulary("""
   score sit stand stretch take test tuck twist unmold unmould use wait
   """)
 
-pub fn is_verb(word: Str) -> Bool {
-  cooking_verbs.has(word) or everyday_verbs.has(word) or other_verbs.has(word)
-}
+// Whether a word is one of the verbs that count as clues to a step.
+pub fn is_step_verb(word: Str) -> Bool { cooking_verbs.has(word) or everyday_verbs.has(word) }
+
+pub fn is_verb(word: Str) -> Bool { is_step_verb(word) or other_verbs.has(word) }
 
 pub const kitchen_words = Vocabulary.with_plurals("""
   batter blender boil bowl bubbling dough foil fridge golden griddle heat lid mixer

@@ -5,6 +5,7 @@ import ./headings
 import ./labeling { Labeled }
 import ./lexicon
 import ./numbered_lists
+import ./orders
 import ./times
 import ./words { Vocabulary }
 
@@ -125,7 +126,7 @@ fn is_bare_order(found: Labeled, place: Place, next: Label?) -> Bool {
   if not found.block.is_bare
       or found.label is not :heading | :story | :note
       or not found.is_in_body()
-      or not clues.is_command(text)
+      or not orders.is_possible(text)
       or is_to_readers(found)
       or (may_be_name(text) and (next == :ingredient or headings.names_known_dish(text))) {
     return false
@@ -165,7 +166,7 @@ fn may_be_name(text: Str) -> Bool {
     and not said.any(
       word => word is "a" | "for" | "in" | "into" | "it" | "not" | "onto" | "the" | "them" | "until"
     )
-    and not headings.is_order(text)
+    and not orders.is_unmistakable(text)
 }
 
 fn mark_possible_steps(edit blocks: [Labeled]) {
@@ -190,7 +191,7 @@ fn may_be_step(found: Labeled, place: Place, next: Label?, follows_step: Bool) -
   if found.label is not :heading or line.shape is :page_title { return false }
   if (follows_step or place is not :outside) and times.occurs_in(line.text) { return true }
 
-  is_order = clues.is_command(line.text) and not is_to_readers(found)
+  is_order = orders.is_possible(line.text) and not is_to_readers(found)
   is_stressed =
     line.shape is :bold or (line.shape is :paragraph and words.is_in_capitals(line.text))
   if not is_stressed { return is_order and is_in_method }
@@ -252,9 +253,9 @@ fn may_name_group(found: Labeled) -> Bool {
 fn is_stressed_step(line: Block) -> Bool {
   text = line.text
   line.shape is not :heading(_)
-    and clues.is_command(text)
+    and orders.is_possible(text)
     and not may_be_name(text)
-    and not headings.says_what_to_make(text)
+    and not orders.says_what_to_make(text)
     and text.has(' ')
 }
 

@@ -25,14 +25,9 @@ pub fn add_clues(edit facts: [Evidence], blocks: [Block]) {
   add_mentions(edit facts, blocks)
 }
 
-fn starts_with_verb(text: Str) -> Bool {
-  words.of(text) is [first, ..]
-    and (lexicon.cooking_verbs.has(first) or lexicon.everyday_verbs.has(first))
-}
-
 // "Stir in:" looks like a heading, but it's a step when ingredients follow it.
 fn introduces_list(at: Size, facts: [Evidence], blocks: [Block]) -> Bool {
-  facts[at].gives_order()
+  facts[at].has_order_clue()
     and blocks[at].text.ends_with(":")
     and not headings.names_part(blocks[at].text)
     and facts.get(at + 1) is some(next)
@@ -141,8 +136,7 @@ fn add_heading_clues(edit facts: [Evidence], blocks: [Block]) {
 // `current` is the clue from the heading before, which a subheading passes on.
 fn clue_under(known: Evidence, heading: Block, current: Clue?) -> Clue? {
   is_subheading = headings.names_part(heading.text)
-    or starts_with_verb(heading.text)
-    or words.of(heading.text) is ["make", ..]
+    or (words.of(heading.text) is [first, ..] and (first == "make" or lexicon.is_step_verb(first)))
 
   // Nobody is hiking in "For the trail mix".
   is_for_food = headings.names_food(heading.text)

@@ -7,6 +7,7 @@ import ./doubt { Doubt, is_told }
 import ./doubts { is_close_call }
 import ./headings { Section }
 import ./labeling { Labeled }
+import ./orders
 import ./outline
 import ./words
 
@@ -127,7 +128,7 @@ fn leave_out_walk_through(edit recipe: [Labeled]) -> Doubt? {
   }
 
   // Or the walk-through's "Brown the carrots" would be taken for the title.
-  if last_heading(recipe[..first]) is some(at) and headings.is_order(recipe[at].block.text) {
+  if last_heading(recipe[..first]) is some(at) and orders.is_unmistakable(recipe[at].block.text) {
     leave_out_heading(edit recipe[at])
   }
 
@@ -286,7 +287,7 @@ fn is_chatter(found: Labeled) -> Bool {
 fn starts_with_steps(blocks: [Labeled]) -> Bool {
   next = blocks.first_where(found => {
     found.label is :step | :ingredient
-      or (found.label is :heading and not headings.is_order(found.block.text))
+      or (found.label is :heading and not orders.is_unmistakable(found.block.text))
   })
 
   next?.label == :step

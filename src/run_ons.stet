@@ -68,7 +68,7 @@ fn ends_inside_amount(lines: [Str], at: Size) -> Bool {
 // Whether the lines from `start` to `cut` are an ingredient. The rest, to `end`, look wrapped too.
 fn is_among_ingredients(lines: [Str], start: Size, cut: Size, end: Size) -> Bool {
   known = evidence_in(lines[start..cut])
-  if is_instruction(known) { return false }
+  if is_step_or_note(known) { return false }
 
   text = text_of(lines[start..cut])
   has_stop = ends_sentence(unquoted(lines[end - 1]))
@@ -77,7 +77,7 @@ fn is_among_ingredients(lines: [Str], start: Size, cut: Size, end: Size) -> Bool
     return not (has_stop and has_sentence_word(ingredient.split(text).food))
   }
 
-  if has_stop and is_instruction(evidence_in(lines[start..end])) { return false }
+  if has_stop and is_step_or_note(evidence_in(lines[start..end])) { return false }
 
   // It may still be a step whose verb isn't known, as "Massage kale with" is. So the further it is
   // from a list, the less it may look like a sentence.
@@ -92,7 +92,9 @@ fn is_among_ingredients(lines: [Str], start: Size, cut: Size, end: Size) -> Bool
 
 fn has_sentence_word(text: Str) -> Bool { lexicon.sentence_words.occurs_in(words.of(text)) }
 
-fn is_instruction(known: Evidence) -> Bool { known.gives_order() or known.clues.has(:marked_note) }
+fn is_step_or_note(known: Evidence) -> Bool {
+  known.has_order_clue() or known.clues.has(:marked_note)
+}
 
 fn is_food(known: Evidence) -> Bool {
   known.clues.has(:fragment) and (known.clues.has(:names_food) or known.clues.has(:measured))
@@ -100,7 +102,7 @@ fn is_food(known: Evidence) -> Bool {
 
 fn is_listed(line: Str) -> Bool {
   known = evidence_in([line])
-  is_food(known) and not is_instruction(known)
+  is_food(known) and not is_step_or_note(known)
 }
 
 fn opens_list(line: Str) -> Bool {
