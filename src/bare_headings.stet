@@ -5,6 +5,7 @@ import ./clues
 import ./evidence { Evidence }
 import ./headings
 import ./orders
+import ./times
 
 pub fn demote(edit blocks: [Block]) {
   for at in 0..blocks.size {
@@ -47,8 +48,8 @@ fn has_nothing_under(heading: Block, below: [Block]) -> Bool {
 
 // A time may be a step, but "Serves 4" is about the whole recipe.
 fn is_yield(line: Block) -> Bool {
-  headings.is_detail(line.text)
-    and not headings.is_timing(line.text)
+  times.is_usual_detail(line.text)
+    and not times.is_time_line(line.text)
     and not headings.looks_like_heading(line)
 }
 
@@ -57,7 +58,7 @@ fn heads(heading: Block, next: Block) -> Bool {
   not headings.looks_like_heading(next)
     or headings.outranks(heading, next)
     or headings.names_part(next.text)
-    or headings.is_detail(next.text)
-    or headings.is_timing(next.text)
+    or times.is_usual_detail(next.text)
+    or times.is_time_line(next.text)
     or headings.section_named(next.text) is some(:ingredients | :steps)
 }

@@ -7,7 +7,8 @@ import ./evidence { Evidence }
 import ./ingredient
 import ./lexicon
 import ./quantity { Quantity }
-import ./words { Vocabulary, skip_phrase }
+import ./times
+import ./words
 
 // `before` is the start of a button's line, and `after` is the rest of it, up to the next button.
 pub data Button { before: Block, words: Text = "", after: Text = "" }
@@ -61,19 +62,7 @@ fn is_time_or_food(phrase: Str) -> Bool {
     not unicode.is_letter(character) and not amount.is_numeral(character)
   })
 
-  starts_with_time(start) or is_amount_of_food(start)
-}
-
-const short_time_units = Vocabulary("h m s sec secs")
-
-fn starts_with_time(text: Str) -> Bool {
-  if skip_phrase(text, "overnight") is not none { return true }
-  rest =
-    amount.read(text)?.1 else skip_phrase(text, "a") else skip_phrase(text, "an") else return false
-
-  rest.bytes is [':', '0'..='5', '0'..='9', ..]
-    or (words.of(rest).filter(word => word is not "few" | "more") is [span, ..]
-      and (lexicon.time_units.has(span) or short_time_units.has(span)))
+  times.starts_timer(start) or is_amount_of_food(start)
 }
 
 // "250 g" is one even if its food is outside the button, but "9-inch" isn't.

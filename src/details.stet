@@ -1,5 +1,5 @@
-// Finds the times and temperatures that aren't known by their first word, as "Prep time" is. "Milk:
-// 110°F" and "Fridge: 3 days" read the same, so this goes by what each was first taken for.
+// Decides which time lines are details, besides those that `times.is_usual_detail` knows. "Milk:
+// 110°F" and "Fridge: 3 days" read as "Rise: 2 hours" does, so this goes by each one's first label.
 import ./headings
 import ./labeling { Labeled }
 import ./lexicon

@@ -2,6 +2,7 @@
 import ./block { Block }
 import ./clues { Clue, Label }
 import ./headings { Section }
+import ./times
 
 // No clues add up to this many points.
 pub const ruled_out = -1000
@@ -26,7 +27,7 @@ pub fn Evidence.new(block: Block) -> Evidence {
 
   section = headings.section_named(block.text)
   if section is not none { return Evidence { clues: [], section, certain: :section } }
-  if headings.is_detail(block.text) { return Evidence { clues: [], section, certain: :detail } }
+  if times.is_usual_detail(block.text) { return Evidence { clues: [], section, certain: :detail } }
   Evidence { clues: clues.in_wording(block), section, certain: none }
 }
 

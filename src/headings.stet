@@ -3,7 +3,6 @@ import ./amount
 import ./block { Block }
 import ./lexicon
 import ./quantity
-import ./times
 import ./words { Vocabulary, skip_phrase }
 
 pub table Section | title: Str    | names: Str {
@@ -16,12 +15,6 @@ const padding = Vocabulary("""
   a and baker's chef's cook's cooking few here here's is my recipe some the what will you you'll
   """)
 
-const detail_names = Vocabulary(
-  "active bake calories chill cook cooking feeds makes prep preparation serves servings total yield yields"
-)
-
-const yield_names = Vocabulary("feeds makes serves servings yield yields")
-
 const max_heading_words = 8
 
 // Returns the section that a heading such as "Here's what you'll need:" opens.
@@ -31,28 +24,6 @@ pub fn section_named(text: Str) -> Section? {
   name = found.filter(word => not padding.has(word)).join(" ")
   if name is "how to make" | "how to make it" | "how to make them" { return :steps }
   Section.all.first_where(section => section.names.split(',').has(name))
-}
-
-// Whether this is a line such as "Serves 4" or "Prep time: 10 minutes".
-pub fn is_detail(text: Str) -> Bool {
-  found = words.of(text)
-  [name, ..] = found else return false
-  if not detail_names.has(name) or found.size > 2 * max_heading_words { return false }
-  (_, some(value)) = text.cut_in(ascii_set(": ")) else return false
-  if yield_names.has(name) { return quantity.read(value.trim_start()) is not none }
-
-  found.get(1) == "time"
-    or (text.get(name.size) == ':' and quantity.read(value.trim_start()) is not none)
-}
-
-// Whether this is a line such as "Rise: 2 hours", or "Bake: 350", whose name shows what its number
-// is.
-pub fn is_timing(text: Str) -> Bool {
-  times.name_in(text) is not none
-    or (text.has(':')
-      and is_detail(text)
-      and words.of(text) is [name, ..]
-      and not (yield_names.has(name) or name == "calories"))
 }
 
 pub fn looks_like_heading(block: Block) -> Bool {

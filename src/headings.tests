@@ -12,15 +12,6 @@ test section_named {
   ""                            => none
 }
 
-test is_detail {
-  "Serves 4-6"            => true
-  "Makes about two dozen" => true
-  "Prep time: 10 minutes" => true
-  "Cook: 1 hour"          => true
-  "Cook 10 minutes more." => false
-  "Makes me happy"        => false
-}
-
 fn is_heading(source: Str) -> Bool { looks_like_heading(markdown.blocks(source)[0]) }
 
 test is_heading {

@@ -108,9 +108,9 @@ pub fn label_all(blocks: [Block]) -> List<Labeled> {
   var labeled = weigh(blocks, facts)
 
   // A time that was taken for something else swayed its neighbors, so they're weighed again.
-  timings = details.find(labeled)
-  if not timings.is_empty() {
-    for at in timings {
+  more_details = details.find(labeled)
+  if not more_details.is_empty() {
+    for at in more_details {
       facts[at] = Evidence { clues: [], section: none, certain: :detail }
     }
 

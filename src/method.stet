@@ -13,7 +13,7 @@ pub fn mark(edit blocks: [Labeled]) {
   claim every at, found in blocks { is_same_block((old blocks)[at], found) }
 
   mark_bare_orders(edit blocks)
-  mark_timings_between_steps(edit blocks)
+  mark_times_between_steps(edit blocks)
   for list in numbered_lists.find(blocks.map(found => found.block)) {
     mark_items(edit blocks, list)
   }
@@ -39,7 +39,7 @@ fn mark_items(edit blocks: [Labeled], list: [Size]) {
   is_method = list.any(at => blocks[at].label is :step)
     or (blocks.get(list[0] - 1) is some(above) and opens_method(above))
   for at in list {
-    if is_method and is_misplaced_timing(blocks[at]) { make_step(edit blocks[at]) }
+    if is_method and is_misplaced_time(blocks[at]) { make_step(edit blocks[at]) }
   }
 
   for at in numbered_lists.between_steps(list, item => blocks[item].label is :step) {
@@ -58,18 +58,18 @@ fn opens_method(found: Labeled) -> Bool {
 
 // Several in a row are between two steps too. A caption doesn't part them, and nor does a step
 // that's printed as a heading.
-fn mark_timings_between_steps(edit blocks: [Labeled]) {
+fn mark_times_between_steps(edit blocks: [Labeled]) {
   claim every at, found in blocks { is_same_block((old blocks)[at], found) }
 
   var follows_step = false, waiting = List<Size>()
   for at in 0..blocks.size {
-    if is_misplaced_timing(blocks[at]) {
+    if is_misplaced_time(blocks[at]) {
       waiting.push(at)
     } else if blocks[at].label is not :caption
         and not (blocks[at].label is :heading and is_stressed_step(blocks[at].block)) {
       is_step = blocks[at].label is :step
-      for timing in replace(edit waiting, []) {
-        if follows_step and is_step { make_step(edit blocks[timing]) }
+      for time in replace(edit waiting, []) {
+        if follows_step and is_step { make_step(edit blocks[time]) }
       }
 
       follows_step = is_step
@@ -78,11 +78,11 @@ fn mark_timings_between_steps(edit blocks: [Labeled]) {
 }
 
 // Whether a line such as "Chill: 2 hours" wasn't taken for a step, and could be one.
-fn is_misplaced_timing(found: Labeled) -> Bool {
+fn is_misplaced_time(found: Labeled) -> Bool {
   found.label is not :step
     and found.is_in_body()
     and not found.clues.has(:marked_note)
-    and headings.is_timing(found.block.text)
+    and times.is_time_line(found.block.text)
 }
 
 // Where a block is, going by the nearest ingredient, step or section's heading above it. It's

@@ -5,6 +5,7 @@ import ./evidence { Evidence }
 import ./headings
 import ./lexicon
 import ./numbered_lists
+import ./times
 import ./words
 
 pub fn add_clues(edit facts: [Evidence], blocks: [Block]) {
@@ -172,7 +173,7 @@ fn add_list_clues(edit facts: [Evidence], blocks: [Block]) {
     }
 
     for at in list {
-      if headings.is_timing(blocks[at].text) { facts[at].clues.retain(clue => clue is not :advice) }
+      if times.is_time_line(blocks[at].text) { facts[at].clues.retain(clue => clue is not :advice) }
     }
   }
 

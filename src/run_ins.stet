@@ -5,6 +5,7 @@ import ./headings
 import ./ingredient
 import ./lexicon
 import ./quantity
+import ./times
 import ./words
 
 pub fn separate(block: Block) -> List<Block> {
@@ -14,13 +15,13 @@ pub fn separate(block: Block) -> List<Block> {
   heading = Block { ..block, text: name, shape: :bold }
   inside = Block { ..block, follows_photo: false, follows_blank: false }
   section = headings.section_named(name)
-  if section == :steps and not headings.is_detail(block.text) {
+  if section == :steps and not times.is_usual_detail(block.text) {
     return [heading, Block { ..inside, text: rest, shape: :paragraph }]
   }
 
   is_part = headings.names_part(name)
     and is_amount_of_something(rest.cut_text(", ").0)
-    and not headings.is_timing(block.text)
+    and not times.is_time_line(block.text)
   if section != :ingredients and not is_part { return [block] }
 
   var blocks: List<Block> = [heading]

@@ -1,13 +1,18 @@
-// Recognizes lengths of time and temperatures.
+// Recognizes times by their wording. A time here is a length of time or a temperature, and a time
+// line is a name, a colon and a time, as "Rise: 2 hours" is.
+//
+// A detail is what's printed under a card's title. A few are known by their first word, as "Serves
+// 4" and "Prep time" are. Whether any other time line is one goes by its place, in details.stet.
 import unicode
 import ./amount { Amount }
 import ./block
 import ./fraction { Fraction }
 import ./lexicon
+import ./quantity
 import ./terms
 import ./words { Vocabulary, skip_phrase }
 
-const short_units = Vocabulary("h night nights sec secs")
+const short_units = Vocabulary("h sec secs")
 const scales = Vocabulary("celsius centigrade deg degree degrees fahrenheit")
 
 // Whether a line has one anywhere, as "Another 10 at 200C" does.
@@ -25,8 +30,36 @@ const hedges: List<Text> = [
   "roughly", "under", "up to",
 ]
 
-// If a line is a few words, a colon and then one of these, as "Rise time: 2 hours" is, returns the
-// words before the colon.
+const yield_names = Vocabulary("feeds makes serves servings yield yields")
+const time_names = Vocabulary("active bake chill cook cooking prep preparation total")
+
+// Whether a line's first word shows that it's a yield, a time or a count of calories.
+pub fn is_usual_detail(line: Str) -> Bool {
+  found = words.of(line)
+  [name, ..] = found else return false
+  is_yield = yield_names.has(name)
+  if not (is_yield or time_names.has(name) or name == "calories") or found.size > max_line_words {
+    return false
+  }
+
+  (_, some(value)) = line.cut_in(ascii_set(": ")) else return false
+  if is_yield { return quantity.read(value.trim_start()) is not none }
+
+  found.get(1) == "time"
+    or (line.get(name.size) == ':' and quantity.read(value.trim_start()) is not none)
+}
+
+// "Bake: 350" is a time line too, since its name shows what its number is.
+pub fn is_time_line(line: Str) -> Bool {
+  name_in(line) is not none
+    or (line.has(':')
+      and is_usual_detail(line)
+      and words.of(line) is [name, ..]
+      and time_names.has(name))
+}
+
+// If a line is a few words, a colon and then a time with its unit, as "Rise time: 2 hours" is,
+// returns the words before the colon.
 pub fn name_in(line: Str) -> Str? {
   from line
 
@@ -49,7 +82,7 @@ pub fn name_in(line: Str) -> Str? {
 }
 
 fn is_part_of_time(word: Str) -> Bool {
-  is_time_unit(word)
+  is_unit_in_text(word)
     or hedges.has(word)
     or amount.read(word) is not none
     or word is "a" | "an" | "and" | "couple" | "few" | "of" | "several" | "to"
@@ -74,7 +107,7 @@ fn starts(text: Str) -> Bool {
 
   (number, rest) = amount.read(text) else return starts_vague_time(text)
   unit = first_word(rest)
-  is_time_unit(unit)
+  is_unit_in_text(unit)
     or starts_vague_time(rest.trim_start())  // "half an hour"
     or scales.has(unit)
     or (unit is "c" | "f" and is_hot(number))
@@ -83,11 +116,25 @@ fn starts(text: Str) -> Bool {
 
 fn starts_vague_time(text: Str) -> Bool {
   ["a", "an", "a few", "a couple of", "several"].any(
-    phrase => skip_phrase(text, phrase) is some(rest) and is_time_unit(first_word(rest))
+    phrase => skip_phrase(text, phrase) is some(rest) and is_unit_in_text(first_word(rest))
   )
 }
 
-fn is_time_unit(word: Str) -> Bool { lexicon.time_units.has(word) or short_units.has(word) }
+// Whether a button's words start with a length of time. A timer is terser than a line of text, so
+// "6m", "30s" and "3:00" count, but it gives no temperature and isn't set for "2 nights".
+pub fn starts_timer(text: Str) -> Bool {
+  if skip_phrase(text, "overnight") is not none { return true }
+  rest =
+    amount.read(text)?.1 else skip_phrase(text, "a") else skip_phrase(text, "an") else return false
+
+  rest.bytes is [':', '0'..='5', '0'..='9', ..]
+    or (words.of(rest).filter(word => word is not "few" | "more") is [span, ..]
+      and (is_common_unit(span) or span is "m" | "s"))
+}
+
+fn is_unit_in_text(word: Str) -> Bool { is_common_unit(word) or word is "night" | "nights" }
+
+fn is_common_unit(word: Str) -> Bool { lexicon.time_units.has(word) or short_units.has(word) }
 
 fn first_word(text: Str) -> Text {
   unicode.split_prefix_where(text.trim_start_chars(ascii_set(" -+")), unicode.is_letter).0

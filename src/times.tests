@@ -29,3 +29,29 @@ test name_in {
   "10:30 minutes"                    => none
   "Oven:"                            => none
 }
+
+test is_usual_detail {
+  "Serves 4-6"            => true
+  "Makes about two dozen" => true
+  "Prep time: 10 minutes" => true
+  "Cook: 1 hour"          => true
+  "Cook 10 minutes more." => false
+  "Makes me happy"        => false
+}
+
+test is_time_line {
+  "Rise: 2 hours"  => true
+  "Soak: 2 nights" => true
+  "Bake: 350"      => true
+  "Serves: 4"      => false
+  "Calories: 300"  => false
+  "Boil: 6m"       => false
+}
+
+test starts_timer {
+  "6m"       => true
+  "30 secs"  => true
+  "3:00"     => true
+  "2 nights" => false
+  "425°F"    => false
+}
