@@ -1,7 +1,7 @@
 // No list of verbs is complete, so the story directly after a card's last step may be one more.
 import ./card { Card }
+import ./comments
 import ./doubt { Doubt, is_told }
-import ./headings
 import ./labeling { Labeled }
 import ./words
 
@@ -22,7 +22,7 @@ pub spec fn ends_method(blocks: [Labeled], cards: [Card], at: Int) -> Bool {
     and not found.block.text.ends_with(":")
     and not is_personal(found.block.text)
     and found.block.aside_depth <= blocks[at - 1].block.aside_depth
-    and not opens_comments(found)
+    and not comments.have_begun(found.block, found.clues)
 }
 
 // Returns the doubts that are needed besides those in `told`. A block that wasn't kept has its own.
@@ -74,7 +74,8 @@ fn goes_on(above: Labeled, found: Labeled) -> Bool {
   if found.label is :story and found.mark?.printed_as == :step { return true }
   line = found.block
   is_paragraph = line.shape is :paragraph | :bold | :italic and not found.clues.has(:heading_like)
-  is_elsewhere = line.aside_depth > above.block.aside_depth or opens_comments(found)
+  is_elsewhere =
+    line.aside_depth > above.block.aside_depth or comments.have_begun(found.block, found.clues)
   found.label is :story
     and is_paragraph
     and not (is_elsewhere or line.text.ends_with(":") or is_personal(line.text))
@@ -84,10 +85,4 @@ fn goes_on(above: Labeled, found: Labeled) -> Bool {
 fn is_personal(text: Str) -> Bool {
   words.of(text.replace("i.e.", ""))
     .any(word => word.cut('\'').0 is "i" | "my" | "we" | "our" | "thanks")
-}
-
-fn opens_comments(found: Labeled) -> Bool {
-  text = found.block.text
-  found.clues.has(:under_comments)
-    or (headings.opens_comments(text) and headings.surely_opens_comments(text))
 }

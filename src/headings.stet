@@ -1,9 +1,8 @@
 // Recognizes the lines that organize a recipe, whether or not they're marked up as headings.
-import ./amount
 import ./block { Block }
 import ./lexicon
 import ./quantity
-import ./words { Vocabulary, skip_phrase }
+import ./words { Vocabulary }
 
 pub table Section | title: Str    | names: Str {
   ingredients     | "Ingredients" | "ingredients,ingredient list,need,shopping list,goes in,goes in it"
@@ -87,50 +86,6 @@ const other_lists = Vocabulary("""
 
 // Whether a heading is for a list that could be mistaken for ingredients.
 pub fn names_other_list(text: Str) -> Bool { other_lists.occurs_in(words.of(text)) }
-
-pub fn opens_comments(text: Str) -> Bool {
-  words.of(text) is ["comment" | "comments" | "responses" | "replies", ..]
-      | ["leave", "a", "reply" | "comment"]
-    or is_blog_heading(text)
-}
-
-// Given a heading that opens comments, whether a blog wrote it, as it does "3 comments on Pie".
-pub fn surely_opens_comments(text: Str) -> Bool {
-  text.bytes is ['0'..='9', ..] or words.of(text) is [_] | ["leave", ..] or is_blog_heading(text)
-}
-
-const comment_words = Vocabulary("comment comments replies reply response responses")
-
-// Whether a line is "Reader Comments", or counts them, as "One Response to Pie" does.
-pub fn is_blog_heading(text: Str) -> Bool {
-  said = words.of(text)
-  if said is ["reader" | "readers" | "reader's", "comments"] { return true }
-  if not said.any(word => comment_words.has(word) or word is "thought" | "thoughts") {
-    return false
-  }
-
-  // An author writes "Two comments:", where a blog has "2 comments:".
-  if text.ends_with(":")
-      and amount.read(text)?.0.is_spelled() == true
-      and not text.contains(" to ") {
-    return false
-  }
-
-  counted = (amount.read(text)?.1 else skip_phrase(text, "no") else return false).trim_start()
-  (noun, rest) = counted.cut(' ')
-  [name] = words.of(noun) else return false
-  ending = rest else ""
-  title = skip_phrase(ending, "on")?.trim_start()
-    else skip_phrase(ending, "to")?.trim_start()
-    else return comment_words.has(name) and words.of(ending) is [] | ["yet"] | ["so", "far"]
-
-  // A post's title doesn't begin in lower case, so "Two comments on the flour" is the author's.
-  if name is "thought" | "thoughts" {
-    ["“", "\"", "‘", "'", "«", "„"].any(quote => title.starts_with(quote))
-  } else {
-    comment_words.has(name) and title.bytes is not ['a'..='z', ..]
-  }
-}
 
 pub fn names_known_dish(text: Str) -> Bool { lexicon.dishes.occurs_in(words.of(text)) }
 

@@ -1,6 +1,7 @@
 // Adds the clues that come from the blocks around each one. `facts` has an item for each block.
 import ./block { Block }
 import ./clues { Clue }
+import ./comments
 import ./evidence { Evidence }
 import ./headings
 import ./lexicon
@@ -20,7 +21,7 @@ pub fn add_clues(edit facts: [Evidence], blocks: [Block]) {
     }
   }
 
-  mark_comments(edit facts, blocks)
+  comments.mark(edit facts, blocks)
   add_heading_clues(edit facts, blocks)
   add_list_clues(edit facts, blocks)
   add_mentions(edit facts, blocks)
@@ -79,37 +80,6 @@ fn blends_into_list(at: Size, facts: [Evidence], blocks: [Block]) -> Bool {
     and not facts[at - 1].is_heading()
     and not line.text.ends_with(":")
     and not headings.names_part(line.text)
-}
-
-// Once the recipe has gone by, all that follows "3 comments" was written by someone else. So it
-// may be under "Comments from my kids", but then `under_comments` keeps the matter open.
-fn mark_comments(edit facts: [Evidence], blocks: [Block]) {
-  var has_recipe = false, is_comment = false, is_sure = false
-  for at, block in blocks {
-    is_blog_heading = is_set_off(facts[at], block) and headings.is_blog_heading(block.text)
-    if is_blog_heading or (facts[at].is_heading() and headings.opens_comments(block.text)) {
-      is_comment = has_recipe
-      is_sure = is_sure or (has_recipe and headings.surely_opens_comments(block.text))
-    } else if facts[at].is_measured_food() and block.shape is not :heading(1 | 2) {
-      has_recipe = true
-    }
-
-    if is_comment or is_blog_heading {
-      facts[at] = Evidence {
-        clues: if is_sure or is_blog_heading { [] } else { [:under_comments] },
-        section: none,
-        certain: :story,
-      }
-    }
-  }
-}
-
-// "3 thoughts on “Bread”" reads as an amount of food, so its clues don't show that it's a heading.
-fn is_set_off(known: Evidence, block: Block) -> Bool {
-  block.shape is :heading(_) | :bold
-    or known.is_heading()
-    or (known.is_measured_food() and block.text.ends_with(":"))
-    or (block.shape is :paragraph and (block.text.ends_with("”") or block.text.ends_with("\"")))
 }
 
 // A heading speaks for the blocks under it. If they're a list, that's only until the list ends.

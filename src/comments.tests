@@ -99,3 +99,14 @@ test "in plain text, a count of replies to a quoted title opens the comments" {
   ])
   expect cards(report.of("a.txt", source)) == cards(report.of("a.txt", post))
 }
+
+test opening_in {
+  "3 comments on Pie"       => :blogs_own
+  "Reader Comments"         => :blogs_own
+  "Comments"                => :plain
+  "Leave a reply"           => :plain
+  "2 comments from readers" => :plain
+  "Comments from my kids"   => :unsure
+  "Leave to cool"           => none
+  "3 eggs"                  => none
+}
