@@ -2,6 +2,7 @@
 //
 // A block's clues give points to each label. So does the zone of the post that it's in, and since
 // changing zones costs points, a block that says little goes along with those around it.
+import ./asides
 import ./best_path { Offer, Zone, zone_count }
 import ./block { Block }
 import ./clues { Clue, Label }
@@ -9,8 +10,10 @@ import ./corrections { Line, Role }
 import ./details
 import ./evidence { Evidence, ruled_out }
 import ./group_names
+import ./headings { Section }
 import ./method
 import ./neighbors
+import ./styled_steps
 
 // A block is `omitted` if it's left out for its place in the post, after it was labeled. An
 // ingredient, a step or a note is `refused` if its stretch of the post gets no card.
@@ -38,6 +41,12 @@ pub data Labeled {
 
 pub fn Labeled.has_amount(self) -> Bool { @clues.has(:measured) or @clues.has(:counted) }
 
+pub fn Labeled.sounds_like_story(self) -> Bool { @clues.any(clue => clue.points(:story) > 0) }
+
+pub fn Labeled.opens(self, section: Section) -> Bool {
+  @label is :section and headings.section_named(@block.text) == section
+}
+
 pub fn Labeled.is_omitted(self) -> Bool { @fate is :omitted }
 
 pub fn Labeled.is_named(self) -> Bool { @mark is not none }
@@ -55,6 +64,18 @@ pub fn Labeled.settle(edit self, label: Label) {
   @label = label
   @by_wording = label
   @margin = Int.max_value()
+}
+
+pub fn Labeled.make_step(edit self) {
+  // A yield or a section's heading was certain, so its wording wasn't weighed.
+  if @clues.is_empty() { @clues = clues.in_wording(@block) }
+  @clues.retain(clue => clue is not :heading_like)
+  @settle(:step)
+}
+
+// Whether only the judgment of a block has changed.
+pub spec fn is_same_block(was: Labeled, now: Labeled) -> Bool {
+  now.block == was.block and now.fate == was.fate and now.mark == was.mark
 }
 
 // Whether a correction made story or a heading of what was on a card as part of the recipe.
@@ -117,7 +138,10 @@ pub fn label_all(blocks: [Block]) -> List<Labeled> {
     labeled = weigh(blocks, facts)
   }
 
+  styled_steps.relabel_by_place(edit labeled)
   method.mark(edit labeled)
+  styled_steps.flag_possible(edit labeled)
+  asides.mark(edit labeled)
   group_names.mark(edit labeled)
   labeled
 }

@@ -5,7 +5,7 @@ import ./clues { Clue }
 import ./conviction
 import ./doubt { Doubt, is_told }
 import ./doubts { is_close_call }
-import ./headings { Section }
+import ./headings
 import ./labeling { Labeled }
 import ./orders
 import ./outline
@@ -98,7 +98,7 @@ pub fn leave_out_walk_throughs(edit blocks: [Labeled], ends: [Size]) -> List<Dou
   for end in ends {
     // A walk-through above its recipe's title is a stretch by itself.
     if not blocks[start..end].any(
-      found => found.label is :ingredient or opens(found, :ingredients)
+      found => found.label is :ingredient or found.opens(:ingredients)
     ) {
       continue
     }
@@ -117,12 +117,12 @@ fn leave_out_walk_through(edit recipe: [Labeled]) -> Doubt? {
     recipe == old recipe
   }
 
-  heading = try recipe.find_where(found => opens(found, :ingredients))
+  heading = try recipe.find_where(found => found.opens(:ingredients))
   first = try recipe[..heading].find_where(is_step)
   last = try recipe[..heading].find_last_where(is_step)
   if first == last
       or is_earlier_part(recipe[..heading], first, last)
-      or not recipe[heading..].any(found => opens(found, :steps))
+      or not recipe[heading..].any(found => found.opens(:steps))
       or conviction.refusal(recipe[heading..]) is not none {
     return none
   }
@@ -153,10 +153,6 @@ fn is_earlier_part(above: [Labeled], first: Size, last: Size) -> Bool {
 
 fn last_heading(blocks: [Labeled]) -> Size? {
   blocks.find_last_where(found => found.label is :heading)
-}
-
-fn opens(found: Labeled, section: Section) -> Bool {
-  found.label is :section and headings.section_named(found.block.text) == section
 }
 
 // A list that was taken for ingredients, but may be links to other posts. From its `end` to
@@ -268,7 +264,7 @@ fn find_suspects(blocks: [Labeled]) -> List<Suspect> {
 
 // Whether a heading shows that `list` is a group of ingredients, with that many steps between them.
 fn vouches(heading: Labeled, steps: Int, list: [Labeled]) -> Bool {
-  is_for_list = outline.is_part(heading) or opens(heading, :ingredients)
+  is_for_list = outline.is_part(heading) or heading.opens(:ingredients)
   if steps == 0 { return is_for_list }
 
   // A group's step may come before its list. But a heading over the last steps may have links

@@ -1,9 +1,9 @@
 // Decides how to read a post's file.
 import extra/mime
-import ./bare_headings
 import ./block { Block }
 import ./markdown
 import ./run_ins
+import ./styled_steps
 import ./web_page
 
 pub type Syntax = html | text
@@ -27,7 +27,7 @@ pub fn decode(bytes: [u8]) -> Text {
 
 pub fn blocks(name: Str, source: Str) -> List<Block> {
   var found = without_markup(name, source).flat_map(run_ins.separate)
-  bare_headings.demote(edit found)
+  styled_steps.unstyle_by_wording(edit found)
   found
 }
 
