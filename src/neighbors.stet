@@ -5,8 +5,7 @@ import ./comments
 import ./evidence { Evidence }
 import ./headings
 import ./lexicon
-import ./numbered_lists
-import ./times
+import ./list_clues
 import ./words
 
 pub fn add_clues(edit facts: [Evidence], blocks: [Block]) {
@@ -23,7 +22,7 @@ pub fn add_clues(edit facts: [Evidence], blocks: [Block]) {
 
   comments.mark(edit facts, blocks)
   add_heading_clues(edit facts, blocks)
-  add_list_clues(edit facts, blocks)
+  list_clues.add(edit facts, blocks)
   add_mentions(edit facts, blocks)
 }
 
@@ -125,69 +124,6 @@ fn clue_under(known: Evidence, heading: Block, current: Clue?) -> Clue? {
     none if is_subheading and current is some(:under_ingredients | :under_steps) => current
     none if is_subheading or headings.names_food(heading.text) or known.clues.has(:advice) => none
     none => :under_unrelated
-  }
-}
-
-// A list is a run of bullets, of numbered items or of short lines.
-fn add_list_clues(edit facts: [Evidence], blocks: [Block]) {
-  // An item between two steps is one whatever its words, so they say nothing of its list.
-  var is_trip = facts.map(known => known.clues.has(:travel))
-  for list in numbered_lists.find(blocks) {
-    for at in numbered_lists.between_steps(list, item => surely_cooks(facts[item])) {
-      is_trip[at] = false
-    }
-
-    // Nor is "Freezer: 20 minutes" advice in a list of steps.
-    if not list.any(item => surely_cooks(facts[item]) and not facts[item].clues.has(:under_notes)) {
-      continue
-    }
-
-    for at in list {
-      if times.is_time_line(blocks[at].text) { facts[at].clues.retain(clue => clue is not :advice) }
-    }
-  }
-
-  var start = 0, is_under_part = false
-  for end in 1..=blocks.size {
-    is_same_list = end < blocks.size
-      and blocks[end].shape == blocks[start].shape
-      and is_item(facts[start], blocks[start])
-      and is_item(facts[end], blocks[end])
-    if is_same_list { continue }
-
-    if is_item(facts[start], blocks[start]) {
-      is_for_part = (start > 0 and headings.names_part(blocks[start - 1].text))
-        or (is_under_part and (end - start > 1 or blocks[start].shape is :bullet))
-      judge_list(
-        edit facts[start..end],
-        is_for_part,
-        trips: is_trip[start..end].count(trip => trip),
-      )
-    }
-
-    // A part's heading speaks for its list, even with steps and remarks between them.
-    is_under_part = (facts[start].is_heading() and headings.names_part(blocks[start].text))
-      or (is_under_part and facts[start..end].all(known => known.clues.has(:sentence)))
-    start = end
-  }
-}
-
-fn surely_cooks(known: Evidence) -> Bool {
-  known.clues.has(:cooking_order) and not known.clues.has(:figurative)
-}
-
-fn is_item(known: Evidence, block: Block) -> Bool {
-  not known.is_heading()
-    and (block.is_list_item() or known.clues.has(:fragment) or known.has_amount())
-}
-
-fn judge_list(edit items: [Evidence], is_for_part: Bool, trips: Int) {
-  is_about_travel = items.size > 1 and 3 * trips >= items.size
-  is_unmeasured = not is_for_part
-    and not items.any(item => item.has_amount() or item.clues.has(:under_ingredients))
-  for edit item in items {
-    if is_about_travel { item.clues.push(:among_travel) }
-    if is_unmeasured and item.clues.has(:fragment) { item.clues.push(:among_unmeasured) }
   }
 }
 
