@@ -1,9 +1,9 @@
 // Finds where one recipe in a post ends and the next begins.
 import ./conviction
+import ./heading_kinds
 import ./headings
 import ./labeling { Labeled }
 import ./orders
-import ./outline
 import ./words { Vocabulary }
 
 // A place where ingredients come after steps. All of these are positions in the post.
@@ -37,7 +37,7 @@ pub fn recipe_ends(blocks: [Labeled]) -> List<Size> {
         and at < (announced else turn.ingredient)
         and own_recipe(turns[index..], blocks) is some(own)
         and (announced is not none
-          or not (outline.names_part(turn.heading_before, blocks)
+          or not (heading_kinds.is_part_at(turn.heading_before, blocks)
             or is_finished_by(blocks[(ends.last() else 0)..at], own))) {
       ends.push(at)
     } else if announced is some(start) {
@@ -128,7 +128,7 @@ fn announced_start(turn: Turn, blocks: [Labeled]) -> Size? {
   var is_titled = false, is_part = false
   for found in gap {
     if found.label is not :heading { continue }
-    if outline.is_part(found) {
+    if heading_kinds.is_part(found) {
       is_part = true
     } else if headings.names_known_dish(found.block.text) {
       is_titled = true
@@ -188,7 +188,7 @@ fn find_title(turn: Turn, blocks: [Labeled]) -> Size? {
 
 // Whether a heading is for one stage of a recipe, and so can't be a dish's title.
 fn names_stage(heading: Labeled) -> Bool {
-  outline.is_part(heading) or orders.is_unmistakable(heading.block.text)
+  heading_kinds.is_part(heading) or orders.is_unmistakable(heading.block.text)
 }
 
 // Returns "Mashed Potatoes" even if "For the mash" comes between it and the ingredients.
@@ -202,7 +202,7 @@ fn heading_below_steps(turn: Turn, steps_end: Size, blocks: [Labeled]) -> Size? 
     found = blocks[at]
     if found.label is not :heading { continue }
     is_over = heading is some(below)
-      and outline.is_name(found)
+      and heading_kinds.is_name(found)
       and (headings.outranks(found.block, blocks[below].block)
         or (below == at + 1 and headings.names_food(found.block.text)))
     if heading is none or is_over { heading = at }
@@ -225,7 +225,7 @@ fn title_above_steps(turn: Turn, steps_end: Size, blocks: [Labeled]) -> Size? {
     found = blocks[at]
     if found.label is not :heading { continue }
     if names_stage(found) {
-      if outline.is_part(found) { part = at }
+      if heading_kinds.is_part(found) { part = at }
       continue
     }
 
@@ -233,7 +233,7 @@ fn title_above_steps(turn: Turn, steps_end: Size, blocks: [Labeled]) -> Size? {
     is_peer =
       turn.heading_before is some(before) and blocks[before].block.shape == found.block.shape
     is_likely = is_announced or is_peer or headings.names_food(found.block.text)
-    if is_likely and outline.is_name(found) { return at }
+    if is_likely and heading_kinds.is_name(found) { return at }
   }
 
   none

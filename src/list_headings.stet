@@ -1,7 +1,7 @@
 // Finds the heading of each list of ingredients, which steps and remarks may part it from.
+import ./heading_kinds
 import ./headings
 import ./labeling { Labeled }
-import ./outline
 import ./words
 
 // Above the first list, a heading with more paragraphs of story than this under it is the story's.
@@ -49,7 +49,7 @@ fn pair_up(blocks: [Labeled]) -> List<Pair> {
       :step => {
         // Far down a method, "Top with:" says more of its list than the heading over the steps
         // does.
-        is_for_part = outline.names_part(heading, blocks) and section != :steps and steps == 1
+        is_for_part = heading_kinds.is_part_at(heading, blocks) and section != :steps and steps == 1
         if found.clues.has(:introduces_list) and steps > 0 and not is_for_part { heading = none }
         steps += 1
       }
@@ -67,7 +67,7 @@ fn pair_up(blocks: [Labeled]) -> List<Pair> {
 
 fn may_name_list(heading: Labeled, in_intro: Bool) -> Bool {
   if heading.is_named() { return heading.is_named_as(:heading) }
-  heading.block.shape is not :page_title and not (in_intro and outline.is_post_title(heading))
+  heading.block.shape is not :page_title and not (in_intro and heading_kinds.is_post_title(heading))
 }
 
 // Whether a heading such as "Why I like them" is over a remark, straight after a group's name.
@@ -84,7 +84,7 @@ fn is_over_story(heading: Labeled) -> Bool {
 
 // Whether a heading still holds below a section's, as "Glaze" does below its own "Ingredients".
 fn spans(heading: Labeled, section: Labeled, steps: Int, in_intro: Bool) -> Bool {
-  is_part = outline.is_part(heading)
+  is_part = heading_kinds.is_part(heading)
   (is_part and steps == 0)
     or ((is_part or not in_intro)
       and headings.section_named(section.block.text) == :ingredients
@@ -97,18 +97,18 @@ fn spans(heading: Labeled, section: Labeled, steps: Int, in_intro: Bool) -> Bool
 fn is_other_item(found: Labeled, heading: Labeled) -> Bool {
   if found.clues.has(:after_last_step) { return true }
   (found.block.is_list_item() or found.clues.has(:fragment))
-    and not outline.is_part(heading)
-    and (headings.names_other_list(heading.block.text) or outline.is_about_travel(heading))
+    and not heading_kinds.is_part(heading)
+    and (headings.names_other_list(heading.block.text) or heading_kinds.is_about_travel(heading))
 }
 
 // Whether the intro's last heading names the first list. It may still turn out to be the title.
 fn is_first_group(first: Pair, second: Pair?, blocks: [Labeled]) -> Bool {
   heading = blocks[first.heading]
-  if outline.is_part(heading) or outline.is_about_ingredients(heading) { return true }
+  if heading_kinds.is_part(heading) or heading_kinds.is_about_ingredients(heading) { return true }
 
   remarks = count_remarks(first, blocks)
   is_plain = remarks == 0
-    and not outline.is_about_travel(heading)
+    and not heading_kinds.is_about_travel(heading)
     and not blocks[first.list - 1].clues.has(:introduces_list)
   if is_plain { return true }
   if remarks > max_remarks or (remarks > 0 and is_over_story(heading)) { return false }
@@ -126,7 +126,9 @@ fn is_first_group(first: Pair, second: Pair?, blocks: [Labeled]) -> Bool {
 fn count_remarks(pair: Pair, blocks: [Labeled]) -> Int {
   var remarks = 0
   for at in pair.heading + 1..pair.list {
-    if blocks[at].label is :story and not outline.is_cut_from_list(at, blocks) { remarks += 1 }
+    if blocks[at].label is :story and not heading_kinds.is_cut_from_list(at, blocks) {
+      remarks += 1
+    }
   }
 
   remarks

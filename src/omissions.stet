@@ -5,10 +5,10 @@ import ./clues { Clue }
 import ./conviction
 import ./doubt { Doubt, is_told }
 import ./doubts { is_close_call }
+import ./heading_kinds
 import ./headings
 import ./labeling { Labeled }
 import ./orders
-import ./outline
 import ./words
 
 table Reason   | clue: Clue       | explanation: Str {
@@ -147,8 +147,8 @@ fn is_earlier_part(above: [Labeled], first: Size, last: Size) -> Bool {
   above[..last].any(found => found.label is :ingredient)
     or above[last..].count(found => found.label is :ingredient) >= 2
     or above[last].clues.has(:introduces_list)
-    or (outline.names_part(last_heading(above[..first]), above)
-      and outline.names_part(last_heading(above[last..]), above[last..]))
+    or (heading_kinds.is_part_at(last_heading(above[..first]), above)
+      and heading_kinds.is_part_at(last_heading(above[last..]), above[last..]))
 }
 
 fn last_heading(blocks: [Labeled]) -> Size? {
@@ -264,7 +264,7 @@ fn find_suspects(blocks: [Labeled]) -> List<Suspect> {
 
 // Whether a heading shows that `list` is a group of ingredients, with that many steps between them.
 fn vouches(heading: Labeled, steps: Int, list: [Labeled]) -> Bool {
-  is_for_list = outline.is_part(heading) or heading.opens(:ingredients)
+  is_for_list = heading_kinds.is_part(heading) or heading.opens(:ingredients)
   if steps == 0 { return is_for_list }
 
   // A group's step may come before its list. But a heading over the last steps may have links
@@ -336,5 +336,5 @@ fn opens_recipe(suspect: Suspect, blocks: [Labeled], next: Labeled) -> Bool {
     headings.outranks(heading.block, next.block),
     not headings.names_known_dish(next.block.text),
   ]
-  outline.is_name(heading) and signs.count(sign => sign) >= 2
+  heading_kinds.is_name(heading) and signs.count(sign => sign) >= 2
 }

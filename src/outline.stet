@@ -1,8 +1,8 @@
 // Works out which headings name the recipe and which name its groups. It deals only in positions,
 // so that nothing here can put words on a card.
+import ./heading_kinds
 import ./headings
 import ./labeling { Labeled }
-import ./lexicon
 import ./list_headings
 import ./words
 
@@ -40,13 +40,13 @@ pub fn of(blocks: [Labeled]) -> Outline {
 fn take_title(first: Size, blocks: [Labeled], edit groups: Map<Size, Size>) -> Size? {
   // A step or a note that's brought in from the story doesn't cost the recipe its title below.
   own = first + (blocks[first..].find_where(is_own_line) else 0)
-  start = if blocks[first..own].any(is_name) { own } else { first }
+  start = if blocks[first..own].any(heading_kinds.is_name) { own } else { first }
   if opening_heading(start, blocks, groups) is some(heading) and is_title(heading, blocks, groups) {
     groups.retain((_, other) => other != heading)
   }
 
   var intro_end = opening_heading(start, blocks, groups) else start
-  while intro_end > 0 and is_cut_from_list(intro_end - 1, blocks) { intro_end -= 1 }
+  while intro_end > 0 and heading_kinds.is_cut_from_list(intro_end - 1, blocks) { intro_end -= 1 }
   title = find_title(blocks[..intro_end])
   if start != first { groups.retain((_, heading) => title != heading) }
   title
@@ -74,17 +74,20 @@ fn find_groups(blocks: [Labeled]) -> Map<Size, Size> {
     match found.label {
       :heading => {
         is_group = found.is_named_as(:heading)
-          or not (found.is_named() or is_post_title(found) or is_about_travel(found))
+          or not (found.is_named()
+            or heading_kinds.is_post_title(found)
+            or heading_kinds.is_about_travel(found))
         waiting = if is_group { at } else { none }
         is_for_notes = found.is_named_as(:heading) and has_only_notes(blocks[at + 1..])
       }
-      :section => if not names_part(waiting, blocks) {
+      :section => if not heading_kinds.is_part_at(waiting, blocks) {
         // "Method (by hand)" says more than the card's own heading does.
         has_remark =
           found.block.text.has('(') and headings.section_named(found.block.text) != :ingredients
         waiting = if has_remark { at } else { none }
       }
-      :story => if not names_part(waiting, blocks) and not is_cut_from_list(at, blocks) {
+      :story => if not heading_kinds.is_part_at(waiting, blocks)
+          and not heading_kinds.is_cut_from_list(at, blocks) {
         waiting = none
       }
       :caption | :detail => {}
@@ -95,7 +98,7 @@ fn find_groups(blocks: [Labeled]) -> Map<Size, Size> {
           // A heading that's over a step already goes on over those after its list.
           is_shared = heading is some(above)
             and above >= last_step
-            and not is_about_ingredients(blocks[above])
+            and not heading_kinds.is_about_ingredients(blocks[above])
           since_last_step.push(if is_shared { heading } else { none })
         }
       }
@@ -105,7 +108,7 @@ fn find_groups(blocks: [Labeled]) -> Map<Size, Size> {
         since_last_step.clear()
         last_step = at
       }
-      :note => if (is_for_notes or not names_part(waiting, blocks))
+      :note => if (is_for_notes or not heading_kinds.is_part_at(waiting, blocks))
           and waiting.take() is some(heading) {
         groups[at] = heading
       }
@@ -128,14 +131,6 @@ fn add_lead_ins(edit groups: Map<Size, Size>, blocks: [Labeled]) {
 
 fn is_lead_in(found: Labeled) -> Bool { found.label is :step and found.clues.has(:introduces_list) }
 
-// Whether a correction made story of a line that had another like it below. That doesn't part the
-// rest of its list from their heading.
-pub fn is_cut_from_list(at: Size, blocks: [Labeled]) -> Bool {
-  was = blocks[at].mark?.printed_as else return false
-  next = blocks.get(at + 1) else return false
-  blocks[at].label is :story and (next.label == was or next.mark?.printed_as == was)
-}
-
 // Whether the blocks under a heading are notes, with no ingredient or step for it to wait for.
 fn has_only_notes(below: [Labeled]) -> Bool {
   first = below.first_where(found => found.label is :heading | :section or found.label.is_recipe())
@@ -143,33 +138,11 @@ fn has_only_notes(below: [Labeled]) -> Bool {
   first?.label == :note and end?.label is none | some(:heading)
 }
 
-// Such a heading names neither the recipe nor its steps.
-pub fn is_about_ingredients(found: Labeled) -> Bool {
-  found.label is :section or words.of(found.block.text) is ["ingredients", ..]
-}
-
-pub fn names_part(heading: Size?, blocks: [Labeled]) -> Bool {
-  heading is some(at) and is_part(blocks[at])
-}
-
-// A heading that the author named is a part's, whatever its words.
-pub fn is_part(heading: Labeled) -> Bool {
-  if heading.is_named() {
-    heading.is_named_as(:heading)
-  } else {
-    headings.names_part(heading.block.text)
-  }
-}
-
-pub fn is_post_title(found: Labeled) -> Bool {
-  found.block.shape is :heading(1) | :page_title and not found.is_named()
-}
-
 // Whether the heading just above the recipe's first line names all of it, and not just a group.
 fn is_title(heading: Size, blocks: [Labeled], groups: Map<Size, Size>) -> Bool {
   if blocks[heading].label is not :heading
       or blocks[heading].is_named()
-      or is_about_ingredients(blocks[heading])
+      or heading_kinds.is_about_ingredients(blocks[heading])
       or words.of(blocks[heading].block.text) is ["for", ..] {
     return false
   }
@@ -177,19 +150,22 @@ fn is_title(heading: Size, blocks: [Labeled], groups: Map<Size, Size>) -> Bool {
   if heading > 0 and blocks[heading - 1].label is :section { return false }
   has_siblings = groups.any((line, other) => other != heading and blocks[line].label is :ingredient)
     or blocks.any(is_lead_in)
-  not has_siblings or (not names_part(heading, blocks) and find_title(blocks[..heading]) is none)
+  not has_siblings
+    or (not heading_kinds.is_part_at(heading, blocks) and find_title(blocks[..heading]) is none)
 }
 
 // `intro` is all that comes before the recipe.
 fn find_title(intro: [Labeled]) -> Size? {
   nearest = intro.find_last_where(found => found.label is :heading | :story)
-  if nearest is some(at) and is_name(intro[at]) and not intro[at].block.text.ends_with(":") {
+  if nearest is some(at)
+      and heading_kinds.is_name(intro[at])
+      and not intro[at].block.text.ends_with(":") {
     return at
   }
 
   intro.find_last_where(names_dish)
-    else intro.find_last_where(is_post_title)
-    else intro.find_where(found => found.label is :heading and is_name(found))
+    else intro.find_last_where(heading_kinds.is_post_title)
+    else intro.find_where(found => found.label is :heading and heading_kinds.is_name(found))
     else if intro is [first, ..] and may_be_plain_title(first) { 0 } else { none }
 }
 
@@ -197,19 +173,6 @@ fn may_be_plain_title(first: Labeled) -> Bool {
   first.label is :story and first.clues.has(:fragment) and not first.is_named()
 }
 
-pub fn is_name(found: Labeled) -> Bool {
-  said = words.of(found.block.text)
-  found.label is :heading
-    and not found.is_named()
-    and not is_about_travel(found)
-    and not lexicon.sentence_words.occurs_in(said.filter(word => word is not "the" | "my"))
-    and said is not ["how" | "why" | "what" | "tips" | "more" | "about" | "equipment", ..]
-      | ["the", "recipe"]
-      | ["recipe"]
-}
-
-fn names_dish(found: Labeled) -> Bool { is_name(found) and headings.names_food(found.block.text) }
-
-pub fn is_about_travel(found: Labeled) -> Bool {
-  found.clues.has(:travel) and not headings.names_food(found.block.text)
+fn names_dish(found: Labeled) -> Bool {
+  heading_kinds.is_name(found) and headings.names_food(found.block.text)
 }
