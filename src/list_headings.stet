@@ -1,8 +1,10 @@
 // Finds the heading of each list of ingredients, which steps and remarks may part it from.
-import ./heading_kinds
+import ./heading_kinds {
+  has_named_title, is_about_ingredients, is_about_travel, is_cut_from_list, is_lead_in,
+  is_over_story, is_part, is_part_at, may_follow_lead_in, may_head_list,
+}
 import ./headings
 import ./labeling { Labeled }
-import ./words
 
 // Above the first list, a heading with more paragraphs of story than this under it is the story's.
 const max_remarks = 2
@@ -21,6 +23,16 @@ pub fn find(blocks: [Labeled]) -> Map<Size, Size> {
   Map.of(pairs, pair => (pair.list, pair.heading))
 }
 
+// "Whisk together:" makes sense only if the card shows which ingredients it means. So it heads its
+// list, if nothing else in `groups` does.
+pub fn add_lead_ins(edit groups: Map<Size, Size>, blocks: [Labeled]) {
+  for at in 1..blocks.size {
+    if is_lead_in(blocks[at - 1]) and may_follow_lead_in(blocks[at]) and not groups.has(at) {
+      groups[at] = at - 1
+    }
+  }
+}
+
 fn pair_up(blocks: [Labeled]) -> List<Pair> {
   var pairs = List<Pair>(), heading: Size? = none, steps = 0
   var in_intro = true, section: headings.Section? = none
@@ -28,7 +40,7 @@ fn pair_up(blocks: [Labeled]) -> List<Pair> {
     match found.label {
       :heading => {
         if not is_aside(at, heading, blocks) {
-          heading = if may_name_list(found, in_intro) { at } else { none }
+          heading = if may_head_list(found, in_intro) { at } else { none }
         }
 
         steps = 0
@@ -49,7 +61,7 @@ fn pair_up(blocks: [Labeled]) -> List<Pair> {
       :step => {
         // Far down a method, "Top with:" says more of its list than the heading over the steps
         // does.
-        is_for_part = heading_kinds.is_part_at(heading, blocks) and section != :steps and steps == 1
+        is_for_part = is_part_at(heading, blocks) and section != :steps and steps == 1
         if found.clues.has(:introduces_list) and steps > 0 and not is_for_part { heading = none }
         steps += 1
       }
@@ -65,26 +77,14 @@ fn pair_up(blocks: [Labeled]) -> List<Pair> {
   pairs
 }
 
-fn may_name_list(heading: Labeled, in_intro: Bool) -> Bool {
-  if heading.is_named() { return heading.is_named_as(:heading) }
-  heading.block.shape is not :page_title and not (in_intro and heading_kinds.is_post_title(heading))
-}
-
 // Whether a heading such as "Why I like them" is over a remark, straight after a group's name.
 fn is_aside(at: Size, heading: Size?, blocks: [Labeled]) -> Bool {
-  heading == at - 1
-    and not blocks[at].is_named()
-    and is_over_story(blocks[at])
-    and blocks.get(at + 1)?.label == :story
-}
-
-fn is_over_story(heading: Labeled) -> Bool {
-  words.of(heading.block.text) is ["about" | "how" | "tips" | "why", ..]
+  heading == at - 1 and is_over_story(blocks[at]) and blocks.get(at + 1)?.label == :story
 }
 
 // Whether a heading still holds below a section's, as "Glaze" does below its own "Ingredients".
 fn spans(heading: Labeled, section: Labeled, steps: Int, in_intro: Bool) -> Bool {
-  is_part = heading_kinds.is_part(heading)
+  is_part = is_part(heading)
   (is_part and steps == 0)
     or ((is_part or not in_intro)
       and headings.section_named(section.block.text) == :ingredients
@@ -97,22 +97,22 @@ fn spans(heading: Labeled, section: Labeled, steps: Int, in_intro: Bool) -> Bool
 fn is_other_item(found: Labeled, heading: Labeled) -> Bool {
   if found.clues.has(:after_last_step) { return true }
   (found.block.is_list_item() or found.clues.has(:fragment))
-    and not heading_kinds.is_part(heading)
-    and (headings.names_other_list(heading.block.text) or heading_kinds.is_about_travel(heading))
+    and not is_part(heading)
+    and (headings.names_other_list(heading.block.text) or is_about_travel(heading))
 }
 
 // Whether the intro's last heading names the first list. It may still turn out to be the title.
 fn is_first_group(first: Pair, second: Pair?, blocks: [Labeled]) -> Bool {
   heading = blocks[first.heading]
-  if heading_kinds.is_part(heading) or heading_kinds.is_about_ingredients(heading) { return true }
+  if is_part(heading) or is_about_ingredients(heading) { return true }
 
   remarks = count_remarks(first, blocks)
   is_plain = remarks == 0
-    and not heading_kinds.is_about_travel(heading)
+    and not is_about_travel(heading)
     and not blocks[first.list - 1].clues.has(:introduces_list)
   if is_plain { return true }
   if remarks > max_remarks or (remarks > 0 and is_over_story(heading)) { return false }
-  if blocks[0].is_named_as(:title) { return true }
+  if has_named_title(blocks) { return true }
 
   // Otherwise it takes a second group to show that it's one. A dish's title often has story under
   // it.
@@ -126,9 +126,7 @@ fn is_first_group(first: Pair, second: Pair?, blocks: [Labeled]) -> Bool {
 fn count_remarks(pair: Pair, blocks: [Labeled]) -> Int {
   var remarks = 0
   for at in pair.heading + 1..pair.list {
-    if blocks[at].label is :story and not heading_kinds.is_cut_from_list(at, blocks) {
-      remarks += 1
-    }
+    if blocks[at].label is :story and not is_cut_from_list(at, blocks) { remarks += 1 }
   }
 
   remarks
