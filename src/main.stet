@@ -9,9 +9,9 @@ import ./corrections { Correction, Faults }
 import ./fraction_style { FractionStyle }
 import ./html_card
 import ./json_card
-import ./links
 import ./post
 import ./report { Report }
+import ./symlinks
 import ./text_card
 
 // Posts are never changed. Apart from making a folder, `save` is all that writes, and its claims
@@ -162,13 +162,13 @@ fn may_be_linked_folder(entry: io.WalkEntry, top: Path) -> Bool {
   if entry.stat.kind is not :link or name.starts_with(".") { return false }
 
   kind = kind_of_target(entry, top) catch _ { :unknown }
-  kind is some(:folder) or (kind is some(:link | :unknown) and not links.is_named_as_file(name))
+  kind is some(:folder) or (kind is some(:link | :unknown) and not symlinks.is_named_as_file(name))
 }
 
 // Returns none if the link is broken.
 fn kind_of_target(link: io.WalkEntry, top: Path) -> system.FileKind? {
   target = system.decode_file_name(file_details.link_target(link.path))
-  below = links.target_below(link.name, target) else return :unknown
+  below = symlinks.target_below(link.name, target) else return :unknown
   file_details.metadata(top.inside(below) else return :unknown, follow: false)?.kind
 }
 

@@ -9,11 +9,13 @@ import ./corrections { Correction, Faults }
 import ./doubt { Doubt, is_told }
 import ./doubts { is_close_call, is_puzzling }
 import ./labeling { Labeled }
+import ./link_lists
 import ./naming
 import ./omissions { may_be_recipe }
 import ./post
 import ./relabeling
 import ./unprinted { may_be_missed }
+import ./walk_throughs
 
 // `refusal` says why there are no cards.
 pub type Report {
@@ -93,7 +95,7 @@ pub fn corrected(name: Str, source: Str, listed: [Correction]) -> Report {
   blocks = relabeling.apply(of_labeled(name, labeled).blocks, named.spans)
 
   // As in `of_labeled`, a walk-through's steps help to show where its recipe begins.
-  _ = omissions.leave_out_links(edit labeled)
+  _ = link_lists.leave_out(edit labeled)
   ends = boundaries.corrected_ends(relabeling.apply(labeled, named.spans), blocks)
 
   found = assemble(name, blocks, ends, omissions.unsettled(blocks))
@@ -127,9 +129,9 @@ fn of_labeled(name: Str, take labeled: List<Labeled>) -> Report {
   }
 
   var blocks = labeled
-  var told = omissions.leave_out_links(edit blocks)
+  var told = link_lists.leave_out(edit blocks)
   ends = boundaries.recipe_ends(blocks)
-  told.append(omissions.leave_out_walk_throughs(edit blocks, ends))
+  told.append(walk_throughs.leave_out(edit blocks, ends))
 
   assemble(name, blocks, ends, told)
 }
