@@ -11,7 +11,7 @@ import ./doubts { is_close_call, is_puzzling }
 import ./labeling { Labeled }
 import ./link_lists
 import ./naming
-import ./omissions { may_be_recipe }
+import ./omissions { is_fair_change, may_be_recipe }
 import ./post
 import ./relabeling
 import ./unprinted { may_be_missed }
@@ -69,7 +69,7 @@ pub fn of(name: Str, source: Str) -> Report {
   claim result.blocks.map(found => found.block) == post.blocks(name, source)
   claim every found in result.blocks { not found.is_named() }
 
-  of_labeled(name, labeling.label_all(post.blocks(name, source)))
+  of_guide(name, Guide(labeling.label_all(post.blocks(name, source))))
 }
 
 // Fails unless each correction can be obeyed.
@@ -91,12 +91,9 @@ pub fn corrected(name: Str, source: Str, listed: [Correction]) -> Report {
 
   plain = post.blocks(name, source)
   named = naming.find(listed, plain)
-  var labeled = labeling.label_all(plain)
-  blocks = relabeling.apply(of_labeled(name, labeled).blocks, named.spans)
-
-  // As in `of_labeled`, a walk-through's steps help to show where its recipe begins.
-  _ = link_lists.leave_out(edit labeled)
-  ends = boundaries.corrected_ends(relabeling.apply(labeled, named.spans), blocks)
+  guide = Guide(labeling.label_all(plain))
+  blocks = relabeling.apply(of_guide(name, guide).blocks, named.spans)
+  ends = boundaries.corrected_ends(relabeling.apply(guide.blocks, named.spans), blocks)
 
   found = assemble(name, blocks, ends, omissions.unsettled(blocks))
   faults = named.faults + relabeling.unshown(found.blocks, found.cards)
@@ -107,12 +104,29 @@ pub fn corrected(name: Str, source: Str, listed: [Correction]) -> Report {
   found
 }
 
-fn of_labeled(name: Str, take labeled: List<Labeled>) -> Report {
-  proved require every found in labeled { found.fate is :kept and not found.is_named() }
+// The blocks that show where each recipe ends, with or without corrections. Links are left out, but
+// a walk-through isn't yet, since its steps help to show where its recipe begins. `told` has the
+// doubts about the links, and `labeled` has the blocks as they were before.
+type Guide { blocks: List<Labeled>, told: List<Doubt>, labeled: ProofOnly<List<Labeled>> }
+  claim @blocks.size == @labeled.size
+  claim every at, now in @blocks { is_fair_change(@labeled[at], now, @told) }
+
+fn Guide.new(take labeled: List<Labeled>) -> Guide {
+  claim result.labeled == old labeled
+
+  spec before = labeled
+
+  var blocks = labeled
+  told = link_lists.leave_out(edit blocks)
+  Guide { blocks, told, labeled: proof_only(before) }
+}
+
+fn of_guide(name: Str, take guide: Guide) -> Report {
+  proved require every found in guide.labeled { found.fate is :kept and not found.is_named() }
 
   // Each block is still there, and none has been made an ingredient, a step or a note.
-  claim result.blocks.size == (old labeled).size
-  claim every at, was in old labeled {
+  claim result.blocks.size == guide.labeled.size
+  claim every at, was in guide.labeled {
     result.blocks[at].block == was.block
       and (result.blocks[at].label == was.label or result.blocks[at].label is :story | :caption)
   }
@@ -122,14 +136,13 @@ fn of_labeled(name: Str, take labeled: List<Labeled>) -> Report {
   }
 
   // Whatever may be part of a recipe is on a card, or else the author is told.
-  claim every was in old labeled {
+  claim every was in guide.labeled {
     if may_be_recipe(was) {
       lines_on(result.cards).has((was.label, was.block)) or is_told(was.block, result.doubts)
     }
   }
 
-  var blocks = labeled
-  var told = link_lists.leave_out(edit blocks)
+  var blocks = guide.blocks, told = guide.told
   ends = boundaries.recipe_ends(blocks)
   told.append(walk_throughs.leave_out(edit blocks, ends))
 
