@@ -1,9 +1,11 @@
-import ./corrected_posts
+import ./corrected_posts { corrected }
 import ./drawn_posts { Recipe, Style }
 import ./report
+import ./summaries { doubted }
 
-fn doubted(name: Str, source: Str) -> List<Text> {
-  report.of(name, source).doubts
+// Gives the blocks of a web page that got this module's own doubt.
+fn possible_last_steps(page: Str) -> List<Text> {
+  report.of("a.html", page).doubts
     .filter(doubt => doubt.explanation == explanation)
     .map(doubt => doubt.block.text)
 }
@@ -54,34 +56,34 @@ test "the doubts stop where the paragraphs of story do" {
     "<p><b>3 comments</b>",
     "<p><b>Comments from readers</b>",
   )
-  expect doubted("a.html", "{cake}<p>{tin}{stop}<p>{roads}") == [tin]
+  expect possible_last_steps("{cake}<p>{tin}{stop}<p>{roads}") == [tin]
 }
 
 test "the doubts go on past a photo, italics and a link to an earlier year" {
   between = each("<p><img src=a></p><p>Two days ago: Apple Pie", "<p>One year ago: Apple Pie")
-  expect doubted("a.html", "{cake}<p><i>{tin}</i>{between}<p>{roads}") == [tin, roads]
+  expect possible_last_steps("{cake}<p><i>{tin}</i>{between}<p>{roads}") == [tin, roads]
 }
 
 test "a recipe that's all in an aside gets its doubt" {
-  expect doubted("a.html", "{cake.replace("<body>", "<body><aside>")}<p>{tin}") == [tin]
+  expect possible_last_steps("{cake.replace("<body>", "<body><aside>")}<p>{tin}") == [tin]
 }
 
 test "story after an earlier step, or after steps with no card, isn't doubted as a last step" {
-  expect doubted("a.html", "{cake}<p>{tin}<p>{roads}<p>Slice the cake.<p>Serve with cream.") == []
-  expect doubted("a.html", "<body><p>Whisk the eggs.<p>Bake for 30 minutes.<p>{tin}") == []
+  expect possible_last_steps("{cake}<p>{tin}<p>{roads}<p>Slice the cake.<p>Serve with cream.") == []
+  expect possible_last_steps("<body><p>Whisk the eggs.<p>Bake for 30 minutes.<p>{tin}") == []
 }
 
 const list = "- 1 cup flour\n- 2 eggs\n\n1. Whisk the eggs.\n2. Bake for 30 minutes.\n\n"
 
 test "the doubts follow the corrected last step" {
   source = "{list}{tin}\n\nWe turn it out.\n\n{roads}"
-  expect corrected_posts.doubted(source, "") == [tin]
-  expect corrected_posts.doubted(source, "story: Pack...\nstep: We turn...") == [roads]
-  expect corrected_posts.doubted(source, "story: Pack...\nthrough: We turn...") == []
-  expect corrected_posts.doubted(source, "note: Pack...") == []
+  expect doubted(corrected(source, "")) == [tin]
+  expect doubted(corrected(source, "story: Pack...\nstep: We turn...")) == [roads]
+  expect doubted(corrected(source, "story: Pack...\nthrough: We turn...")) == []
+  expect doubted(corrected(source, "note: Pack...")) == []
 }
 
 test "the doubts go on past a block that's named as story" {
-  expect corrected_posts.doubted("{list}{tin}\n\n{roads}", "story: Pack...") == [roads]
-  expect corrected_posts.doubted("{list}{tin}", "story: Bake...") == [tin]
+  expect doubted(corrected("{list}{tin}\n\n{roads}", "story: Pack...")) == [roads]
+  expect doubted(corrected("{list}{tin}", "story: Bake...")) == [tin]
 }

@@ -1,5 +1,5 @@
-import ./drawn_posts { Recipe, Style, cards, paragraphs }
-import ./report
+import ./drawn_posts { Recipe, Style, paragraphs }
+import ./summaries { cards, report_of, titles }
 
 test "each dish is on a card of its own, whole" (recipes: List<(Recipe, Bool)>, style: Style) {
   var sources = List<Text>(), expected = List<Text>()
@@ -8,37 +8,34 @@ test "each dish is on a card of its own, whole" (recipes: List<(Recipe, Bool)>, 
     expected.push(recipe.card(if heats_oven { "Preheat the oven.;" } else { "" }))
   }
 
-  expect cards(report.of("a.md", paragraphs(sources))) == expected
+  expect cards(report_of(paragraphs(sources))) == expected
 }
 
 const chicken = "## Roast Chicken\n- 1 chicken\n- 2 tbsp butter\n\nRoast the chicken.\n\n"
 const mash = "- 2 lb potatoes\n- 1 cup milk\n\nBoil the potatoes.\n\n"
 
-fn titles(source: Str) -> Text {
-  report.of("a.md", source).cards.map(card => card.title?.text else "none").join("|")
-}
-
 test "a title is found above its groups" {
-  expect titles("{chicken}## Champ\nSo good.\n\n**For the mash**\n{mash}") == "Roast Chicken|Champ"
-  expect titles("{chicken}**Potatoes**\n**For the mash**\n{mash}") == "Roast Chicken|Potatoes"
+  expect titles(report_of("{chicken}## Champ\nSo good.\n\n**For the mash**\n{mash}"))
+    == ["Roast Chicken", "Champ"]
+  expect titles(report_of("{chicken}**Potatoes**\n**For the mash**\n{mash}"))
+    == ["Roast Chicken", "Potatoes"]
 }
 
 test "a part, or what follows one, stays on the card" {
   heading = each("## Stuffing", "## Make the mash", "## Why I love it\nI do.\n\n**Stuffing**")
-  expect report.of("a.md", "{chicken}{heading}\n{mash}").cards.size == 1
-  expect report.of(
-    "a.md",
-    "{chicken.replace("Roast Chicken", "Filling")}## Champ\n{mash}",
-  ).cards.size == 1
+  expect report_of("{chicken}{heading}\n{mash}").cards.size == 1
+  expect report_of("{chicken.replace("Roast Chicken", "Filling")}## Champ\n{mash}").cards.size == 1
 }
 
 test "a heading without a convincing recipe of its own stays on the card" {
-  expect titles("# Dinner\n{chicken}## Champ\n- 2 lb potatoes\n- 1 cup milk") == "Dinner"
-  expect titles("# Dinner\n{chicken}## Peas\n- 1 lb peas\n\nBoil the peas.\n\n## Stuffing\n{mash}")
-    == "Dinner"
+  expect titles(report_of("# Dinner\n{chicken}## Champ\n- 2 lb potatoes\n- 1 cup milk"))
+    == ["Dinner"]
+  expect titles(
+    report_of("# Dinner\n{chicken}## Peas\n- 1 lb peas\n\nBoil the peas.\n\n## Stuffing\n{mash}")
+  ) == ["Dinner"]
 }
 
 test "an early step doesn't part ingredients from their method" {
   source = "# Pie\n- 1 chicken\n- 2 leeks\n\nPreheat the oven.\n\n## Champ\n{mash}Pile on the chicken and bake."
-  expect report.of("a.md", source).cards.map(card => card.entries.size) == [7]
+  expect report_of(source).cards.map(card => card.entries.size) == [7]
 }

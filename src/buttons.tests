@@ -1,6 +1,5 @@
-import ./post
-
-fn texts(source: Str) -> List<Text> { post.blocks("a.html", source).map(found => found.text) }
+import ./post { blocks }
+import ./summaries { texts }
 
 // What's between the square brackets may be in a button.
 table Line   | html: Str {
@@ -48,22 +47,26 @@ test "a recipe reads the same with its times and foods in buttons, and with cont
     marked.push('\n')
   }
 
-  expect texts(marked) == texts(plain)
+  expect texts(blocks("a.html", marked)) == texts(blocks("a.html", plain))
 }
 
 test "a control stays off a line of the recipe" {
   button = "<button>{each(Control.all).words}</button>"
-  expect texts("<ol><li>{button}Melt butter.<li>2 eggs {button}</ol>") == ["Melt butter.", "2 eggs"]
-  expect texts("<li>2 eggs <button>Buy eggs</button></li><p><button>Chicken</button>") == ["2 eggs"]
+  expect texts(blocks("a.html", "<ol><li>{button}Melt butter.<li>2 eggs {button}</ol>"))
+    == ["Melt butter.", "2 eggs"]
+  expect texts(
+    blocks("a.html", "<li>2 eggs <button>Buy eggs</button></li><p><button>Chicken</button>")
+  ) == ["2 eggs"]
 }
 
 test "a button's words don't run into those beside it" {
-  expect texts("<p><button>2 cups</button>flour") == ["2 cups flour"]
-  expect texts("<p>1<button>14 oz can</button>") == ["1 14 oz can"]
-  expect texts("<div><button>2 cups flour</button><button>3 eggs</button></div>")
+  expect texts(blocks("a.html", "<p><button>2 cups</button>flour")) == ["2 cups flour"]
+  expect texts(blocks("a.html", "<p>1<button>14 oz can</button>")) == ["1 14 oz can"]
+  expect texts(blocks("a.html", "<div><button>2 cups flour</button><button>3 eggs</button></div>"))
     == ["2 cups flour", "3 eggs"]
 }
 
 test "a button that's never closed ends with the element around it" {
-  expect texts("<p><button>Print</p><p>Bake for 20 minutes.</p>") == ["Bake for 20 minutes."]
+  expect texts(blocks("a.html", "<p><button>Print</p><p>Bake for 20 minutes.</p>"))
+    == ["Bake for 20 minutes."]
 }

@@ -1,5 +1,6 @@
-import ./drawn_posts { Recipe, Style, cards, paragraphs }
+import ./drawn_posts { Recipe, Style, paragraphs }
 import ./report
+import ./summaries { cards, report_of }
 
 table Count | text: Str {
   digit     | "1"
@@ -57,8 +58,8 @@ test "a blog's heading for comments, and all under it, change no card and add no
 ) {
   post = recipe.source(style)
   below = comments.map(comment => Text(comment.text))
-  before = report.of("a.md", post)
-  after = report.of("a.md", paragraphs([post, heading.source(recipe.dish.title)] + below))
+  before = report_of(post)
+  after = report_of(paragraphs([post, heading.source(recipe.dish.title)] + below))
   expect after.cards.map(card => card.lines()) == before.cards.map(card => card.lines())
   expect after.doubts.map(doubt => doubt.block) == before.doubts.map(doubt => doubt.block)
 }
@@ -66,10 +67,10 @@ test "a blog's heading for comments, and all under it, change no card and add no
 test "above the recipe, such a heading hides nothing" (recipe: Recipe, heading: Heading) {
   source = paragraphs(["# Sunday", heading.source("Rice"), recipe.source(:heading)])
   without = paragraphs(["# Sunday", recipe.source(:heading)])
-  expect cards(report.of("a.md", source)) == cards(report.of("a.md", without))
+  expect cards(report_of(source)) == cards(report_of(without))
 
   // This title reads as an amount of food, but the recipe hasn't gone by.
-  expect report.of("a.md", source.replace("Sunday", "3 Bean Chili")).cards.size == 1
+  expect report_of(source.replace("Sunday", "3 Bean Chili")).cards.size == 1
 }
 
 test "the author's own thoughts hide nothing" (first: Recipe, second: Recipe) {
@@ -87,7 +88,7 @@ test "the author's own thoughts hide nothing" (first: Recipe, second: Recipe) {
     "I was slow to like it.",
     second.source(:heading),
   ])
-  expect report.of("a.md", source).cards.size == 2
+  expect report_of(source).cards.size == 2
 }
 
 test "in plain text, a count of replies to a quoted title opens the comments" {

@@ -1,6 +1,6 @@
-import ./corrected_posts { corrected, layout }
+import ./corrected_posts { corrected }
 import ./drawn_posts { paragraphs }
-import ./report
+import ./summaries { layout, report_of }
 
 table Name | text: Str {
   rise     | "Rise time"
@@ -31,7 +31,7 @@ table Markup | pattern: Str {
 
 // Shows the cards and the doubts by their line numbers alone.
 fn by_lines(source: Str) -> Text {
-  found = report.of("a.md", source)
+  found = report_of(source)
   cards = found.cards.map(card => {
     lines = card.entries.map(
       entry => (entry.label, entry.block.first_line, entry.heading?.first_line else 0)
@@ -78,18 +78,18 @@ test "an ingredient, a note, a step, a title or a group's heading stays one" {
     ("## Colcannon: 30 minutes\n\n{list}\n\n{method}", "Colcannon: 30 minutes: i"),
     ("{list}\n\n**Day 2: 1 hour**\n\n{list}\n\n{method}", "[Day 2: 1 hour] i"),
   )
-  found = report.of("a.md", source)
+  found = report_of(source)
   expect layout(found)[0].contains(line) and found.cards[0].details == []
 }
 
 test "a part's time isn't a list of one ingredient" {
-  found = report.of("a.md", "# Bread\n\nDough: 2 hours\n\n## Ingredients\n\n{list}\n\n{method}")
+  found = report_of("# Bread\n\nDough: 2 hours\n\n## Ingredients\n\n{list}\n\n{method}")
   expect found.cards[0].details.map(line => line.text) == ["Dough: 2 hours"]
 }
 
 test "a heading that gives a time is printed, or gets a doubt" {
   line = each("Rise time: 2 hours", "Bread: 3 hours", "Day 1: 20 minutes")
-  found = report.of("a.md", "# Bread\n\n### {line}\n\n{story}## Rolls\n\n{list}\n\n{method}")
+  found = report_of("# Bread\n\n### {line}\n\n{story}## Rolls\n\n{list}\n\n{method}")
   expect found.cards[0].lines().any(shown => shown.text == line)
     or found.doubts.any(doubt => doubt.block.text == line)
 }

@@ -1,6 +1,5 @@
-import ./post
-
-fn texts(source: Str) -> List<Text> { post.blocks("a.html", source).map(found => found.text) }
+import ./post { blocks }
+import ./summaries { texts }
 
 // A bar is where one div may end and the next begin.
 table Row    | cells: Str {
@@ -63,38 +62,42 @@ test "however a recipe is laid out in divs, each ingredient and step is one bloc
 
   source.add("<h2>Method</h2>\n")
   for at, step in steps { source.add(layout.of("{at + 1}|{step.text}")) }
-  expect texts(source) == expected + ["Method"] + steps.map(step => Text(step.text))
+  expect texts(blocks("a.html", source))
+    == expected + ["Method"] + steps.map(step => Text(step.text))
 }
 
 test "an amount isn't joined to what isn't its food" {
   next = each("1 cup milk", "Milk: 1 cup", "Ingredients", "Filling:", "Serves 4", "Stir the milk.")
-  expect texts("<div>2 cups</div><div>{next}</div>") == ["2 cups", next]
-  expect texts("<div>2 cups</div><div><h3>Syrup</h3></div>").size == 2
-  expect texts("<div>2 cups</div><div class=caption>Flour</div>").size == 2
-  expect texts("<div>Preparation</div><div>15</div><div>Minutes</div>")[1] == "15 Minutes"
-  expect texts("<p>2 cups</p><p>flour</p>").size == 2
-  expect texts("<div>4</div><ul><li>flour</ul>").size == 2
+  expect texts(blocks("a.html", "<div>2 cups</div><div>{next}</div>")) == ["2 cups", next]
+  expect texts(blocks("a.html", "<div>2 cups</div><div><h3>Syrup</h3></div>")).size == 2
+  expect texts(blocks("a.html", "<div>2 cups</div><div class=caption>Flour</div>")).size == 2
+  expect texts(blocks("a.html", "<div>Preparation</div><div>15</div><div>Minutes</div>"))[1]
+    == "15 Minutes"
+  expect texts(blocks("a.html", "<p>2 cups</p><p>flour</p>")).size == 2
+  expect texts(blocks("a.html", "<div>4</div><ul><li>flour</ul>")).size == 2
 }
 
 test "an amount that ends its row isn't given to the next row" {
   rows = ["flour|2 cups", "eggs|3", "Whisk the eggs."].map(cells => Layout.nested.of(cells))
-  expect texts(rows.join("")) == ["flour", "2 cups", "eggs", "3", "Whisk the eggs."]
-  expect texts("<div><div><div>1</div><div>cup</div></div><div>milk</div></div>") == ["1 cup milk"]
+  expect texts(blocks("a.html", rows.join("")))
+    == ["flour", "2 cups", "eggs", "3", "Whisk the eggs."]
+  expect texts(blocks("a.html", "<div><div><div>1</div><div>cup</div></div><div>milk</div></div>"))
+    == ["1 cup milk"]
 }
 
 test "a count after the steps isn't a step's number" {
   cells = ["1|Mix well.", "2|Stir in:", "3|Eggs"]
-  expect texts(cells.map(row => Layout.nested.of(row)).join(""))
+  expect texts(blocks("a.html", cells.map(row => Layout.nested.of(row)).join("")))
     == ["Mix well.", "Stir in:", "3 Eggs"]
 }
 
 test "an ingredient has the lines of all its divs, and a step only its own" {
   source = "<body><div>2</div>\n<div>eggs</div>\n<div>1</div>\n<p>Boil the eggs."
-  expect post.blocks("a.html", source).map(found => "{found.line_numbers()} {found.shape}")
+  expect blocks("a.html", source).map(found => "{found.line_numbers()} {found.shape}")
     == ["1-2 paragraph", "4 numbered"]
 }
 
 test "a number out of turn doesn't make a step of story" {
   source = ["1|Boil the eggs.", "12|So good!"].map(cells => Layout.nested.of(cells)).join("")
-  expect post.blocks("a.html", source).map(found => found.shape) == [:numbered, :paragraph]
+  expect blocks("a.html", source).map(found => found.shape) == [:numbered, :paragraph]
 }

@@ -1,6 +1,7 @@
-import ./corrected_posts { corrected, doubted }
+import ./corrected_posts { corrected }
 import ./labeling
 import ./markdown
+import ./summaries { doubted }
 
 fn doubts_in(source: Str) -> List<Text> {
   find(labeling.label_all(markdown.blocks(source)))
@@ -92,8 +93,8 @@ test "a doubt about thousands doesn't take the place of another" {
 
 test "a named block gets no doubt about its label, but keeps one about its amount" {
   source = "- Hing\n- 2-14 oz cans beans\n{recipe}"
-  expect doubted(source, "") == ["Hing", "2-14 oz cans beans"]
-  expect doubted(source, "{each("ingredient", "story")}: Hing\ningredient: 2-14...")
+  expect doubted(corrected(source, "")) == ["Hing", "2-14 oz cans beans"]
+  expect doubted(corrected(source, "{each("ingredient", "story")}: Hing\ningredient: 2-14..."))
     == ["2-14 oz cans beans"]
 }
 
@@ -103,14 +104,15 @@ test "a list's doubt goes only when all of it is named" {
   [doubt] = corrected(source, "story: {fixes}").doubts else panic("expected one doubt")
   expect doubt.block.text == first
   expect doubt.explanation.ends_with("The same goes for 1 more in its list.")
-  expect doubted(source, "story: Sugar...\nthrough: Butter...") == []
+  expect doubted(corrected(source, "story: Sugar...\nthrough: Butter...")) == []
 }
 
 test "an aside keeps its doubt if the line beside it is taken off" {
   source = recipe.replace("2. ", "\nMy mother was here.\n\n2. ") + "\n3. Simmer the rice."
-  expect doubted(source, "story: Stir in...") == ["My mother was here."]
-  expect doubted("- 1 leek\n{recipe.replace("\n\n", "\n\n**Salt**\n\nMethod\n")}", "story: 1 onion")
-    == ["Salt"]
+  expect doubted(corrected(source, "story: Stir in...")) == ["My mother was here."]
+  expect doubted(
+    corrected("- 1 leek\n{recipe.replace("\n\n", "\n\n**Salt**\n\nMethod\n")}", "story: 1 onion")
+  ) == ["Salt"]
 }
 
 test "lines that a correction pushes off a card get a doubt" {

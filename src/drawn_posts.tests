@@ -1,5 +1,4 @@
 // Builds posts whose right cards are known, from dishes that a test draws.
-import ./report { Report }
 
 // Only "Fudge" is in the list of dishes, and only "Avocado Salsa" has no units.
 pub table Dish | title: Str        | ingredients: Str                | steps: Str {
@@ -32,7 +31,7 @@ pub fn Recipe.source(self, style: Style, preamble: Str = "") -> Text {
   ])
 }
 
-// What `cards` should show for this recipe. `first_steps` come before its ingredients.
+// What `summaries.cards` should show for this recipe. `first_steps` come before its ingredients.
 pub fn Recipe.card(self, first_steps: Str = "") -> Text {
   "{@dish.title}: {first_steps}{@dish.ingredients};{@dish.steps}"
 }
@@ -40,29 +39,3 @@ pub fn Recipe.card(self, first_steps: Str = "") -> Text {
 pub fn paragraphs(texts: [Text]) -> Text { texts.filter(text => text != "").join("\n\n") }
 
 pub fn bullets(items: Str) -> Text { items.split(';').map(item => "- {item}").join("\n") }
-
-pub fn cards(found: Report) -> List<Text> {
-  found.cards.map(card => {
-    "{card.title?.text else "none"}: {card.entries.map(entry => entry.block.text).join(";")}"
-  })
-}
-
-// Whether a card prints a line with these words, in any of its places.
-pub fn is_printed(text: Str, found: Report) -> Bool {
-  found.cards.any(card => card.lines().any(line => line.text == text))
-}
-
-pub fn steps_on(found: Report) -> List<Text> {
-  found.cards.flat_map(card => {
-    card.entries.filter(entry => entry.label is :step).map(entry => entry.block.text)
-  })
-}
-
-// Goes by a doubt's words, as the author would.
-pub fn is_doubted(at: Size, found: Report) -> Bool {
-  line = found.blocks[at].block
-  found.doubts.any(doubt => {
-    last = doubt.explanation.strip_prefix("From here to line ")?.cut(' ').0.to_int()
-    doubt.block == line or (last is some(end) and doubt.block.first_line <= line.first_line <= end)
-  })
-}

@@ -1,3 +1,5 @@
+import ./summaries { texts }
+
 fn outline(source: Str) -> Text {
   blocks(source).map(found => "{found.first_line} {found.shape} {found.text}").join(" | ")
 }
@@ -62,8 +64,6 @@ table Unmeasured | line: Str {
 
 const endings = "a about an and at for into of or the to until with"
 
-fn texts(source: Str) -> List<Text> { blocks(source).map(found => found.text) }
-
 test "a list has the same ingredients together as it has apart" (
   drawn: List<(Unmeasured?, Entry, u8)>,
 ) {
@@ -82,7 +82,8 @@ test "a list has the same ingredients together as it has apart" (
   opening = each("1 tbsp ghee", "## Ingredients\n")
   margin = each("", "  ", "> ")
   source = [opening, items.join("\n")].join("\n").lines().map(line => "{margin}{line}\n").join("")
-  expect texts(source) == texts(opening) + items.flat_map(item => texts(item.replace("\n", " ")))
+  expect texts(blocks(source))
+    == texts(blocks(opening)) + items.flat_map(item => texts(blocks(item.replace("\n", " "))))
 }
 
 test "a step, a note or a story stays whole when it's wrapped before an amount of food" {
@@ -97,25 +98,29 @@ test "a step, a note or a story stays whole when it's wrapped before an amount o
     ("Note: use oil or", "2 tbsp butter"),
     ("I came home with about", "2 pounds of apples and\n3 lemons."),
   )
-  expect texts("{above}\n{start}\n{end}") == texts("{above}\n{start} {end.replace("\n", " ")}")
+  expect texts(blocks("{above}\n{start}\n{end}"))
+    == texts(blocks("{above}\n{start} {end.replace("\n", " ")}"))
 }
 
 test "a list's last line starts an ingredient though it ends in a period" {
   above = each("Yogurt to serve with", "Kosher salt and freshly ground black pepper, to taste")
-  expect texts("1 tbsp ghee\n{above}\n2 eggs.") == ["1 tbsp ghee", above, "2 eggs."]
+  expect texts(blocks("1 tbsp ghee\n{above}\n2 eggs.")) == ["1 tbsp ghee", above, "2 eggs."]
 }
 
 test "a few words above an amount are an ingredient after a list, and not after a step" {
   pair = "Naan to serve with\n1 tsp salt"
-  expect texts("2 cups kale\n\n{pair}").size == 3
-  expect texts("{each("## Method", "Chop the kale.")}\n{each(pair, "Best with\n2 figs")}").size == 2
+  expect texts(blocks("2 cups kale\n\n{pair}")).size == 3
+  expect texts(
+    blocks("{each("## Method", "Chop the kale.")}\n{each(pair, "Best with\n2 figs")}")
+  ).size == 2
 }
 
 test "a step under a part's name stays whole" {
   step = each("Massage kale with\n1 tbsp oil.", "Massage the kale with\n1 tbsp oil.")
-  expect texts("For the dressing:\n\n{step}").size == 2
+  expect texts(blocks("For the dressing:\n\n{step}")).size == 2
 }
 
 test "a line with no amount goes on from one that breaks off" {
-  expect texts("2 lb beef, rubbed with\nDijon mustard") == ["2 lb beef, rubbed with Dijon mustard"]
+  expect texts(blocks("2 lb beef, rubbed with\nDijon mustard"))
+    == ["2 lb beef, rubbed with Dijon mustard"]
 }

@@ -1,5 +1,5 @@
-import ./drawn_posts { is_doubted, is_printed, paragraphs, steps_on }
-import ./report
+import ./drawn_posts { paragraphs }
+import ./summaries { doubted, is_doubted, is_printed, report_of, steps_on }
 
 const top = "# Bread\n\n## Ingredients\n\n- 2 cups flour\n- 1 cup water"
 const mix = "Mix the flour and water."
@@ -73,8 +73,8 @@ fn Method.source(self, is_styled: Bool) -> Text {
 
 test "a step that's put in bold or capitals stays on the card, or gets a doubt" (method: Method) {
   set_time_limit(120s)
-  plain = report.of("a.md", method.source(is_styled: false))
-  styled = report.of("a.md", method.source(is_styled: true))
+  plain = report_of(method.source(is_styled: false))
+  styled = report_of(method.source(is_styled: true))
   printed = styled.cards.flat_map(card => card.lines())
   for at, was in plain.blocks {
     line = styled.blocks[at].block
@@ -89,7 +89,7 @@ test "after a step, each instruction with nothing under it is a step" (steps: St
   orders = steps.filter(((step, look)) => step.is_order and look is not :plain)
   ending = each(Ending.nothing, :notes, :part, :dish, :comments, :footer)
   lines = paragraphs(orders.map(((step, look)) => look.source(step.text)))
-  found = report.of("a.md", paragraphs([top, "## Method", mix, bake, lines, ending.text]))
+  found = report_of(paragraphs([top, "## Method", mix, bake, lines, ending.text]))
   expect steps_on(found).first_items(2 + orders.size)
     == [Text(mix), Text(bake)] + orders.map(((step, look)) => look.words(step.text))
 }
@@ -97,15 +97,14 @@ test "after a step, each instruction with nothing under it is a step" (steps: St
 test "so is a heading of any level, less its number" {
   step = each(Step.all.filter(step => step.is_order))
   heading = each("# ", "### ", "### 3. ") + step.text
-  expect steps_on(report.of("a.md", paragraphs([top, mix, bake, heading])))
-    == [mix, bake, step.text]
+  expect steps_on(report_of(paragraphs([top, mix, bake, heading]))) == [mix, bake, step.text]
 }
 
 test "after a step, a heading with a time or a temperature is on the card, or gets a doubt" {
   text = each("40 minutes at 350°F", "Two hours in the fridge", "At 180C", "Gas mark 4")
   heading = each("**@**", "### @", "# @").replace("@", text)
   above = each("", "My son dropped the camera.")
-  found = report.of("a.md", paragraphs([top, mix, bake, above, heading, each(Ending.all).text]))
+  found = report_of(paragraphs([top, mix, bake, above, heading, each(Ending.all).text]))
   expect is_printed(text, found) or found.doubts.any(doubt => doubt.block.text == text)
 }
 
@@ -132,7 +131,7 @@ test "a numbered list keeps every item between two of its steps" (
     steps.map(step => "1. {step}").join("\n\n"),
     "<ol>{steps.map(step => "<li>{step}<figcaption>Ta-da</figcaption>").join("")}</ol>",
   )
-  found = report.of("a.md", paragraphs([top, if has_heading { "## Method" } else { "" }, list]))
+  found = report_of(paragraphs([top, if has_heading { "## Method" } else { "" }, list]))
   expect steps_on(found) == steps
 }
 
@@ -141,12 +140,12 @@ test "an item isn't a step for being between two lists of steps" {
     "1. Preheat the oven.\n\n1. 2 cups flour\n2. 1 cup water\n\n1. {mix}",
     "<ol><li>Preheat the oven.</ol><ol><li>2 cups flour<li>1 cup water</ol><ol><li>{mix}</ol>",
   )
-  expect steps_on(report.of("a.md", source)) == ["Preheat the oven.", mix]
+  expect steps_on(report_of(source)) == ["Preheat the oven.", mix]
 }
 
 test "a list may go on in another element" {
   source = "{top}\n\n<ol><li>{mix}<li>{Item.caption.text}</ol><ol start=3><li>{bake}</ol>"
-  expect steps_on(report.of("a.md", source)) == [mix, Item.caption.text, bake]
+  expect steps_on(report_of(source)) == [mix, Item.caption.text, bake]
 }
 
 test "a title, a part's name or a word to the readers isn't a step for its verb" {
@@ -162,18 +161,14 @@ test "a title, a part's name or a word to the readers isn't a step for its verb"
     "My aunt was late.\n\n**Take care**",
     "## Comments\n\n**Add 2 eggs**",
   )
-  found = report.of("a.md", paragraphs([top, mix, bake, ending]))
+  found = report_of(paragraphs([top, mix, bake, ending]))
   expect steps_on(found).filter(step => not second.ends_with(step)) == [mix, bake]
 }
 
 test "a whole method may be in capitals" {
   steps: List<Text> = ["ADD THE WATER TO THE FLOUR", "LET RISE 2 HOURS", "BAKE UNTIL GOLDEN"]
   source = paragraphs([Text(top), each("", "## Method")] + steps)
-  expect steps_on(report.of("a.md", source)) == steps
-}
-
-fn doubted(source: Str) -> List<Text> {
-  report.of("a.md", source).doubts.map(doubt => doubt.block.text)
+  expect steps_on(report_of(source)) == steps
 }
 
 test "a bold line that's plainly no step gets no doubt" {
@@ -188,12 +183,14 @@ test "a bold line that's plainly no step gets no doubt" {
     "A word on flour",
     "Thanks for reading",
   )
-  expect doubted(paragraphs([top, mix, bake, "**{line}**"])) == []
-  expect doubted(paragraphs(["**Take your time**", "My aunt was late.", top, mix, bake])) == []
+  expect doubted(report_of(paragraphs([top, mix, bake, "**{line}**"]))) == []
+  expect doubted(report_of(paragraphs(["**Take your time**", "My aunt was late.", top, mix, bake])))
+    == []
 }
 
 test "a last item that passes for a caption gets a doubt" {
-  expect doubted("{top}\n\n1. {mix}\n2. {bake}\n3. {Item.caption.text}") == [Item.caption.text]
+  expect doubted(report_of("{top}\n\n1. {mix}\n2. {bake}\n3. {Item.caption.text}"))
+    == [Item.caption.text]
 }
 
 test "a stressed line gets a doubt even if no verb is known, and other lines part it from the steps" {
@@ -205,7 +202,7 @@ test "a stressed line gets a doubt even if no verb is known, and other lines par
     ("Zorble it", paragraphs([top, mix, bake, "We rest.", "**Zorble it**", "My aunt was late."])),
     ("THEN WE LET IT REST", paragraphs([top, mix, bake, "THEN WE LET IT REST", Ending.dish.text])),
   )
-  expect doubted(source).has(line)
+  expect doubted(report_of(source)).has(line)
 }
 
 table Timed | text: Str {
@@ -234,14 +231,14 @@ test "a method keeps its steps in order, however many of them read as times" (
   lines =
     List.filled_by(steps.size, at => if is_numbered { "{at + 1}. {steps[at]}" } else { steps[at] })
   heading = if has_heading { "## Method" } else { "" }
-  found = report.of("a.md", paragraphs([Text(top), heading] + lines))
+  found = report_of(paragraphs([Text(top), heading] + lines))
   expect steps_on(found) == steps
   expect found.cards[0].details == []
 }
 
 test "a numbered method may be nothing but times" {
   source = "{top}\n\n## Method\n\n1. {Timed.chill.text}\n2. {Timed.bake.text}"
-  expect steps_on(report.of("a.md", source)) == [Timed.chill.text, Timed.bake.text]
+  expect steps_on(report_of(source)) == [Timed.chill.text, Timed.bake.text]
 }
 
 test "a yield, a note or a numbered list of times isn't a step" {
@@ -250,16 +247,16 @@ test "a yield, a note or a numbered list of times isn't a step" {
     paragraphs([top, mix, "Note: 2 hours is plenty.", bake]),
     paragraphs(["1. Prep time: 10 minutes\n2. Bake: 40 minutes", top, mix, bake]),
   )
-  expect steps_on(report.of("a.md", source)) == [mix, bake]
+  expect steps_on(report_of(source)) == [mix, bake]
 }
 
 test "a time is between two steps even if one of them is printed as a heading" {
-  found = report.of("a.md", paragraphs([top, mix, "**Shape into a loaf**", Timed.chill.text, bake]))
+  found = report_of(paragraphs([top, mix, "**Shape into a loaf**", Timed.chill.text, bake]))
   expect steps_on(found) == [mix, Timed.chill.text, bake]
   expect is_printed("Shape into a loaf", found)
 }
 
 test "a yield isn't under the bold step above it" {
-  found = report.of("a.md", paragraphs([top, mix, bake, "**Let rest 10 minutes**", "Serves 4"]))
+  found = report_of(paragraphs([top, mix, bake, "**Let rest 10 minutes**", "Serves 4"]))
   expect steps_on(found) == [mix, bake, "Let rest 10 minutes"]
 }

@@ -1,8 +1,9 @@
 import ./corrected_posts { corrected }
-import ./drawn_posts { Recipe, Style, anecdote, bullets, cards, paragraphs }
+import ./drawn_posts { Recipe, Style, anecdote, bullets, paragraphs }
 import ./labeling
 import ./post
 import ./report
+import ./summaries { cards, report_of }
 
 // What a post may show and say as it cooks, before it gives the recipe.
 table Scene | text: Str {
@@ -33,7 +34,7 @@ test "a card has its recipe's own steps, however the post walks through them" (
     source.add("{text}\n\n")
   }
 
-  found = report.of("a.md", source)
+  found = report_of(source)
   expect cards(found) == expected
   expect recipe_doubts(found) == told
 }
@@ -52,7 +53,7 @@ const roast = "## Ingredients\n{list}## Directions\n{method}"
 
 // Shows each card's title and how many steps it has, and then the line of each doubt.
 fn summary(source: Str) -> Text {
-  found = report.of("a.md", source)
+  found = report_of(source)
   shown = found.cards.map(card => {
     "{card.title?.text else "none"} {card.entries.count(entry => entry.label is :step)}"
   })
@@ -69,7 +70,7 @@ test "a walk-through is left out wherever the title is" {
 
 test "a later recipe's title needn't look like the heading before" {
   source = "**Beef**\n### Brown the carrots\n{roast}**Champ**\n\n{two_steps}{roast}"
-  expect cards(report.of("a.md", source))[1].starts_with("Champ: 6 carrots;")
+  expect cards(report_of(source))[1].starts_with("Champ: 6 carrots;")
 }
 
 test "tips don't hide the end of a walk-through" {
@@ -79,7 +80,7 @@ test "tips don't hide the end of a walk-through" {
 }
 
 test "a yield above a long walk-through is kept" {
-  found = report.of("a.md", "Serves 4\n\n{two_steps.repeat(6)}{roast}")
+  found = report_of("Serves 4\n\n{two_steps.repeat(6)}{roast}")
   expect found.cards[0].details.map(detail => detail.text) == ["Serves 4"]
 }
 
@@ -123,7 +124,7 @@ test "links after a recipe change no card, and are never dropped in silence" (
     expected.push(recipe.card())
   }
 
-  found = report.of("a.md", source)
+  found = report_of(source)
   expect cards(found) == expected
   for (first, last) in lists {
     expect recipe_doubts(found).filter(((line, _)) => first <= line <= last) == [
@@ -138,8 +139,7 @@ test "links after a recipe change no card, and are never dropped in silence" (
 const fruit = "- 2 bananas\n- 6 strawberries\n\n"
 
 fn ingredient_counts(source: Str) -> List<Int> {
-  report.of("a.md", source).cards
-    .map(card => card.entries.count(entry => entry.label is :ingredient))
+  report_of(source).cards.map(card => card.entries.count(entry => entry.label is :ingredient))
 }
 
 test "a list after the last step stays if it has a unit, or is for a part" {
@@ -199,7 +199,7 @@ test "in any jumble, a line that reads as the recipe's is on one card, or a doub
 ) {
   (opening, ending) = (before.map(piece => Text(piece.text)), after.map(piece => Text(piece.text)))
   source = paragraphs(opening + [Text(roast)] + ending)
-  found = report.of("a.md", source)
+  found = report_of(source)
   printed = found.cards.flat_map(card => card.entries.map(entry => entry.block))
   for line in labeling.label_all(post.blocks("a.md", source)) {
     if not line.label.is_recipe() { continue }

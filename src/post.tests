@@ -1,12 +1,11 @@
 import ./ingredient
-
-fn texts(name: Str, source: Str) -> Text { blocks(name, source).map(found => found.text).join("|") }
+import ./summaries { texts }
 
 test "a line break ends a block, except in a web page" {
-  expect texts("a.html", "<p>2\neggs</p>") == "2 eggs"
-  expect texts("-", "<p>2\neggs</p>") == "2 eggs"
-  expect texts("a.html", "<b>Dough</b>\n2 eggs\n1 fig") == "Dough|2 eggs|1 fig"
-  expect texts("a.md", "<p>Hi</p>\r2 eggs\r1 fig") == "Hi|2 eggs|1 fig"
+  expect texts(blocks("a.html", "<p>2\neggs</p>")) == ["2 eggs"]
+  expect texts(blocks("-", "<p>2\neggs</p>")) == ["2 eggs"]
+  expect texts(blocks("a.html", "<b>Dough</b>\n2 eggs\n1 fig")) == ["Dough", "2 eggs", "1 fig"]
+  expect texts(blocks("a.md", "<p>Hi</p>\r2 eggs\r1 fig")) == ["Hi", "2 eggs", "1 fig"]
 }
 
 test "another encoding is read only if the post names it" {
@@ -64,23 +63,25 @@ test "every word of a post is in one block, in order, and that block says where"
 }
 
 test "what only looks like markup takes no words with it" {
-  expect texts("a.md", "1. Cook until <a few remain.\n2. Serve.")
-    == "Cook until <a few remain.|Serve."
-  expect texts("a.md", "1. Stir <!-- well\n2. Serve.") == "Stir <!-- well|Serve."
-  expect texts("a.html", "<p>Stir <!-- well<p>Serve.") == "Stir <!-- well|Serve."
-  expect texts("a.md", "[Optional] 1 fig, as [here]: http://a.example")
-    == "[Optional] 1 fig, as [here]: http://a.example"
+  expect texts(blocks("a.md", "1. Cook until <a few remain.\n2. Serve."))
+    == ["Cook until <a few remain.", "Serve."]
+  expect texts(blocks("a.md", "1. Stir <!-- well\n2. Serve.")) == ["Stir <!-- well", "Serve."]
+  expect texts(blocks("a.html", "<p>Stir <!-- well<p>Serve.")) == ["Stir <!-- well", "Serve."]
+  expect texts(blocks("a.md", "[Optional] 1 fig, as [here]: http://a.example"))
+    == ["[Optional] 1 fig, as [here]: http://a.example"]
 }
 
 test "a number that was wrapped onto the next line isn't a step's number or a bullet" {
-  expect texts("a.txt", "Heat the oven to\n350. Bake it.") == "Heat the oven to 350. Bake it."
-  expect texts("a.txt", "1. Cut it into\n12. Bake it.") == "Cut it into 12. Bake it."
-  expect texts("a.txt", "Cut it and\ninto\n12. Bake it.") == "Cut it and into 12. Bake it."
+  expect texts(blocks("a.txt", "Heat the oven to\n350. Bake it."))
+    == ["Heat the oven to 350. Bake it."]
+  expect texts(blocks("a.txt", "1. Cut it into\n12. Bake it.")) == ["Cut it into 12. Bake it."]
+  expect texts(blocks("a.txt", "Cut it and\ninto\n12. Bake it."))
+    == ["Cut it and into 12. Bake it."]
   simmer = "Whisk in the milk, a little at a time, and simmer it for 10"
-  expect texts("a.txt", "{simmer}\n- 15 minutes.") == "{simmer} - 15 minutes."
+  expect texts(blocks("a.txt", "{simmer}\n- 15 minutes.")) == ["{simmer} - 15 minutes."]
 
-  expect texts("a.txt", "1. Find a tin to bake it in and\n2. Grease it.").count("|") == 1
-  expect texts("a.txt", "- {simmer}\n- 15 figs").count("|") == 1
+  expect texts(blocks("a.txt", "1. Find a tin to bake it in and\n2. Grease it.")).size == 2
+  expect texts(blocks("a.txt", "- {simmer}\n- 15 figs")).size == 2
 }
 
 const prose_words = """
@@ -151,9 +152,10 @@ test "what's set apart from the recipe ends where a browser ends it" (scraps: Li
 
 test "a WordPress post keeps its lines even if it has a paragraph's tag or a break" {
   post = "2 eggs\n1 fig\n\nBake it.\n\nWe were late."
-  expect texts("a.html", "<p style=\"text-align: center\">Hi</p>\n{post}")
-    == "Hi|2 eggs|1 fig|Bake it.|We were late."
-  expect texts("a.html", "{post}<br>Bye") == "2 eggs|1 fig|Bake it.|We were late.|Bye"
+  expect texts(blocks("a.html", "<p style=\"text-align: center\">Hi</p>\n{post}"))
+    == ["Hi", "2 eggs", "1 fig", "Bake it.", "We were late."]
+  expect texts(blocks("a.html", "{post}<br>Bye"))
+    == ["2 eggs", "1 fig", "Bake it.", "We were late.", "Bye"]
 }
 
 table Tagged | html: Str {
@@ -173,7 +175,8 @@ test "tags with no words change none of a post's blocks" (drawn: List<(Tagged, u
   )
   var pieces: List<Text> = [start, "Serve."]
   for (tagged, place) in drawn { pieces.insert(Int(place) % (pieces.size + 1), tagged.html) }
-  expect texts("a.html", pieces.join(gap)) == "Dough|2 eggs|1 fig|Bake it.|Serve."
+  expect texts(blocks("a.html", pieces.join(gap)))
+    == ["Dough", "2 eggs", "1 fig", "Bake it.", "Serve."]
 }
 
 test "however a mixed number is marked up, it has its value or a doubt" (whole: u8) {

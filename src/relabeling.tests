@@ -1,6 +1,5 @@
-import ./corrected_posts { corrected, faults, layout }
-import ./drawn_posts { is_doubted }
-import ./report
+import ./corrected_posts { corrected, faults }
+import ./summaries { is_doubted, layout, report_of }
 import ./text_card
 
 const rice =
@@ -220,7 +219,7 @@ test "in any jumble, corrections are obeyed on just their blocks, or else they'r
 ) {
   set_time_limit(120s)
   source = jumble.source()
-  before = report.of("a.md", source)
+  before = report_of(source)
   var file = "", asked = List.filled_by(before.blocks.size, _ => List<(Role, Size)>())
   for (role, place, reach) in fixes {
     first = Int(place) % asked.size
@@ -270,7 +269,7 @@ test "in any jumble, corrections are obeyed on just their blocks, or else they'r
 
 test "with nothing to correct, a post's report is the same" (jumble: Jumble) {
   set_time_limit(120s)
-  (before, after) = (report.of("a.md", jumble.source()), corrected(jumble.source(), ""))
+  (before, after) = (report_of(jumble.source()), corrected(jumble.source(), ""))
   expect after.blocks == before.blocks
   expect text_card.render([after], :as_typed) == text_card.render([before], :as_typed)
 }
@@ -280,7 +279,7 @@ test "confirming a line of story costs no other block its doubt, and adds none" 
   place: u8,
 ) {
   set_time_limit(120s)
-  before = report.of("a.md", jumble.source())
+  before = report_of(jumble.source())
   chosen = Int(place) % before.blocks.size
   if before.blocks[chosen].label is not :story { return }
   after = corrected(jumble.source(), line_for("story", chosen, before.blocks))

@@ -1,21 +1,18 @@
 import ./headings
-
-fn titles(source: Str) -> List<Text> {
-  of("a.md", source).cards.map(recipe => recipe.title?.text else "none")
-}
+import ./summaries { doubted, report_of, steps_on, titles }
 
 const soup = "## Leek Soup\n3 leeks\n1 l stock\n\nSimmer the leeks in the stock.\n\n"
 const butter = "1 cup butter\n2 cups sugar\n\nBeat the butter and sugar.\n"
 
 test "each recipe in a post gets a card" {
-  expect titles("{soup}## Fudge\n{butter}") == ["Leek Soup", "Fudge"]
-  expect titles("{soup}## Tablet\nIngredients\n{butter}") == ["Leek Soup", "Tablet"]
-  expect titles("{soup}## Sweet butter\n{butter}") == ["Leek Soup", "Sweet butter"]
+  expect titles(report_of("{soup}## Fudge\n{butter}")) == ["Leek Soup", "Fudge"]
+  expect titles(report_of("{soup}## Tablet\nIngredients\n{butter}")) == ["Leek Soup", "Tablet"]
+  expect titles(report_of("{soup}## Sweet butter\n{butter}")) == ["Leek Soup", "Sweet butter"]
 }
 
 test "a part of a recipe stays on its card" {
-  expect titles("{soup}## Topping\nIngredients\n{butter}") == ["Leek Soup"]
-  expect titles("{soup}## Butter sauce\n{butter}") == ["Leek Soup"]
+  expect titles(report_of("{soup}## Topping\nIngredients\n{butter}")) == ["Leek Soup"]
+  expect titles(report_of("{soup}## Butter sauce\n{butter}")) == ["Leek Soup"]
 }
 
 test "a second recipe that isn't convincing is mentioned" {
@@ -25,14 +22,15 @@ test "a second recipe that isn't convincing is mentioned" {
     == ["From here to line 9 looks like a recipe, but none of its steps says how to cook anything."]
 }
 
-fn doubted(source: Str) -> List<Text> { of("a.md", source).doubts.map(doubt => doubt.block.text) }
-
 test "a close call is mentioned even where its stretch gets no card" {
   expect doubted(
-    "{soup}## Fudge\n1 cup butter\n2 cups sugar\n\nWe were late.\n\nI was tired.\n\nLet it sit."
+    report_of(
+      "{soup}## Fudge\n1 cup butter\n2 cups sugar\n\nWe were late.\n\nI was tired.\n\nLet it sit."
+    )
   ) == ["1 cup butter", "Let it sit."]
-  expect doubted("Beach bag:\n- Sunscreen\n- 2 lemons\n\nPreheat the oven.\n\nBake.\n\n{soup}")
-    == ["2 lemons", "Preheat the oven."]
+  expect doubted(
+    report_of("Beach bag:\n- Sunscreen\n- 2 lemons\n\nPreheat the oven.\n\nBake.\n\n{soup}")
+  ) == ["2 lemons", "Preheat the oven."]
 }
 
 const samples = embed "../test/posts/"
@@ -176,31 +174,29 @@ test "a line about how long ago is never on a card or in a doubt" (
 const batter = "# Pie\n## Ingredients\n- 2 cups flour\n- 2 eggs\n\n"
 const baking = "## Method\nMix the flour and eggs.\n\n"
 
-fn steps(source: Str) -> List<Text> {
-  of("a.md", source).cards.flat_map(recipe => {
-    recipe.entries.filter(entry => entry.label is :step).map(entry => entry.block.text)
-  })
-}
-
 test "a step that's styled as a heading, with nothing under it, is on the card" {
   style = each("### 2. @", "### @", "**@**")
   ending = ["Chill the dough", "Bake for 20 minutes"].map(step => style.replace("@", step))
-  expect steps("{batter}{baking}{ending.join("\n\n")}")
+  expect steps_on(report_of("{batter}{baking}{ending.join("\n\n")}"))
     == ["Mix the flour and eggs.", "Chill the dough", "Bake for 20 minutes"]
 }
 
 test "a recipe's line that passes for a heading, a caption or a time is mentioned" {
-  expect doubted("{batter}**Salt**\n\n**Nutmeg**\n\n{baking}") == ["Salt", "Nutmeg"]
-  expect steps("{batter}{baking}BAKE 20 MINUTES").last() == "BAKE 20 MINUTES"
-  expect doubted("{batter}{baking}BAKE 20 MINUTES\n\nWe were late.") == ["BAKE 20 MINUTES"]
-  expect doubted("{batter}{baking}<figcaption>Bake it.</figcaption>") == ["Bake it."]
-  expect doubted("{batter}<thead><tr><td>1 cup<td>milk</thead>\n\n{baking}") == ["1 cup milk"]
-  expect doubted("Bake time: 1 hour\n\n{"We were late.\n\n".repeat(9)}{batter}{baking}")
+  expect doubted(report_of("{batter}**Salt**\n\n**Nutmeg**\n\n{baking}")) == ["Salt", "Nutmeg"]
+  expect steps_on(report_of("{batter}{baking}BAKE 20 MINUTES")).last() == "BAKE 20 MINUTES"
+  expect doubted(report_of("{batter}{baking}BAKE 20 MINUTES\n\nWe were late."))
+    == ["BAKE 20 MINUTES"]
+  expect doubted(report_of("{batter}{baking}<figcaption>Bake it.</figcaption>")) == ["Bake it."]
+  expect doubted(report_of("{batter}<thead><tr><td>1 cup<td>milk</thead>\n\n{baking}"))
+    == ["1 cup milk"]
+  expect doubted(report_of("Bake time: 1 hour\n\n{"We were late.\n\n".repeat(9)}{batter}{baking}"))
     == ["Bake time: 1 hour"]
-  expect doubted("{batter}{baking}Note (it keeps for a week)") == ["Note (it keeps for a week)"]
+  expect doubted(report_of("{batter}{baking}Note (it keeps for a week)"))
+    == ["Note (it keeps for a week)"]
 }
 
 test "a title that reads as a step stays the title" {
   below = each("## Ingredients", "## For the dough", "**Makes 12**", "We were late.")
-  expect titles("## Slice and Bake Cookies\n{below}\n\n{butter}") == ["Slice and Bake Cookies"]
+  expect titles(report_of("## Slice and Bake Cookies\n{below}\n\n{butter}"))
+    == ["Slice and Bake Cookies"]
 }
