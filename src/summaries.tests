@@ -1,5 +1,6 @@
 // Sums up a post's blocks, cards and doubts in a few words, for tests to compare.
 import ./block { Block }
+import ./headings { Section }
 import ./report { Report }
 
 pub fn report_of(source: Str) -> Report { report.of("a.md", source) }
@@ -9,6 +10,14 @@ pub fn texts(blocks: [Block]) -> List<Text> { blocks.map(found => found.text) }
 pub fn titles(found: Report) -> List<Text> { found.cards.map(card => card.title?.text else "none") }
 
 pub fn doubted(found: Report) -> List<Text> { found.doubts.map(doubt => doubt.block.text) }
+
+// Gives the lines of each group in a section, after any [heading].
+pub fn groups(found: Report, section: Section = :ingredients) -> List<Text> {
+  found.cards.flat_map(card => card.groups(section)).map(group => {
+    heading = group.heading.map(line => "[{line.text}] ") else ""
+    "{heading}{texts(group.lines).join(", ")}"
+  })
+}
 
 // Gives each card's title, and then each line's label by its first letter, under any [heading].
 pub fn layout(found: Report) -> List<Text> {
