@@ -1,4 +1,4 @@
-import ./drawn_posts { Recipe, Style, paragraphs }
+import ./drawn_posts { Markup, Recipe, Style, paragraphs }
 import ./report
 import ./summaries { cards, report_of }
 
@@ -24,12 +24,6 @@ table Wording | pattern: Str {
   counted     | "Readers’ comments (#)"
 }
 
-table Markup | pattern: Str {
-  heading    | "## @"
-  bold       | "**@**"
-  html       | "<h3>@</h3>"
-}
-
 table Comment | text: Str {
   name        | "Jane says:"
   step        | "Add 2 cups of sugar and bake for 3 hours."
@@ -40,12 +34,14 @@ table Comment | text: Str {
   time        | "Prep time: 10 minutes"
 }
 
-data Heading { count: Count, wording: Wording, markup: Markup, has_long_title: Bool }
+type Stress = Markup where it is :heading | :subheading | :bold
+
+data Heading { count: Count, wording: Wording, markup: Stress, is_html: Bool, has_long_title: Bool }
 
 fn Heading.source(self, title: Str) -> Text {
   name = if @has_long_title { "The very best {title} that I have ever made" } else { Text(title) }
   count = if @wording is :counted { "12" } else { @count.text }
-  @markup.pattern.replace("@", @wording.pattern.replace("#", count).replace("@", name))
+  @markup.apply(@wording.pattern.replace("#", count).replace("@", name), is_html: @is_html)
 }
 
 type Comments = List<Comment> where it.size <= 4

@@ -1,5 +1,5 @@
 import ./corrected_posts { corrected }
-import ./drawn_posts { paragraphs }
+import ./drawn_posts { Markup, paragraphs }
 import ./summaries { layout, report_of }
 
 table Name | text: Str {
@@ -21,13 +21,8 @@ table Value | text: Str {
   celsius   | "220C (200C fan)"
 }
 
-table Markup | pattern: Str {
-  plain      | "@: #"
-  bold       | "**@: #**"
-  bold_name  | "**@:** #"
-  bullet     | "- @: #"
-  html       | "<p>@: #</p>"
-}
+// A heading or a numbered item may keep its label.
+type LineMarkup = Markup where it is :plain | :bold | :bold_start | :bullet
 
 // Shows the cards and the doubts by their line numbers alone.
 fn by_lines(source: Str) -> Text {
@@ -49,7 +44,8 @@ const method = "Mix the flour and water.\n\nBake until golden."
 test "wherever it is, a time or a temperature fares as a prep time does" (
   name: Name,
   value: Value,
-  markup: Markup,
+  markup: LineMarkup,
+  is_html: Bool,
   place: u8,
   has_sections: Bool,
 ) {
@@ -61,7 +57,7 @@ test "wherever it is, a time or a temperature fares as a prep time does" (
 
   at = 1 + Int(place) % parts.size
   [usual, drawn] = [("Prep time", "10 minutes"), (name.text, value.text)].map(((left, right)) => {
-    line = markup.pattern.replace("@", left).replace("#", right)
+    line = markup.apply("{left}:", " {right}", is_html)
     paragraphs(parts[..at] + [line] + parts[at..])
   }) else panic("there are two posts")
 

@@ -9,10 +9,23 @@ pub table Dish | title: Str        | ingredients: Str                | steps: St
   salsa        | "Avocado Salsa"   | "3 avocados;1 lime"             | "Mash the avocados with the lime."
 }
 
-pub table Style | pattern: Str {
-  heading       | "## @"
-  bold          | "**@**"
+// The @ is a line's first words, and the $ is any that follow them.
+pub table Markup | markdown: Str | html: Str {
+  plain          | "@$"          | "<p>@$</p>"
+  bold           | "**@$**"      | "<b>@$</b><br>"
+  bold_start     | "**@**$"      | "<b>@</b>$<br>"
+  bullet         | "- @$"        | "<ul><li>@$</ul>"
+  numbered       | "1. @$"       | "<ol><li>@$</li></ol>"
+  heading        | "## @$"       | "<h2>@$</h2>"
+  subheading     | "### @$"      | "<h3>@$</h3>"
 }
+
+pub fn Markup.apply(self, start: Str, rest: Str = "", is_html: Bool = false) -> Text {
+  (if is_html { @html } else { @markdown }).replace("$", rest).replace("@", start)
+}
+
+// How a dish's title is marked up.
+pub type Style = Markup where it is :heading | :bold
 
 pub const anecdote = "My aunt was 3 hours late."
 
@@ -21,7 +34,7 @@ pub data Recipe { dish: Dish, has_sections: Bool, has_story: Bool }
 // `preamble` goes between the title and the ingredients.
 pub fn Recipe.source(self, style: Style, preamble: Str = "") -> Text {
   paragraphs([
-    style.pattern.replace("@", @dish.title),
+    style.apply(@dish.title),
     if @has_story { anecdote } else { "" },
     preamble,
     if @has_sections { "Ingredients:" } else { "" },

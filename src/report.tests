@@ -1,3 +1,4 @@
+import ./drawn_posts { Markup }
 import ./headings
 import ./summaries { doubted, report_of, steps_on, titles }
 
@@ -85,14 +86,6 @@ table Piece   | text: Str {
   serves      | "Serves 4"
 }
 
-table Markup | markdown: Str | html: Str {
-  plain      | "@"           | "<p>@</p>"
-  bold       | "**@**"       | "<b>@</b><br>"
-  bullet     | "- @"         | "<ul><li>@</ul>"
-  numbered   | "1. @"        | "<ol><li>@</li></ol>"
-  heading    | "## @"        | "<h2>@</h2>"
-}
-
 test "in any jumble of a post, a card's lines are where it says" (
   before: List<(Piece, Markup)>,
   after: List<(Piece, Markup)>,
@@ -105,9 +98,7 @@ test "in any jumble of a post, a card's lines are where it says" (
     (:mix, :numbered),
   ]
   pieces = before + core + after
-  lines = pieces.map(
-    ((piece, style)) => (if is_html { style.html } else { style.markdown }).replace("@", piece.text)
-  )
+  lines = pieces.map(((piece, style)) => style.apply(piece.text, is_html: is_html))
   found = of(if is_html { "a.html" } else { "a.md" }, lines.join("\n\n"))
   for recipe in found.cards {
     shown = recipe.details
@@ -133,10 +124,7 @@ test "no amount of story changes the recipe" (
 fn ramble(pieces: [(Bool, Markup)]) -> Text {
   pieces
     .map(
-      ((is_tip, style)) => style.markdown.replace(
-        "@",
-        if is_tip { Piece.tip.text } else { Piece.anecdote.text },
-      )
+      ((is_tip, style)) => style.apply(if is_tip { Piece.tip.text } else { Piece.anecdote.text })
     )
     .join("\n\n")
 }
@@ -164,7 +152,7 @@ test "a line about how long ago is never on a card or in a doubt" (
   spans = ["year", "Years", "months", "week", "days", "decade"]
   link = "{numbers[Int(number) % numbers.size]} {spans[Int(unit) % spans.size]} ago: Apple Slab Pie"
   var lines: List<Text> = ["**Soup**", "3 leeks", "1 l stock", "Chop the leeks.", "Simmer them."]
-  lines.insert(Int(place) % (lines.size + 1), style.markdown.replace("@", link))
+  lines.insert(Int(place) % (lines.size + 1), style.apply(link))
 
   found = of("a.md", lines.join("\n\n"))
   expect found.cards.map(recipe => (recipe.title?.text, recipe.entries.size)) == [("Soup", 4)]
