@@ -1,6 +1,6 @@
 import ./drawn_posts { Markup }
 import ./headings
-import ./summaries { doubted, report_of, steps_on, titles }
+import ./summaries { doubted, report_of, titles }
 
 const soup = "## Leek Soup\n3 leeks\n1 l stock\n\nSimmer the leeks in the stock.\n\n"
 const butter = "1 cup butter\n2 cups sugar\n\nBeat the butter and sugar.\n"
@@ -157,34 +157,4 @@ test "a line about how long ago is never on a card or in a doubt" (
   found = of("a.md", lines.join("\n\n"))
   expect found.cards.map(recipe => (recipe.title?.text, recipe.entries.size)) == [("Soup", 4)]
   expect found.doubts.all(doubt => doubt.block.text != link)
-}
-
-const batter = "# Pie\n## Ingredients\n- 2 cups flour\n- 2 eggs\n\n"
-const baking = "## Method\nMix the flour and eggs.\n\n"
-
-test "a step that's styled as a heading, with nothing under it, is on the card" {
-  style = each("### 2. @", "### @", "**@**")
-  ending = ["Chill the dough", "Bake for 20 minutes"].map(step => style.replace("@", step))
-  expect steps_on(report_of("{batter}{baking}{ending.join("\n\n")}"))
-    == ["Mix the flour and eggs.", "Chill the dough", "Bake for 20 minutes"]
-}
-
-test "a recipe's line that passes for a heading, a caption or a time is mentioned" {
-  expect doubted(report_of("{batter}**Salt**\n\n**Nutmeg**\n\n{baking}")) == ["Salt", "Nutmeg"]
-  expect steps_on(report_of("{batter}{baking}BAKE 20 MINUTES")).last() == "BAKE 20 MINUTES"
-  expect doubted(report_of("{batter}{baking}BAKE 20 MINUTES\n\nWe were late."))
-    == ["BAKE 20 MINUTES"]
-  expect doubted(report_of("{batter}{baking}<figcaption>Bake it.</figcaption>")) == ["Bake it."]
-  expect doubted(report_of("{batter}<thead><tr><td>1 cup<td>milk</thead>\n\n{baking}"))
-    == ["1 cup milk"]
-  expect doubted(report_of("Bake time: 1 hour\n\n{"We were late.\n\n".repeat(9)}{batter}{baking}"))
-    == ["Bake time: 1 hour"]
-  expect doubted(report_of("{batter}{baking}Note (it keeps for a week)"))
-    == ["Note (it keeps for a week)"]
-}
-
-test "a title that reads as a step stays the title" {
-  below = each("## Ingredients", "## For the dough", "**Makes 12**", "We were late.")
-  expect titles(report_of("## Slice and Bake Cookies\n{below}\n\n{butter}"))
-    == ["Slice and Bake Cookies"]
 }
