@@ -2,10 +2,12 @@
 import json
 import server/scenarios { CommandResult, check_all_or_nothing, read_file, run_command, write_file }
 
-const toast = "# Toast\n\nWe were hungry.\n\n2 slices bread\n½ tbsp butter\n\nToast the bread.\n"
+pub const toast =
+  "# Toast\n\nWe were hungry.\n\n2 slices bread\n½ tbsp butter\n\nToast the bread.\n"
+
 const lisbon: [u8] = embed "../examples/lisbon.txt"
 
-const toast_card = """
+pub const toast_card = """
         1 | Toast
           |
           | INGREDIENTS
@@ -17,17 +19,21 @@ const toast_card = """
 
   """
 
-fn with_posts(scene: fn()) {
-  scenarios.run(
-    main,
-    autostart: false,
-    files: [("posts/toast.md", toast), ("posts/lisbon.txt", lisbon)],
-    scene,
-  )
+pub const sample_posts: [(Str, [u8])] = [("posts/toast.md", toast), ("posts/lisbon.txt", lisbon)]
+
+pub fn with_files(files: [(Str, [u8])], scene: fn()) {
+  scenarios.run(main, autostart: false, files: files, scene)
+}
+
+// Expects the command to print just this for one post.
+pub fn check_card(name: Str, source: Str, printed: Str) {
+  with_files([(name, source)], () => {
+    expect run_command(name) == CommandResult { stdout: printed }
+  })
 }
 
 test "a post becomes a card" with scenarios {
-  with_posts(() => {
+  with_files(sample_posts, () => {
     expect run_command("posts/toast.md")
       == CommandResult { stdout: "From posts/toast.md\n{toast_card}" }
     expect run_command("-", input: toast)
@@ -36,7 +42,7 @@ test "a post becomes a card" with scenarios {
 }
 
 test "a post with no recipe gets a reason and no card" with scenarios {
-  with_posts(() => {
+  with_files(sample_posts, () => {
     refused = run_command("posts/lisbon.txt")
     expect refused.exit_code == 1 and refused.stdout == ""
     expect refused.stderr.starts_with("recipe-card: posts/lisbon.txt: no card, because ")
@@ -44,14 +50,14 @@ test "a post with no recipe gets a reason and no card" with scenarios {
 }
 
 test "a post that can't be read is reported" with scenarios {
-  with_posts(() => {
+  with_files(sample_posts, () => {
     expect run_command("x")
       == CommandResult { exit_code: 2, stderr: "recipe-card: x: no such file or folder\n" }
   })
 }
 
 test "--explain shows each block's label, and each ingredient's parts" with scenarios {
-  with_posts(() => {
+  with_files(sample_posts, () => {
     shown = run_command("--explain posts/toast.md").stdout
     expect shown.contains("3 | story: We were hungry.")
     expect shown.contains("parts: amount 1/2; unit tablespoon; food butter")
@@ -60,7 +66,7 @@ test "--explain shows each block's label, and each ingredient's parts" with scen
 }
 
 test "an HTML card shows a post's words, and never runs them" with scenarios {
-  with_posts(() => {
+  with_files(sample_posts, () => {
     page = run_command("-f html -", input: toast.replace("butter", "butter &lt;script&gt;")).stdout
     expect page.contains("<li><small>[6] </small><b>½ tbsp</b> butter &lt;script&gt;</li>")
     expect run_command("-f html posts/lisbon.txt").stdout == ""
@@ -68,7 +74,7 @@ test "an HTML card shows a post's words, and never runs them" with scenarios {
 }
 
 test "JSON has each ingredient's exact parts" with scenarios {
-  with_posts(() => {
+  with_files(sample_posts, () => {
     input = toast.replace("½ tbsp butter", "⅓-½ (14.5 oz) can beans, drained")
     printed = run_command("-f json -", input: input).stdout
     posts = json.parse(printed)
@@ -85,7 +91,7 @@ test "JSON has each ingredient's exact parts" with scenarios {
 }
 
 test "a folder gets a card for each recipe, whatever else is in it" with scenarios {
-  with_posts(() => {
+  with_files(sample_posts, () => {
     write_file("posts/broken.txt", [0xff])
     write_file("posts/photo.jpg", [0xff])
     write_file("posts/toast.txt", toast.replace("butter", "jam"))
@@ -99,7 +105,7 @@ test "a folder gets a card for each recipe, whatever else is in it" with scenari
 }
 
 test "cards can sit beside their posts, and are never read as posts" with scenarios {
-  with_posts(() => {
+  with_files(sample_posts, () => {
     write_file("posts/toast.txt", toast)
     first = run_command("posts -o posts")
     expect run_command("posts -o posts") == first
@@ -109,20 +115,13 @@ test "cards can sit beside their posts, and are never read as posts" with scenar
 }
 
 test "a card that can't be saved is reported" with scenarios {
-  with_posts(() => {
+  with_files(sample_posts, () => {
     expect run_command("posts/toast.md -o posts/lisbon.txt").exit_code == 3
   })
 }
 
 test "whatever fails, a card is whole or absent" with scenarios {
-  with_posts(() => check_all_or_nothing("posts/toast.md -o posts"))
-}
-
-fn check_card(name: Str, source: Str, printed: Str) {
-  with_posts(() => {
-    write_file(name, source)
-    expect run_command(name) == CommandResult { stdout: printed }
-  })
+  with_files(sample_posts, () => check_all_or_nothing("posts/toast.md -o posts"))
 }
 
 test "two dishes get a card each" with scenarios {
@@ -680,876 +679,6 @@ test "a point that may mark thousands gets a doubt" with scenarios {
 
       """,
   )
-}
-
-fn with_files(files: List<(Text, Text)>, scene: fn()) {
-  scenarios.run(main, autostart: false, () => {
-    for (name, text) in files { write_file(name, text) }
-    scene()
-  })
-}
-
-const rice_post = """
-  # Rice
-
-  - 1 cup rice
-  - 2 cups water
-
-  1. Boil the water and add the rice.
-  2. Stir well.
-  3. Simmer for 15 minutes.
-  4. Stir well.
-
-  """
-
-const warm_toast = """
-  # Toast
-
-  - 2 slices bread
-  - 1 tbsp butter
-
-  Toast the bread, and spread it with the butter.
-
-  Eat it warm.
-
-  """
-
-test "corrections put lines and a heading on the card" with scenarios {
-  chili = """
-    # Chili
-
-    ## Ingredients
-
-    1 lb ground beef
-    2 (15 oz) cans beans
-
-    Salt and pepper
-    1 onion
-
-    ## Directions
-
-    1. Brown the beef with the onion.
-    2. Add the beans and simmer for an hour.
-
-    ## Optional extras
-
-    - Sour cream
-    - 2 avocados
-    - Shredded cheddar
-
-    """
-  fixes = """
-    # Checked in January
-
-    post: chili.md
-    ingredient: Salt and pepper
-    heading: Optional extras
-    ingredient: Sour cream
-    through: Shredded cheddar
-
-    """
-  stdout = """
-    From chili.md
-          1 | Chili
-            |
-            | INGREDIENTS
-          5 |   1 lb            ground beef
-          6 |   2 (15 oz) cans  beans
-          8 |                   Salt and pepper
-          9 |   1               onion
-         16 | Optional extras
-         18 |      Sour cream
-         19 |   2  avocados
-         20 |      Shredded cheddar
-            |
-            | STEPS
-         13 |   1. Brown the beef with the onion.
-         14 |   2. Add the beans and simmer for an hour.
-
-    """
-  with_files([("chili.md", chili), ("fixes.txt", fixes)], () => {
-    expect run_command("chili.md --corrections fixes.txt") == CommandResult { stdout }
-  })
-}
-
-test "a later correction takes a title out of a range of story" with scenarios {
-  roast = """
-    # Sunday at the Ranch
-
-    I used to be afraid of pot roast.
-
-    First, heat a pot and add 2 tablespoons of olive oil.
-
-    Look at that color!
-
-    Now brown the beef on both sides.
-
-    Perfect Pot Roast
-
-    - 3 lb beef chuck
-    - 2 tbsp olive oil
-    - 2 cups beef stock
-
-    1. Heat the oil and brown the beef.
-    2. Add the stock and simmer for 3 hours.
-
-    """
-  fixes = """
-    post: ./roast.md
-    story: First, heat a pot...
-    through: Perfect Pot Roast
-    title: Perfect Pot Roast
-
-    """
-  stdout = """
-    From roast.md
-         11 | Perfect Pot Roast
-            |
-            | INGREDIENTS
-         13 |   3 lb    beef chuck
-         14 |   2 tbsp  olive oil
-         15 |   2 cups  beef stock
-            |
-            | STEPS
-         17 |   1. Heat the oil and brown the beef.
-         18 |   2. Add the stock and simmer for 3 hours.
-
-    """
-  with_files([("roast.md", roast), ("fixes.txt", fixes)], () => {
-    expect run_command("roast.md -c fixes.txt") == CommandResult { stdout }
-  })
-}
-
-test "corrections in the posts' folder aren't a post, and make short recipes convincing"
-    with scenarios {
-  drinks = """
-    # Margarita
-
-    - 2 oz tequila
-    - 3/4 oz lime juice
-
-    Shake with ice and strain into a glass.
-
-    ## Spicy Paloma
-
-    - 2 oz tequila
-    - 4 oz grapefruit soda
-
-    Muddle a chili, add the tequila and top with soda.
-
-    """
-  last_word = """
-    # Last Word
-
-    - 3/4 oz Chartreuse
-    - 3/4 oz Luxardo
-
-    Into the coupe they go.
-
-    """
-  fixes = """
-    post: bar/last-word.md
-    ingredient: 3/4 oz Chartreuse
-    ingredient: 3/4 oz Luxardo
-    step: Into the coupe they go.
-
-    post: bar/drinks.md
-    step: Shake with ice…
-    title: Spicy Paloma
-
-    """
-  stdout = """
-    From bar/drinks.md
-          1 | Margarita
-            |
-            | INGREDIENTS
-          3 |   2 oz    tequila
-          4 |   3/4 oz  lime juice
-            |
-            | STEPS
-          6 |   1. Shake with ice and strain into a glass.
-
-          8 | Spicy Paloma
-            |
-            | INGREDIENTS
-         10 |   2 oz  tequila
-         11 |   4 oz  grapefruit soda
-            |
-            | STEPS
-         13 |   1. Muddle a chili, add the tequila and top with soda.
-
-    From bar/last-word.md
-          1 | Last Word
-            |
-            | INGREDIENTS
-          3 |   3/4 oz  Chartreuse
-          4 |   3/4 oz  Luxardo
-            |
-            | STEPS
-          6 |   1. Into the coupe they go.
-
-    """
-  with_files(
-    [("bar/drinks.md", drinks), ("bar/last-word.md", last_word), ("bar/fixes.txt", fixes)],
-    () => {
-      expect run_command("bar -c bar/fixes.txt") == CommandResult { stdout }
-    },
-  )
-}
-
-test "a correction names one of two blocks that are alike" with scenarios {
-  cake = """
-    # Lemon Cake
-
-    - 2 cups flour
-    - 1 cup sugar
-    - 3 eggs
-
-    1. Whisk the eggs and sugar, and fold in the flour.
-    2. Bake for 40 minutes.
-
-    Syrup
-
-    ## Syrup
-
-    - 1/2 cup sugar
-    - 1/3 cup lemon juice
-
-    1. Simmer the sugar and lemon juice for 5 minutes.
-    2. Pour it over the cake.
-
-    """
-  fixes = """
-    post: cake.md
-    story 1 of 2: Syrup
-    heading 2 of 2: Syrup
-
-    """
-  stdout = """
-    From cake.md
-          1 | Lemon Cake
-            |
-            | INGREDIENTS
-          3 |   2 cups  flour
-          4 |   1 cup   sugar
-          5 |   3       eggs
-         12 | Syrup
-         14 |   1/2 cup  sugar
-         15 |   1/3 cup  lemon juice
-            |
-            | STEPS
-          7 |   1. Whisk the eggs and sugar, and fold in the flour.
-          8 |   2. Bake for 40 minutes.
-         12 | Syrup
-         17 |   3. Simmer the sugar and lemon juice for 5 minutes.
-         18 |   4. Pour it over the cake.
-
-    """
-  with_files([("cake.md", cake), ("fixes.txt", fixes)], () => {
-    expect run_command("cake.md -c fixes.txt") == CommandResult { stdout }
-  })
-}
-
-test "corrections settle doubts about labels, and leave the others" with scenarios {
-  bread = """
-    # Bread
-
-    ## Ingredients
-
-    - 1.000 g flour
-    - 2 tsp salt
-    - 3 cups water
-    - Calvados
-
-    ## Method
-
-    1. Mix the flour, salt and water.
-    2. Bake for 40 minutes.
-
-    The loaf is ready when it sings.
-
-    The house smelled good all day.
-
-    That was a good winter.
-
-    """
-  fixes = """
-    post: bread.md
-    ingredient: "1.000 g flour"
-    ingredient: "Calvados"
-    step: "The loaf is ready…"
-    story: The house smelled  good all day.
-
-    """
-  stdout = """
-    From bread.md
-          1 | Bread
-            |
-            | INGREDIENTS
-          5 |   1.000 g  flour
-          6 |   2 tsp    salt
-          7 |   3 cups   water
-          8 |            Calvados
-            |
-            | STEPS
-         12 |   1. Mix the flour, salt and water.
-         13 |   2. Bake for 40 minutes.
-         15 |   3. The loaf is ready when it sings.
-
-    Doubtful choices
-          5 | "1.000 g flour"
-            |   Read as amount 1; unit gram; food flour. But its point may mark
-            |   thousands.
-         19 | "That was a good winter."
-            |   Left out as story. But it follows the last step, and could be one.
-
-    """
-  with_files([("bread.md", bread), ("fixes.txt", fixes)], () => {
-    expect run_command("bread.md -c fixes.txt") == CommandResult { stdout }
-  })
-}
-
-test "a correction that fits two blocks fails its post, and no other" with scenarios {
-  fixes = """
-    post: rice.md
-    story: Stir well.
-
-    post: toast.md
-    note: Eat it warm.
-
-    """
-  stdout = """
-    From toast.md
-          1 | Toast
-            |
-            | INGREDIENTS
-          3 |   2 slices  bread
-          4 |   1 tbsp    butter
-            |
-            | STEPS
-          6 |   1. Toast the bread, and spread it with the butter.
-            |
-            | NOTES
-          8 |   - Eat it warm.
-
-    """
-  stderr = "recipe-card: rice.md: fixes.txt, line 2: story: Stir well.: 2 blocks fit, and not 1: from the post's line 7 to its line 9\n"
-  with_files([("rice.md", rice_post), ("toast.md", warm_toast), ("fixes.txt", fixes)], () => {
-    expect run_command("rice.md toast.md -c fixes.txt")
-      == CommandResult { exit_code: 2, stdout, stderr }
-  })
-}
-
-test "--explain shows a correction, and an absent post is mentioned" with scenarios {
-  fixes = """
-    post: toast.md
-    step: Eat it warm.
-
-    post: tosat.md
-    story: Toast
-
-    """
-  stdout = """
-    From toast.md
-          1 | heading: Toast
-            |   clues: is only a few words; gives a cooking instruction; looks like
-            |          a heading
-          3 | ingredient: 2 slices bread
-            |   parts: amount 2; unit slice; food bread
-            |   clues: has a quantity with a unit; is only a few words; names a
-            |          food; has a bullet
-          4 | ingredient: 1 tbsp butter
-            |   parts: amount 1; unit tablespoon; food butter
-            |   clues: has a quantity with a unit; is only a few words; names a
-            |          food; has a bullet
-          6 | step: Toast the bread, and spread it with the butter.
-            |   clues: reads as a sentence; gives a cooking instruction; mentions
-            |          food or the kitchen; mentions a food that was listed
-          8 | step: Eat it warm.
-            |   clues: corrected at line 2
-
-    """
-  stderr = "recipe-card: fixes.txt: names 1 post that isn't in this run, starting with tosat.md\n"
-  with_files([("toast.md", warm_toast), ("fixes.txt", fixes)], () => {
-    expect run_command("toast.md --explain -c fixes.txt") == CommandResult { stdout, stderr }
-  })
-}
-
-test "a malformed line of corrections stops the run" with scenarios {
-  fixes = """
-    post: toast.md
-    stpe: Eat it warm.
-
-    """
-  stderr = "recipe-card: fixes.txt, line 2: stpe: Eat it warm.: expected post, ingredient, step, note, story, heading, title or through, and a colon\n"
-  with_files([("rice.md", rice_post), ("toast.md", warm_toast), ("fixes.txt", fixes)], () => {
-    expect run_command("rice.md toast.md -c fixes.txt") == CommandResult { exit_code: 2, stderr }
-  })
-}
-
-const toast_fixes = "post: posts/toast.md\nnote: We were hungry.\n"
-
-test "corrections apply to every format, and to standard input" with scenarios {
-  with_posts(() => {
-    write_file("fixes", toast_fixes + "post: standard input\nstory: Toast\n")
-    format = each("text", "html", "json")
-    printed = run_command("./posts/toast.md - -f {format} -c fixes", input: toast)
-    expect printed.exit_code == 0 and printed.stderr == ""
-    expect printed.stdout.count("We were hungry.") == 1
-    expect printed.stdout.count("Toast") == 3
-  })
-}
-
-test "a post whose correction fails keeps its earlier card" with scenarios {
-  with_posts(() => {
-    write_file("fixes", toast_fixes)
-    expect run_command("posts/toast.md -c fixes -o cards").exit_code == 0
-    saved = read_file("cards/toast.card.txt")
-    expect saved?.contains("- We were hungry.") == true
-
-    write_file("posts/toast.md", toast.replace("hungry", "starving"))
-    write_file("posts/toast.txt", toast)
-    expect run_command("posts/toast.md posts/toast.txt -c fixes -o cards") == CommandResult {
-      exit_code: 2,
-      stdout: "cards/toast-2.card.txt: 1 card, 0 doubts\n",
-      stderr: "recipe-card: posts/toast.md: fixes, line 2: note: We were hungry.: no block fits\n",
-    }
-
-    expect read_file("cards/toast.card.txt") == saved
-    expect run_command("posts/toast.md -c fixes -f json").stdout == "[]\n"
-    expect run_command("posts/toast.md -c fixes --explain").stdout == ""
-  })
-}
-
-test "nothing is printed or saved if the corrections can't be read" with scenarios {
-  with_posts(() => {
-    write_file("twice", "{toast_fixes}post: ./posts/toast.md")
-    write_file("latin", [0xe9])
-    file = each("missing", "posts", "twice", "latin")
-    ran = run_command("posts/toast.md -c {file} {each("-f json", "-o cards", "--explain")}")
-    expect ran.exit_code == 2 and ran.stdout == ""
-    expect ran.stderr.starts_with("recipe-card: {file}") and ran.stderr.lines().size == 1
-    expect read_file("cards/toast.card.txt") is none
-  })
-}
-
-test "posts that aren't in the run are counted on one line" with scenarios {
-  with_posts(() => {
-    write_file("fixes", "post: z.md\npost: posts/toast.md\npost: toast.md\nstory: Toast")
-    expect run_command("posts/toast.md -c fixes") == CommandResult {
-      stdout: "From posts/toast.md\n{toast_card}",
-      stderr: "recipe-card: fixes: names 2 posts that aren't in this run, starting with z.md\n",
-    }
-  })
-}
-
-test "the corrections aren't read as a post, even if they're given as one" with scenarios {
-  with_posts(() => {
-    write_file("posts/fixes.txt", "# Nothing yet")
-    stderr = "recipe-card: posts/fixes.txt: holds the corrections, and isn't read as a post\n"
-    expect run_command("posts/fixes.txt posts/toast.md -c ./posts/fixes.txt")
-      == CommandResult { stdout: "From posts/toast.md\n{toast_card}", stderr }
-    expect run_command("posts/fixes.txt -c posts/fixes.txt")
-      == CommandResult { exit_code: 2, stderr }
-  })
-}
-
-test "a card never replaces the corrections" with scenarios {
-  with_posts(() => {
-    write_file("posts/toast.card.txt", toast_fixes)
-    expect run_command("posts/toast.md -o posts -c posts/toast.card.txt") == CommandResult {
-      exit_code: 3,
-      stderr: "recipe-card: posts/toast.card.txt: holds the corrections, and isn't replaced\n",
-    }
-
-    expect read_file("posts/toast.card.txt") == toast_fixes
-  })
-}
-
-const walnut_post = """
-  # Walnuts
-
-  - 3/4 cup walnuts, toasted until they smell good and cut in 1/4-inch bits
-  - 1/2 cup sugar
-
-  Boil the walnuts in the sugar.
-
-  """
-
-test "columns line up, and lines wrap, by the fractions that are printed" with scenarios {
-  with_files([("nuts.md", walnut_post)], () => {
-    expect run_command("nuts.md").stdout.contains("1/4-inch\n        |            bits\n")
-    expect run_command("nuts.md --neat-fractions").stdout.lines()[4..6] == [
-      "      3 |   ¾ cup  walnuts, toasted until they smell good and cut in ¼-inch bits",
-      "      4 |   ½ cup  sugar",
-    ]
-  })
-}
-
-test "a saved card with neat fractions keeps its name, and holds what's printed" with scenarios {
-  format = each(Format.all)
-  with_files([("nuts.md", walnut_post)], () => {
-    command = "nuts.md -f {format.name}"
-    summary = run_command("{command} -o cards")
-    expect run_command("{command} -o cards --neat-fractions") == summary
-    printed = run_command("{command} --neat-fractions").stdout
-    expect read_file("cards/nuts.card.{format.extension}") == printed
-    expect printed.contains("¾ cup") == (format is not :json)
-  })
-}
-
-const scones = """
-  # Scones
-
-  ## Ingredients
-
-  - 2 1/2 cups flour
-  - 1-1/2 tsp baking powder
-  - 1 and 1/4 cups milk
-  - 1 ½ tbsp sugar
-  - 1/3 cup butter
-  - 2/3 cup raisins
-  - 1/8 tsp salt
-  - 2 eggs
-
-  ## Directions
-
-  1. Rub the butter into the flour, and stir in the rest.
-  2. Bake for 15 minutes.
-
-  """
-
-const card_style: Str = embed "card_style.html"
-
-const rice_pudding = """
-  # Rice Pudding
-
-  - 1 1/2 cups milk
-  - 1/4 cup rice
-
-  Stir the rice into the milk.
-
-  Simmer for 1/2 hour.
-
-  """
-
-test "mixed numbers are closed up, however they were typed" with scenarios {
-  stdout = """
-    From scones.md
-          1 | Scones
-            |
-            | INGREDIENTS
-          5 |   2½ cups  flour
-          6 |   1½ tsp   baking powder
-          7 |   1¼ cups  milk
-          8 |   1½ tbsp  sugar
-          9 |   ⅓ cup    butter
-         10 |   ⅔ cup    raisins
-         11 |   ⅛ tsp    salt
-         12 |   2        eggs
-            |
-            | STEPS
-         16 |   1. Rub the butter into the flour, and stir in the rest.
-         17 |   2. Bake for 15 minutes.
-
-    """
-  with_files([("scones.md", scones)], () => {
-    expect run_command("scones.md --neat-fractions") == CommandResult { stdout }
-  })
-}
-
-test "without --neat-fractions, fractions stay as typed" with scenarios {
-  stdout = """
-    From scones.md
-          1 | Scones
-            |
-            | INGREDIENTS
-          5 |   2 1/2 cups      flour
-          6 |   1-1/2 tsp       baking powder
-          7 |   1 and 1/4 cups  milk
-          8 |   1 ½ tbsp        sugar
-          9 |   1/3 cup         butter
-         10 |   2/3 cup         raisins
-         11 |   1/8 tsp         salt
-         12 |   2               eggs
-            |
-            | STEPS
-         16 |   1. Rub the butter into the flour, and stir in the rest.
-         17 |   2. Bake for 15 minutes.
-
-    """
-  with_files([("scones.md", scones)], () => {
-    expect run_command("scones.md") == CommandResult { stdout }
-  })
-}
-
-test "neat fractions are for the whole of an ingredient's line, and no other line" with scenarios {
-  source = """
-    # Beef Stew
-
-    Cook time: 2 1/2 hours
-
-    ## Ingredients
-
-    - 1 3/4 lb beef chuck, cut into 1/2-inch cubes
-    - Olive oil: 1 1/2 tbsp
-    - 6 tbsp (3/8 cup) flour
-    - 7/8 cup beef stock
-
-    ## Directions
-
-    1. Brown the beef in the oil, and stir in the flour.
-    2. Add 1/2 cup of the stock and simmer for 2 1/2 hours.
-
-    ## Notes
-
-    - You can freeze it in 1 1/2 cup portions.
-
-    """
-  stdout = """
-    From stew.md
-          1 | Beef Stew
-          3 | Cook time: 2 1/2 hours
-            |
-            | INGREDIENTS
-          7 |   1¾ lb           beef chuck, cut into ½-inch cubes
-          8 |                   Olive oil: 1½ tbsp
-          9 |   6 tbsp (⅜ cup)  flour
-         10 |   ⅞ cup           beef stock
-            |
-            | STEPS
-         14 |   1. Brown the beef in the oil, and stir in the flour.
-         15 |   2. Add 1/2 cup of the stock and simmer for 2 1/2 hours.
-            |
-            | NOTES
-         19 |   - You can freeze it in 1 1/2 cup portions.
-
-    Doubtful choices
-         19 | "You can freeze it in 1 1/2 cup portions."
-            |   Taken as a note, because it is under a heading for notes, comes
-            |   straight after a section's heading and fits its neighbors better
-            |   that way. It could be story.
-
-    """
-  with_files([("stew.md", source)], () => {
-    expect run_command("stew.md --neat-fractions") == CommandResult { stdout }
-  })
-}
-
-test "the typographer's slash is neatened, and other amounts aren't" with scenarios {
-  source = """
-    <h1>Soda Bread</h1>
-    <h2>Ingredients</h2>
-    <ul>
-    <li>3 1&frasl;2 cups flour</li>
-    <li>1 &frac34; cups buttermilk</li>
-    <li>5/8 tsp baking soda</li>
-    <li>1/16 tsp nutmeg</li>
-    <li>0.5 oz butter</li>
-    <li>half a cup of raisins</li>
-    </ul>
-    <h2>Directions</h2>
-    <p>Stir the buttermilk into the flour and the rest.</p>
-    <p>Bake for 40 minutes.</p>
-
-    """
-  stdout = """
-    From bread.html
-          1 | Soda Bread
-            |
-            | INGREDIENTS
-          4 |   3½ cups     flour
-          5 |   1¾ cups     buttermilk
-          6 |   ⅝ tsp       baking soda
-          7 |   1/16 tsp    nutmeg
-          8 |   0.5 oz      butter
-          9 |   half a cup  of raisins
-            |
-            | STEPS
-         12 |   1. Stir the buttermilk into the flour and the rest.
-         13 |   2. Bake for 40 minutes.
-
-    """
-  with_files([("bread.html", source)], () => {
-    expect run_command("bread.html --neat-fractions") == CommandResult { stdout }
-  })
-}
-
-test "an HTML card has neat fractions" with scenarios {
-  stdout = """
-    <!doctype html>
-    <html lang="en">
-    <head><meta charset="utf-8"><title>Rice Pudding</title>
-    {card_style}</head>
-    <body>
-    <article>
-    <h1><small>[1] </small>Rice Pudding</h1>
-    <h2>Ingredients</h2>
-    <ul>
-    <li><small>[3] </small><b>1½ cups</b> milk</li>
-    <li><small>[4] </small><b>¼ cup</b> rice</li>
-    </ul>
-    <h2>Steps</h2>
-    <ol start="1">
-    <li><small>[6] </small>Stir the rice into the milk.</li>
-    <li><small>[8] </small>Simmer for 1/2 hour.</li>
-    </ol>
-    <footer>From rice.md. The small numbers are its lines.</footer>
-    </article>
-    </body>
-    </html>
-
-    """
-  with_files([("rice.md", rice_pudding)], () => {
-    expect run_command("rice.md -f html --neat-fractions") == CommandResult { stdout }
-  })
-}
-
-test "doubts and corrections keep the post's own fractions" with scenarios {
-  source = """
-    # Rice Pudding
-
-    - 1 1/2 cups milk
-    - 1/4 cup rice
-    - 1/3 cup honey
-    - 1.000 g sugar, or 4 1/2 cups
-
-    Stir the rice into the milk.
-
-    Simmer for 1/2 hour.
-
-    """
-  fixes = """
-    post: rice.md
-    story: 1/3 cup honey
-
-    """
-  stdout = """
-    From rice.md
-          1 | Rice Pudding
-            |
-            | INGREDIENTS
-          3 |   1½ cups  milk
-          4 |   ¼ cup    rice
-          6 |   1.000 g  sugar, or 4½ cups
-            |
-            | STEPS
-          8 |   1. Stir the rice into the milk.
-         10 |   2. Simmer for 1/2 hour.
-
-    Doubtful choices
-          6 | "1.000 g sugar, or 4 1/2 cups"
-            |   Read as amount 1; unit gram; food sugar; preparation or 4 1/2 cups.
-            |   But its point may mark thousands.
-
-    """
-  with_files([("rice.md", source), ("fixes.txt", fixes)], () => {
-    expect run_command("rice.md -c fixes.txt --neat-fractions") == CommandResult { stdout }
-  })
-}
-
-test "--neat-fractions changes nothing with --explain" with scenarios {
-  stdout = """
-    From rice.md
-          1 | heading: Rice Pudding
-            |   clues: is only a few words; names a food; looks like a heading
-          3 | ingredient: 1 1/2 cups milk
-            |   parts: amount 3/2; unit cup; food milk
-            |   clues: has a quantity with a unit; is only a few words; names a
-            |          food; has a bullet
-          4 | ingredient: 1/4 cup rice
-            |   parts: amount 1/4; unit cup; food rice
-            |   clues: has a quantity with a unit; is only a few words; names a
-            |          food; has a bullet
-          6 | step: Stir the rice into the milk.
-            |   clues: reads as a sentence; gives a cooking instruction; mentions
-            |          food or the kitchen; mentions a food that was listed
-          8 | step: Simmer for 1/2 hour.
-            |   clues: reads as a sentence; gives a cooking instruction; gives a
-            |          time or a temperature
-
-    """
-  with_files([("rice.md", rice_pudding)], () => {
-    expect run_command("rice.md --explain --neat-fractions") == CommandResult { stdout }
-  })
-}
-
-test "--neat-fractions changes nothing in JSON" with scenarios {
-  stdout = """
-    [
-      \{
-        "post": "rice.md",
-        "cards": [
-          \{
-            "title": \{
-              "text": "Rice Pudding",
-              "first_line": 1,
-              "last_line": 1
-            },
-            "details": [],
-            "ingredients": [
-              \{
-                "lines": [
-                  \{
-                    "text": "1 1/2 cups milk",
-                    "first_line": 3,
-                    "last_line": 3,
-                    "parts": \{
-                      "amount": \{
-                        "written": "1 1/2",
-                        "value": "3/2"
-                      },
-                      "unit": "cup",
-                      "other_measures": [],
-                      "food": "milk",
-                      "preparation": ""
-                    }
-                  },
-                  \{
-                    "text": "1/4 cup rice",
-                    "first_line": 4,
-                    "last_line": 4,
-                    "parts": \{
-                      "amount": \{
-                        "written": "1/4",
-                        "value": "1/4"
-                      },
-                      "unit": "cup",
-                      "other_measures": [],
-                      "food": "rice",
-                      "preparation": ""
-                    }
-                  }
-                ]
-              }
-            ],
-            "steps": [
-              \{
-                "lines": [
-                  \{
-                    "text": "Stir the rice into the milk.",
-                    "first_line": 6,
-                    "last_line": 6
-                  },
-                  \{
-                    "text": "Simmer for 1/2 hour.",
-                    "first_line": 8,
-                    "last_line": 8
-                  }
-                ]
-              }
-            ],
-            "notes": []
-          }
-        ],
-        "doubts": []
-      }
-    ]
-
-    """
-  with_files([("rice.md", rice_pudding)], () => {
-    expect run_command("rice.md -f json --neat-fractions") == CommandResult { stdout }
-  })
 }
 
 test "bold instructions with nothing under them are steps" with scenarios {
