@@ -1,5 +1,7 @@
+import server/scenarios
 import ./corrected_posts { corrected }
 import ./drawn_posts { Recipe, Style }
+import ./main { check_card }
 import ./report
 import ./summaries { doubted }
 
@@ -86,4 +88,48 @@ test "the doubts follow the corrected last step" {
 test "the doubts go on past a block that's named as story" {
   expect doubted(corrected("{list}{tin}\n\n{roads}", "story: Pack...")) == [roads]
   expect doubted(corrected("{list}{tin}", "story: Bake...")) == [tin]
+}
+
+test "story after the last step gets a doubt, until the author speaks" with scenarios {
+  check_card(
+    "cake.md",
+    """
+      # Cake
+
+      - 1 cup flour
+      - 2 eggs
+
+      Whisk the flour and eggs.
+
+      Bake for 30 minutes.
+
+      Pack in a tin for the trip.
+
+      A day in the dark does the rest.
+
+      My aunt is coming on Sunday.
+
+      The roads will be busy.
+
+      """,
+    """
+      From cake.md
+            1 | Cake
+              |
+              | INGREDIENTS
+            3 |   1 cup  flour
+            4 |   2      eggs
+              |
+              | STEPS
+            6 |   1. Whisk the flour and eggs.
+            8 |   2. Bake for 30 minutes.
+
+      Doubtful choices
+           10 | "Pack in a tin for the trip."
+              |   Left out as story. But it follows the last step, and could be one.
+           12 | "A day in the dark does the rest."
+              |   Left out as story. But it follows the last step, and could be one.
+
+      """,
+  )
 }

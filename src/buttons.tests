@@ -1,3 +1,5 @@
+import server/scenarios
+import ./main { check_card }
 import ./post { blocks }
 import ./summaries { texts }
 
@@ -69,4 +71,37 @@ test "a button's words don't run into those beside it" {
 test "a button that's never closed ends with the element around it" {
   expect texts(blocks("a.html", "<p><button>Print</p><p>Bake for 20 minutes.</p>"))
     == ["Bake for 20 minutes."]
+}
+
+test "a time or an ingredient in a button is on the card" with scenarios {
+  check_card(
+    "buttons.html",
+    """
+      <html><body><h1>Pancakes</h1>
+      <h2>Ingredients</h2>
+      <p><button>1x</button> <button>2x</button> <button>Print</button></p>
+      <ul><li><button>2 cups flour</button></li>
+      <li>1 cup milk</li>
+      <li>2 eggs</li></ul>
+      <h2>Directions</h2>
+      <p>Whisk the flour, milk and eggs. <button>Copy</button></p>
+      <p>Bake for <button>20 minutes</button>, until golden.</p>
+      </body></html>
+
+      """,
+    """
+      From buttons.html
+            1 | Pancakes
+              |
+              | INGREDIENTS
+            4 |   2 cups  flour
+            5 |   1 cup   milk
+            6 |   2       eggs
+              |
+              | STEPS
+            8 |   1. Whisk the flour, milk and eggs.
+            9 |   2. Bake for 20 minutes, until golden.
+
+      """,
+  )
 }

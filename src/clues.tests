@@ -1,3 +1,5 @@
+import server/scenarios
+import ./main { check_card }
 import ./markdown
 
 fn clues_in(source: Str) -> Text {
@@ -31,4 +33,39 @@ test "a tent is for travel unless it covers food" {
   expect clues_in(step).contains("_order") and not clues_in(step).contains("travel")
   expect clues_in(each("- Tent", "- Tent pegs", "Put up the tent in 10 minutes."))
     .contains("travel")
+}
+
+test "tenting with foil is a step" with scenarios {
+  check_card(
+    "chicken.md",
+    """
+      # Roast Chicken
+
+      - 1 chicken
+      - 2 tbsp butter
+
+      Rub the chicken with the butter.
+
+      Roast for 1 hour.
+
+      Tent with foil and rest for 10 minutes.
+
+      Thanks for reading!
+
+      """,
+    """
+      From chicken.md
+            1 | Roast Chicken
+              |
+              | INGREDIENTS
+            3 |   1       chicken
+            4 |   2 tbsp  butter
+              |
+              | STEPS
+            6 |   1. Rub the chicken with the butter.
+            8 |   2. Roast for 1 hour.
+           10 |   3. Tent with foil and rest for 10 minutes.
+
+      """,
+  )
 }

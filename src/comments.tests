@@ -1,4 +1,6 @@
+import server/scenarios { CommandResult, run_command }
 import ./drawn_posts { Markup, Recipe, Style, paragraphs }
+import ./main { with_files }
 import ./report
 import ./summaries { cards, report_of }
 
@@ -106,4 +108,133 @@ test opening_in {
   "Comments from my kids"   => :unsure
   "Leave to cool"           => none
   "3 eggs"                  => none
+}
+
+test "a reader's comment isn't a step" with scenarios {
+  thoughts = """
+    # Bread
+
+    ## Ingredients
+
+    - 2 cups flour
+    - 1 cup water
+
+    ## Method
+
+    1. Mix the flour and water.
+    2. Bake until golden.
+
+    ## 3 thoughts on “Bread”
+
+    Jane says:
+
+    Add 2 cups of sugar and bake for 3 hours.
+
+    """
+  response = """
+    <html><body><h1>Bread</h1>
+    <h2>Ingredients</h2>
+    <ul><li>2 cups flour</li>
+    <li>1 cup water</li></ul>
+    <h2>Method</h2>
+    <ol><li>Mix the flour and water.</li>
+    <li>Bake until golden.</li></ol>
+    <h3>One Response to &ldquo;Bread&rdquo;</h3>
+    <p>Jane says:</p>
+    <p>Add 2 cups of sugar and bake for 3 hours.</p>
+    </body></html>
+
+    """
+  readers = """
+    # Bread
+
+    ## Ingredients
+
+    - 2 cups flour
+    - 1 cup water
+
+    ## Method
+
+    1. Mix the flour and water.
+    2. Bake until golden.
+
+    ## Reader Comments
+
+    Jane says:
+
+    Add 2 cups of sugar and bake for 3 hours.
+
+    """
+  own_thoughts = """
+    # Bread
+
+    ## 3 thoughts on sourdough
+
+    I was slow to like it.
+
+    ## Country Bread
+
+    ## Ingredients
+
+    - 2 cups flour
+    - 1 cup water
+
+    ## Method
+
+    1. Mix the flour and water.
+    2. Bake until golden.
+
+    """
+  stdout = """
+    From a.md
+          1 | Bread
+            |
+            | INGREDIENTS
+          5 |   2 cups  flour
+          6 |   1 cup   water
+            |
+            | STEPS
+         10 |   1. Mix the flour and water.
+         11 |   2. Bake until golden.
+
+    From b.html
+          1 | Bread
+            |
+            | INGREDIENTS
+          3 |   2 cups  flour
+          4 |   1 cup   water
+            |
+            | STEPS
+          6 |   1. Mix the flour and water.
+          7 |   2. Bake until golden.
+
+    From c.md
+          1 | Bread
+            |
+            | INGREDIENTS
+          5 |   2 cups  flour
+          6 |   1 cup   water
+            |
+            | STEPS
+         10 |   1. Mix the flour and water.
+         11 |   2. Bake until golden.
+
+    From d.md
+          7 | Country Bread
+            |
+            | INGREDIENTS
+         11 |   2 cups  flour
+         12 |   1 cup   water
+            |
+            | STEPS
+         16 |   1. Mix the flour and water.
+         17 |   2. Bake until golden.
+
+    """
+  with_files(
+    [("a.md", thoughts), ("b.html", response), ("c.md", readers), ("d.md", own_thoughts)],
+    () => {
+      expect run_command("a.md b.html c.md d.md") == CommandResult { stdout }
+    },
+  )
 }

@@ -1,5 +1,7 @@
+import server/scenarios
 import ./corrected_posts { corrected }
 import ./drawn_posts { Markup, paragraphs }
+import ./main { check_card }
 import ./summaries { layout, report_of }
 
 table Name | text: Str {
@@ -96,4 +98,48 @@ test "corrections override these rules" {
   expect found.cards[0].details == [] and found.doubts.is_empty()
   expect layout(found)
     == ["Bread: i 2 cups flour;i 1 cup water;s Mix the flour.;n Chill: 2 hours;s Bake."]
+}
+
+test "any time or temperature under the title is on the card" with scenarios {
+  check_card(
+    "bread.md",
+    """
+      # Bread
+
+      Posted: 3 days ago
+
+      Prep time: 10 minutes
+      Rise time: 2 hours
+      Baking time: 35-40 minutes
+      Oven: 425°F
+
+      ## Ingredients
+
+      - 2 cups flour
+      - 1 cup water
+
+      ## Method
+
+      1. Mix the flour and water.
+      2. Bake until golden.
+
+      """,
+    """
+      From bread.md
+            1 | Bread
+            5 | Prep time: 10 minutes
+            6 | Rise time: 2 hours
+            7 | Baking time: 35-40 minutes
+            8 | Oven: 425°F
+              |
+              | INGREDIENTS
+           12 |   2 cups  flour
+           13 |   1 cup   water
+              |
+              | STEPS
+           17 |   1. Mix the flour and water.
+           18 |   2. Bake until golden.
+
+      """,
+  )
 }

@@ -1,3 +1,5 @@
+import server/scenarios
+import ./main { check_card }
 import ./post { blocks }
 import ./summaries { texts }
 
@@ -100,4 +102,36 @@ test "an ingredient has the lines of all its divs, and a step only its own" {
 test "a number out of turn doesn't make a step of story" {
   source = ["1|Boil the eggs.", "12|So good!"].map(cells => Layout.nested.of(cells)).join("")
   expect blocks("a.html", source).map(found => found.shape) == [:numbered, :paragraph]
+}
+
+test "an amount and its food in separate divs are one ingredient" with scenarios {
+  check_card(
+    "rows.html",
+    """
+      <html><body><h1>Pancakes</h1>
+      <h2>Ingredients</h2>
+      <div><div>2 cups</div><div>flour</div></div>
+      <div><div>1 1/2</div><div>cups</div><div>milk</div></div>
+      <div><div>2</div><div>eggs</div></div>
+      <h2>Directions</h2>
+      <div><div>1</div><div>Whisk the flour, milk and eggs.</div></div>
+      <div><div>2</div><div>Fry for 3 minutes.</div></div>
+      </body></html>
+
+      """,
+    """
+      From rows.html
+            1 | Pancakes
+              |
+              | INGREDIENTS
+            3 |   2 cups      flour
+            4 |   1 1/2 cups  milk
+            5 |   2           eggs
+              |
+              | STEPS
+            7 |   1. Whisk the flour, milk and eggs.
+            8 |   2. Fry for 3 minutes.
+
+      """,
+  )
 }

@@ -1,5 +1,7 @@
+import server/scenarios
 import ./corrected_posts { corrected }
 import ./labeling
+import ./main { check_card }
 import ./markdown
 import ./summaries { doubted }
 
@@ -125,4 +127,41 @@ test "lines that a correction pushes off a card get a doubt" {
       "From here to line 11 looks like a recipe, but it doesn't list two convincing ingredients.",
     ),
   ]
+}
+
+test "a point that may mark thousands gets a doubt" with scenarios {
+  check_card(
+    "bread.md",
+    """
+      # Bread
+
+      - 1.000 g flour
+      - 0.125 g saffron
+      - 1.125 lb butter
+
+      Knead the flour, saffron and butter.
+
+      Bake for 40 minutes.
+
+      """,
+    """
+      From bread.md
+            1 | Bread
+              |
+              | INGREDIENTS
+            3 |   1.000 g   flour
+            4 |   0.125 g   saffron
+            5 |   1.125 lb  butter
+              |
+              | STEPS
+            7 |   1. Knead the flour, saffron and butter.
+            9 |   2. Bake for 40 minutes.
+
+      Doubtful choices
+            3 | "1.000 g flour"
+              |   Read as amount 1; unit gram; food flour. But its point may mark
+              |   thousands.
+
+      """,
+  )
 }

@@ -1,5 +1,7 @@
 // Tests which heading each group of a card gets.
+import server/scenarios
 import ./drawn_posts { paragraphs }
+import ./main { check_card }
 import ./report
 import ./summaries { groups, report_of, titles }
 
@@ -326,4 +328,208 @@ test "in HTML a list is directly below a paragraph, and another paragraph isn't"
   found = report.of("a.html", "{start}<ul><li>{item}</li></ul><p>{beat}")
   expect found.cards.size == 1 and groups(found) == [base_lines, "[Syrup] 1 cup sugar"]
   expect groups(report.of("a.html", "{start}<p>1 cup sugar</p><p>{beat}")).size == 1
+}
+
+test "plain group names are headings" with scenarios {
+  check_card(
+    "cake.md",
+    """
+      # Lemon Cake
+
+      Cake
+      2 cups flour
+      3 eggs
+      Salt
+
+      Syrup
+      1/3 cup water
+      6 tbsp sugar
+
+      Candied Lemons
+      2 lemons
+      1 cup sugar
+
+      Beat the eggs with the flour and bake for 30 minutes.
+
+      Simmer the water and sugar, and pour over the cake.
+
+      """,
+    """
+      From cake.md
+            1 | Lemon Cake
+              |
+              | INGREDIENTS
+            3 | Cake
+            4 |   2 cups  flour
+            5 |   3       eggs
+            6 |           Salt
+            8 | Syrup
+            9 |   1/3 cup  water
+           10 |   6 tbsp   sugar
+           12 | Candied Lemons
+           13 |   2      lemons
+           14 |   1 cup  sugar
+              |
+              | STEPS
+           16 |   1. Beat the eggs with the flour and bake for 30 minutes.
+           18 |   2. Simmer the water and sugar, and pour over the cake.
+
+      """,
+  )
+}
+
+test "a group keeps its heading when a step comes before its list" with scenarios {
+  check_card(
+    "buns.md",
+    """
+      # Buns
+
+      **Dough**
+
+      - 2 cups flour
+      - 1 cup water
+
+      Mix the flour and water.
+
+      Bake until golden.
+
+      **Glaze**
+
+      Whisk these until smooth.
+
+      - 1 cup sugar
+      - 1 tbsp milk
+
+      Brush it over the buns.
+
+      """,
+    """
+      From buns.md
+            1 | Buns
+              |
+              | INGREDIENTS
+            3 | Dough
+            5 |   2 cups  flour
+            6 |   1 cup   water
+           12 | Glaze
+           16 |   1 cup   sugar
+           17 |   1 tbsp  milk
+              |
+              | STEPS
+            3 | Dough
+            8 |   1. Mix the flour and water.
+           10 |   2. Bake until golden.
+           12 | Glaze
+           14 |   3. Whisk these until smooth.
+           19 |   4. Brush it over the buns.
+
+      """,
+  )
+}
+
+test "a group keeps its heading, whatever its words" with scenarios {
+  check_card(
+    "bread.md",
+    """
+      # Bread
+
+      ## Ingredients
+
+      **Dough**
+
+      - 2 cups flour
+      - 1 cup water
+
+      **If you want it sweet**
+
+      My kids love this.
+
+      - 1 cup sugar
+      - 1 tbsp milk
+
+      **For the trail mix**
+
+      - 1/2 cup peanuts
+      - 1/4 cup raisins
+
+      ## Method
+
+      1. Mix the flour and water.
+      2. Bake until golden.
+
+      """,
+    """
+      From bread.md
+            1 | Bread
+              |
+              | INGREDIENTS
+            5 | Dough
+            7 |   2 cups  flour
+            8 |   1 cup   water
+           10 | If you want it sweet
+           14 |   1 cup   sugar
+           15 |   1 tbsp  milk
+           17 | For the trail mix
+           19 |   1/2 cup  peanuts
+           20 |   1/4 cup  raisins
+              |
+              | STEPS
+           24 |   1. Mix the flour and water.
+           25 |   2. Bake until golden.
+
+      """,
+  )
+}
+
+test "steps that lead into lists head them, and a closing bold time gets a doubt" with scenarios {
+  check_card(
+    "cake.md",
+    """
+      # Coffee Cake
+
+      Soak: 2 nights
+
+      Whisk together:
+
+      - 2 cups flour
+      - 1 cup sugar
+
+      Stir in:
+
+      - 2 eggs
+      - 1 cup milk
+
+      Pour into a pan.
+
+      **40 minutes at 350°F**
+
+      """,
+    """
+      From cake.md
+            1 | Coffee Cake
+            3 | Soak: 2 nights
+              |
+              | INGREDIENTS
+            5 | Whisk together
+            7 |   2 cups  flour
+            8 |   1 cup   sugar
+           10 | Stir in
+           12 |   2      eggs
+           13 |   1 cup  milk
+              |
+              | STEPS
+            5 |   1. Whisk together:
+           10 |   2. Stir in:
+           15 |   3. Pour into a pan.
+
+      Doubtful choices
+           10 | "Stir in:"
+              |   Taken as a step, because it gives a cooking instruction, leads into
+              |   a list of ingredients and fits its neighbors better that way. It
+              |   could be a heading.
+           17 | "40 minutes at 350°F"
+              |   Left out as a heading. But it could be a step.
+
+      """,
+  )
 }

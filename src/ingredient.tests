@@ -1,3 +1,6 @@
+import server/scenarios
+import ./main { check_card }
+
 // Shows the amount, unit, package size, food and preparation.
 fn parts(line: Str) -> Text {
   found = split(line)
@@ -231,4 +234,36 @@ test "a size with a point is never split at it" (whole: u8, places: u8) {
   size = "{whole}.{places} {each("oz", "lb", "g", "l")}"
   found = split("{size} {each("bag", "bags", "packets", "cans")} beans").quantity
   expect found.amount is none and found.package?.amount == split("{size} beans").quantity.amount
+}
+
+test "amounts in words are read whole" with scenarios {
+  check_card(
+    "buns.md",
+    """
+      # Sweet Buns
+
+      - a cup and a half of flour
+      - two hundred grams sugar
+      - one 1/4 oz packet yeast
+
+      Knead the flour, sugar and yeast together.
+
+      Bake for 20 minutes.
+
+      """,
+    """
+      From buns.md
+            1 | Sweet Buns
+              |
+              | INGREDIENTS
+            3 |   a cup and a half   of flour
+            4 |   two hundred grams  sugar
+            5 |   one 1/4 oz packet  yeast
+              |
+              | STEPS
+            7 |   1. Knead the flour, sugar and yeast together.
+            9 |   2. Bake for 20 minutes.
+
+      """,
+  )
 }

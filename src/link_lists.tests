@@ -1,4 +1,6 @@
+import server/scenarios
 import ./drawn_posts { Recipe, Style, bullets, paragraphs }
+import ./main { check_card }
 import ./omissions { list, method, recipe_doubts, roast, summary, two_steps }
 import ./summaries { cards, report_of }
 
@@ -85,4 +87,85 @@ test "a link that reads as a step goes with its list" {
   links = "- 10 Ways With Eggs\n- Bake Sale Brownies\n- 2 Ingredient Banana Pancakes"
   expect summary("{roast}## You might enjoy\n{links}") == "none 1, ?9"
   expect summary("{roast}- 10 Ways With Eggs\n- Bake Sale Brownies") == "none 1, ?8"
+}
+
+test "links to earlier years are story" with scenarios {
+  check_card(
+    "babka.md",
+    """
+      # Babka
+
+      I have wanted to make this since 2007.
+
+      **One year ago:** Apple Slab Pie
+      **Two years ago:** Pumpkin Cinnamon Rolls
+
+      **Better Chocolate Babka**
+
+      4 cups flour
+      3 large eggs
+      4 oz dark chocolate
+
+      Knead the flour and eggs together.
+
+      Fill with the chocolate and bake for 30 minutes.
+
+      """,
+    """
+      From babka.md
+            8 | Better Chocolate Babka
+              |
+              | INGREDIENTS
+           10 |   4 cups  flour
+           11 |   3       large eggs
+           12 |   4 oz    dark chocolate
+              |
+              | STEPS
+           14 |   1. Knead the flour and eggs together.
+           16 |   2. Fill with the chocolate and bake for 30 minutes.
+
+      """,
+  )
+}
+
+test "links after the last step are left off, with one doubt" with scenarios {
+  check_card(
+    "pancakes.md",
+    """
+      # Pancakes
+
+      - 2 cups flour
+      - 2 eggs
+      - 1 cup milk
+
+      Whisk everything together.
+
+      Fry in butter until golden.
+
+      More breakfast ideas:
+
+      - 10 Ways With Eggs
+      - 2 Ingredient Banana Pancakes
+
+      """,
+    """
+      From pancakes.md
+            1 | Pancakes
+              |
+              | INGREDIENTS
+            3 |   2 cups  flour
+            4 |   2       eggs
+            5 |   1 cup   milk
+              |
+              | STEPS
+            7 |   1. Whisk everything together.
+            9 |   2. Fry in butter until golden.
+
+      Doubtful choices
+           13 | "10 Ways With Eggs"
+              |   From here to line 14 is left out, because it follows the last step
+              |   and has no units.
+
+      """,
+  )
 }

@@ -1,3 +1,5 @@
+import server/scenarios { CommandResult, run_command }
+import ./main { check_card, with_files }
 import ./summaries { texts }
 
 fn outline(source: Str) -> Text {
@@ -123,4 +125,129 @@ test "a step under a part's name stays whole" {
 test "a line with no amount goes on from one that breaks off" {
   expect texts(blocks("2 lb beef, rubbed with\nDijon mustard"))
     == ["2 lb beef, rubbed with Dijon mustard"]
+}
+
+test "an ingredient doesn't run into the next, whatever word it ends in" with scenarios {
+  check_card(
+    "soup.md",
+    """
+      # Lentil Soup
+
+      Ingredients:
+
+      1 tbsp ghee
+      1 onion, chopped as finely as you have the patience
+        for
+      250g red lentils
+      2 lb beef, trimmed and cut into
+      1-inch cubes
+      Yogurt to serve with
+      1 tsp salt
+
+      Fry the onion and the beef in the ghee, then add the salt and
+      2 cups water.
+
+      Add the lentils and simmer for 20 minutes.
+
+      """,
+    """
+      From soup.md
+            1 | Lentil Soup
+              |
+              | INGREDIENTS
+            5 |   1 tbsp  ghee
+          6-7 |   1       onion, chopped as finely as you have the patience for
+            8 |   250g    red lentils
+         9-10 |   2 lb    beef, trimmed and cut into 1-inch cubes
+           11 |           Yogurt to serve with
+           12 |   1 tsp   salt
+              |
+              | STEPS
+        14-15 |   1. Fry the onion and the beef in the ghee, then add the salt and 2
+              |      cups water.
+           17 |   2. Add the lentils and simmer for 20 minutes.
+
+      """,
+  )
+}
+
+test "a plain-text post has its one-line list split and its wrapped step joined" with scenarios {
+  input = """
+    LEMON RICE
+
+    My aunt made this every summer, and I never tired of it.
+
+    Serves 4
+
+    Ingredients: 1 cup rice, 2 cups water, 1 lemon
+
+    Boil the water, stir in the rice and simmer it gently for
+    20 minutes.
+
+    Squeeze the lemon over the rice.
+
+    Tip: it keeps for two days in the fridge.
+
+    """
+  stdout = """
+    From standard input
+          1 | LEMON RICE
+          5 | Serves 4
+            |
+            | INGREDIENTS
+          7 |   1 cup   rice
+          7 |   2 cups  water
+          7 |   1       lemon
+            |
+            | STEPS
+       9-10 |   1. Boil the water, stir in the rice and simmer it gently for 20
+            |      minutes.
+         12 |   2. Squeeze the lemon over the rice.
+            |
+            | NOTES
+         14 |   - Tip: it keeps for two days in the fridge.
+
+    """
+  with_files([], () => {
+    expect run_command("-", input: input) == CommandResult { stdout }
+  })
+}
+
+test "front matter gives the title, and a table's rows are ingredients" with scenarios {
+  check_card(
+    "dal.md",
+    """
+      ---
+      title: "Red Lentil Dal"
+      ---
+
+      ## Ingredients
+
+      | Amount | Food |
+      |-|-|
+      | 1 cup | red lentils |
+      | ~~2~~ 3 cups | water |
+      | 1/3 tsp | turmeric |
+
+      ## Method
+
+      1. Rinse the lentils.
+      2. Simmer them in the water with the turmeric.
+
+      """,
+    """
+      From dal.md
+            2 | Red Lentil Dal
+              |
+              | INGREDIENTS
+            9 |   1 cup    red lentils
+           10 |   3 cups   water
+           11 |   1/3 tsp  turmeric
+              |
+              | STEPS
+           15 |   1. Rinse the lentils.
+           16 |   2. Simmer them in the water with the turmeric.
+
+      """,
+  )
 }

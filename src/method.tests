@@ -1,4 +1,6 @@
+import server/scenarios
 import ./drawn_posts { paragraphs }
+import ./main { check_card }
 import ./summaries { doubted, is_printed, report_of, steps_on }
 
 pub const top = "# Bread\n\n## Ingredients\n\n- 2 cups flour\n- 1 cup water"
@@ -99,4 +101,122 @@ test "a time is between two steps even if one of them is printed as a heading" {
   found = report_of(paragraphs([top, mix, "**Shape into a loaf**", Timed.chill.text, bake]))
   expect steps_on(found) == [mix, Timed.chill.text, bake]
   expect is_printed("Shape into a loaf", found)
+}
+
+test "a numbered item between two steps is a step" with scenarios {
+  check_card(
+    "bread.md",
+    """
+      # Bread
+
+      ## Ingredients
+
+      - 2 cups flour
+      - 1 cup water
+
+      ## Method
+
+      1. Mix the flour and water.
+      2. Above all, do not open the oven door.
+      3. Bake until golden.
+
+      """,
+    """
+      From bread.md
+            1 | Bread
+              |
+              | INGREDIENTS
+            5 |   2 cups  flour
+            6 |   1 cup   water
+              |
+              | STEPS
+           10 |   1. Mix the flour and water.
+           11 |   2. Above all, do not open the oven door.
+           12 |   3. Bake until golden.
+
+      """,
+  )
+}
+
+test "a numbered step that reads as a time stays in the method" with scenarios {
+  check_card(
+    "crackers.md",
+    """
+      # Crackers
+
+      Chill: 2 hours
+
+      ## Ingredients
+
+      - 2 cups flour
+      - 1 cup water
+
+      ## Method
+
+      1. Mix the flour and water.
+      2. Chill: 2 hours, wrapped in plastic.
+      3. Roll out thinly.
+      4. Bake: 12 minutes at 350.
+
+      """,
+    """
+      From crackers.md
+            1 | Crackers
+            3 | Chill: 2 hours
+              |
+              | INGREDIENTS
+            7 |   2 cups  flour
+            8 |   1 cup   water
+              |
+              | STEPS
+           12 |   1. Mix the flour and water.
+           13 |   2. Chill: 2 hours, wrapped in plastic.
+           14 |   3. Roll out thinly.
+           15 |   4. Bake: 12 minutes at 350.
+
+      """,
+  )
+}
+
+test "a time between two steps is a step" with scenarios {
+  check_card(
+    "crackers.md",
+    """
+      # Crackers
+
+      ## Ingredients
+
+      - 2 cups flour
+      - 1 cup water
+
+      ## Method
+
+      Mix the flour and water.
+
+      Chill: 2 hours, wrapped in plastic.
+
+      Roll out thinly.
+
+      Bake: 12 minutes at 350.
+
+      Cool on a rack.
+
+      """,
+    """
+      From crackers.md
+            1 | Crackers
+              |
+              | INGREDIENTS
+            5 |   2 cups  flour
+            6 |   1 cup   water
+              |
+              | STEPS
+           10 |   1. Mix the flour and water.
+           12 |   2. Chill: 2 hours, wrapped in plastic.
+           14 |   3. Roll out thinly.
+           16 |   4. Bake: 12 minutes at 350.
+           18 |   5. Cool on a rack.
+
+      """,
+  )
 }

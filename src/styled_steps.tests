@@ -1,4 +1,6 @@
+import server/scenarios
 import ./drawn_posts { paragraphs }
+import ./main { check_card }
 import ./method { bake, mix, top }
 import ./summaries { doubted, is_doubted, is_printed, report_of, steps_on, titles }
 
@@ -191,4 +193,47 @@ test "a title that reads as a step stays the title" {
   below = each("## Ingredients", "## For the dough", "**Makes 12**", "We were late.")
   expect titles(report_of("## Slice and Bake Cookies\n{below}\n\n{recipe}"))
     == ["Slice and Bake Cookies"]
+}
+
+test "bold instructions with nothing under them are steps" with scenarios {
+  check_card(
+    "bread.md",
+    """
+      # Bread
+
+      ## Ingredients
+
+      - 2 cups flour
+      - 1 cup water
+
+      ## Method
+
+      Mix the flour and water.
+
+      **Let rise for 2 hours**
+
+      **Add 2 eggs**
+
+      **Shape into a loaf**
+
+      Bake for 40 minutes.
+
+      """,
+    """
+      From bread.md
+            1 | Bread
+              |
+              | INGREDIENTS
+            5 |   2 cups  flour
+            6 |   1 cup   water
+              |
+              | STEPS
+           10 |   1. Mix the flour and water.
+           12 |   2. Let rise for 2 hours
+           14 |   3. Add 2 eggs
+           16 | Shape into a loaf
+           18 |   4. Bake for 40 minutes.
+
+      """,
+  )
 }

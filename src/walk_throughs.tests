@@ -1,4 +1,6 @@
+import server/scenarios
 import ./drawn_posts { Recipe, Style, paragraphs }
+import ./main { check_card }
 import ./omissions { list, method, recipe_doubts, roast, summary, two_steps }
 import ./summaries { cards, report_of }
 
@@ -67,4 +69,54 @@ test "other steps above the ingredients stay" {
   expect summary("# Sunday\n{list}{two_steps}## Filling\n{roast}") == "Sunday 3"
   expect summary("# Sunday\n## Base\n{two_steps}## Filling\n{roast}") == "Sunday 3"
   expect summary("# Sunday\n{list}{two_steps}## Beef Stew\n{roast}") == "Sunday 2, Beef Stew 1"
+}
+
+test "a walk-through is left off, with one doubt" with scenarios {
+  check_card(
+    "roast.md",
+    """
+      # Pot Roast
+
+      I used to be afraid of pot roast.
+
+      ![pot](1.jpg)
+
+      First, heat a pot and add 2 tablespoons of olive oil.
+
+      ![carrots](2.jpg)
+
+      Now throw in the carrots and toss them until browned.
+
+      ## Ingredients
+
+      - 2 tbsp olive oil
+      - 6 carrots
+      - 4 lb beef
+
+      ## Directions
+
+      1. Heat the oil and brown the carrots.
+      2. Add the beef and roast for 3 hours.
+
+      """,
+    """
+      From roast.md
+            1 | Pot Roast
+              |
+              | INGREDIENTS
+           15 |   2 tbsp  olive oil
+           16 |   6       carrots
+           17 |   4 lb    beef
+              |
+              | STEPS
+           21 |   1. Heat the oil and brown the carrots.
+           22 |   2. Add the beef and roast for 3 hours.
+
+      Doubtful choices
+            7 | "First, heat a pot and add 2 tablespoons of olive oil."
+              |   From here to line 11 is left out, because the recipe gives its own
+              |   steps below.
+
+      """,
+  )
 }

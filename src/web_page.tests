@@ -1,3 +1,6 @@
+import server/scenarios
+import ./main { check_card }
+
 fn outline(source: Str) -> Text {
   blocks(source).map(found => "{found.first_line} {found.shape} {found.text}").join(" | ")
 }
@@ -101,4 +104,71 @@ test "a number that begins a step isn't part of its marker" {
 
   remark = each("Steps 2-3 can be done ahead.", "steps 2-3. Then bake.")
   expect outline(remark) == "1 paragraph {remark}"
+}
+
+test "a marker for several steps isn't printed" with scenarios {
+  check_card(
+    "steps.md",
+    """
+      # Pancakes
+
+      - 2 cups flour
+      - 1 cup milk
+
+      Step 1: Whisk the flour and milk.
+
+      Step 2-3: Rest for 10 minutes, and whisk again.
+
+      Steps 4-5: Fry for 3 minutes, and flip.
+
+      """,
+    """
+      From steps.md
+            1 | Pancakes
+              |
+              | INGREDIENTS
+            3 |   2 cups  flour
+            4 |   1 cup   milk
+              |
+              | STEPS
+            6 |   1. Whisk the flour and milk.
+            8 |   2. Rest for 10 minutes, and whisk again.
+           10 |   3. Fry for 3 minutes, and flip.
+
+      """,
+  )
+}
+
+test "a page's menu, captions, comments and hidden text stay off the card" with scenarios {
+  check_card(
+    "eggs.html",
+    """
+      <html><body><nav><ul><li>Home</li><li>12 Egg Recipes</li></ul></nav>
+      <h1>Soft Eggs</h1>
+      <h2>Ingredients</h2>
+      <ul><li>2 eggs</li>
+      <li hidden>1 cup cream</li>
+      <li>4 cups water</li></ul>
+      <figure><img src="a.jpg"><figcaption>Our hens</figcaption></figure>
+      <h2>Method</h2>
+      <ol><li>Boil the eggs in the water for <button>6m</button>.</li>
+      <li>Rinse them for <button>30s</button>. <button>Copy</button></li></ol>
+      <div id="comments"><p>Add 1 cup of vinegar and boil for 1 hour.</p></div>
+      </body></html>
+
+      """,
+    """
+      From eggs.html
+            2 | Soft Eggs
+              |
+              | INGREDIENTS
+            4 |   2       eggs
+            6 |   4 cups  water
+              |
+              | STEPS
+            9 |   1. Boil the eggs in the water for 6m.
+           10 |   2. Rinse them for 30s.
+
+      """,
+  )
 }
