@@ -42,6 +42,27 @@ test "a post becomes a card" with scenarios {
   })
 }
 
+const readme: Str = embed "../README.md"
+const galette: [u8] = embed "../examples/apple-galette.md"
+const roast: [u8] = embed "../examples/roast.md"
+const roast_fixes: [u8] = embed "../examples/roast.fixes"
+
+test "the cards in README.md are what its commands print" with scenarios {
+  command =
+    each("examples/apple-galette.md", "examples/roast.md --corrections examples/roast.fixes")
+  examples: [(Str, [u8])] = [
+    ("examples/apple-galette.md", galette),
+    ("examples/roast.md", roast),
+    ("examples/roast.fixes", roast_fixes),
+  ]
+  with_files(examples, () => {
+    ran = run_command(command)
+    shown = ran.stdout.lines().map(line => if line == "" { "\n" } else { "    {line}\n" }).join("")
+    expect ran.exit_code == 0 and readme.contains("tmp/recipe-card {command}")
+    expect readme.contains("\n\n{shown}\n")
+  })
+}
+
 test "a post with no recipe gets a reason and no card" with scenarios {
   with_files(sample_posts, () => {
     refused = run_command("posts/lisbon.txt")
