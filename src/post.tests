@@ -84,6 +84,14 @@ test "a number that was wrapped onto the next line isn't a step's number or a bu
   expect texts(blocks("a.txt", "- {simmer}\n- 15 figs")).size == 2
 }
 
+test "a wrapped number is kept even if an amount of food follows it" {
+  expect texts(blocks("a.md", "[So] stir\n350. figs to\n12. 2 figs"))
+    == ["[So] stir", "350. figs to 12. 2 figs"]
+  expect texts(blocks("a.md", "2 figs, cut into\n12. 2 eggs go in"))
+    == ["2 figs, cut into 12. 2 eggs go in"]
+  expect texts(blocks("a.md", "1. 1 cup salt and\n3. 2 eggs")) == ["1 cup salt and", "2 eggs"]
+}
+
 const prose_words = """
   stir the figs to about for into 2 12. 350. 400) 10 <a <b <i <time < > <!-- [ ] [a] ]: http://a.example
   """.words()

@@ -17,7 +17,10 @@ import ./words
 pub fn with_breaks(lines: [Str], start: Size, end: Size) -> Text {
   var text = Text(unquoted(lines[start])), first = start, may_be_list = true
   for at in start + 1..end {
-    if may_be_list and margin(lines[at]) <= margin(lines[first]) and starts_food(lines[..end], at) {
+    if may_be_list
+        and margin(lines[at]) <= margin(lines[first])
+        and starts_food(lines[..end], at)
+        and not starts_with_wrapped_number(lines[at], lines[start]) {
       may_be_list = first > start or is_among_ingredients(lines, start, at, end)
       if may_be_list {
         text.add(" <br>")
@@ -46,6 +49,12 @@ fn starts_food(lines: [Str], at: Size) -> Bool {
   is_cut = words.of(lines[at - 1]).last() == "into"
     and not (given.unit is some(unit) and unit.kind is :gauge and not unit.is_length())
   lexicon.foods.occurs_in(words.of(if is_cut { ingredient.split(line).food } else { line }))
+}
+
+// After a break, the "12." that was wrapped below "cut into" would be dropped as a marker. If the
+// block's `first` line has a marker too, it's more likely an item that's numbered out of turn.
+fn starts_with_wrapped_number(line: Str, first: Str) -> Bool {
+  block.has_marker(unquoted(line)) and not block.has_marker(unquoted(first))
 }
 
 // This spares most lines of a story from being read twice.
