@@ -1,4 +1,5 @@
 import ./corrected_posts { corrected, faults }
+import ./report
 import ./summaries { is_doubted, layout, report_of }
 import ./text_card
 
@@ -274,6 +275,16 @@ test "with nothing to correct, a post's report is the same" (jumble: Jumble) {
   expect text_card.render([after], :as_typed) == text_card.render([before], :as_typed)
 }
 
+// Whether a block has a doubt, or is one of the "2 more in its list" that an earlier doubt speaks
+// of.
+fn is_covered(at: Size, found: report.Report) -> Bool {
+  is_doubted(at, found) or found.doubts.any(doubt => {
+    doubt.explanation.cut_text("The same goes for ").1?.cut(' ').0.to_int() is some(more)
+      and found.blocks[..at].find_where(line => line.block == doubt.block) is some(first)
+      and found.blocks[first + 1..=at].count(line => not line.is_named()) <= more
+  })
+}
+
 test "confirming a line of story costs no other block its doubt, and adds none" (
   jumble: Jumble,
   place: u8,
@@ -286,7 +297,7 @@ test "confirming a line of story costs no other block its doubt, and adds none" 
   expect after.cards.map(card => card.entries) == before.cards.map(card => card.entries)
   for at, found in before.blocks {
     if at != chosen and found.label is not :detail {
-      expect is_doubted(at, after) == is_doubted(at, before)
+      expect is_covered(at, after) == is_covered(at, before)
     }
   }
 }
