@@ -1,5 +1,6 @@
 import server/scenarios
 import ./main { check_card }
+import ./summaries { texts }
 
 fn pancakes(ingredients: Str) -> Text {
   method = "1. Whisk the flour with the milk and eggs.\n2. Fry for 2 minutes on each side."
@@ -153,4 +154,97 @@ test "below a numbered line, a number out of turn is still its item's" with scen
          12 |   2. Fry for 2 minutes on each side.
 
     """)
+}
+
+// Each # is an item's number, and each @ is its words.
+table Numbering | pattern: Str {
+  period        | "#. @"
+  bracket       | "#) @"
+  bold_period   | "**#.** @"
+  bold_bracket  | "__#)__ @"
+  bold_digits   | "**#**. @"
+  bold_tag      | "<b>#.</b> @"
+  bold_item     | "**#. @**"
+}
+
+fn Numbering.item(self, number: Int, text: Str) -> Text {
+  @pattern.replace("#", "{number}").replace("@", text)
+}
+
+// These lines break off, as a wrapped one does.
+table Unnumbered | line: Str {
+  group_name     | "\nTo serve with"
+  measured       | "1 tbsp butter to fry with"
+  counted        | "3 figs and"
+}
+
+data Item { above: Unnumbered?, numbering: Numbering, breaks_off: Bool }
+
+test "a list that's numbered in turn keeps each line apart, and loses only its numbers" (
+  items: List<Item>,
+) {
+  start = each(1, 8)
+  var lines: List<Text> = ["{start}. 2 cups flour"], expected: List<Text> = ["2 cups flour"]
+  for at, item in items.first_items(6) {
+    if item.above is some(unnumbered) {
+      lines.push(unnumbered.line)
+      expected.push(unnumbered.line.trim())
+    }
+
+    food = if item.breaks_off { "1 cup milk to thin it with" } else { "2 tbsp honey" }
+    lines.push(item.numbering.item(start + 1 + at, food))
+    expected.push(food)
+  }
+
+  edge = each("", "  ", "> ")
+  source = lines.join("\n").lines().map(line => "{edge}{line}\n").join("")
+  expect texts(markdown.blocks(source)) == expected
+}
+
+// Checks that a 12 is dropped if it's an item's number, and otherwise stays with the figs.
+fn check_twelve(above: Str, below: Str, is_item: Bool) {
+  twelve = each("12.", "12)")
+  found = texts(markdown.blocks("{above}\n2 figs, cut into\n{twelve} 2 eggs\n{below}"))
+  expect found.filter(text => text.contains("figs") or text.contains("eggs")).join("|")
+    == "2 figs, cut into{if is_item { "|" } else { " {twelve} " }}2 eggs"
+}
+
+type Near = Int where 10 <= it <= 14
+
+test "only the nearest number above, or the one directly below, puts a number in turn" (
+  above: List<(Numbering, Near)>,
+  below: (Numbering, Near),
+) {
+  gap_above = each("", "\n", "1 tsp salt\n", "- 11 plums\n", "11. oz spinach\n")
+  gap_below = each("", "\n", "13 plums\n")
+  check_twelve(
+    above.last_items(3)
+      .map(((numbering, number)) => "{numbering.item(number, "1 cup flour")}\n{gap_above}")
+      .join("")
+      .trim_suffix("\n"),
+    "{gap_below}{below.0.item(below.1, "1 cup milk")}",
+    is_item: above.last()?.1 == 11 or (gap_below == "" and below.1 == 13),
+  )
+}
+
+test "a neighbor's number counts though its item is wrapped" {
+  numbering = each(Numbering.all)
+  butter = "1 cup butter, melted and\ncooled"
+  check_twelve(numbering.item(11, butter), "", is_item: true)
+  check_twelve("", numbering.item(13, butter), is_item: true)
+}
+
+test "a number out of turn is its item's below one that was in turn" {
+  expect texts(markdown.blocks("1. 1 fig\nYogurt to serve with\n2. 1 cup milk and\n7. 2 eggs"))
+    == ["1 fig", "Yogurt to serve with", "1 cup milk and", "2 eggs"]
+}
+
+test "a number in turn stays in a step, and before no amount or no known food" {
+  (start, end) = each(
+    ("Cut the dough into", "4. 2 eggs go on top."),
+    ("2 figs, cut into", "4. Honey"),
+    ("2 figs, cut into", "4. 2 go on top"),
+  )
+  expect texts(markdown.blocks("3. 1 cup flour\n\n{start}\n{end}"))
+    == ["1 cup flour", "{start} {end}"]
 }
