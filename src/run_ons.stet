@@ -20,7 +20,7 @@ pub fn with_breaks(lines: [Str], start: Size, end: Size) -> Text {
     if may_be_list
         and margin(lines[at]) <= margin(lines[first])
         and starts_food(lines[..end], at)
-        and not starts_with_wrapped_number(lines[at], lines[start]) {
+        and not starts_with_wrapped_number(lines, start, first, at) {
       may_be_list = first > start or is_among_ingredients(lines, start, at, end)
       if may_be_list {
         text.add(" <br>")
@@ -51,10 +51,30 @@ fn starts_food(lines: [Str], at: Size) -> Bool {
   lexicon.foods.occurs_in(words.of(if is_cut { ingredient.split(line).food } else { line }))
 }
 
-// After a break, the "12." that was wrapped below "cut into" would be dropped as a marker. If the
-// block's `first` line has a marker too, it's more likely an item that's numbered out of turn.
-fn starts_with_wrapped_number(line: Str, first: Str) -> Bool {
-  block.has_marker(unquoted(line)) and not block.has_marker(unquoted(first))
+// After a break, the "12." that was wrapped below "cut into" would be dropped as a marker. It's
+// more likely an item's number if it's in turn, or if there's a marker at the `start` of these
+// lines or on the `first` line of the ingredient above.
+fn starts_with_wrapped_number(lines: [Str], start: Size, first: Size, at: Size) -> Bool {
+  has_marker(lines[at])
+    and not (has_marker(lines[start]) or has_marker(lines[first]) or is_in_turn(lines, at))
+}
+
+fn has_marker(line: Str) -> Bool { block.has_marker(unquoted(line)) }
+
+// Whether a line's number follows the nearest one above, or leads to the one directly below.
+fn is_in_turn(lines: [Str], at: Size) -> Bool {
+  number = item_numbers(lines[at]).first() else return false
+  above = lines[..at].last_where(line => not item_numbers(line).is_empty()) else ""
+  below = lines.get(at + 1) else ""
+  item_numbers(above).last() == number - 1 or item_numbers(below).first() == number + 1
+}
+
+// With <br>, a line may hold several items.
+fn item_numbers(line: Str) -> List<Int> {
+  // Bold that's closed on a later line would be left as stars before the number.
+  blocks_in([line.replace("**", "").replace("__", "")])
+    .filter(item => item.shape is :numbered)
+    .map(item => item.number)
 }
 
 // This spares most lines of a story from being read twice.
@@ -126,8 +146,10 @@ fn evidence_in(lines: [Str]) -> Evidence {
 fn text_of(lines: [Str]) -> Text { shown(lines)?.text else "" }
 
 // The last block that a reader sees in some lines.
-fn shown(lines: [Str]) -> Block? {
-  web_page.blocks(markdown_inline.to_html(lines.map(line => unquoted(line)).join("\n"))).last()
+fn shown(lines: [Str]) -> Block? { blocks_in(lines).last() }
+
+fn blocks_in(lines: [Str]) -> List<Block> {
+  web_page.blocks(markdown_inline.to_html(lines.map(line => unquoted(line)).join("\n")))
 }
 
 // How far a line is indented, even inside a quote.

@@ -234,6 +234,11 @@ test "a neighbor's number counts though its item is wrapped" {
   check_twelve("", numbering.item(13, butter), is_item: true)
 }
 
+test "of two items on one line, the nearer one's number counts" {
+  check_twelve("10. 1 cup flour<br>11. 1 cup milk", "", is_item: true)
+  check_twelve("", "13. 1 cup flour<br>14. 1 cup milk", is_item: true)
+}
+
 test "a number out of turn is its item's below one that was in turn" {
   expect texts(markdown.blocks("1. 1 fig\nYogurt to serve with\n2. 1 cup milk and\n7. 2 eggs"))
     == ["1 fig", "Yogurt to serve with", "1 cup milk and", "2 eggs"]

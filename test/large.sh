@@ -102,3 +102,16 @@ timeout 60 "$PROGRAM" method.md > printed
 [ "$(grep -c '\. Above all' printed)" -eq 20000 ]
 [ "$(grep -c '| Glaze$' printed)" -eq 2 ]
 [ "$(grep -c rum printed)" -eq 0 ]
+
+# Nor does looking for the numbered line above, however far up it is or however often it's needed.
+{
+  echo '1. We were late again.'
+  yes 'The roads will be busy.' | head -n 20000
+  printf '\n## Rice Pudding\n'
+  for _ in $(seq 10000); do printf '3 cups rice and\n2. 1 cup milk\n3 figs, cut into\n12. 2 eggs\n'; done
+  printf '\nBoil the rice.\n'
+} > numbers.md
+timeout 60 "$PROGRAM" numbers.md > printed
+[ "$(grep -c '1 cup  *milk$' printed)" -eq 10000 ]
+[ "$(grep -c 'rice and$' printed)" -eq 1 ]
+[ "$(grep -c 'cut into 12. 2 eggs$' printed)" -eq 10000 ]
