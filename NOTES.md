@@ -1,5 +1,12 @@
 # Notes
 
+## Open questions
+
+Both are about a number that's out of turn. In each, the rule under "Reading a post" suggests another answer, but only answers for numbers in turn were to change.
+
+- Should a line with a bold number count as numbered there? `**2.** 1 cup milk to thin it with` takes in "5. 2 eggs", as it wouldn't with a plain "2.".
+- Should the 12 be kept where "1. 1 cup flour and" runs on into "2 figs, cut into", above "12. 2 eggs go in"? It's taken to be below the numbered line, and is dropped.
+
 ## Rules that must always hold
 
 The program falls short of some of these today. README.md gives those cases as limits.
@@ -31,7 +38,9 @@ These are the rules that neither SPEC.md nor README.md gives.
 - A button is also read if it holds the number of a time or an amount, as the 20 of "20 minutes" is. So is one with a known food or a cooking instruction that an item of a list would be without, as "Salt" is.
 - In `<div>`s, a food with an amount of its own isn't joined to the amount before it, and an amount at the end of a row isn't joined to the next row. A whole number alone in a `<div>` before a step is that step's number, and isn't printed.
 - A step that breaks off at a word such as "and" or "with" stays whole, even above an amount of food. So do "cut into" above "1-inch cubes", and an amount that wraps, as "2 to" above "3 cups water" does.
-- A number and a period at the start of a line are a step's number. They aren't if the number is over 99, if a plural or a short unit follows as in "10. oz", or if the line above breaks off at a word such as "to" and the number isn't the next in the list. In a list of ingredients, a number out of turn is still its item's.
+- A number and a period at the start of a line are a step's number. They aren't if the number is over 99, if a plural or a short unit follows as in "10. oz", or if the line above breaks off at a word such as "to" and the number isn't the next in the list.
+- Below an unnumbered line that breaks off, an ingredient's number is its item's if it's in turn, and otherwise the lines are joined. It's in turn if it's one more than that of the nearest numbered line above, or one less than that of the line directly below. Those numbers count in bold too, and with "." or ")". This takes an amount and a known food after the number.
+- Below a numbered or bulleted line, an ingredient's number is its item's even out of turn.
 - All of a marker such as "Step 2-3:", "Steps 4 and 5." or "Step 2 of 5:" goes. The 3 of "Step 2 - 3 eggs go in" stays.
 
 ### What goes on a card
